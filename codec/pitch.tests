@@ -1,0 +1,44 @@
+import random
+import ../speech { Voice, Vowel }
+import ./helpers { hz_of, window_at }
+
+test "a pitch stands for the frequency that it should" (pitch: Pitch) {
+  expect (F64(frame.fundamental(pitch)) / F64(frame.hertz) - hz_of(pitch)).abs() < 0.001
+}
+
+test "a held vowel's pitch is found to 1%, across the range" {
+  vowel = each(Vowel.all)
+  for step in 0..=24 {
+    hz = 60.5 * (F64(step) / 8.1).exp2()
+    pitch = estimate(window_at(speech.held_vowel(vowel, hz, 1000), 700), none)
+    expect pitch is some(found) and (hz_of(found) / hz - 1.0).abs() < 0.01
+  }
+}
+
+test "talk is tracked, also through noise and an offset" {
+  voice = each(Voice.all)
+  noise = each(0, 300)
+  talk = speech.talk(voice, 160_000, 7)
+  var rng = random.new(1)
+  samples = talk.samples.map(sample => i16(Int(sample) + 5 * noise + rng.between(-noise, noise)))
+
+  var previous: Pitch? = none
+  var voiced = 0, missed = 0, wrong = 0
+  for middle in 320..159_000 by 320 {
+    previous = estimate(window_at(samples, middle), previous)
+    hz = talk.pitch_hz_at(middle) else continue
+    voiced += 1
+    match previous {
+      none => missed += 1
+      some(pitch) => wrong += Int((hz_of(pitch) / hz - 1.0).abs() > 0.05)
+    }
+  }
+
+  expect missed * 100 < voiced * 8 and wrong * 100 < voiced * 2
+}
+
+test "silence, a constant and hiss have no pitch" {
+  expect estimate([each(i16(0), 9, -32768); window_samples], none) is none
+  hiss = speech.held_hiss(20_000)
+  for middle in 320..19_000 by 320 { expect estimate(window_at(hiss, middle), none) is none }
+}
