@@ -53,3 +53,11 @@ pub fn mean(window: Window) -> i16 {
   for sample in window { total += sample }
   i16(total / window_samples)
 }
+
+pub const max_harmonics = highest_hz / 60
+
+pub fn harmonic_count(spacing: Fundamental) -> Int {
+  claim 1 <= result <= max_harmonics and result * spacing <= highest_hz * hertz
+
+  highest_hz * hertz / spacing
+}

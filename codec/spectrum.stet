@@ -47,6 +47,20 @@ pub simd fn measure(window: Window) -> Spectrum {
   spectrum
 }
 
+// Adds up the bins that are above one frequency, and not above another.
+pub fn power_between(spectrum: Spectrum, low: Size, high: Size) -> Int {
+  claim 0 <= result <= 1 << 62
+
+  var total = 0
+  for bin in (low >> bin_shift) + 1..min((high >> bin_shift) + 1, bins) {
+    invariant 0 <= total <= bin << 54
+
+    total += spectrum[bin]
+  }
+
+  total
+}
+
 type Signal { real: [i32; points] = [0; points], imaginary: [i32; points] = [0; points] }
 
 spec fn Signal.is_within(self, limit: Int) -> Bool {
