@@ -1,0 +1,45 @@
+import math { tau }
+import random
+import ./pitch
+import ../speech { Vowel }
+import ./helpers { window_at }
+
+fn described(samples: [i16]) -> Frame {
+  window = window_at(samples, 700)
+  describe(window, pitch.estimate(window, none))
+}
+
+test "a clear vowel is voiced all the way up" {
+  frame =
+    described(speech.held_vowel(each(Vowel.heed, :head, :had), each(90.0, 160.0, 330.0), 1000))
+  expect frame.voicing == :full
+}
+
+test "hiss is unvoiced" {
+  expect described(speech.held_hiss(1000)).voicing == :unvoiced
+}
+
+test "harmonics with noise above them are voiced up to where the noise starts" {
+  voicing = each(Voicing.low, :middle, :full)
+  var rng = random.new(3)
+  var mixed = [0.0; 1000]
+  for hz in 10..3800 by 10 {
+    size = if hz > voicing.limit_hz { 30.0 } else if hz % 140 == 0 { 500.0 } else { 0.0 }
+    start = tau * rng.float()
+    for i in 0..1000 {
+      mixed[i] += size * (start + tau * F64(hz * i) / 8000.0).sin()
+    }
+  }
+
+  expect described(mixed.map(x => i16(fixed.nearest(x, -32768, 32767)))).voicing == voicing
+}
+
+test "the level is the logarithm of the root mean square, whatever the offset" {
+  doublings = each(3..15)
+  offset = each(0, -5000)
+  size = F64(1 << doublings) * F64(2).sqrt()
+  tone = List.filled_by(1000, i => i16(offset + fixed.nearest(size * F64(i).sin(), -32768, 32767)))
+  expect (described(tone).level - 256 * doublings).abs() <= 3
+}
+
+test "silence has no level" { expect described([0; 1000]).level == 0 }
