@@ -39,6 +39,15 @@ pub data Frame { pitch: Pitch, voicing: Voicing, level: Level, shape: Shape }
 
 pub const silence = Frame { pitch: 0, voicing: :unvoiced, level: 0, shape: [0; shape_terms] }
 
+// A change of pitch up to this is one voice moving. Any more is a new sound.
+pub const largest_glide = octave / 4
+
+pub fn glides(from: Frame, to: Frame) -> Bool {
+  from.voicing != :unvoiced
+    and to.voicing != :unvoiced
+    and (from.pitch - to.pitch).abs() <= largest_glide
+}
+
 // A frequency is kept as the phase that it gains in one sample, so this is one hertz.
 pub const hertz = 536_871  // 2^32 / sample_rate
 pub type Frequency = Int where 0 <= it < 1 << 31

@@ -15,9 +15,9 @@ const payload_bytes = 2 * segment_bytes
 
 // How many terms describe a spectrum's shape, and how many bits each of them gets.
 pub const shape_terms = 12
-pub const shape_bits: [TermBits; shape_terms] = [3, 3, 3, 2, 2, 2, 2, 2, 2, 1, 1, 1]
+pub const shape_bits: [TermBits; shape_terms] = [4, 3, 3, 3, 2, 2, 2, 1, 1, 1, 1, 1]
 
-type TermBits = Int where 1 <= it <= 3
+type TermBits = Int where 1 <= it <= 4
 
 pub type Packet = [u8; packet_bytes]
 
@@ -104,7 +104,8 @@ fn shape_from_bits(bits: ShapeBits) -> ShapeCodes {
   shape
 }
 
-const shape_ends: [Int; shape_terms + 1] = [24, 21, 18, 15, 13, 11, 9, 7, 5, 3, 2, 1, 0]
+// Term n has the bits below shape_ends[n], down to shape_ends[n + 1].
+const shape_ends: [Int; shape_terms + 1] = [24, 20, 17, 14, 11, 9, 7, 5, 4, 3, 2, 1, 0]
 
 fn shape_code(bits: u64, term: Size) -> u8 {
   require term < shape_terms

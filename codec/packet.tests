@@ -6,14 +6,14 @@ const sample = Payload {
     voicing: 0b10,
     level: 0b11001,
     blend: 0b01,
-    shape: [7, 0, 5, 1, 2, 3, 0, 1, 2, 1, 0, 1],
+    shape: [15, 0, 5, 1, 2, 3, 0, 1, 0, 1, 0, 1],
   },
   second: Segment { pitch: 1, voicing: 0, level: 0, blend: 3, shape: [0; shape_terms] },
 }
 
 test "the format, worked by hand" {
   expect pack(sample)[..10] == [
-    0b1010101_1, 0b0_11001_01, 0b111_000_10, 0b1_01_10_11_0, 0b0_01_10_1_0_1,
+    0b1010101_1, 0b0_11001_01, 0b1111_000_1, 0b01_001_10_1, 0b1_00_1_0_1_0_1,
     0b0000001_0, 0b0_00000_11, 0, 0, 0,
   ]
 }

@@ -3,7 +3,7 @@
 must not panic
 
 import ./fixed { log2, octave }
-import ./frame { Pitch, Window, highest_pitch, window_samples }
+import ./frame { Pitch, Window, highest_pitch, largest_glide, window_samples }
 
 // These are the periods of 480 Hz and 60 Hz, with one more at each end to show a peak there.
 const shortest_lag = 16
@@ -25,7 +25,6 @@ const least_to_continue = 480
 // Every multiple of a period matches too, so each octave down has to match better by this much.
 const cost_of_lower_octave = 40
 const cost_of_jump = 50
-const largest_glide = octave / 4
 
 const smoothed_samples = window_samples - 6
 type SmoothedSample = i32 where -(1 << 16) <= it <= 1 << 16
