@@ -7,6 +7,7 @@ import ./packet { shape_terms }
 
 pub const sample_rate = 8000
 pub const frame_samples = 160
+pub const packet_samples = 4 * frame_samples
 
 // A frame is measured from the 48 ms around it, which hold nearly three of the longest periods.
 pub const window_samples = 384

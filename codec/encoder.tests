@@ -1,0 +1,57 @@
+import ../speech
+import ./helpers { hz_of }
+
+// Pushes the samples in pieces of these sizes, and then whatever is left.
+fn encoded(edit encoder: Encoder, samples: [i16], sizes: [u16] = []) -> List<Packet> {
+  var packets = List<Packet>(), rest = samples
+  for size in sizes {
+    piece = rest.first_items(size)
+    encoder.push(piece, packet => packets.push(packet))
+    rest = rest[piece.size..]
+  }
+
+  encoder.push(rest, packet => packets.push(packet))
+  encoder.finish(packet => packets.push(packet))
+  packets
+}
+
+fn encoded_whole(samples: [i16]) -> List<Packet> {
+  var encoder = Encoder.new()
+  encoded(edit encoder, samples)
+}
+
+test "the packets don't depend on how the samples are divided" (sizes: List<u16>) {
+  samples = speech.talk(:tenor, 3000, 1).samples
+  var encoder = Encoder.new()
+  expect encoded(edit encoder, samples, sizes.map(size => size % 900)) == encoded_whole(samples)
+}
+
+test "a packet is sent as soon as its lookahead has come" {
+  var encoder = Encoder.new(), sent_at = List<Int>()
+  for count in 1..=2200 { encoder.push([0], _ => sent_at.push(count)) }
+  expect sent_at == [832, 1472, 2112]
+}
+
+test "finishing is like going on with silence, and leaves a new encoder" {
+  size = each(0, 1, 639, 640, 641, 831, 832, 1280, 1281)
+  samples = speech.held_vowel(:had, 120.0, size)
+  var encoder = Encoder.new()
+  packets = encoded(edit encoder, samples)
+  expect packets == encoded_whole(samples + List.filled(900, i16(0)))[..size.ceil_div(640)]
+  expect encoded(edit encoder, samples) == packets
+}
+
+test "a vowel's packets have its pitch" {
+  for sent in encoded_whole(speech.held_vowel(:hod, 150.0, 2560))[..3] {
+    expect packet.unpack(sent) is some(payload)
+      and (hz_of(quantiser.key_frame(payload.second).pitch) - 150.0).abs() < 1.5
+  }
+}
+
+data ModemBusy {}
+
+test "the encoder carries on after a send has failed" {
+  var encoder = Encoder.new()
+  expect encoder.push([0; 2000], _ => fail ModemBusy {}) fails ModemBusy {}
+  expect encoded(edit encoder, [0; 448]) == encoded_whole([0; 640])
+}
