@@ -7,3 +7,7 @@ pub fn window_at(samples: [i16], middle: Int) -> Window {
 }
 
 pub fn hz_of(pitch: Pitch) -> F64 { 60.0 * (F64(pitch) / 256.0).exp2() }
+
+pub fn root_mean_square(samples: [i16]) -> F64 {
+  (F64(samples.sum(sample => Int(sample) * sample)) / F64(samples.size)).sqrt()
+}

@@ -1,6 +1,6 @@
 import ./analysis
 import ./frame { Voicing }
-import ./helpers { window_at }
+import ./helpers { root_mean_square, window_at }
 import ./pitch
 
 const vowel = Frame {
@@ -14,10 +14,6 @@ fn played(frames: [Frame]) -> List<i16> {
   var synthesizer = Synthesizer.new(), samples = List.filled(160 * frames.size, i16(0))
   for i, next in frames { synthesizer.play(next, edit samples[160 * i..160 * (i + 1)]) }
   samples
-}
-
-fn root_mean_square(samples: [i16]) -> F64 {
-  (F64(samples.sum(sample => Int(sample) * sample)) / F64(samples.size)).sqrt()
 }
 
 test "a frame is played at its level, whatever its pitch and voicing" {

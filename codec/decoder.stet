@@ -1,0 +1,114 @@
+// The receiving end, which turns a stream of bytes into sound.
+
+must not panic
+
+import ./fixed { octave }
+import ./frame { Frame, frame_samples, packet_samples, silence }
+import ./packet { Packet, Payload, packet_bytes, unpack }
+import ./quantiser { key_frame, middle_frame }
+import ./synthesis { Synthesizer }
+
+// The 80 ms of sound for one packet. It's concealed if it was made up for a damaged or lost one.
+pub data Block { samples: [i16; packet_samples], is_concealed: Bool }
+
+pub type Decoder {
+  pending: Packet = [0; packet_bytes],
+  // How many bytes of the next packet have come.
+  pub readonly waiting: Size = 0,
+  last: Frame = silence,
+  synthesizer: Synthesizer = Synthesizer.new(),
+} where waiting < packet_bytes
+
+pub fn Decoder.new() -> Decoder {
+  claim result.waiting == 0
+
+  Decoder {}
+}
+
+// Takes any number of bytes, and calls `play` for each packet that they complete. If `play` fails,
+// the rest of these bytes are left out. Unless they were whole packets, call `skip_packet` before
+// you carry on from the start of another.
+pub fn Decoder.push<E>(edit self, bytes: [u8], play: fn(Block) fails E) fails E {
+  // Each byte is taken alone, so nothing can depend on where a call ends.
+  for byte in bytes {
+    if @add(byte) is some(block) { play(block) }
+  }
+}
+
+// Stands in for a packet that never came, or that came only in part. The next byte starts a packet.
+pub fn Decoder.skip_packet(edit self) -> Block {
+  @waiting = 0
+  @block_for(none)
+}
+
+// Ends the stream, and conceals its last packet if that was cut short. The decoder is then as good
+// as new.
+pub fn Decoder.finish<E>(edit self, play: fn(Block) fails E) fails E {
+  last = if @waiting > 0 { @skip_packet() } else { none }
+  self = Decoder {}
+  if last is some(block) { play(block) }
+}
+
+fn Decoder.add(edit self, byte: u8) -> Block? {
+  // A packet is concealed exactly if it fails its check. One that passes ends on the frame that
+  // was sent, whatever came before it.
+  spec arrived = old @pending[..packet_bytes - 1] + [byte]
+
+  claim (result is not none) == (old @waiting == packet_bytes - 1)
+  claim if result is some(block) {
+    @pending[..] == arrived and block.is_concealed == (unpack(@pending) is none)
+  }
+
+  claim if result is not none and unpack(@pending) is some(payload) {
+    @last == key_frame(payload.second)
+  }
+
+  @pending[@waiting] = byte
+  @waiting = (@waiting + 1) % packet_bytes
+  if @waiting > 0 { return none }
+  @block_for(unpack(@pending))
+}
+
+fn Decoder.block_for(edit self, payload: Payload?) -> Block {
+  // Without a payload, only the fading frames are played, and the next fade goes on from the last.
+  claim if payload is none { @last == fading(old @last)[3] }
+  claim before Synthesizer.play(_, played, _) {
+    payload is not none or fading(old @last).has(played)
+  }
+
+  frames = if payload is some(intact) { frames_in(intact, @last) } else { fading(@last) }
+  var block = Block { samples: [0; packet_samples], is_concealed: payload is none }
+  for i, next in frames {
+    @synthesizer.play(next, edit block.samples[i * frame_samples..(i + 1) * frame_samples])
+  }
+
+  @last = frames[3]
+  block
+}
+
+fn frames_in(payload: Payload, previous: Frame) -> [Frame; 4] {
+  (first, second) = (key_frame(payload.first), key_frame(payload.second))
+  [
+    middle_frame(previous, first, payload.first.blend),
+    first,
+    middle_frame(first, second, payload.second.blend),
+    second,
+  ]
+}
+
+// Holds the last sound, and lowers it by 3 dB a frame.
+fn fading(last: Frame) -> [Frame; 4] {
+  claim every i in 0..4 {
+    result[i] == Frame { ..last, level: max(last.level - (i + 1) * octave / 2, 0) }
+  }
+
+  // The harm to rule out is a made-up sound that gets louder, or drones on.
+  claim every next in result { next.level < last.level or next.level == 0 }
+
+  first = quieter(last)
+  second = quieter(first)
+  third = quieter(second)
+  [first, second, third, quieter(third)]
+}
+
+fn quieter(sound: Frame) -> Frame { Frame { ..sound, level: max(sound.level - octave / 2, 0) } }
