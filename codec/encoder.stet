@@ -4,7 +4,7 @@ must not panic
 
 import ./analysis
 import ./frame { Frame, Pitch, Window, frame_samples, packet_samples, silence, window_samples }
-import ./packet { Packet, Payload, Segment }
+import ./packet { Packet, Payload, Segment, packet_bytes }
 import ./pitch
 import ./quantiser
 
@@ -33,12 +33,12 @@ pub fn Encoder.new() -> Encoder {
 pub fn Encoder.push<E>(edit self, samples: [i16], send: fn(Packet) fails E) fails E {
   // Each packet stands for exactly 80 ms, and no sample is left out.
   claim if succeeds {
-    old @waiting + samples.size == packet_samples * Encoder.next_packet.calls.size + @waiting
+    old @waiting + samples.size == packet_samples * packet.pack.calls.size + @waiting
   }
 
   // Each sample is taken alone, so nothing can depend on where a call ends.
   for done, sample in samples {
-    invariant old @waiting + done == packet_samples * Encoder.next_packet.calls.size + @waiting
+    invariant old @waiting + done == packet_samples * packet.pack.calls.size + @waiting
 
     if @add(sample) is some(packet) { send(packet) }
   }
@@ -48,20 +48,39 @@ pub fn Encoder.push<E>(edit self, samples: [i16], send: fn(Packet) fails E) fail
 // up to two packets. The encoder is then as good as new.
 pub fn Encoder.finish<E>(edit self, send: fn(Packet) fails E) fails E {
   claim if succeeds {
-    Encoder.next_packet.calls.size == (old @waiting).ceil_div(packet_samples) and @waiting == 0
+    packet.pack.calls.size == (old @waiting).ceil_div(packet_samples) and @waiting == 0
   }
 
   while @waiting > 0 {
-    invariant Encoder.next_packet.calls.size + @waiting.ceil_div(packet_samples)
+    invariant packet.pack.calls.size + @waiting.ceil_div(packet_samples)
       == (old @waiting).ceil_div(packet_samples)
 
-    @buffer[history + @waiting..].fill(0)
-    packet = @next_packet()
-    @waiting = max(@waiting - packet_samples, 0)
-    send(packet)
+    send(@flush())
   }
 
   self = Encoder {}
+}
+
+pub fn encode_whole(samples: [i16]) -> List<u8> {
+  claim result.size == packet_bytes * samples.size.ceil_div(packet_samples)
+
+  var encoder = Encoder.new(), bytes = List<u8>()
+  for done, sample in samples {
+    invariant packet_samples * bytes.size == packet_bytes * (done - encoder.waiting)
+    invariant bytes.size % packet_bytes == 0
+
+    if encoder.add(sample) is some(packet) { bytes.extend(packet) }
+  }
+
+  while encoder.waiting > 0 {
+    invariant bytes.size / packet_bytes + encoder.waiting.ceil_div(packet_samples)
+      == samples.size.ceil_div(packet_samples)
+    invariant bytes.size % packet_bytes == 0
+
+    bytes.extend(encoder.flush())
+  }
+
+  bytes
 }
 
 inline fn Encoder.add(edit self, sample: i16) -> Packet? {
@@ -72,6 +91,13 @@ inline fn Encoder.add(edit self, sample: i16) -> Packet? {
   }
 
   @waiting = lookahead_samples
+  @next_packet()
+}
+
+// Returns the next packet without waiting for the rest of its samples.
+fn Encoder.flush(edit self) -> Packet {
+  @buffer[history + @waiting..].fill(0)
+  @waiting = max(@waiting - packet_samples, 0)
   @next_packet()
 }
 
