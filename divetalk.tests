@@ -1,5 +1,6 @@
 import random
-import ./speech
+import ./quality
+import ./speech { Voice, Vowel }
 
 test "a minute of speech takes 1,200 bits a second" {
   set_time_limit(120s)
@@ -44,7 +45,7 @@ test "a sound comes out when it went in" {
   start = each(1000, 1100, 1200, 1300)
   samples =
     List.filled(start, i16(0)) + speech.held_vowel(:had, 200.0, 1600) + List.filled(900, i16(0))
-  heard = decode(encode(samples)).samples
+  heard = relayed(samples)
   expect (middle_of(heard) - middle_of(samples)).abs() <= 80
 }
 
@@ -77,6 +78,49 @@ fn loudest(kind: Loud) -> List<i16> {
 
 // Full scale is 90.3 dB. Clipping the peaks of the made-up waveform loses a little of that.
 test "the loudest signals come out loud" {
-  heard = decode(encode(loudest(each(Loud.all)))).samples
+  heard = relayed(loudest(each(Loud.all)))
   expect decibels(heard[640..2560]) > 84.0
+}
+
+fn relayed(samples: [i16]) -> List<i16> { decode(encode(samples)).samples }
+
+// A higher voice has fewer harmonics in each band, so their errors average out less.
+table allowed_distance_db(voice: Voice) -> F64 {
+  :bass or :tenor => 3.8
+  :alto           => 4.5
+  :child          => 5.0
+}
+
+test "talk keeps its spectrum, loudness and pitch, whether it's quiet or loud" {
+  voice = each(Voice.all)
+  eighths = each(1, 12)
+  said = speech.talk(voice, 10 * sample_rate, 3).samples
+    .map(sample => i16((Int(sample) * eighths / 8).clamp(-32768, 32767)))
+  report = quality.compare(said, relayed(said)) else panic("talk has speech in it")
+  expect report.spectral_distance_db < allowed_distance_db(voice)
+  expect report.level_error_db < 1.5
+  expect report.pitch_agreement is some(agreement) and agreement > 0.97
+}
+
+test "each vowel comes out much nearer to itself than to any other" {
+  pitch_hz = each(70.0, 120.0, 220.0)
+  vowel = each(Vowel.all)
+  heard = relayed(speech.held_vowel(vowel, pitch_hz, 2000))
+  distances = Vowel.all.map(other => {
+    report = quality.compare(speech.held_vowel(other, pitch_hz, 2000), heard)
+    report?.spectral_distance_db else panic("a vowel is speech")
+  })
+
+  for other, distance in distances {
+    expect other == Int(vowel) or distance > 1.5 * distances[Int(vowel)]
+  }
+}
+
+test "hiss comes out as hiss, with a waveform of its own" {
+  said = speech.held_hiss(6400)
+  heard = relayed(said)
+  expect quality.compare(heard, said) is some(report)
+    and report.pitch_agreement is none
+    and report.spectral_distance_db < 5.0
+  expect decibels(List.filled_by(6400, i => said[i] - heard[i])) > decibels(said)
 }
