@@ -17,14 +17,16 @@ pub fn describe(window: Window, pitch: Pitch?) -> Frame {
   Frame {
     pitch: pitch else pitch_for_noise,
     voicing: if pitch is none { :unvoiced } else { voicing_of(powers, spacing) },
-    level: level_of(powers),
+    level: level_of(powers, spacing),
     shape: envelope.fit(powers, spacing),
   }
 }
 
-fn level_of(powers: Spectrum) -> Level {
+// What's below the first harmonic is left out, or an inaudible rumble would be played as sound.
+fn level_of(powers: Spectrum, spacing: Fundamental) -> Level {
+  mean_square = power_between(powers, spacing / 2, frame.highest_hz * hertz) / spectrum.power_scale
+
   // The window's taper can make a full-scale signal read slightly over, which gets the top level.
-  mean_square = power_between(powers, 0, frame.highest_hz * hertz) / spectrum.power_scale
   min(log2(mean_square) / 2, frame.highest_level)
 }
 

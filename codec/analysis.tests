@@ -43,3 +43,11 @@ test "the level is the logarithm of the root mean square, whatever the offset" {
 }
 
 test "silence has no level" { expect described([0; 1000]).level == 0 }
+
+test "a rumble below any voice doesn't count toward the level" {
+  rumble = List.filled_by(
+    1000,
+    i => i16(fixed.nearest(4000.0 * (tau * F64(i) / 800.0).sin(), -4000, 4000)),
+  )
+  expect described(rumble).level < 7 * 256
+}
