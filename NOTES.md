@@ -12,3 +12,14 @@
 5. A packet that fails its check is replaced by a fading continuation, and later packets still decode.
 6. What I hear has the pitch, the loudness and the spectral shape of what was said.
 7. Both ends use only integers and a small, fixed amount of memory, and get through minutes of speech in seconds.
+
+## Other rules
+- Decoded sound lines up with the input, sample for sample, and is filled out to a whole packet.
+- A voice outside 60 to 472 Hz is played at the nearest pitch in that range, at a fraction of its own, or as noise.
+- Sound with a root mean square below about 7 is sent as silence. Silence takes the same bits as speech.
+- A constant offset, rumble below the voice and anything above 3.8 kHz are dropped. Other background noise is coded as if it were speech.
+- A stream that ends inside a packet gets one concealed block for it.
+- Damage before any speech is concealed by silence, and even the loudest sound fades to silence within nine packets.
+- After damage, the first 40 ms of a good packet lead back from the faded sound, and the phases may differ from an undamaged run's.
+- After `finish`, an Encoder or a Decoder is as good as new.
+- If a caller's `send` or `play` fails, the rest of that call's input is left out, and the failure is passed on.

@@ -1,2 +1,71 @@
 # divetalk
-An integer speech codec for divers' acoustic links, at 1,200 bits per second. SPEC.md describes it.
+An integer speech codec for divers' acoustic links, at 1,200 bits per second. It sends pitch, voicing and harmonic amplitudes, and the decoder adds up sinusoids with phases that it makes up. So the waveform differs, while the pitch and the spectrum stay close. The package also makes up speech, simulates the water, and measures the result.
+
+## Using it
+Add this folder to your project with `stet add DIR sea/divetalk`. Samples are 16-bit mono, at 8,000 a second.
+
+```stet
+import sea/divetalk { Decoder, Encoder }
+import sea/divetalk/speech
+import sea/divetalk/water
+
+fn main() {
+  said = speech.talk(:tenor, 80_000, seed: 1).samples
+  var sender = Encoder.new(), receiver = Decoder.new()
+  var channel = water.Channel.new(water.choppy, seed: 1), arrived = List<u8>()
+
+  // Push samples and bytes in pieces of any size, as they come.
+  sender.push(said, packet => arrived.extend(channel.carry(packet)))
+  sender.finish(packet => arrived.extend(channel.carry(packet)))
+
+  var heard = List<i16>()
+  receiver.push(arrived, block => heard.extend(block.samples))
+  receiver.finish(block => heard.extend(block.samples))
+  Console.print("{arrived.size} bytes became {heard.size} samples")  // 1500 and 80000
+}
+```
+
+| Call | What it does |
+|-|-|
+| `Encoder.push`, `finish` | Send a 12-byte packet for each 80 ms, once 24 ms more have come. `finish` sends what's left. |
+| `Decoder.push`, `finish` | Play a block of 640 samples for each packet. `block.is_concealed` says that it failed its check. |
+| `Decoder.skip_packet` | Returns the block for a packet that the modem knows it lost. The next byte starts a packet. |
+| `encode`, `decode` | Do the same for a whole recording, in lists. |
+| `speech.talk`, `held_vowel`, `held_hiss` | Make up speech-like signals. |
+| `water.Channel` | Flips bits in bursts, in `calm`, `choppy` or `stormy` water, or in conditions of your own. |
+| `quality.compare` | Measures how far the spectrum, the loudness and the pitch have moved. |
+
+To hear it, run `stet run demo/main.stet -- tmp/dive`. That saves a conversation as WAV files, as it was said and as it arrived, and prints:
+
+    clear    0 of 250 packets concealed, spectrum off by 3.6 dB, pitch right 100% of the time
+    calm     2 of 250 packets concealed, spectrum off by 3.6 dB, pitch right 100% of the time
+    choppy  14 of 250 packets concealed, spectrum off by 4.1 dB, pitch right 98% of the time
+    stormy  89 of 250 packets concealed, spectrum off by 8.4 dB, pitch right 83% of the time
+
+## How it works
+A packet has two segments of 40 bits and a 16-bit CRC (codec/packet.stet). A segment describes two frames of 20 ms. It sends the second in full, so no packet needs an earlier one for that, and the first as a blend of its neighbors.
+
+| Bits | Field | Meaning |
+|-:|-|-|
+| 7 | pitch | 60 to 472 Hz, in steps of 1.6% |
+| 2 | voicing | Harmonics up to 0, 1, 2.2 or 3.8 kHz, and noise above |
+| 5 | level | Silence, or 31 steps of 2.4 dB up to full scale |
+| 2 | blend | How far the first frame has moved toward the second |
+| 24 | shape | The harmonics' amplitudes, as 12 cosines on a mel-like scale |
+
+Each end keeps under 2 KB of state. On one core of a recent x86-64 machine, five minutes of speech take about 0.2 s to encode and 0.15 s to decode. Both ends run on integers alone. Floats only fill their tables at build time, and serve `speech`, `water` and `quality`.
+
+## What's proved
+- Every quantised value unpacks exactly as it was packed.
+- `encode` returns exactly 12 bytes for each 80 ms or part of it, and an Encoder makes packets at that same rate. That it passes each one on is only tested.
+- No samples and no bytes can make either end overflow, index out of range or loop forever, and neither end allocates. Only phases and the noise generator wrap, on purpose. Output beyond 16 bits is clipped.
+- A packet is concealed exactly when `unpack` refuses it. The frames that replace it hold the last one and are each 3 dB quieter, down to silence. A packet that passes ends on the frame that was sent, whatever came before. How those frames sound is only tested.
+- Quantising keeps the voicing, keeps a pitch in the range to 0.9%, and keeps a level that isn't nearly silent to 1.2 dB. Measuring them is only tested.
+
+## What's only tested
+- Output is identical however the samples or the bytes are divided between calls.
+- The check is the standard CRC. It catches every error of up to three bits, and the bursts of up to 16 that were tried. Heavier damage gets past it about once in 65,536 packets, and then 80 ms of wrong sound is played.
+- For four made-up voices, the spectrum stays within 3.8 to 5 dB on average, the loudness within 1.5 dB, and the pitch within 3% at least 97% of the time. Seven vowels stay distinct, and full-scale signals come out loud.
+- The FFT and the oscillators match plain versions in floats, and five minutes go through in seconds (test/long_dive.stet).
+
+It hasn't been tried on recorded speech, or judged by ear.
