@@ -37,9 +37,7 @@ pub fn Encoder.push<E>(edit self, samples: [i16], send: fn(Packet) fails E) fail
   }
 
   // Each sample is taken alone, so nothing can depend on where a call ends.
-  for done, sample in samples {
-    invariant old @waiting + done == packet_samples * packet.pack.calls.size + @waiting
-
+  for sample in samples {
     if @add(sample) is some(packet) { send(packet) }
   }
 }

@@ -26,9 +26,7 @@ pub simd fn render(partials: [Partial], edit output: [i16]) {
 
   // The sum fades from the partials at their first amplitudes to the same ones at their last.
   var first = [0; frame_samples], last = [0; frame_samples]
-  for done, partial in partials {
-    invariant is_within(first, done << 39) and is_within(last, done << 39)
-
+  for partial in partials {
     var wave: [Unit; frame_samples] = [0; frame_samples]
     var phase = partial.phase, step = partial.step
     for n in 0..frame_samples {
@@ -51,7 +49,3 @@ pub simd fn render(partials: [Partial], edit output: [i16]) {
 }
 
 const fraction_bits = amplitude_bits + unit_bits
-
-spec fn is_within(sums: [Int], limit: Int) -> Bool {
-  every sum in sums { -limit <= sum <= limit }
-}

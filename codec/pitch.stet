@@ -95,14 +95,7 @@ fn running_energy(smoothed: Smoothed) -> [Energy; smoothed_samples + 1] {
   }
 
   var energy: [Energy; smoothed_samples + 1] = [0; smoothed_samples + 1]
-  for i, sample in smoothed {
-    invariant energy[i] <= i << 32
-    invariant every end in 0..i + 1 {
-      every start in 0..end { energy[start] <= energy[end] }
-    }
-
-    energy[i + 1] = energy[i] + Int(sample) * sample
-  }
+  for i, sample in smoothed { energy[i + 1] = energy[i] + Int(sample) * sample }
 
   energy
 }

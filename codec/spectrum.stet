@@ -24,12 +24,11 @@ pub simd fn measure(window: Window) -> Spectrum {
   offset = frame.mean(window)
   var signal = Signal {}, scratch = Signal {}
   for i in 0..window_samples {
-    invariant signal.is_within(limits[0])
-
     signal.real[bit_reversed[i]] = i32(from_units((Int(window[i]) - offset) * taper[i]))
   }
 
   for stage in 0..stages - 1 by 2 {
+    // This is why nothing overflows: each stage starts within its own limit.
     invariant signal.is_within(limits[stage])
 
     combine(signal, edit scratch, stage)
@@ -89,13 +88,8 @@ simd fn combine(from: Signal, edit to: Signal, stage: Size) {
   proved require stage < stages and from.is_within(limits[stage])
   claim to.is_within(limits[stage + 1])
 
-  spec limit = limits[stage]
   twiddle = twiddles[stage]
   for i in 0..half {
-    invariant every k in 0..i {
-      to.is_within_at(k, 3 * limit) and to.is_within_at(half + k, 3 * limit)
-    }
-
     (real, imaginary) = (from.real[2 * i + 1], from.imaginary[2 * i + 1])
     turned_real = turn(real, twiddle.cosines[i], imaginary, twiddle.sines[i])
     turned_imaginary = turn(imaginary, twiddle.cosines[i], -real, twiddle.sines[i])
@@ -104,10 +98,6 @@ simd fn combine(from: Signal, edit to: Signal, stage: Size) {
     to.real[half + i] = from.real[2 * i] - turned_real
     to.imaginary[half + i] = from.imaginary[2 * i] - turned_imaginary
   }
-}
-
-spec fn Signal.is_within_at(self, i: Int, limit: Int) -> Bool {
-  0 <= i < points and -limit <= @real[i] <= limit and -limit <= @imaginary[i] <= limit
 }
 
 inline fn turn(x: i32, cosine: Unit, y: i32, sine: Unit) -> i32 {

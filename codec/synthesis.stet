@@ -101,8 +101,6 @@ const absent = -2 * envelope.tallest
 fn amplitudes_at(level: Level, heights: Heights) -> [Amplitude; max_harmonics + noise_bands] {
   var highest = 0
   for i, height in heights {
-    invariant 0 <= highest < heights.size and every k in 0..i { heights[k] <= heights[highest] }
-
     if height > heights[highest] { highest = i }
   }
 
@@ -110,8 +108,6 @@ fn amplitudes_at(level: Level, heights: Heights) -> [Amplitude; max_harmonics + 
   var gains: [Gain; max_harmonics + noise_bands] = [0; max_harmonics + noise_bands]
   var power = 1 << (2 * gain_bits)
   for i, height in heights {
-    invariant 1 << 48 <= power <= (i + 1) << 48
-
     gains[i] = attenuation(heights[highest] - height)
     if i != highest { power += gains[i] * gains[i] }
   }
@@ -153,8 +149,6 @@ fn Partials.add_harmonics(edit self, from: Sound, to: Sound, cycle: Phase) -> Ph
   step = u32(first_step)
   glide = u32.wrap((frame.fundamental(to.frame.pitch) - first_step) / frame_samples)
   for n in 0..max_harmonics {
-    invariant @count <= old @count + n
-
     // A harmonic that's only at one end keeps that end's phase. Any other turns the short way.
     start = if from.harmonics[n] > 0 { from.phases[n] } else { to.phases[n] }
     turn = if to.harmonics[n] > 0 { i32.wrap(to.phases[n] -% start) } else { 0 }
