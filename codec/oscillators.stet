@@ -1,51 +1,266 @@
 // Adds up sinusoids whose amplitudes and frequencies change steadily over one frame.
+//
+// The sum fades from the partials at their first amplitudes to the same ones at their last. It's
+// exact, and is made from products of 16-bit numbers, for two partials and 16 samples at a time.
 
 must not panic
 
-import ./fixed { Phase, Unit, sine, unit_bits }
+import hint
+import masks
+import cpu/simd512
+import ./fixed { Phase, unit_bits }
 import ./frame { frame_samples }
+import ./waves { Phases, Positions, Wave, crest, positions_of, row_size, short_sine }
 
 // An amplitude is in 256ths of a sample's unit, and goes up to twice full scale.
 const amplitude_bits = 8
 pub type Amplitude = i32 where 0 <= it <= 1 << 24
+pub type Amplitudes = [Amplitude; row_size]
 
-// The phase gains `step` in the first sample, and the step gains `glide` in every sample.
-pub data Partial { from: Amplitude, to: Amplitude, phase: Phase, step: Phase, glide: Phase }
-
-pub const max_partials = 256
+// Up to 16 partials. A phase gains `step` in the first sample, and the step gains `glide` in every
+// sample.
+pub data Group { from: Amplitudes, to: Amplitudes, phase: Phases, step: Phases, glide: Phases }
 
 // Returns the phase at which a sinusoid starts the next frame.
-pub fn end_phase(phase: Phase, step: Phase, glide: Phase) -> Phase {
+pub inline fn end_phase(phase: Phase, step: Phase, glide: Phase) -> Phase {
   phase +% step *% frame_samples +% glide *% (frame_samples * (frame_samples - 1) / 2)
 }
 
+pub const max_partials = 208
+const capacity = max_partials + row_size
+
+// An amplitude is split into `(high << low_bits) + low`, so a partial has four pieces.
+const low_bits = 10
+const largest_low = 1 << (low_bits - 1)
+const from_high = 0
+const from_low = 1
+const to_high = 2
+const to_low = 3
+type Piece = i16 where -largest_low <= it <= 1 << 14
+
+pub type Partials {
+  pieces: [[Piece; capacity]; 4] = [[0; capacity]; 4],
+  phases: [Phase; capacity] = [0; capacity],
+  steps: [Phase; capacity] = [0; capacity],
+  glides: [Phase; capacity] = [0; capacity],
+  pub readonly count: Size = 0,
+} where count <= max_partials
+
+pub inline fn Partials.new() -> Partials {
+  claim result.count == 0
+
+  Partials {}
+}
+
+// Adds the group's first `size` partials.
+pub inline fn Partials.add(edit self, group: Group, size: Size) {
+  require size <= row_size, @count + size <= max_partials
+  claim @count == old @count + size
+
+  at = @count
+  for k in 0..row_size { @pieces[from_high][at + k] = high_piece(group.from[k]) }
+  for k in 0..row_size { @pieces[from_low][at + k] = low_piece(group.from[k]) }
+  for k in 0..row_size { @pieces[to_high][at + k] = high_piece(group.to[k]) }
+  for k in 0..row_size { @pieces[to_low][at + k] = low_piece(group.to[k]) }
+  for k in 0..row_size { @phases[at + k] = group.phase[k] }
+  for k in 0..row_size { @steps[at + k] = group.step[k] }
+  for k in 0..row_size { @glides[at + k] = group.glide[k] }
+  @count += size
+
+  // An odd last partial is paired with this one.
+  for piece in 0..4 { @pieces[piece][@count] = 0 }
+}
+
+inline fn high_piece(amplitude: Amplitude) -> Piece { i16((amplitude + largest_low) >> low_bits) }
+
+inline fn low_piece(amplitude: Amplitude) -> Piece {
+  i16(((amplitude + largest_low) & ((1 << low_bits) - 1)) - largest_low)
+}
+
+const rows = frame_samples / row_size
+
 // Writes the sum of the partials. Made-up phases can peak higher than the original sound did, so
 // whatever is beyond 16 bits is clipped.
-pub simd fn render(partials: [Partial], edit output: [i16]) {
-  require partials.size <= max_partials, output.size == frame_samples
+pub simd fn Partials.render(self, edit output: [i16]) {
+  require output.size == frame_samples
 
-  // The sum fades from the partials at their first amplitudes to the same ones at their last.
-  var first = [0; frame_samples], last = [0; frame_samples]
-  for partial in partials {
-    var wave: [Unit; frame_samples] = [0; frame_samples]
-    var phase = partial.phase, step = partial.step
-    for n in 0..frame_samples {
-      wave[n] = sine(phase)
-      phase = phase +% step
-      step = step +% partial.glide
-    }
+  simd512.enable()
+  if @count == 0 { return output.fill(0) }
 
-    for n in 0..frame_samples {
-      first[n] += Int(partial.from) * wave[n]
-      last[n] += Int(partial.to) * wave[n]
-    }
+  var pair: Size = 0, totals = [0; frame_samples]
+  while 2 * pair < @count {
+    invariant pair <= max_partials and totals.all(total => -(pair << 50) <= total <= pair << 50)
+    decreases max_partials - pair
+
+    var sums: Sums = [[[0; row_size]; 4]; rows]
+    next = @add_batch(pair, edit sums)
+    faded = fade(sums)
+    for n in 0..frame_samples { totals[n] += faded[n] }
+    pair = next
   }
 
-  for n in 0..frame_samples {
-    total = (first[n] * (frame_samples - n) + last[n] * n) / frame_samples
-    rounded = (total + (1 << (fraction_bits - 1))) >> fraction_bits
-    output[n] = i16(rounded.clamp(-32768, 32767))
+  for row in 0..rows {
+    var wide = [0; row_size], fifths = [i32(0); row_size]
+    for k in 0..row_size { wide[k] = to_fifths(totals[row_size * row + k]) }
+    for k in 0..row_size / 2 {
+      fifths[2 * k] = i32(wide[k])
+      fifths[2 * k + 1] = i32(wide[row_size / 2 + k])
+    }
+
+    for k in 0..row_size { output[row_size * row + k] = from_fifths(fifths[k]) }
   }
 }
 
 const fraction_bits = amplitude_bits + unit_bits
+
+// A total has to be divided by 160 toward zero, and then rounded to a whole sample. This does all
+// of that but a division by 5, which is quicker in 32 bits.
+inline fn to_fifths(total: Int) -> Int {
+  toward_zero = if total < 0 { frame_samples - 1 } else { 0 }
+  (total + toward_zero + (frame_samples << (fraction_bits - 1))) >> (fraction_bits + 5)
+}
+
+inline fn from_fifths(fifths: i32) -> i16 {
+  i16(i32(u32(fifths.clamp(-5 * 32768, 5 * 32767) + 5 * 32768) / 5) - 32768)
+}
+
+// For each row of samples and each piece, the sums of that piece times its partial's sine.
+type Sums = [RowSums; rows]
+type RowSums = [[i32; row_size]; 4]
+type Total = Int where -(1 << 50) <= it <= 1 << 50
+
+// Returns 160 times each sample. Each row has its even samples before its odd ones.
+inline fn fade(sums: Sums) -> [Total; frame_samples] {
+  var totals: [Total; frame_samples] = [0; frame_samples]
+  for row in 0..rows {
+    pieces = sums[row]
+    for odd in 0..2 {
+      for k in 0..row_size / 2 {
+        (at, lane) = (row_size * row + row_size / 2 * odd + k, 2 * k + odd)
+        (left, done) = (frame_samples - Int(times[at]), Int(times[at]))
+        high = Int(pieces[from_high][lane]) * left + Int(pieces[to_high][lane]) * done
+        low = Int(pieces[from_low][lane]) * left + Int(pieces[to_low][lane]) * done
+        totals[at] = (high << low_bits) + low
+      }
+    }
+  }
+
+  totals
+}
+
+type Time = u8 where it < frame_samples
+const times = make_times()
+
+fn make_times() -> [Time; frame_samples] {
+  var all: [Time; frame_samples] = [0; frame_samples]
+  for n in 0..frame_samples {
+    all[n.round_down(row_size) + n % 2 * (row_size / 2) + n % row_size / 2] = u8(n)
+  }
+
+  all
+}
+
+// A partial's weight is at least the size of each of its pieces. A batch has as many partials as
+// are sure to fit in 32 bits, which is nearly always all of them.
+const heaviest_batch = 65_533
+
+inline fn Partials.weight(self, pair: Size) -> Int {
+  require pair < max_partials / 2
+
+  (from, to) = (@pieces[from_high], @pieces[to_high])
+  max(max(Int(from[2 * pair]), to[2 * pair]), largest_low)
+    + max(max(Int(from[2 * pair + 1]), to[2 * pair + 1]), largest_low)
+}
+
+// Adds one batch of pairs, and returns the first pair that it left out.
+simd fn Partials.add_batch(self, first: Size, edit sums: Sums) -> Size {
+  require 2 * first < @count
+  claim first < result <= max_partials / 2
+
+  hint.no_inline()
+  simd512.enable()
+  var weight = 0, pair = first
+  while 2 * pair < @count {
+    invariant first <= pair <= max_partials / 2 and 0 <= weight <= heaviest_batch
+    invariant pair > first or weight == 0
+
+    if weight + @weight(pair) > heaviest_batch { break }
+    @add_pair(pair, edit sums)
+    weight += @weight(pair)
+    pair += 1
+  }
+
+  pair
+}
+
+inline fn Partials.add_pair(self, pair: Size, edit sums: Sums) {
+  (a, b) = (2 * pair, 2 * pair + 1)
+  positions = if @glides[a] | @glides[b] == 0 {
+    positions_in_frame(@sweep(a, 0), @sweep(b, 0))
+  } else {
+    positions_in_frame(@sweep(a, @glides[a]), @sweep(b, @glides[b]))
+  }
+
+  var sines = [[i16(0); 2 * row_size]; rows]
+  for row in 0..rows {
+    for k in 0..2 * row_size { sines[row][k] = short_sine(positions[row][k]) }
+  }
+
+  for row in 0..rows { @add_wave(pair, sines[row], edit sums[row]) }
+  for row in 0..rows {
+    if masks.bitmask_x32(k => positions[row][k] == crest) != 0 {
+      hint.cold_path()
+
+      // Asking the same question another way keeps the comparison for this out of the hot path.
+      var crests = [i16(0); 2 * row_size]
+      for k in 0..2 * row_size {
+        crests[k] = if positions[row][k] ^ crest < 1 { 1 } else { 0 }
+      }
+
+      @add_wave(pair, crests, edit sums[row])
+    }
+  }
+}
+
+// The batch's weight keeps these sums from wrapping.
+inline fn Partials.add_wave(self, pair: Size, wave: Wave, edit sums: RowSums) {
+  for piece in 0..4 {
+    (a, b) = (@pieces[piece][2 * pair], @pieces[piece][2 * pair + 1])
+    var row = sums[piece]
+    for k in 0..row_size {
+      row[k] = row[k] +% (i32(wave[2 * k]) * i32(a) + i32(wave[2 * k + 1]) * i32(b))
+    }
+
+    sums[piece] = row
+  }
+}
+
+// A partial's phases in one row of samples, and what each of them gains by the next row.
+type Sweep { phases: Phases, strides: Phases, glide: Phase }
+
+const triangles: [u32; row_size] = [0, 0, 1, 3, 6, 10, 15, 21, 28, 36, 45, 55, 66, 78, 91, 105]
+
+inline fn Partials.sweep(self, at: Size, glide: Phase) -> Sweep {
+  (phase, step) = (@phases[at], @steps[at])
+  var phases = [u32(0); row_size], strides = [u32(0); row_size]
+  for k in 0..row_size { phases[k] = phase +% step *% u32(k) +% glide *% triangles[k] }
+  for k in 0..row_size { strides[k] = step *% row_size +% glide *% u32(16 * k + 120) }
+  Sweep { phases, strides, glide }
+}
+
+inline fn Sweep.advance(edit self) {
+  for k in 0..row_size { @phases[k] = @phases[k] +% @strides[k] }
+  for k in 0..row_size { @strides[k] = @strides[k] +% @glide *% (row_size * row_size) }
+}
+
+inline fn positions_in_frame(even: Sweep, odd: Sweep) -> [Positions; rows] {
+  var first = even, second = odd
+  var positions: [Positions; rows] = [[0; 2 * row_size]; rows]
+  for row in 0..rows {
+    positions[row] = positions_of(first.phases, second.phases)
+    first.advance()
+    second.advance()
+  }
+
+  positions
+}

@@ -5,13 +5,15 @@
 
 must not panic
 
+import cpu/simd512
 import ./envelope { height_at, phase_at }
 import ./fixed { Gain, Phase, attenuation, gain_bits, log2, octave }
 import ./frame {
   Frame, Frequency, Fundamental, Level, frame_samples, harmonic_count, hertz, max_harmonics,
   silence,
 }
-import ./oscillators { Amplitude, Partial, end_phase }
+import ./oscillators { Amplitude, Group, Partials, end_phase }
+import ./waves { row_size }
 
 // Noise band n is the 50 Hz from 50 (n + 1) Hz up. In each frame, its sinusoid is anywhere in that
 // band or the two beside it, which leaves it at a random phase. If it kept to its own band, the
@@ -19,10 +21,14 @@ import ./oscillators { Amplitude, Partial, end_phase }
 const band_width = frame.sample_rate / frame_samples * hertz
 const noise_bands = frame.highest_hz * hertz / band_width - 1
 
+// The arrays are filled out with silence to whole rows.
+const harmonic_slots = 64
+const noise_slots = 96
+
 pub type Synthesizer {
   last: Sound = Sound {},
   cycle: Phase = 0,  // The fundamental's phase.
-  noise_phases: [Phase; noise_bands] = [0; noise_bands],
+  noise_phases: [Phase; noise_slots] = [0; noise_slots],
   random: u32 = 1,
 }
 
@@ -33,36 +39,85 @@ pub fn Synthesizer.play(edit self, next: Frame, edit output: [i16]) {
   require output.size == frame_samples
 
   sound = Sound.of(next)
-  var partials = Partials {}
+  var partials = Partials.new()
   if frame.glides(@last.frame, next) {
-    @cycle = partials.add_harmonics(@last, sound, @cycle)
+    @cycle = add_harmonics(edit partials, @last, sound, @cycle)
   } else {
     // The old voice fades out at its own pitch, while the new one fades in at its own.
-    _ = partials.add_harmonics(@last, @last.muted(), @cycle)
-    @cycle = partials.add_harmonics(sound.muted(), sound, @cycle)
+    _ = add_harmonics(edit partials, @last, @last.muted(), @cycle)
+    @cycle = add_harmonics(edit partials, sound.muted(), sound, @cycle)
   }
 
-  for band in 0..noise_bands {
-    @random = @random *% 1_664_525 +% 1_013_904_223
-    step = u32(band_width * band + ((3 * band_width * Int(@random)) >> 32))
-    (from, to) = (@last.noise[band], sound.noise[band])
-    partials.add(Partial { from, to, phase: @noise_phases[band], step, glide: 0 })
-    @noise_phases[band] = end_phase(@noise_phases[band], step, 0)
-  }
-
-  oscillators.render(partials.items[..partials.count], edit output)
+  @add_noise(edit partials, sound)
+  partials.render(edit output)
   @last = sound
+}
+
+// Every band's phase moves on, whether it's heard or not.
+simd fn Synthesizer.add_noise(edit self, edit partials: Partials, next: Sound) {
+  require partials.count <= 2 * max_harmonics
+
+  simd512.enable()
+  var steps = [u32(0); noise_slots]
+  for band in 0..noise_slots {
+    random = @random *% leaps.factors[band] +% leaps.terms[band]
+    steps[band] = u32(band_width * band) + u32((u64(random) * (3 * band_width)) >> 32)
+  }
+
+  lowest = min(@last.lowest_band, next.lowest_band)
+  for start in lowest..noise_bands by row_size {
+    invariant partials.count <= 2 * max_harmonics + start
+
+    var group = empty_group
+    for k in 0..row_size {
+      group.from[k] = @last.noise[start + k]
+      group.to[k] = next.noise[start + k]
+      group.phase[k] = @noise_phases[start + k]
+      group.step[k] = steps[start + k]
+    }
+
+    partials.add(group, min(noise_bands - start, row_size))
+  }
+
+  for band in 0..noise_slots {
+    @noise_phases[band] = end_phase(@noise_phases[band], steps[band], 0)
+  }
+
+  @random = @random *% leaps.factors[noise_bands - 1] +% leaps.terms[noise_bands - 1]
+}
+
+// Item n takes the random number generator n + 1 steps on at once.
+data Leaps { factors: [u32; noise_slots], terms: [u32; noise_slots] }
+
+const leaps = make_leaps()
+
+fn make_leaps() -> Leaps {
+  var all = Leaps { factors: [0; noise_slots], terms: [0; noise_slots] }
+  var factor = u32(1), term = u32(0)
+  for band in 0..noise_slots {
+    (factor, term) = (factor *% 1_664_525, term *% 1_664_525 +% 1_013_904_223)
+    (all.factors[band], all.terms[band]) = (factor, term)
+  }
+
+  all
 }
 
 // A frame's sinusoids. Item n of `harmonics` and `phases` is for n + 1 times the fundamental.
 type Sound {
   frame: Frame = silence,
-  harmonics: [Amplitude; max_harmonics] = [0; max_harmonics],
-  phases: [Phase; max_harmonics] = [0; max_harmonics],
-  noise: [Amplitude; noise_bands] = [0; noise_bands],
+  harmonics: [Amplitude; harmonic_slots] = [0; harmonic_slots],
+  phases: [Phase; harmonic_slots] = [0; harmonic_slots],
+  noise: [Amplitude; noise_slots] = [0; noise_slots],
+  harmonic_count: HarmonicCount = 0,
+  lowest_band: Band = noise_bands,
 }
 
-fn Sound.muted(self) -> Sound { Sound { ..self, harmonics: [0; max_harmonics] } }
+type HarmonicCount = Int where 0 <= it <= max_harmonics
+type Band = Int where 0 <= it <= noise_bands
+
+fn Sound.muted(self) -> Sound {
+  Sound { ..self, harmonics: [0; harmonic_slots], harmonic_count: 0 }
+}
 
 fn Sound.of(described: Frame) -> Sound {
   var sound = Sound { frame: described }
@@ -77,18 +132,20 @@ fn Sound.of(described: Frame) -> Sound {
     frequency = (n + 1) * spacing
     if frequency > limit { break }
     heights[n] = height_at(described.shape, frequency) + log2(spacing) / 2
+    sound.harmonic_count = n + 1
     sound.phases[n] = phase_at(described.shape, frequency)
   }
 
   for band in 0..noise_bands {
     frequency = band_width * (band + 1) + band_width / 2
     if frequency <= limit { continue }
+    sound.lowest_band = min(sound.lowest_band, band)
     heights[max_harmonics + band] = height_at(described.shape, frequency) + log2(band_width) / 2
   }
 
   amplitudes = amplitudes_at(described.level, heights)
-  sound.harmonics[..].copy_from(amplitudes[..max_harmonics])
-  sound.noise[..].copy_from(amplitudes[max_harmonics..])
+  sound.harmonics[..max_harmonics].copy_from(amplitudes[..max_harmonics])
+  sound.noise[..noise_bands].copy_from(amplitudes[max_harmonics..])
   sound
 }
 
@@ -121,45 +178,44 @@ fn amplitudes_at(level: Level, heights: Heights) -> [Amplitude; max_harmonics + 
   amplitudes
 }
 
-const most_partials = 2 * max_harmonics + noise_bands
-
-type Partials {
-  items: [Partial; most_partials] =
-    [Partial { from: 0, to: 0, phase: 0, step: 0, glide: 0 }; most_partials],
-  count: Size = 0,
-} where count <= most_partials
-
-// Leaves out a partial that's silent throughout.
-fn Partials.add(edit self, partial: Partial) {
-  require @count < most_partials
-  claim @count <= old @count + 1
-
-  if partial.from == 0 and partial.to == 0 { return }
-  @items[@count] = partial
-  @count += 1
+const empty_group = Group {
+  from: [0; row_size],
+  to: [0; row_size],
+  phase: [0; row_size],
+  step: [0; row_size],
+  glide: [0; row_size],
 }
 
 // Joins each harmonic of one sound to the same one of the next, so that it leaves the first and
 // reaches the second at that sound's phase. Returns the fundamental's phase at the end.
-fn Partials.add_harmonics(edit self, from: Sound, to: Sound, cycle: Phase) -> Phase {
-  require @count + max_harmonics <= most_partials
-  claim @count <= old @count + max_harmonics
+simd fn add_harmonics(edit partials: Partials, from: Sound, to: Sound, cycle: Phase) -> Phase {
+  require partials.count <= max_harmonics
+  claim partials.count <= old partials.count + max_harmonics
 
+  simd512.enable()
   first_step = frame.fundamental(from.frame.pitch)
   step = u32(first_step)
   glide = u32.wrap((frame.fundamental(to.frame.pitch) - first_step) / frame_samples)
-  for n in 0..max_harmonics {
-    // A harmonic that's only at one end keeps that end's phase. Any other turns the short way.
-    start = if from.harmonics[n] > 0 { from.phases[n] } else { to.phases[n] }
-    turn = if to.harmonics[n] > 0 { i32.wrap(to.phases[n] -% start) } else { 0 }
-    multiple = u32(n + 1)
-    @add(Partial {
-      from: from.harmonics[n],
-      to: to.harmonics[n],
-      phase: multiple *% cycle +% start,
-      step: multiple *% step +% u32.wrap(turn / frame_samples),
-      glide: multiple *% glide,
-    })
+  count = max(from.harmonic_count, to.harmonic_count)
+  for first in 0..count by row_size {
+    invariant partials.count <= old partials.count + first
+
+    var group = empty_group
+    for k in 0..row_size {
+      // A harmonic that's only at one end keeps that end's phase. Any other turns the short way.
+      n = first + k
+      (before, after) = (from.phases[n], to.phases[n])
+      start = if from.harmonics[n] > 0 { before } else { after }
+      turn = if to.harmonics[n] > 0 { i32.wrap(after -% start) } else { 0 }
+      multiple = u32(n + 1)
+      group.from[k] = from.harmonics[n]
+      group.to[k] = to.harmonics[n]
+      group.phase[k] = multiple *% cycle +% start
+      group.step[k] = multiple *% step +% u32.wrap(turn / frame_samples)
+      group.glide[k] = multiple *% glide
+    }
+
+    partials.add(group, min(count - first, row_size))
   }
 
   end_phase(cycle, step, glide)

@@ -2,6 +2,9 @@ import ./analysis
 import ./frame { Voicing }
 import ./helpers { root_mean_square, window_at }
 import ./pitch
+import ./plain/synthesis as plain
+import ./packet { Segment }
+import ./quantiser
 
 const vowel = Frame {
   pitch: 256,
@@ -77,4 +80,34 @@ test "noise doesn't repeat from frame to frame" {
 
 test "any frames can be played, and two silent ones give silence" (frames: [Frame; 3]) {
   expect played(frames.list() + [silence, silence])[640..] == [0; 160]
+}
+
+fn expect_plain_answer(frames: [Frame]) {
+  var synthesizer = plain.Synthesizer.new(), expected = List.filled(160 * frames.size, i16(0))
+  for i, next in frames {
+    synthesizer.play(next, edit expected[160 * i..160 * (i + 1)])
+  }
+
+  expect played(frames) == expected
+}
+
+test "any frames give exactly the plain version's samples" (frames: [Frame; 3]) {
+  expect_plain_answer(frames)
+}
+
+test "so do those that a packet can hold, gliding or not" (segments: [Segment; 3], rise: u8) {
+  expect_plain_answer(segments.flat_map(segment => {
+    key = quantiser.key_frame(segment)
+    [key, Frame { ..key, pitch: min(key.pitch + rise % 80, frame.highest_pitch) }].list()
+  }))
+}
+
+test "so does every pitch" {
+  set_time_limit(120s)
+  voicing = each(Voicing.low, :middle, :full)
+  expect_plain_answer(List.filled_by(frame.highest_pitch + 1, pitch => Frame {
+    ..vowel,
+    pitch,
+    voicing,
+  }))
 }

@@ -1,0 +1,164 @@
+// The plain version of ../synthesis.stet, which the tests compare it with.
+//
+// Below a frame's voicing limit they're the harmonics of its pitch, and their phases carry on
+// smoothly from the last frame. Above it they're 50 Hz apart, and their phases are scattered.
+
+import ../envelope { height_at, phase_at }
+import ../fixed { Gain, Phase, attenuation, gain_bits, log2, octave }
+import ../frame {
+  Frame, Frequency, Fundamental, Level, frame_samples, harmonic_count, hertz, max_harmonics,
+  silence,
+}
+import ./oscillators { Amplitude, Partial, end_phase }
+
+// Noise band n is the 50 Hz from 50 (n + 1) Hz up. In each frame, its sinusoid is anywhere in that
+// band or the two beside it, which leaves it at a random phase. If it kept to its own band, the
+// noise would hum at 50 Hz.
+const band_width = frame.sample_rate / frame_samples * hertz
+const noise_bands = frame.highest_hz * hertz / band_width - 1
+
+pub type Synthesizer {
+  last: Sound = Sound {},
+  cycle: Phase = 0,  // The fundamental's phase.
+  noise_phases: [Phase; noise_bands] = [0; noise_bands],
+  random: u32 = 1,
+}
+
+pub fn Synthesizer.new() -> Synthesizer { Synthesizer {} }
+
+// Writes the 20 ms that lead from the last frame to this one.
+pub fn Synthesizer.play(edit self, next: Frame, edit output: [i16]) {
+  require output.size == frame_samples
+
+  sound = Sound.of(next)
+  var partials = Partials {}
+  if frame.glides(@last.frame, next) {
+    @cycle = partials.add_harmonics(@last, sound, @cycle)
+  } else {
+    // The old voice fades out at its own pitch, while the new one fades in at its own.
+    _ = partials.add_harmonics(@last, @last.muted(), @cycle)
+    @cycle = partials.add_harmonics(sound.muted(), sound, @cycle)
+  }
+
+  for band in 0..noise_bands {
+    @random = @random *% 1_664_525 +% 1_013_904_223
+    step = u32(band_width * band + ((3 * band_width * Int(@random)) >> 32))
+    (from, to) = (@last.noise[band], sound.noise[band])
+    partials.add(Partial { from, to, phase: @noise_phases[band], step, glide: 0 })
+    @noise_phases[band] = end_phase(@noise_phases[band], step, 0)
+  }
+
+  oscillators.render(partials.items[..partials.count], edit output)
+  @last = sound
+}
+
+// A frame's sinusoids. Item n of `harmonics` and `phases` is for n + 1 times the fundamental.
+type Sound {
+  frame: Frame = silence,
+  harmonics: [Amplitude; max_harmonics] = [0; max_harmonics],
+  phases: [Phase; max_harmonics] = [0; max_harmonics],
+  noise: [Amplitude; noise_bands] = [0; noise_bands],
+}
+
+fn Sound.muted(self) -> Sound { Sound { ..self, harmonics: [0; max_harmonics] } }
+
+fn Sound.of(described: Frame) -> Sound {
+  var sound = Sound { frame: described }
+  if described.level == 0 { return sound }
+
+  spacing = frame.fundamental(described.pitch)
+  limit = described.voicing.limit_hz * hertz
+  var heights: Heights = [absent; max_harmonics + noise_bands]
+
+  // The shape is of power per hertz, so a sinusoid that stands for more hertz is larger.
+  for n in 0..harmonic_count(spacing) {
+    frequency = (n + 1) * spacing
+    if frequency > limit { break }
+    heights[n] = height_at(described.shape, frequency) + log2(spacing) / 2
+    sound.phases[n] = phase_at(described.shape, frequency)
+  }
+
+  for band in 0..noise_bands {
+    frequency = band_width * (band + 1) + band_width / 2
+    if frequency <= limit { continue }
+    heights[max_harmonics + band] = height_at(described.shape, frequency) + log2(band_width) / 2
+  }
+
+  amplitudes = amplitudes_at(described.level, heights)
+  sound.harmonics[..].copy_from(amplitudes[..max_harmonics])
+  sound.noise[..].copy_from(amplitudes[max_harmonics..])
+  sound
+}
+
+// The logarithms of the harmonics' amplitudes and then the noise's, on any common scale.
+type Heights = [Height; max_harmonics + noise_bands]
+type Height = Int where absent <= it <= -absent
+const absent = -2 * envelope.tallest
+
+// Scales sinusoids so that they add up to a level, however roughly their shape was quantised.
+fn amplitudes_at(level: Level, heights: Heights) -> [Amplitude; max_harmonics + noise_bands] {
+  var highest = 0
+  for i, height in heights {
+    if height > heights[highest] { highest = i }
+  }
+
+  // These gains are relative to the highest sinusoid, whose own power starts the sum.
+  var gains: [Gain; max_harmonics + noise_bands] = [0; max_harmonics + noise_bands]
+  var power = 1 << (2 * gain_bits)
+  for i, height in heights {
+    gains[i] = attenuation(heights[highest] - height)
+    if i != highest { power += gains[i] * gains[i] }
+  }
+
+  // One sinusoid alone would be half an octave above the level. The largest is 16 octaves.
+  alone = attenuation(16 * octave - (level + octave / 2))
+  scale: Gain = (alone << gain_bits) / power.isqrt()
+
+  var amplitudes: [Amplitude; max_harmonics + noise_bands] = [0; max_harmonics + noise_bands]
+  for i, gain in gains { amplitudes[i] = i32((gain * scale) >> gain_bits) }
+  amplitudes
+}
+
+const most_partials = 2 * max_harmonics + noise_bands
+
+type Partials {
+  items: [Partial; most_partials] =
+    [Partial { from: 0, to: 0, phase: 0, step: 0, glide: 0 }; most_partials],
+  count: Size = 0,
+} where count <= most_partials
+
+// Leaves out a partial that's silent throughout.
+fn Partials.add(edit self, partial: Partial) {
+  require @count < most_partials
+  claim @count <= old @count + 1
+
+  if partial.from == 0 and partial.to == 0 { return }
+  @items[@count] = partial
+  @count += 1
+}
+
+// Joins each harmonic of one sound to the same one of the next, so that it leaves the first and
+// reaches the second at that sound's phase. Returns the fundamental's phase at the end.
+fn Partials.add_harmonics(edit self, from: Sound, to: Sound, cycle: Phase) -> Phase {
+  require @count + max_harmonics <= most_partials
+  claim @count <= old @count + max_harmonics
+
+  first_step = frame.fundamental(from.frame.pitch)
+  step = u32(first_step)
+  glide = u32.wrap((frame.fundamental(to.frame.pitch) - first_step) / frame_samples)
+  for n in 0..max_harmonics {
+    // A harmonic that's only at one end keeps that end's phase. Any other turns the short way.
+    start = if from.harmonics[n] > 0 { from.phases[n] } else { to.phases[n] }
+    turn = if to.harmonics[n] > 0 { i32.wrap(to.phases[n] -% start) } else { 0 }
+    multiple = u32(n + 1)
+    @add(Partial {
+      from: from.harmonics[n],
+      to: to.harmonics[n],
+      phase: multiple *% cycle +% start,
+      step: multiple *% step +% u32.wrap(turn / frame_samples),
+      glide: multiple *% glide,
+    })
+  }
+
+  end_phase(cycle, step, glide)
+}
