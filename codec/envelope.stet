@@ -11,10 +11,11 @@
 must not panic
 
 import math { pi, tau }
-import ./fixed { Phase, cosine, log2, nearest, octave, sine, unit_bits }
+import ./fixed { Phase, cosine, log2, nearest, octave, unit_bits }
 import ./frame { Frequency, Fundamental, Shape, harmonic_count, max_harmonics }
 import ./packet { shape_terms }
 import ./spectrum { Spectrum, power_between }
+import ./waves { Phases, row_size }
 
 // The curve is sampled at this many points, which are evenly spaced in w.
 const points = 64
@@ -65,30 +66,81 @@ fn measure_harmonics(spectrum: Spectrum, spacing: Fundamental) -> Harmonics {
   harmonics
 }
 
-pub const tallest = shape_terms * 64 * octave
-pub type Height = Int where -tallest <= it <= tallest
+pub const tallest = 1 << 19
+pub type Height = i32 where -tallest <= it <= tallest
+pub type Heights = [Height; row_size]
+pub type Frequencies = [u32; row_size]
 
-// Returns the logarithm of the amplitude at a frequency, relative to the curve's mean.
-pub fn height_at(shape: Shape, frequency: Frequency) -> Height {
-  angle = warped(frequency)
-  var total = 0
-  for term, size in shape { total += size * cosine(angle *% u32(term + 1)) }
-  total >> unit_bits
+// The value of each term's cosine at 16 frequencies, with the terms in pairs. A value is
+// `256 * high + low`, so that a whole series adds up in 32 bits.
+pub data Basis { high: [Pieces; shape_terms / 2], low: [Pieces; shape_terms / 2] }
+type Piece = i16 where -256 <= it <= 256
+type Pieces = [Piece; 2 * row_size]
+
+pub inline fn cosines_at(frequencies: Frequencies) -> Basis { basis(frequencies, 1 << 30) }
+
+// Returns the logarithms of the amplitudes at a basis's frequencies, relative to the curve's mean.
+pub inline fn heights_at(shape: Shape, cosines: Basis) -> Heights {
+  var high = [i32(0); row_size], low = [i32(0); row_size], heights: Heights = [0; row_size]
+  for pair in 0..shape_terms / 2 {
+    invariant high.all(sum => -(pair << 23) <= sum <= pair << 23)
+    invariant low.all(sum => -(pair << 23) <= sum <= pair << 23)
+
+    (a, b) = (i32(i16(shape[2 * pair])), i32(i16(shape[2 * pair + 1])))
+    for k in 0..row_size {
+      high[k] += i32(cosines.high[pair][2 * k]) * a + i32(cosines.high[pair][2 * k + 1]) * b
+    }
+
+    for k in 0..row_size {
+      low[k] += i32(cosines.low[pair][2 * k]) * a + i32(cosines.low[pair][2 * k + 1]) * b
+    }
+  }
+
+  for k in 0..row_size { heights[k] = (high[k] + (low[k] >> 8)) >> (unit_bits - 8) }
+  heights
 }
 
-// Returns the phase that a throat with this shape would give a harmonic. No phases are sent, but a
-// throat is close to a minimum-phase filter, whose phase is the same series with sines.
-pub fn phase_at(shape: Shape, frequency: Frequency) -> Phase {
-  angle = warped(frequency)
-  var total = 0
-  for term, size in shape { total -= size * sine(angle *% u32(term + 1)) }
-  u32.wrap((total >> unit_bits) * phase_per_unit)
+// Returns the phases that a throat with this shape would give some harmonics. No phases are sent,
+// but a throat is close to a minimum-phase filter, whose phase is the same series with negated
+// sines.
+pub inline fn phases_at(shape: Shape, frequencies: Frequencies) -> Phases {
+  series = heights_at(shape, basis(frequencies, 1 << 31))
+  var phases = [u32(0); row_size]
+  for k in 0..row_size { phases[k] = u32.wrap(series[k]) *% u32(phase_per_unit) }
+  phases
+}
+
+// Returns the sine of each term's angle plus `lead`.
+inline fn basis(frequencies: Frequencies, lead: Phase) -> Basis {
+  var angles = [u32(0); row_size], even = [lead; row_size], odd = [lead; row_size]
+  for k in 0..row_size { angles[k] = warped_angles[(frequencies[k] >> 22) % 512] }
+
+  var all = Basis {
+    high: [[0; 2 * row_size]; shape_terms / 2],
+    low: [[0; 2 * row_size]; shape_terms / 2],
+  }
+
+  for pair in 0..shape_terms / 2 {
+    for k in 0..row_size { even[k] = odd[k] +% angles[k] }
+    for k in 0..row_size { odd[k] = even[k] +% angles[k] }
+    positions = waves.positions_of(even, odd)
+    var sines = [i16(0); 2 * row_size]
+    var high: Pieces = [0; 2 * row_size]
+    var low: Pieces = [0; 2 * row_size]
+    for k in 0..2 * row_size { sines[k] = waves.short_sine(positions[k]) }
+    for k in 0..2 * row_size { high[k] = sines[k] >> 8 }
+    for k in 0..2 * row_size {
+      low[k] = (sines[k] & 255) + if positions[k] == waves.crest { i16(1) } else { 0 }
+    }
+
+    (all.high[pair], all.low[pair]) = (high, low)
+  }
+
+  all
 }
 
 // An octave of amplitude goes with ln 2 radians of phase.
 const phase_per_unit = nearest(F64(1 << 32) / tau * F64(2).ln() / F64(octave), 0, 1 << 21)
-
-inline fn warped(frequency: Frequency) -> Phase { warped_angles[frequency >> 22] }
 
 const warped_angles = make_warped_angles()
 const point_frequencies = make_point_frequencies()

@@ -1,5 +1,6 @@
 import ./frame { hertz }
 import ./helpers { window_at }
+import ./plain/envelope as plain
 
 const known_shape: Shape = [400, -150, 100, 0, -120, 60, 0, 50, -40, 0, 30, -20]
 
@@ -18,8 +19,24 @@ fn plain_response(shape: Shape, hz: F64) -> (F64, F64) {
 test "heights and phases follow the series" {
   for hz in 60..3800 by 7 {
     (height, phase) = plain_response(known_shape, F64(hz))
-    expect (F64(height_at(known_shape, hz * hertz)) - height).abs() < 20.0
-    expect (tau * F64(phase_at(known_shape, hz * hertz)) / F64(1 << 32) - phase).cos() > 0.998
+    expect (F64(heights_at(known_shape, cosines_at([u32(hz * hertz); 16]))[0]) - height).abs()
+      < 20.0
+    expect (
+      tau * F64(phases_at(known_shape, [u32(hz * hertz); 16])[0]) / F64(1 << 32) - phase
+    ).cos() > 0.998
+  }
+}
+
+test "heights and phases are exactly the plain version's, at every frequency" (shape: Shape) {
+  for row in 0..512 / row_size {
+    var frequencies = [u32(0); row_size]
+    for k in 0..row_size { frequencies[k] = u32(row_size * row + k) << 22 }
+    heights = heights_at(shape, cosines_at(frequencies))
+    phases = phases_at(shape, frequencies)
+    for k, frequency in frequencies {
+      expect heights[k] == plain.height_at(shape, frequency)
+      expect phases[k] == plain.phase_at(shape, frequency)
+    }
   }
 }
 

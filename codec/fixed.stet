@@ -12,6 +12,7 @@ pub const octave = 256
 // A gain from 0 to 1, in units of 2^-24.
 pub const gain_bits = 24
 pub type Gain = Int where 0 <= it <= 1 << gain_bits
+pub type LaneGain = u32 where it <= 1 << gain_bits
 
 // An angle, in which 2^32 is a whole turn. It's the one quantity that's meant to wrap around.
 pub type Phase = u32
@@ -39,6 +40,11 @@ pub fn attenuation(drop: Int) -> Gain {
   gain_fractions[drop % octave] >> (drop / octave)
 }
 
+// The same gain, in a form that suits a vector's lanes.
+pub inline fn lane_attenuation(drop: u32) -> LaneGain {
+  gain_fractions[drop % octave] >> min(drop / octave, 31)
+}
+
 pub inline fn sine(phase: Phase) -> Unit { sines[phase >> 22] }
 
 pub inline fn cosine(phase: Phase) -> Unit { sines[((phase >> 22) + 256) % 1024] }
@@ -56,10 +62,10 @@ fn make_log_fractions() -> [u8; 256] {
   fractions
 }
 
-fn make_gain_fractions() -> [Gain; octave] {
-  var gains: [Gain; octave] = [0; octave]
+fn make_gain_fractions() -> [LaneGain; octave] {
+  var gains: [LaneGain; octave] = [0; octave]
   for i in 0..octave {
-    gains[i] = nearest((F64(gain_bits) - F64(i) / F64(octave)).exp2(), 0, 1 << gain_bits)
+    gains[i] = u32(nearest((F64(gain_bits) - F64(i) / F64(octave)).exp2(), 0, 1 << gain_bits))
   }
 
   gains

@@ -5,47 +5,49 @@
 
 must not panic
 
+import cpu/simd
 import cpu/simd512
-import ./envelope { height_at, phase_at }
-import ./fixed { Gain, Phase, attenuation, gain_bits, log2, octave }
-import ./frame {
-  Frame, Frequency, Fundamental, Level, frame_samples, harmonic_count, hertz, max_harmonics,
-  silence,
-}
+import ./envelope { Basis, Frequencies }
+import ./fixed { Gain, LaneGain, Phase, attenuation, gain_bits, lane_attenuation, log2, octave }
+import ./frame { Frame, Level, frame_samples, hertz, max_harmonics, silence }
 import ./oscillators { Amplitude, Group, Partials, end_phase }
 import ./waves { row_size }
 
-// Noise band n is the 50 Hz from 50 (n + 1) Hz up. In each frame, its sinusoid is anywhere in that
-// band or the two beside it, which leaves it at a random phase. If it kept to its own band, the
-// noise would hum at 50 Hz.
+// Each noise band is 50 Hz wide. In each frame, its sinusoid is anywhere in that band or the two
+// beside it, which leaves it at a random phase. If it kept to its own band, the noise would hum at
+// 50 Hz.
 const band_width = frame.sample_rate / frame_samples * hertz
 const noise_bands = frame.highest_hz * hertz / band_width - 1
 
-// The arrays are filled out with silence to whole rows.
-const harmonic_slots = 64
-const noise_slots = 96
+// Harmonics count up from the fundamental, and bands count down from the highest, so a frame uses
+// the first few of each. Their arrays are filled out to whole rows.
+const harmonic_rows = 4
+const noise_rows = 5
+type HarmonicCount = Int where 0 <= it <= max_harmonics
+type BandCount = Int where 0 <= it <= noise_bands
 
 pub type Synthesizer {
   last: Sound = Sound {},
   cycle: Phase = 0,  // The fundamental's phase.
-  noise_phases: [Phase; noise_slots] = [0; noise_slots],
+  noise_phases: [[Phase; row_size]; noise_rows] = [[0; row_size]; noise_rows],
   random: u32 = 1,
 }
 
 pub fn Synthesizer.new() -> Synthesizer { Synthesizer {} }
 
 // Writes the 20 ms that lead from the last frame to this one.
-pub fn Synthesizer.play(edit self, next: Frame, edit output: [i16]) {
+pub simd fn Synthesizer.play(edit self, next: Frame, edit output: [i16]) {
   require output.size == frame_samples
 
+  simd512.enable()
   sound = Sound.of(next)
   var partials = Partials.new()
   if frame.glides(@last.frame, next) {
-    @cycle = add_harmonics(edit partials, @last, sound, @cycle)
+    @cycle = add_harmonics(edit partials, @last, sound, :both, @cycle)
   } else {
     // The old voice fades out at its own pitch, while the new one fades in at its own.
-    _ = add_harmonics(edit partials, @last, @last.muted(), @cycle)
-    @cycle = add_harmonics(edit partials, sound.muted(), sound, @cycle)
+    _ = add_harmonics(edit partials, @last, @last, :first, @cycle)
+    @cycle = add_harmonics(edit partials, sound, sound, :last, @cycle)
   }
 
   @add_noise(edit partials, sound)
@@ -53,132 +55,79 @@ pub fn Synthesizer.play(edit self, next: Frame, edit output: [i16]) {
   @last = sound
 }
 
-// Every band's phase moves on, whether it's heard or not.
-simd fn Synthesizer.add_noise(edit self, edit partials: Partials, next: Sound) {
-  require partials.count <= 2 * max_harmonics
+// The ends of a frame at which a voice is heard.
+type Ends = first | last | both
 
-  simd512.enable()
-  var steps = [u32(0); noise_slots]
-  for band in 0..noise_slots {
-    random = @random *% leaps.factors[band] +% leaps.terms[band]
-    steps[band] = u32(band_width * band) + u32((u64(random) * (3 * band_width)) >> 32)
-  }
+// Joins each harmonic of one sound to the same one of the next, so that it leaves the first and
+// reaches the second at that sound's phase. Returns the fundamental's phase at the end.
+inline fn add_harmonics(
+  edit partials: Partials,
+  from: Sound,
+  to: Sound,
+  ends: Ends,
+  cycle: Phase,
+) -> Phase {
+  require partials.count <= max_harmonics
+  claim partials.count <= old partials.count + max_harmonics
 
-  lowest = min(@last.lowest_band, next.lowest_band)
-  for start in lowest..noise_bands by row_size {
-    invariant partials.count <= 2 * max_harmonics + start
+  first_step = frame.fundamental(from.frame.pitch)
+  step = u32(first_step)
+  glide = u32.wrap((frame.fundamental(to.frame.pitch) - first_step) / frame_samples)
+  count = max(from.harmonic_count, to.harmonic_count)
+  for row in 0..count.ceil_div(row_size) {
+    invariant partials.count <= old partials.count + min(row_size * row, count)
 
-    var group = empty_group
+    var group = silent_group
+    if ends != :last { group.from = from.harmonics[row] }
+    if ends != :first { group.to = to.harmonics[row] }
     for k in 0..row_size {
-      group.from[k] = @last.noise[start + k]
-      group.to[k] = next.noise[start + k]
-      group.phase[k] = @noise_phases[start + k]
-      group.step[k] = steps[start + k]
+      // A harmonic that's only at one end keeps that end's phase. Any other turns the short way.
+      (before, after) = (from.phases[row][k], to.phases[row][k])
+      start = if group.from[k] > 0 { before } else { after }
+      turn = if group.to[k] > 0 { i32.wrap(after -% start) } else { 0 }
+      multiple = u32(row_size * row) + u32(k + 1)
+      group.phase[k] = multiple *% cycle +% start
+      group.step[k] = multiple *% step +% u32.wrap(turn / frame_samples)
+      group.glide[k] = multiple *% glide
     }
 
-    partials.add(group, min(noise_bands - start, row_size))
+    partials.add(group, min(count - row_size * row, row_size))
   }
 
-  for band in 0..noise_slots {
-    @noise_phases[band] = end_phase(@noise_phases[band], steps[band], 0)
-  }
-
-  @random = @random *% leaps.factors[noise_bands - 1] +% leaps.terms[noise_bands - 1]
+  end_phase(cycle, step, glide)
 }
 
-// Item n takes the random number generator n + 1 steps on at once.
-data Leaps { factors: [u32; noise_slots], terms: [u32; noise_slots] }
+// Every band's phase moves on, whether it's heard or not.
+inline fn Synthesizer.add_noise(edit self, edit partials: Partials, next: Sound) {
+  require partials.count <= 2 * max_harmonics
 
-const leaps = make_leaps()
+  count = max(@last.band_count, next.band_count)
+  for row in 0..noise_rows {
+    invariant partials.count <= 2 * max_harmonics + row_size * row
 
-fn make_leaps() -> Leaps {
-  var all = Leaps { factors: [0; noise_slots], terms: [0; noise_slots] }
-  var factor = u32(1), term = u32(0)
-  for band in 0..noise_slots {
-    (factor, term) = (factor *% 1_664_525, term *% 1_664_525 +% 1_013_904_223)
-    (all.factors[band], all.terms[band]) = (factor, term)
+    var group = Group {
+      ..silent_group,
+      from: @last.noise[row],
+      to: next.noise[row],
+      phase: @noise_phases[row],
+    }
+
+    for k in 0..row_size {
+      random = @random *% bands[row].factors[k] +% bands[row].terms[k]
+      group.step[k] = bands[row].lowest_steps[k] +% u32((u64(random) * (3 * band_width)) >> 32)
+    }
+
+    for k in 0..row_size {
+      @noise_phases[row][k] = end_phase(group.phase[k], group.step[k], 0)
+    }
+
+    if count > row_size * row { partials.add(group, min(count - row_size * row, row_size)) }
   }
 
-  all
+  @random = @random *% bands[0].factors[0] +% bands[0].terms[0]
 }
 
-// A frame's sinusoids. Item n of `harmonics` and `phases` is for n + 1 times the fundamental.
-type Sound {
-  frame: Frame = silence,
-  harmonics: [Amplitude; harmonic_slots] = [0; harmonic_slots],
-  phases: [Phase; harmonic_slots] = [0; harmonic_slots],
-  noise: [Amplitude; noise_slots] = [0; noise_slots],
-  harmonic_count: HarmonicCount = 0,
-  lowest_band: Band = noise_bands,
-}
-
-type HarmonicCount = Int where 0 <= it <= max_harmonics
-type Band = Int where 0 <= it <= noise_bands
-
-fn Sound.muted(self) -> Sound {
-  Sound { ..self, harmonics: [0; harmonic_slots], harmonic_count: 0 }
-}
-
-fn Sound.of(described: Frame) -> Sound {
-  var sound = Sound { frame: described }
-  if described.level == 0 { return sound }
-
-  spacing = frame.fundamental(described.pitch)
-  limit = described.voicing.limit_hz * hertz
-  var heights: Heights = [absent; max_harmonics + noise_bands]
-
-  // The shape is of power per hertz, so a sinusoid that stands for more hertz is larger.
-  for n in 0..harmonic_count(spacing) {
-    frequency = (n + 1) * spacing
-    if frequency > limit { break }
-    heights[n] = height_at(described.shape, frequency) + log2(spacing) / 2
-    sound.harmonic_count = n + 1
-    sound.phases[n] = phase_at(described.shape, frequency)
-  }
-
-  for band in 0..noise_bands {
-    frequency = band_width * (band + 1) + band_width / 2
-    if frequency <= limit { continue }
-    sound.lowest_band = min(sound.lowest_band, band)
-    heights[max_harmonics + band] = height_at(described.shape, frequency) + log2(band_width) / 2
-  }
-
-  amplitudes = amplitudes_at(described.level, heights)
-  sound.harmonics[..max_harmonics].copy_from(amplitudes[..max_harmonics])
-  sound.noise[..noise_bands].copy_from(amplitudes[max_harmonics..])
-  sound
-}
-
-// The logarithms of the harmonics' amplitudes and then the noise's, on any common scale.
-type Heights = [Height; max_harmonics + noise_bands]
-type Height = Int where absent <= it <= -absent
-const absent = -2 * envelope.tallest
-
-// Scales sinusoids so that they add up to a level, however roughly their shape was quantised.
-fn amplitudes_at(level: Level, heights: Heights) -> [Amplitude; max_harmonics + noise_bands] {
-  var highest = 0
-  for i, height in heights {
-    if height > heights[highest] { highest = i }
-  }
-
-  // These gains are relative to the highest sinusoid, whose own power starts the sum.
-  var gains: [Gain; max_harmonics + noise_bands] = [0; max_harmonics + noise_bands]
-  var power = 1 << (2 * gain_bits)
-  for i, height in heights {
-    gains[i] = attenuation(heights[highest] - height)
-    if i != highest { power += gains[i] * gains[i] }
-  }
-
-  // One sinusoid alone would be half an octave above the level. The largest is 16 octaves.
-  alone = attenuation(16 * octave - (level + octave / 2))
-  scale: Gain = (alone << gain_bits) / power.isqrt()
-
-  var amplitudes: [Amplitude; max_harmonics + noise_bands] = [0; max_harmonics + noise_bands]
-  for i, gain in gains { amplitudes[i] = i32((gain * scale) >> gain_bits) }
-  amplitudes
-}
-
-const empty_group = Group {
+const silent_group = Group {
   from: [0; row_size],
   to: [0; row_size],
   phase: [0; row_size],
@@ -186,37 +135,157 @@ const empty_group = Group {
   glide: [0; row_size],
 }
 
-// Joins each harmonic of one sound to the same one of the next, so that it leaves the first and
-// reaches the second at that sound's phase. Returns the fundamental's phase at the end.
-simd fn add_harmonics(edit partials: Partials, from: Sound, to: Sound, cycle: Phase) -> Phase {
-  require partials.count <= max_harmonics
-  claim partials.count <= old partials.count + max_harmonics
+// A row of bands. They draw a random number each, from the lowest band up, and a band's factor and
+// term take the generator straight to its number.
+data Bands { lowest_steps: [Phase; row_size], factors: [u32; row_size], terms: [u32; row_size] }
 
-  simd512.enable()
-  first_step = frame.fundamental(from.frame.pitch)
-  step = u32(first_step)
-  glide = u32.wrap((frame.fundamental(to.frame.pitch) - first_step) / frame_samples)
-  count = max(from.harmonic_count, to.harmonic_count)
-  for first in 0..count by row_size {
-    invariant partials.count <= old partials.count + first
+const bands = make_bands()
+const band_cosines = make_band_cosines()
 
-    var group = empty_group
-    for k in 0..row_size {
-      // A harmonic that's only at one end keeps that end's phase. Any other turns the short way.
-      n = first + k
-      (before, after) = (from.phases[n], to.phases[n])
-      start = if from.harmonics[n] > 0 { before } else { after }
-      turn = if to.harmonics[n] > 0 { i32.wrap(after -% start) } else { 0 }
-      multiple = u32(n + 1)
-      group.from[k] = from.harmonics[n]
-      group.to[k] = to.harmonics[n]
-      group.phase[k] = multiple *% cycle +% start
-      group.step[k] = multiple *% step +% u32.wrap(turn / frame_samples)
-      group.glide[k] = multiple *% glide
-    }
+fn make_bands() -> [Bands; noise_rows] {
+  var all = [Bands {
+    lowest_steps: [0; row_size],
+    factors: [0; row_size],
+    terms: [0; row_size],
+  }; noise_rows]
 
-    partials.add(group, min(count - first, row_size))
+  var factor = u32(1), term = u32(0)
+  for below in 0..noise_bands {
+    (factor, term) = (factor *% 1_664_525, term *% 1_664_525 +% 1_013_904_223)
+    band = noise_bands - 1 - below
+    edit row = all[band / row_size]
+    row.lowest_steps[band % row_size] = u32(band_width * below)
+    row.factors[band % row_size] = factor
+    row.terms[band % row_size] = term
   }
 
-  end_phase(cycle, step, glide)
+  all
+}
+
+fn make_band_cosines() -> [Basis; noise_rows] {
+  var all = [envelope.cosines_at([0; row_size]); noise_rows]
+  for row in 0..noise_rows {
+    var middles = [u32(0); row_size]
+    for k in 0..row_size {
+      middles[k] = bands[row].lowest_steps[k] +% (3 * band_width / 2)
+    }
+
+    all[row] = envelope.cosines_at(middles)
+  }
+
+  all
+}
+
+// A frame's sinusoids. Those past the counts are silent.
+type Sound {
+  harmonics: [[Amplitude; row_size]; harmonic_rows] = [[0; row_size]; harmonic_rows],
+  phases: [[Phase; row_size]; harmonic_rows] = [[0; row_size]; harmonic_rows],
+  noise: [[Amplitude; row_size]; noise_rows] = [[0; row_size]; noise_rows],
+  harmonic_count: HarmonicCount = 0,
+  band_count: BandCount = 0,
+  frame: Frame = silence,
+}
+
+// The logarithms of the sinusoids' amplitudes, on any common scale.
+type Height = i32 where absent <= it <= -absent
+type Heights = [Height; row_size]
+const absent = -2 * envelope.tallest
+
+simd fn Sound.of(described: Frame) -> Sound {
+  simd512.enable()
+  simd.enable_gathers()
+  var sound = Sound { frame: described }
+  if described.level == 0 { return sound }
+
+  spacing = frame.fundamental(described.pitch)
+  limit = described.voicing.limit_hz * hertz
+  harmonic_count = limit / spacing
+  band_count = noise_bands - max(limit - band_width / 2, 0) / band_width
+  (sound.harmonic_count, sound.band_count) = (harmonic_count, band_count)
+  voiced_rows = harmonic_count.ceil_div(row_size)
+  used_rows = voiced_rows + band_count.ceil_div(row_size)
+
+  // The shape is of power per hertz, so a sinusoid that stands for more hertz is larger.
+  var heights: [Heights; harmonic_rows + noise_rows] =
+    [[absent; row_size]; harmonic_rows + noise_rows]
+  for row in 0..voiced_rows {
+    var frequencies = [u32(0); row_size]
+    for k in 0..row_size {
+      frequencies[k] = (u32(row_size * row) + u32(k + 1)) *% u32(spacing)
+    }
+
+    curve = envelope.heights_at(described.shape, envelope.cosines_at(frequencies))
+    heights[row] = raised(curve, log2(spacing) / 2, harmonic_count - row_size * row)
+    sound.phases[row] = envelope.phases_at(described.shape, frequencies)
+  }
+
+  for row in 0..used_rows - voiced_rows {
+    curve = envelope.heights_at(described.shape, band_cosines[row])
+    heights[voiced_rows + row] = raised(curve, log2(band_width) / 2, band_count - row_size * row)
+  }
+
+  // These gains are relative to the highest sinusoid.
+  top = highest(heights[..used_rows])
+  var gains: [[LaneGain; row_size]; harmonic_rows + noise_rows] =
+    [[0; row_size]; harmonic_rows + noise_rows]
+  var power = 0
+  for row in 0..used_rows {
+    invariant 0 <= power <= row << 52
+
+    for k in 0..row_size {
+      gains[row][k] = lane_attenuation((top - heights[row][k]).abs())
+    }
+
+    power += sum_of_squares(gains[row])
+  }
+
+  scale = scale_for(described.level, power)
+  for row in 0..voiced_rows { sound.harmonics[row] = scaled(gains[row], scale) }
+  for row in 0..used_rows - voiced_rows {
+    sound.noise[row] = scaled(gains[voiced_rows + row], scale)
+  }
+
+  sound
+}
+
+// Raises a curve's first few heights, and leaves out the rest.
+inline fn raised(curve: envelope.Heights, rise: Int, count: Int) -> Heights {
+  var heights: Heights = [0; row_size]
+  for k in 0..row_size {
+    heights[k] = if i32(k) < i32(count) { curve[k] + i32(rise) } else { absent }
+  }
+
+  heights
+}
+
+inline fn highest(heights: [Heights]) -> Height {
+  var tops: Heights = [absent; row_size], top: Height = absent
+  for row in heights {
+    for k in 0..row_size { tops[k] = max(tops[k], row[k]) }
+  }
+
+  for k in 0..row_size { top = max(top, tops[k]) }
+  top
+}
+
+inline fn sum_of_squares(gains: [LaneGain; row_size]) -> Int {
+  claim 0 <= result <= 1 << 52
+
+  var total = 0
+  for gain in gains { total += Int(gain) * gain }
+  total
+}
+
+// Returns the gain that makes sinusoids add up to a level, however roughly their shape was
+// quantised. Their power is never less than the highest one's, whose gain is 1.
+inline fn scale_for(level: Level, power: Int) -> LaneGain {
+  // One sinusoid alone would be half an octave above the level. The largest is 16 octaves.
+  alone = attenuation(16 * octave - (level + octave / 2))
+  u32((alone << gain_bits) / max(power, 1 << (2 * gain_bits)).isqrt())
+}
+
+inline fn scaled(gains: [LaneGain; row_size], scale: LaneGain) -> [Amplitude; row_size] {
+  var amplitudes: [Amplitude; row_size] = [0; row_size]
+  for k in 0..row_size { amplitudes[k] = i32((u64(gains[k]) * scale) >> gain_bits) }
+  amplitudes
 }

@@ -3,7 +3,7 @@
 // Below a frame's voicing limit they're the harmonics of its pitch, and their phases carry on
 // smoothly from the last frame. Above it they're 50 Hz apart, and their phases are scattered.
 
-import ../envelope { height_at, phase_at }
+import ./envelope { height_at, phase_at }
 import ../fixed { Gain, Phase, attenuation, gain_bits, log2, octave }
 import ../frame {
   Frame, Frequency, Fundamental, Level, frame_samples, harmonic_count, hertz, max_harmonics,

@@ -1,0 +1,112 @@
+// The plain version of ../envelope.stet, which the tests compare it with.
+
+import math { pi, tau }
+import ../fixed { Phase, cosine, log2, nearest, octave, sine, unit_bits }
+import ../frame { Frequency, Fundamental, Shape, harmonic_count, max_harmonics }
+import ../packet { shape_terms }
+import ../spectrum { Spectrum, power_between }
+
+// The curve is sampled at this many points, which are evenly spaced in w.
+const points = 64
+
+// What's 45 dB below the strongest harmonic is masked by it, so no bits go to its shape.
+const masked_power_bits = 15
+
+type Amplitude = Int where 0 <= it <= 32 * octave
+type Harmonics = [Amplitude; max_harmonics + 1]
+
+// Returns the shape of the spectrum's harmonics. For noise, any spacing will do.
+pub fn fit(spectrum: Spectrum, spacing: Fundamental) -> Shape {
+  harmonics = measure_harmonics(spectrum, spacing)
+  last = harmonic_count(spacing)
+
+  // The curve is straight between harmonics, and level beyond the first and the last.
+  var curve: [Amplitude; points] = [0; points]
+  for point, frequency in point_frequencies {
+    position = (256 * frequency / spacing).clamp(256, 256 * last)
+    (below, above) = (harmonics[position / 256], harmonics[(position + 255) / 256])
+    curve[point] = below + (above - below) * (position % 256) / 256
+  }
+
+  var shape: Shape = [0; shape_terms]
+  for term in 0..shape_terms {
+    var total = 0
+    for point in 0..points {
+      total += curve[point] * cosine(u32.wrap((term + 1) * (2 * point + 1) * ((1 << 30) / points)))
+    }
+
+    shape[term] = total / ((points / 2) << unit_bits)
+  }
+
+  shape
+}
+
+// Item n is the logarithm of harmonic n's amplitude. Each harmonic gets all the power that's nearer
+// to it than to another, so that a pitch that's slightly off loses none.
+fn measure_harmonics(spectrum: Spectrum, spacing: Fundamental) -> Harmonics {
+  count = harmonic_count(spacing)
+  masked = (spectrum.max() else 0) >> masked_power_bits
+  var harmonics: Harmonics = [0; max_harmonics + 1]
+  for n in 1..count + 1 {
+    power = power_between(spectrum, n * spacing - spacing / 2, n * spacing + spacing / 2)
+    harmonics[n] = log2(power + masked) / 2
+  }
+
+  harmonics
+}
+
+pub const tallest = shape_terms * 64 * octave
+pub type Height = Int where -tallest <= it <= tallest
+
+// Returns the logarithm of the amplitude at a frequency, relative to the curve's mean.
+pub fn height_at(shape: Shape, frequency: Frequency) -> Height {
+  angle = warped(frequency)
+  var total = 0
+  for term, size in shape { total += size * cosine(angle *% u32(term + 1)) }
+  total >> unit_bits
+}
+
+// Returns the phase that a throat with this shape would give a harmonic. No phases are sent, but a
+// throat is close to a minimum-phase filter, whose phase is the same series with sines.
+pub fn phase_at(shape: Shape, frequency: Frequency) -> Phase {
+  angle = warped(frequency)
+  var total = 0
+  for term, size in shape { total -= size * sine(angle *% u32(term + 1)) }
+  u32.wrap((total >> unit_bits) * phase_per_unit)
+}
+
+// An octave of amplitude goes with ln 2 radians of phase.
+const phase_per_unit = nearest(F64(1 << 32) / tau * F64(2).ln() / F64(octave), 0, 1 << 21)
+
+inline fn warped(frequency: Frequency) -> Phase { warped_angles[frequency >> 22] }
+
+const warped_angles = make_warped_angles()
+const point_frequencies = make_point_frequencies()
+
+// The warp is an all-pass filter's, which keeps a minimum-phase filter as one. This much of it is
+// close to the mel scale, and the opposite amount undoes it.
+const warp_amount = 0.35
+
+fn warp(angle: F64, amount: F64) -> F64 {
+  angle + 2.0 * (amount * angle.sin()).atan2(1.0 - amount * angle.cos())
+}
+
+fn make_warped_angles() -> [Phase; 512] {
+  var angles = [u32(0); 512]
+  for i in 0..512 {
+    angles[i] = u32(to_phase(warp(pi * (F64(i) + 0.5) / 512.0, warp_amount)))
+  }
+
+  angles
+}
+
+fn make_point_frequencies() -> [Frequency; points] {
+  var frequencies: [Frequency; points] = [0; points]
+  for i in 0..points {
+    frequencies[i] = to_phase(warp(pi * (F64(i) + 0.5) / F64(points), -warp_amount))
+  }
+
+  frequencies
+}
+
+fn to_phase(radians: F64) -> Frequency { nearest(radians / tau * F64(1 << 32), 0, (1 << 31) - 1) }
