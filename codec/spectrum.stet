@@ -1,18 +1,17 @@
-// Measures a window's power at each frequency, with an integer fast Fourier transform.
+// Measures a window's power at each frequency.
 
 must not panic
 
 import math { tau }
-import ./fixed { Unit, nearest, unit_bits }
+import cpu/simd512
+import ./fft { Samples }
+import ./fixed { nearest, unit_bits }
 import ./frame { Window, window_samples }
-
-const points = 512
-const half = points / 2
-const stages = 9
+import ./waves { row_size }
 
 // Bin k is at k / 512 of the sampling rate, so a frequency's bin is its top nine bits.
-pub const bins = half
-pub const bin_shift = 32 - stages
+pub const bins = fft.points / 2
+pub const bin_shift = 32 - 9
 
 // The bins add up to this many times the window's mean square.
 pub const power_scale = 144
@@ -21,28 +20,27 @@ pub type Power = Int where 0 <= it <= 1 << 54
 pub type Spectrum = [Power; bins]
 
 pub simd fn measure(window: Window) -> Spectrum {
+  simd512.enable()
   offset = frame.mean(window)
-  var signal = Signal {}, scratch = Signal {}
-  for i in 0..window_samples {
-    signal.real[bit_reversed[i]] = i32(from_units((Int(window[i]) - offset) * taper[i]))
+  var samples: Samples = [[0; row_size]; fft.sample_rows]
+  for row in 0..fft.sample_rows {
+    for k in 0..row_size {
+      at = row_size * row + k
+      samples[row][k] =
+        ((i32(window[at]) - offset) * taper[at] + (1 << (unit_bits - 1))) >> unit_bits
+    }
   }
 
-  for stage in 0..stages - 1 by 2 {
-    // This is why nothing overflows: each stage starts within its own limit.
-    invariant signal.is_within(limits[stage])
-
-    combine(signal, edit scratch, stage)
-    combine(scratch, edit signal, stage + 1)
-  }
-
-  combine(signal, edit scratch, stages - 1)
-
+  values = fft.transform(samples)
   var spectrum: Spectrum = [0; bins]
-  for k in 0..bins {
-    (real, imaginary) = (Int(scratch.real[k]), Int(scratch.imaginary[k]))
-    spectrum[k] = (real * real + imaginary * imaginary) >> 8
+  for row in 0..fft.bin_rows {
+    for k in 0..row_size {
+      (real, imaginary) = (Int(values[row].real[k]), Int(values[row].imaginary[k]))
+      spectrum[row_size * row + k] = (real * real + imaginary * imaginary) >> 8
+    }
   }
 
+  spectrum[0] = (Int(values[0].real[0]) * values[0].real[0]) >> 8
   spectrum
 }
 
@@ -60,90 +58,16 @@ pub fn power_between(spectrum: Spectrum, low: Size, high: Size) -> Int {
   total
 }
 
-type Signal { real: [i32; points] = [0; points], imaginary: [i32; points] = [0; points] }
-
-spec fn Signal.is_within(self, limit: Int) -> Bool {
-  every i in 0..points {
-    -limit <= @real[i] <= limit and -limit <= @imaginary[i] <= limit
-  }
-}
-
-// A stage can at most triple a value, so even the last one's fit in 32 bits with no rescaling.
-const limits: [Int; stages + 1] = [
-  1 << 16,
-  3 << 16,
-  9 << 16,
-  27 << 16,
-  81 << 16,
-  243 << 16,
-  729 << 16,
-  2187 << 16,
-  6561 << 16,
-  19_683 << 16,
-]
-
-// One stage of butterflies. Each stage reads and writes in the same pattern (Pease's ordering), so
-// all of them vectorize.
-simd fn combine(from: Signal, edit to: Signal, stage: Size) {
-  proved require stage < stages and from.is_within(limits[stage])
-  claim to.is_within(limits[stage + 1])
-
-  twiddle = twiddles[stage]
-  for i in 0..half {
-    (real, imaginary) = (from.real[2 * i + 1], from.imaginary[2 * i + 1])
-    turned_real = turn(real, twiddle.cosines[i], imaginary, twiddle.sines[i])
-    turned_imaginary = turn(imaginary, twiddle.cosines[i], -real, twiddle.sines[i])
-    to.real[i] = from.real[2 * i] + turned_real
-    to.imaginary[i] = from.imaginary[2 * i] + turned_imaginary
-    to.real[half + i] = from.real[2 * i] - turned_real
-    to.imaginary[half + i] = from.imaginary[2 * i] - turned_imaginary
-  }
-}
-
-inline fn turn(x: i32, cosine: Unit, y: i32, sine: Unit) -> i32 {
-  proved require Int(x).abs() < 1 << 30 and Int(y).abs() < 1 << 30
-  claim Int(result).abs() <= Int(x).abs() + Int(y).abs()
-
-  i32(from_units(Int(x) * cosine + Int(y) * sine))
-}
-
-inline fn from_units(product: Int) -> Int { (product + (1 << (unit_bits - 1))) >> unit_bits }
-
-data Twiddles { cosines: [Unit; half], sines: [Unit; half] }
-
+type Weight = i32 where 0 <= it < 1 << unit_bits
 const taper = make_taper()
-const twiddles = make_twiddles()
-const bit_reversed = make_bit_reversed()
 
 // A Hann window.
-fn make_taper() -> [Unit; window_samples] {
-  var weights: [Unit; window_samples] = [0; window_samples]
+fn make_taper() -> [Weight; window_samples] {
+  var weights: [Weight; window_samples] = [0; window_samples]
   for i in 0..window_samples {
     angle = tau * (F64(i) + 0.5) / F64(window_samples)
-    weights[i] = i32(nearest(16384.0 * (1.0 - angle.cos()), 0, 1 << unit_bits))
+    weights[i] = i32(nearest(16384.0 * (1.0 - angle.cos()), 0, (1 << unit_bits) - 1))
   }
 
   weights
-}
-
-fn make_twiddles() -> [Twiddles; stages] {
-  var all = [Twiddles { cosines: [0; half], sines: [0; half] }; stages]
-  for stage in 0..stages {
-    for i in 0..half {
-      spare_bits = stages - 1 - stage
-      phase = u32(((i >> spare_bits) << spare_bits) % half) << bin_shift
-      all[stage].cosines[i] = fixed.cosine(phase)
-      all[stage].sines[i] = fixed.sine(phase)
-    }
-  }
-
-  all
-}
-
-type Position = u16 where it < points
-
-fn make_bit_reversed() -> [Position; window_samples] {
-  var positions: [Position; window_samples] = [0; window_samples]
-  for i in 0..window_samples { positions[i] = u16(i).reverse_bits() >> (16 - stages) }
-  positions
 }

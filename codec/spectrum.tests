@@ -1,5 +1,7 @@
+import random
 import ../speech
 import ./helpers { window_at }
+import ./plain/spectrum as plain
 
 // The definition of the transform, in floats. Returns a bin's amplitude on the Spectrum's scale.
 fn plain_amplitude(window: Window, bin: Int) -> F64 {
@@ -17,6 +19,8 @@ fn plain_amplitude(window: Window, bin: Int) -> F64 {
 // The lowest bins see the offset being rounded, which leaves up to 192 / 16.
 fn expect_plain_answer(window: Window) {
   spectrum = measure(window)
+  expect spectrum == plain.measure(window)
+
   allowed = 4.0 + F64(spectrum.max() else 0).sqrt() / 10_000.0
   for bin, power in spectrum {
     error = (F64(power).sqrt() - plain_amplitude(window, bin)).abs()
@@ -40,4 +44,14 @@ test "the bins add up to the mean square, times the scale" {
   tone = List.filled_by(384, i => i16(nearest(1000.0 * F64(i).sin(), -1000, 1000)))
   total = measure(window_at(tone, 192)).sum()
   expect (total / power_scale - 500_000).abs() < 1000
+}
+
+// About one in 30 of these has a product that's exactly halfway, and needs both sides.
+test "hundreds of noisy windows give exactly the plain integer transform's powers" {
+  var rng = random.new(6)
+  loudest = each(2, 100, 32767)
+  for _ in 0..150 {
+    window = window_at(List.filled_by(384, _ => i16(rng.between(-loudest, loudest))), 192)
+    expect measure(window) == plain.measure(window)
+  }
 }

@@ -4,7 +4,7 @@ import math { pi, tau }
 import ../fixed { Phase, cosine, log2, nearest, octave, sine, unit_bits }
 import ../frame { Frequency, Fundamental, Shape, harmonic_count, max_harmonics }
 import ../packet { shape_terms }
-import ../spectrum { Spectrum, power_between }
+import ./spectrum { Spectrum, power_between }
 
 // The curve is sampled at this many points, which are evenly spaced in w.
 const points = 64
