@@ -4,8 +4,8 @@ must not panic
 
 import ./envelope
 import ./fixed { log2 }
-import ./frame { Frame, Fundamental, Level, Pitch, Voicing, Window, fundamental, hertz }
-import ./spectrum { Spectrum, bin_shift, power_between }
+import ./frame { Frame, Frequency, Fundamental, Level, Pitch, Voicing, Window, fundamental, hertz }
+import ./spectrum { Bin, Spectrum, bin_shift }
 
 // Noise has no harmonics, so it's measured as if it had this pitch, which is 125 Hz.
 const pitch_for_noise = 271
@@ -24,11 +24,13 @@ pub fn describe(window: Window, pitch: Pitch?) -> Frame {
 
 // What's below the first harmonic is left out, or an inaudible rumble would be played as sound.
 fn level_of(powers: Spectrum, spacing: Fundamental) -> Level {
-  mean_square = power_between(powers, spacing / 2, frame.highest_hz * hertz) / spectrum.power_scale
+  power = powers.total_to(bin_of(frame.highest_hz * hertz)) - powers.total_to(bin_of(spacing / 2))
 
   // The window's taper can make a full-scale signal read slightly over, which gets the top level.
-  min(log2(mean_square) / 2, frame.highest_level)
+  min(log2(power / spectrum.power_scale) / 2, frame.highest_level)
 }
+
+inline fn bin_of(frequency: Frequency) -> Bin { u32(frequency >> bin_shift) }
 
 // A periodic window is voiced as far up as its highest band that has clear harmonics.
 fn voicing_of(powers: Spectrum, spacing: Fundamental) -> Voicing {
@@ -37,14 +39,21 @@ fn voicing_of(powers: Spectrum, spacing: Fundamental) -> Voicing {
 }
 
 // Half of any band is in the gaps between harmonics, so noise has half of its power there.
-fn has_harmonics(powers: Spectrum, spacing: Fundamental, above: Voicing, up_to: Voicing) -> Bool {
-  var total = 0, in_gaps = 0
-  for bin in (above.limit_hz * hertz) >> bin_shift..(up_to.limit_hz * hertz) >> bin_shift {
-    invariant 0 <= in_gaps <= total <= bin << 54
-
-    total += powers[bin]
-    if ((bin << bin_shift) + spacing / 4) % spacing >= spacing / 2 { in_gaps += powers[bin] }
+inline fn has_harmonics(
+  powers: Spectrum,
+  spacing: Fundamental,
+  above: Voicing,
+  up_to: Voicing,
+) -> Bool {
+  // The band is the bins above `low`, up to `high`.
+  (low, high) =
+    (((above.limit_hz * hertz) >> bin_shift) - 1, ((up_to.limit_hz * hertz) >> bin_shift) - 1)
+  var in_gaps = i128(0)
+  for n in (low << bin_shift) / spacing..(high << bin_shift) / spacing + 1 {
+    before_gap = ((n * spacing + spacing / 2 - spacing / 4 - 1) >> bin_shift).clamp(low, high)
+    end_of_gap = (((n + 1) * spacing - spacing / 4 - 1) >> bin_shift).clamp(low, high)
+    in_gaps += powers.total_to(u32(end_of_gap)) - powers.total_to(u32(before_gap))
   }
 
-  in_gaps < total / 3
+  in_gaps < (powers.total_to(u32(high)) - powers.total_to(u32(low))) / 3
 }

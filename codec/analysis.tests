@@ -3,6 +3,7 @@ import random
 import ./pitch
 import ../speech { Vowel }
 import ./helpers { window_at }
+import ./plain/analysis as plain
 
 fn described(samples: [i16]) -> Frame {
   window = window_at(samples, 700)
@@ -50,4 +51,17 @@ test "a rumble below any voice doesn't count toward the level" {
     i => i16(fixed.nearest(4000.0 * (tau * F64(i) / 800.0).sin(), -4000, 4000)),
   )
   expect described(rumble).level < 7 * 256
+}
+
+test "any window is described exactly as the plain version has it" (window: Window, pitch: Pitch?) {
+  expect describe(window, pitch) == plain.describe(window, pitch)
+}
+
+test "so is talk, at every pitch" {
+  set_time_limit(120s)
+  samples = speech.talk(:tenor, 24_000, 8).samples
+  for pitch in 0..=frame.highest_pitch {
+    window = window_at(samples, 200 + 30 * pitch)
+    expect describe(window, pitch) == plain.describe(window, pitch)
+  }
 }

@@ -11,10 +11,14 @@
 must not panic
 
 import math { pi, tau }
-import ./fixed { Phase, cosine, log2, nearest, octave, unit_bits }
+import cpu/simd
+import cpu/simd512
+import ./fixed {
+  Phase, RoughLogarithm, cosine, log_fraction, nearest, octave, rough_log2, unit_bits,
+}
 import ./frame { Frequency, Fundamental, Shape, harmonic_count, max_harmonics }
 import ./packet { shape_terms }
-import ./spectrum { Spectrum, power_between }
+import ./spectrum { Bin, Spectrum, Total, bin_shift, bins }
 import ./waves { Phases, row_size }
 
 // The curve is sampled at this many points, which are evenly spaced in w.
@@ -23,48 +27,117 @@ const points = 64
 // What's 45 dB below the strongest harmonic is masked by it, so no bits go to its shape.
 const masked_power_bits = 15
 
-type Amplitude = Int where 0 <= it <= 32 * octave
+type Amplitude = i16 where 0 <= it < 32 * octave
 type Harmonics = [Amplitude; max_harmonics + 1]
+type Curve = [Amplitude; points]
 
 // Returns the shape of the spectrum's harmonics. For noise, any spacing will do.
-pub fn fit(spectrum: Spectrum, spacing: Fundamental) -> Shape {
+pub simd fn fit(spectrum: Spectrum, spacing: Fundamental) -> Shape {
+  simd512.enable()
+  simd.enable_gathers()
   harmonics = measure_harmonics(spectrum, spacing)
-  last = harmonic_count(spacing)
+  positions = positions_of_points(spacing)
 
-  // The curve is straight between harmonics, and level beyond the first and the last.
-  var curve: [Amplitude; points] = [0; points]
-  for point, frequency in point_frequencies {
-    position = (256 * frequency / spacing).clamp(256, 256 * last)
-    (below, above) = (harmonics[position / 256], harmonics[(position + 255) / 256])
-    curve[point] = below + (above - below) * (position % 256) / 256
+  // The curve is straight between harmonics.
+  var below: Curve = [0; points], above: Curve = [0; points], curve = [i16(0); points]
+  for point in 0..points { below[point] = harmonics[(positions[point] >> 8) & 63] }
+  for point in 0..points { above[point] = harmonics[((positions[point] >> 8) + 1) & 63] }
+  for point in 0..points {
+    rise = above[point] - below[point]
+    part = i16((u32(rise.abs()) * u32(positions[point] <<% 8)) >> 16)
+    curve[point] = if rise < 0 { below[point] - part } else { below[point] + part }
   }
 
-  var shape: Shape = [0; shape_terms]
-  for term in 0..shape_terms {
-    var total = 0
-    for point in 0..points {
-      total += curve[point] * cosine(u32.wrap((term + 1) * (2 * point + 1) * ((1 << 30) / points)))
-    }
-
-    shape[term] = total / ((points / 2) << unit_bits)
-  }
-
-  shape
+  terms_of(curve)
 }
 
 // Item n is the logarithm of harmonic n's amplitude. Each harmonic gets all the power that's nearer
 // to it than to another, so that a pitch that's slightly off loses none.
-fn measure_harmonics(spectrum: Spectrum, spacing: Fundamental) -> Harmonics {
-  count = harmonic_count(spacing)
-  masked = (spectrum.max() else 0) >> masked_power_bits
+inline fn measure_harmonics(spectrum: Spectrum, spacing: Fundamental) -> Harmonics {
+  var last_bins: [Bin; max_harmonics + 1] = [0; max_harmonics + 1]
+  var totals: [Total; max_harmonics + 1] = [0; max_harmonics + 1]
+  for n in 0..max_harmonics + 1 { last_bins[n] = last_bin(u32(n), u32(spacing)) }
+  for n in 0..max_harmonics + 1 { totals[n] = spectrum.total_to(last_bins[n]) }
+
+  masked = spectrum.peak >> masked_power_bits
+  var rough: [RoughLogarithm; max_harmonics + 1] = [0; max_harmonics + 1]
+  var fractions = [u8(0); max_harmonics + 1]
+  for n in 0..max_harmonics + 1 {
+    rough[n] = rough_log2(totals[n] - totals[max(n - 1, 0)] + masked)
+  }
+
+  for n in 0..max_harmonics + 1 { fractions[n] = u8(rough[n] & 0xff) }
+  for n in 0..max_harmonics + 1 { fractions[n] = log_fraction(fractions[n]) }
+
   var harmonics: Harmonics = [0; max_harmonics + 1]
-  for n in 1..count + 1 {
-    power = power_between(spectrum, n * spacing - spacing / 2, n * spacing + spacing / 2)
-    harmonics[n] = log2(power + masked) / 2
+  for n in 0..max_harmonics + 1 {
+    harmonics[n] = i16(((rough[n] & 0xff00) + u16(fractions[n])) >> 1)
   }
 
   harmonics
 }
+
+// Returns the last bin that belongs to harmonic n. It's of no use for one that's past 3.8 kHz.
+inline fn last_bin(n: u32, spacing: u32) -> Bin {
+  min((n *% spacing +% spacing / 2) >> bin_shift, bins - 1)
+}
+
+// Returns where each point is among the harmonics, in 256ths of their spacing. The curve is level
+// beyond the first and the last.
+inline fn positions_of_points(spacing: Fundamental) -> [u16; points] {
+  // This is close enough to divide exactly by every pitch's spacing, which the tests check.
+  reciprocal = u32((1 << 56) / spacing + 1)
+  last = u16(256 * harmonic_count(spacing))
+  var quotients = [u32(0); points], positions = [u16(0); points]
+  for point in 0..points {
+    quotients[point] = u32((u64(point_frequencies[point]) * reciprocal) >> 32)
+  }
+
+  for point in 0..points {
+    positions[point] = u16(quotients[point] >> 16).clamp(256, last)
+  }
+
+  positions
+}
+
+// Correlates the curve with each term's cosine. Its high and low bytes are taken apart, so that the
+// sums fit in 32 bits.
+inline fn terms_of(curve: [i16; points]) -> Shape {
+  var high_bytes: [HighByte; points] = [0; points], low_bytes: [LowByte; points] = [0; points]
+  for point in 0..points { high_bytes[point] = curve[point] >> 8 }
+  for point in 0..points { low_bytes[point] = curve[point] & 0xff }
+
+  var high = [i32(0); row_size], low = [i32(0); row_size]
+  for pair in 0..points / 2 {
+    invariant high.all(sum => -((31 << 16) * pair) <= sum <= (31 << 16) * pair)
+    invariant low.all(sum => -((255 << 16) * pair) <= sum <= (255 << 16) * pair)
+
+    cosines = point_cosines[pair]
+    for k in 0..row_size {
+      high[k] += i32(cosines[2 * k]) * i32(high_bytes[2 * pair])
+        + i32(cosines[2 * k + 1]) * i32(high_bytes[2 * pair + 1])
+    }
+
+    for k in 0..row_size {
+      low[k] += i32(cosines[2 * k]) * i32(low_bytes[2 * pair])
+        + i32(cosines[2 * k + 1]) * i32(low_bytes[2 * pair + 1])
+    }
+  }
+
+  // Each sum is divided by 2^20, toward zero.
+  var terms: [WideTerm; row_size] = [0; row_size], shape: Shape = [0; shape_terms]
+  for k in 0..row_size {
+    toward_zero: i32 = if high[k] + (low[k] >> 8) < 0 { (1 << 20) - 1 } else { 0 }
+    terms[k] = (high[k] + ((low[k] + toward_zero) >> 8)) >> 12
+  }
+
+  for term in 0..shape_terms { shape[term] = i16(terms[term]) }
+  shape
+}
+
+type WideTerm = i32 where -64 * octave <= it <= 64 * octave
+type HighByte = i16 where 0 <= it < 32
+type LowByte = i16 where 0 <= it < 256
 
 pub const tallest = 1 << 19
 pub type Height = i32 where -tallest <= it <= tallest
@@ -86,7 +159,7 @@ pub inline fn heights_at(shape: Shape, cosines: Basis) -> Heights {
     invariant high.all(sum => -(pair << 23) <= sum <= pair << 23)
     invariant low.all(sum => -(pair << 23) <= sum <= pair << 23)
 
-    (a, b) = (i32(i16(shape[2 * pair])), i32(i16(shape[2 * pair + 1])))
+    (a, b) = (i32(shape[2 * pair]), i32(shape[2 * pair + 1]))
     for k in 0..row_size {
       high[k] += i32(cosines.high[pair][2 * k]) * a + i32(cosines.high[pair][2 * k + 1]) * b
     }
@@ -145,6 +218,9 @@ const phase_per_unit = nearest(F64(1 << 32) / tau * F64(2).ln() / F64(octave), 0
 const warped_angles = make_warped_angles()
 const point_frequencies = make_point_frequencies()
 
+// For each pair of points, each term's cosines there. None of them is quite 1.
+const point_cosines = make_point_cosines()
+
 // The warp is an all-pass filter's, which keeps a minimum-phase filter as one. This much of it is
 // close to the mel scale, and the opposite amount undoes it.
 const warp_amount = 0.35
@@ -162,13 +238,25 @@ fn make_warped_angles() -> [Phase; 512] {
   angles
 }
 
-fn make_point_frequencies() -> [Frequency; points] {
-  var frequencies: [Frequency; points] = [0; points]
+fn make_point_frequencies() -> [u32; points] {
+  var frequencies: [u32; points] = [0; points]
   for i in 0..points {
-    frequencies[i] = to_phase(warp(pi * (F64(i) + 0.5) / F64(points), -warp_amount))
+    frequencies[i] = u32(to_phase(warp(pi * (F64(i) + 0.5) / F64(points), -warp_amount)))
   }
 
   frequencies
+}
+
+fn make_point_cosines() -> [[i16; 2 * row_size]; points / 2] {
+  var cosines = [[i16(0); 2 * row_size]; points / 2]
+  for point in 0..points {
+    for term in 0..shape_terms {
+      angle = u32.wrap((term + 1) * (2 * point + 1) * ((1 << 30) / points))
+      cosines[point / 2][2 * term + point % 2] = i16(min(cosine(angle), 32767))
+    }
+  }
+
+  cosines
 }
 
 fn to_phase(radians: F64) -> Frequency { nearest(radians / tau * F64(1 << 32), 0, (1 << 31) - 1) }

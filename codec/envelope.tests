@@ -1,4 +1,4 @@
-import ./frame { hertz }
+import ./frame { hertz, highest_pitch }
 import ./helpers { window_at }
 import ./plain/envelope as plain
 
@@ -58,5 +58,21 @@ test "harmonics of a known shape give that shape back" {
 }
 
 test "silence is flat" (spacing: Fundamental) {
-  expect fit([0; spectrum.bins], spacing) == [0; shape_terms]
+  expect fit(spectrum.measure([0; 384]), spacing) == [0; shape_terms]
+}
+
+test "every pitch's points and harmonics are where exact arithmetic puts them" {
+  for pitch in 0..=highest_pitch {
+    spacing = frame.fundamental(pitch)
+    count = harmonic_count(spacing)
+    for point, position in positions_of_points(spacing) {
+      expect position == (256 * Int(point_frequencies[point]) / spacing).clamp(256, 256 * count)
+    }
+
+    // A harmonic's bins start where the last one's end.
+    for n in 1..=count {
+      expect last_bin(u32(n - 1), u32(spacing)) == (n * spacing - spacing / 2) >> bin_shift
+      expect last_bin(u32(n), u32(spacing)) == min((n * spacing + spacing / 2) >> bin_shift, 255)
+    }
+  }
 }

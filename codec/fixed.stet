@@ -23,13 +23,25 @@ pub type Unit = i32 where -(1 << unit_bits) <= it <= 1 << unit_bits
 
 pub type Logarithm = Int where 0 <= it < 64 * octave
 
-// Returns the logarithm of n, in 256ths of an octave. Zero is treated as one.
-pub fn log2(n: Int) -> Logarithm {
-  require n >= 0
+// Returns the logarithm of n, in 256ths of an octave. Anything less than one is treated as one.
+pub inline fn log2(n: Int) -> Logarithm {
+  rough = rough_log2(n)
+  Int(rough & 0xff00) + log_fractions[rough & 0xff]
+}
 
-  whole = max(n.bit_width() - 1, 0)
-  top_bits = if whole >= 8 { n >> (whole - 8) } else { (n % 256) << (8 - whole) }
-  whole * octave + log_fractions[top_bits % 256]
+pub type RoughLogarithm = u16 where it < 64 * octave
+
+// The high byte is the logarithm's whole part, and the low one has the next eight bits of n.
+pub inline fn rough_log2(n: Int) -> RoughLogarithm {
+  bits = u64(max(n, 1))
+  zeros = bits.leading_zeros()
+  u16(u64(63 - zeros) * octave + (((bits <<% zeros) >> 55) & 0xff))
+}
+
+// Corrects a rough logarithm's low byte. A vector can look up half of the table at a time.
+pub inline fn log_fraction(next_bits: u8) -> u8 {
+  (low, high) = (log_halves[0][next_bits & 127], log_halves[1][next_bits & 127])
+  if next_bits < 128 { low } else { high }
 }
 
 // Returns the gain that lowers a value by `drop`, in 256ths of an octave.
@@ -50,6 +62,7 @@ pub inline fn sine(phase: Phase) -> Unit { sines[phase >> 22] }
 pub inline fn cosine(phase: Phase) -> Unit { sines[((phase >> 22) + 256) % 1024] }
 
 const log_fractions = make_log_fractions()
+const log_halves = make_log_halves()
 const gain_fractions = make_gain_fractions()
 const sines = make_sines()
 
@@ -60,6 +73,12 @@ fn make_log_fractions() -> [u8; 256] {
   }
 
   fractions
+}
+
+fn make_log_halves() -> [[u8; 128]; 2] {
+  var halves = [[u8(0); 128]; 2]
+  for i, fraction in log_fractions { halves[i / 128][i % 128] = fraction }
+  halves
 }
 
 fn make_gain_fractions() -> [LaneGain; octave] {

@@ -12,6 +12,16 @@ test "a logarithm is within two units of the true one" (n: u32, shift: u8) {
   expect (F64(log2(value)) - 256.0 * F64(value).log2()).abs() < 2.0
 }
 
+test "a logarithm is its highest bit's, and the table's for the next eight" (n: u32, shift: u8) {
+  value = (Int(n) + 1) << (shift % 30)
+  whole = value.bit_width() - 1
+  expect log2(value) == whole * octave + log_fractions[Int((i128(value) << 8) >> whole) % 256]
+}
+
+test "a lane's attenuation is the same" {
+  for drop in u32(0)..40 * octave { expect lane_attenuation(drop) == attenuation(drop) }
+}
+
 test "an attenuation is within one unit of the true one" {
   for drop in 0..30 * octave {
     expect (F64(attenuation(drop)) - (24.0 - F64(drop) / 256.0).exp2()).abs() <= 1.0

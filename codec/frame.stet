@@ -33,7 +33,7 @@ pub table Voicing | limit_hz: Int {
 }
 
 // The logarithm of the spectrum's amplitude, as a series of cosines. envelope.stet has the details.
-pub type ShapeTerm = Int where -64 * octave <= it <= 64 * octave
+pub type ShapeTerm = i16 where -64 * octave <= it <= 64 * octave
 pub type Shape = [ShapeTerm; shape_terms]
 
 pub data Frame { pitch: Pitch, voicing: Voicing, level: Level, shape: Shape }

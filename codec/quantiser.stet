@@ -61,7 +61,7 @@ pub fn middle_frame(previous: Frame, next: Frame, blend: BlendCode) -> Frame {
 
   var shape: Shape = [0; shape_terms]
   for term in 0..shape_terms {
-    shape[term] = mix(previous.shape[term], next.shape[term], blend)
+    shape[term] = i16(mix(previous.shape[term], next.shape[term], blend))
   }
 
   nearer = if blend < 2 { previous } else { next }
@@ -90,7 +90,7 @@ fn best_blend(previous: Frame, middle: Frame, next: Frame) -> BlendCode {
 fn distance(a: Frame, b: Frame) -> Int {
   var total = 2 * (a.level - b.level) * (a.level - b.level)
   for term in 0..shape_terms {
-    difference = a.shape[term] - b.shape[term]
+    difference = Int(a.shape[term]) - b.shape[term]
     total += difference * difference
   }
 
@@ -119,7 +119,7 @@ fn shape_of(codes: ShapeCodes) -> Shape {
   var shape: Shape = [0; shape_terms]
   for term in 0..shape_terms {
     half_steps = 2 * Int(codes[term]) + 1 - (1 << shape_bits[term])
-    shape[term] = shape_centers[term] + half_steps * shape_steps[term] / 2
+    shape[term] = i16(shape_centers[term] + half_steps * shape_steps[term] / 2)
   }
 
   shape

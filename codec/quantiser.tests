@@ -8,7 +8,7 @@ test "a decoded key frame is quantised to the codes that it came from" (segment:
 
 test "each term of a shape gets its nearest value" (sizes: [i8; shape_terms]) {
   var shape: Shape = [0; shape_terms]
-  for term, size in sizes { shape[term] = (12 - term) * Int(size) }
+  for term, size in sizes { shape[term] = i16((12 - term) * Int(size)) }
 
   chosen = shape_of(shape_codes(shape))
   for term in 0..shape_terms {

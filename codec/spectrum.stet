@@ -4,7 +4,7 @@ must not panic
 
 import math { tau }
 import cpu/simd512
-import ./fft { Samples }
+import ./fft { Complex, Samples }
 import ./fixed { nearest, unit_bits }
 import ./frame { Window, window_samples }
 import ./waves { row_size }
@@ -16,46 +16,91 @@ pub const bin_shift = 32 - 9
 // The bins add up to this many times the window's mean square.
 pub const power_scale = 144
 
-pub type Power = Int where 0 <= it <= 1 << 54
-pub type Spectrum = [Power; bins]
+const largest_power = 3 << 52
+pub type Power = Int where 0 <= it <= largest_power
+pub type Total = Int where -(1 << 54) <= it < 1 << 62
+
+// Everything that reads a spectrum wants the sum of some bins, so it's kept as running totals. Each
+// row of them has its even bins before its odd ones.
+pub type Spectrum { totals: [Total; bins], pub readonly peak: Power }
+
+const half_row = row_size / 2
+
+pub type Bin = u32 where it < bins
+
+// Adds up the bins from the first to this one.
+pub inline fn Spectrum.total_to(self, bin: Bin) -> Total {
+  @totals[(bin & 0xf0) | ((bin & 1) << 3) | ((bin >> 1) & 7)]
+}
 
 pub simd fn measure(window: Window) -> Spectrum {
   simd512.enable()
+  values = fft.transform(tapered(window))
+  var totals: [Total; bins] = [0; bins]
+  var peaks: [Power; half_row] = [0; half_row], before: Totals = [0; half_row]
+  for row in 0..fft.bin_rows {
+    invariant before.all(total => 0 <= total <= row * row_size * largest_power)
+
+    (even, odd) = (powers(values[row], 0, row == 0), powers(values[row], 1, false))
+    for k in 0..half_row { peaks[k] = max(peaks[k], max(even[k], odd[k])) }
+
+    sums = running_sums(even, odd)
+    for k in 0..half_row { totals[row_size * row + k] = before[k] + (sums[k] - odd[k]) }
+    for k in 0..half_row { totals[row_size * row + half_row + k] = before[k] + sums[k] }
+    for k in 0..half_row { before[k] += sums[half_row - 1] }
+  }
+
+  var peak: Power = 0
+  for power in peaks { peak = max(peak, power) }
+  Spectrum { totals, peak }
+}
+
+inline fn tapered(window: Window) -> Samples {
   offset = frame.mean(window)
   var samples: Samples = [[0; row_size]; fft.sample_rows]
   for row in 0..fft.sample_rows {
     for k in 0..row_size {
       at = row_size * row + k
-      samples[row][k] =
-        ((i32(window[at]) - offset) * taper[at] + (1 << (unit_bits - 1))) >> unit_bits
+      product = (i32(window[at]) - offset) * taper[at]
+      samples[row][k] = (product + (1 << (unit_bits - 1))) >> unit_bits
     }
   }
 
-  values = fft.transform(samples)
-  var spectrum: Spectrum = [0; bins]
-  for row in 0..fft.bin_rows {
-    for k in 0..row_size {
-      (real, imaginary) = (Int(values[row].real[k]), Int(values[row].imaginary[k]))
-      spectrum[row_size * row + k] = (real * real + imaginary * imaginary) >> 8
-    }
-  }
-
-  spectrum[0] = (Int(values[0].real[0]) * values[0].real[0]) >> 8
-  spectrum
+  samples
 }
 
-// Adds up the bins that are above one frequency, and not above another.
-pub fn power_between(spectrum: Spectrum, low: Size, high: Size) -> Int {
-  claim 0 <= result <= 1 << 62
+type Totals = [Total; half_row]
+type Powers = [Power; half_row]
 
-  var total = 0
-  for bin in (low >> bin_shift) + 1..min((high >> bin_shift) + 1, bins) {
-    invariant 0 <= total <= bin << 54
-
-    total += spectrum[bin]
+// Returns the powers of every other bin, from `first` on. Bin 0 has no imaginary part of its own.
+inline fn powers(values: Complex<fft.bin_limit>, first: Int, has_bin_0: Bool) -> Powers {
+  var all: Powers = [0; half_row]
+  for k in 0..half_row {
+    real = Int(values.real[2 * k + first])
+    imaginary = if has_bin_0 and k == 0 { 0 } else { Int(values.imaginary[2 * k + first]) }
+    all[k] = (real * real + imaginary * imaginary) >> 8
   }
 
-  total
+  all
+}
+
+type Sum<n> = Int where 0 <= it <= n * largest_power
+
+// Item k is the sum of both rows' items up to k.
+inline fn running_sums(even: Powers, odd: Powers) -> [Sum<16>; half_row] {
+  var pairs: [Sum<2>; half_row] = [0; half_row]
+  for k in 0..half_row { pairs[k] = even[k] + odd[k] }
+  widened(widened(widened(pairs)))
+}
+
+// Turns sums of the last n bins into sums of the last 2n.
+inline fn widened<n>(sums: [Sum<n>; half_row]) -> [Sum<2 * n>; half_row] {
+  var wider: [Sum<2 * n>; half_row] = [0; half_row]
+  for k in 0..half_row {
+    wider[k] = sums[k] + if k >= n / 2 { sums[k - n / 2] } else { 0 }
+  }
+
+  wider
 }
 
 type Weight = i32 where 0 <= it < 1 << unit_bits

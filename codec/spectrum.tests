@@ -3,6 +3,17 @@ import ../speech
 import ./helpers { window_at }
 import ./plain/spectrum as plain
 
+fn powers_of(window: Window) -> [Int; bins] {
+  spectrum = measure(window)
+  var all = [0; bins]
+  for bin in u32(0)..bins {
+    all[bin] = spectrum.total_to(bin) - if bin == 0 { 0 } else { spectrum.total_to(bin - 1) }
+  }
+
+  expect all.max() == spectrum.peak
+  all
+}
+
 // The definition of the transform, in floats. Returns a bin's amplitude on the Spectrum's scale.
 fn plain_amplitude(window: Window, bin: Int) -> F64 {
   offset = F64(window.sum(sample => Int(sample))) / 384.0
@@ -18,8 +29,8 @@ fn plain_amplitude(window: Window, bin: Int) -> F64 {
 
 // The lowest bins see the offset being rounded, which leaves up to 192 / 16.
 fn expect_plain_answer(window: Window) {
-  spectrum = measure(window)
-  expect spectrum == plain.measure(window)
+  spectrum = powers_of(window)
+  expect spectrum[..] == plain.measure(window)[..]
 
   allowed = 4.0 + F64(spectrum.max() else 0).sqrt() / 10_000.0
   for bin, power in spectrum {
@@ -42,7 +53,7 @@ test "so do a vowel's, and those of the loudest square waves" {
 
 test "the bins add up to the mean square, times the scale" {
   tone = List.filled_by(384, i => i16(nearest(1000.0 * F64(i).sin(), -1000, 1000)))
-  total = measure(window_at(tone, 192)).sum()
+  total = powers_of(window_at(tone, 192)).sum()
   expect (total / power_scale - 500_000).abs() < 1000
 }
 
@@ -52,6 +63,6 @@ test "hundreds of noisy windows give exactly the plain integer transform's power
   loudest = each(2, 100, 32767)
   for _ in 0..150 {
     window = window_at(List.filled_by(384, _ => i16(rng.between(-loudest, loudest))), 192)
-    expect measure(window) == plain.measure(window)
+    expect powers_of(window)[..] == plain.measure(window)[..]
   }
 }

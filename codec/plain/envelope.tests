@@ -35,7 +35,7 @@ pub fn fit(spectrum: Spectrum, spacing: Fundamental) -> Shape {
       total += curve[point] * cosine(u32.wrap((term + 1) * (2 * point + 1) * ((1 << 30) / points)))
     }
 
-    shape[term] = total / ((points / 2) << unit_bits)
+    shape[term] = i16(total / ((points / 2) << unit_bits))
   }
 
   shape
@@ -62,7 +62,7 @@ pub type Height = Int where -tallest <= it <= tallest
 pub fn height_at(shape: Shape, frequency: Frequency) -> Height {
   angle = warped(frequency)
   var total = 0
-  for term, size in shape { total += size * cosine(angle *% u32(term + 1)) }
+  for term, size in shape { total += Int(size) * cosine(angle *% u32(term + 1)) }
   total >> unit_bits
 }
 
@@ -71,7 +71,7 @@ pub fn height_at(shape: Shape, frequency: Frequency) -> Height {
 pub fn phase_at(shape: Shape, frequency: Frequency) -> Phase {
   angle = warped(frequency)
   var total = 0
-  for term, size in shape { total -= size * sine(angle *% u32(term + 1)) }
+  for term, size in shape { total -= Int(size) * sine(angle *% u32(term + 1)) }
   u32.wrap((total >> unit_bits) * phase_per_unit)
 }
 
