@@ -1,3 +1,6 @@
+import math { tau }
+import random
+import ../speech { Voice }
 import ./frame { Pitch, Window, window_samples }
 
 pub fn window_at(samples: [i16], middle: Int) -> Window {
@@ -10,4 +13,39 @@ pub fn hz_of(pitch: Pitch) -> F64 { 60.0 * (F64(pitch) / 256.0).exp2() }
 
 pub fn root_mean_square(samples: [i16]) -> F64 {
   (F64(samples.sum(sample => Int(sample) * sample)) / F64(samples.size)).sqrt()
+}
+
+// Kinds of sound that try a pitch search in different ways.
+pub type Sound = talk | noise | tones | square | clicks | ramp
+
+// Returns a window of that sound, whose loudness is anything from the faintest to clipped. Part of
+// it may be much quieter than the rest, or silent, and it may have an offset.
+pub fn any_window(sound: Sound, edit rng: random.Rng) -> Window {
+  period = 4.0 + 150.0 * rng.float()
+  talk = if sound is :talk {
+    speech.talk(Voice.all[rng.below(4)], 1800, rng.below(1000)).samples
+  } else {
+    []
+  }
+
+  gain = (17.0 * rng.float()).exp2()
+  hushed_gain = [gain, gain, gain / 300.0, 0.0][rng.below(4)]
+  (edge, starts_hushed) = (rng.below(window_samples), rng.chance(0.5))
+  offset = [0, 0, 1, -30_000][rng.below(4)]
+  samples = List.filled_by(window_samples, i => {
+    angle = tau * F64(i) / period
+    value = match sound {
+      :talk => F64(talk[1400 + i]) / 8000.0
+      :noise => rng.normal()
+      :tones => angle.sin() + (3.0 * angle).sin() + 0.5 * rng.normal()
+      :square => F64(i / (period.to_int_clamped(4, 154) / 2) % 2) - 0.5
+      :clicks => F64(Int(i % period.to_int_clamped(4, 154) == 0))
+      :ramp => (angle / 100.0).sin()
+    }
+
+    scaled = value * if (i < edge) == starts_hushed { hushed_gain } else { gain }
+    i16((F64(offset) + scaled).round().to_int_clamped(-32768, 32767))
+  })
+
+  window_at(samples, window_samples / 2)
 }

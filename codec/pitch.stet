@@ -2,20 +2,10 @@
 
 must not panic
 
+import cpu/simd512
+import ./correlation { Bounds, Correlation, Lag, Smoothed, lag_slots, longest_lag, shortest_lag }
 import ./fixed { log2, octave }
-import ./frame { Pitch, Window, highest_pitch, largest_glide, window_samples }
-
-// These are the periods of 480 Hz and 60 Hz, with one more at each end to show a peak there.
-const shortest_lag = 16
-const longest_lag = 135
-type Lag = Int where shortest_lag <= it <= longest_lag
-
-const compared_samples = 240
-
-// A correlation is 1024 for a perfect match. It's never more, but the type only has the bound that
-// follows from the samples' range, which is enough to rule out overflow.
-const perfect = 1024
-type Correlation = Int where -(1 << 50) <= it <= 1 << 50
+import ./frame { Pitch, Window, highest_pitch, largest_glide }
 
 // A window that correlates less than this has no pitch. Speech gets the benefit of the doubt where
 // it carries on a pitch that was just heard.
@@ -26,78 +16,99 @@ const least_to_continue = 480
 const cost_of_lower_octave = 40
 const cost_of_jump = 50
 
-const smoothed_samples = window_samples - 6
-type SmoothedSample = i32 where -(1 << 16) <= it <= 1 << 16
-type Smoothed = [SmoothedSample; smoothed_samples]
-
 // Returns none if the window isn't periodic. `previous` is the answer for 40 ms earlier.
-pub fn estimate(window: Window, previous: Pitch?) -> Pitch? {
-  correlations = correlate(smooth(window))
-  var best: Pitch? = none, best_score = 0
-  for lag in shortest_lag + 1..longest_lag {
-    peak =
-      peak_at(lag, correlations[lag - 1], correlations[lag], correlations[lag + 1]) else continue
+//
+// The answer is the peak with the best score, or the shortest lag of those that tie. Lags are tried
+// from the most promising down, until none that's left could match the best.
+pub simd fn estimate(window: Window, previous: Pitch?) -> Pitch? {
+  simd512.enable()
+  smoothed = correlation.smooth(window)
+  var hopes = hopes_of(correlation.bounds(smoothed), previous), known = Known {}
+  var best: Pitch? = none, best_score = 1, best_lag = 0
+  for _ in 0..lag_slots {
+    var top = u32(0)
+    for hope in hopes { top = max(top, hope) }
+    if top / lag_slots < best_score { break }
+    for slot in 0..lag_slots {
+      hopes[slot] = if hopes[slot] == top { 0 } else { hopes[slot] }
+    }
+
+    lag = shortest_lag + top % lag_slots
+    if not (shortest_lag < lag < longest_lag) { break }
+    (before, here, after) =
+      (known.at(smoothed, lag - 1), known.at(smoothed, lag), known.at(smoothed, lag + 1))
+    peak = peak_at(lag, before, here, after) else continue
     continues = previous is some(pitch) and (peak.pitch - pitch).abs() <= largest_glide
     if peak.height < if continues { least_to_continue } else { least_to_start } { continue }
 
-    score = peak.height
-      + cost_of_lower_octave * peak.pitch / octave
-      - if continues { 0 } else { cost_of_jump }
-    if score > best_score { (best, best_score) = (peak.pitch, score) }
+    score = peak.height + octave_bonus(peak.pitch) - if continues { 0 } else { cost_of_jump }
+    if score > best_score or (score == best_score and lag < best_lag) {
+      (best, best_score, best_lag) = (peak.pitch, score, lag)
+    }
   }
 
   best
 }
 
-// Removes any constant offset, and most of what's above 1 kHz, where harmonics are less steady.
-simd fn smooth(window: Window) -> Smoothed {
-  offset = frame.mean(window)
-  var smoothed: Smoothed = [0; smoothed_samples]
-  for i in 0..smoothed_samples {
-    total = i32(window[i])
-      + 2 * i32(window[i + 1])
-      + 3 * i32(window[i + 2])
-      + 4 * i32(window[i + 3])
-      + 3 * i32(window[i + 4])
-      + 2 * i32(window[i + 5])
-      + i32(window[i + 6])
-    smoothed[i] = (total >> 4) - offset
-  }
+inline fn octave_bonus(pitch: Pitch) -> Int { cost_of_lower_octave * pitch / octave }
 
-  smoothed
+// The exact correlations that have been worked out so far.
+type Known {
+  values: [Correlation; lag_slots] = [0; lag_slots],
+  is_known: [Bool; lag_slots] = [false; lag_slots],
 }
 
-// For each lag, compares two stretches that are that far apart, on either side of the middle.
-simd fn correlate(smoothed: Smoothed) -> [Correlation; longest_lag + 1] {
-  energy = running_energy(smoothed)
-  var correlations: [Correlation; longest_lag + 1] = [0; longest_lag + 1]
-  for lag in shortest_lag..longest_lag + 1 {
-    early = (smoothed_samples - compared_samples - lag) / 2
-    late = early + lag
-    var product = 0
-    for i in 0..compared_samples { product += Int(smoothed[early + i]) * smoothed[late + i] }
-
-    // The roots are rounded up, so that a faint signal can't seem to match better than it does.
-    early_root = (energy[early + compared_samples] - energy[early]).isqrt() + 1
-    late_root = (energy[late + compared_samples] - energy[late]).isqrt() + 1
-    correlations[lag] = perfect * product / (early_root * late_root)
+inline fn Known.at(edit self, smoothed: Smoothed, lag: Lag) -> Correlation {
+  slot = lag - shortest_lag
+  if not @is_known[slot] {
+    (@values[slot], @is_known[slot]) = (correlation.exact(smoothed, lag), true)
   }
 
-  correlations
+  @values[slot]
 }
 
-type Energy = Int where 0 <= it <= smoothed_samples << 32
+// Returns the highest score that each lag could have, or 0 if it can't be the answer. The lag's
+// slot is in the low bits.
+inline fn hopes_of(bounds: Bounds, previous: Pitch?) -> [u32; lag_slots] {
+  last = i16(previous else (-2 * largest_glide))
+  var scores = [u16(0); lag_slots]
+  for slot in 0..lag_slots {
+    (before, after) = (max(slot - 1, 0), min(slot + 1, lag_slots - 1))
+    high = bounds.high[slot]
+    can_peak = (high > bounds.low[before]) & (high >= bounds.low[after])
 
-// Returns the sum of the squares of the samples before each position.
-fn running_energy(smoothed: Smoothed) -> [Energy; smoothed_samples + 1] {
-  claim every end in 0..smoothed_samples + 1 {
-    every start in 0..end { result[start] <= result[end] }
+    // A parabola's top is above its middle point by at most an eighth of its sides' difference.
+    spread =
+      max(bounds.high[before], bounds.high[after]) - min(bounds.low[before], bounds.low[after])
+    height = high + (spread >> 3)
+    can_continue =
+      (ranges.highest[slot] >= last - largest_glide) & (ranges.lowest[slot] <= last + largest_glide)
+    least: i16 = if can_continue { least_to_continue } else { least_to_start }
+    score = height + ranges.bonuses[slot] - if can_continue { i16(0) } else { cost_of_jump }
+    scores[slot] = if can_peak & (height >= least) { u16(max(score, 0)) } else { 0 }
   }
 
-  var energy: [Energy; smoothed_samples + 1] = [0; smoothed_samples + 1]
-  for i, sample in smoothed { energy[i + 1] = energy[i] + Int(sample) * sample }
+  var hopes = [u32(0); lag_slots]
+  for slot in 0..lag_slots { hopes[slot] = u32(scores[slot]) * lag_slots + u32(slot) }
+  hopes
+}
 
-  energy
+// The pitches that a peak at each lag can have, and the most that they add to its score. A lag
+// that can't have a peak has a bonus that cancels any height.
+data Ranges { lowest: [i16; lag_slots], highest: [i16; lag_slots], bonuses: [Bonus; lag_slots] }
+type Bonus = i16 where -2048 <= it <= 2048
+
+const ranges = make_ranges()
+
+fn make_ranges() -> Ranges {
+  var all = Ranges { lowest: [0; lag_slots], highest: [0; lag_slots], bonuses: [-2048; lag_slots] }
+  for lag in shortest_lag + 1..longest_lag {
+    all.lowest[lag - shortest_lag] = i16(pitch_of(256 * lag + 128))
+    all.highest[lag - shortest_lag] = i16(pitch_of(256 * lag - 128))
+    all.bonuses[lag - shortest_lag] = i16(octave_bonus(pitch_of(256 * lag - 128)))
+  }
+
+  all
 }
 
 data Peak { pitch: Pitch, height: Int }
@@ -106,11 +117,12 @@ data Peak { pitch: Pitch, height: Int }
 fn peak_at(lag: Lag, before: Correlation, here: Correlation, after: Correlation) -> Peak? {
   if here <= before or here < after { return none }
 
-  // The period is in 256ths of a sample.
   shift = 128 * (after - before) / (2 * here - before - after)
-  period = 256 * lag + shift
-  pitch = log2(256 * frame.sample_rate / 60) - log2(period)
+  Peak { pitch: pitch_of(256 * lag + shift), height: here + (after - before) * shift / 1024 }
+}
 
-  // A voice that's just outside the range gets the nearest pitch inside it.
-  Peak { pitch: pitch.clamp(0, highest_pitch), height: here + (after - before) * shift / 1024 }
+// The period is in 256ths of a sample. A voice that's just outside the range gets the nearest pitch
+// inside it.
+inline fn pitch_of(period: Int) -> Pitch {
+  (log2(256 * frame.sample_rate / 60) - log2(period)).clamp(0, highest_pitch)
 }

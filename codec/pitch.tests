@@ -1,6 +1,8 @@
 import random
 import ../speech { Voice, Vowel }
-import ./helpers { hz_of, window_at }
+import ./frame { window_samples }
+import ./helpers { Sound, any_window, hz_of, window_at }
+import ./plain/pitch as plain
 
 test "a pitch stands for the frequency that it should" (pitch: Pitch) {
   expect (F64(frame.fundamental(pitch)) / F64(frame.hertz) - hz_of(pitch)).abs() < 0.001
@@ -41,4 +43,17 @@ test "silence, a constant and hiss have no pitch" {
   expect estimate([each(i16(0), 9, -32768); window_samples], none) is none
   hiss = speech.held_hiss(20_000)
   for middle in 320..19_000 by 320 { expect estimate(window_at(hiss, middle), none) is none }
+}
+
+test "any window has exactly the plain version's pitch" (window: Window, previous: Pitch?) {
+  expect estimate(window, previous) == plain.estimate(window, previous)
+}
+
+test "so do all kinds of sound, whatever came before" (seed: u32, previous: Pitch) {
+  var rng = random.new(seed)
+  for sound in Sound.all {
+    window = any_window(sound, edit rng)
+    expect estimate(window, none) == plain.estimate(window, none)
+    expect estimate(window, previous) == plain.estimate(window, previous)
+  }
 }

@@ -1,0 +1,365 @@
+// Measures how well a window's low frequencies match a delayed copy of themselves.
+//
+// An exact correlation needs 64-bit sums, two square roots and a division. So `bounds` first works
+// out a narrow range for every lag at once, in 16 bits, and few lags then need the exact one.
+
+must not panic
+
+import hint
+import cpu/simd512
+import ./fixed { nearest }
+import ./frame { Window, window_samples }
+import ./waves { row_size }
+
+// These are the periods of 480 Hz and 60 Hz, with one more at each end to show a peak there.
+pub const shortest_lag = 16
+pub const longest_lag = 135
+pub type Lag = Int where shortest_lag <= it <= longest_lag
+
+// In an array of these, item n is for the lag `shortest_lag + n`. The last few are of no use.
+pub const lag_slots = 128
+
+const compared_samples = 240
+
+// A correlation is 1024 for a perfect match. It's never more, but the type only has the bound that
+// follows from the samples' range, which is enough to rule out overflow.
+pub const perfect = 1024
+pub type Correlation = Int where -(1 << 50) <= it <= 1 << 50
+
+// Zeros fill out the last row.
+const smoothed_samples = window_samples - 6
+type SmoothedSample = i32 where -(1 << 16) < it < 1 << 16
+pub type Smoothed = [SmoothedSample; window_samples]
+
+// Removes any constant offset, and most of what's above 1 kHz, where harmonics are less steady.
+pub inline fn smooth(window: Window) -> Smoothed {
+  offset = frame.mean(window)
+  var smoothed: Smoothed = [0; window_samples]
+  for block in 0..window_samples / (2 * row_size) {
+    start = min(2 * row_size * block, smoothed_samples - 2 * row_size)
+    even = filtered(window, start, [1, 2, 3, 4, 3, 2, 1, 0], offset)
+    odd = filtered(window, start, [0, 1, 2, 3, 4, 3, 2, 1], offset)
+    for k in 0..2 * row_size {
+      smoothed[start + k] = if k % 2 == 0 { even[k / 2] } else { odd[k / 2] }
+    }
+  }
+
+  smoothed
+}
+
+// Item k is the mean of the eight samples from `start + 2k` on, by weights that add up to 16.
+inline fn filtered(
+  window: Window,
+  start: Size,
+  weights: [i32; 8],
+  offset: i16,
+) -> [SmoothedSample; row_size] {
+  var means: [SmoothedSample; row_size] = [0; row_size]
+  for k in 0..row_size {
+    at = start + 2 * k
+    total = (i32(window[at]) * weights[0] + i32(window[at + 1]) * weights[1])
+      + (i32(window[at + 2]) * weights[2] + i32(window[at + 3]) * weights[3])
+      + (i32(window[at + 4]) * weights[4] + i32(window[at + 5]) * weights[5])
+      + (i32(window[at + 6]) * weights[6] + i32(window[at + 7]) * weights[7])
+    means[k] = (total >> 4) - offset
+  }
+
+  means
+}
+
+// Two stretches are compared that are `lag` apart, on either side of the middle.
+inline fn early_start(lag: Lag) -> Size { (smoothed_samples - compared_samples - lag) / 2 }
+
+pub simd fn exact(smoothed: Smoothed, lag: Lag) -> Correlation {
+  hint.no_inline()
+  simd512.enable()
+  early = early_start(lag)
+  late = early + lag
+  var products = [0; row_size / 2]
+  var early_energies = [0; row_size / 2]
+  var late_energies = [0; row_size / 2]
+  for row in 0..compared_samples / row_size {
+    invariant products.all(sum => -(row << 33) <= sum <= row << 33)
+    invariant early_energies.all(sum => 0 <= sum <= row << 33)
+    invariant late_energies.all(sum => 0 <= sum <= row << 33)
+
+    var a: [SmoothedSample; row_size] = [0; row_size], b: [SmoothedSample; row_size] = [0; row_size]
+    for k in 0..row_size { a[k] = smoothed[early + row_size * row + k] }
+    for k in 0..row_size { b[k] = smoothed[late + row_size * row + k] }
+    for k in 0..row_size / 2 {
+      products[k] += Int(a[2 * k]) * b[2 * k] + Int(a[2 * k + 1]) * b[2 * k + 1]
+    }
+
+    for k in 0..row_size / 2 {
+      early_energies[k] += Int(a[2 * k]) * a[2 * k] + Int(a[2 * k + 1]) * a[2 * k + 1]
+    }
+
+    for k in 0..row_size / 2 {
+      late_energies[k] += Int(b[2 * k]) * b[2 * k] + Int(b[2 * k + 1]) * b[2 * k + 1]
+    }
+  }
+
+  var product = 0, early_energy = 0, late_energy = 0
+  for k in 0..row_size / 2 { product += products[k] }
+  for k in 0..row_size / 2 { early_energy += early_energies[k] }
+  for k in 0..row_size / 2 { late_energy += late_energies[k] }
+
+  // The roots are rounded up, so that a faint signal can't seem to match better than it does.
+  perfect * product / ((early_energy.isqrt() + 1) * (late_energy.isqrt() + 1))
+}
+
+// Each lag's exact correlation is from `low` to `high`.
+pub data Bounds { low: [Bound; lag_slots], high: [Bound; lag_slots] }
+pub type Bound = i16 where -perfect <= it <= perfect
+
+// The samples are rounded to 12 bits, so that their products add up in 32. There are zeros on
+// either side of them.
+const coarse_bits = 11
+const margin = 32
+type CoarseSample = i16 where -(1 << coarse_bits) <= it <= 1 << coarse_bits
+type Coarse = [CoarseSample; window_samples + 2 * margin]
+
+// A correlation is about the cosine of the angle between two stretches. The estimate of that can
+// be off by this much, from its two inverse roots and from rounding down.
+const estimate_error = 5
+
+// Rounding the samples moves a stretch by at most sqrt(240) / 2, which turns it by less than 13
+// radians over its length. Rounding its root up takes at most 1 more off the cosine.
+const error_from_rounding = 16
+const error_from_roots = 1
+
+pub inline fn bounds(smoothed: Smoothed) -> Bounds {
+  var loudest = u32(0)
+  for sample in smoothed { loudest = max(loudest, sample.abs()) }
+  shift = max(loudest.bit_width() - coarse_bits, 0)
+
+  var coarse: Coarse = [0; window_samples + 2 * margin]
+  for i in 0..window_samples {
+    rounded = (smoothed[i] + (i32(1) << shift) / 2) >> shift
+    coarse[margin + i] = i16(rounded.clamp(-(1 << coarse_bits), 1 << coarse_bits))
+  }
+
+  products = products_of(coarse)
+  inverses = inverse_lengths(coarse)
+  (above, below) = if shift > 0 {
+    (error_from_rounding, error_from_rounding)
+  } else {
+    (0, error_from_roots)
+  }
+
+  var all = Bounds { low: [0; lag_slots], high: [0; lag_slots] }
+  for block in 0..blocks {
+    var low = [[i32(0); row_size]; 2], high = [[i32(0); row_size]; 2]
+    for odd in 0..2 {
+      var early: [Inverse; row_size] = [0; row_size], late: [Inverse; row_size] = [0; row_size]
+      for k in 0..row_size {
+        early[k] = inverses[row_size + first_early - odd - row_size * block - k]
+      }
+
+      for k in 0..row_size {
+        late[k] = inverses[row_size + first_late + row_size * block + k]
+      }
+
+      cosines = normalised(products[2 * block + odd], early, late)
+      for k in 0..row_size {
+        per_unit = (early[k] >> 8) + (late[k] >> 8)
+        low[odd][k] = max(cosines[k] - estimate_error - ((per_unit * i32(below)) >> 12), -perfect)
+        high[odd][k] =
+          min(max(cosines[k], 0) + estimate_error + ((per_unit * i32(above)) >> 12), perfect)
+      }
+    }
+
+    var lows: [Bound; 2 * row_size] = [0; 2 * row_size]
+    var highs: [Bound; 2 * row_size] = [0; 2 * row_size]
+    for k in 0..row_size {
+      (lows[2 * k], lows[2 * k + 1]) = (i16(low[0][k]), i16(low[1][k]))
+    }
+
+    for k in 0..row_size {
+      (highs[2 * k], highs[2 * k + 1]) = (i16(high[0][k]), i16(high[1][k]))
+    }
+
+    for k in 0..2 * row_size { all.low[2 * row_size * block + k] = lows[k] }
+    for k in 0..2 * row_size { all.high[2 * row_size * block + k] = highs[k] }
+  }
+
+  all
+}
+
+// Returns 1024 times each product over the two lengths, which is a cosine.
+inline fn normalised(
+  products: Row,
+  early: [Inverse; row_size],
+  late: [Inverse; row_size],
+) -> [Cosine; row_size] {
+  var cosines: [Cosine; row_size] = [0; row_size]
+  for k in 0..row_size {
+    // This is at most the late stretch's length, in units of 2^-14, so the limit changes nothing.
+    along = i32(((Int(products[k]) * early[k]) >> 16).clamp(-(1 << 30), 1 << 30))
+    cosines[k] = (i32((Int(along) * late[k]) >> 32) >> 2).clamp(-perfect, perfect)
+  }
+
+  cosines
+}
+
+type Cosine = i32 where -perfect <= it <= perfect
+
+// A block is 32 lags, as a row of even ones and a row of odd ones. From lane to lane, the early
+// stretch starts one sample sooner, and the late one starts one later.
+const blocks = lag_slots / (2 * row_size)
+const first_early = (smoothed_samples - compared_samples - shortest_lag) / 2
+const first_late = first_early + shortest_lag
+
+type Row = [i32; row_size]
+type Products = [Row; 2 * blocks]
+type Late = [CoarseSample; 2 * row_size]
+
+// Each step multiplies two early samples by the late ones that they meet in each lane. A block's
+// lanes come in over its first eight steps, and drop out over its last eight.
+const edge_steps = row_size / 2
+const steps = compared_samples / 2
+
+simd fn products_of(coarse: Coarse) -> Products {
+  hint.no_inline()
+  simd512.enable()
+  var sums = [[i32(0); row_size]; 2 * blocks]
+  for entering in 0..blocks {
+    for edge in 0..edge_steps {
+      step = edge_steps * entering + edge
+      late = late_at(coarse, step)
+      for block in 0..entering { add_step(edit sums, block, coarse, step, late) }
+      add_step(edit sums, entering, coarse, step, masked(late, edge, true))
+    }
+  }
+
+  for step in edge_steps * blocks..steps {
+    late = late_at(coarse, step)
+    for block in 0..blocks { add_step(edit sums, block, coarse, step, late) }
+  }
+
+  for leaving in 0..blocks {
+    for edge in 0..edge_steps {
+      step = steps + edge_steps * leaving + edge
+      late = late_at(coarse, step)
+      add_step(edit sums, leaving, coarse, step, masked(late, edge, false))
+      for block in leaving + 1..blocks { add_step(edit sums, block, coarse, step, late) }
+    }
+  }
+
+  sums
+}
+
+inline fn late_start(step: Size) -> Size { margin + first_late - (row_size - 1) + 2 * step }
+
+inline fn late_at(coarse: Coarse, step: Size) -> Late {
+  var late: Late = [0; 2 * row_size]
+  for k in 0..2 * row_size { late[k] = coarse[late_start(step) + k] }
+  late
+}
+
+// Keeps the lanes that have passed a stretch's edge, or those that haven't.
+inline fn masked(late: Late, edge: Size, has_passed: Bool) -> Late {
+  var kept: Late = [0; 2 * row_size]
+  for k in 0..2 * row_size {
+    kept[k] = if (i16((k + 1) / 2) >= i16(row_size - 1 - 2 * edge)) == has_passed {
+      late[k]
+    } else {
+      0
+    }
+  }
+
+  kept
+}
+
+// A sum has 128 steps of at most 2^23, so it doesn't wrap.
+inline fn add_step(edit sums: Products, block: Size, coarse: Coarse, step: Size, late: Late) {
+  for odd in 0..2 {
+    at = late_start(step) - (shortest_lag + 2 * row_size * block + odd)
+    (a, b) = (i32(coarse[at]), i32(coarse[at + 1]))
+    var row = sums[2 * block + odd]
+    for k in 0..row_size {
+      row[k] = row[k] +% (i32(late[2 * k]) * a + i32(late[2 * k + 1]) * b)
+    }
+
+    sums[2 * block + odd] = row
+  }
+}
+
+// About 2^30 over a stretch's length, which is the root of its energy.
+type Inverse = i32 where 0 <= it <= 1 << 30
+const start_rows = 9
+
+// Item 16 + n is for the stretch that starts at n.
+inline fn inverse_lengths(coarse: Coarse) -> [Inverse; row_size * (start_rows + 1)] {
+  // This starts with the stretch at -1.
+  var first = i32(0)
+  for i in 0..compared_samples {
+    first += i32(coarse[margin - 1 + i]) * coarse[margin - 1 + i]
+  }
+
+  var inverses: [Inverse; row_size * (start_rows + 1)] = [0; row_size * (start_rows + 1)]
+  var before = [first; row_size]
+  for row in 0..start_rows {
+    invariant before.all(energy => -(row << 26) <= energy <= (15 + row) << 26)
+
+    var changes: [Change<1>; row_size] = [0; row_size]
+    for k in 0..row_size {
+      at = margin - 1 + row_size * row + k
+      (lost, gained) = (i32(coarse[at]), i32(coarse[at + compared_samples]))
+      changes[k] = gained * gained - lost * lost
+    }
+
+    sums = widened(widened(widened(widened(changes))))
+    for k in 0..row_size {
+      inverses[row_size * (row + 1) + k] = inverse_root(before[k] + sums[k])
+    }
+
+    for k in 0..row_size { before[k] += sums[row_size - 1] }
+  }
+
+  inverses
+}
+
+type Change<n> = i32 where -(n << 22) <= it <= n << 22
+
+// Turns sums of the last n changes into sums of the last 2n.
+inline fn widened<n>(sums: [Change<n>; row_size]) -> [Change<2 * n>; row_size] {
+  var wider: [Change<2 * n>; row_size] = [0; row_size]
+  for k in 0..row_size {
+    wider[k] = sums[k] + if k >= n { sums[k - n] } else { 0 }
+  }
+
+  wider
+}
+
+// Returns 2^30 over the root, to within 0.1%. Zero is treated as one.
+inline fn inverse_root(energy: i32) -> Inverse {
+  bits = u32(max(energy, 1))
+  halvings = u32(bits.leading_zeros()) >> 1
+  scaled = bits <<% Int((2 * halvings) & 31)
+  piece = scaled >> 27
+  rest = i32(~(scaled >> 12) & 0x7fff)
+  (root_lines.ends[piece] + ((root_lines.falls[piece] * rest) >> 15)) << Int(halvings & 15)
+}
+
+// For each 32nd of the u32s, a line that's close to the inverse root, as where it ends and how far
+// it has fallen.
+data Lines { ends: [LineEnd; 32], falls: [Fall; 32] }
+type LineEnd = i32 where 0 <= it <= 30_880
+type Fall = i32 where 0 <= it <= 1880
+
+const root_lines = make_root_lines()
+
+fn make_root_lines() -> Lines {
+  var lines = Lines { ends: [0; 32], falls: [0; 32] }
+  for i in 8..32 {
+    (start, middle, end) = (root_at(F64(i)), root_at(F64(i) + 0.5), root_at(F64(i) + 1.0))
+    sag = (start + end) / 2.0 - middle
+    lines.ends[i] = i32(nearest(end - sag / 2.0, 0, 30_880))
+    lines.falls[i] = i32(nearest(start - end, 0, 1880))
+  }
+
+  lines
+}
+
+fn root_at(position: F64) -> F64 { F64(1 << 30) / (position * F64(1 << 27)).sqrt() }

@@ -1,0 +1,114 @@
+// The plain version of ../pitch.stet, which the tests compare it with.
+
+import ../fixed { log2, octave }
+import ../frame { Pitch, Window, highest_pitch, largest_glide, window_samples }
+
+// These are the periods of 480 Hz and 60 Hz, with one more at each end to show a peak there.
+const shortest_lag = 16
+const longest_lag = 135
+type Lag = Int where shortest_lag <= it <= longest_lag
+
+const compared_samples = 240
+
+// A correlation is 1024 for a perfect match. It's never more, but the type only has the bound that
+// follows from the samples' range, which is enough to rule out overflow.
+const perfect = 1024
+pub type Correlation = Int where -(1 << 50) <= it <= 1 << 50
+
+// A window that correlates less than this has no pitch. Speech gets the benefit of the doubt where
+// it carries on a pitch that was just heard.
+const least_to_start = 600
+const least_to_continue = 480
+
+// Every multiple of a period matches too, so each octave down has to match better by this much.
+const cost_of_lower_octave = 40
+const cost_of_jump = 50
+
+const smoothed_samples = window_samples - 6
+pub type SmoothedSample = i32 where -(1 << 16) <= it <= 1 << 16
+pub type Smoothed = [SmoothedSample; smoothed_samples]
+
+// Returns none if the window isn't periodic. `previous` is the answer for 40 ms earlier.
+pub fn estimate(window: Window, previous: Pitch?) -> Pitch? {
+  correlations = correlate(smooth(window))
+  var best: Pitch? = none, best_score = 0
+  for lag in shortest_lag + 1..longest_lag {
+    peak =
+      peak_at(lag, correlations[lag - 1], correlations[lag], correlations[lag + 1]) else continue
+    continues = previous is some(pitch) and (peak.pitch - pitch).abs() <= largest_glide
+    if peak.height < if continues { least_to_continue } else { least_to_start } { continue }
+
+    score = peak.height
+      + cost_of_lower_octave * peak.pitch / octave
+      - if continues { 0 } else { cost_of_jump }
+    if score > best_score { (best, best_score) = (peak.pitch, score) }
+  }
+
+  best
+}
+
+// Removes any constant offset, and most of what's above 1 kHz, where harmonics are less steady.
+pub fn smooth(window: Window) -> Smoothed {
+  offset = frame.mean(window)
+  var smoothed: Smoothed = [0; smoothed_samples]
+  for i in 0..smoothed_samples {
+    total = i32(window[i])
+      + 2 * i32(window[i + 1])
+      + 3 * i32(window[i + 2])
+      + 4 * i32(window[i + 3])
+      + 3 * i32(window[i + 4])
+      + 2 * i32(window[i + 5])
+      + i32(window[i + 6])
+    smoothed[i] = (total >> 4) - offset
+  }
+
+  smoothed
+}
+
+// For each lag, compares two stretches that are that far apart, on either side of the middle.
+pub fn correlate(smoothed: Smoothed) -> [Correlation; longest_lag + 1] {
+  energy = running_energy(smoothed)
+  var correlations: [Correlation; longest_lag + 1] = [0; longest_lag + 1]
+  for lag in shortest_lag..longest_lag + 1 {
+    early = (smoothed_samples - compared_samples - lag) / 2
+    late = early + lag
+    var product = 0
+    for i in 0..compared_samples { product += Int(smoothed[early + i]) * smoothed[late + i] }
+
+    // The roots are rounded up, so that a faint signal can't seem to match better than it does.
+    early_root = (energy[early + compared_samples] - energy[early]).isqrt() + 1
+    late_root = (energy[late + compared_samples] - energy[late]).isqrt() + 1
+    correlations[lag] = perfect * product / (early_root * late_root)
+  }
+
+  correlations
+}
+
+type Energy = Int where 0 <= it <= smoothed_samples << 32
+
+// Returns the sum of the squares of the samples before each position.
+fn running_energy(smoothed: Smoothed) -> [Energy; smoothed_samples + 1] {
+  claim every end in 0..smoothed_samples + 1 {
+    every start in 0..end { result[start] <= result[end] }
+  }
+
+  var energy: [Energy; smoothed_samples + 1] = [0; smoothed_samples + 1]
+  for i, sample in smoothed { energy[i + 1] = energy[i] + Int(sample) * sample }
+
+  energy
+}
+
+data Peak { pitch: Pitch, height: Int }
+
+// Fits a parabola to three neighboring correlations, if the middle one is the highest.
+fn peak_at(lag: Lag, before: Correlation, here: Correlation, after: Correlation) -> Peak? {
+  if here <= before or here < after { return none }
+
+  // The period is in 256ths of a sample.
+  shift = 128 * (after - before) / (2 * here - before - after)
+  period = 256 * lag + shift
+  pitch = log2(256 * frame.sample_rate / 60) - log2(period)
+
+  // A voice that's just outside the range gets the nearest pitch inside it.
+  Peak { pitch: pitch.clamp(0, highest_pitch), height: here + (after - before) * shift / 1024 }
+}
