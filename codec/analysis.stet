@@ -4,7 +4,9 @@ must not panic
 
 import ./envelope
 import ./fixed { log2 }
-import ./frame { Frame, Frequency, Fundamental, Level, Pitch, Voicing, Window, fundamental, hertz }
+import ./frame {
+  Frame, Frequency, Fundamental, Level, Outline, Pitch, Voicing, Window, fundamental, hertz,
+}
 import ./spectrum { Bin, Spectrum, bin_shift }
 
 // Noise has no harmonics, so it's measured as if it had this pitch, which is 125 Hz.
@@ -20,6 +22,12 @@ pub fn describe(window: Window, pitch: Pitch?) -> Frame {
     level: level_of(powers, spacing),
     shape: envelope.fit(powers, spacing),
   }
+}
+
+pub fn outline(window: Window, pitch: Pitch?) -> Outline {
+  powers = spectrum.measure(window)
+  spacing = fundamental(pitch else pitch_for_noise)
+  Outline { level: level_of(powers, spacing), shape: envelope.fit(powers, spacing) }
 }
 
 // What's below the first harmonic is left out, or an inaudible rumble would be played as sound.

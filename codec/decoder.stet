@@ -86,7 +86,7 @@ fn Decoder.block_for(edit self, payload: Payload?) -> Block {
   block
 }
 
-fn frames_in(payload: Payload, previous: Frame) -> [Frame; 4] {
+simd fn frames_in(payload: Payload, previous: Frame) -> [Frame; 4] {
   (first, second) = (key_frame(payload.first), key_frame(payload.second))
   [
     middle_frame(previous, first, payload.first.blend),

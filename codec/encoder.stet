@@ -2,25 +2,40 @@
 
 must not panic
 
+import cpu/simd512
 import ./analysis
-import ./frame { Frame, Pitch, Window, frame_samples, packet_samples, silence, window_samples }
+import ./frame { Pitch, Window, frame_samples, packet_samples, window_samples }
 import ./packet { Packet, Payload, Segment, packet_bytes }
 import ./pitch
 import ./quantiser
 
-// A packet's four frames are centered 20, 40, 60 and 80 ms after its start, so their windows reach
-// a little before it, and further past its end.
+// A segment's two frames are centered 20 and 40 ms after its start, so their windows reach a little
+// before it, and further past its end.
 const history = window_samples / 2 - frame_samples
 pub const lookahead_samples = window_samples / 2
-const span = packet_samples + lookahead_samples
+const segment_samples = 2 * frame_samples
+
+// A segment is encoded as soon as its samples have come, which is when this many are waiting.
+const first_is_due = segment_samples + lookahead_samples
+const second_is_due = packet_samples + lookahead_samples
 
 pub type Encoder {
-  buffer: [i16; history + span] = [0; history + span],
+  // The samples of the segment that's next.
+  buffer: [i16; history + first_is_due] = [0; history + first_is_due],
   // How many samples have come in that no packet covers yet.
   pub readonly waiting: Size = 0,
-  last_key: Frame = silence,
+  // The last segment that was encoded.
+  last: Segment = silent_segment,
   last_pitch: Pitch? = none,
-} where waiting < span
+} where waiting < second_is_due
+
+const silent_segment = Segment {
+  pitch: 0,
+  voicing: 0,
+  level: 0,
+  blend: 0,
+  shape: [0; packet.shape_terms],
+}
 
 pub fn Encoder.new() -> Encoder {
   claim result.waiting == 0
@@ -36,9 +51,15 @@ pub fn Encoder.push<E>(edit self, samples: [i16], send: fn(Packet) fails E) fail
     old @waiting + samples.size == packet_samples * packet.pack.calls.size + @waiting
   }
 
-  // Each sample is taken alone, so nothing can depend on where a call ends.
-  for sample in samples {
-    if @add(sample) is some(packet) { send(packet) }
+  var done: Size = 0
+  while done < samples.size {
+    invariant done <= samples.size
+    invariant old @waiting + done == packet_samples * packet.pack.calls.size + @waiting
+    decreases samples.size - done
+
+    piece = samples[done..].first_items(@room())
+    done += piece.size
+    if @add(piece) is some(packet) { send(packet) }
   }
 }
 
@@ -62,12 +83,16 @@ pub fn Encoder.finish<E>(edit self, send: fn(Packet) fails E) fails E {
 pub fn encode_whole(samples: [i16]) -> List<u8> {
   claim result.size == packet_bytes * samples.size.ceil_div(packet_samples)
 
-  var encoder = Encoder.new(), bytes = List<u8>()
-  for done, sample in samples {
+  var encoder = Encoder.new(), bytes = List<u8>(), done: Size = 0
+  while done < samples.size {
+    invariant done <= samples.size
     invariant packet_samples * bytes.size == packet_bytes * (done - encoder.waiting)
     invariant bytes.size % packet_bytes == 0
+    decreases samples.size - done
 
-    if encoder.add(sample) is some(packet) { bytes.extend(packet) }
+    piece = samples[done..].first_items(encoder.room())
+    done += piece.size
+    if encoder.add(piece) is some(packet) { bytes.extend(packet) }
   }
 
   while encoder.waiting > 0 {
@@ -81,52 +106,71 @@ pub fn encode_whole(samples: [i16]) -> List<u8> {
   bytes
 }
 
-inline fn Encoder.add(edit self, sample: i16) -> Packet? {
-  @buffer[history + @waiting] = sample
-  if @waiting + 1 < span {
-    @waiting += 1
-    return none
+// Returns how many samples of the buffer are in use.
+inline fn Encoder.filled(self) -> Size {
+  history + if @waiting < first_is_due { @waiting } else { @waiting - segment_samples }
+}
+
+// Returns how many more samples the next segment needs.
+inline fn Encoder.room(self) -> Size { @buffer.size - @filled() }
+
+inline fn Encoder.add(edit self, samples: [i16]) -> Packet? {
+  require samples.size <= @room()
+
+  @buffer[@filled()..@filled() + samples.size].copy_from(samples)
+  if samples.size < @room() {
+    @waiting += samples.size
+  } else if @waiting < first_is_due {
+    @waiting = first_is_due
+    @encode_segment()
+  } else {
+    @waiting = lookahead_samples
+    return @complete_packet()
   }
 
-  @waiting = lookahead_samples
-  @next_packet()
+  none
 }
 
 // Returns the next packet without waiting for the rest of its samples.
 fn Encoder.flush(edit self) -> Packet {
-  @buffer[history + @waiting..].fill(0)
+  @buffer[@filled()..].fill(0)
+  if @waiting < first_is_due {
+    @encode_segment()
+    @buffer[history + lookahead_samples..].fill(0)
+  }
+
   @waiting = max(@waiting - packet_samples, 0)
-  @next_packet()
+  @complete_packet()
 }
 
-// Encodes the full buffer, and moves what the next packet needs to its start.
-fn Encoder.next_packet(edit self) -> Packet {
+fn Encoder.complete_packet(edit self) -> Packet {
   claim @waiting == old @waiting
 
-  first = @next_segment(0)
-  second = @next_segment(2 * frame_samples)
-  @buffer.copy_items(packet_samples, 0, history + lookahead_samples)
-  packet.pack(Payload { first, second })
+  first = @last
+  @encode_segment()
+  packet.pack(Payload { first, second: @last })
 }
 
-fn Encoder.next_segment(edit self, start: Size) -> Segment {
-  require start <= 2 * frame_samples
+// Encodes the full buffer, and moves what the next segment needs to its start.
+simd fn Encoder.encode_segment(edit self) {
+  claim @waiting == old @waiting
+
+  simd512.enable()
+  key_window = @window_from(frame_samples)
+  key_pitch = pitch.estimate(key_window, @last_pitch)
 
   // The middle frame's pitch isn't sent, so a neighbor's is close enough to measure it by.
-  key_window = @window_from(start + frame_samples)
-  key_pitch = pitch.estimate(key_window, @last_pitch)
-  middle = analysis.describe(@window_from(start), key_pitch else @last_pitch)
-  segment = quantiser.quantise(@last_key, middle, analysis.describe(key_window, key_pitch))
-
-  @last_key = quantiser.key_frame(segment)
+  middle = analysis.outline(@window_from(0), key_pitch else @last_pitch)
+  key = analysis.describe(key_window, key_pitch)
+  @last = quantiser.quantise(quantiser.key_frame(@last), middle, key)
   @last_pitch = key_pitch
-  segment
+  @buffer[..history + lookahead_samples].copy_from(key_window[segment_samples - frame_samples..])
 }
 
-fn Encoder.window_from(self, start: Size) -> Window {
-  require start <= 3 * frame_samples
+inline fn Encoder.window_from(self, start: Size) -> Window {
+  require start <= frame_samples
 
   var window = [i16(0); window_samples]
-  window[..].copy_from(@buffer[start..start + window_samples])
+  for i in 0..window_samples { window[i] = @buffer[start + i] }
   window
 }

@@ -1,5 +1,6 @@
 import ../speech
 import ./helpers { hz_of }
+import ./plain/encoder as plain
 
 // Pushes the samples in pieces of these sizes, and then whatever is left.
 fn encoded(edit encoder: Encoder, samples: [i16], sizes: [u16] = []) -> List<Packet> {
@@ -24,6 +25,11 @@ test "the packets don't depend on how the samples are divided" (sizes: List<u16>
   samples = speech.talk(:tenor, 3000, 1).samples
   var encoder = Encoder.new()
   expect encoded(edit encoder, samples, sizes.map(size => size % 900)) == encoded_whole(samples)
+}
+
+test "the packets are exactly the plain version's" (size: u16) {
+  samples = speech.talk(speech.Voice.all[size % 4], 4000, size).samples[4000 - size % 2500..]
+  expect encoded_whole(samples) == plain.encode(samples)
 }
 
 test "a packet is sent as soon as its lookahead has come" {
@@ -54,4 +60,12 @@ test "the encoder carries on after a send has failed" {
   var encoder = Encoder.new()
   expect encoder.push([0; 2000], _ => fail ModemBusy {}) fails ModemBusy {}
   expect encoded(edit encoder, [0; 448]) == encoded_whole([0; 640])
+}
+
+test "it also carries on after the first of two last packets has failed" {
+  samples = speech.talk(:alto, 3000, 1).samples[1000..]
+  var encoder = Encoder.new()
+  encoder.push(samples[..700], _ => {})
+  expect encoder.finish(_ => fail ModemBusy {}) fails ModemBusy {}
+  expect encoder.waiting == 60 and encoded(edit encoder, samples[700..1280]).size == 1
 }

@@ -6,7 +6,8 @@
 
 must not panic
 
-import ./frame { Frame, Level, Pitch, Shape, Voicing, highest_level, silence }
+import arrays
+import ./frame { Frame, Level, Outline, Pitch, Shape, Voicing, highest_level, silence }
 import ./packet { BlendCode, LevelCode, PitchCode, Segment, ShapeCodes, shape_bits, shape_terms }
 
 const pitch_step = 6    // 1.6%
@@ -14,13 +15,13 @@ const level_step = 102  // 2.4 dB
 
 // Each term of a shape has evenly spaced values around its usual one. The steps are a little wider
 // than would suit the made-up speech best, since real voices vary more.
-type Step = Int where 1 <= it <= 256
-type Center = Int where -512 <= it <= 512
+type Step = i16 where 1 <= it <= 256
+type Center = i16 where -512 <= it <= 512
 const shape_steps: [Step; shape_terms] = [126, 144, 100, 80, 110, 90, 70, 76, 60, 56, 50, 46]
 const shape_centers: [Center; shape_terms] = [330, 60, -30, -40, 10, 0, 0, 0, 0, 0, 0, 0]
 
 // `previous` is the last key frame, as the decoder will have it.
-pub fn quantise(previous: Frame, middle: Frame, key: Frame) -> Segment {
+pub inline fn quantise(previous: Frame, middle: Outline, key: Frame) -> Segment {
   // The pitch is kept to within 0.9%, and any level that isn't nearly silent to within 1.2 dB.
   claim if key.pitch <= 765 { (key_frame(result).pitch - key.pitch).abs() <= 3 }
   claim if key.level >= 730 { (key_frame(result).level - key.level).abs() <= 51 }
@@ -37,7 +38,7 @@ pub fn quantise(previous: Frame, middle: Frame, key: Frame) -> Segment {
   Segment { ..segment, blend: best_blend(previous, middle, key_frame(segment)) }
 }
 
-pub fn key_frame(segment: Segment) -> Frame {
+pub inline fn key_frame(segment: Segment) -> Frame {
   Frame {
     pitch: pitch_step * Int(segment.pitch),
     voicing: Voicing.all[segment.voicing],
@@ -52,18 +53,14 @@ pub fn key_frame(segment: Segment) -> Frame {
 
 // Returns the frame between two key frames. `blend` says how many thirds of the way its level and
 // shape have moved, which keeps the start and the end of a sound sharp.
-pub fn middle_frame(previous: Frame, next: Frame, blend: BlendCode) -> Frame {
-  level = mix(previous.level, next.level, blend)
+pub inline fn middle_frame(previous: Frame, next: Frame, blend: BlendCode) -> Frame {
+  level = mix_levels(previous.level, next.level, blend)
 
   // Silence has no pitch or shape to blend with.
   if previous.level == 0 { return Frame { ..next, level } }
   if next.level == 0 { return Frame { ..previous, level } }
 
-  var shape: Shape = [0; shape_terms]
-  for term in 0..shape_terms {
-    shape[term] = i16(mix(previous.shape[term], next.shape[term], blend))
-  }
-
+  shape = mix_shapes(previous.shape, next.shape, blend)
   nearer = if blend < 2 { previous } else { next }
   pitch = if frame.glides(previous, next) {
     (previous.pitch + next.pitch) / 2
@@ -74,24 +71,48 @@ pub fn middle_frame(previous: Frame, next: Frame, blend: BlendCode) -> Frame {
   Frame { pitch, voicing: nearer.voicing, level, shape }
 }
 
-inline fn mix(from: Int, to: Int, thirds: BlendCode) -> Int { from + (to - from) * Int(thirds) / 3 }
+inline fn mix_levels(from: Level, to: Level, thirds: BlendCode) -> Level {
+  from + (to - from) * Int(thirds) / 3
+}
 
-fn best_blend(previous: Frame, middle: Frame, next: Frame) -> BlendCode {
+inline fn mix_shapes(from: Shape, to: Shape, thirds: BlendCode) -> Shape {
+  var shape: Shape = [0; shape_terms]
+  for term in 0..shape_terms {
+    shape[term] = i16(i32(from[term]) + (i32(to[term]) - from[term]) * i32(thirds) / 3)
+  }
+
+  shape
+}
+
+// An error is twice the mean squared difference between two logarithmic spectra. Next to silence,
+// every blend has the same shape.
+inline fn best_blend(previous: Frame, middle: Outline, next: Frame) -> BlendCode {
+  var errors = [0; 4]
+  if previous.level > 0 and next.level > 0 {
+    errors = [
+      distance(previous.shape, middle.shape),
+      distance(mix_shapes(previous.shape, next.shape, 1), middle.shape),
+      distance(mix_shapes(previous.shape, next.shape, 2), middle.shape),
+      distance(next.shape, middle.shape),
+    ]
+  }
+
   var best: BlendCode = 0, least = Int.max_value()
   for blend in u8(0)..4 {
-    error = distance(middle_frame(previous, next, blend), middle)
-    if error < least { (best, least) = (blend, error) }
+    difference = mix_levels(previous.level, next.level, blend) - middle.level
+    error = errors[blend] + 2 * difference * difference
+    best = if error < least { blend } else { best }
+    least = min(least, error)
   }
 
   best
 }
 
-// Returns twice the mean squared difference between two frames' logarithmic spectra.
-fn distance(a: Frame, b: Frame) -> Int {
-  var total = 2 * (a.level - b.level) * (a.level - b.level)
+inline fn distance(a: Shape, b: Shape) -> Int {
+  var total = 0
   for term in 0..shape_terms {
-    difference = Int(a.shape[term]) - b.shape[term]
-    total += difference * difference
+    difference = i32(a[term]) - b[term]
+    total += Int(difference) * difference
   }
 
   total
@@ -104,23 +125,32 @@ fn level_code(level: Level) -> LevelCode {
 }
 
 // A term beyond the outermost values gets the nearer of them.
-fn shape_codes(shape: Shape) -> ShapeCodes {
-  var codes: ShapeCodes = [0; shape_terms]
+inline fn shape_codes(shape: Shape) -> ShapeCodes {
+  var codes = [u8(0); shape_terms]
   for term in 0..shape_terms {
-    values = 1 << shape_bits[term]
-    steps_up = (shape[term] - shape_centers[term]).floor_div(shape_steps[term])
-    codes[term] = u8((steps_up + values / 2).clamp(0, values - 1))
+    // Multiplying by a step's reciprocal divides exactly, as far up as any term has values.
+    height = (i32(shape[term]) - shape_floors[term]).clamp(0, 4095)
+    codes[term] = u8(min((height * step_reciprocals[term]) >> 20, last_codes[term]))
   }
 
   codes
 }
 
-fn shape_of(codes: ShapeCodes) -> Shape {
+inline fn shape_of(codes: ShapeCodes) -> Shape {
   var shape: Shape = [0; shape_terms]
   for term in 0..shape_terms {
-    half_steps = 2 * Int(codes[term]) + 1 - (1 << shape_bits[term])
-    shape[term] = i16(shape_centers[term] + half_steps * shape_steps[term] / 2)
+    shape[term] = shape_floors[term] + shape_steps[term] / 2 + i16(codes[term]) * shape_steps[term]
   }
 
   shape
 }
+
+// A term's lowest value is half a step above its floor.
+const shape_floors = arrays.filled_by<shape_terms, i16>(
+  term => shape_centers[term] - (shape_steps[term] << (shape_bits[term] - 1))
+)
+
+const step_reciprocals =
+  arrays.filled_by<shape_terms, i32>(term => (1 << 20) / i32(shape_steps[term]) + 1)
+
+const last_codes = arrays.filled_by<shape_terms, i32>(term => (i32(1) << shape_bits[term]) - 1)
