@@ -10,7 +10,7 @@ import masks
 import cpu/simd512
 import ./fixed { Phase, unit_bits }
 import ./frame { frame_samples }
-import ./waves { Phases, Positions, Wave, crest, positions_of, row_size, short_sine }
+import ./waves { Phases, Wave, crest, positions_of, row_size, short_sine }
 
 // An amplitude is in 256ths of a sample's unit, and goes up to twice full scale.
 const amplitude_bits = 8
@@ -92,8 +92,9 @@ pub simd fn Partials.render(self, edit output: [i16]) {
     invariant pair <= max_partials and totals.all(total => -(pair << 50) <= total <= pair << 50)
     decreases max_partials - pair
 
-    var sums: Sums = [[[0; row_size]; 4]; rows]
-    next = @add_batch(pair, edit sums)
+    var sums: Sums = [[[0; row_size]; 4]; rows], crests = [u32(0); batch_pairs * rows]
+    next = @add_batch(pair, edit sums, edit crests)
+    @add_crests(pair, next, crests, edit sums)
     faded = fade(sums)
     for n in 0..frame_samples { totals[n] += faded[n] }
     pair = next
@@ -126,7 +127,8 @@ inline fn from_fifths(fifths: i32) -> i16 {
 
 // For each row of samples and each piece, the sums of that piece times its partial's sine.
 type Sums = [RowSums; rows]
-type RowSums = [[i32; row_size]; 4]
+type RowSums = [Row; 4]
+type Row = [i32; row_size]
 type Total = Int where -(1 << 50) <= it <= 1 << 50
 
 // Returns 160 times each sample. Each row has its even samples before its odd ones.
@@ -160,107 +162,135 @@ fn make_times() -> [Time; frame_samples] {
   all
 }
 
-// A partial's weight is at least the size of each of its pieces. A batch has as many partials as
-// are sure to fit in 32 bits, which is nearly always all of them.
-const heaviest_batch = 65_533
+// A partial's weight is at least the size of each of its pieces. A batch has as many pairs of
+// partials as are sure to add up in 32 bits, which is nearly always all of them.
+const heaviest_batch = 64_512
+const batch_pairs = 64
 
-inline fn Partials.weight(self, pair: Size) -> Int {
-  require pair < max_partials / 2
-
+inline fn Partials.weight(self, pair: Pair) -> Int {
   (from, to) = (@pieces[from_high], @pieces[to_high])
   max(max(Int(from[2 * pair]), to[2 * pair]), largest_low)
     + max(max(Int(from[2 * pair + 1]), to[2 * pair + 1]), largest_low)
 }
 
-// Adds one batch of pairs, and returns the first pair that it left out.
-simd fn Partials.add_batch(self, first: Size, edit sums: Sums) -> Size {
-  require 2 * first < @count
-  claim first < result <= max_partials / 2
+type Pair = Int where 0 <= it < max_partials / 2
+
+// For each of a batch's pairs and then each row, a bit for each lane whose sine was one short.
+type Crests = [u32; batch_pairs * rows]
+
+// Adds one batch of pairs, and returns the first pair that it left out. The sums are a slice so
+// that the loop over their rows stays a loop, which is quicker than spilling them.
+simd fn Partials.add_batch(self, first: Pair, edit sums: [RowSums], edit crests: Crests) -> Size {
+  require 2 * first < @count, sums.size <= rows
+  claim first < result <= min(first + batch_pairs, max_partials / 2)
 
   hint.no_inline()
   simd512.enable()
-  var weight = 0, pair = first
+  var weight = 0, pair: Size = first
   while 2 * pair < @count {
-    invariant first <= pair <= max_partials / 2 and 0 <= weight <= heaviest_batch
-    invariant pair > first or weight == 0
+    invariant first <= pair <= max_partials / 2 and (pair > first or weight == 0)
+    invariant 2 * largest_low * (pair - first) <= weight <= heaviest_batch
+    decreases max_partials - pair
 
-    if weight + @weight(pair) > heaviest_batch { break }
-    @add_pair(pair, edit sums)
-    weight += @weight(pair)
-    pair += 1
+    with_one = weight + @weight(pair)
+    if with_one > heaviest_batch { break }
+
+    // Two pairs at once load and store the sums half as often.
+    has_two = 2 * pair + 2 < @count and not @has_glide(pair) and not @has_glide(pair + 1)
+    if has_two and with_one + @weight(pair + 1) <= heaviest_batch {
+      @add_pairs<2>(pair, false, edit sums, edit crests[rows * (pair - first)..][..2 * rows])
+      (weight, pair) = (with_one + @weight(pair + 1), pair + 2)
+    } else {
+      @add_pairs<1>(pair, true, edit sums, edit crests[rows * (pair - first)..][..rows])
+      (weight, pair) = (with_one, pair + 1)
+    }
   }
 
   pair
 }
 
-inline fn Partials.add_pair(self, pair: Size, edit sums: Sums) {
-  (a, b) = (2 * pair, 2 * pair + 1)
-  positions = if @glides[a] | @glides[b] == 0 {
-    positions_in_frame(@sweep(a, 0), @sweep(b, 0))
-  } else {
-    positions_in_frame(@sweep(a, @glides[a]), @sweep(b, @glides[b]))
+inline fn Partials.has_glide(self, pair: Pair) -> Bool {
+  @glides[2 * pair] | @glides[2 * pair + 1] != 0
+}
+
+inline fn Partials.add_pairs<n>(
+  self,
+  first: Pair,
+  may_glide: Bool,
+  edit sums: [RowSums],
+  edit crests: [u32],
+) {
+  var phases = [[u32(0); row_size]; 2 * n]
+  var strides = [[u32(0); row_size]; 2 * n]
+  var glides = [u32(0); 2 * n]
+  for i in 0..2 * n {
+    (phase, step) = (@phases[2 * first + i], @steps[2 * first + i])
+    glide = if may_glide { @glides[2 * first + i] } else { 0 }
+    for k in 0..row_size {
+      phases[i][k] = phase +% step *% u32(k) +% glide *% triangles[k]
+    }
+
+    // This is what each phase gains by the next row.
+    for k in 0..row_size {
+      strides[i][k] = step *% row_size +% glide *% u32(16 * k + 120)
+    }
+
+    glides[i] = glide *% (row_size * row_size)
   }
 
-  var sines = [[i16(0); 2 * row_size]; rows]
-  for row in 0..rows {
-    for k in 0..2 * row_size { sines[row][k] = short_sine(positions[row][k]) }
+  for row in 0..sums.size {
+    var waves = [[i16(0); 2 * row_size]; n]
+    for i in 0..n {
+      positions = positions_of(phases[2 * i], phases[2 * i + 1])
+      for k in 0..2 * row_size { waves[i][k] = short_sine(positions[k]) }
+      crests[rows * i + row] = masks.bitmask_x32(k => positions[k] == crest)
+    }
+
+    for i in 0..2 * n {
+      for k in 0..row_size { phases[i][k] = phases[i][k] +% strides[i][k] }
+      for k in 0..row_size { strides[i][k] = strides[i][k] +% glides[i] }
+    }
+
+    for piece in 0..4 {
+      var sum = sums[row][piece]
+      for i in 0..n { sum = @with_products(sum, waves[i], first + i, piece) }
+      sums[row][piece] = sum
+    }
   }
+}
 
-  for row in 0..rows { @add_wave(pair, sines[row], edit sums[row]) }
-  for row in 0..rows {
-    if masks.bitmask_x32(k => positions[row][k] == crest) != 0 {
-      hint.cold_path()
+const triangles: [u32; row_size] = [0, 0, 1, 3, 6, 10, 15, 21, 28, 36, 45, 55, 66, 78, 91, 105]
 
-      // Asking the same question another way keeps the comparison for this out of the hot path.
-      var crests = [i16(0); 2 * row_size]
+// Adds what the short sines left out, in the few rows that have a crest.
+inline fn Partials.add_crests(self, first: Pair, end: Size, crests: Crests, edit sums: Sums) {
+  for word in 0..(rows * (end - first)).ceil_div(64) {
+    var found = masks.bitmask_x64(k => crests[64 * word + k] != 0)
+    for _ in 0..64 {
+      if found == 0 { break }
+      at = 64 * word + masks.first_set_bit(found)
+      found = masks.clear_first_set_bit(found)
+
+      var ones = [i16(0); 2 * row_size]
       for k in 0..2 * row_size {
-        crests[k] = if positions[row][k] ^ crest < 1 { 1 } else { 0 }
+        ones[k] = if (crests[at] >> k) & 1 == 1 { 1 } else { 0 }
       }
 
-      @add_wave(pair, crests, edit sums[row])
+      (pair, row) = (first + at / rows, at % rows)
+      if pair >= end { break }
+      for piece in 0..4 {
+        sums[row][piece] = @with_products(sums[row][piece], ones, pair, piece)
+      }
     }
   }
 }
 
 // The batch's weight keeps these sums from wrapping.
-inline fn Partials.add_wave(self, pair: Size, wave: Wave, edit sums: RowSums) {
-  for piece in 0..4 {
-    (a, b) = (@pieces[piece][2 * pair], @pieces[piece][2 * pair + 1])
-    var row = sums[piece]
-    for k in 0..row_size {
-      row[k] = row[k] +% (i32(wave[2 * k]) * i32(a) + i32(wave[2 * k + 1]) * i32(b))
-    }
-
-    sums[piece] = row
-  }
-}
-
-// A partial's phases in one row of samples, and what each of them gains by the next row.
-type Sweep { phases: Phases, strides: Phases, glide: Phase }
-
-const triangles: [u32; row_size] = [0, 0, 1, 3, 6, 10, 15, 21, 28, 36, 45, 55, 66, 78, 91, 105]
-
-inline fn Partials.sweep(self, at: Size, glide: Phase) -> Sweep {
-  (phase, step) = (@phases[at], @steps[at])
-  var phases = [u32(0); row_size], strides = [u32(0); row_size]
-  for k in 0..row_size { phases[k] = phase +% step *% u32(k) +% glide *% triangles[k] }
-  for k in 0..row_size { strides[k] = step *% row_size +% glide *% u32(16 * k + 120) }
-  Sweep { phases, strides, glide }
-}
-
-inline fn Sweep.advance(edit self) {
-  for k in 0..row_size { @phases[k] = @phases[k] +% @strides[k] }
-  for k in 0..row_size { @strides[k] = @strides[k] +% @glide *% (row_size * row_size) }
-}
-
-inline fn positions_in_frame(even: Sweep, odd: Sweep) -> [Positions; rows] {
-  var first = even, second = odd
-  var positions: [Positions; rows] = [[0; 2 * row_size]; rows]
-  for row in 0..rows {
-    positions[row] = positions_of(first.phases, second.phases)
-    first.advance()
-    second.advance()
+inline fn Partials.with_products(self, sums: Row, wave: Wave, pair: Pair, piece: Size) -> Row {
+  (a, b) = (i32(@pieces[piece][2 * pair]), i32(@pieces[piece][2 * pair + 1]))
+  var more = [i32(0); row_size]
+  for k in 0..row_size {
+    more[k] = sums[k] +% (i32(wave[2 * k]) * a + i32(wave[2 * k + 1]) * b)
   }
 
-  positions
+  more
 }
