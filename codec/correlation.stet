@@ -160,7 +160,7 @@ pub inline fn bounds(smoothed: Smoothed) -> Bounds {
         late[k] = inverses[row_size + first_late + row_size * block + k]
       }
 
-      cosines = normalised(products[2 * block + odd], early, late)
+      cosines = normalised(products[odd][block], early, late)
       for k in 0..row_size {
         per_unit = (early[k] >> 8) + (late[k] >> 8)
         low[odd][k] = max(cosines[k] - estimate_error - ((per_unit * i32(below)) >> 12), -perfect)
@@ -211,7 +211,8 @@ const first_early = (smoothed_samples - compared_samples - shortest_lag) / 2
 const first_late = first_early + shortest_lag
 
 type Row = [i32; row_size]
-type Products = [Row; 2 * blocks]
+type Sums = [Row; 2 * blocks]
+type Products = [[Row; blocks]; 2]
 type Late = [CoarseSample; 2 * row_size]
 
 // Each step multiplies two early samples by the late ones that they meet in each lane. A block's
@@ -246,7 +247,8 @@ simd fn products_of(coarse: Coarse) -> Products {
     }
   }
 
-  sums
+  // Returning `sums` itself would have every step store them.
+  [[sums[0], sums[2], sums[4], sums[6]], [sums[1], sums[3], sums[5], sums[7]]]
 }
 
 inline fn late_start(step: Size) -> Size { margin + first_late - (row_size - 1) + 2 * step }
@@ -272,7 +274,7 @@ inline fn masked(late: Late, edge: Size, has_passed: Bool) -> Late {
 }
 
 // A sum has 128 steps of at most 2^23, so it doesn't wrap.
-inline fn add_step(edit sums: Products, block: Size, coarse: Coarse, step: Size, late: Late) {
+inline fn add_step(edit sums: Sums, block: Size, coarse: Coarse, step: Size, late: Late) {
   for odd in 0..2 {
     at = late_start(step) - (shortest_lag + 2 * row_size * block + odd)
     (a, b) = (i32(coarse[at]), i32(coarse[at + 1]))

@@ -4,7 +4,7 @@ must not panic
 
 import cpu/simd512
 import ./analysis
-import ./frame { Pitch, Window, frame_samples, packet_samples, window_samples }
+import ./frame { Outline, Pitch, Window, frame_samples, packet_samples, window_samples }
 import ./packet { Packet, Payload, Segment, packet_bytes }
 import ./pitch
 import ./quantiser
@@ -158,11 +158,17 @@ simd fn Encoder.encode_segment(edit self) {
   simd512.enable()
   key_window = @window_from(frame_samples)
   key_pitch = pitch.estimate(key_window, @last_pitch)
+  (previous, key) = (quantiser.key_frame(@last), analysis.describe(key_window, key_pitch))
 
-  // The middle frame's pitch isn't sent, so a neighbor's is close enough to measure it by.
-  middle = analysis.outline(@window_from(0), key_pitch else @last_pitch)
-  key = analysis.describe(key_window, key_pitch)
-  @last = quantiser.quantise(quantiser.key_frame(@last), middle, key)
+  // The middle frame's pitch isn't sent, so a neighbor's is close enough to measure it by. Between
+  // two silences every blend is the same, so it isn't measured at all.
+  middle = if previous.level == 0 and quantiser.is_silent(key.level) {
+    Outline { level: 0, shape: key.shape }
+  } else {
+    analysis.outline(@window_from(0), key_pitch else @last_pitch)
+  }
+
+  @last = quantiser.quantise(previous, middle, key)
   @last_pitch = key_pitch
   @buffer[..history + lookahead_samples].copy_from(key_window[segment_samples - frame_samples..])
 }

@@ -32,6 +32,12 @@ test "the packets are exactly the plain version's" (size: u16) {
   expect encoded_whole(samples) == plain.encode(samples)
 }
 
+test "so are those for short sounds between silences" {
+  start = each(400, 450, 560, 640)
+  samples = List.filled(start, i16(0)) + speech.held_hiss(each(30, 400)) + List.filled(900, i16(0))
+  expect encoded_whole(samples) == plain.encode(samples)
+}
+
 test "a packet is sent as soon as its lookahead has come" {
   var encoder = Encoder.new(), sent_at = List<Int>()
   for count in 1..=2200 { encoder.push([0], _ => sent_at.push(count)) }

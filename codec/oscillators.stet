@@ -264,7 +264,11 @@ const triangles: [u32; row_size] = [0, 0, 1, 3, 6, 10, 15, 21, 28, 36, 45, 55, 6
 // Adds what the short sines left out, in the few rows that have a crest.
 inline fn Partials.add_crests(self, first: Pair, end: Size, crests: Crests, edit sums: Sums) {
   for word in 0..(rows * (end - first)).ceil_div(64) {
-    var found = masks.bitmask_x64(k => crests[64 * word + k] != 0)
+    var found = u64(0)
+    for part in 0..4 {
+      found |= u64(masks.bitmask_x16(k => crests[64 * word + 16 * part + k] != 0)) << (16 * part)
+    }
+
     for _ in 0..64 {
       if found == 0 { break }
       at = 64 * word + masks.first_set_bit(found)

@@ -120,6 +120,8 @@ inline fn distance(a: Shape, b: Shape) -> Int {
 
 fn pitch_code(pitch: Pitch) -> PitchCode { u8(min((pitch + pitch_step / 2) / pitch_step, 127)) }
 
+pub fn is_silent(level: Level) -> Bool { level_code(level) == 0 }
+
 fn level_code(level: Level) -> LevelCode {
   u8(max(31 - (highest_level - level + level_step / 2) / level_step, 0))
 }
