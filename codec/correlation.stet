@@ -7,7 +7,7 @@ must not panic
 
 import hint
 import cpu/simd512
-import ./fixed { nearest }
+import ./fixed { add_in_range, nearest }
 import ./frame { Window, window_samples }
 import ./waves { row_size }
 
@@ -220,30 +220,67 @@ type Late = [CoarseSample; 2 * row_size]
 const edge_steps = row_size / 2
 const steps = compared_samples / 2
 
+// No step adds more than this to a sum, so all of them together fit in 32 bits.
+const largest_step = 2 << (2 * coarse_bits)
+
+spec fn is_within(row: Row, step_count: Int) -> Bool {
+  every k in 0..row_size { row[k].abs() <= step_count * largest_step }
+}
+
+// Says that the blocks before `split` have taken one step more than the rest.
+spec fn have_taken(sums: Sums, step_count: Int, split: Int) -> Bool {
+  every at in 0..2 * blocks {
+    is_within(sums[at], if at < 2 * split { step_count + 1 } else { step_count })
+  }
+}
+
 simd fn products_of(coarse: Coarse) -> Products {
   hint.no_inline()
   simd512.enable()
   var sums = [[i32(0); row_size]; 2 * blocks]
   for entering in 0..blocks {
+    invariant have_taken(sums, edge_steps * entering, 0)
+
     for edge in 0..edge_steps {
+      invariant have_taken(sums, edge_steps * entering + edge, 0)
+
       step = edge_steps * entering + edge
       late = late_at(coarse, step)
-      for block in 0..entering { add_step(edit sums, block, coarse, step, late) }
+      for block in 0..entering {
+        invariant have_taken(sums, step, block)
+
+        add_step(edit sums, block, coarse, step, late)
+      }
+
       add_step(edit sums, entering, coarse, step, masked(late, edge, true))
     }
   }
 
   for step in edge_steps * blocks..steps {
+    invariant have_taken(sums, step, 0)
+
     late = late_at(coarse, step)
-    for block in 0..blocks { add_step(edit sums, block, coarse, step, late) }
+    for block in 0..blocks {
+      invariant have_taken(sums, step, block)
+
+      add_step(edit sums, block, coarse, step, late)
+    }
   }
 
   for leaving in 0..blocks {
+    invariant have_taken(sums, steps + edge_steps * leaving, 0)
+
     for edge in 0..edge_steps {
+      invariant have_taken(sums, steps + edge_steps * leaving + edge, 0)
+
       step = steps + edge_steps * leaving + edge
       late = late_at(coarse, step)
       add_step(edit sums, leaving, coarse, step, masked(late, edge, false))
-      for block in leaving + 1..blocks { add_step(edit sums, block, coarse, step, late) }
+      for block in leaving + 1..blocks {
+        invariant have_taken(sums, step, block)
+
+        add_step(edit sums, block, coarse, step, late)
+      }
     }
   }
 
@@ -273,18 +310,37 @@ inline fn masked(late: Late, edge: Size, has_passed: Bool) -> Late {
   kept
 }
 
-// A sum has 128 steps of at most 2^23, so it doesn't wrap.
 inline fn add_step(edit sums: Sums, block: Size, coarse: Coarse, step: Size, late: Late) {
-  for odd in 0..2 {
-    at = late_start(step) - (shortest_lag + 2 * row_size * block + odd)
-    (a, b) = (i32(coarse[at]), i32(coarse[at + 1]))
-    var row = sums[2 * block + odd]
-    for k in 0..row_size {
-      row[k] = row[k] +% (i32(late[2 * k]) * a + i32(late[2 * k + 1]) * b)
-    }
+  proved require block < blocks
+    and step < steps + edge_steps * blocks
+    and have_taken(sums, step, block)
+  claim have_taken(sums, step, block + 1)
 
-    sums[2 * block + odd] = row
+  at = late_start(step) - (shortest_lag + 2 * row_size * block)
+  sums[2 * block] =
+    with_products(sums[2 * block], late, coarse[at], coarse[at + 1], proof_only(step))
+  sums[2 * block + 1] =
+    with_products(sums[2 * block + 1], late, coarse[at - 1], coarse[at], proof_only(step))
+}
+
+inline fn with_products(
+  sums: Row,
+  late: Late,
+  a: CoarseSample,
+  b: CoarseSample,
+  step: ProofOnly<Int>,
+) -> Row {
+  proved require step < 255 and is_within(sums, step)
+  claim is_within(result, step + 1)
+
+  var more = [i32(0); row_size]
+  for k in 0..row_size {
+    invariant every done in 0..k { more[done].abs() <= (step + 1) * largest_step }
+
+    more[k] = add_in_range(sums[k], i32(late[2 * k]) * i32(a) + i32(late[2 * k + 1]) * i32(b))
   }
+
+  more
 }
 
 // About 2^30 over a stretch's length, which is the root of its energy.

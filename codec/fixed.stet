@@ -57,6 +57,15 @@ pub inline fn lane_attenuation(drop: u32) -> LaneGain {
   gain_fractions[drop % octave] >> min(drop / octave, 31)
 }
 
+// Adds two numbers whose sum the caller has proved to fit. A plain `+` would keep its guard where
+// that proof takes a claim, and a guard makes a vector's multiply-and-add three times as slow.
+pub inline fn add_in_range(a: i32, b: i32) -> i32 {
+  proved require -(1 << 31) <= Int(a) + b < 1 << 31
+  claim result == Int(a) + b
+
+  a +% b
+}
+
 pub inline fn sine(phase: Phase) -> Unit { sines[phase >> 22] }
 
 pub inline fn cosine(phase: Phase) -> Unit { sines[((phase >> 22) + 256) % 1024] }

@@ -36,10 +36,13 @@ const from_high = 0
 const from_low = 1
 const to_high = 2
 const to_low = 3
-type Piece = i16 where -largest_low <= it <= 1 << 14
+type High = i16 where 0 <= it <= 1 << 14
+type Low = i16 where -largest_low <= it <= largest_low
 
 pub type Partials {
-  pieces: [[Piece; capacity]; 4] = [[0; capacity]; 4],
+  // Each of these is at the frame's start, and then at its end.
+  highs: [[High; capacity]; 2] = [[0; capacity]; 2],
+  lows: [[Low; capacity]; 2] = [[0; capacity]; 2],
   phases: [Phase; capacity] = [0; capacity],
   steps: [Phase; capacity] = [0; capacity],
   glides: [Phase; capacity] = [0; capacity],
@@ -58,23 +61,27 @@ pub inline fn Partials.add(edit self, group: Group, size: Size) {
   claim @count == old @count + size
 
   at = @count
-  for k in 0..row_size { @pieces[from_high][at + k] = high_piece(group.from[k]) }
-  for k in 0..row_size { @pieces[from_low][at + k] = low_piece(group.from[k]) }
-  for k in 0..row_size { @pieces[to_high][at + k] = high_piece(group.to[k]) }
-  for k in 0..row_size { @pieces[to_low][at + k] = low_piece(group.to[k]) }
+  for k in 0..row_size { @highs[0][at + k] = high_piece(group.from[k]) }
+  for k in 0..row_size { @lows[0][at + k] = low_piece(group.from[k]) }
+  for k in 0..row_size { @highs[1][at + k] = high_piece(group.to[k]) }
+  for k in 0..row_size { @lows[1][at + k] = low_piece(group.to[k]) }
   for k in 0..row_size { @phases[at + k] = group.phase[k] }
   for k in 0..row_size { @steps[at + k] = group.step[k] }
   for k in 0..row_size { @glides[at + k] = group.glide[k] }
   @count += size
 
   // An odd last partial is paired with this one.
-  for piece in 0..4 { @pieces[piece][@count] = 0 }
+  for end in 0..2 { (@highs[end][@count], @lows[end][@count]) = (0, 0) }
 }
 
-inline fn high_piece(amplitude: Amplitude) -> Piece { i16((amplitude + largest_low) >> low_bits) }
+inline fn high_piece(amplitude: Amplitude) -> High { i16((amplitude + largest_low) >> low_bits) }
 
-inline fn low_piece(amplitude: Amplitude) -> Piece {
+inline fn low_piece(amplitude: Amplitude) -> Low {
   i16(((amplitude + largest_low) & ((1 << low_bits) - 1)) - largest_low)
+}
+
+inline fn Partials.piece(self, piece: Size, at: Size) -> i16 {
+  if piece % 2 == 0 { @highs[piece / 2][at] } else { @lows[piece / 2][at] }
 }
 
 const rows = frame_samples / row_size
@@ -168,12 +175,27 @@ const heaviest_batch = 64_512
 const batch_pairs = 64
 
 inline fn Partials.weight(self, pair: Pair) -> Int {
-  (from, to) = (@pieces[from_high], @pieces[to_high])
+  (from, to) = (@highs[0], @highs[1])
   max(max(Int(from[2 * pair]), to[2 * pair]), largest_low)
     + max(max(Int(from[2 * pair + 1]), to[2 * pair + 1]), largest_low)
 }
 
 type Pair = Int where 0 <= it < max_partials / 2
+
+// A short sine is at most this large, so a pair adds at most this many times its weight to a sum.
+const largest_sine = 1 << unit_bits
+
+// This leaves room for every row of every pair to have a crest.
+const largest_batch_sum = largest_sine * heaviest_batch
+const heaviest_pair = 1 << 15
+
+spec fn is_within(sums: Row, limit: Int) -> Bool {
+  every k in 0..row_size { -limit <= sums[k] <= limit }
+}
+
+spec fn are_within(sums: RowSums, limit: Int) -> Bool {
+  every piece in 0..4 { is_within(sums[piece], limit) }
+}
 
 // For each of a batch's pairs and then each row, a bit for each lane whose sine was one short.
 type Crests = [u32; batch_pairs * rows]
@@ -182,7 +204,9 @@ type Crests = [u32; batch_pairs * rows]
 // that the loop over their rows stays a loop, which is quicker than spilling them.
 simd fn Partials.add_batch(self, first: Pair, edit sums: [RowSums], edit crests: Crests) -> Size {
   require 2 * first < @count, sums.size <= rows
+  proved require every row in 0..sums.size { are_within(sums[row], 0) }
   claim first < result <= min(first + batch_pairs, max_partials / 2)
+  claim every row in 0..sums.size { are_within(sums[row], largest_batch_sum) }
 
   hint.no_inline()
   simd512.enable()
@@ -190,6 +214,7 @@ simd fn Partials.add_batch(self, first: Pair, edit sums: [RowSums], edit crests:
   while 2 * pair < @count {
     invariant first <= pair <= max_partials / 2 and (pair > first or weight == 0)
     invariant 2 * largest_low * (pair - first) <= weight <= heaviest_batch
+    invariant every row in 0..sums.size { are_within(sums[row], largest_sine * weight) }
     decreases max_partials - pair
 
     with_one = weight + @weight(pair)
@@ -198,10 +223,22 @@ simd fn Partials.add_batch(self, first: Pair, edit sums: [RowSums], edit crests:
     // Two pairs at once load and store the sums half as often.
     has_two = 2 * pair + 2 < @count and not @has_glide(pair) and not @has_glide(pair + 1)
     if has_two and with_one + @weight(pair + 1) <= heaviest_batch {
-      @add_pairs<2>(pair, false, edit sums, edit crests[rows * (pair - first)..][..2 * rows])
+      @add_pairs<2>(
+        pair,
+        false,
+        edit sums,
+        edit crests[rows * (pair - first)..][..2 * rows],
+        proof_only(weight),
+      )
       (weight, pair) = (with_one + @weight(pair + 1), pair + 2)
     } else {
-      @add_pairs<1>(pair, true, edit sums, edit crests[rows * (pair - first)..][..rows])
+      @add_pairs<1>(
+        pair,
+        true,
+        edit sums,
+        edit crests[rows * (pair - first)..][..rows],
+        proof_only(weight),
+      )
       (weight, pair) = (with_one, pair + 1)
     }
   }
@@ -219,7 +256,16 @@ inline fn Partials.add_pairs<n>(
   may_glide: Bool,
   edit sums: [RowSums],
   edit crests: [u32],
+  weight: ProofOnly<Int>,
 ) {
+  spec before = largest_sine * weight
+  spec after =
+    before + largest_sine * (@weight(first) + if n == 2 { @weight(first + 1) } else { 0 })
+
+  proved require 0 <= weight and first + n <= max_partials / 2 and after <= largest_batch_sum
+  proved require every row in 0..sums.size { are_within(sums[row], before) }
+  claim every row in 0..sums.size { are_within(sums[row], after) }
+
   var phases = [[u32(0); row_size]; 2 * n]
   var strides = [[u32(0); row_size]; 2 * n]
   var glides = [u32(0); 2 * n]
@@ -239,6 +285,9 @@ inline fn Partials.add_pairs<n>(
   }
 
   for row in 0..sums.size {
+    invariant every done in 0..row { are_within(sums[done], after) }
+    invariant every left in row..sums.size { are_within(sums[left], before) }
+
     var waves = [[i16(0); 2 * row_size]; n]
     for i in 0..n {
       positions = positions_of(phases[2 * i], phases[2 * i + 1])
@@ -251,11 +300,17 @@ inline fn Partials.add_pairs<n>(
       for k in 0..row_size { strides[i][k] = strides[i][k] +% glides[i] }
     }
 
-    for piece in 0..4 {
-      var sum = sums[row][piece]
-      for i in 0..n { sum = @with_products(sum, waves[i], first + i, piece) }
-      sums[row][piece] = sum
+    var more = @with_wave(sums[row], waves[0], first, proof_only(before))
+    if n == 2 {
+      more = @with_wave(
+        more,
+        waves[n - 1],
+        first + 1,
+        proof_only(before + largest_sine * @weight(first)),
+      )
     }
+
+    sums[row] = more
   }
 }
 
@@ -263,13 +318,24 @@ const triangles: [u32; row_size] = [0, 0, 1, 3, 6, 10, 15, 21, 28, 36, 45, 55, 6
 
 // Adds what the short sines left out, in the few rows that have a crest.
 inline fn Partials.add_crests(self, first: Pair, end: Size, crests: Crests, edit sums: Sums) {
+  proved require first < end <= min(first + batch_pairs, max_partials / 2)
+  proved require every row in 0..rows { are_within(sums[row], largest_batch_sum) }
+
   for word in 0..(rows * (end - first)).ceil_div(64) {
+    invariant every row in 0..rows {
+      are_within(sums[row], largest_batch_sum + heaviest_pair * 64 * word)
+    }
+
     var found = u64(0)
     for part in 0..4 {
       found |= u64(masks.bitmask_x16(k => crests[64 * word + 16 * part + k] != 0)) << (16 * part)
     }
 
-    for _ in 0..64 {
+    for done in 0..64 {
+      invariant every row in 0..rows {
+        are_within(sums[row], largest_batch_sum + heaviest_pair * (64 * word + done))
+      }
+
       if found == 0 { break }
       at = 64 * word + masks.first_set_bit(found)
       found = masks.clear_first_set_bit(found)
@@ -281,19 +347,60 @@ inline fn Partials.add_crests(self, first: Pair, end: Size, crests: Crests, edit
 
       (pair, row) = (first + at / rows, at % rows)
       if pair >= end { break }
-      for piece in 0..4 {
-        sums[row][piece] = @with_products(sums[row][piece], ones, pair, piece)
-      }
+      sums[row] = @with_wave(
+        sums[row],
+        ones,
+        pair,
+        proof_only(largest_batch_sum + heaviest_pair * (64 * word + done)),
+      )
     }
   }
 }
 
-// The batch's weight keeps these sums from wrapping.
-inline fn Partials.with_products(self, sums: Row, wave: Wave, pair: Pair, piece: Size) -> Row {
-  (a, b) = (i32(@pieces[piece][2 * pair]), i32(@pieces[piece][2 * pair + 1]))
+// The most that a pair's wave can add to a sum.
+spec fn Partials.growth(self, wave: Wave, pair: Pair) -> Int {
+  if every k in 0..2 * row_size { 0 <= wave[k] <= 1 } {
+    @weight(pair)
+  } else {
+    largest_sine * @weight(pair)
+  }
+}
+
+inline fn Partials.with_wave(
+  self,
+  sums: RowSums,
+  wave: Wave,
+  pair: Pair,
+  limit: ProofOnly<Int>,
+) -> RowSums {
+  proved require are_within(sums, limit) and limit + @growth(wave, pair) < 1 << 31
+  claim are_within(result, limit + @growth(wave, pair))
+
+  [
+    @with_products(sums[0], wave, pair, 0, limit),
+    @with_products(sums[1], wave, pair, 1, limit),
+    @with_products(sums[2], wave, pair, 2, limit),
+    @with_products(sums[3], wave, pair, 3, limit),
+  ]
+}
+
+inline fn Partials.with_products(
+  self,
+  sums: Row,
+  wave: Wave,
+  pair: Pair,
+  piece: Size,
+  limit: ProofOnly<Int>,
+) -> Row {
+  proved require piece < 4 and is_within(sums, limit) and limit + @growth(wave, pair) < 1 << 31
+  claim is_within(result, limit + @growth(wave, pair))
+
+  (a, b) = (i32(@piece(piece, 2 * pair)), i32(@piece(piece, 2 * pair + 1)))
   var more = [i32(0); row_size]
   for k in 0..row_size {
-    more[k] = sums[k] +% (i32(wave[2 * k]) * a + i32(wave[2 * k + 1]) * b)
+    invariant every done in 0..k { more[done].abs() <= limit + @growth(wave, pair) }
+
+    more[k] = fixed.add_in_range(sums[k], i32(wave[2 * k]) * a + i32(wave[2 * k + 1]) * b)
   }
 
   more
