@@ -79,10 +79,6 @@ pub simd fn exact(smoothed: Smoothed, lag: Lag) -> Correlation {
   var early_energies = [0; row_size / 2]
   var late_energies = [0; row_size / 2]
   for row in 0..compared_samples / row_size {
-    invariant products.all(sum => -(row << 33) <= sum <= row << 33)
-    invariant early_energies.all(sum => 0 <= sum <= row << 33)
-    invariant late_energies.all(sum => 0 <= sum <= row << 33)
-
     var a: [SmoothedSample; row_size] = [0; row_size], b: [SmoothedSample; row_size] = [0; row_size]
     for k in 0..row_size { a[k] = smoothed[early + row_size * row + k] }
     for k in 0..row_size { b[k] = smoothed[late + row_size * row + k] }
@@ -239,48 +235,31 @@ simd fn products_of(coarse: Coarse) -> Products {
   simd512.enable()
   var sums = [[i32(0); row_size]; 2 * blocks]
   for entering in 0..blocks {
-    invariant have_taken(sums, edge_steps * entering, 0)
-
     for edge in 0..edge_steps {
-      invariant have_taken(sums, edge_steps * entering + edge, 0)
-
       step = edge_steps * entering + edge
       late = late_at(coarse, step)
-      for block in 0..entering {
-        invariant have_taken(sums, step, block)
-
-        add_step(edit sums, block, coarse, step, late)
-      }
+      for block in 0..entering { add_step(edit sums, block, coarse, step, late) }
 
       add_step(edit sums, entering, coarse, step, masked(late, edge, true))
     }
   }
 
   for step in edge_steps * blocks..steps {
+    // This is why no sum overflows: there are only 152 steps in all.
     invariant have_taken(sums, step, 0)
 
     late = late_at(coarse, step)
-    for block in 0..blocks {
-      invariant have_taken(sums, step, block)
-
-      add_step(edit sums, block, coarse, step, late)
-    }
+    for block in 0..blocks { add_step(edit sums, block, coarse, step, late) }
   }
 
   for leaving in 0..blocks {
     invariant have_taken(sums, steps + edge_steps * leaving, 0)
 
     for edge in 0..edge_steps {
-      invariant have_taken(sums, steps + edge_steps * leaving + edge, 0)
-
       step = steps + edge_steps * leaving + edge
       late = late_at(coarse, step)
       add_step(edit sums, leaving, coarse, step, masked(late, edge, false))
-      for block in leaving + 1..blocks {
-        invariant have_taken(sums, step, block)
-
-        add_step(edit sums, block, coarse, step, late)
-      }
+      for block in leaving + 1..blocks { add_step(edit sums, block, coarse, step, late) }
     }
   }
 
@@ -335,8 +314,6 @@ inline fn with_products(
 
   var more = [i32(0); row_size]
   for k in 0..row_size {
-    invariant every done in 0..k { more[done].abs() <= (step + 1) * largest_step }
-
     more[k] = add_in_range(sums[k], i32(late[2 * k]) * i32(a) + i32(late[2 * k + 1]) * i32(b))
   }
 

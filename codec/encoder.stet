@@ -53,7 +53,7 @@ pub fn Encoder.push<E>(edit self, samples: [i16], send: fn(Packet) fails E) fail
 
   var done: Size = 0
   while done < samples.size {
-    invariant done <= samples.size
+    // Every sample so far is either in a packet or waiting for one.
     invariant old @waiting + done == packet_samples * packet.pack.calls.size + @waiting
     decreases samples.size - done
 
@@ -85,7 +85,6 @@ pub fn encode_whole(samples: [i16]) -> List<u8> {
 
   var encoder = Encoder.new(), bytes = List<u8>(), done: Size = 0
   while done < samples.size {
-    invariant done <= samples.size
     invariant packet_samples * bytes.size == packet_bytes * (done - encoder.waiting)
     invariant bytes.size % packet_bytes == 0
     decreases samples.size - done

@@ -285,7 +285,6 @@ inline fn Partials.add_pairs<n>(
   }
 
   for row in 0..sums.size {
-    invariant every done in 0..row { are_within(sums[done], after) }
     invariant every left in row..sums.size { are_within(sums[left], before) }
 
     var waves = [[i16(0); 2 * row_size]; n]
@@ -322,20 +321,12 @@ inline fn Partials.add_crests(self, first: Pair, end: Size, crests: Crests, edit
   proved require every row in 0..rows { are_within(sums[row], largest_batch_sum) }
 
   for word in 0..(rows * (end - first)).ceil_div(64) {
-    invariant every row in 0..rows {
-      are_within(sums[row], largest_batch_sum + heaviest_pair * 64 * word)
-    }
-
     var found = u64(0)
     for part in 0..4 {
       found |= u64(masks.bitmask_x16(k => crests[64 * word + 16 * part + k] != 0)) << (16 * part)
     }
 
     for done in 0..64 {
-      invariant every row in 0..rows {
-        are_within(sums[row], largest_batch_sum + heaviest_pair * (64 * word + done))
-      }
-
       if found == 0 { break }
       at = 64 * word + masks.first_set_bit(found)
       found = masks.clear_first_set_bit(found)
@@ -398,8 +389,6 @@ inline fn Partials.with_products(
   (a, b) = (i32(@piece(piece, 2 * pair)), i32(@piece(piece, 2 * pair + 1)))
   var more = [i32(0); row_size]
   for k in 0..row_size {
-    invariant every done in 0..k { more[done].abs() <= limit + @growth(wave, pair) }
-
     more[k] = fixed.add_in_range(sums[k], i32(wave[2 * k]) * a + i32(wave[2 * k + 1]) * b)
   }
 

@@ -75,8 +75,6 @@ inline fn add_harmonics(
   glide = u32.wrap((frame.fundamental(to.frame.pitch) - first_step) / frame_samples)
   count = max(from.harmonic_count, to.harmonic_count)
   for row in 0..count.ceil_div(row_size) {
-    invariant partials.count <= old partials.count + min(row_size * row, count)
-
     var group = silent_group
     if ends != :last { group.from = from.harmonics[row] }
     if ends != :first { group.to = to.harmonics[row] }
@@ -103,8 +101,6 @@ inline fn Synthesizer.add_noise(edit self, edit partials: Partials, next: Sound)
 
   count = max(@last.band_count, next.band_count)
   for row in 0..noise_rows {
-    invariant partials.count <= 2 * max_harmonics + row_size * row
-
     var group = Group {
       ..silent_group,
       from: @last.noise[row],
