@@ -5,7 +5,6 @@
 
 must not panic
 
-import hint
 import cpu/simd512
 import ./fixed { add_in_range, nearest }
 import ./frame { Window, window_samples }
@@ -71,7 +70,6 @@ inline fn filtered(
 inline fn early_start(lag: Lag) -> Size { (smoothed_samples - compared_samples - lag) / 2 }
 
 pub simd fn exact(smoothed: Smoothed, lag: Lag) -> Correlation {
-  hint.no_inline()
   simd512.enable()
   early = early_start(lag)
   late = early + lag
@@ -119,8 +117,9 @@ type Coarse = [CoarseSample; window_samples + 2 * margin]
 // be off by this much, from its two inverse roots and from rounding down.
 const estimate_error = 5
 
-// Rounding the samples moves a stretch by at most sqrt(240) / 2, which turns it by less than 13
-// radians over its length. Rounding its root up takes at most 1 more off the cosine.
+// Each stretch adds to the error of the cosine, by one of these divided by its length. Rounding the
+// samples moves it by at most sqrt(240) / 2, so the angle that it turns through is under 13 over
+// its length. Rounding its root up costs at most 1 more, and only moves the cosine toward zero.
 const error_from_rounding = 16
 const error_from_roots = 1
 
@@ -131,6 +130,7 @@ pub inline fn bounds(smoothed: Smoothed) -> Bounds {
 
   var coarse: Coarse = [0; window_samples + 2 * margin]
   for i in 0..window_samples {
+    // The shift already brings every sample within the limit, so this clips none.
     rounded = (smoothed[i] + (i32(1) << shift) / 2) >> shift
     coarse[margin + i] = i16(rounded.clamp(-(1 << coarse_bits), 1 << coarse_bits))
   }
@@ -231,7 +231,6 @@ spec fn have_taken(sums: Sums, step_count: Int, split: Int) -> Bool {
 }
 
 simd fn products_of(coarse: Coarse) -> Products {
-  hint.no_inline()
   simd512.enable()
   var sums = [[i32(0); row_size]; 2 * blocks]
   for entering in 0..blocks {

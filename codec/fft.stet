@@ -7,7 +7,6 @@
 
 must not panic
 
-import hint
 import cpu/simd512
 import ./fixed { unit_bits }
 import ./waves { row_size }
@@ -46,7 +45,6 @@ pub inline fn transform(samples: Samples) -> Bins {
 }
 
 simd fn transform_both_sides(samples: Samples) -> Bins {
-  hint.no_inline()
   simd512.enable()
   var margins = [i32(1); row_size]
   all_stages<2>(samples, edit margins)

@@ -5,7 +5,6 @@
 
 must not panic
 
-import hint
 import masks
 import cpu/simd512
 import ./fixed { Phase, unit_bits }
@@ -208,7 +207,6 @@ simd fn Partials.add_batch(self, first: Pair, edit sums: [RowSums], edit crests:
   claim first < result <= min(first + batch_pairs, max_partials / 2)
   claim every row in 0..sums.size { are_within(sums[row], largest_batch_sum) }
 
-  hint.no_inline()
   simd512.enable()
   var weight = 0, pair: Size = first
   while 2 * pair < @count {

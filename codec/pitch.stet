@@ -33,6 +33,7 @@ pub simd fn estimate(window: Window, previous: Pitch?) -> Pitch? {
       hopes[slot] = if hopes[slot] == top { 0 } else { hopes[slot] }
     }
 
+    // Only the lags in this range have any hope.
     lag = shortest_lag + top % lag_slots
     if not (shortest_lag < lag < longest_lag) { break }
     (before, here, after) =

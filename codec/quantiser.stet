@@ -6,7 +6,6 @@
 
 must not panic
 
-import arrays
 import ./frame { Frame, Level, Outline, Pitch, Shape, Voicing, highest_level, silence }
 import ./packet { BlendCode, LevelCode, PitchCode, Segment, ShapeCodes, shape_bits, shape_terms }
 
@@ -148,11 +147,27 @@ inline fn shape_of(codes: ShapeCodes) -> Shape {
 }
 
 // A term's lowest value is half a step above its floor.
-const shape_floors = arrays.filled_by<shape_terms, i16>(
-  term => shape_centers[term] - (shape_steps[term] << (shape_bits[term] - 1))
-)
+const shape_floors = make_shape_floors()
+const step_reciprocals = make_step_reciprocals()
+const last_codes = make_last_codes()
 
-const step_reciprocals =
-  arrays.filled_by<shape_terms, i32>(term => (1 << 20) / i32(shape_steps[term]) + 1)
+fn make_shape_floors() -> [i16; shape_terms] {
+  var floors = [i16(0); shape_terms]
+  for term, step in shape_steps {
+    floors[term] = shape_centers[term] - (step << (shape_bits[term] - 1))
+  }
 
-const last_codes = arrays.filled_by<shape_terms, i32>(term => (i32(1) << shape_bits[term]) - 1)
+  floors
+}
+
+fn make_step_reciprocals() -> [i32; shape_terms] {
+  var reciprocals = [i32(0); shape_terms]
+  for term, step in shape_steps { reciprocals[term] = (1 << 20) / i32(step) + 1 }
+  reciprocals
+}
+
+fn make_last_codes() -> [i32; shape_terms] {
+  var codes = [i32(0); shape_terms]
+  for term, bits in shape_bits { codes[term] = (i32(1) << bits) - 1 }
+  codes
+}
