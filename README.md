@@ -53,17 +53,33 @@ A packet has two segments of 40 bits and a 16-bit CRC (codec/packet.stet). A seg
 | 2 | blend | How far the first frame has moved toward the second |
 | 24 | shape | The harmonics' amplitudes, as 12 cosines on a mel-like scale |
 
-Each end keeps under 2 KB of state. On one core of a recent x86-64 machine, five minutes of speech take about 0.2 s to encode and 0.15 s to decode. Both ends run on integers alone. Floats only fill their tables at build time, and serve `speech`, `water` and `quality`.
+Each end keeps under 1.4 KB of state. Both ends run on integers alone. Floats only fill their tables at build time, and serve `speech`, `water` and `quality`.
+
+## Speed
+On one core of a recent x86-64 machine, an hour of talk takes about 0.2 s to encode and 0.3 s to decode with AVX-512, or 0.45 s and 0.8 s with AVX2 alone. To time it, run `stet build bench/hour.stet && tmp/hour 10`. bench/unusual.stet times other kinds of input.
+
+The inner loops multiply 16-bit numbers in vectors, and still give exactly the answers of the plain code in codec/plain, which is the place to start reading.
+
+| In codec/ | What makes it quick |
+|-|-|
+| correlation.stet, pitch.stet | Every lag's correlation gets cheap bounds, and only the lags that could win are worked out exactly. |
+| fft.stet | Only one side of a real signal's spectrum is worked out, unless rounding would make the two differ. |
+| waves.stet | With AVX-512, sines come from 32 parabolas instead of a table. |
+| oscillators.stet | Amplitudes are split in two, so that their products add up in 32 bits. |
+
+On a processor without AVX-512, a program that adds this package only gets the table of sines in a verified build, such as a release. Its plain `stet build` decodes more slowly.
 
 ## What's proved
 - Every quantised value unpacks exactly as it was packed.
 - `encode` returns exactly 12 bytes for each 80 ms or part of it, and an Encoder makes packets at that same rate. That it passes each one on is only tested.
-- No samples and no bytes can make either end overflow, index out of range or loop forever, and neither end allocates. Only phases and the noise generator wrap, on purpose. Output beyond 16 bits is clipped.
+- No samples and no bytes can make either end overflow, index out of range or loop forever, and neither end allocates. Phases and the noise generator wrap on purpose, as do the steps that cut a number into bits or make a sine. Output beyond 16 bits is clipped.
+- The 32-bit sums of sinusoids and of correlations never wrap, and the parabolas give the same 16-bit sines as the table.
 - A packet is concealed exactly when `unpack` refuses it. The frames that replace it hold the last one and are each 3 dB quieter, down to silence. A packet that passes ends on the frame that was sent, whatever came before. How those frames sound is only tested.
 - Quantising keeps the voicing, keeps a pitch in the range to 0.9%, and keeps a level that isn't nearly silent to 1.2 dB. Measuring them is only tested.
 
 ## What's only tested
 - Output is identical however the samples or the bytes are divided between calls.
+- The packets and the sound are exactly those of the plain code. That includes the bounds on correlations, which the search for a pitch relies on.
 - The check is the standard CRC. It catches every error of up to three bits, and the bursts of up to 16 that were tried. Heavier damage gets past it about once in 65,536 packets, and then 80 ms of wrong sound is played.
 - For four made-up voices, the spectrum stays within 3.8 to 5 dB on average, the loudness within 1.5 dB, and the pitch within 3% at least 97% of the time. Seven vowels stay distinct, and full-scale signals come out loud.
 - The FFT and the oscillators match plain versions in floats, and five minutes go through in seconds (test/long_dive.stet).
