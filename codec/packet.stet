@@ -9,6 +9,8 @@
 
 must not panic
 
+part proofs/packet
+
 pub const packet_bytes = 12
 const segment_bytes = 5
 const payload_bytes = 2 * segment_bytes
@@ -62,6 +64,60 @@ pub fn unpack(packet: Packet) -> Payload? {
 
 pub proof fn every_value_unpacks_as_it_was_packed(payload: Payload) {
   claim unpack(pack(payload)) == some(payload)
+}
+
+// The next three are about any packet that passes, and so about all those that `pack` makes.
+pub proof fn a_few_wrong_bits_fail_the_check(sent: Packet, arrived: Packet) {
+  spec count = wrong_bits(sent, arrived, packet_bytes)
+
+  require unpack(sent) is not none, count == 2 or count % 2 == 1
+
+  claim unpack(arrived) is none
+
+  passing_leaves_no_remainder(sent)
+  passing_leaves_no_remainder(arrived)
+  remainders_differ_by_change(sent, arrived, packet_bytes)
+  change_keeps_parity(sent, arrived, packet_bytes)
+  change_shows_two_bits(sent, arrived, packet_bytes)
+}
+
+pub proof fn a_short_burst_fails_the_check(sent: Packet, arrived: Packet, start: Size) {
+  require unpack(sent) is not none, arrived != sent
+  require every bit in 0..96 {
+    start <= bit < start + 16 or bit_at(arrived, bit) == bit_at(sent, bit)
+  }
+
+  claim unpack(arrived) is none
+
+  passing_leaves_no_remainder(sent)
+  passing_leaves_no_remainder(arrived)
+  remainders_differ_by_change(sent, arrived, packet_bytes)
+  change_shows_burst(sent, arrived, start)
+}
+
+// Ten bytes have only one check that passes, so random bytes pass once in 65,536 times.
+pub proof fn only_one_check_passes(sent: Packet, arrived: Packet) {
+  require unpack(sent) is not none, arrived != sent
+  require arrived[..payload_bytes] == sent[..payload_bytes]
+  claim unpack(arrived) is none
+
+  a_short_burst_fails_the_check(sent, arrived, 8 * payload_bytes)
+}
+
+// Counts the bits that differ in the first `size` bytes.
+spec fn wrong_bits(sent: Packet, arrived: Packet, size: Int) -> Int {
+  require 0 <= size <= packet_bytes
+  claim result >= 0
+
+  if size == 0 { return 0 }
+  wrong_bits(sent, arrived, size - 1) + (sent[size - 1] ^ arrived[size - 1]).count_ones()
+}
+
+// Bits are numbered in the order that they're sent.
+spec fn bit_at(packet: Packet, bit: Int) -> u8 {
+  require 0 <= bit < 96
+
+  (packet[bit / 8] >> (7 - bit % 8)) & 1
 }
 
 fn to_bits(segment: Segment) -> SegmentBits {
@@ -124,6 +180,8 @@ inline fn load_bits(packet: Packet, at: Size) -> SegmentBits {
 
 // It starts from all ones, so that the zeros from a dead link fail the check.
 fn checksum(packet: Packet) -> u16 {
+  claim result == remainder(packet, payload_bytes)
+
   var sum = u16(0xffff)
   for at in 0..payload_bytes { sum = add_to_checksum(sum, packet[at]) }
   sum
