@@ -41,13 +41,41 @@ pub data Decoded { samples: List<i16>, concealed: List<Size> }
 
 // Returns the sound for a whole stream, which lines up in time with the samples that were encoded.
 pub fn decode(bytes: [u8]) -> Decoded {
+  claim result.is_made_of(decoder.blocks_to_the_end(bytes))
+  claim result.samples.size == 640 * bytes.size.ceil_div(12)
+
   var receiver = Decoder.new(), decoded = Decoded { samples: [], concealed: [] }
-  receiver.push(bytes, block => decoded.add(block))
+  spec var blocks: [Block] = []
+  prove blocks == decoder.blocks_for(receiver.received)
+  receiver.push(bytes, block => {
+    invariant decoded.is_made_of(blocks)
+
+    decoded.add(block)
+    spec blocks += [block]
+  })
+
+  prove blocks == decoder.blocks_for(receiver.received)
   receiver.finish(block => decoded.add(block))
   decoded
 }
 
+spec fn Decoded.is_made_of(self, blocks: [Block]) -> Bool {
+  opaque
+  @samples == blocks.flat_map(block => block.samples[..])
+    and @samples.size == packet_samples * blocks.size
+    and @concealed == concealed_in(blocks)
+}
+
+spec fn concealed_in(blocks: [Block]) -> [Int] {
+  last = blocks.last() else return []
+  concealed_in(blocks[..blocks.size - 1]) + if last.is_concealed { [blocks.size - 1] } else { [] }
+}
+
 fn Decoded.add(edit self, block: Block) {
+  claim every earlier: List<Block> {
+    if (old self).is_made_of(earlier) { @is_made_of(earlier + [block]) }
+  }
+
   if block.is_concealed { @concealed.push(@samples.size / packet_samples) }
   @samples.extend(block.samples)
 }

@@ -2,6 +2,8 @@
 
 must not panic
 
+part proofs/decoder
+
 import ./fixed { octave }
 import ./frame { Frame, frame_samples, packet_samples, silence }
 import ./packet { Packet, Payload, packet_bytes, unpack }
@@ -11,16 +13,46 @@ import ./synthesis { Synthesizer }
 // The 80 ms of sound for one packet. It's concealed if it was made up for a damaged or lost one.
 pub data Block { samples: [i16; packet_samples], is_concealed: Bool }
 
+// The blocks for a stream's whole packets: one for each, in order.
+pub spec fn blocks_for(bytes: [u8]) -> [Block] {
+  // Damage to one packet never gets another concealed.
+  claim result.size == bytes.size / packet_bytes
+  claim every n in 0..result.size {
+    result[n].is_concealed == (unpack(packet_at(bytes, n)) is none)
+  }
+
+  blocks_of(payloads_in(bytes))
+}
+
+// The same, and then a concealed one if the stream ends inside a packet.
+pub spec fn blocks_to_the_end(bytes: [u8]) -> [Block] {
+  claim result.size == bytes.size.ceil_div(packet_bytes)
+
+  blocks_for(if bytes.size % packet_bytes == 0 { bytes } else { with_packet_skipped(bytes) })
+}
+
+pub spec fn with_packet_skipped(bytes: [u8]) -> [u8] {
+  bytes[..bytes.size - bytes.size % packet_bytes] + [u8(0); packet_bytes]
+}
+
 pub type Decoder {
   pending: Packet = [0; packet_bytes],
   // How many bytes of the next packet have come.
   pub readonly waiting: Size = 0,
-  last: Frame = silence,
-  synthesizer: Synthesizer = Synthesizer.new(),
+  player: Player = Player {},
+  // Every byte so far. A packet that was skipped counts as 12 zeros, which fail their check.
+  pub readonly received: ProofOnly<List<u8>> = proof_only([]),
 } where waiting < packet_bytes
+  // The state depends on the bytes alone, and not on the calls that brought them.
+  claim @waiting == @received.size % packet_bytes
+  claim every i in 0..@waiting { @pending[i] == @received[@received.size - @waiting + i] }
+  claim @player == player_after(payloads_in(@received))
+
+// What one packet's sound needs of the last one's.
+type Player { last: Frame = silence, synthesizer: Synthesizer = Synthesizer.new() }
 
 pub fn Decoder.new() -> Decoder {
-  claim result.waiting == 0
+  claim result.waiting == 0 and result.received == []
 
   Decoder {}
 }
@@ -29,21 +61,30 @@ pub fn Decoder.new() -> Decoder {
 // the rest of these bytes are left out. Unless they were whole packets, call `skip_packet` before
 // you carry on from the start of another.
 pub fn Decoder.push<E>(edit self, bytes: [u8], play: fn(Block) fails E) fails E {
-  // Each byte is taken alone, so nothing can depend on where a call ends.
-  for byte in bytes {
+  claim if succeeds { @received == old @received + bytes }
+
+  for at, byte in bytes {
+    invariant @received == old @received + bytes[..at]
+
     if @add(byte) is some(block) { play(block) }
   }
 }
 
 // Stands in for a packet that never came, or that came only in part. The next byte starts a packet.
 pub fn Decoder.skip_packet(edit self) -> Block {
-  @waiting = 0
-  @block_for(none)
+  claim @received == with_packet_skipped(old @received)
+  claim blocks_for(@received) == blocks_for(old @received) + [result] and result.is_concealed
+
+  proof skipping_adds_none(@received)
+  (@waiting, @received) = (0, proof_only(with_packet_skipped(@received)))
+  @player.block_for(none)
 }
 
 // Ends the stream, and conceals its last packet if that was cut short. The decoder is then as good
 // as new.
 pub fn Decoder.finish<E>(edit self, play: fn(Block) fails E) fails E {
+  claim @received == []
+
   last = if @waiting > 0 { @skip_packet() } else { none }
   self = Decoder {}
   if last is some(block) { play(block) }
@@ -60,16 +101,24 @@ fn Decoder.add(edit self, byte: u8) -> Block? {
   }
 
   claim if result is not none and unpack(@pending) is some(payload) {
-    @last == key_frame(payload.second)
+    @player.last == key_frame(payload.second)
   }
 
+  claim @received == old @received + [byte]
+  claim blocks_for(@received)
+    == blocks_for(old @received) + if result is some(block) { [block] } else { [] }
+
   @pending[@waiting] = byte
+  proof one_more_byte(@received, byte, @pending)
+  @received = proof_only(@received + [byte])
   @waiting = (@waiting + 1) % packet_bytes
   if @waiting > 0 { return none }
-  @block_for(unpack(@pending))
+  @player.block_for(unpack(@pending))
 }
 
-fn Decoder.block_for(edit self, payload: Payload?) -> Block {
+fn Player.block_for(edit self, payload: Payload?) -> Block {
+  claim result.is_concealed == (payload is none)
+
   // Without a payload, only the fading frames are played, and the next fade goes on from the last.
   claim if payload is none { @last == fading(old @last)[3] }
   claim before Synthesizer.play(_, played, _) {
