@@ -32,6 +32,7 @@ pub type Block = decoder.Block
 pub fn encode(samples: [i16]) -> List<u8> {
   // That's 96 bits for each 80 ms, or part of it.
   claim result.size == 12 * samples.size.ceil_div(640)
+  claim result == encoder.bytes_of(encoder.packets_for(samples))
 
   encoder.encode_whole(samples)
 }

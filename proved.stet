@@ -1,7 +1,8 @@
 // This file is only here for its proofs, and the package's users can't import it.
 
 import ./codec/decoder { blocks_for, blocks_to_the_end }
-import ./divetalk { Block, Decoder, Encoder }
+import ./codec/encoder { packets_due, packets_for }
+import ./divetalk { Block, Decoder, Encoder, Packet }
 
 // Makes every call that either end has, so that these claims cover them all.
 pub fn use_both_ends(samples: [i16], bytes: [u8]) {
@@ -17,6 +18,35 @@ pub fn use_both_ends(samples: [i16], bytes: [u8]) {
   receiver.push(bytes, _ => {})
   _ = receiver.skip_packet()
   receiver.finish(_ => {})
+}
+
+// However the samples are divided, `send` gets each of the whole recording's packets once, in
+// order. That's 96 bits for each 80 ms, or part of it.
+pub fn encode_in_pieces(pieces: [List<i16>]) -> List<Packet> {
+  spec samples = pieces.flat_map(piece => piece)
+
+  claim result == packets_for(samples)
+  claim result.size == samples.size.ceil_div(640)
+
+  var sender = Encoder.new(), sent = List<Packet>()
+  for at, piece in pieces {
+    // No packet is held back: each is sent by the call that brings its lookahead.
+    invariant sent == packets_due(sender.said)
+    invariant sender.said == pieces[..at].flat_map(each => each)
+    invariant sender.is_in_step() and sent == sender.made
+
+    sender.push(piece, packet => sent.push(packet))
+  }
+
+  finish_into(edit sender, edit sent)
+  sent
+}
+
+fn finish_into(edit sender: Encoder, edit sent: List<Packet>) {
+  proved require sender.is_in_step() and sent == sender.made
+  claim sent == packets_for(old sender.said)
+
+  sender.finish(packet => sent.push(packet))
 }
 
 // However the bytes are divided, `play` gets each of the whole stream's blocks once, in order.
