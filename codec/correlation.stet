@@ -6,7 +6,7 @@
 must not panic
 
 import cpu/simd512
-import ./fixed { add_in_range, nearest }
+import ./fixed { add_in_range, nearest, root }
 import ./frame { Window, window_samples }
 import ./waves { row_size }
 
@@ -99,7 +99,7 @@ pub simd fn exact(smoothed: Smoothed, lag: Lag) -> Correlation {
   for k in 0..row_size / 2 { late_energy += late_energies[k] }
 
   // The roots are rounded up, so that a faint signal can't seem to match better than it does.
-  perfect * product / ((early_energy.isqrt() + 1) * (late_energy.isqrt() + 1))
+  perfect * product / ((root(early_energy) + 1) * (root(late_energy) + 1))
 }
 
 // Each lag's exact correlation is from `low` to `high`.

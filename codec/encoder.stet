@@ -113,6 +113,7 @@ pub fn Encoder.finish<E>(edit self, send: fn(Packet) fails E) fails E {
 
     invariant packet.pack.calls.size + @waiting.ceil_div(packet_samples)
       == (old @waiting).ceil_div(packet_samples)
+    decreases @waiting
 
     send(@flush())
   }
@@ -194,6 +195,7 @@ inline fn Encoder.add(edit self, samples: [i16]) -> Packet? {
 
 // Returns the next packet without waiting for the rest of its samples.
 fn Encoder.flush(edit self) -> Packet {
+  claim @waiting == max(old @waiting - packet_samples, 0)
   claim @said == old @said and @made == old @made + [result]
   claim if (old self).is_on_course() { @is_on_course() }
 

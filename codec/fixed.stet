@@ -1,4 +1,4 @@
-// Logarithms, powers of two and sines, in integers.
+// Logarithms, powers of two, square roots and sines, in integers.
 //
 // The floats here only fill tables, which happens when the program is built.
 
@@ -57,6 +57,44 @@ pub inline fn lane_attenuation(drop: u32) -> LaneGain {
   gain_fractions[drop % octave] >> min(drop / octave, 31)
 }
 
+// Returns the square root, rounded down. The language's own `isqrt` would use floats.
+pub fn root(n: Radicand) -> Int {
+  claim 0 <= result <= 1 << 31 and result * result <= n < (result + 1) * (result + 1)
+  claim result == n.isqrt()
+
+  // The first guess is good to about 7 bits, and each of Newton's steps doubles that.
+  halvings = max(n.bit_width() - 7, 0) / 2
+  guess = ((Int(rough_roots[(n >> (2 * halvings)) & 255]) << halvings) >> 4) + 1
+  var found = min(nearer_root(n, max(nearer_root(n, guess), 1)), 1 << 31)
+  while found * found > n {
+    invariant 0 <= found <= 1 << 31 and n < (found + 1) * (found + 1)
+    decreases found
+
+    found -= 1
+  }
+
+  proof roots_are_unique(n, found, n.isqrt())
+  found
+}
+
+pub type Radicand = Int where 0 <= it < 1 << 60
+
+// Whatever the guess, this is never below the root.
+inline fn nearer_root(n: Radicand, guess: Int) -> Int {
+  require 1 <= guess <= 1 << 60
+  claim 0 <= result <= 1 << 60 and n < (result + 1) * (result + 1)
+
+  next = (guess + n / guess) / 2
+  prove (next + 1 - guess) * (next + 1 - guess) >= 0
+  prove n < guess * (2 * next + 2 - guess)
+  next
+}
+
+proof fn roots_are_unique(n: Int, a: Int, b: Int) {
+  require 0 <= a, a * a <= n < (a + 1) * (a + 1), 0 <= b, b * b <= n < (b + 1) * (b + 1)
+  claim a == b
+}
+
 // Adds two numbers whose sum the caller has proved to fit. A plain `+` would keep its guard where
 // that proof takes a claim, and a guard makes a vector's multiply-and-add three times as slow.
 pub inline fn add_in_range(a: i32, b: i32) -> i32 {
@@ -74,6 +112,7 @@ const log_fractions = make_log_fractions()
 const log_halves = make_log_halves()
 const gain_fractions = make_gain_fractions()
 const sines = make_sines()
+const rough_roots = make_rough_roots()
 
 fn make_log_fractions() -> [u8; 256] {
   var fractions = [u8(0); 256]
@@ -106,6 +145,13 @@ fn make_sines() -> [Unit; 1024] {
   }
 
   values
+}
+
+// Each is in 16ths.
+fn make_rough_roots() -> [u8; 256] {
+  var roots = [u8(0); 256]
+  for i in 0..256 { roots[i] = u8(nearest(16.0 * (F64(i) + 0.5).sqrt(), 0, 255)) }
+  roots
 }
 
 // Rounds a table's entry, which is known to be in the range.

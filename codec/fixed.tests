@@ -33,3 +33,10 @@ test "sines and cosines are within a step of the table of the true ones" (phase:
   expect (F64(sine(phase)) / 32768.0 - angle.sin()).abs() < 0.0062
   expect (F64(cosine(phase)) / 32768.0 - angle.cos()).abs() < 0.0062
 }
+
+// The proof covers the answer. This shows that it's found at once, and not by a long count down.
+test "a square root is quickly found, on both sides of a square" (n: u32, shift: u8) {
+  side = (Int(n) >> (2 + shift % 30)) + 1
+  expect root(side * side - 1) == side - 1
+  expect side == 1 << 30 or root(side * side) == side
+}

@@ -277,7 +277,7 @@ inline fn sum_of_squares(gains: [LaneGain; row_size]) -> Int {
 inline fn scale_for(level: Level, power: Int) -> LaneGain {
   // One sinusoid alone would be half an octave above the level. The largest is 16 octaves.
   alone = attenuation(16 * octave - (level + octave / 2))
-  u32((alone << gain_bits) / max(power, 1 << (2 * gain_bits)).isqrt())
+  u32((alone << gain_bits) / max(fixed.root(power), 1 << gain_bits))
 }
 
 inline fn scaled(gains: [LaneGain; row_size], scale: LaneGain) -> [Amplitude; row_size] {

@@ -1,0 +1,25 @@
+// Every call that either end has, as a C library, whose machine code ../footprint.py measures.
+
+import divetalk { Block, Decoder, Encoder, Packet }
+
+export fn new_encoder() -> Encoder { Encoder.new() }
+
+export fn push_samples(edit sender: Encoder, samples: [i16], edit last: Packet) {
+  sender.push(samples, packet => last = packet)
+}
+
+export fn finish_samples(edit sender: Encoder, edit last: Packet) {
+  sender.finish(packet => last = packet)
+}
+
+export fn new_decoder() -> Decoder { Decoder.new() }
+
+export fn push_bytes(edit receiver: Decoder, bytes: [u8], edit last: Block) {
+  receiver.push(bytes, block => last = block)
+}
+
+export fn skip_packet(edit receiver: Decoder, edit last: Block) { last = receiver.skip_packet() }
+
+export fn finish_bytes(edit receiver: Decoder, edit last: Block) {
+  receiver.finish(block => last = block)
+}
