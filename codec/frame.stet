@@ -41,6 +41,8 @@ pub data Frame { pitch: Pitch, voicing: Voicing, level: Level, shape: Shape }
 // The parts of a frame that a blend can match.
 pub data Outline { level: Level, shape: Shape }
 
+pub spec fn Outline.as_frame(self) -> Frame { Frame { ..silence, level: @level, shape: @shape } }
+
 pub const silence = Frame { pitch: 0, voicing: :unvoiced, level: 0, shape: [0; shape_terms] }
 
 // A change of pitch up to this is one voice moving. Any more is a new sound.

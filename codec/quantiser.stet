@@ -6,8 +6,11 @@
 
 must not panic
 
+part proofs/quantiser
+
 import ./frame { Frame, Level, Outline, Pitch, Shape, Voicing, highest_level, silence }
 import ./packet { BlendCode, LevelCode, PitchCode, Segment, ShapeCodes, shape_bits, shape_terms }
+import ./plain/quantiser as plain
 
 const pitch_step = 6    // 1.6%
 const level_step = 102  // 2.4 dB
@@ -25,6 +28,7 @@ pub inline fn quantise(previous: Frame, middle: Outline, key: Frame) -> Segment 
   claim if key.pitch <= 765 { (key_frame(result).pitch - key.pitch).abs() <= 3 }
   claim if key.level >= 730 { (key_frame(result).level - key.level).abs() <= 51 }
   claim key_frame(result).voicing == key.voicing
+  claim result == plain.quantise(previous, middle.as_frame(), key)
 
   segment = Segment {
     pitch: pitch_code(key.pitch),
@@ -38,6 +42,8 @@ pub inline fn quantise(previous: Frame, middle: Outline, key: Frame) -> Segment 
 }
 
 pub inline fn key_frame(segment: Segment) -> Frame {
+  claim same as plain.key_frame
+
   Frame {
     pitch: pitch_step * Int(segment.pitch),
     voicing: Voicing.all[segment.voicing],
@@ -53,6 +59,8 @@ pub inline fn key_frame(segment: Segment) -> Frame {
 // Returns the frame between two key frames. `blend` says how many thirds of the way its level and
 // shape have moved, which keeps the start and the end of a sound sharp.
 pub inline fn middle_frame(previous: Frame, next: Frame, blend: BlendCode) -> Frame {
+  claim same as plain.middle_frame
+
   level = mix_levels(previous.level, next.level, blend)
 
   // Silence has no pitch or shape to blend with.
@@ -75,6 +83,10 @@ inline fn mix_levels(from: Level, to: Level, thirds: BlendCode) -> Level {
 }
 
 inline fn mix_shapes(from: Shape, to: Shape, thirds: BlendCode) -> Shape {
+  claim every term in 0..shape_terms {
+    result[term] == from[term] + (to[term] - from[term]) * thirds / 3
+  }
+
   var shape: Shape = [0; shape_terms]
   for term in 0..shape_terms {
     shape[term] = i16(i32(from[term]) + (i32(to[term]) - from[term]) * i32(thirds) / 3)
@@ -86,6 +98,8 @@ inline fn mix_shapes(from: Shape, to: Shape, thirds: BlendCode) -> Shape {
 // An error is twice the mean squared difference between two logarithmic spectra. Next to silence,
 // every blend has the same shape.
 inline fn best_blend(previous: Frame, middle: Outline, next: Frame) -> BlendCode {
+  claim result == plain.best_blend(previous, middle.as_frame(), next)
+
   var errors = [0; 4]
   if previous.level > 0 and next.level > 0 {
     errors = [
@@ -96,8 +110,31 @@ inline fn best_blend(previous: Frame, middle: Outline, next: Frame) -> BlendCode
     ]
   }
 
+  // The plain version's errors are these, and one more amount that's the same for every blend.
+  spec all = plain.errors_of(previous, middle.as_frame(), next)
+  spec left_out = if previous.level > 0 and next.level > 0 {
+    0
+  } else {
+    plain.squared_gap(mixed_shape(previous, next, 0), middle.shape, shape_terms)
+  }
+
+  prove every blend in u8(0)..4 {
+    errors[blend] + left_out
+      == plain.squared_gap(mixed_shape(previous, next, blend), middle.shape, shape_terms)
+  } by {
+    cases blend
+  }
+
+  proof plain_errors(previous, middle.as_frame(), next)
+
   var best: BlendCode = 0, least = Int.max_value()
   for blend in u8(0)..4 {
+    invariant if blend == 0 {
+      least == Int.max_value()
+    } else {
+      plain.is_first_least(all, best, blend) and least + left_out == all[best]
+    }
+
     difference = mix_levels(previous.level, next.level, blend) - middle.level
     error = errors[blend] + 2 * difference * difference
     best = if error < least { blend } else { best }
@@ -108,8 +145,12 @@ inline fn best_blend(previous: Frame, middle: Outline, next: Frame) -> BlendCode
 }
 
 inline fn distance(a: Shape, b: Shape) -> Int {
+  claim result == plain.squared_gap(a, b, shape_terms)
+
   var total = 0
   for term in 0..shape_terms {
+    invariant total == plain.squared_gap(a, b, term)
+
     difference = i32(a[term]) - b[term]
     total += Int(difference) * difference
   }
@@ -127,6 +168,8 @@ fn level_code(level: Level) -> LevelCode {
 
 // A term beyond the outermost values gets the nearer of them.
 inline fn shape_codes(shape: Shape) -> ShapeCodes {
+  claim same as plain.shape_codes
+
   var codes = [u8(0); shape_terms]
   for term in 0..shape_terms {
     // Multiplying by a step's reciprocal divides exactly, as far up as any term has values.
@@ -138,6 +181,8 @@ inline fn shape_codes(shape: Shape) -> ShapeCodes {
 }
 
 inline fn shape_of(codes: ShapeCodes) -> Shape {
+  claim same as plain.shape_of
+
   var shape: Shape = [0; shape_terms]
   for term in 0..shape_terms {
     shape[term] = shape_floors[term] + shape_steps[term] / 2 + i16(codes[term]) * shape_steps[term]

@@ -1,4 +1,6 @@
-// The plain version of ../quantiser.stet, which the tests compare it with.
+// The plain version of ../quantiser.stet, which is proved to give the same answers.
+
+must not panic
 
 import ../frame { Frame, Level, Pitch, Shape, Voicing, highest_level, silence }
 import ../packet { BlendCode, LevelCode, PitchCode, Segment, ShapeCodes, shape_bits, shape_terms }
@@ -65,9 +67,18 @@ pub fn middle_frame(previous: Frame, next: Frame, blend: BlendCode) -> Frame {
 
 inline fn mix(from: Int, to: Int, thirds: BlendCode) -> Int { from + (to - from) * Int(thirds) / 3 }
 
-fn best_blend(previous: Frame, middle: Frame, next: Frame) -> BlendCode {
+pub fn best_blend(previous: Frame, middle: Frame, next: Frame) -> BlendCode {
+  claim is_first_least(errors_of(previous, middle, next), result, 4)
+
   var best: BlendCode = 0, least = Int.max_value()
   for blend in u8(0)..4 {
+    invariant if blend == 0 {
+      least == Int.max_value()
+    } else {
+      is_first_least(errors_of(previous, middle, next), best, blend)
+        and least == errors_of(previous, middle, next)[best]
+    }
+
     error = distance(middle_frame(previous, next, blend), middle)
     if error < least { (best, least) = (blend, error) }
   }
@@ -77,13 +88,42 @@ fn best_blend(previous: Frame, middle: Frame, next: Frame) -> BlendCode {
 
 // Returns twice the mean squared difference between two frames' logarithmic spectra.
 fn distance(a: Frame, b: Frame) -> Int {
+  claim result
+    == 2 * (a.level - b.level) * (a.level - b.level) + squared_gap(a.shape, b.shape, shape_terms)
+
   var total = 2 * (a.level - b.level) * (a.level - b.level)
   for term in 0..shape_terms {
+    invariant total
+      == 2 * (a.level - b.level) * (a.level - b.level) + squared_gap(a.shape, b.shape, term)
+
     difference = Int(a.shape[term]) - b.shape[term]
     total += difference * difference
   }
 
   total
+}
+
+pub spec fn squared_gap(a: Shape, b: Shape, terms: Int) -> Int {
+  require 0 <= terms <= shape_terms
+  claim 0 <= result <= terms << 30
+
+  if terms == 0 { return 0 }
+  squared_gap(a, b, terms - 1) + (a[terms - 1] - b[terms - 1]) * (a[terms - 1] - b[terms - 1])
+}
+
+pub spec fn errors_of(previous: Frame, middle: Frame, next: Frame) -> [Int] {
+  [
+    distance(middle_frame(previous, next, 0), middle),
+    distance(middle_frame(previous, next, 1), middle),
+    distance(middle_frame(previous, next, 2), middle),
+    distance(middle_frame(previous, next, 3), middle),
+  ]
+}
+
+pub spec fn is_first_least(errors: [Int], best: Int, count: Int) -> Bool {
+  0 <= best < count <= errors.size and every other in 0..count {
+    errors[best] < errors[other] or (errors[best] == errors[other] and best <= other)
+  }
 }
 
 fn pitch_code(pitch: Pitch) -> PitchCode { u8(min((pitch + pitch_step / 2) / pitch_step, 127)) }
@@ -93,7 +133,7 @@ fn level_code(level: Level) -> LevelCode {
 }
 
 // A term beyond the outermost values gets the nearer of them.
-fn shape_codes(shape: Shape) -> ShapeCodes {
+pub fn shape_codes(shape: Shape) -> ShapeCodes {
   var codes: ShapeCodes = [0; shape_terms]
   for term in 0..shape_terms {
     values = 1 << shape_bits[term]
@@ -104,7 +144,7 @@ fn shape_codes(shape: Shape) -> ShapeCodes {
   codes
 }
 
-fn shape_of(codes: ShapeCodes) -> Shape {
+pub fn shape_of(codes: ShapeCodes) -> Shape {
   var shape: Shape = [0; shape_terms]
   for term in 0..shape_terms {
     half_steps = 2 * Int(codes[term]) + 1 - (1 << shape_bits[term])
