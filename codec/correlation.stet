@@ -5,9 +5,13 @@
 
 must not panic
 
+part proofs/correlation
+
 import cpu/simd512
 import ./fixed { add_in_range, nearest, root }
 import ./frame { Window, window_samples }
+import ./plain/pitch as plain
+import ./proofs/vectors { dot, item, pair }
 import ./waves { row_size }
 
 // These are the periods of 480 Hz and 60 Hz, with one more at each end to show a peak there.
@@ -32,12 +36,23 @@ pub type Smoothed = [SmoothedSample; window_samples]
 
 // Removes any constant offset, and most of what's above 1 kHz, where harmonics are less steady.
 pub inline fn smooth(window: Window) -> Smoothed {
+  claim every i in 0..smoothed_samples { result[i] == plain.smoothed_at(window, i) }
+
   offset = frame.mean(window)
   var smoothed: Smoothed = [0; window_samples]
   for block in 0..window_samples / (2 * row_size) {
+    invariant every i in 0..min(2 * row_size * block, smoothed_samples) {
+      smoothed[i] == plain.smoothed_at(window, i)
+    }
+
     start = min(2 * row_size * block, smoothed_samples - 2 * row_size)
     even = filtered(window, start, [1, 2, 3, 4, 3, 2, 1, 0], offset)
     odd = filtered(window, start, [0, 1, 2, 3, 4, 3, 2, 1], offset)
+    prove every k in 0..row_size {
+      even[k] == plain.smoothed_at(window, start + 2 * k)
+        and odd[k] == plain.smoothed_at(window, start + 2 * k + 1)
+    }
+
     for k in 0..2 * row_size {
       smoothed[start + k] = if k % 2 == 0 { even[k / 2] } else { odd[k / 2] }
     }
@@ -70,6 +85,8 @@ inline fn filtered(
 inline fn early_start(lag: Lag) -> Size { (smoothed_samples - compared_samples - lag) / 2 }
 
 pub simd fn exact(smoothed: Smoothed, lag: Lag) -> Correlation {
+  claim result == plain.correlation_at(smoothed, lag)
+
   simd512.enable()
   early = early_start(lag)
   late = early + lag
@@ -77,6 +94,13 @@ pub simd fn exact(smoothed: Smoothed, lag: Lag) -> Correlation {
   var early_energies = [0; row_size / 2]
   var late_energies = [0; row_size / 2]
   for row in 0..compared_samples / row_size {
+    invariant lane_total(products) == dot(smoothed, smoothed, early, late, row_size * row)
+    invariant lane_total(early_energies) == dot(smoothed, smoothed, early, early, row_size * row)
+    invariant lane_total(late_energies) == dot(smoothed, smoothed, late, late, row_size * row)
+
+    proof one_more_row(smoothed, early, late, row_size * row)
+    proof one_more_row(smoothed, early, early, row_size * row)
+    proof one_more_row(smoothed, late, late, row_size * row)
     var a: [SmoothedSample; row_size] = [0; row_size], b: [SmoothedSample; row_size] = [0; row_size]
     for k in 0..row_size { a[k] = smoothed[early + row_size * row + k] }
     for k in 0..row_size { b[k] = smoothed[late + row_size * row + k] }
@@ -97,6 +121,10 @@ pub simd fn exact(smoothed: Smoothed, lag: Lag) -> Correlation {
   for k in 0..row_size / 2 { product += products[k] }
   for k in 0..row_size / 2 { early_energy += early_energies[k] }
   for k in 0..row_size / 2 { late_energy += late_energies[k] }
+
+  prove product == dot(smoothed, smoothed, early, late, compared_samples)
+  prove early_energy == dot(smoothed, smoothed, early, early, compared_samples)
+  prove late_energy == dot(smoothed, smoothed, late, late, compared_samples)
 
   // The roots are rounded up, so that a faint signal can't seem to match better than it does.
   perfect * product / ((root(early_energy) + 1) * (root(late_energy) + 1))

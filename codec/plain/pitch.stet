@@ -1,7 +1,10 @@
-// The plain version of ../pitch.stet, which the tests compare it with.
+// The plain version of ../pitch.stet, which is proved to give the same answers.
+
+must not panic
 
 import ../fixed { log2, octave }
 import ../frame { Pitch, Window, highest_pitch, largest_glide, window_samples }
+import ../proofs/vectors { dot, floor_root }
 
 // These are the periods of 480 Hz and 60 Hz, with one more at each end to show a peak there.
 const shortest_lag = 16
@@ -49,6 +52,8 @@ pub fn estimate(window: Window, previous: Pitch?) -> Pitch? {
 
 // Removes any constant offset, and most of what's above 1 kHz, where harmonics are less steady.
 pub fn smooth(window: Window) -> Smoothed {
+  claim every i in 0..smoothed_samples { result[i] == smoothed_at(window, i) }
+
   offset = frame.mean(window)
   var smoothed: Smoothed = [0; smoothed_samples]
   for i in 0..smoothed_samples {
@@ -67,13 +72,26 @@ pub fn smooth(window: Window) -> Smoothed {
 
 // For each lag, compares two stretches that are that far apart, on either side of the middle.
 pub fn correlate(smoothed: Smoothed) -> [Correlation; longest_lag + 1] {
+  claim every lag in shortest_lag..longest_lag + 1 { result[lag] == correlation_at(smoothed, lag) }
+
   energy = running_energy(smoothed)
   var correlations: [Correlation; longest_lag + 1] = [0; longest_lag + 1]
   for lag in shortest_lag..longest_lag + 1 {
+    invariant every done in shortest_lag..lag {
+      correlations[done] == correlation_at(smoothed, done)
+    }
+
     early = (smoothed_samples - compared_samples - lag) / 2
     late = early + lag
     var product = 0
-    for i in 0..compared_samples { product += Int(smoothed[early + i]) * smoothed[late + i] }
+    for i in 0..compared_samples {
+      invariant product == dot(smoothed, smoothed, early, late, i)
+
+      product += Int(smoothed[early + i]) * smoothed[late + i]
+    }
+
+    proof vectors.dots_join(smoothed, smoothed, 0, 0, early, compared_samples)
+    proof vectors.dots_join(smoothed, smoothed, 0, 0, late, compared_samples)
 
     // The roots are rounded up, so that a faint signal can't seem to match better than it does.
     early_root = (energy[early + compared_samples] - energy[early]).isqrt() + 1
@@ -88,6 +106,7 @@ type Energy = Int where 0 <= it <= smoothed_samples << 32
 
 // Returns the sum of the squares of the samples before each position.
 fn running_energy(smoothed: Smoothed) -> [Energy; smoothed_samples + 1] {
+  claim every end in 0..smoothed_samples + 1 { result[end] == dot(smoothed, smoothed, 0, 0, end) }
   claim every end in 0..smoothed_samples + 1 {
     every start in 0..end { result[start] <= result[end] }
   }
@@ -111,4 +130,23 @@ fn peak_at(lag: Lag, before: Correlation, here: Correlation, after: Correlation)
 
   // A voice that's just outside the range gets the nearest pitch inside it.
   Peak { pitch: pitch.clamp(0, highest_pitch), height: here + (after - before) * shift / 1024 }
+}
+
+// The rest is what these functions and the fast ones are both proved to work out.
+
+pub spec fn smoothed_at(window: Window, i: Int) -> Int {
+  require 0 <= i < smoothed_samples
+
+  outer = Int(window[i]) + window[i + 6] + 2 * (Int(window[i + 1]) + window[i + 5])
+  inner = 3 * (Int(window[i + 2]) + window[i + 4]) + 4 * Int(window[i + 3])
+  ((outer + inner) >> 4) - frame.mean(window)
+}
+
+pub spec fn correlation_at(smoothed: [Int], lag: Int) -> Int {
+  opaque
+  early = (smoothed_samples - compared_samples - lag) / 2
+  late = early + lag
+  early_root = floor_root(dot(smoothed, smoothed, early, early, compared_samples)) + 1
+  late_root = floor_root(dot(smoothed, smoothed, late, late, compared_samples)) + 1
+  perfect * dot(smoothed, smoothed, early, late, compared_samples) / (early_root * late_root)
 }
