@@ -259,10 +259,19 @@ spec fn have_taken(sums: Sums, step_count: Int, split: Int) -> Bool {
 }
 
 simd fn products_of(coarse: Coarse) -> Products {
+  claim every at in 0..2 * blocks { is_partial(result[at % 2][at / 2], coarse, at, block_steps) }
+
   simd512.enable()
   var sums = [[i32(0); row_size]; 2 * blocks]
+  proof nothing_is_added_yet(coarse)
   for entering in 0..blocks {
+    invariant have_taken(sums, edge_steps * entering, 0)
+      and are_partial(sums, coarse, edge_steps * entering, 0)
+
     for edge in 0..edge_steps {
+      invariant have_taken(sums, edge_steps * entering + edge, 0)
+        and are_partial(sums, coarse, edge_steps * entering + edge, 0)
+
       step = edge_steps * entering + edge
       late = late_at(coarse, step)
       for block in 0..entering { add_step(edit sums, block, coarse, step, late) }
@@ -274,6 +283,7 @@ simd fn products_of(coarse: Coarse) -> Products {
   for step in edge_steps * blocks..steps {
     // This is why no sum overflows: there are only 152 steps in all.
     invariant have_taken(sums, step, 0)
+    invariant are_partial(sums, coarse, step, 0)
 
     late = late_at(coarse, step)
     for block in 0..blocks { add_step(edit sums, block, coarse, step, late) }
@@ -281,8 +291,12 @@ simd fn products_of(coarse: Coarse) -> Products {
 
   for leaving in 0..blocks {
     invariant have_taken(sums, steps + edge_steps * leaving, 0)
+    invariant are_partial(sums, coarse, steps + edge_steps * leaving, 0)
 
     for edge in 0..edge_steps {
+      invariant have_taken(sums, steps + edge_steps * leaving + edge, 0)
+        and are_partial(sums, coarse, steps + edge_steps * leaving + edge, 0)
+
       step = steps + edge_steps * leaving + edge
       late = late_at(coarse, step)
       add_step(edit sums, leaving, coarse, step, masked(late, edge, false))
@@ -320,13 +334,32 @@ inline fn add_step(edit sums: Sums, block: Size, coarse: Coarse, step: Size, lat
   proved require block < blocks
     and step < steps + edge_steps * blocks
     and have_taken(sums, step, block)
-  claim have_taken(sums, step, block + 1)
+  proved require are_partial(sums, coarse, step, block)
+    and is_late_for(late, coarse, step - edge_steps * block, block)
+  claim have_taken(sums, step, block + 1) and are_partial(sums, coarse, step, block + 1)
 
+  spec before = sums
   at = late_start(step) - (shortest_lag + 2 * row_size * block)
   sums[2 * block] =
     with_products(sums[2 * block], late, coarse[at], coarse[at + 1], proof_only(step))
   sums[2 * block + 1] =
     with_products(sums[2 * block + 1], late, coarse[at - 1], coarse[at], proof_only(step))
+  proof one_more_step(
+    before[2 * block],
+    sums[2 * block],
+    coarse,
+    late,
+    2 * block,
+    step - edge_steps * block,
+  )
+  proof one_more_step(
+    before[2 * block + 1],
+    sums[2 * block + 1],
+    coarse,
+    late,
+    2 * block + 1,
+    step - edge_steps * block,
+  )
 }
 
 inline fn with_products(
@@ -338,6 +371,7 @@ inline fn with_products(
 ) -> Row {
   proved require step < 255 and is_within(sums, step)
   claim is_within(result, step + 1)
+  claim has_added(sums, result, late, a, b)
 
   var more = [i32(0); row_size]
   for k in 0..row_size {
@@ -353,9 +387,15 @@ const start_rows = 9
 
 // Item 16 + n is for the stretch that starts at n.
 inline fn inverse_lengths(coarse: Coarse) -> [Inverse; row_size * (start_rows + 1)] {
+  claim every n in 0..row_size * start_rows {
+    is_inverse(result[row_size + n], energy_at(coarse, n))
+  }
+
   // This starts with the stretch at -1.
   var first = i32(0)
   for i in 0..compared_samples {
+    invariant first == dot(coarse, coarse, margin - 1, margin - 1, i)
+
     first += i32(coarse[margin - 1 + i]) * coarse[margin - 1 + i]
   }
 
@@ -363,6 +403,10 @@ inline fn inverse_lengths(coarse: Coarse) -> [Inverse; row_size * (start_rows + 
   var before = [first; row_size]
   for row in 0..start_rows {
     invariant before.all(energy => -(row << 26) <= energy <= (15 + row) << 26)
+    invariant every k in 0..row_size { before[k] == energy_at(coarse, row_size * row - 1) }
+    invariant every n in 0..row_size * row {
+      is_inverse(inverses[row_size + n], energy_at(coarse, n))
+    }
 
     var changes: [Change<1>; row_size] = [0; row_size]
     for k in 0..row_size {
@@ -371,7 +415,15 @@ inline fn inverse_lengths(coarse: Coarse) -> [Inverse; row_size * (start_rows + 
       changes[k] = gained * gained - lost * lost
     }
 
-    sums = widened(widened(widened(widened(changes))))
+    prove every k in 0..row_size {
+      changes[k]
+        == energy_at(coarse, row_size * row + k) - energy_at(coarse, row_size * row + k - 1)
+    } by {
+      energy_slides(coarse, row_size * row + k)
+    }
+
+    sums = running_sums(changes)
+    prove every k in 0..row_size { before[k] + sums[k] == energy_at(coarse, row_size * row + k) }
     for k in 0..row_size {
       inverses[row_size * (row + 1) + k] = inverse_root(before[k] + sums[k])
     }
@@ -383,6 +435,13 @@ inline fn inverse_lengths(coarse: Coarse) -> [Inverse; row_size * (start_rows + 
 }
 
 type Change<n> = i32 where -(n << 22) <= it <= n << 22
+
+inline fn running_sums(changes: [Change<1>; row_size]) -> [Change<16>; row_size] {
+  claim result[0] == changes[0]
+    and every k in 1..row_size { result[k] == result[k - 1] + changes[k] }
+
+  widened(widened(widened(widened(changes))))
+}
 
 // Turns sums of the last n changes into sums of the last 2n.
 inline fn widened<n>(sums: [Change<n>; row_size]) -> [Change<2 * n>; row_size] {
@@ -396,12 +455,20 @@ inline fn widened<n>(sums: [Change<n>; row_size]) -> [Change<2 * n>; row_size] {
 
 // Returns 2^30 over the root, to within 0.1%. Zero is treated as one.
 inline fn inverse_root(energy: i32) -> Inverse {
+  claim if energy <= 1 << 30 { is_inverse(result, energy) }
+
   bits = u32(max(energy, 1))
   halvings = u32(bits.leading_zeros()) >> 1
   scaled = bits <<% Int((2 * halvings) & 31)
+  prove halvings < 16 and scaled >= 1 << 30 and scaled == Int(bits) << (2 * Int(halvings)) by bits
+  proof scaled_line_is_inverse(scaled, bits, halvings)
+  on_root_line(scaled) << Int(halvings & 15)
+}
+
+inline fn on_root_line(scaled: u32) -> i32 {
   piece = scaled >> 27
   rest = i32(~(scaled >> 12) & 0x7fff)
-  (root_lines.ends[piece] + ((root_lines.falls[piece] * rest) >> 15)) << Int(halvings & 15)
+  root_lines.ends[piece] + ((root_lines.falls[piece] * rest) >> 15)
 }
 
 // For each 32nd of the u32s, a line that's close to the inverse root, as where it ends and how far
