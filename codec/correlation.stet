@@ -5,12 +5,13 @@
 
 must not panic
 
-part proofs/correlation
+part proofs/bounds, proofs/correlation
 
 import cpu/simd512
 import ./fixed { add_in_range, nearest, root }
 import ./frame { Window, window_samples }
 import ./plain/pitch as plain
+import ./proofs/angles
 import ./proofs/vectors { dot, item, pair }
 import ./waves { row_size }
 
@@ -146,23 +147,40 @@ type Coarse = [CoarseSample; window_samples + 2 * margin]
 const estimate_error = 5
 
 // Each stretch adds to the error of the cosine, by one of these divided by its length. Rounding the
-// samples moves it by at most sqrt(240) / 2, so the angle that it turns through is under 13 over
-// its length. Rounding its root up costs at most 1 more, and only moves the cosine toward zero.
+// samples moves it by at most sqrt(240) / 2, which costs twice that. Rounding its root up costs at
+// most 1 more, or a half if they were scaled, and only moves the cosine toward zero.
 const error_from_rounding = 16
 const error_from_roots = 1
 
 pub inline fn bounds(smoothed: Smoothed) -> Bounds {
+  claim every lag in shortest_lag..longest_lag + 1 {
+    result.low[lag - shortest_lag]
+      <= plain.correlation_at(smoothed, lag)
+      <= result.high[lag - shortest_lag]
+  }
+
   var loudest = u32(0)
   for sample in smoothed { loudest = max(loudest, sample.abs()) }
   shift = max(loudest.bit_width() - coarse_bits, 0)
+  prove shift <= 5
+    and every i in 0..window_samples { -(2048 << shift) < smoothed[i] < 2048 << shift }
 
   var coarse: Coarse = [0; window_samples + 2 * margin]
   for i in 0..window_samples {
+    invariant every done in 0..i {
+      -((1 << shift) / 2)
+        <= (1 << shift) * Int(coarse[margin + done]) - smoothed[done]
+        <= (1 << shift) / 2
+    }
+
+    proof rounds_to_nearest(smoothed[i], shift)
+
     // The shift already brings every sample within the limit, so this clips none.
     rounded = (smoothed[i] + (i32(1) << shift) / 2) >> shift
     coarse[margin + i] = i16(rounded.clamp(-(1 << coarse_bits), 1 << coarse_bits))
   }
 
+  prove is_rounded(coarse, smoothed, shift)
   products = products_of(coarse)
   inverses = inverse_lengths(coarse)
   (above, below) = if shift > 0 {
@@ -173,8 +191,16 @@ pub inline fn bounds(smoothed: Smoothed) -> Bounds {
 
   var all = Bounds { low: [0; lag_slots], high: [0; lag_slots] }
   for block in 0..blocks {
+    invariant every slot in 0..2 * row_size * block {
+      holds_for(smoothed, slot, all.low[slot], all.high[slot])
+    }
+
     var low = [[i32(0); row_size]; 2], high = [[i32(0); row_size]; 2]
     for odd in 0..2 {
+      invariant every done in 0..odd {
+        row_holds(smoothed, block, done, low[done], high[done], row_size)
+      }
+
       var early: [Inverse; row_size] = [0; row_size], late: [Inverse; row_size] = [0; row_size]
       for k in 0..row_size {
         early[k] = inverses[row_size + first_early - odd - row_size * block - k]
@@ -185,7 +211,28 @@ pub inline fn bounds(smoothed: Smoothed) -> Bounds {
       }
 
       cosines = normalised(products[odd][block], early, late)
+      prove every k in 0..row_size {
+        lag = shortest_lag + 2 * (row_size * block + k) + odd
+        if lag <= longest_lag {
+          are_bounds(plain.correlation_at(smoothed, lag), cosines[k], early[k], late[k], shift)
+        }
+      } by {
+        lane_is_bounded(
+          smoothed,
+          coarse,
+          shift,
+          products[odd][block],
+          2 * block + odd,
+          k,
+          early[k],
+          late[k],
+        )
+      }
+
       for k in 0..row_size {
+        invariant odd == 0 or row_holds(smoothed, block, 0, low[0], high[0], row_size)
+        invariant row_holds(smoothed, block, odd, low[odd], high[odd], k)
+
         per_unit = (early[k] >> 8) + (late[k] >> 8)
         low[odd][k] = max(cosines[k] - estimate_error - ((per_unit * i32(below)) >> 12), -perfect)
         high[odd][k] =
@@ -203,6 +250,19 @@ pub inline fn bounds(smoothed: Smoothed) -> Bounds {
       (highs[2 * k], highs[2 * k + 1]) = (i16(high[0][k]), i16(high[1][k]))
     }
 
+    prove every k in 0..row_size {
+      lows[2 * k] == low[0][k]
+        and lows[2 * k + 1] == low[1][k]
+        and highs[2 * k] == high[0][k]
+        and highs[2 * k + 1] == high[1][k]
+    }
+
+    prove every k in 0..2 * row_size {
+      holds_for(smoothed, 2 * row_size * block + k, lows[k], highs[k])
+    } by {
+      prove lows[k] == low[k % 2][k / 2] and highs[k] == high[k % 2][k / 2]
+    }
+
     for k in 0..2 * row_size { all.low[2 * row_size * block + k] = lows[k] }
     for k in 0..2 * row_size { all.high[2 * row_size * block + k] = highs[k] }
   }
@@ -216,6 +276,8 @@ inline fn normalised(
   early: [Inverse; row_size],
   late: [Inverse; row_size],
 ) -> [Cosine; row_size] {
+  claim every k in 0..row_size { result[k] == cosine_of(products[k], early[k], late[k]) }
+
   var cosines: [Cosine; row_size] = [0; row_size]
   for k in 0..row_size {
     // This is at most the late stretch's length, in units of 2^-14, so the limit changes nothing.
