@@ -2,10 +2,15 @@
 
 must not panic
 
+part proofs/pitch
+
 import cpu/simd512
 import ./correlation { Bounds, Correlation, Lag, Smoothed, lag_slots, longest_lag, shortest_lag }
 import ./fixed { log2, octave }
 import ./frame { Pitch, Window, highest_pitch, largest_glide }
+import ./plain/pitch as plain { Correlations, pitch_at, score_at }
+import ./proofs/angles
+import ./proofs/vectors
 
 // A window that correlates less than this has no pitch. Speech gets the benefit of the doubt where
 // it carries on a pitch that was just heard.
@@ -21,23 +26,56 @@ const cost_of_jump = 50
 // The answer is the peak with the best score, or the shortest lag of those that tie. Lags are tried
 // from the most promising down, until none that's left could match the best.
 pub simd fn estimate(window: Window, previous: Pitch?) -> Pitch? {
+  claim same as plain.estimate
+
   simd512.enable()
   smoothed = correlation.smooth(window)
-  var hopes = hopes_of(correlation.bounds(smoothed), previous), known = Known {}
+  spec all = plain.correlate(plain.smooth(window))
+  proof same_correlations(smoothed, plain.smooth(window), all)
+  var hopes = hopes_of(correlation.bounds(smoothed), previous, proof_only(all)), known = Known {}
   var best: Pitch? = none, best_score = 1, best_lag = 0
-  for _ in 0..lag_slots {
+  for _tried in 0..lag_slots {
+    invariant known.is_right_for(smoothed)
+      and are_hopes(hopes)
+      and count_hopes(hopes, lag_slots) <= lag_slots - _tried
+    invariant best == pitch_at(all, best_lag)
+      and best_score == max(score_at(all, best_lag, previous), 1)
+      and (best_lag == 0 or best_score > 1)
+
+    // Each lag either still has a hope that's at least its score, or is no better than the best.
+    invariant every slot in 0..lag_slots {
+      is_covered(
+        score_at(all, shortest_lag + slot, previous),
+        shortest_lag + slot,
+        hopes[slot],
+        best_score,
+        best_lag,
+      )
+    }
+
+    spec hoped = hopes
     var top = u32(0)
-    for hope in hopes { top = max(top, hope) }
+    for _at, hope in hopes {
+      invariant every slot in 0.._at { hopes[slot] <= top }
+      invariant top == 0 or hopes[top % lag_slots] == top
+
+      top = max(top, hope)
+    }
+
     if top / lag_slots < best_score { break }
     for slot in 0..lag_slots {
       hopes[slot] = if hopes[slot] == top { 0 } else { hopes[slot] }
     }
+
+    proof one_hope_is_gone(hoped, hopes, top, lag_slots)
 
     // Only the lags in this range have any hope.
     lag = shortest_lag + top % lag_slots
     if not (shortest_lag < lag < longest_lag) { break }
     (before, here, after) =
       (known.at(smoothed, lag - 1), known.at(smoothed, lag), known.at(smoothed, lag + 1))
+    prove before == all[lag - 1] and here == all[lag] and after == all[lag + 1]
+    proof scores_as_plain(all, lag, previous)
     peak = peak_at(lag, before, here, after) else continue
     continues = previous is some(pitch) and (peak.pitch - pitch).abs() <= largest_glide
     if peak.height < if continues { least_to_continue } else { least_to_start } { continue }
@@ -48,6 +86,8 @@ pub simd fn estimate(window: Window, previous: Pitch?) -> Pitch? {
     }
   }
 
+  proof no_hope_is_left(hopes, lag_slots)
+  proof best_is_plain(all, previous, hopes, best_score, best_lag)
   best
 }
 
@@ -60,6 +100,10 @@ type Known {
 }
 
 inline fn Known.at(edit self, smoothed: Smoothed, lag: Lag) -> Correlation {
+  claim if (old self).is_right_for(smoothed) {
+    @is_right_for(smoothed) and result == plain.correlation_at(smoothed, lag)
+  }
+
   slot = lag - shortest_lag
   if not @is_known[slot] {
     (@values[slot], @is_known[slot]) = (correlation.exact(smoothed, lag), true)
@@ -70,10 +114,23 @@ inline fn Known.at(edit self, smoothed: Smoothed, lag: Lag) -> Correlation {
 
 // Returns the highest score that each lag could have, or 0 if it can't be the answer. The lag's
 // slot is in the low bits.
-inline fn hopes_of(bounds: Bounds, previous: Pitch?) -> [u32; lag_slots] {
+inline fn hopes_of(
+  bounds: Bounds,
+  previous: Pitch?,
+  all: ProofOnly<Correlations>,
+) -> [u32; lag_slots] {
+  proved require are_within(all, bounds)
+  claim are_hopes(result)
+  claim every slot in 0..lag_slots {
+    result[slot] / lag_slots >= score_at(all, shortest_lag + slot, previous)
+  }
+
   last = i16(previous else (-2 * largest_glide))
   var scores = [u16(0); lag_slots]
   for slot in 0..lag_slots {
+    invariant every done in 0..slot { is_hope(scores[done], all, done, previous) }
+
+    proof peak_is_bounded(all, slot)
     (before, after) = (max(slot - 1, 0), min(slot + 1, lag_slots - 1))
     high = bounds.high[slot]
     can_peak = (high > bounds.low[before]) & (high >= bounds.low[after])

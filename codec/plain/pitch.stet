@@ -17,6 +17,7 @@ const compared_samples = 240
 // follows from the samples' range, which is enough to rule out overflow.
 const perfect = 1024
 pub type Correlation = Int where -(1 << 50) <= it <= 1 << 50
+pub type Correlations = [Correlation; longest_lag + 1]
 
 // A window that correlates less than this has no pitch. Speech gets the benefit of the doubt where
 // it carries on a pitch that was just heard.
@@ -33,9 +34,14 @@ pub type Smoothed = [SmoothedSample; smoothed_samples]
 
 // Returns none if the window isn't periodic. `previous` is the answer for 40 ms earlier.
 pub fn estimate(window: Window, previous: Pitch?) -> Pitch? {
+  claim result == best_pitch(correlate(smooth(window)), previous)
+
   correlations = correlate(smooth(window))
   var best: Pitch? = none, best_score = 0
   for lag in shortest_lag + 1..longest_lag {
+    invariant best_score == score_at(correlations, best_lag(correlations, previous, lag), previous)
+    invariant best == pitch_at(correlations, best_lag(correlations, previous, lag))
+
     peak =
       peak_at(lag, correlations[lag - 1], correlations[lag], correlations[lag + 1]) else continue
     continues = previous is some(pitch) and (peak.pitch - pitch).abs() <= largest_glide
@@ -71,11 +77,11 @@ pub fn smooth(window: Window) -> Smoothed {
 }
 
 // For each lag, compares two stretches that are that far apart, on either side of the middle.
-pub fn correlate(smoothed: Smoothed) -> [Correlation; longest_lag + 1] {
+pub fn correlate(smoothed: Smoothed) -> Correlations {
   claim every lag in shortest_lag..longest_lag + 1 { result[lag] == correlation_at(smoothed, lag) }
 
   energy = running_energy(smoothed)
-  var correlations: [Correlation; longest_lag + 1] = [0; longest_lag + 1]
+  var correlations: Correlations = [0; longest_lag + 1]
   for lag in shortest_lag..longest_lag + 1 {
     invariant every done in shortest_lag..lag {
       correlations[done] == correlation_at(smoothed, done)
@@ -117,10 +123,10 @@ fn running_energy(smoothed: Smoothed) -> [Energy; smoothed_samples + 1] {
   energy
 }
 
-data Peak { pitch: Pitch, height: Int }
+pub data Peak { pitch: Pitch, height: Int }
 
 // Fits a parabola to three neighboring correlations, if the middle one is the highest.
-fn peak_at(lag: Lag, before: Correlation, here: Correlation, after: Correlation) -> Peak? {
+pub fn peak_at(lag: Lag, before: Correlation, here: Correlation, after: Correlation) -> Peak? {
   if here <= before or here < after { return none }
 
   // The period is in 256ths of a sample.
@@ -149,4 +155,54 @@ pub spec fn correlation_at(smoothed: [Int], lag: Int) -> Int {
   early_root = floor_root(dot(smoothed, smoothed, early, early, compared_samples)) + 1
   late_root = floor_root(dot(smoothed, smoothed, late, late, compared_samples)) + 1
   perfect * dot(smoothed, smoothed, early, late, compared_samples) / (early_root * late_root)
+}
+
+pub spec fn peak_in(all: Correlations, lag: Int) -> Peak? {
+  if shortest_lag < lag < longest_lag {
+    peak_at(lag, all[lag - 1], all[lag], all[lag + 1])
+  } else {
+    none
+  }
+}
+
+pub spec fn pitch_at(all: Correlations, lag: Int) -> Pitch? {
+  opaque
+  if peak_in(all, lag) is some(peak) { peak.pitch } else { none }
+}
+
+// A lag that can't be the answer scores 0.
+pub spec fn score_at(all: Correlations, lag: Int, previous: Pitch?) -> Int {
+  opaque
+
+  claim result == 0 or (result > 1 and shortest_lag < lag < longest_lag)
+
+  peak = peak_in(all, lag) else return 0
+  continues = previous is some(pitch) and (peak.pitch - pitch).abs() <= largest_glide
+  if peak.height < if continues { least_to_continue } else { least_to_start } { return 0 }
+  peak.height
+    + cost_of_lower_octave * peak.pitch / octave
+    - if continues { 0 } else { cost_of_jump }
+}
+
+// The first lag below `end` that has the best score, or 0 if none scores.
+pub spec fn best_lag(all: Correlations, previous: Pitch?, end: Int) -> Int {
+  claim result == 0 or (result < end and score_at(all, result, previous) > 0)
+  claim every lag in 0..end {
+    score_at(all, lag, previous) < score_at(all, result, previous)
+      or (score_at(all, lag, previous) == score_at(all, result, previous) and result <= lag)
+  }
+
+  decreases end
+
+  if end <= 0 { return 0 }
+  earlier = best_lag(all, previous, end - 1)
+  if score_at(all, end - 1, previous) > score_at(all, earlier, previous) {
+    end - 1
+  } else {
+    earlier
+  }
+}
+
+pub spec fn best_pitch(all: Correlations, previous: Pitch?) -> Pitch? {
+  pitch_at(all, best_lag(all, previous, longest_lag))
 }
