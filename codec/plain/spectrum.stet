@@ -1,8 +1,14 @@
-// The plain version of ../spectrum.stet and ../fft.stet, which the tests compare them with.
+// The plain version of ../spectrum.stet and ../fft.stet, which is proved to give the same answers.
+
+must not panic
+
+part proofs/spectrum
 
 import math { tau }
 import ../fixed { Unit, nearest, unit_bits }
 import ../frame { Window, window_samples }
+import ../proofs/transform { Point }
+import ../proofs/vectors
 
 const points = 512
 const half = points / 2
@@ -19,24 +25,36 @@ pub type Power = Int where 0 <= it <= 1 << 54
 pub type Spectrum = [Power; bins]
 
 pub fn measure(window: Window) -> Spectrum {
+  claim every k in 0..bins { result[k] == transform.power_of(signal_of(window), k) }
+
+  spec samples = signal_of(window)
   offset = frame.mean(window)
   var signal = Signal {}, scratch = Signal {}
   for i in 0..window_samples {
+    invariant signal.has_samples(samples, i) and signal.is_within(limits[0])
+
+    spec before = signal
     signal.real[bit_reversed[i]] = i32(from_units((Int(window[i]) - offset) * taper[i]))
+    proof one_more_sample(samples, before, signal, i)
   }
 
-  for stage in 0..stages - 1 by 2 {
+  proof samples_are_transforms(samples, signal)
+  for pair in 0..stages / 2 {
     // This is why nothing overflows: each stage starts within its own limit.
-    invariant signal.is_within(limits[stage])
+    invariant signal.is_within(limits[2 * pair])
+    invariant signal.is_transform(samples, 2 * pair)
 
-    combine(signal, edit scratch, stage)
-    combine(scratch, edit signal, stage + 1)
+    combine(signal, edit scratch, 2 * pair, proof_only(samples))
+    combine(scratch, edit signal, 2 * pair + 1, proof_only(samples))
   }
 
-  combine(signal, edit scratch, stages - 1)
+  combine(signal, edit scratch, stages - 1, proof_only(samples))
 
   var spectrum: Spectrum = [0; bins]
   for k in 0..bins {
+    invariant every done in 0..k { spectrum[done] == transform.power_of(samples, done) }
+
+    proof bins_are_in_order(samples, scratch, k)
     (real, imaginary) = (Int(scratch.real[k]), Int(scratch.imaginary[k]))
     spectrum[k] = (real * real + imaginary * imaginary) >> 8
   }
@@ -82,12 +100,16 @@ const limits: [Int; stages + 1] = [
 
 // One stage of butterflies. Each stage reads and writes in the same pattern (Pease's ordering), so
 // all of them vectorize.
-fn combine(from: Signal, edit to: Signal, stage: Size) {
+fn combine(from: Signal, edit to: Signal, stage: Size, samples: ProofOnly<List<Int>>) {
   proved require stage < stages and from.is_within(limits[stage])
+  proved require from.is_transform(samples, stage)
   claim to.is_within(limits[stage + 1])
+  claim to.is_transform(samples, stage + 1)
 
   twiddle = twiddles[stage]
   for i in 0..half {
+    invariant every done in 0..i { to.has_butterfly(from, stage, done) }
+
     (real, imaginary) = (from.real[2 * i + 1], from.imaginary[2 * i + 1])
     turned_real = turn(real, twiddle.cosines[i], imaginary, twiddle.sines[i])
     turned_imaginary = turn(imaginary, twiddle.cosines[i], -real, twiddle.sines[i])
@@ -96,6 +118,8 @@ fn combine(from: Signal, edit to: Signal, stage: Size) {
     to.real[half + i] = from.real[2 * i] - turned_real
     to.imaginary[half + i] = from.imaginary[2 * i] - turned_imaginary
   }
+
+  proof one_stage(samples, from, to, stage)
 }
 
 inline fn turn(x: i32, cosine: Unit, y: i32, sine: Unit) -> i32 {
@@ -109,7 +133,7 @@ inline fn from_units(product: Int) -> Int { (product + (1 << (unit_bits - 1))) >
 
 data Twiddles { cosines: [Unit; half], sines: [Unit; half] }
 
-const taper = make_taper()
+pub const taper = make_taper()
 const twiddles = make_twiddles()
 const bit_reversed = make_bit_reversed()
 
