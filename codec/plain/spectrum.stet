@@ -7,7 +7,7 @@ part proofs/spectrum
 import math { tau }
 import ../fixed { Unit, nearest, unit_bits }
 import ../frame { Window, window_samples }
-import ../proofs/transform { Point }
+import ../proofs/textbook { Point }
 import ../proofs/vectors
 
 const points = 512
@@ -25,7 +25,7 @@ pub type Power = Int where 0 <= it <= 1 << 54
 pub type Spectrum = [Power; bins]
 
 pub fn measure(window: Window) -> Spectrum {
-  claim every k in 0..bins { result[k] == transform.power_of(signal_of(window), k) }
+  claim every k in 0..bins { result[k] == textbook.power_of(signal_of(window), k) }
 
   spec samples = signal_of(window)
   offset = frame.mean(window)
@@ -52,7 +52,7 @@ pub fn measure(window: Window) -> Spectrum {
 
   var spectrum: Spectrum = [0; bins]
   for k in 0..bins {
-    invariant every done in 0..k { spectrum[done] == transform.power_of(samples, done) }
+    invariant every done in 0..k { spectrum[done] == textbook.power_of(samples, done) }
 
     proof bins_are_in_order(samples, scratch, k)
     (real, imaginary) = (Int(scratch.real[k]), Int(scratch.imaginary[k]))

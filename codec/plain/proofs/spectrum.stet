@@ -30,7 +30,7 @@ spec fn Signal.point(self, position: Position) -> Point {
 
 spec fn expected(samples: [Int], position: Position, stage: Stage) -> Point {
   opaque
-  transform.bin_of(samples, first_at(position, stage), 1 << stage, bin_at(position, stage))
+  textbook.bin_of(samples, first_at(position, stage), 1 << stage, bin_at(position, stage))
 }
 
 spec fn Signal.is_transform(self, samples: [Int], stage: Stage) -> Bool {
@@ -42,14 +42,13 @@ spec fn Signal.has_butterfly(self, from: Signal, stage: Int, i: Int) -> Bool {
   require 0 <= stage < stages, 0 <= i < half
 
   even = from.point(u16(2 * i))
-  odd = transform.turned(
+  odd = textbook.turned(
     from.point(u16(2 * i + 1)),
     twiddles[stage].cosines[i],
     twiddles[stage].sines[i],
     0,
   )
-  @point(u16(i)) == transform.plus(even, odd)
-    and @point(u16(half + i)) == transform.minus(even, odd)
+  @point(u16(i)) == textbook.plus(even, odd) and @point(u16(half + i)) == textbook.minus(even, odd)
 }
 
 // The build checks the tables, and where each butterfly's inputs and outputs are.
@@ -85,8 +84,8 @@ fn is_in_order(stage: Int, i: Int) -> Bool {
     and bin_at(low, stage + 1) == k
     and first_at(high, stage + 1) == first
     and bin_at(high, stage + 1) == (1 << stage) + k
-    and twiddles[stage].cosines[i] == transform.cosine_at(k * stride)
-    and twiddles[stage].sines[i] == transform.sine_at(k * stride)
+    and twiddles[stage].cosines[i] == textbook.cosine_at(k * stride)
+    and twiddles[stage].sines[i] == textbook.sine_at(k * stride)
 }
 
 fn is_reversed(i: Position) -> Bool {
@@ -113,7 +112,7 @@ proof fn one_butterfly(
   prove from.point(u16(2 * i)) == expected(samples, u16(2 * i), stage)
   prove from.point(u16(2 * i + 1)) == expected(samples, u16(2 * i + 1), stage)
 
-  transform.halves_join(samples, first_at(u16(2 * i), stage), 1 << stage, bin_at(u16(2 * i), stage))
+  textbook.halves_join(samples, first_at(u16(2 * i), stage), 1 << stage, bin_at(u16(2 * i), stage))
 }
 
 proof fn one_stage(samples: [Int], from: Signal, to: Signal, stage: Int) {
@@ -167,7 +166,7 @@ proof fn samples_are_transforms(samples: [Int], signal: Signal) {
 
 proof fn bins_are_in_order(samples: [Int], signal: Signal, k: Int) {
   require signal.is_transform(samples, stages), 0 <= k < bins
-  claim signal.point(u16(k)) == transform.bin_of(samples, 0, points, k)
+  claim signal.point(u16(k)) == textbook.bin_of(samples, 0, points, k)
 
   position_is_reversed(checked_order, u16(k))
   prove signal.point(u16(k)) == expected(samples, u16(k), stages)

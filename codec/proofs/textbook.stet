@@ -1,0 +1,210 @@
+// The textbook transform by decimation in time, which both FFTs are proved to work out.
+
+import ../fixed { Unit }
+import ./vectors { item }
+
+pub spec data Point { real: Int, imaginary: Int }
+
+// An angle is in 512ths of a turn.
+pub fn cosine_at(angle: Int) -> Unit { fixed.cosine(u32.wrap(angle) <<% 23) }
+
+pub fn sine_at(angle: Int) -> Unit { fixed.sine(u32.wrap(angle) <<% 23) }
+
+// Turns a point clockwise, and rounds it. A real part that's halfway goes down if `side` is 1.
+pub spec fn turned(point: Point, cosine: Int, sine: Int, side: Int) -> Point {
+  Point {
+    real: (point.real * cosine + point.imaginary * sine + (1 << 14) - side) >> 15,
+    imaginary: (point.imaginary * cosine - point.real * sine + (1 << 14)) >> 15,
+  }
+}
+
+pub spec fn plus(a: Point, b: Point) -> Point {
+  Point { real: a.real + b.real, imaginary: a.imaginary + b.imaginary }
+}
+
+pub spec fn minus(a: Point, b: Point) -> Point {
+  Point { real: a.real - b.real, imaginary: a.imaginary - b.imaginary }
+}
+
+pub spec fn conjugate(a: Point) -> Point { Point { real: a.real, imaginary: -a.imaginary } }
+
+// Bin k of the transform of `size` samples, which are evenly spaced through 512 from `first` on.
+pub spec fn bin_of(signal: [Int], first: Int, size: Int, k: Int) -> Point {
+  opaque
+
+  require size <= 512, 0 <= k < 512
+  decreases max(size, 0)
+
+  if size <= 1 { return Point { real: item(signal, first), imaginary: 0 } }
+  (half, stride) = (size / 2, 512 / size)
+  low = if k < half { k } else { k - half }
+  even = bin_of(signal, first, half, low)
+  odd = turned(
+    bin_of(signal, first + stride, half, low),
+    cosine_at(low * stride),
+    sine_at(low * stride),
+    0,
+  )
+  if k < half { plus(even, odd) } else { minus(even, odd) }
+}
+
+// The sizes of the transforms that get joined to others.
+pub spec fn is_half(size: Int) -> Bool { size is 1 | 2 | 4 | 8 | 16 | 32 | 64 | 128 | 256 }
+
+pub proof fn halves_join(signal: [Int], first: Int, half: Int, k: Int) {
+  spec stride = 256 / half
+  spec even = bin_of(signal, first, half, k)
+  spec odd =
+    turned(bin_of(signal, first + stride, half, k), cosine_at(k * stride), sine_at(k * stride), 0)
+
+  require is_half(half), 0 <= k < half
+
+  claim bin_of(signal, first, 2 * half, k) == plus(even, odd)
+  claim bin_of(signal, first, 2 * half, half + k) == minus(even, odd)
+
+  prove 512 / (2 * half) == stride and 0 <= k * stride < 256
+  unfold bin_of(signal, first, 2 * half, k)
+  unfold bin_of(signal, first, 2 * half, half + k)
+}
+
+pub spec fn power_of(signal: [Int], bin: Int) -> Int {
+  opaque
+
+  require 0 <= bin < 256
+
+  point = bin_of(signal, 0, 512, bin)
+  (point.real * point.real + point.imaginary * point.imaginary) >> 8
+}
+
+// The fast transform keeps `count` items for `2 * count` samples. Item k is bin k on side 0, and on
+// side 1 the conjugate of its mirror image. Item 0 has the two real bins.
+pub spec fn item_of(signal: [Int], first: Int, count: Int, k: Int, side: Int) -> Point {
+  opaque
+  if not (0 <= k < count <= 256) { return Point { real: 0, imaginary: 0 } }
+  if k == 0 {
+    return Point {
+      real: bin_of(signal, first, 2 * count, 0).real,
+      imaginary: bin_of(signal, first, 2 * count, count).real,
+    }
+  }
+
+  if side == 0 {
+    bin_of(signal, first, 2 * count, k)
+  } else {
+    conjugate(bin_of(signal, first, 2 * count, 2 * count - k))
+  }
+}
+
+// The build checks that the table of sines is symmetric.
+type CheckedSines { are_symmetric: Bool }
+  claim if @are_symmetric {
+    every angle in u8(0)..=255 { is_mirrored(angle) }
+  }
+
+const checked_sines = check_sines()
+
+fn check_sines() -> CheckedSines {
+  CheckedSines { are_symmetric: every angle in u8(0)..=255 { is_mirrored(angle) } }
+}
+
+fn is_mirrored(angle: u8) -> Bool {
+  cosine_at(256 - Int(angle)) == -cosine_at(angle) and sine_at(256 - Int(angle)) == sine_at(angle)
+}
+
+proof fn turn_is_mirrored(checked: CheckedSines, point: Point, angle: Int) {
+  spec mirrored = turned(conjugate(point), cosine_at(angle), sine_at(angle), 1)
+
+  require checked.are_symmetric, 0 <= angle < 256
+
+  claim turned(point, cosine_at(256 - angle), sine_at(256 - angle), 0)
+    == Point { real: -mirrored.real, imaginary: mirrored.imaginary }
+
+  prove is_mirrored(u8(angle))
+  multiply_both_sides(cosine_at(256 - angle), -cosine_at(angle), point.real)
+  multiply_both_sides(cosine_at(256 - angle), -cosine_at(angle), point.imaginary)
+}
+
+proof fn right_angles_are_exact(point: Point) {
+  claim turned(point, cosine_at(0), sine_at(0), 0) == point
+  claim turned(point, cosine_at(128), sine_at(128), 0)
+    == Point { real: point.imaginary, imaginary: -point.real }
+
+  prove cosine_at(0) == 32768 and sine_at(0) == 0 and cosine_at(128) == 0 and sine_at(128) == 32768
+}
+
+pub proof fn two_bins_are_real(signal: [Int], first: Int, half: Int) {
+  require is_half(half)
+  claim bin_of(signal, first, 2 * half, 0).imaginary == 0
+  claim bin_of(signal, first, 2 * half, half).imaginary == 0
+  decreases half
+
+  halves_join(signal, first, half, 0)
+  right_angles_are_exact(bin_of(signal, first + 256 / half, half, 0))
+  if half > 1 {
+    two_bins_are_real(signal, first, half / 2)
+    two_bins_are_real(signal, first + 256 / half, half / 2)
+  }
+}
+
+pub proof fn two_samples_join(signal: [Int], first: Int, side: Int) {
+  spec (a, b) = (item(signal, first), item(signal, first + 256))
+
+  claim item_of(signal, first, 1, 0, side) == Point { real: a + b, imaginary: a - b }
+
+  halves_join(signal, first, 1, 0)
+  right_angles_are_exact(bin_of(signal, first + 256, 1, 0))
+}
+
+pub proof fn real_bins_join(signal: [Int], first: Int, count: Int, side: Int) {
+  spec even = item_of(signal, first, count, 0, 0)
+  spec odd = item_of(signal, first + 128 / count, count, 0, 0)
+
+  require is_half(count), count < 256
+
+  claim item_of(signal, first, 2 * count, 0, side)
+    == Point { real: even.real + odd.real, imaginary: even.real - odd.real }
+  claim item_of(signal, first, 2 * count, count, side)
+    == Point { real: even.imaginary, imaginary: -odd.imaginary }
+
+  second = first + 128 / count
+  prove 256 / (2 * count) == 128 / count and count * (128 / count) == 128 by { cases count }
+  halves_join(signal, first, 2 * count, 0)
+  halves_join(signal, first, 2 * count, count)
+  two_bins_are_real(signal, first, count)
+  two_bins_are_real(signal, second, count)
+  right_angles_are_exact(bin_of(signal, second, 2 * count, 0))
+  right_angles_are_exact(bin_of(signal, second, 2 * count, count))
+}
+
+pub proof fn items_join(signal: [Int], first: Int, count: Int, k: Int, side: Int) {
+  spec angle = k * (128 / count)
+  spec even = item_of(signal, first, count, k, side)
+  spec odd = turned(
+    item_of(signal, first + 128 / count, count, k, side),
+    cosine_at(angle),
+    sine_at(angle),
+    side,
+  )
+
+  require is_half(count), 0 < k < count < 256, 0 <= side <= 1
+
+  claim item_of(signal, first, 2 * count, k, side) == plus(even, odd)
+  claim item_of(signal, first, 2 * count, 2 * count - k, 1 - side) == conjugate(minus(even, odd))
+
+  prove 256 / (2 * count) == 128 / count
+      and 0 < angle < 128
+      and (2 * count - k) * (128 / count) == 256 - angle by {
+    cases count
+  }
+
+  if side == 0 {
+    halves_join(signal, first, 2 * count, k)
+  } else {
+    halves_join(signal, first, 2 * count, 2 * count - k)
+    turn_is_mirrored(
+      checked_sines,
+      bin_of(signal, first + 128 / count, 2 * count, 2 * count - k),
+      angle,
+    )
+  }
+}
