@@ -2,11 +2,15 @@
 
 must not panic
 
+part proofs/spectrum
+
 import math { tau }
 import cpu/simd512
 import ./fft { Complex, Samples }
 import ./fixed { nearest, unit_bits }
 import ./frame { Window, window_samples }
+import ./plain/spectrum as plain { sum_below }
+import ./proofs/textbook
 import ./waves { row_size }
 
 // Bin k is at k / 512 of the sampling rate, so a frequency's bin is its top nine bits.
@@ -33,18 +37,50 @@ pub inline fn Spectrum.total_to(self, bin: Bin) -> Total {
   @totals[(bin & 0xf0) | ((bin & 1) << 3) | ((bin >> 1) & 7)]
 }
 
+// Says that the totals and the peak are those of these bins.
+pub spec fn Spectrum.has_bins(self, each: plain.Spectrum) -> Bool {
+  @peak == (each.max() else 0)
+    and every bin in u32(0)..bins { @total_to(bin) == sum_below(each, bin + 1) }
+}
+
+// The harm to rule out is a band whose power is negative, or has wrapped.
+pub proof fn a_band_has_a_power_that_fits(window: Window, low: Bin, high: Bin) {
+  require low <= high
+  claim 0 <= measure(window).total_to(high) - measure(window).total_to(low) <= 1 << 62
+
+  plain.sums_grow(plain.measure(window), low + 1, high + 1)
+}
+
 pub simd fn measure(window: Window) -> Spectrum {
+  claim result.has_bins(plain.measure(window))
+
   simd512.enable()
   values = fft.transform(tapered(window))
+  spec each = plain.measure(window)
+  proof signal_is_plain(window, tapered(window))
   var totals: [Total; bins] = [0; bins]
   var peaks: [Power; half_row] = [0; half_row], before: Totals = [0; half_row]
   for row in 0..fft.bin_rows {
     invariant before.all(total => 0 <= total <= row * row_size * largest_power)
+    invariant every k in 0..half_row { before[k] == sum_below(each, row_size * row) }
+    invariant every at in 0..row_size * row { totals[at] == sum_below(each, bin_in(at) + 1) }
+    invariant are_peaks(peaks, each, row_size * row)
+
+    spec peaks_before = peaks
 
     (even, odd) = (powers(values[row], 0, row == 0), powers(values[row], 1, false))
+    prove every k in 0..half_row {
+      even[k] == each[row_size * row + 2 * k] and odd[k] == each[row_size * row + 2 * k + 1]
+    } by {
+      power_is_plain(values, plain.signal_of(window), row, 2 * k)
+      power_is_plain(values, plain.signal_of(window), row, 2 * k + 1)
+    }
+
     for k in 0..half_row { peaks[k] = max(peaks[k], max(even[k], odd[k])) }
 
+    proof peaks_rise(peaks_before, peaks, each, row)
     sums = running_sums(even, odd)
+    proof sums_are_plain(each, even, odd, sums, row)
     for k in 0..half_row { totals[row_size * row + k] = before[k] + (sums[k] - odd[k]) }
     for k in 0..half_row { totals[row_size * row + half_row + k] = before[k] + sums[k] }
     for k in 0..half_row { before[k] += sums[half_row - 1] }
@@ -52,10 +88,16 @@ pub simd fn measure(window: Window) -> Spectrum {
 
   var peak: Power = 0
   for power in peaks { peak = max(peak, power) }
+  proof peak_is_plain(peaks, each, peak)
+  proof totals_are_plain(totals, each)
   Spectrum { totals, peak }
 }
 
 inline fn tapered(window: Window) -> Samples {
+  claim every row in 0..fft.sample_rows {
+    every k in 0..row_size { result[row][k] == tapered_at(window, row_size * row + k) }
+  }
+
   offset = frame.mean(window)
   var samples: Samples = [[0; row_size]; fft.sample_rows]
   for row in 0..fft.sample_rows {
@@ -74,6 +116,11 @@ type Powers = [Power; half_row]
 
 // Returns the powers of every other bin, from `first` on. Bin 0 has no imaginary part of its own.
 inline fn powers(values: Complex<fft.bin_limit>, first: Int, has_bin_0: Bool) -> Powers {
+  proved require 0 <= first <= 1
+  claim every k in 0..half_row {
+    result[k] == power_in(values, 2 * k + first, has_bin_0 and k == 0)
+  }
+
   var all: Powers = [0; half_row]
   for k in 0..half_row {
     real = Int(values.real[2 * k + first])
@@ -88,6 +135,8 @@ type Sum<n> = Int where 0 <= it <= n * largest_power
 
 // Item k is the sum of both rows' items up to k.
 inline fn running_sums(even: Powers, odd: Powers) -> [Sum<16>; half_row] {
+  claim are_running_sums(even, odd, result)
+
   var pairs: [Sum<2>; half_row] = [0; half_row]
   for k in 0..half_row { pairs[k] = even[k] + odd[k] }
   widened(widened(widened(pairs)))

@@ -65,15 +65,29 @@ pub fn measure(window: Window) -> Spectrum {
 // Adds up the bins that are above one frequency, and not above another.
 pub fn power_between(spectrum: Spectrum, low: Size, high: Size) -> Int {
   claim 0 <= result <= 1 << 62
+  claim result == max(
+    sum_below(spectrum, (high >> bin_shift) + 1) - sum_below(spectrum, (low >> bin_shift) + 1),
+    0,
+  )
 
+  proof sums_grow(spectrum, (high >> bin_shift) + 1, (low >> bin_shift) + 1)
   var total = 0
   for bin in (low >> bin_shift) + 1..min((high >> bin_shift) + 1, bins) {
     invariant 0 <= total <= bin << 54
+    invariant total == sum_below(spectrum, bin) - sum_below(spectrum, (low >> bin_shift) + 1)
 
     total += spectrum[bin]
   }
 
   total
+}
+
+// Adds up the bins before `end`.
+pub spec fn sum_below(spectrum: Spectrum, end: Int) -> Int {
+  decreases end
+
+  if end <= 0 { return 0 }
+  sum_below(spectrum, end - 1) + if end <= bins { spectrum[end - 1] } else { 0 }
 }
 
 type Signal { real: [i32; points] = [0; points], imaginary: [i32; points] = [0; points] }

@@ -95,26 +95,14 @@ pub spec fn item_of(signal: [Int], first: Int, count: Int, k: Int, side: Int) ->
   }
 }
 
-// The build checks that the table of sines is symmetric.
-type CheckedSines { are_symmetric: Bool }
-  claim if @are_symmetric {
-    every angle in u8(0)..=255 { is_mirrored(angle) }
-  }
-
-const checked_sines = check_sines()
-
-fn check_sines() -> CheckedSines {
-  CheckedSines { are_symmetric: every angle in u8(0)..=255 { is_mirrored(angle) } }
-}
-
 fn is_mirrored(angle: u8) -> Bool {
   cosine_at(256 - Int(angle)) == -cosine_at(angle) and sine_at(256 - Int(angle)) == sine_at(angle)
 }
 
-proof fn turn_is_mirrored(checked: CheckedSines, point: Point, angle: Int) {
+proof fn turn_is_mirrored(point: Point, angle: Int) {
   spec mirrored = turned(conjugate(point), cosine_at(angle), sine_at(angle), 1)
 
-  require checked.are_symmetric, 0 <= angle < 256
+  require 0 <= angle < 256
 
   claim turned(point, cosine_at(256 - angle), sine_at(256 - angle), 0)
     == Point { real: -mirrored.real, imaginary: mirrored.imaginary }
@@ -201,10 +189,6 @@ pub proof fn items_join(signal: [Int], first: Int, count: Int, k: Int, side: Int
     halves_join(signal, first, 2 * count, k)
   } else {
     halves_join(signal, first, 2 * count, 2 * count - k)
-    turn_is_mirrored(
-      checked_sines,
-      bin_of(signal, first + 128 / count, 2 * count, 2 * count - k),
-      angle,
-    )
+    turn_is_mirrored(bin_of(signal, first + 128 / count, 2 * count, 2 * count - k), angle)
   }
 }

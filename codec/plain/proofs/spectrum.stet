@@ -58,17 +58,14 @@ type CheckedOrder { is_right: Bool }
       every i in 0..half { is_in_order(stage, i) }
     }
   }
-  claim if @is_right {
-    every i in u16(0)..points { is_reversed(i) }
-  }
 
 const checked_order = check_order()
 
 fn check_order() -> CheckedOrder {
   CheckedOrder {
-    is_right: (every stage in 0..stages {
+    is_right: every stage in 0..stages {
       every i in 0..half { is_in_order(stage, i) }
-    }) and (every i in u16(0)..points { is_reversed(i) }),
+    },
   }
 }
 
@@ -127,10 +124,7 @@ proof fn one_stage(samples: [Int], from: Signal, to: Signal, stage: Int) {
   }
 }
 
-proof fn position_is_reversed(checked: CheckedOrder, i: Position) {
-  require checked.is_right
-  claim is_reversed(i)
-}
+proof fn position_is_reversed(i: Position) { claim is_reversed(i) }
 
 spec fn Signal.has_samples(self, samples: [Int], count: Int) -> Bool {
   every position in u16(0)..points {
@@ -151,11 +145,11 @@ proof fn one_more_sample(samples: [Int], before: Signal, after: Signal, i: Int) 
 
   claim after.has_samples(samples, i + 1)
 
-  position_is_reversed(checked_order, u16(i))
+  position_is_reversed(u16(i))
   prove every position in u16(0)..points {
     (first_at(position, 0) == i) == (position == bit_reversed[i])
   } by {
-    position_is_reversed(checked_order, position)
+    position_is_reversed(position)
   }
 }
 
@@ -168,6 +162,18 @@ proof fn bins_are_in_order(samples: [Int], signal: Signal, k: Int) {
   require signal.is_transform(samples, stages), 0 <= k < bins
   claim signal.point(u16(k)) == textbook.bin_of(samples, 0, points, k)
 
-  position_is_reversed(checked_order, u16(k))
+  position_is_reversed(u16(k))
   prove signal.point(u16(k)) == expected(samples, u16(k), stages)
+}
+
+pub proof fn sums_grow(spectrum: Spectrum, low: Int, high: Int) {
+  spec between = sum_below(spectrum, high) - sum_below(spectrum, low)
+
+  require low >= 0
+
+  claim if low <= high { 0 <= between <= (min(high, bins) - min(low, bins)) << 54 }
+
+  decreases high
+
+  if low < high { sums_grow(spectrum, low, high - 1) }
 }
