@@ -10,6 +10,8 @@
 
 must not panic
 
+part proofs/envelope
+
 import math { pi, tau }
 import cpu/simd
 import cpu/simd512
@@ -18,6 +20,8 @@ import ./fixed {
 }
 import ./frame { Frequency, Fundamental, Shape, harmonic_count, max_harmonics }
 import ./packet { shape_terms }
+import ./plain/envelope as plain
+import ./plain/spectrum as plain_spectrum
 import ./spectrum { Bin, Spectrum, Total, bin_shift, bins }
 import ./waves { Phases, row_size }
 
@@ -33,6 +37,10 @@ type Curve = [Amplitude; points]
 
 // Returns the shape of the spectrum's harmonics. For noise, any spacing will do.
 pub simd fn fit(spectrum: Spectrum, spacing: Fundamental) -> Shape {
+  claim every each: plain_spectrum.Spectrum {
+    if spectrum.has_bins(each) and divides_exactly(spacing) { result == plain.fit(each, spacing) }
+  }
+
   simd512.enable()
   simd.enable_gathers()
   harmonics = measure_harmonics(spectrum, spacing)
@@ -43,9 +51,22 @@ pub simd fn fit(spectrum: Spectrum, spacing: Fundamental) -> Shape {
   for point in 0..points { below[point] = harmonics[(positions[point] >> 8) & 63] }
   for point in 0..points { above[point] = harmonics[((positions[point] >> 8) + 1) & 63] }
   for point in 0..points {
+    invariant every done in 0..point {
+      curve[done] == plain.between(below[done], above[done], positions[done])
+    }
+
+    proof part_is_exact(below[point], above[point], positions[point])
     rise = above[point] - below[point]
     part = i16((u32(rise.abs()) * u32(positions[point] <<% 8)) >> 16)
     curve[point] = if rise < 0 { below[point] - part } else { below[point] + part }
+  }
+
+  prove every each: plain_spectrum.Spectrum {
+    if spectrum.has_bins(each) and divides_exactly(spacing) {
+      curve == plain.curve_of(each, spacing)
+    }
+  } by {
+    curve_is_plain(spectrum, each, spacing, harmonics, curve)
   }
 
   terms_of(curve)
@@ -54,6 +75,8 @@ pub simd fn fit(spectrum: Spectrum, spacing: Fundamental) -> Shape {
 // Item n is the logarithm of harmonic n's amplitude. Each harmonic gets all the power that's nearer
 // to it than to another, so that a pitch that's slightly off loses none.
 inline fn measure_harmonics(spectrum: Spectrum, spacing: Fundamental) -> Harmonics {
+  claim every n in 1..max_harmonics + 1 { result[n] == harmonic_in(spectrum, spacing, n) }
+
   var last_bins: [Bin; max_harmonics + 1] = [0; max_harmonics + 1]
   var totals: [Total; max_harmonics + 1] = [0; max_harmonics + 1]
   for n in 0..max_harmonics + 1 { last_bins[n] = last_bin(u32(n), u32(spacing)) }
@@ -71,6 +94,9 @@ inline fn measure_harmonics(spectrum: Spectrum, spacing: Fundamental) -> Harmoni
 
   var harmonics: Harmonics = [0; max_harmonics + 1]
   for n in 0..max_harmonics + 1 {
+    invariant every done in 1..n { harmonics[done] == harmonic_in(spectrum, spacing, done) }
+
+    proof fixed.fraction_corrects_rough_log2(totals[n] - totals[max(n - 1, 0)] + masked)
     harmonics[n] = i16(((rough[n] & 0xff00) + u16(fractions[n])) >> 1)
   }
 
@@ -85,7 +111,7 @@ inline fn last_bin(n: u32, spacing: u32) -> Bin {
 // Returns where each point is among the harmonics, in 256ths of their spacing. The curve is level
 // beyond the first and the last.
 inline fn positions_of_points(spacing: Fundamental) -> [u16; points] {
-  // This is close enough to divide exactly by every pitch's spacing, which the tests check.
+  // This is close enough to divide exactly by every pitch's spacing, which the build checks.
   reciprocal = u32((1 << 56) / spacing + 1)
   last = u16(256 * harmonic_count(spacing))
   var quotients = [u32(0); points], positions = [u16(0); points]
@@ -103,6 +129,8 @@ inline fn positions_of_points(spacing: Fundamental) -> [u16; points] {
 // Correlates the curve with each term's cosine. Its high and low bytes are taken apart, so that the
 // sums fit in 32 bits.
 inline fn terms_of(curve: [i16; points]) -> Shape {
+  claim every term in 0..shape_terms { result[term] == plain.term_of(curve, term) }
+
   var high_bytes: [HighByte; points] = [0; points], low_bytes: [LowByte; points] = [0; points]
   for point in 0..points { high_bytes[point] = curve[point] >> 8 }
   for point in 0..points { low_bytes[point] = curve[point] & 0xff }
@@ -111,6 +139,11 @@ inline fn terms_of(curve: [i16; points]) -> Shape {
   for pair in 0..points / 2 {
     invariant high.all(sum => -((31 << 16) * pair) <= sum <= (31 << 16) * pair)
     invariant low.all(sum => -((255 << 16) * pair) <= sum <= (255 << 16) * pair)
+    invariant every term in 0..shape_terms {
+      256 * Int(high[term]) + low[term] == plain.correlated(curve, term, 2 * pair)
+    }
+
+    spec (high_before, low_before) = (high, low)
 
     cosines = point_cosines[pair]
     for k in 0..row_size {
@@ -121,6 +154,26 @@ inline fn terms_of(curve: [i16; points]) -> Shape {
     for k in 0..row_size {
       low[k] += i32(cosines[2 * k]) * i32(low_bytes[2 * pair])
         + i32(cosines[2 * k + 1]) * i32(low_bytes[2 * pair + 1])
+    }
+
+    prove every k in 0..row_size {
+      high[k] == high_before[k] + weighted(pair, k, high_bytes[2 * pair], high_bytes[2 * pair + 1])
+    }
+
+    prove every k in 0..row_size {
+      low[k] == low_before[k] + weighted(pair, k, low_bytes[2 * pair], low_bytes[2 * pair + 1])
+    }
+
+    prove every term in 0..shape_terms {
+      256 * Int(high[term]) + low[term] == plain.correlated(curve, term, 2 * pair + 2)
+    } by {
+      one_more_pair(
+        curve,
+        pair,
+        term,
+        Int(high[term]) - high_before[term],
+        Int(low[term]) - low_before[term],
+      )
     }
   }
 

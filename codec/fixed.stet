@@ -44,6 +44,13 @@ pub inline fn log_fraction(next_bits: u8) -> u8 {
   if next_bits < 128 { low } else { high }
 }
 
+pub proof fn fraction_corrects_rough_log2(n: Int) {
+  require -(1 << 63) <= n < 1 << 63
+  claim log2(n) == Int(rough_log2(n) & 0xff00) + log_fraction(u8(rough_log2(n) & 0xff))
+
+  prove every bits: u8 { log_fraction(bits) == log_fractions[bits] }
+}
+
 // Returns the gain that lowers a value by `drop`, in 256ths of an octave.
 pub fn attenuation(drop: Int) -> Gain {
   require drop >= 0
