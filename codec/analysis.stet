@@ -2,11 +2,15 @@
 
 must not panic
 
+part proofs/analysis
+
 import ./envelope
 import ./fixed { log2 }
 import ./frame {
   Frame, Frequency, Fundamental, Level, Outline, Pitch, Voicing, Window, fundamental, hertz,
 }
+import ./plain/analysis as plain { gaps_below }
+import ./plain/spectrum as plain_spectrum { sum_below }
 import ./spectrum { Bin, Spectrum, bin_shift }
 
 // Noise has no harmonics, so it's measured as if it had this pitch, which is 125 Hz.
@@ -14,8 +18,11 @@ const pitch_for_noise = 271
 
 // `pitch` is none if the window isn't periodic.
 pub fn describe(window: Window, pitch: Pitch?) -> Frame {
+  claim same as plain.describe
+
   powers = spectrum.measure(window)
   spacing = fundamental(pitch else pitch_for_noise)
+  proof parts_are_plain(powers, plain_spectrum.measure(window), pitch else pitch_for_noise)
   Frame {
     pitch: pitch else pitch_for_noise,
     voicing: if pitch is none { :unvoiced } else { voicing_of(powers, spacing) },
@@ -25,8 +32,12 @@ pub fn describe(window: Window, pitch: Pitch?) -> Frame {
 }
 
 pub fn outline(window: Window, pitch: Pitch?) -> Outline {
+  claim result.level == plain.describe(window, pitch).level
+  claim result.shape == plain.describe(window, pitch).shape
+
   powers = spectrum.measure(window)
   spacing = fundamental(pitch else pitch_for_noise)
+  proof parts_are_plain(powers, plain_spectrum.measure(window), pitch else pitch_for_noise)
   Outline { level: level_of(powers, spacing), shape: envelope.fit(powers, spacing) }
 }
 
@@ -53,14 +64,45 @@ inline fn has_harmonics(
   above: Voicing,
   up_to: Voicing,
 ) -> Bool {
+  proved require above != :unvoiced and above.limit_hz <= up_to.limit_hz
+  claim every each: plain_spectrum.Spectrum {
+    if powers.has_bins(each) { result == plain.has_harmonics(each, spacing, above, up_to) }
+  }
+
   // The band is the bins above `low`, up to `high`.
   (low, high) =
     (((above.limit_hz * hertz) >> bin_shift) - 1, ((up_to.limit_hz * hertz) >> bin_shift) - 1)
+  proof first_gap_starts_the_band(spacing, low, high)
   var in_gaps = i128(0)
   for n in (low << bin_shift) / spacing..(high << bin_shift) / spacing + 1 {
+    invariant every each: plain_spectrum.Spectrum {
+      if powers.has_bins(each) {
+        in_gaps
+          == gaps_below(each, spacing, last_before(n, spacing, low, high) + 1)
+            - gaps_below(each, spacing, low + 1)
+      }
+    }
+
     before_gap = ((n * spacing + spacing / 2 - spacing / 4 - 1) >> bin_shift).clamp(low, high)
     end_of_gap = (((n + 1) * spacing - spacing / 4 - 1) >> bin_shift).clamp(low, high)
     in_gaps += powers.total_to(u32(end_of_gap)) - powers.total_to(u32(before_gap))
+    prove every each: plain_spectrum.Spectrum {
+      if powers.has_bins(each) {
+        gaps_below(each, spacing, end_of_gap + 1)
+            - gaps_below(each, spacing, last_before(n, spacing, low, high) + 1)
+          == powers.total_to(u32(end_of_gap)) - powers.total_to(u32(before_gap))
+      }
+    } by {
+      one_more_gap(each, spacing, n, low, high, before_gap)
+    }
+  }
+
+  prove every each: plain_spectrum.Spectrum {
+    if powers.has_bins(each) {
+      in_gaps == gaps_below(each, spacing, high + 1) - gaps_below(each, spacing, low + 1)
+    }
+  } by {
+    last_gap_ends_the_band(each, spacing, low, high)
   }
 
   in_gaps < (powers.total_to(u32(high)) - powers.total_to(u32(low))) / 3

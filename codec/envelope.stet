@@ -41,6 +41,9 @@ pub simd fn fit(spectrum: Spectrum, spacing: Fundamental) -> Shape {
     if spectrum.has_bins(each) and divides_exactly(spacing) { result == plain.fit(each, spacing) }
   }
 
+  claim never panics
+  claim terminates
+
   simd512.enable()
   simd.enable_gathers()
   harmonics = measure_harmonics(spectrum, spacing)
@@ -180,6 +183,7 @@ inline fn terms_of(curve: [i16; points]) -> Shape {
   // Each sum is divided by 2^20, toward zero.
   var terms: [WideTerm; row_size] = [0; row_size], shape: Shape = [0; shape_terms]
   for k in 0..row_size {
+    prove -(31 << 21) <= high[k] <= 31 << 21 and -(255 << 21) <= low[k] <= 255 << 21
     toward_zero: i32 = if high[k] + (low[k] >> 8) < 0 { (1 << 20) - 1 } else { 0 }
     terms[k] = (high[k] + ((low[k] + toward_zero) >> 8)) >> 12
   }
