@@ -9,6 +9,10 @@ import ./analysis
 import ./frame { Outline, Pitch, Window, frame_samples, packet_samples, window_samples }
 import ./packet { Packet, Payload, Segment, packet_bytes }
 import ./pitch
+import ./plain/analysis as plain_analysis
+import ./plain/encoder as plain
+import ./plain/pitch as plain_pitch
+import ./plain/quantiser as plain_quantiser
 import ./quantiser
 
 // A segment's two frames are centered 20 and 40 ms after its start, so their windows reach a little
@@ -57,7 +61,7 @@ pub spec fn Encoder.is_in_step(self) -> Bool {
 }
 
 // A segment, and the pitch that was heard at its end.
-data Coded { segment: Segment, pitch: Pitch? }
+pub data Coded { segment: Segment, pitch: Pitch? }
 
 const before_the_start = Coded {
   segment: Segment { pitch: 0, voicing: 0, level: 0, blend: 0, shape: [0; packet.shape_terms] },
@@ -238,6 +242,7 @@ fn Encoder.encode_segment(edit self) {
 }
 
 simd fn next_segment(last: Coded, buffer: Buffer) -> Coded {
+  claim same as plain_next_segment
   claim never panics
   claim terminates
 
@@ -254,11 +259,18 @@ simd fn next_segment(last: Coded, buffer: Buffer) -> Coded {
     analysis.outline(window_from(buffer, 0), key_pitch else last.pitch)
   }
 
+  proof quantiser.only_outline_matters(
+    previous,
+    middle,
+    plain_analysis.describe(window_from(buffer, 0), key_pitch else last.pitch),
+    key,
+  )
   Coded { segment: quantiser.quantise(previous, middle, key), pitch: key_pitch }
 }
 
 inline fn window_from(buffer: Buffer, start: Size) -> Window {
   require start <= frame_samples
+  claim every i in 0..window_samples { result[i] == buffer[start + i] }
 
   var window = [i16(0); window_samples]
   for i in 0..window_samples { window[i] = buffer[start + i] }

@@ -23,9 +23,9 @@ spec fn buffer_for(said: [i16], n: Int) -> Buffer {
 }
 
 // The last of the first `count` segments.
-spec fn coded_after(said: [i16], count: Int) -> Coded {
+pub spec fn coded_after(said: [i16], count: Int) -> Coded {
   if count <= 0 { return before_the_start }
-  next_segment(coded_after(said, count - 1), buffer_for(said, count - 1))
+  plain_next_segment(coded_after(said, count - 1), buffer_for(said, count - 1))
 }
 
 spec fn packet_at(said: [i16], n: Int) -> Packet {
@@ -37,6 +37,7 @@ spec fn packet_at(said: [i16], n: Int) -> Packet {
 
 spec fn first_packets(said: [i16], count: Int) -> [Packet] {
   claim result.size == max(count, 0)
+  claim every n in 0..count { result[n] == packet_at(said, n) }
 
   if count <= 0 {
     []
@@ -76,5 +77,52 @@ proof fn later_samples_change_nothing(said: [i16], more: [i16], count: Int) {
   if count > 0 {
     later_samples_change_nothing(said, more, count - 1)
     prove buffer_for(said + more, count - 1) == buffer_for(said, count - 1)
+  }
+}
+
+fn plain_next_segment(last: Coded, buffer: Buffer) -> Coded {
+  claim never panics
+  claim terminates
+
+  (middle, key) = (window_from(buffer, 0), window_from(buffer, frame_samples))
+  (segment, key_pitch) =
+    plain.encode_segment(plain_quantiser.key_frame(last.segment), last.pitch, middle, key)
+  Coded { segment, pitch: key_pitch }
+}
+
+pub proof fn segment_is_plain(
+  said: [i16],
+  n: Int,
+  last_key: frame.Frame,
+  middle: Window,
+  key: Window,
+) {
+  spec last = coded_after(said, n)
+  spec next = coded_after(said, n + 1)
+
+  require n >= 0,
+    last_key == plain_quantiser.key_frame(last.segment) or (n == 0 and last_key == frame.silence)
+  require every i in 0..window_samples {
+    middle[i] == sample_at(said, segment_samples * n - history + i)
+  }
+
+  require every i in 0..window_samples {
+    key[i] == sample_at(said, segment_samples * n - history + frame_samples + i)
+  }
+
+  claim plain.encode_segment(last_key, last.pitch, middle, key) == (next.segment, next.pitch)
+
+  buffer = buffer_for(said, n)
+  prove middle == window_from(buffer, 0) and key == window_from(buffer, frame_samples)
+  prove plain_next_segment(last, buffer) returns _
+  prove next == plain_next_segment(last, buffer)
+  key_pitch = plain_pitch.estimate(key, last.pitch)
+  if n == 0 {
+    quantiser.silences_are_alike(
+      last_key,
+      plain_quantiser.key_frame(last.segment),
+      plain_analysis.describe(middle, key_pitch else last.pitch),
+      plain_analysis.describe(key, key_pitch),
+    )
   }
 }

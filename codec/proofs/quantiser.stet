@@ -30,3 +30,16 @@ proof fn plain_errors(previous: Frame, middle: Frame, next: Frame) {
     cases blend
   }
 }
+
+// Only a middle frame's outline is read, and between two silences not even that.
+pub proof fn only_outline_matters(previous: Frame, middle: Outline, whole: Frame, key: Frame) {
+  require (previous.level == 0 and is_silent(key.level))
+    or (middle.level == whole.level and middle.shape == whole.shape)
+  claim plain.quantise(previous, middle.as_frame(), key) == plain.quantise(previous, whole, key)
+}
+
+// Before the first segment, the plain encoder has another silent frame than the fast one.
+pub proof fn silences_are_alike(one: Frame, other: Frame, middle: Frame, key: Frame) {
+  require one.level == 0, other.level == 0
+  claim plain.quantise(one, middle, key) == plain.quantise(other, middle, key)
+}
