@@ -5,11 +5,15 @@
 
 must not panic
 
+part proofs/oscillators
+
 import masks
 import cpu/simd512
 import ./fixed { Phase, unit_bits }
 import ./frame { frame_samples }
-import ./waves { Phases, Wave, crest, positions_of, row_size, short_sine }
+import ./plain/oscillators as plain { Partial }
+import ./proofs/sinusoids { wrapped }
+import ./waves { Phases, Positions, Wave, crest, positions_of, row_size, short_sine }
 
 // An amplitude is in 256ths of a sample's unit, and goes up to twice full scale.
 const amplitude_bits = 8
@@ -46,10 +50,13 @@ pub type Partials {
   steps: [Phase; capacity] = [0; capacity],
   glides: [Phase; capacity] = [0; capacity],
   pub readonly count: Size = 0,
+  pub readonly all: ProofOnly<List<Partial>> = proof_only([]),
 } where count <= max_partials
 
+pub spec fn Partials.is_valid(self) -> Bool { @are(@all) }
+
 pub inline fn Partials.new() -> Partials {
-  claim result.count == 0
+  claim result.count == 0 and result.all == [] and result.is_valid()
 
   Partials {}
 }
@@ -57,7 +64,8 @@ pub inline fn Partials.new() -> Partials {
 // Adds the group's first `size` partials.
 pub inline fn Partials.add(edit self, group: Group, size: Size) {
   require size <= row_size, @count + size <= max_partials
-  claim @count == old @count + size
+  claim @count == old @count + size and @all == old @all + group.first(size)
+  claim if (old self).is_valid() { @is_valid() }
 
   at = @count
   for k in 0..row_size { @highs[0][at + k] = high_piece(group.from[k]) }
@@ -68,6 +76,7 @@ pub inline fn Partials.add(edit self, group: Group, size: Size) {
   for k in 0..row_size { @steps[at + k] = group.step[k] }
   for k in 0..row_size { @glides[at + k] = group.glide[k] }
   @count += size
+  @all = proof_only(@all + group.first(size))
 
   // An odd last partial is paired with this one.
   for end in 0..2 { (@highs[end][@count], @lows[end][@count]) = (0, 0) }
@@ -89,29 +98,50 @@ const rows = frame_samples / row_size
 // whatever is beyond 16 bits is clipped.
 pub simd fn Partials.render(self, edit output: [i16]) {
   require output.size == frame_samples
+  proved require @is_valid()
+  claim sinusoids.is_sound_of(output, @all)
 
+  prove @all.size == @count
   simd512.enable()
   if @count == 0 { return output.fill(0) }
 
   var pair: Size = 0, totals = [0; frame_samples]
   while 2 * pair < @count {
     invariant pair <= max_partials and totals.all(total => -(pair << 50) <= total <= pair << 50)
+    invariant every n in 0..frame_samples { totals[slot_of(n)] == total_before(@all, 2 * pair, n) }
     decreases max_partials - pair
 
     var sums: Sums = [[[0; row_size]; 4]; rows], crests = [u32(0); batch_pairs * rows]
     next = @add_batch(pair, edit sums, edit crests)
     @add_crests(pair, next, crests, edit sums)
-    faded = fade(sums)
-    for n in 0..frame_samples { totals[n] += faded[n] }
+    batch = fade(sums)
+    prove every n in 0..frame_samples {
+      batch[slot_of(n)] == total_before(@all, 2 * next, n) - total_before(@all, 2 * pair, n)
+    } by {
+      batch_is_shared(self, @all, sums, pair, next, n)
+    }
+
+    for n in 0..frame_samples { totals[n] += batch[n] }
     pair = next
   }
 
+  prove every n in 0..frame_samples { totals[slot_of(n)] == sinusoids.total_of(@all, n) }
   for row in 0..rows {
+    invariant output.size == frame_samples
+      and every n in 0..row_size * row { output[n] == sinusoids.sample_for(totals[slot_of(n)]) }
+
     var wide = [0; row_size], fifths = [i32(0); row_size]
     for k in 0..row_size { wide[k] = to_fifths(totals[row_size * row + k]) }
     for k in 0..row_size / 2 {
       fifths[2 * k] = i32(wide[k])
       fifths[2 * k + 1] = i32(wide[row_size / 2 + k])
+    }
+
+    prove every k in 0..row_size {
+      from_fifths(fifths[k]) == sinusoids.sample_for(totals[slot_of(row_size * row + k)])
+    } by {
+      prove fifths[k] == to_fifths(totals[slot_of(row_size * row + k)]) by { cases k }
+      fifths_round(totals[slot_of(row_size * row + k)], fifths[k])
     }
 
     for k in 0..row_size { output[row_size * row + k] = from_fifths(fifths[k]) }
@@ -139,20 +169,31 @@ type Total = Int where -(1 << 50) <= it <= 1 << 50
 
 // Returns 160 times each sample. Each row has its even samples before its odd ones.
 inline fn fade(sums: Sums) -> [Total; frame_samples] {
+  claim every n in 0..frame_samples { result[slot_of(n)] == faded_at(sums, n) }
+
   var totals: [Total; frame_samples] = [0; frame_samples]
   for row in 0..rows {
+    invariant are_faded(totals, sums, row_size * row)
+
     pieces = sums[row]
     for odd in 0..2 {
+      invariant are_faded(totals, sums, row_size * row + row_size / 2 * odd)
+
       for k in 0..row_size / 2 {
+        invariant are_faded(totals, sums, row_size * row + row_size / 2 * odd + k)
+
         (at, lane) = (row_size * row + row_size / 2 * odd + k, 2 * k + odd)
         (left, done) = (frame_samples - Int(times[at]), Int(times[at]))
         high = Int(pieces[from_high][lane]) * left + Int(pieces[to_high][lane]) * done
         low = Int(pieces[from_low][lane]) * left + Int(pieces[to_low][lane]) * done
+        prove times[at] == row_size * row + lane
+        prove (high << low_bits) + low == faded_at(sums, times[at])
         totals[at] = (high << low_bits) + low
       }
     }
   }
 
+  prove every n in 0..frame_samples { times[slot_of(n)] == n }
   totals
 }
 
@@ -204,6 +245,10 @@ type Crests = [u32; batch_pairs * rows]
 simd fn Partials.add_batch(self, first: Pair, edit sums: [RowSums], edit crests: Crests) -> Size {
   require 2 * first < @count, sums.size <= rows
   proved require every row in 0..sums.size { are_within(sums[row], 0) }
+  proved require sums.size == rows and every row in 0..rows { sums[row] == [[0; row_size]; 4] }
+  claim 2 * result <= @count + 1 and @has_masks(crests, first, result)
+  claim sums.size == rows
+    and every row in 0..rows { @has_sums(sums[row], row, first, result, first) }
   claim first < result <= min(first + batch_pairs, max_partials / 2)
   claim every row in 0..sums.size { are_within(sums[row], largest_batch_sum) }
 
@@ -213,6 +258,9 @@ simd fn Partials.add_batch(self, first: Pair, edit sums: [RowSums], edit crests:
     invariant first <= pair <= max_partials / 2 and (pair > first or weight == 0)
     invariant 2 * largest_low * (pair - first) <= weight <= heaviest_batch
     invariant every row in 0..sums.size { are_within(sums[row], largest_sine * weight) }
+    invariant 2 * pair <= @count + 1 and @has_masks(crests, first, pair)
+    invariant sums.size == rows
+      and every row in 0..rows { @has_sums(sums[row], row, first, pair, first) }
     decreases max_partials - pair
 
     with_one = weight + @weight(pair)
@@ -227,6 +275,7 @@ simd fn Partials.add_batch(self, first: Pair, edit sums: [RowSums], edit crests:
         edit sums,
         edit crests[rows * (pair - first)..][..2 * rows],
         proof_only(weight),
+        proof_only(first),
       )
       (weight, pair) = (with_one + @weight(pair + 1), pair + 2)
     } else {
@@ -236,6 +285,7 @@ simd fn Partials.add_batch(self, first: Pair, edit sums: [RowSums], edit crests:
         edit sums,
         edit crests[rows * (pair - first)..][..rows],
         proof_only(weight),
+        proof_only(first),
       )
       (weight, pair) = (with_one, pair + 1)
     }
@@ -255,6 +305,7 @@ inline fn Partials.add_pairs<n>(
   edit sums: [RowSums],
   edit crests: [u32],
   weight: ProofOnly<Int>,
+  batch_start: ProofOnly<Int>,
 ) {
   spec before = largest_sine * weight
   spec after =
@@ -263,11 +314,24 @@ inline fn Partials.add_pairs<n>(
   proved require 0 <= weight and first + n <= max_partials / 2 and after <= largest_batch_sum
   proved require every row in 0..sums.size { are_within(sums[row], before) }
   claim every row in 0..sums.size { are_within(sums[row], after) }
+  proved require batch_start <= first and sums.size == rows and crests.size == n * rows
+  proved require may_glide or every i in 0..2 * n { @glides[2 * first + i] == 0 }
+  proved require every row in 0..rows { @has_sums(sums[row], row, batch_start, first, batch_start) }
+  claim every row in 0..rows {
+    @has_sums(sums[row], row, batch_start, first + n, batch_start)
+  }
+
+  claim @has_masks(crests, first, first + n)
 
   var phases = [[u32(0); row_size]; 2 * n]
   var strides = [[u32(0); row_size]; 2 * n]
   var glides = [u32(0); 2 * n]
   for i in 0..2 * n {
+    invariant every done in 0..i {
+      @is_at_row(2 * first + done, 0, phases[done], strides[done])
+        and glides[done] == @glides[2 * first + done] *% 256
+    }
+
     (phase, step) = (@phases[2 * first + i], @steps[2 * first + i])
     glide = if may_glide { @glides[2 * first + i] } else { 0 }
     for k in 0..row_size {
@@ -280,35 +344,117 @@ inline fn Partials.add_pairs<n>(
     }
 
     glides[i] = glide *% (row_size * row_size)
+    proof first_row_is_right(self, 2 * first + i, phases[i], strides[i])
   }
 
   for row in 0..sums.size {
     invariant every left in row..sums.size { are_within(sums[left], before) }
+    invariant every i in 0..2 * n { @is_at_row(2 * first + i, row, phases[i], strides[i]) }
+    invariant every each in 0..rows {
+      @has_sums(
+        sums[each],
+        each,
+        batch_start,
+        if each < row { first + n } else { first },
+        batch_start,
+      )
+    }
+
+    invariant crests.size == n * rows and every at in 0..n * rows {
+      at % rows >= row or @is_mask(crests[at], first + at / rows, at % rows)
+    }
 
     var waves = [[i16(0); 2 * row_size]; n]
     for i in 0..n {
+      invariant every done in 0..i { @is_wave(waves[done], first + done, row, false) }
+      invariant crests.size == n * rows and every at in 0..n * rows {
+        at % rows > row
+          or (at % rows == row and at / rows >= i)
+          or @is_mask(crests[at], first + at / rows, at % rows)
+      }
+
       positions = positions_of(phases[2 * i], phases[2 * i + 1])
       for k in 0..2 * row_size { waves[i][k] = short_sine(positions[k]) }
       crests[rows * i + row] = masks.bitmask_x32(k => positions[k] == crest)
+      proof wave_is_right(
+        self,
+        first + i,
+        row,
+        [phases[2 * i], phases[2 * i + 1]],
+        [strides[2 * i], strides[2 * i + 1]],
+        waves[i],
+        crests[rows * i + row],
+      )
     }
 
     for i in 0..2 * n {
-      for k in 0..row_size { phases[i][k] = phases[i][k] +% strides[i][k] }
-      for k in 0..row_size { strides[i][k] = strides[i][k] +% glides[i] }
+      invariant every each in 0..2 * n {
+        @is_at_row(
+          2 * first + each,
+          if each < i { row + 1 } else { row },
+          phases[each],
+          strides[each],
+        )
+      }
+
+      spec (phases_before, strides_before) = (phases[i], strides[i])
+      phases[i] = advanced(phases[i], strides[i])
+      strides[i] = advanced(strides[i], [glides[i]; row_size])
+      prove glides[i] == @glides[2 * first + i] *% 256
+      proof next_row_is_right(
+        self,
+        2 * first + i,
+        row,
+        phases_before,
+        strides_before,
+        phases[i],
+        strides[i],
+      )
     }
 
     var more = @with_wave(sums[row], waves[0], first, proof_only(before))
+    proof one_more_wave(
+      self,
+      sums[row],
+      more,
+      waves[0],
+      row,
+      batch_start,
+      first,
+      batch_start,
+      false,
+    )
     if n == 2 {
+      spec one_added = more
       more = @with_wave(
         more,
         waves[n - 1],
         first + 1,
         proof_only(before + largest_sine * @weight(first)),
       )
+      proof one_more_wave(
+        self,
+        one_added,
+        more,
+        waves[n - 1],
+        row,
+        batch_start,
+        first + 1,
+        batch_start,
+        false,
+      )
     }
 
     sums[row] = more
   }
+}
+
+inline fn advanced(phases: Phases, gains: Phases) -> Phases {
+  claim every k in 0..row_size { result[k] == phases[k] +% gains[k] }
+
+  var next = [u32(0); row_size]
+  for k in 0..row_size { next[k] = phases[k] +% gains[k] }
+  next
 }
 
 const triangles: [u32; row_size] = [0, 0, 1, 3, 6, 10, 15, 21, 28, 36, 45, 55, 66, 78, 91, 105]
@@ -317,16 +463,34 @@ const triangles: [u32; row_size] = [0, 0, 1, 3, 6, 10, 15, 21, 28, 36, 45, 55, 6
 inline fn Partials.add_crests(self, first: Pair, end: Size, crests: Crests, edit sums: Sums) {
   proved require first < end <= min(first + batch_pairs, max_partials / 2)
   proved require every row in 0..rows { are_within(sums[row], largest_batch_sum) }
+  proved require @has_masks(crests, first, end)
+    and every row in 0..rows { @has_sums(sums[row], row, first, end, first) }
+  claim every row in 0..rows { @has_sums(sums[row], row, first, end, end) }
 
   for word in 0..(rows * (end - first)).ceil_div(64) {
+    invariant @has_crests(sums, first, end, 64 * word)
+
     var found = u64(0)
     for part in 0..4 {
       found |= u64(masks.bitmask_x16(k => crests[64 * word + 16 * part + k] != 0)) << (16 * part)
     }
 
+    spec var next = 64 * word
     for done in 0..64 {
+      invariant 64 * word + done <= next <= 64 * word + 64 and are_left(found, crests, word, next)
+      invariant @has_crests(sums, first, end, next)
+
+      proof if found == 0 {
+        empty_masks_are_skipped(self, sums, crests, first, end, next, 64 * word + 64)
+      }
+
       if found == 0 { break }
       at = 64 * word + masks.first_set_bit(found)
+      prove next <= at
+      prove every skipped in next..at { crests[skipped] == 0 } by {
+        prove not has_bit(found, skipped - 64 * word)
+      }
+
       found = masks.clear_first_set_bit(found)
 
       var ones = [i16(0); 2 * row_size]
@@ -335,13 +499,25 @@ inline fn Partials.add_crests(self, first: Pair, end: Size, crests: Crests, edit
       }
 
       (pair, row) = (first + at / rows, at % rows)
+      proof empty_masks_are_skipped(
+        self,
+        sums,
+        crests,
+        first,
+        end,
+        next,
+        if pair >= end { 64 * word + 64 } else { at },
+      )
       if pair >= end { break }
+      spec before = sums
       sums[row] = @with_wave(
         sums[row],
         ones,
         pair,
         proof_only(largest_batch_sum + heaviest_pair * (64 * word + done)),
       )
+      proof one_more_mask(self, before, sums, crests, ones, first, end, at)
+      spec next = at + 1
     }
   }
 }
@@ -364,6 +540,7 @@ inline fn Partials.with_wave(
 ) -> RowSums {
   proved require are_within(sums, limit) and limit + @growth(wave, pair) < 1 << 31
   claim are_within(result, limit + @growth(wave, pair))
+  claim @has_wave(sums, result, wave, pair)
 
   [
     @with_products(sums[0], wave, pair, 0, limit),
@@ -383,6 +560,7 @@ inline fn Partials.with_products(
 ) -> Row {
   proved require piece < 4 and is_within(sums, limit) and limit + @growth(wave, pair) < 1 << 31
   claim is_within(result, limit + @growth(wave, pair))
+  claim @has_products(sums, result, wave, pair, piece)
 
   (a, b) = (i32(@piece(piece, 2 * pair)), i32(@piece(piece, 2 * pair + 1)))
   var more = [i32(0); row_size]

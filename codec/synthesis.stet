@@ -69,6 +69,7 @@ inline fn add_harmonics(
 ) -> Phase {
   require partials.count <= max_harmonics
   claim partials.count <= old partials.count + max_harmonics
+  claim if (old partials).is_valid() { partials.is_valid() }
 
   first_step = frame.fundamental(from.frame.pitch)
   step = u32(first_step)
@@ -98,6 +99,7 @@ inline fn add_harmonics(
 // Every band's phase moves on, whether it's heard or not.
 inline fn Synthesizer.add_noise(edit self, edit partials: Partials, next: Sound) {
   require partials.count <= 2 * max_harmonics
+  claim if (old partials).is_valid() { partials.is_valid() }
 
   count = max(@last.band_count, next.band_count)
   for row in 0..noise_rows {

@@ -23,6 +23,10 @@ pub type Wave = [i16; 2 * row_size]
 pub const crest = 256
 
 pub inline fn positions_of(first: Phases, second: Phases) -> Positions {
+  claim every k in 0..2 * row_size {
+    result[k] == (if k % 2 == 0 { first[k / 2] } else { second[k / 2] }) >> 22
+  }
+
   var tops = [u16(0); 2 * row_size], positions: Positions = [0; 2 * row_size]
   for k in 0..row_size {
     tops[2 * k] = u16(first[k] >> 16)
@@ -48,6 +52,18 @@ pub inline fn short_sine(position: Position) -> i16 {
   slope = slopes[run] +% i16((i32(x) * i32(bends[run])) >> 16)
   negative = bases[run] -% i16.wrap((i32(x) * i32(slope) + (1 << 14)) >> 15)
   if position & 512 != 0 { negative } else { i16(0).saturating_sub(negative) }
+}
+
+pub proof fn parts_make_a_sine(phase: Phase) {
+  spec position = u16(phase >> 22)
+
+  claim fixed.sine(phase) == short_sine(position) + if position == crest { 1 } else { 0 }
+
+  prove every at in u32(0)..1024 {
+    fixed.sine(at << 22) == short_sines[at] + if at == crest { 1 } else { 0 }
+  }
+
+  prove fixed.sine(phase) == fixed.sine((phase >> 22) << 22)
 }
 
 // Each parabola was found by trying the bends near the true one, and the slopes that go with them,

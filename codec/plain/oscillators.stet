@@ -1,7 +1,10 @@
-// The plain version of ../oscillators.stet, which the tests compare it with.
+// The plain version of ../oscillators.stet, which is proved to give the same answers.
+
+must not panic
 
 import ../fixed { Phase, Unit, sine, unit_bits }
 import ../frame { frame_samples }
+import ../proofs/sinusoids { angle_at, sine_at, total_of, wrapped }
 
 // An amplitude is in 256ths of a sample's unit, and goes up to twice full scale.
 const amplitude_bits = 8
@@ -21,21 +24,55 @@ pub fn end_phase(phase: Phase, step: Phase, glide: Phase) -> Phase {
 // whatever is beyond 16 bits is clipped.
 pub fn render(partials: [Partial], edit output: [i16]) {
   require partials.size <= max_partials, output.size == frame_samples
+  claim sinusoids.is_sound_of(output, partials)
 
   // The sum fades from the partials at their first amplitudes to the same ones at their last.
   var first = [0; frame_samples], last = [0; frame_samples]
-  for partial in partials {
+  for _at, partial in partials {
+    invariant every n in 0..frame_samples {
+      first[n] * (frame_samples - n) + last[n] * n == total_of(partials[.._at], n)
+    }
+
+    invariant every n in 0..frame_samples {
+      first[n].abs() <= _at << 39 and last[n].abs() <= _at << 39
+    }
+
     var wave: [Unit; frame_samples] = [0; frame_samples]
     var phase = partial.phase, step = partial.step
+    proof sinusoids.one_more_sample(partial.phase, partial.step, partial.glide, 0)
     for n in 0..frame_samples {
+      invariant phase == wrapped(angle_at(partial.phase, partial.step, partial.glide, n))
+        and step == wrapped(partial.step + n * partial.glide)
+      invariant every done in 0..n { wave[done] == sine_at(partial, done) }
+
+      proof sinusoids.one_more_sample(partial.phase, partial.step, partial.glide, n)
+      proof sinusoids.wrapping_adds(
+        angle_at(partial.phase, partial.step, partial.glide, n),
+        partial.step + n * partial.glide,
+      )
+      proof sinusoids.wrapping_adds(partial.step + n * partial.glide, partial.glide)
       wave[n] = sine(phase)
       phase = phase +% step
       step = step +% partial.glide
     }
 
+    spec (first_before, last_before) = (first, last)
     for n in 0..frame_samples {
       first[n] += Int(partial.from) * wave[n]
       last[n] += Int(partial.to) * wave[n]
+    }
+
+    prove every n in 0..frame_samples {
+      first[n] * (frame_samples - n) + last[n] * n == total_of(partials[.._at + 1], n)
+    } by {
+      sinusoids.one_more_share(
+        partials[.._at + 1],
+        first_before[n],
+        last_before[n],
+        first[n],
+        last[n],
+        n,
+      )
     }
   }
 
