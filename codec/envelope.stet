@@ -207,14 +207,27 @@ pub data Basis { high: [Pieces; shape_terms / 2], low: [Pieces; shape_terms / 2]
 type Piece = i16 where -256 <= it <= 256
 type Pieces = [Piece; 2 * row_size]
 
-pub inline fn cosines_at(frequencies: Frequencies) -> Basis { basis(frequencies, 1 << 30) }
+pub inline fn cosines_at(frequencies: Frequencies) -> Basis {
+  claim is_basis(result, frequencies, 1 << 30)
+
+  basis(frequencies, 1 << 30)
+}
 
 // Returns the logarithms of the amplitudes at a basis's frequencies, relative to the curve's mean.
 pub inline fn heights_at(shape: Shape, cosines: Basis) -> Heights {
+  claim every k in 0..row_size {
+    result[k] == series_in(shape, cosines, k, shape_terms) >> unit_bits
+  }
+
   var high = [i32(0); row_size], low = [i32(0); row_size], heights: Heights = [0; row_size]
   for pair in 0..shape_terms / 2 {
     invariant high.all(sum => -(pair << 23) <= sum <= pair << 23)
     invariant low.all(sum => -(pair << 23) <= sum <= pair << 23)
+    invariant every k in 0..row_size {
+      256 * Int(high[k]) + low[k] == series_in(shape, cosines, k, 2 * pair)
+    }
+
+    spec (high_before, low_before) = (high, low)
 
     (a, b) = (i32(shape[2 * pair]), i32(shape[2 * pair + 1]))
     for k in 0..row_size {
@@ -223,6 +236,20 @@ pub inline fn heights_at(shape: Shape, cosines: Basis) -> Heights {
 
     for k in 0..row_size {
       low[k] += i32(cosines.low[pair][2 * k]) * a + i32(cosines.low[pair][2 * k + 1]) * b
+    }
+
+    prove every k in 0..row_size {
+      high[k] == high_before[k] + by_terms(cosines.high[pair], k, a, b)
+    }
+
+    prove every k in 0..row_size {
+      low[k] == low_before[k] + by_terms(cosines.low[pair], k, a, b)
+    }
+
+    prove every k in 0..row_size {
+      256 * Int(high[k]) + low[k] == series_in(shape, cosines, k, 2 * pair + 2)
+    } by {
+      two_more_terms(shape, cosines, k, pair)
     }
   }
 
@@ -234,7 +261,20 @@ pub inline fn heights_at(shape: Shape, cosines: Basis) -> Heights {
 // but a throat is close to a minimum-phase filter, whose phase is the same series with negated
 // sines.
 pub inline fn phases_at(shape: Shape, frequencies: Frequencies) -> Phases {
+  claim every k in 0..row_size {
+    if frequencies[k] < 1 << 31 { result[k] == plain.phase_at(shape, frequencies[k]) }
+  }
+
   series = heights_at(shape, basis(frequencies, 1 << 31))
+  prove every k in 0..row_size {
+    if frequencies[k] < 1 << 31 {
+      series[k]
+        == plain.series(shape, plain.warped(frequencies[k]), 1 << 31, shape_terms) >> unit_bits
+    }
+  } by {
+    series_is_plain(shape, basis(frequencies, 1 << 31), frequencies, 1 << 31, k, shape_terms)
+  }
+
   var phases = [u32(0); row_size]
   for k in 0..row_size { phases[k] = u32.wrap(series[k]) *% u32(phase_per_unit) }
   phases
@@ -242,6 +282,8 @@ pub inline fn phases_at(shape: Shape, frequencies: Frequencies) -> Phases {
 
 // Returns the sine of each term's angle plus `lead`.
 inline fn basis(frequencies: Frequencies, lead: Phase) -> Basis {
+  claim is_basis(result, frequencies, lead)
+
   var angles = [u32(0); row_size], even = [lead; row_size], odd = [lead; row_size]
   for k in 0..row_size { angles[k] = warped_angles[(frequencies[k] >> 22) % 512] }
 
@@ -251,9 +293,19 @@ inline fn basis(frequencies: Frequencies, lead: Phase) -> Basis {
   }
 
   for pair in 0..shape_terms / 2 {
+    invariant every k in 0..row_size { odd[k] == angles[k] *% u32(2 * pair) +% lead }
+    invariant every done in 0..pair { is_pair(all.high[done], all.low[done], angles, lead, done) }
+
     for k in 0..row_size { even[k] = odd[k] +% angles[k] }
     for k in 0..row_size { odd[k] = even[k] +% angles[k] }
     positions = waves.positions_of(even, odd)
+    prove every k in 0..row_size {
+      even[k] == angles[k] *% u32(2 * pair + 1) +% lead
+        and odd[k] == angles[k] *% u32(2 * pair + 2) +% lead
+    } by {
+      cases pair
+    }
+
     var sines = [i16(0); 2 * row_size]
     var high: Pieces = [0; 2 * row_size]
     var low: Pieces = [0; 2 * row_size]
@@ -263,9 +315,16 @@ inline fn basis(frequencies: Frequencies, lead: Phase) -> Basis {
       low[k] = (sines[k] & 255) + if positions[k] == waves.crest { i16(1) } else { 0 }
     }
 
+    prove every k in 0..2 * row_size {
+      256 * Int(high[k]) + low[k] == plain.term_sine(angles[k / 2], lead, 2 * pair + k % 2)
+    } by {
+      waves.parts_make_a_sine(if k % 2 == 0 { even[k / 2] } else { odd[k / 2] })
+    }
+
     (all.high[pair], all.low[pair]) = (high, low)
   }
 
+  prove angles == angles_of(frequencies)
   all
 }
 

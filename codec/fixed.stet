@@ -115,6 +115,13 @@ pub inline fn sine(phase: Phase) -> Unit { sines[phase >> 22] }
 
 pub inline fn cosine(phase: Phase) -> Unit { sines[((phase >> 22) + 256) % 1024] }
 
+pub proof fn quarter_turns(phase: Phase) {
+  claim sine(phase +% (1 << 30)) == cosine(phase)
+  claim sine(phase +% (1 << 31)) == -sine(phase)
+
+  prove every at in 0..512 { sines[at + 512] == -sines[at] }
+}
+
 const log_fractions = make_log_fractions()
 const log_halves = make_log_halves()
 const gain_fractions = make_gain_fractions()

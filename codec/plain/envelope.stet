@@ -81,25 +81,44 @@ pub type Height = Int where -tallest <= it <= tallest
 
 // Returns the logarithm of the amplitude at a frequency, relative to the curve's mean.
 pub fn height_at(shape: Shape, frequency: Frequency) -> Height {
+  claim result == series(shape, warped(frequency), 1 << 30, shape_terms) >> unit_bits
+
   angle = warped(frequency)
   var total = 0
-  for term, size in shape { total += Int(size) * cosine(angle *% u32(term + 1)) }
+  for term, size in shape {
+    invariant total == series(shape, angle, 1 << 30, term) and total.abs() <= term << 29
+
+    proof fixed.quarter_turns(angle *% u32(term + 1))
+    total += Int(size) * cosine(angle *% u32(term + 1))
+  }
+
   total >> unit_bits
 }
 
 // Returns the phase that a throat with this shape would give a harmonic. No phases are sent, but a
 // throat is close to a minimum-phase filter, whose phase is the same series with sines.
 pub fn phase_at(shape: Shape, frequency: Frequency) -> Phase {
+  claim result == u32.wrap(
+    (series(shape, warped(frequency), 1 << 31, shape_terms) >> unit_bits) * phase_per_unit
+  )
+
   angle = warped(frequency)
   var total = 0
-  for term, size in shape { total -= Int(size) * sine(angle *% u32(term + 1)) }
+  for term, size in shape {
+    invariant total == series(shape, angle, 1 << 31, term) and total.abs() <= term << 29
+
+    proof fixed.quarter_turns(angle *% u32(term + 1))
+    proof multiply_both_sides(term_sine(angle, 1 << 31, term), -sine(angle *% u32(term + 1)), size)
+    total -= Int(size) * sine(angle *% u32(term + 1))
+  }
+
   u32.wrap((total >> unit_bits) * phase_per_unit)
 }
 
 // An octave of amplitude goes with ln 2 radians of phase.
 const phase_per_unit = nearest(F64(1 << 32) / tau * F64(2).ln() / F64(octave), 0, 1 << 21)
 
-inline fn warped(frequency: Frequency) -> Phase { warped_angles[frequency >> 22] }
+pub inline fn warped(frequency: Frequency) -> Phase { warped_angles[frequency >> 22] }
 
 const warped_angles = make_warped_angles()
 pub const point_frequencies = make_point_frequencies()
@@ -187,4 +206,21 @@ pub spec fn term_of(curve: [Int], term: Int) -> Int {
   require curve.size == points, 0 <= term < shape_terms
 
   correlated(curve, term, points) / ((points / 2) << unit_bits)
+}
+
+pub spec fn term_sine(angle: Phase, lead: Phase, term: Int) -> Int {
+  require 0 <= term < shape_terms
+
+  sine(angle *% u32(term + 1) +% lead)
+}
+
+pub spec fn series(shape: Shape, angle: Phase, lead: Phase, terms: Int) -> Int {
+  require 0 <= terms <= shape_terms
+  claim -(terms << 29) <= result <= terms << 29
+
+  if terms == 0 {
+    0
+  } else {
+    series(shape, angle, lead, terms - 1) + shape[terms - 1] * term_sine(angle, lead, terms - 1)
+  }
 }

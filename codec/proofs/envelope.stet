@@ -1,4 +1,4 @@
-// Why the shape that's fitted in vectors is the plain version's.
+// Why the shapes, heights and phases that come from vectors are the plain version's.
 
 part of envelope
 
@@ -145,4 +145,104 @@ proof fn one_more_pair(curve: [i16; points], pair: Int, term: Int, high: Int, lo
   multiply_both_sides(a, 256 * (a >> 8) + (a & 0xff), point_cosines[pair][2 * term])
   multiply_both_sides(b, 256 * (b >> 8) + (b & 0xff), point_cosines[pair][2 * term + 1])
   unfold plain.correlated(curve, term, 2 * pair + 2) 2
+}
+
+spec fn angles_of(frequencies: Frequencies) -> Phases {
+  opaque
+
+  claim every k in 0..row_size { result[k] == warped_angles[(frequencies[k] >> 22) % 512] }
+
+  var angles = [u32(0); row_size]
+  for k in 0..row_size { angles[k] = warped_angles[(frequencies[k] >> 22) % 512] }
+  angles
+}
+
+spec fn is_pair(high: Pieces, low: Pieces, angles: Phases, lead: Phase, pair: Int) -> Bool {
+  opaque
+  0 <= pair < shape_terms / 2 and every k in 0..2 * row_size {
+    256 * Int(high[k]) + low[k] == plain.term_sine(angles[k / 2], lead, 2 * pair + k % 2)
+  }
+}
+
+pub spec fn is_basis(values: Basis, frequencies: Frequencies, lead: Phase) -> Bool {
+  every pair in 0..shape_terms / 2 {
+    is_pair(values.high[pair], values.low[pair], angles_of(frequencies), lead, pair)
+  }
+}
+
+spec fn value_in(values: Basis, k: Int, term: Int) -> Int {
+  require 0 <= k < row_size, 0 <= term < shape_terms
+
+  256 * Int(values.high[term / 2][2 * k + term % 2]) + values.low[term / 2][2 * k + term % 2]
+}
+
+pub spec fn series_in(shape: Shape, values: Basis, k: Int, terms: Int) -> Int {
+  require 0 <= k < row_size, 0 <= terms <= shape_terms
+
+  if terms == 0 {
+    0
+  } else {
+    series_in(shape, values, k, terms - 1) + shape[terms - 1] * value_in(values, k, terms - 1)
+  }
+}
+
+spec fn by_terms(pieces: Pieces, k: Int, a: Int, b: Int) -> Int {
+  require 0 <= k < row_size
+
+  pieces[2 * k] * a + pieces[2 * k + 1] * b
+}
+
+proof fn two_more_terms(shape: Shape, values: Basis, k: Int, pair: Int) {
+  spec a = Int(shape[2 * pair])
+  spec b = Int(shape[2 * pair + 1])
+
+  require 0 <= k < row_size, 0 <= pair < shape_terms / 2
+
+  claim series_in(shape, values, k, 2 * pair + 2)
+    == series_in(shape, values, k, 2 * pair)
+      + 256 * by_terms(values.high[pair], k, a, b)
+      + by_terms(values.low[pair], k, a, b)
+
+  unfold series_in(shape, values, k, 2 * pair + 2) 2
+}
+
+proof fn series_is_plain(
+  shape: Shape,
+  values: Basis,
+  frequencies: Frequencies,
+  lead: Phase,
+  k: Int,
+  terms: Int,
+) {
+  require is_basis(values, frequencies, lead),
+    0 <= k < row_size,
+    0 <= terms <= shape_terms,
+    frequencies[k] < 1 << 31
+  claim series_in(shape, values, k, terms)
+    == plain.series(shape, plain.warped(frequencies[k]), lead, terms)
+
+  if terms > 0 {
+    term = terms - 1
+    series_is_plain(shape, values, frequencies, lead, k, term)
+    angle_is_plain(frequencies[k])
+    prove is_pair(
+      values.high[term / 2],
+      values.low[term / 2],
+      angles_of(frequencies),
+      lead,
+      term / 2,
+    )
+    prove value_in(values, k, term) == plain.term_sine(plain.warped(frequencies[k]), lead, term)
+  }
+}
+
+proof fn angle_is_plain(frequency: Frequency) {
+  claim warped_angles[frequency >> 22] == plain.warped(frequency)
+}
+
+pub proof fn height_is_plain(shape: Shape, cosines: Basis, frequencies: Frequencies, k: Int) {
+  require is_basis(cosines, frequencies, 1 << 30), 0 <= k < row_size, frequencies[k] < 1 << 31
+  claim heights_at(shape, cosines)[k] == plain.height_at(shape, frequencies[k])
+
+  series_is_plain(shape, cosines, frequencies, 1 << 30, k, shape_terms)
 }
