@@ -64,6 +64,12 @@ pub inline fn lane_attenuation(drop: u32) -> LaneGain {
   gain_fractions[drop % octave] >> min(drop / octave, 31)
 }
 
+pub proof fn lanes_attenuate_alike(drop: u32) {
+  claim lane_attenuation(drop) == attenuation(drop)
+
+  prove every i in 1..octave { gain_fractions[i] < 1 << gain_bits }
+}
+
 // Returns the square root, rounded down. The language's own `isqrt` would use floats.
 pub fn root(n: Radicand) -> Int {
   claim 0 <= result <= 1 << 31 and result * result <= n < (result + 1) * (result + 1)

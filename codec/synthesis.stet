@@ -5,12 +5,18 @@
 
 must not panic
 
+part proofs/synthesis
+
 import cpu/simd
 import cpu/simd512
 import ./envelope { Basis, Frequencies }
 import ./fixed { Gain, LaneGain, Phase, attenuation, gain_bits, lane_attenuation, log2, octave }
 import ./frame { Frame, Level, frame_samples, hertz, max_harmonics, silence }
 import ./oscillators { Amplitude, Group, Partials, end_phase }
+import ./proofs/sounds {
+  Kind, amplitude_of, count_of, gain_of, height_of, is_heard, phase_of, power_of,
+}
+import ./proofs/vectors
 import ./waves { row_size }
 
 // Each noise band is 50 Hz wide. In each frame, its sinusoid is anywhere in that band or the two
@@ -190,9 +196,12 @@ type Heights = [Height; row_size]
 const absent = -2 * envelope.tallest
 
 simd fn Sound.of(described: Frame) -> Sound {
+  claim result.is_for(described)
+
   simd512.enable()
   simd.enable_gathers()
   var sound = Sound { frame: described }
+  proof unused_rows_are_silent(described)
   if described.level == 0 { return sound }
 
   spacing = frame.fundamental(described.pitch)
@@ -200,6 +209,8 @@ simd fn Sound.of(described: Frame) -> Sound {
   harmonic_count = limit / spacing
   band_count = noise_bands - max(limit - band_width / 2, 0) / band_width
   (sound.harmonic_count, sound.band_count) = (harmonic_count, band_count)
+  prove harmonic_count == count_of(described, :harmonic)
+    and band_count == count_of(described, :noise)
   voiced_rows = harmonic_count.ceil_div(row_size)
   used_rows = voiced_rows + band_count.ceil_div(row_size)
 
@@ -207,6 +218,11 @@ simd fn Sound.of(described: Frame) -> Sound {
   var heights: [Heights; harmonic_rows + noise_rows] =
     [[absent; row_size]; harmonic_rows + noise_rows]
   for row in 0..voiced_rows {
+    invariant every done in 0..row { are_heights(heights[done], described, :harmonic, done) }
+    invariant every each in 0..harmonic_rows {
+      row <= each < voiced_rows or are_phases(sound.phases[each], described, each)
+    }
+
     var frequencies = [u32(0); row_size]
     for k in 0..row_size {
       frequencies[k] = (u32(row_size * row) + u32(k + 1)) *% u32(spacing)
@@ -215,31 +231,62 @@ simd fn Sound.of(described: Frame) -> Sound {
     curve = envelope.heights_at(described.shape, envelope.cosines_at(frequencies))
     heights[row] = raised(curve, log2(spacing) / 2, harmonic_count - row_size * row)
     sound.phases[row] = envelope.phases_at(described.shape, frequencies)
+    proof harmonics_are_right(described, row, frequencies, heights[row], sound.phases[row])
   }
 
   for row in 0..used_rows - voiced_rows {
+    invariant every done in 0..voiced_rows + row {
+      are_heights(heights[done], described, kind_in(done, voiced_rows), row_in(done, voiced_rows))
+    }
+
     curve = envelope.heights_at(described.shape, band_cosines[row])
     heights[voiced_rows + row] = raised(curve, log2(band_width) / 2, band_count - row_size * row)
+    proof noise_is_right(checked_bands, described, row, heights[voiced_rows + row])
   }
 
   // These gains are relative to the highest sinusoid.
   top = highest(heights[..used_rows])
+  proof highest_is_top(described, heights[..used_rows], voiced_rows, top)
   var gains: [[LaneGain; row_size]; harmonic_rows + noise_rows] =
     [[0; row_size]; harmonic_rows + noise_rows]
   var power = 0
   for row in 0..used_rows {
     invariant 0 <= power <= row << 52
-
-    for k in 0..row_size {
-      gains[row][k] = lane_attenuation((top - heights[row][k]).abs())
+    invariant power == power_before(described, row, voiced_rows)
+    invariant every done in 0..row {
+      are_gains(gains[done], described, kind_in(done, voiced_rows), row_in(done, voiced_rows))
     }
 
+    gains[row] = gains_below(top, heights[row])
+    proof gains_are_right(
+      described,
+      kind_in(row, voiced_rows),
+      row_in(row, voiced_rows),
+      heights[row],
+      top,
+      gains[row],
+    )
     power += sum_of_squares(gains[row])
   }
 
   scale = scale_for(described.level, power)
-  for row in 0..voiced_rows { sound.harmonics[row] = scaled(gains[row], scale) }
+  proof power_gives_scale(described, voiced_rows, used_rows, power)
+  for row in 0..voiced_rows {
+    invariant every each in 0..harmonic_rows {
+      row <= each < voiced_rows or are_amplitudes(sound.harmonics[each], described, :harmonic, each)
+    }
+
+    proof gains_scale(described, :harmonic, row, gains[row], scale)
+    sound.harmonics[row] = scaled(gains[row], scale)
+  }
+
   for row in 0..used_rows - voiced_rows {
+    invariant every each in 0..noise_rows {
+      row <= each < used_rows - voiced_rows
+        or are_amplitudes(sound.noise[each], described, :noise, each)
+    }
+
+    proof gains_scale(described, :noise, row, gains[voiced_rows + row], scale)
     sound.noise[row] = scaled(gains[voiced_rows + row], scale)
   }
 
@@ -248,6 +295,10 @@ simd fn Sound.of(described: Frame) -> Sound {
 
 // Raises a curve's first few heights, and leaves out the rest.
 inline fn raised(curve: envelope.Heights, rise: Int, count: Int) -> Heights {
+  claim every k in 0..row_size {
+    result[k] == if k < count { curve[k] + rise } else { absent }
+  }
+
   var heights: Heights = [0; row_size]
   for k in 0..row_size {
     heights[k] = if i32(k) < i32(count) { curve[k] + i32(rise) } else { absent }
@@ -257,8 +308,18 @@ inline fn raised(curve: envelope.Heights, rise: Int, count: Int) -> Heights {
 }
 
 inline fn highest(heights: [Heights]) -> Height {
+  claim is_highest(result, heights)
+
   var tops: Heights = [absent; row_size], top: Height = absent
-  for row in heights {
+  for _at, row in heights {
+    invariant every done in 0.._at {
+      every k in 0..row_size { heights[done][k] <= tops[k] }
+    }
+
+    invariant every k in 0..row_size {
+      tops[k] == absent or any done in 0.._at { heights[done][k] == tops[k] }
+    }
+
     for k in 0..row_size { tops[k] = max(tops[k], row[k]) }
   }
 
@@ -266,8 +327,17 @@ inline fn highest(heights: [Heights]) -> Height {
   top
 }
 
+inline fn gains_below(top: Height, heights: Heights) -> [LaneGain; row_size] {
+  claim every k in 0..row_size { result[k] == lane_attenuation((top - heights[k]).abs()) }
+
+  var gains: [LaneGain; row_size] = [0; row_size]
+  for k in 0..row_size { gains[k] = lane_attenuation((top - heights[k]).abs()) }
+  gains
+}
+
 inline fn sum_of_squares(gains: [LaneGain; row_size]) -> Int {
   claim 0 <= result <= 1 << 52
+  claim result == squares(gains, row_size)
 
   var total = 0
   for gain in gains { total += Int(gain) * gain }
@@ -283,6 +353,8 @@ inline fn scale_for(level: Level, power: Int) -> LaneGain {
 }
 
 inline fn scaled(gains: [LaneGain; row_size], scale: LaneGain) -> [Amplitude; row_size] {
+  claim every k in 0..row_size { result[k] == (Int(gains[k]) * scale) >> gain_bits }
+
   var amplitudes: [Amplitude; row_size] = [0; row_size]
   for k in 0..row_size { amplitudes[k] = i32((u64(gains[k]) * scale) >> gain_bits) }
   amplitudes

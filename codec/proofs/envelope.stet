@@ -170,6 +170,27 @@ pub spec fn is_basis(values: Basis, frequencies: Frequencies, lead: Phase) -> Bo
   }
 }
 
+// For the build to check a table of cosines with.
+pub fn has_cosines(values: Basis, frequencies: Frequencies) -> Bool {
+  claim if result { is_basis(values, frequencies, 1 << 30) }
+
+  for pair in 0..shape_terms / 2 {
+    invariant every done in 0..pair {
+      is_pair(values.high[done], values.low[done], angles_of(frequencies), 1 << 30, done)
+    }
+
+    are_right = every k in 0..2 * row_size {
+      angle = warped_angles[(frequencies[k / 2] >> 22) % 512]
+      256 * Int(values.high[pair][k]) + values.low[pair][k]
+        == fixed.sine(angle *% u32(2 * pair + k % 2 + 1) +% (1 << 30))
+    }
+
+    if not are_right { return false }
+  }
+
+  true
+}
+
 spec fn value_in(values: Basis, k: Int, term: Int) -> Int {
   require 0 <= k < row_size, 0 <= term < shape_terms
 

@@ -1,7 +1,11 @@
-// The plain version of ../synthesis.stet, which the tests compare it with.
+// The plain version of ../synthesis.stet, which is proved to give the same answers.
 //
 // Below a frame's voicing limit they're the harmonics of its pitch, and their phases carry on
 // smoothly from the last frame. Above it they're 50 Hz apart, and their phases are scattered.
+
+must not panic
+
+part proofs/synthesis
 
 import ./envelope { height_at, phase_at }
 import ../fixed { Gain, Phase, attenuation, gain_bits, log2, octave }
@@ -10,6 +14,10 @@ import ../frame {
   silence,
 }
 import ./oscillators { Amplitude, Partial, end_phase }
+import ../proofs/sounds {
+  Kind, amplitude_of, count_of, gain_of, height_of, is_heard, phase_of, power_of,
+}
+import ../proofs/vectors
 
 // Noise band n is the 50 Hz from 50 (n + 1) Hz up. In each frame, its sinusoid is anywhere in that
 // band or the two beside it, which leaves it at a random phase. If it kept to its own band, the
@@ -63,6 +71,8 @@ type Sound {
 fn Sound.muted(self) -> Sound { Sound { ..self, harmonics: [0; max_harmonics] } }
 
 fn Sound.of(described: Frame) -> Sound {
+  claim result.is_for(described, true)
+
   var sound = Sound { frame: described }
   if described.level == 0 { return sound }
 
@@ -71,7 +81,16 @@ fn Sound.of(described: Frame) -> Sound {
   var heights: Heights = [absent; max_harmonics + noise_bands]
 
   // The shape is of power per hertz, so a sinusoid that stands for more hertz is larger.
+  prove count_of(described, :harmonic) <= harmonic_count(spacing)
   for n in 0..harmonic_count(spacing) {
+    invariant n <= count_of(described, :harmonic) and sound.frame == described
+    invariant every i in 0..heights.size {
+      heights[i] == if i < n { listed_height(described, i) } else { absent }
+    }
+
+    invariant every i in 0..n { sound.phases[i] == phase_of(described, i) }
+
+    proof sounds.heard_below_the_limit(described, n)
     frequency = (n + 1) * spacing
     if frequency > limit { break }
     heights[n] = height_at(described.shape, frequency) + log2(spacing) / 2
@@ -79,12 +98,17 @@ fn Sound.of(described: Frame) -> Sound {
   }
 
   for band in 0..noise_bands {
+    invariant every i in 0..heights.size {
+      heights[i] == if i < max_harmonics + band { listed_height(described, i) } else { absent }
+    }
+
+    proof sounds.heard_below_the_limit(described, noise_bands - 1 - band)
     frequency = band_width * (band + 1) + band_width / 2
     if frequency <= limit { continue }
     heights[max_harmonics + band] = height_at(described.shape, frequency) + log2(band_width) / 2
   }
 
-  amplitudes = amplitudes_at(described.level, heights)
+  amplitudes = amplitudes_at(described.level, heights, proof_only(described))
   sound.harmonics[..].copy_from(amplitudes[..max_harmonics])
   sound.noise[..].copy_from(amplitudes[max_harmonics..])
   sound
@@ -96,26 +120,53 @@ type Height = Int where absent <= it <= -absent
 const absent = -2 * envelope.tallest
 
 // Scales sinusoids so that they add up to a level, however roughly their shape was quantised.
-fn amplitudes_at(level: Level, heights: Heights) -> [Amplitude; max_harmonics + noise_bands] {
+fn amplitudes_at(
+  level: Level,
+  heights: Heights,
+  described: ProofOnly<Frame>,
+) -> [Amplitude; max_harmonics + noise_bands] {
+  proved require level == described.level and level > 0 and are_heights(heights, described)
+  claim every i in 0..result.size {
+    result[i] == amplitude_of(described, kind_at(i), number_at(i))
+  }
+
   var highest = 0
   for i, height in heights {
     if height > heights[highest] { highest = i }
   }
 
+  proof highest_is_top(heights, described, highest)
+
   // These gains are relative to the highest sinusoid, whose own power starts the sum.
   var gains: [Gain; max_harmonics + noise_bands] = [0; max_harmonics + noise_bands]
   var power = 1 << (2 * gain_bits)
   for i, height in heights {
+    invariant every done in 0..i { gains[done] == listed_gain(described, done) }
+    invariant power
+      == listed_power(described, i) + if highest >= i { 1 << (2 * gain_bits) } else { 0 }
+    invariant 1 << (2 * gain_bits) <= power <= (i + 1) << (2 * gain_bits)
+
+    proof one_more_gain(described, i)
     gains[i] = attenuation(heights[highest] - height)
     if i != highest { power += gains[i] * gains[i] }
   }
+
+  proof power_gives_scale(described, power)
 
   // One sinusoid alone would be half an octave above the level. The largest is 16 octaves.
   alone = attenuation(16 * octave - (level + octave / 2))
   scale: Gain = (alone << gain_bits) / power.isqrt()
 
   var amplitudes: [Amplitude; max_harmonics + noise_bands] = [0; max_harmonics + noise_bands]
-  for i, gain in gains { amplitudes[i] = i32((gain * scale) >> gain_bits) }
+  for i, gain in gains {
+    invariant every done in 0..i {
+      amplitudes[done] == amplitude_of(described, kind_at(done), number_at(done))
+    }
+
+    proof sounds.gain_scales(described, kind_at(i), number_at(i), gain, scale)
+    amplitudes[i] = i32((gain * scale) >> gain_bits)
+  }
+
   amplitudes
 }
 
