@@ -2,6 +2,9 @@
 
 import ./codec/decoder { blocks_for, blocks_to_the_end }
 import ./codec/encoder { packets_due, packets_for }
+import ./codec/frame { Frame, frame_samples }
+import ./codec/plain/synthesis as plain
+import ./codec/synthesis { Synthesizer }
 import ./divetalk { Block, Decoder, Encoder, Packet }
 
 // Makes every call that either end has, so that these claims cover them all.
@@ -63,4 +66,21 @@ pub fn decode_in_pieces(pieces: [List<u8>]) -> List<Block> {
 
   receiver.finish(block => played.push(block))
   played
+}
+
+// The fast synthesizer gives exactly the plain one's samples, for any series of frames.
+pub fn synthesizers_agree(frames: [Frame]) -> Bool {
+  claim result
+
+  var fast = Synthesizer.new(), slow = plain.Synthesizer.new()
+  for next in frames {
+    invariant fast.state() == slow.state()
+
+    var played = [i16(0); frame_samples], expected = [i16(0); frame_samples]
+    fast.play(next, edit played)
+    slow.play(next, edit expected)
+    if played != expected { return false }
+  }
+
+  true
 }

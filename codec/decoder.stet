@@ -7,6 +7,8 @@ part proofs/decoder
 import ./fixed { octave }
 import ./frame { Frame, frame_samples, packet_samples, silence }
 import ./packet { Packet, Payload, packet_bytes, unpack }
+import ./plain/quantiser as plain_quantiser
+import ./proofs/playing { State }
 import ./quantiser { key_frame, middle_frame }
 import ./synthesis { Synthesizer }
 
@@ -46,7 +48,8 @@ pub type Decoder {
   // The state depends on the bytes alone, and not on the calls that brought them.
   claim @waiting == @received.size % packet_bytes
   claim every i in 0..@waiting { @pending[i] == @received[@received.size - @waiting + i] }
-  claim @player == player_after(payloads_in(@received))
+  claim @player.state() == state_after(payloads_in(@received))
+  claim @player.last == @player.state().last
 
 // What one packet's sound needs of the last one's.
 type Player { last: Frame = silence, synthesizer: Synthesizer = Synthesizer.new() }
@@ -117,6 +120,11 @@ fn Decoder.add(edit self, byte: u8) -> Block? {
 }
 
 fn Player.block_for(edit self, payload: Payload?) -> Block {
+  spec state = old @state()
+
+  proved require @last == @state().last
+  claim result == block_of(state, payload)
+  claim @state() == state_at(state, frames_for(state.last, payload), 4) and @last == @state().last
   claim result.is_concealed == (payload is none)
 
   // Without a payload, only the fading frames are played, and the next fade goes on from the last.
@@ -127,7 +135,11 @@ fn Player.block_for(edit self, payload: Payload?) -> Block {
 
   frames = if payload is some(intact) { frames_in(intact, @last) } else { fading(@last) }
   var block = Block { samples: [0; packet_samples], is_concealed: payload is none }
+  prove frames == frames_for(state.last, payload)
   for i, next in frames {
+    invariant @state() == state_at(state, frames, i)
+    invariant every at in 0..i * frame_samples { block.samples[at] == sample_in(state, frames, at) }
+
     @synthesizer.play(next, edit block.samples[i * frame_samples..(i + 1) * frame_samples])
   }
 
@@ -136,6 +148,8 @@ fn Player.block_for(edit self, payload: Payload?) -> Block {
 }
 
 simd fn frames_in(payload: Payload, previous: Frame) -> [Frame; 4] {
+  claim result == frames_for(previous, payload)
+
   (first, second) = (key_frame(payload.first), key_frame(payload.second))
   [
     middle_frame(previous, first, payload.first.blend),

@@ -13,6 +13,8 @@ import ./envelope { Basis, Frequencies }
 import ./fixed { Gain, LaneGain, Phase, attenuation, gain_bits, lane_attenuation, log2, octave }
 import ./frame { Frame, Level, frame_samples, hertz, max_harmonics, silence }
 import ./oscillators { Amplitude, Group, Partials, end_phase }
+import ./plain/oscillators as plain_oscillators { Partial }
+import ./proofs/playing { State, Voice, adds, harmonics_of }
 import ./proofs/sounds {
   Kind, amplitude_of, count_of, gain_of, height_of, is_heard, phase_of, power_of,
 }
@@ -38,26 +40,46 @@ pub type Synthesizer {
   noise_phases: [[Phase; row_size]; noise_rows] = [[0; row_size]; noise_rows],
   random: u32 = 1,
 }
+  claim @last.is_for(@last.frame)
 
-pub fn Synthesizer.new() -> Synthesizer { Synthesizer {} }
+pub fn Synthesizer.new() -> Synthesizer {
+  claim result.state() == playing.start
+
+  Synthesizer {}
+}
 
 // Writes the 20 ms that lead from the last frame to this one.
 pub simd fn Synthesizer.play(edit self, next: Frame, edit output: [i16]) {
   require output.size == frame_samples
+  claim playing.is_played(output, (old self).state(), next)
+  claim @state() == playing.state_after((old self).state(), next)
 
   simd512.enable()
+  spec state = @state()
   sound = Sound.of(next)
   var partials = Partials.new()
+  spec main = playing.main_voice(state, next)
+  var faded: ProofOnly<List<Partial>> = proof_only([])
   if frame.glides(@last.frame, next) {
-    @cycle = add_harmonics(edit partials, @last, sound, :both, @cycle)
+    @cycle = add_harmonics(edit partials, @last, sound, :both, @cycle, proof_only(main))
   } else {
     // The old voice fades out at its own pitch, while the new one fades in at its own.
-    _ = add_harmonics(edit partials, @last, @last, :first, @cycle)
-    @cycle = add_harmonics(edit partials, sound, sound, :last, @cycle)
+    _ = add_harmonics(
+      edit partials,
+      @last,
+      @last,
+      :first,
+      @cycle,
+      proof_only(playing.old_voice(state)),
+    )
+    faded = partials.all
+    @cycle = add_harmonics(edit partials, sound, sound, :last, @cycle, proof_only(main))
   }
 
-  @add_noise(edit partials, sound)
+  spec voiced = partials.all
+  @add_noise(edit partials, sound, proof_only(state))
   partials.render(edit output)
+  proof playing.all_are_played(output, state, next, faded, voiced, partials.all)
   @last = sound
 }
 
@@ -72,8 +94,12 @@ inline fn add_harmonics(
   to: Sound,
   ends: Ends,
   cycle: Phase,
+  voice: ProofOnly<Voice>,
 ) -> Phase {
   require partials.count <= max_harmonics
+  proved require is_voice(voice, from, to, ends, cycle)
+  claim adds(partials.all, old partials.all, harmonics_of(voice), max_harmonics)
+  claim result == playing.cycle_after(voice)
   claim partials.count <= old partials.count + max_harmonics
   claim if (old partials).is_valid() { partials.is_valid() }
 
@@ -81,11 +107,20 @@ inline fn add_harmonics(
   step = u32(first_step)
   glide = u32.wrap((frame.fundamental(to.frame.pitch) - first_step) / frame_samples)
   count = max(from.harmonic_count, to.harmonic_count)
+  spec earlier = partials.all
+  proof playing.none_added(earlier, harmonics_of(voice))
+  prove step == playing.step_of(voice) and glide == playing.glide_of(voice)
   for row in 0..count.ceil_div(row_size) {
+    invariant adds(partials.all, earlier, harmonics_of(voice), min(row_size * row, count))
+
     var group = silent_group
     if ends != :last { group.from = from.harmonics[row] }
     if ends != :first { group.to = to.harmonics[row] }
     for k in 0..row_size {
+      invariant every done in 0..k {
+        is_joined(group, voice, from.phases[row], to.phases[row], row, done)
+      }
+
       // A harmonic that's only at one end keeps that end's phase. Any other turns the short way.
       (before, after) = (from.phases[row][k], to.phases[row][k])
       start = if group.from[k] > 0 { before } else { after }
@@ -96,19 +131,52 @@ inline fn add_harmonics(
       group.glide[k] = multiple *% glide
     }
 
+    spec size = min(count - row_size * row, row_size)
+    proof harmonics_are_alike(voice, from, to, ends, row, group, size)
+    proof playing.some_added(
+      partials.all,
+      earlier,
+      harmonics_of(voice),
+      row_size * row,
+      group.first(size),
+    )
     partials.add(group, min(count - row_size * row, row_size))
   }
 
+  proof the_last_harmonics_are_silent(voice, from, to, ends, count)
+  proof playing.the_rest_are_silent(partials.all, earlier, harmonics_of(voice), count)
   end_phase(cycle, step, glide)
 }
 
 // Every band's phase moves on, whether it's heard or not.
-inline fn Synthesizer.add_noise(edit self, edit partials: Partials, next: Sound) {
+inline fn Synthesizer.add_noise(
+  edit self,
+  edit partials: Partials,
+  next: Sound,
+  state: ProofOnly<State>,
+) {
   require partials.count <= 2 * max_harmonics
+  proved require next.is_for(next.frame) and state.last == @last.frame and state.random == @random
+  proved require state.noise_phases == lowest_first(@noise_phases)
+  claim adds(partials.all, old partials.all, playing.noise_of(state, next.frame), noise_bands)
+  claim lowest_first(@noise_phases) == playing.noise_phases_after(state)
+  claim @random == playing.drawn(state.random, noise_bands)
   claim if (old partials).is_valid() { partials.is_valid() }
 
   count = max(@last.band_count, next.band_count)
+  spec earlier = partials.all
+  spec noise = playing.backward(playing.noise_of(state, next.frame))
+  proof playing.none_added(earlier, noise)
   for row in 0..noise_rows {
+    invariant adds(partials.all, earlier, noise, min(row_size * row, count))
+    invariant every each in 0..noise_rows {
+      are_noise_phases(
+        @noise_phases[each],
+        if each < row { playing.noise_phases_after(state) } else { state.noise_phases },
+        each,
+      )
+    }
+
     var group = Group {
       ..silent_group,
       from: @last.noise[row],
@@ -117,17 +185,33 @@ inline fn Synthesizer.add_noise(edit self, edit partials: Partials, next: Sound)
     }
 
     for k in 0..row_size {
+      invariant every done in 0..k {
+        is_noise_step(group.step[done], state, row_size * row + done)
+      }
+
       random = @random *% bands[row].factors[k] +% bands[row].terms[k]
       group.step[k] = bands[row].lowest_steps[k] +% u32((u64(random) * (3 * band_width)) >> 32)
+      proof step_is_right(state, row, k, random, group.step[k])
     }
 
     for k in 0..row_size {
       @noise_phases[row][k] = end_phase(group.phase[k], group.step[k], 0)
     }
 
-    if count > row_size * row { partials.add(group, min(count - row_size * row, row_size)) }
+    proof phases_move_on(state, row, group, @noise_phases[row])
+    if count > row_size * row {
+      spec size = min(count - row_size * row, row_size)
+      proof bands_are_alike(state, @last, next, row, group, size)
+      proof playing.some_added(partials.all, earlier, noise, row_size * row, group.first(size))
+      partials.add(group, min(count - row_size * row, row_size))
+    }
   }
 
+  proof the_last_bands_are_silent(state, @last, next, count)
+  proof playing.the_rest_are_silent(partials.all, earlier, noise, count)
+  proof playing.order_is_free(partials.all, earlier, playing.noise_of(state, next.frame))
+  proof rows_are_lowest_first(@noise_phases, playing.noise_phases_after(state))
+  proof draws_are_skipped(@random, 0)
   @random = @random *% bands[0].factors[0] +% bands[0].terms[0]
 }
 
@@ -196,7 +280,7 @@ type Heights = [Height; row_size]
 const absent = -2 * envelope.tallest
 
 simd fn Sound.of(described: Frame) -> Sound {
-  claim result.is_for(described)
+  claim result.frame == described and result.is_for(described)
 
   simd512.enable()
   simd.enable_gathers()

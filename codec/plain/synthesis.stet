@@ -14,6 +14,7 @@ import ../frame {
   silence,
 }
 import ./oscillators { Amplitude, Partial, end_phase }
+import ../proofs/playing { State, Voice, adds, harmonics_of }
 import ../proofs/sounds {
   Kind, amplitude_of, count_of, gain_of, height_of, is_heard, phase_of, power_of,
 }
@@ -31,32 +32,65 @@ pub type Synthesizer {
   noise_phases: [Phase; noise_bands] = [0; noise_bands],
   random: u32 = 1,
 }
+  claim @last.is_for(@last.frame, true)
 
-pub fn Synthesizer.new() -> Synthesizer { Synthesizer {} }
+pub fn Synthesizer.new() -> Synthesizer {
+  claim result.state() == playing.start
+
+  Synthesizer {}
+}
 
 // Writes the 20 ms that lead from the last frame to this one.
 pub fn Synthesizer.play(edit self, next: Frame, edit output: [i16]) {
   require output.size == frame_samples
+  claim playing.is_played(output, (old self).state(), next)
+  claim @state() == playing.state_after((old self).state(), next)
 
+  spec state = @state()
   sound = Sound.of(next)
   var partials = Partials {}
-  if frame.glides(@last.frame, next) {
-    @cycle = partials.add_harmonics(@last, sound, @cycle)
-  } else {
-    // The old voice fades out at its own pitch, while the new one fades in at its own.
-    _ = partials.add_harmonics(@last, @last.muted(), @cycle)
-    @cycle = partials.add_harmonics(sound.muted(), sound, @cycle)
+  glides = frame.glides(@last.frame, next)
+
+  // Unless it glides, the old voice fades out at its own pitch, and the new one fades in at its
+  // own.
+  if not glides {
+    _ = partials.add_harmonics(@last, @last.muted(), @cycle, proof_only(playing.old_voice(state)))
   }
 
+  spec faded = partials.all()
+  @cycle = partials.add_harmonics(
+    if glides { @last } else { sound.muted() },
+    sound,
+    @cycle,
+    proof_only(playing.main_voice(state, next)),
+  )
+  spec voiced = partials.all()
+
+  proof playing.none_added(voiced, playing.noise_of(state, next))
   for band in 0..noise_bands {
+    invariant @random == playing.drawn(state.random, band)
+    invariant adds(partials.all(), voiced, playing.noise_of(state, next), band)
+    invariant every each in 0..noise_bands {
+      @noise_phases[each]
+        == if each < band {
+          playing.noise_phases_after(state)[each]
+        } else {
+          state.noise_phases[each]
+        }
+    }
+
     @random = @random *% 1_664_525 +% 1_013_904_223
     step = u32(band_width * band + ((3 * band_width * Int(@random)) >> 32))
     (from, to) = (@last.noise[band], sound.noise[band])
-    partials.add(Partial { from, to, phase: @noise_phases[band], step, glide: 0 })
+    partial = Partial { from, to, phase: @noise_phases[band], step, glide: 0 }
+    prove step == playing.noise_step(state, band)
+    proof playing.one_added(partials.all(), voiced, playing.noise_of(state, next), band, partial)
+    partials.add(partial)
     @noise_phases[band] = end_phase(@noise_phases[band], step, 0)
   }
 
   oscillators.render(partials.items[..partials.count], edit output)
+  proof playing.all_are_played(output, state, next, faded, voiced, partials.all())
   @last = sound
 }
 
@@ -68,10 +102,14 @@ type Sound {
   noise: [Amplitude; noise_bands] = [0; noise_bands],
 }
 
-fn Sound.muted(self) -> Sound { Sound { ..self, harmonics: [0; max_harmonics] } }
+fn Sound.muted(self) -> Sound {
+  claim if @is_for(@frame, true) { result.is_for(@frame, false) }
+
+  Sound { ..self, harmonics: [0; max_harmonics] }
+}
 
 fn Sound.of(described: Frame) -> Sound {
-  claim result.is_for(described, true)
+  claim result.frame == described and result.is_for(described, true)
 
   var sound = Sound { frame: described }
   if described.level == 0 { return sound }
@@ -182,6 +220,8 @@ type Partials {
 fn Partials.add(edit self, partial: Partial) {
   require @count < most_partials
   claim @count <= old @count + 1
+  claim @all()
+    == if playing.is_silent(partial) { (old self).all() } else { (old self).all() + [partial] }
 
   if partial.from == 0 and partial.to == 0 { return }
   @items[@count] = partial
@@ -190,25 +230,47 @@ fn Partials.add(edit self, partial: Partial) {
 
 // Joins each harmonic of one sound to the same one of the next, so that it leaves the first and
 // reaches the second at that sound's phase. Returns the fundamental's phase at the end.
-fn Partials.add_harmonics(edit self, from: Sound, to: Sound, cycle: Phase) -> Phase {
+fn Partials.add_harmonics(
+  edit self,
+  from: Sound,
+  to: Sound,
+  cycle: Phase,
+  voice: ProofOnly<Voice>,
+) -> Phase {
   require @count + max_harmonics <= most_partials
+  proved require from.is_for(voice.from, voice.is_at_start)
+    and to.is_for(voice.to, voice.is_at_end)
+    and cycle == voice.cycle
   claim @count <= old @count + max_harmonics
+  claim adds(@all(), (old self).all(), harmonics_of(voice), max_harmonics)
+  claim result == playing.cycle_after(voice)
 
   first_step = frame.fundamental(from.frame.pitch)
   step = u32(first_step)
   glide = u32.wrap((frame.fundamental(to.frame.pitch) - first_step) / frame_samples)
+  spec before = @all()
+  proof playing.none_added(before, harmonics_of(voice))
+  prove step == playing.step_of(voice) and glide == playing.glide_of(voice)
   for n in 0..max_harmonics {
+    invariant adds(@all(), before, harmonics_of(voice), n)
+
     // A harmonic that's only at one end keeps that end's phase. Any other turns the short way.
     start = if from.harmonics[n] > 0 { from.phases[n] } else { to.phases[n] }
     turn = if to.harmonics[n] > 0 { i32.wrap(to.phases[n] -% start) } else { 0 }
     multiple = u32(n + 1)
-    @add(Partial {
+    partial = Partial {
       from: from.harmonics[n],
       to: to.harmonics[n],
       phase: multiple *% cycle +% start,
       step: multiple *% step +% u32.wrap(turn / frame_samples),
       glide: multiple *% glide,
-    })
+    }
+
+    prove partial
+      == playing.joined(voice, n, from.harmonics[n], to.harmonics[n], from.phases[n], to.phases[n])
+    proof playing.harmonic_is_alike(voice, n, from.phases[n], to.phases[n])
+    proof playing.one_added(@all(), before, harmonics_of(voice), n, partial)
+    @add(partial)
   }
 
   end_phase(cycle, step, glide)

@@ -1,4 +1,4 @@
-// A model of the receiving end, which has the whole stream at once.
+// A model of the receiving end, which has the whole stream at once and uses none of the fast code.
 
 part of decoder
 
@@ -21,9 +21,10 @@ spec fn payloads_in(bytes: [u8]) -> [Payload?] {
   range_list(0, bytes.size / packet_bytes).map(n => unpack(packet_at(bytes, n)))
 }
 
-spec fn player_after(payloads: [Payload?]) -> Player {
-  if payloads.size == 0 { return Player {} }
-  played(player_after(payloads[..payloads.size - 1]), payloads[payloads.size - 1]).0
+spec fn state_after(payloads: [Payload?]) -> State {
+  if payloads.size == 0 { return playing.start }
+  state = state_after(payloads[..payloads.size - 1])
+  state_at(state, frames_for(state.last, payloads[payloads.size - 1]), 4)
 }
 
 spec fn blocks_of(payloads: [Payload?]) -> [Block] {
@@ -32,17 +33,63 @@ spec fn blocks_of(payloads: [Payload?]) -> [Block] {
 
   if payloads.size == 0 { return [] }
   earlier = payloads[..payloads.size - 1]
-  blocks_of(earlier) + [played(player_after(earlier), payloads[payloads.size - 1]).1]
+  blocks_of(earlier) + [block_of(state_after(earlier), payloads[payloads.size - 1])]
 }
 
-fn played(player: Player, payload: Payload?) -> (Player, Block) {
-  claim never panics
-  claim terminates
-
-  var next = player
-  block = next.block_for(payload)
-  (next, block)
+spec fn frames_for(last: Frame, payload: Payload?) -> [Frame; 4] {
+  if payload is some(intact) {
+    (first, second) =
+      (plain_quantiser.key_frame(intact.first), plain_quantiser.key_frame(intact.second))
+    [
+      plain_quantiser.middle_frame(last, first, intact.first.blend),
+      first,
+      plain_quantiser.middle_frame(first, second, intact.second.blend),
+      second,
+    ]
+  } else {
+    fading(last)
+  }
 }
+
+// The state after the first `count` frames.
+spec fn state_at(state: State, frames: [Frame; 4], count: Int) -> State {
+  require 0 <= count <= 4
+  claim if count > 0 { result.last == frames[count - 1] }
+
+  if count == 0 {
+    state
+  } else {
+    playing.state_after(state_at(state, frames, count - 1), frames[count - 1])
+  }
+}
+
+spec fn sample_in(state: State, frames: [Frame; 4], at: Int) -> i16 {
+  require 0 <= at < packet_samples
+
+  playing.sample_of(
+    state_at(state, frames, at / frame_samples),
+    frames[at / frame_samples],
+    at % frame_samples,
+  )
+}
+
+spec fn block_of(state: State, payload: Payload?) -> Block {
+  opaque
+
+  claim result.is_concealed == (payload is none)
+  claim every at in 0..packet_samples {
+    result.samples[at] == sample_in(state, frames_for(state.last, payload), at)
+  }
+
+  var samples = [i16(0); packet_samples]
+  for at in 0..packet_samples {
+    samples[at] = sample_in(state, frames_for(state.last, payload), at)
+  }
+
+  Block { samples, is_concealed: payload is none }
+}
+
+spec fn Player.state(self) -> State { @synthesizer.state() }
 
 proof fn same_start_has_same_payloads(a: [u8], b: [u8], count: Int) {
   require 0 <= count, packet_bytes * count <= min(a.size, b.size)

@@ -1,4 +1,4 @@
-// Why the rows of sinusoids are the model's.
+// Why the rows of sinusoids are the model's, and are played as the model plays them.
 
 part of synthesis
 
@@ -290,5 +290,211 @@ proof fn gains_scale(
     scaled(gains, scale)[k] == amplitude_of(described, kind, row_size * row + k)
   } by {
     sounds.gain_scales(described, kind, row_size * row + k, gains[k], scale)
+  }
+}
+
+pub spec fn Synthesizer.state(self) -> State {
+  State {
+    last: @last.frame,
+    cycle: @cycle,
+    noise_phases: lowest_first(@noise_phases),
+    random: @random,
+  }
+}
+
+spec fn lowest_first(rows: [[Phase; row_size]; noise_rows]) -> [Phase; noise_bands] {
+  opaque
+
+  claim every band in 0..noise_bands {
+    result[band] == rows[(noise_bands - 1 - band) / row_size][(noise_bands - 1 - band) % row_size]
+  }
+
+  var phases = [u32(0); noise_bands]
+  for band in 0..noise_bands {
+    phases[band] = rows[(noise_bands - 1 - band) / row_size][(noise_bands - 1 - band) % row_size]
+  }
+
+  phases
+}
+
+spec fn is_voice(voice: Voice, from: Sound, to: Sound, ends: Ends, cycle: Phase) -> Bool {
+  from.is_for(voice.from)
+    and to.is_for(voice.to)
+    and cycle == voice.cycle
+    and voice.is_at_start == (ends != :last)
+    and voice.is_at_end == (ends != :first)
+}
+
+spec fn is_joined(
+  group: Group,
+  voice: Voice,
+  before: [Phase; row_size],
+  after: [Phase; row_size],
+  row: Int,
+  k: Int,
+) -> Bool {
+  0 <= row < harmonic_rows
+    and 0 <= k < row_size
+    and group.partial(k)
+      == playing.joined(voice, row_size * row + k, group.from[k], group.to[k], before[k], after[k])
+}
+
+proof fn harmonics_are_alike(
+  voice: Voice,
+  from: Sound,
+  to: Sound,
+  ends: Ends,
+  row: Int,
+  group: Group,
+  size: Int,
+) {
+  require is_voice(voice, from, to, ends, voice.cycle)
+  require 0 <= row < harmonic_rows, 0 <= size <= row_size, row_size * row + size <= max_harmonics
+  require group.from == (if ends != :last { from.harmonics[row] } else { [0; row_size] })
+  require group.to == (if ends != :first { to.harmonics[row] } else { [0; row_size] })
+  require every k in 0..row_size {
+    is_joined(group, voice, from.phases[row], to.phases[row], row, k)
+  }
+
+  claim every k in 0..size {
+    playing.are_alike(group.first(size)[k], harmonics_of(voice)[row_size * row + k])
+  } by {
+    prove are_amplitudes(from.harmonics[row], voice.from, :harmonic, row)
+      and are_phases(from.phases[row], voice.from, row)
+    prove are_amplitudes(to.harmonics[row], voice.to, :harmonic, row)
+      and are_phases(to.phases[row], voice.to, row)
+    prove group.from[k] == playing.first_amplitude(voice, row_size * row + k)
+    prove group.to[k] == playing.last_amplitude(voice, row_size * row + k)
+    playing.harmonic_is_alike(voice, row_size * row + k, from.phases[row][k], to.phases[row][k])
+  }
+}
+
+proof fn the_last_harmonics_are_silent(
+  voice: Voice,
+  from: Sound,
+  to: Sound,
+  ends: Ends,
+  count: Int,
+) {
+  require is_voice(voice, from, to, ends, voice.cycle),
+    count == max(from.harmonic_count, to.harmonic_count)
+  claim every n in count..max_harmonics { playing.is_silent(harmonics_of(voice)[n]) }
+}
+
+// Band n's factor and term do the work of all the draws up to its own.
+proof fn draws_are_skipped(random: u32, n: Int) {
+  require 0 <= n < noise_bands
+  claim playing.drawn(random, noise_bands - n) == random *% factor_of(n) +% term_of(n)
+  decreases noise_bands - n
+
+  if n < noise_bands - 1 {
+    draws_are_skipped(random, n + 1)
+    jumps_grow(n)
+    one_more_draw(random, factor_of(n + 1), term_of(n + 1))
+  } else {
+    unfold playing.drawn(random, 1) 2
+  }
+}
+
+spec fn factor_of(n: Int) -> u32 {
+  require 0 <= n < noise_bands
+
+  bands[n / row_size].factors[n % row_size]
+}
+
+spec fn term_of(n: Int) -> u32 {
+  require 0 <= n < noise_bands
+
+  bands[n / row_size].terms[n % row_size]
+}
+
+proof fn jumps_grow(n: Int) {
+  require 0 <= n < noise_bands - 1
+  claim factor_of(n) == factor_of(n + 1) *% 1_664_525
+      and term_of(n) == term_of(n + 1) *% 1_664_525 +% 1_013_904_223 by {
+    cases n
+  }
+}
+
+proof fn one_more_draw(random: u32, factor: u32, term: u32) {
+  claim (random *% factor +% term) *% 1_664_525 +% 1_013_904_223
+    == random *% (factor *% 1_664_525) +% (term *% 1_664_525 +% 1_013_904_223)
+}
+
+spec fn is_noise_step(step: Phase, state: State, n: Int) -> Bool {
+  not (0 <= n < noise_bands) or step == playing.noise_step(state, noise_bands - 1 - n)
+}
+
+proof fn step_is_right(state: State, row: Int, k: Int, random: u32, step: Phase) {
+  require 0 <= row < noise_rows, 0 <= k < row_size
+  require random == state.random *% bands[row].factors[k] +% bands[row].terms[k]
+  require step == bands[row].lowest_steps[k] +% u32((u64(random) * (3 * band_width)) >> 32)
+  claim is_noise_step(step, state, row_size * row + k)
+
+  if row_size * row + k < noise_bands {
+    draws_are_skipped(state.random, row_size * row + k)
+    bands_count_down(row, k)
+    prove random == playing.drawn(state.random, noise_bands - row_size * row - k)
+  }
+}
+
+spec fn are_noise_phases(phases: [Phase; row_size], all: [Phase; noise_bands], row: Int) -> Bool {
+  opaque
+  every k in 0..row_size {
+    not (0 <= row_size * row + k < noise_bands)
+      or phases[k] == all[noise_bands - 1 - row_size * row - k]
+  }
+}
+
+proof fn rows_are_lowest_first(rows: [[Phase; row_size]; noise_rows], all: [Phase; noise_bands]) {
+  require every row in 0..noise_rows { are_noise_phases(rows[row], all, row) }
+  claim lowest_first(rows) == all
+
+  prove every band in 0..noise_bands { lowest_first(rows)[band] == all[band] } by {
+    prove are_noise_phases(
+      rows[(noise_bands - 1 - band) / row_size],
+      all,
+      (noise_bands - 1 - band) / row_size,
+    )
+  }
+}
+
+proof fn phases_move_on(state: State, row: Int, group: Group, phases: [Phase; row_size]) {
+  require 0 <= row < noise_rows, are_noise_phases(group.phase, state.noise_phases, row)
+  require every k in 0..row_size { is_noise_step(group.step[k], state, row_size * row + k) }
+  require every k in 0..row_size { phases[k] == end_phase(group.phase[k], group.step[k], 0) }
+  claim are_noise_phases(phases, playing.noise_phases_after(state), row)
+}
+
+proof fn bands_are_alike(
+  state: State,
+  last: Sound,
+  next: Sound,
+  row: Int,
+  group: Group,
+  size: Int,
+) {
+  spec noise = playing.backward(playing.noise_of(state, next.frame))
+
+  require last.is_for(state.last), next.is_for(next.frame)
+  require 0 <= row < noise_rows, 0 <= size <= row_size, row_size * row + size <= noise_bands
+  require group.from == last.noise[row], group.to == next.noise[row], group.glide == [0; row_size]
+  require are_noise_phases(group.phase, state.noise_phases, row)
+  require every k in 0..row_size { is_noise_step(group.step[k], state, row_size * row + k) }
+
+  claim every k in 0..size { group.first(size)[k] == noise[row_size * row + k] } by {
+    prove are_amplitudes(group.from, state.last, :noise, row)
+      and are_amplitudes(group.to, next.frame, :noise, row)
+    prove group.partial(k)
+      == playing.noise_in(state, next.frame, noise_bands - 1 - row_size * row - k)
+  }
+}
+
+proof fn the_last_bands_are_silent(state: State, last: Sound, next: Sound, count: Int) {
+  require last.is_for(state.last),
+    next.is_for(next.frame),
+    count == max(last.band_count, next.band_count)
+  claim every n in count..noise_bands {
+    playing.is_silent(playing.backward(playing.noise_of(state, next.frame))[n])
   }
 }

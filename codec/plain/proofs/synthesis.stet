@@ -1,6 +1,12 @@
-// Why the plain synthesizer works out the model's sinusoids.
+// Why the plain synthesizer works out the model's sinusoids, and plays them as the model does.
 
 part of synthesis
+
+pub spec fn Synthesizer.state(self) -> State {
+  State { last: @last.frame, cycle: @cycle, noise_phases: @noise_phases, random: @random }
+}
+
+spec fn Partials.all(self) -> [Partial] { @items[..@count] }
 
 // Says that these are a frame's sinusoids, though its harmonics may be muted.
 spec fn Sound.is_for(self, described: Frame, is_voiced: Bool) -> Bool {
