@@ -53,7 +53,7 @@ A packet has two segments of 40 bits and a 16-bit CRC (codec/packet.stet). A seg
 | 2 | blend | How far the first frame has moved toward the second |
 | 24 | shape | The harmonics' amplitudes, as 12 cosines on a mel-like scale |
 
-Each end keeps under 1.4 KB of state. Both ends run on integers alone. Floats only fill their tables at build time, and serve `speech`, `water` and `quality`.
+An Encoder keeps 1,136 bytes of state and a Decoder 1,408. On x86-64 they need about 26 KB and 15 KB of stack, besides what your `send` or `play` needs. Both ends run on integers alone. Floats only fill their tables at build time, and serve `speech`, `water` and `quality`.
 
 ## Speed
 On one core of a recent x86-64 machine, an hour of talk takes about 0.2 s to encode and 0.3 s to decode with AVX-512, or 0.45 s and 0.8 s with AVX2 alone. To time it, run `stet build bench/hour.stet && tmp/hour 10`. bench/unusual.stet times other kinds of input.
@@ -71,16 +71,21 @@ On a processor without AVX-512, a program that adds this package only gets the t
 
 ## What's proved
 - Every quantised value unpacks exactly as it was packed.
-- `encode` returns exactly 12 bytes for each 80 ms or part of it, and an Encoder makes packets at that same rate. That it passes each one on is only tested.
+- However the samples are divided between calls, `send` gets each of the whole recording's packets once, in order, and as soon as it's due. That's 12 bytes for each 80 ms or part of it, as `encode` returns.
+- However the bytes are divided, `play` gets each of the whole stream's blocks once, in order.
+- The packets are exactly those of the plain encoder, and the samples are exactly those of the plain quantiser and synthesizer. That includes the bounds on correlations, which the search for a pitch relies on, and that both FFTs are the same textbook transform in integers.
+- A packet fails its check if two of its bits are wrong, or any odd number, or any that lie within a burst of 16.
 - No samples and no bytes can make either end overflow, index out of range or loop forever, and neither end allocates. Phases and the noise generator wrap on purpose, as do the steps that cut a number into bits or make a sine. Output beyond 16 bits is clipped.
 - The 32-bit sums of sinusoids and of correlations never wrap, and the parabolas give the same 16-bit sines as the table.
-- A packet is concealed exactly when `unpack` refuses it. The frames that replace it hold the last one and are each 3 dB quieter, down to silence. A packet that passes ends on the frame that was sent, whatever came before. How those frames sound is only tested.
+- A packet is concealed exactly when `unpack` refuses it. The frames that replace it hold the last one and are each 3 dB quieter, down to silence. A packet that passes ends on the frame that was sent, whatever came before. That the sound has those frames' loudness is only tested.
 - Quantising keeps the voicing, keeps a pitch in the range to 0.9%, and keeps a level that isn't nearly silent to 1.2 dB. Measuring them is only tested.
 
+The proofs of order, in proved.stet, are for a `send` or `play` that collects what it gets and never fails. What the two get after a failure is only tested. The models and lemmas are in codec/proofs and codec/plain/proofs. A few facts about tables are checked by the build, for every entry, and the proofs rest on those.
+
 ## What's only tested
-- Output is identical however the samples or the bytes are divided between calls.
-- The packets and the sound are exactly those of the plain code. That includes the bounds on correlations, which the search for a pitch relies on.
-- The check is the standard CRC. It catches every error of up to three bits, and the bursts of up to 16 that were tried. Heavier damage gets past it about once in 65,536 packets, and then 80 ms of wrong sound is played.
+- That the plain code describes speech well, and that the helpers which it shares with the fast code, such as the logarithm and the tables of sines, are accurate.
+- Neither end has a floating-point instruction, and their state and stack stay within limits a little above the figures given here. test/footprint.py checks that on x86-64 Linux alone, and the stack is the compiler's estimate.
+- The check is the standard CRC. Damage that's heavier than the proof covers gets past it about once in 65,536 packets, and then 80 ms of wrong sound is played.
 - For four made-up voices, the spectrum stays within 3.8 to 5 dB on average, the loudness within 1.5 dB, and the pitch within 3% at least 97% of the time. Seven vowels stay distinct, and full-scale signals come out loud.
 - The FFT and the oscillators match plain versions in floats, and five minutes go through in seconds (test/long_dive.stet).
 
