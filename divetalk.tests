@@ -104,6 +104,11 @@ test "talk keeps its spectrum, loudness and pitch, whether it's quiet or loud" {
   expect report.pitch_agreement is some(agreement) and agreement > 0.97
 }
 
+test "a voice that leaps up an octave is heard at its new pitch" {
+  said = speech.held_vowel(:had, 200.0, 2400) + speech.held_vowel(:had, 400.0, 8000)
+  expect quality.compare(said[3200..], relayed(said)[3200..])?.pitch_agreement == 1.0
+}
+
 test "each vowel comes out much nearer to itself than to any other" {
   pitch_hz = each(70.0, 120.0, 220.0)
   vowel = each(Vowel.all)
