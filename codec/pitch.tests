@@ -17,6 +17,14 @@ test "a held vowel's pitch is found to 1%, across the range" {
   }
 }
 
+test "and it's found whatever pitch came before" (vowel: Vowel, pitch: Pitch, previous: Pitch) {
+  window = window_at(speech.held_vowel(vowel, hz_of(pitch), 1000), 700)
+  for before in [previous, max(pitch - octave, 0), min(pitch + octave, highest_pitch)] {
+    expect estimate(window, before) is some(found)
+      and (hz_of(found) / hz_of(pitch) - 1.0).abs() < 0.01
+  }
+}
+
 test "talk is tracked, also through noise and an offset" {
   voice = each(Voice.all)
   noise = each(0, 300)

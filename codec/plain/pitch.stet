@@ -56,6 +56,18 @@ pub fn estimate(window: Window, previous: Pitch?) -> Pitch? {
   best
 }
 
+// A voice also matches itself at every multiple of its period, so the harm to rule out is hearing it
+// too low. Whatever came before, a much lower pitch only beats a clear one by matching better.
+pub proof fn a_lower_pitch_has_to_match_better(all: Correlations, previous: Pitch?, lag: Lag) {
+  claim if peak_in(all, lag) is some(clear) and clear.height >= least_to_start {
+    peak_in(all, best_lag(all, previous, longest_lag)) is some(chosen)
+      and best_pitch(all, previous) == some(chosen.pitch)
+      and (chosen.pitch >= clear.pitch - largest_glide or chosen.height > clear.height)
+  }
+
+  prove score_at(all, lag, previous) <= score_at(all, best_lag(all, previous, longest_lag), previous)
+}
+
 // Removes any constant offset, and most of what's above 1 kHz, where harmonics are less steady.
 pub fn smooth(window: Window) -> Smoothed {
   claim every i in 0..smoothed_samples { result[i] == smoothed_at(window, i) }
