@@ -78,6 +78,7 @@ On a processor without AVX-512, a program that adds this package only gets the t
 - No samples and no bytes can make either end overflow, index out of range or loop forever, and neither end allocates. Phases and the noise generator wrap on purpose, as do the steps that cut a number into bits or make a sine. Output beyond 16 bits is clipped.
 - The 32-bit sums of sinusoids and of correlations never wrap, and the parabolas give the same 16-bit sines as the table.
 - A packet is concealed exactly when `unpack` refuses it. The frames that replace it hold the last one and are each 3 dB quieter, down to silence. A packet that passes ends on the frame that was sent, whatever came before. That the sound has those frames' loudness is only tested.
+- An earlier pitch can't drag a clear voice down: a pitch that's more than three semitones lower only wins if it matches the sound better.
 - Quantising keeps the voicing, keeps a pitch in the range to 0.9%, and keeps a level that isn't nearly silent to 1.2 dB. Measuring them is only tested.
 
 The proofs of order, in proved.stet, are for a `send` or `play` that collects what it gets and never fails. What the two get after a failure is only tested. The models and lemmas are in codec/proofs and codec/plain/proofs. A few facts about tables are checked by the build, for every entry, and the proofs rest on those.

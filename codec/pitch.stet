@@ -19,7 +19,10 @@ const least_to_continue = 480
 
 // Every multiple of a period matches too, so each octave down has to match better by this much.
 const cost_of_lower_octave = 40
-const cost_of_jump = 50
+
+// A sudden fall has to match better still. A leap upward is free, since the last pitch may be a
+// fraction of the new one, and would then go on matching for as long as the voice lasts.
+const cost_of_fall = 50
 
 // Returns none if the window isn't periodic. `previous` is the answer for 40 ms earlier.
 //
@@ -80,7 +83,8 @@ pub simd fn estimate(window: Window, previous: Pitch?) -> Pitch? {
     continues = previous is some(pitch) and (peak.pitch - pitch).abs() <= largest_glide
     if peak.height < if continues { least_to_continue } else { least_to_start } { continue }
 
-    score = peak.height + octave_bonus(peak.pitch) - if continues { 0 } else { cost_of_jump }
+    falls = previous is some(pitch) and peak.pitch < pitch - largest_glide
+    score = peak.height + octave_bonus(peak.pitch) - if falls { cost_of_fall } else { 0 }
     if score > best_score or (score == best_score and lag < best_lag) {
       (best, best_score, best_lag) = (peak.pitch, score, lag)
     }
@@ -139,10 +143,10 @@ inline fn hopes_of(
     spread =
       max(bounds.high[before], bounds.high[after]) - min(bounds.low[before], bounds.low[after])
     height = high + (spread >> 3)
-    can_continue =
-      (ranges.highest[slot] >= last - largest_glide) & (ranges.lowest[slot] <= last + largest_glide)
+    must_fall = ranges.highest[slot] < last - largest_glide
+    can_continue = (not must_fall) & (ranges.lowest[slot] <= last + largest_glide)
     least: i16 = if can_continue { least_to_continue } else { least_to_start }
-    score = height + ranges.bonuses[slot] - if can_continue { i16(0) } else { cost_of_jump }
+    score = height + ranges.bonuses[slot] - if must_fall { i16(cost_of_fall) } else { 0 }
     scores[slot] = if can_peak & (height >= least) { u16(max(score, 0)) } else { 0 }
   }
 

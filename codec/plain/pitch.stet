@@ -26,7 +26,10 @@ const least_to_continue = 480
 
 // Every multiple of a period matches too, so each octave down has to match better by this much.
 const cost_of_lower_octave = 40
-const cost_of_jump = 50
+
+// A sudden fall has to match better still. A leap upward is free, since the last pitch may be a
+// fraction of the new one, and would then go on matching for as long as the voice lasts.
+const cost_of_fall = 50
 
 const smoothed_samples = window_samples - 6
 pub type SmoothedSample = i32 where -(1 << 16) <= it <= 1 << 16
@@ -47,17 +50,18 @@ pub fn estimate(window: Window, previous: Pitch?) -> Pitch? {
     continues = previous is some(pitch) and (peak.pitch - pitch).abs() <= largest_glide
     if peak.height < if continues { least_to_continue } else { least_to_start } { continue }
 
+    falls = previous is some(pitch) and peak.pitch < pitch - largest_glide
     score = peak.height
       + cost_of_lower_octave * peak.pitch / octave
-      - if continues { 0 } else { cost_of_jump }
+      - if falls { cost_of_fall } else { 0 }
     if score > best_score { (best, best_score) = (peak.pitch, score) }
   }
 
   best
 }
 
-// A voice also matches itself at every multiple of its period, so the harm to rule out is hearing it
-// too low. Whatever came before, a much lower pitch only beats a clear one by matching better.
+// A voice also matches itself at every multiple of its period, so the harm to rule out is hearing
+// it too low. Whatever came before, a much lower pitch only beats a clear one by matching better.
 pub proof fn a_lower_pitch_has_to_match_better(all: Correlations, previous: Pitch?, lag: Lag) {
   claim if peak_in(all, lag) is some(clear) and clear.height >= least_to_start {
     peak_in(all, best_lag(all, previous, longest_lag)) is some(chosen)
@@ -65,7 +69,8 @@ pub proof fn a_lower_pitch_has_to_match_better(all: Correlations, previous: Pitc
       and (chosen.pitch >= clear.pitch - largest_glide or chosen.height > clear.height)
   }
 
-  prove score_at(all, lag, previous) <= score_at(all, best_lag(all, previous, longest_lag), previous)
+  prove score_at(all, lag, previous)
+    <= score_at(all, best_lag(all, previous, longest_lag), previous)
 }
 
 // Removes any constant offset, and most of what's above 1 kHz, where harmonics are less steady.
@@ -191,9 +196,8 @@ pub spec fn score_at(all: Correlations, lag: Int, previous: Pitch?) -> Int {
   peak = peak_in(all, lag) else return 0
   continues = previous is some(pitch) and (peak.pitch - pitch).abs() <= largest_glide
   if peak.height < if continues { least_to_continue } else { least_to_start } { return 0 }
-  peak.height
-    + cost_of_lower_octave * peak.pitch / octave
-    - if continues { 0 } else { cost_of_jump }
+  falls = previous is some(pitch) and peak.pitch < pitch - largest_glide
+  peak.height + cost_of_lower_octave * peak.pitch / octave - if falls { cost_of_fall } else { 0 }
 }
 
 // The first lag below `end` that has the best score, or 0 if none scores.
