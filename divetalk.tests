@@ -1,4 +1,5 @@
 import crc
+import math { tau }
 import random
 import ./quality
 import ./speech { Voice, Vowel }
@@ -107,6 +108,17 @@ test "talk keeps its spectrum, loudness and pitch, whether it's quiet or loud" {
 test "a voice that leaps up an octave is heard at its new pitch" {
   said = speech.held_vowel(:had, 200.0, 2400) + speech.held_vowel(:had, 400.0, 8000)
   expect quality.compare(said[3200..], relayed(said)[3200..])?.pitch_agreement == 1.0
+}
+
+test "talk over an engine's rumble keeps its pitch" {
+  talk = speech.talk(:bass, 5 * sample_rate, 1).samples
+  said = List.filled_by(talk.size, i => {
+    rumble = 3000.0 * (tau * 20.0 * F64(i) / 8000.0).sin()
+    talk[i] + i16(rumble.to_int_clamped(-3000, 3000))
+  })
+
+  report = quality.compare(talk, relayed(said)) else panic("talk has speech in it")
+  expect report.pitch_agreement is some(agreement) and agreement > 0.97
 }
 
 test "each vowel comes out much nearer to itself than to any other" {
