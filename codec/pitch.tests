@@ -1,7 +1,8 @@
+import math { tau }
 import random
 import ../speech { Voice, Vowel }
 import ./frame { window_samples }
-import ./helpers { Sound, any_window, hz_of, window_at }
+import ./helpers { Sound, any_window, hz_of, root_mean_square, window_at }
 import ./plain/pitch as plain
 
 test "a pitch stands for the frequency that it should" (pitch: Pitch) {
@@ -23,6 +24,25 @@ test "and it's found whatever pitch came before" (vowel: Vowel, pitch: Pitch, pr
     expect estimate(window, before) is some(found)
       and (hz_of(found) / hz_of(pitch) - 1.0).abs() < 0.01
   }
+}
+
+type RumbleHz = Int where 0 <= it <= 30
+
+test "and under a rumble that's twice as loud" (
+  vowel: Vowel,
+  pitch: Pitch,
+  hz: RumbleHz,
+  start: u8,
+) {
+  voice = window_at(speech.held_vowel(vowel, hz_of(pitch), 1000), 700)
+  gain = 2000.0 / root_mean_square(voice)
+  var window = [i16(0); window_samples]
+  for i, sample in voice {
+    rumble = 4000.0 * F64(2).sqrt() * (tau * (F64(start) / 256.0 + F64(hz * i) / 8000.0)).sin()
+    window[i] = i16(fixed.nearest(gain * F64(sample) + rumble, -32768, 32767))
+  }
+
+  expect estimate(window, none) is some(found) and (hz_of(found) / hz_of(pitch) - 1.0).abs() < 0.01
 }
 
 test "talk is tracked, also through noise and an offset" {
