@@ -17,7 +17,8 @@
 - Decoded sound lines up with the input, sample for sample, and is filled out to a whole packet.
 - A voice outside 60 to 472 Hz is played at the nearest pitch in that range, at a fraction of its own, or as noise.
 - Sound with a root mean square below about 7 is sent as silence. Silence takes the same bits as speech.
-- A constant offset, rumble below the voice and anything above 3.8 kHz are dropped. Other background noise is coded as if it were speech.
+- A constant offset and anything above 3.8 kHz are dropped, though an offset that's cut off by `finish` is heard as a click.
+- A voice keeps its pitch under a rumble of up to 30 Hz that's twice as loud. The rumble itself is played as noise, about 35 dB down at 20 Hz, 20 dB at 30 Hz and 6 dB at 50 Hz. Other background noise is coded as if it were speech.
 - A stream that ends inside a packet gets one concealed block for it.
 - Damage before any speech is concealed by silence, and even the loudest sound fades to silence within nine packets.
 - After damage, the first 40 ms of a good packet lead back from the faded sound, and the phases may differ from an undamaged run's.

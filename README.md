@@ -39,7 +39,7 @@ To hear it, run `stet run demo/main.stet -- tmp/dive`. That saves a conversation
 
     clear    0 of 250 packets concealed, spectrum off by 3.6 dB, pitch right 100% of the time
     calm     2 of 250 packets concealed, spectrum off by 3.6 dB, pitch right 100% of the time
-    choppy  14 of 250 packets concealed, spectrum off by 4.1 dB, pitch right 98% of the time
+    choppy  14 of 250 packets concealed, spectrum off by 4.1 dB, pitch right 97% of the time
     stormy  89 of 250 packets concealed, spectrum off by 8.4 dB, pitch right 83% of the time
 
 ## How it works

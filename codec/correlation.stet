@@ -13,6 +13,7 @@ import ./frame { Window, window_samples }
 import ./plain/pitch as plain
 import ./proofs/angles
 import ./proofs/vectors { dot, item, pair }
+import ./rumble
 import ./waves { row_size }
 
 // These are the periods of 480 Hz and 60 Hz, with one more at each end to show a peak there.
@@ -35,11 +36,12 @@ const smoothed_samples = window_samples - 6
 type SmoothedSample = i32 where -(1 << 16) < it < 1 << 16
 pub type Smoothed = [SmoothedSample; window_samples]
 
-// Removes any constant offset, and most of what's above 1 kHz, where harmonics are less steady.
+// Removes the rumble, which would outweigh the voice at every lag, and most of what's above 1 kHz,
+// where harmonics are less steady.
 pub inline fn smooth(window: Window) -> Smoothed {
   claim every i in 0..smoothed_samples { result[i] == plain.smoothed_at(window, i) }
 
-  offset = frame.mean(window)
+  offsets = rumble.measure(window)
   var smoothed: Smoothed = [0; window_samples]
   for block in 0..window_samples / (2 * row_size) {
     invariant every i in 0..min(2 * row_size * block, smoothed_samples) {
@@ -47,15 +49,16 @@ pub inline fn smooth(window: Window) -> Smoothed {
     }
 
     start = min(2 * row_size * block, smoothed_samples - 2 * row_size)
-    even = filtered(window, start, [1, 2, 3, 4, 3, 2, 1, 0], offset)
-    odd = filtered(window, start, [0, 1, 2, 3, 4, 3, 2, 1], offset)
+    even = filtered(window, start, [1, 2, 3, 4, 3, 2, 1, 0])
+    odd = filtered(window, start, [0, 1, 2, 3, 4, 3, 2, 1])
     prove every k in 0..row_size {
-      even[k] == plain.smoothed_at(window, start + 2 * k)
-        and odd[k] == plain.smoothed_at(window, start + 2 * k + 1)
+      even[k] - offsets[start + 2 * k + 3] == plain.smoothed_at(window, start + 2 * k)
+        and odd[k] - offsets[start + 2 * k + 4] == plain.smoothed_at(window, start + 2 * k + 1)
     }
 
     for k in 0..2 * row_size {
-      smoothed[start + k] = if k % 2 == 0 { even[k / 2] } else { odd[k / 2] }
+      mean = if k % 2 == 0 { even[k / 2] } else { odd[k / 2] }
+      smoothed[start + k] = mean - offsets[start + k + 3]
     }
   }
 
@@ -63,20 +66,15 @@ pub inline fn smooth(window: Window) -> Smoothed {
 }
 
 // Item k is the mean of the eight samples from `start + 2k` on, by weights that add up to 16.
-inline fn filtered(
-  window: Window,
-  start: Size,
-  weights: [i32; 8],
-  offset: i16,
-) -> [SmoothedSample; row_size] {
-  var means: [SmoothedSample; row_size] = [0; row_size]
+inline fn filtered(window: Window, start: Size, weights: [i32; 8]) -> [i32; row_size] {
+  var means = [i32(0); row_size]
   for k in 0..row_size {
     at = start + 2 * k
     total = (i32(window[at]) * weights[0] + i32(window[at + 1]) * weights[1])
       + (i32(window[at + 2]) * weights[2] + i32(window[at + 3]) * weights[3])
       + (i32(window[at + 4]) * weights[4] + i32(window[at + 5]) * weights[5])
       + (i32(window[at + 6]) * weights[6] + i32(window[at + 7]) * weights[7])
-    means[k] = (total >> 4) - offset
+    means[k] = total >> 4
   }
 
   means

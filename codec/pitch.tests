@@ -45,6 +45,25 @@ test "and under a rumble that's twice as loud" (
   expect estimate(window, none) is some(found) and (hz_of(found) / hz_of(pitch) - 1.0).abs() < 0.01
 }
 
+test "the deepest hum isn't taken for rumble" {
+  hz = each(60.5, 70.0, 90.0)
+  hum = List.filled_by(
+    1000,
+    i => i16(fixed.nearest(3000.0 * (tau * hz * F64(i) / 8000.0).sin(), -3000, 3000)),
+  )
+  for middle in 200..340 by 7 {
+    expect estimate(window_at(hum, middle), none) is some(found)
+      and (hz_of(found) / hz - 1.0).abs() < 0.03
+  }
+}
+
+test "a voice just below the range isn't heard at its formant" {
+  samples = speech.held_vowel(each(Vowel.all), each(45.0, 55.0, 59.0), 3000)
+  for middle in 700..2800 by 160 {
+    expect hz_of(estimate(window_at(samples, middle), none) else 0) < 75.0
+  }
+}
+
 test "talk is tracked, also through noise and an offset" {
   voice = each(Voice.all)
   noise = each(0, 300)

@@ -5,6 +5,7 @@ must not panic
 import ../fixed { log2, octave }
 import ../frame { Pitch, Window, highest_pitch, largest_glide, window_samples }
 import ../proofs/vectors { dot, floor_root }
+import ../rumble
 
 // These are the periods of 480 Hz and 60 Hz, with one more at each end to show a peak there.
 const shortest_lag = 16
@@ -73,11 +74,12 @@ pub proof fn a_lower_pitch_has_to_match_better(all: Correlations, previous: Pitc
     <= score_at(all, best_lag(all, previous, longest_lag), previous)
 }
 
-// Removes any constant offset, and most of what's above 1 kHz, where harmonics are less steady.
+// Removes the rumble, which would outweigh the voice at every lag, and most of what's above 1 kHz,
+// where harmonics are less steady.
 pub fn smooth(window: Window) -> Smoothed {
   claim every i in 0..smoothed_samples { result[i] == smoothed_at(window, i) }
 
-  offset = frame.mean(window)
+  offsets = rumble.measure(window)
   var smoothed: Smoothed = [0; smoothed_samples]
   for i in 0..smoothed_samples {
     total = i32(window[i])
@@ -87,7 +89,7 @@ pub fn smooth(window: Window) -> Smoothed {
       + 3 * i32(window[i + 4])
       + 2 * i32(window[i + 5])
       + i32(window[i + 6])
-    smoothed[i] = (total >> 4) - offset
+    smoothed[i] = (total >> 4) - offsets[i + 3]
   }
 
   smoothed
@@ -162,7 +164,7 @@ pub spec fn smoothed_at(window: Window, i: Int) -> Int {
 
   outer = Int(window[i]) + window[i + 6] + 2 * (Int(window[i + 1]) + window[i + 5])
   inner = 3 * (Int(window[i + 2]) + window[i + 4]) + 4 * Int(window[i + 3])
-  ((outer + inner) >> 4) - frame.mean(window)
+  ((outer + inner) >> 4) - rumble.mean_around(window, i + 3)
 }
 
 pub spec fn correlation_at(smoothed: [Int], lag: Int) -> Int {
