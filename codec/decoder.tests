@@ -71,6 +71,16 @@ test "a packet that's lost or cut short sounds like a damaged one" {
   expect blocks == expected
 }
 
+data SpeakerBusy {}
+
+test "packets still decode after a play has failed" {
+  bytes = intact.repeat(4)
+  var decoder = Decoder.new(), blocks = List<Block>()
+  expect decoder.push(bytes[..16], _ => fail SpeakerBusy {}) fails SpeakerBusy {}
+  decoder.push(bytes[16..], block => blocks.push(block))
+  expect blocks.map(block => block.is_concealed) == [false, false, false]
+}
+
 test "damage before any speech is silent" {
   expect decoded(damaged) == [Block { samples: [0; 640], is_concealed: true }]
 }
