@@ -68,6 +68,22 @@ pub fn decode_in_pieces(pieces: [List<u8>]) -> List<Block> {
   played
 }
 
+data Refused {}
+
+// However the bytes are divided, and whichever blocks `play` refuses, the decoder keeps its place.
+pub fn waiting_after_refusals(pieces: [List<u8>], refused: [Block]) -> Size {
+  claim result == pieces.sum(piece => piece.size) % 12
+
+  var receiver = Decoder.new()
+  for at, piece in pieces {
+    invariant receiver.waiting == pieces[..at].sum(each => each.size) % 12
+
+    receiver.push(piece, block => if refused.has(block) { fail Refused {} }) catch _ {}
+  }
+
+  receiver.waiting
+}
+
 // The fast synthesizer gives exactly the plain one's samples, for any series of frames.
 pub fn synthesizers_agree(frames: [Frame]) -> Bool {
   claim result

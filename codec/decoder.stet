@@ -66,6 +66,9 @@ pub fn Decoder.new() -> Decoder {
 pub fn Decoder.push<E>(edit self, bytes: [u8], play: fn(Block) fails E) fails E {
   claim if succeeds { @received == old @received + bytes }
 
+  // Even if it fails, the decoder still knows where the next packet starts.
+  claim @waiting == (old @waiting + bytes.size) % packet_bytes
+
   for at, byte in bytes {
     invariant @received == old @received + bytes[..at]
 

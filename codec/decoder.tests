@@ -81,6 +81,31 @@ test "packets still decode after a play has failed" {
   expect blocks.map(block => block.is_concealed) == [false, false, false]
 }
 
+data Piece { size: u8, is_busy: Bool }
+
+test "whichever calls fail, the others play the packets that they complete" (pieces: [Piece; 6]) {
+  // Every packet is different, and every third one is damaged.
+  var stream = List<u8>()
+  for n in 0..20 {
+    sent = pack(Payload { first: vowel, second: Segment { ..vowel, pitch: u8(n) } })
+    stream.extend(if n % 3 == 2 { damaged } else { sent.list() })
+  }
+
+  var decoder = Decoder.new(), start = 0
+  for piece in pieces {
+    end = start + piece.size % 40
+    var concealed = List<Bool>()
+    decoder.push(stream[start..end], block => {
+      if piece.is_busy { fail SpeakerBusy {} }
+      concealed.push(block.is_concealed)
+    }) catch _ {}
+
+    due = List.filled_by(end / 12 - start / 12, n => (start / 12 + n) % 3 == 2)
+    expect piece.is_busy or concealed == due
+    start = end
+  }
+}
+
 test "damage before any speech is silent" {
   expect decoded(damaged) == [Block { samples: [0; 640], is_concealed: true }]
 }
