@@ -42,7 +42,8 @@ pub type Decoder {
   // How many bytes of the next packet have come.
   pub readonly waiting: Size = 0,
   player: Player = Player {},
-  // Every byte so far. A packet that was skipped counts as 12 zeros, which fail their check.
+  // Every byte so far, apart from packets that a failed `play` left out. A packet that was skipped
+  // counts as 12 zeros, which fail their check.
   pub readonly received: ProofOnly<List<u8>> = proof_only([]),
 } where waiting < packet_bytes
   // The state depends on the bytes alone, and not on the calls that brought them.
@@ -61,8 +62,7 @@ pub fn Decoder.new() -> Decoder {
 }
 
 // Takes any number of bytes, and calls `play` for each packet that they complete. If `play` fails,
-// the rest of these bytes are left out. Unless they were whole packets, call `skip_packet` before
-// you carry on from the start of another.
+// the other packets that these bytes complete are left out, and you can carry on with later bytes.
 pub fn Decoder.push<E>(edit self, bytes: [u8], play: fn(Block) fails E) fails E {
   claim if succeeds { @received == old @received + bytes }
 
@@ -72,7 +72,23 @@ pub fn Decoder.push<E>(edit self, bytes: [u8], play: fn(Block) fails E) fails E 
   for at, byte in bytes {
     invariant @received == old @received + bytes[..at]
 
-    if @add(byte) is some(block) { play(block) }
+    block = @add(byte) else continue
+    play(block) catch failure {
+      @leave_out_packets(bytes[at + 1..])
+      fail failure
+    }
+  }
+}
+
+// Keeps only the bytes that follow the last whole packet, since they start the next one.
+fn Decoder.leave_out_packets(edit self, bytes: [u8]) {
+  proved require @waiting == 0
+  claim @waiting == bytes.size % packet_bytes
+
+  for _at, byte in bytes.last_items(bytes.size % packet_bytes) {
+    invariant @waiting == _at
+
+    _ = @add(byte)
   }
 }
 
