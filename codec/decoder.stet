@@ -66,8 +66,11 @@ pub fn Decoder.new() -> Decoder {
 pub fn Decoder.push<E>(edit self, bytes: [u8], play: fn(Block) fails E) fails E {
   claim if succeeds { @received == old @received + bytes }
 
-  // Even if it fails, the decoder still knows where the next packet starts.
+  // Even if it fails, the decoder has just what's come of the next packet.
+  spec stream = old @received + bytes
+
   claim @waiting == (old @waiting + bytes.size) % packet_bytes
+  claim every i in 0..@waiting { @pending[i] == stream[stream.size - @waiting + i] }
 
   for at, byte in bytes {
     invariant @received == old @received + bytes[..at]
@@ -84,9 +87,11 @@ pub fn Decoder.push<E>(edit self, bytes: [u8], play: fn(Block) fails E) fails E 
 fn Decoder.leave_out_packets(edit self, bytes: [u8]) {
   proved require @waiting == 0
   claim @waiting == bytes.size % packet_bytes
+  claim @received == old @received + bytes[bytes.size - @waiting..]
 
-  for _at, byte in bytes.last_items(bytes.size % packet_bytes) {
-    invariant @waiting == _at
+  kept = bytes.last_items(bytes.size % packet_bytes)
+  for _at, byte in kept {
+    invariant @waiting == _at and @received == old @received + kept[.._at]
 
     _ = @add(byte)
   }
