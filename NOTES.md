@@ -22,6 +22,6 @@
 - A stream that ends inside a packet gets one concealed block for it.
 - Damage before any speech is concealed by silence, and even the loudest sound fades to silence within nine packets.
 - After damage, the first 40 ms of a good packet lead back from the faded sound, and the phases may differ from an undamaged run's.
-- After `finish`, an Encoder or a Decoder is as good as new.
+- After `finish`, an Encoder or a Decoder is as good as new. If `send` fails in it, the stream hasn't ended until `finish` is called again.
 - If a caller's `send` fails, that packet and the rest of that call's samples are left out, and the failure is passed on.
 - If a caller's `play` fails, the other packets that the call completes are left out, and the failure is passed on. The decoder keeps its place, so carry on with the bytes after that call's.

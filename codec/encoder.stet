@@ -100,7 +100,7 @@ pub fn Encoder.push<E>(edit self, samples: [i16], send: fn(Packet) fails E) fail
 }
 
 // Ends the stream, by sending the samples that are waiting as if silence followed them. That takes
-// up to two packets. The encoder is then as good as new.
+// up to two packets. The encoder is then as good as new, but if `send` fails, call this again.
 pub fn Encoder.finish<E>(edit self, send: fn(Packet) fails E) fails E {
   claim if succeeds {
     packet.pack.calls.size == (old @waiting).ceil_div(packet_samples) and @waiting == 0

@@ -75,3 +75,13 @@ test "it also carries on after the first of two last packets has failed" {
   expect encoder.finish(_ => fail ModemBusy {}) fails ModemBusy {}
   expect encoder.waiting == 60 and encoded(edit encoder, samples[700..1280]).size == 1
 }
+
+test "a finish that failed can be called again, and then leaves a new encoder" {
+  samples = speech.held_vowel(:had, 120.0, each(640, 700))
+  var encoder = Encoder.new(), rest = List<Packet>()
+  encoder.push(samples, _ => {})
+  expect encoder.finish(_ => fail ModemBusy {}) fails ModemBusy {}
+  encoder.finish(packet => rest.push(packet))
+  expect rest == encoded_whole(samples)[1..]
+  expect encoded(edit encoder, samples) == encoded_whole(samples)
+}
