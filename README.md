@@ -28,7 +28,7 @@ fn main() {
 | Call | What it does |
 |-|-|
 | `Encoder.push`, `finish` | Send a 12-byte packet for each 80 ms, once 24 ms more have come. `finish` sends what's left. |
-| `Decoder.push`, `finish` | Play a block of 640 samples for each packet. `block.is_concealed` says that it failed its check. |
+| `Decoder.push`, `finish` | Play a block of 640 samples for each packet. `block.is_concealed` says that it failed its check. The first byte has to start a packet, and none may be lost unannounced. |
 | `Decoder.skip_packet` | Returns the block for a packet that the modem knows it lost. The next byte starts a packet. |
 | `encode`, `decode` | Do the same for a whole recording, in lists. |
 | `speech.talk`, `held_vowel`, `held_hiss` | Make up speech-like signals. |
@@ -72,14 +72,14 @@ On a processor without AVX-512, a program that adds this package only gets the t
 ## What's proved
 - Every quantised value unpacks exactly as it was packed.
 - However the samples are divided between calls, `send` gets each of the whole recording's packets once, in order, and as soon as it's due. That's 12 bytes for each 80 ms or part of it, as `encode` returns.
-- However the bytes are divided, `play` gets each of the whole stream's blocks once, in order.
+- However the bytes are divided, `play` gets each of the whole stream's blocks once, in order. Even if `play` fails, the decoder keeps its place in the stream.
 - The packets are exactly those of the plain encoder, and the samples are exactly those of the plain quantiser and synthesizer. That includes the bounds on correlations, which the search for a pitch relies on, and that both FFTs are the same textbook transform in integers.
 - A packet fails its check if two of its bits are wrong, or any odd number, or any that lie within a burst of 16.
 - No samples and no bytes can make either end overflow, index out of range or loop forever, and neither end allocates. Phases and the noise generator wrap on purpose, as do the steps that cut a number into bits or make a sine. Output beyond 16 bits is clipped.
 - The 32-bit sums of sinusoids and of correlations never wrap, and the parabolas give the same 16-bit sines as the table.
 - A packet is concealed exactly when `unpack` refuses it. The frames that replace it hold the last one and are each 3 dB quieter, down to silence. A packet that passes ends on the frame that was sent, whatever came before. That the sound has those frames' loudness is only tested.
 - An earlier pitch can't drag a clear voice down: a pitch that's more than three semitones lower only wins if it matches the sound better.
-- Quantising keeps the voicing, keeps a pitch in the range to 0.9%, and keeps a level that isn't nearly silent to 1.2 dB. Measuring them is only tested.
+- Quantising keeps the voicing, keeps a pitch in the range to 0.9%, and keeps a level that isn't nearly silent to 1.2 dB. That's for every second frame, since the others are blends. Measuring them is only tested.
 
 The proofs of order, in proved.stet, are for a `send` or `play` that collects what it gets and never fails. What the two get after a failure is only tested. The models and lemmas are in codec/proofs and codec/plain/proofs. A few facts about tables are checked by the build, for every entry, and the proofs rest on those.
 
@@ -87,7 +87,8 @@ The proofs of order, in proved.stet, are for a `send` or `play` that collects wh
 - That the plain code describes speech well, and that the helpers which it shares with the fast code, such as the logarithm and the tables of sines, are accurate.
 - Neither end has a floating-point instruction, and their state and stack stay within limits a little above the figures given here. test/footprint.py checks that on x86-64 Linux alone, and the stack is the compiler's estimate.
 - The check is the standard CRC. Damage that's heavier than the proof covers gets past it about once in 65,536 packets, and then 80 ms of wrong sound is played.
-- For four made-up voices, the spectrum stays within 3.8 to 5 dB on average, the loudness within 1.5 dB, and the pitch within 3% at least 97% of the time. Seven vowels stay distinct, and full-scale signals come out loud.
+- In ten seconds of talk by each of four made-up voices, the spectrum stays within 3.8 to 5 dB on average, the loudness within 1.5 dB, and the pitch within 3% at least 97% of the time. Other talk can be a little worse. Seven vowels stay distinct, and full-scale signals come out loud.
+- A held vowel's pitch is found to 1%, whatever pitch came before, and also under rumble.
 - The FFT and the oscillators match plain versions in floats, and five minutes go through in seconds (test/long_dive.stet).
 
 It hasn't been tried on recorded speech, or judged by ear.
