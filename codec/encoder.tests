@@ -1,5 +1,5 @@
 import ../speech
-import ./helpers { hz_of }
+import ./helpers { hz_of, with_noise }
 import ./plain/encoder as plain
 
 // Pushes the samples in pieces of these sizes, and then whatever is left.
@@ -57,6 +57,14 @@ test "a vowel's packets have its pitch" {
   for sent in encoded_whole(speech.held_vowel(:hod, 150.0, 2560))[..3] {
     expect packet.unpack(sent) is some(payload)
       and (hz_of(quantiser.key_frame(payload.second).pitch) - 150.0).abs() < 1.5
+  }
+}
+
+test "so do a high voice's, over the hiss of a regulator" {
+  said = with_noise(speech.held_vowel(:heed, 440.0, 16_000), share: 0.5, seed: 1)
+  for sent in encoded_whole(said)[..24] {
+    expect packet.unpack(sent) is some(payload)
+      and (hz_of(quantiser.key_frame(payload.second).pitch) - 440.0).abs() < 13.0
   }
 }
 

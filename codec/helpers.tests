@@ -15,6 +15,13 @@ pub fn root_mean_square(samples: [i16]) -> F64 {
   (F64(samples.sum(sample => Int(sample) * sample)) / F64(samples.size)).sqrt()
 }
 
+// Adds white noise whose root mean square is this share of the samples'.
+pub fn with_noise(samples: [i16], share: F64, seed: Int) -> List<i16> {
+  var rng = random.new(seed)
+  spread = share * root_mean_square(samples)
+  samples.map(sample => i16((F64(sample) + spread * rng.normal()).to_int_clamped(-32768, 32767)))
+}
+
 // Kinds of sound that try a pitch search in different ways.
 pub type Sound = talk | noise | tones | square | clicks | ramp
 
