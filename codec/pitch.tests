@@ -2,7 +2,7 @@ import math { tau }
 import random
 import ../speech { Voice, Vowel }
 import ./frame { window_samples }
-import ./helpers { Sound, any_window, hz_of, root_mean_square, window_at }
+import ./helpers { Sound, any_window, hz_of, root_mean_square, window_at, with_noise }
 import ./plain/pitch as plain
 
 test "a pitch stands for the frequency that it should" (pitch: Pitch) {
@@ -43,6 +43,23 @@ test "and under a rumble that's twice as loud" (
   }
 
   expect estimate(window, none) is some(found) and (hz_of(found) / hz_of(pitch) - 1.0).abs() < 0.01
+}
+
+test "no pitch in the range is easily lost in noise that's half as loud" {
+  pitch = 32 * each(0..=highest_pitch / 32)
+  var tried = 0, wrong = 0
+  for vowel in Vowel.all {
+    voice = speech.held_vowel(vowel, hz_of(pitch), 7000)
+    samples = with_noise(voice, share: 0.5, seed: pitch + Int(vowel))
+    var found: Pitch? = none
+    for middle in 400..6800 by 320 {
+      found = estimate(window_at(samples, middle), found)
+      tried += 1
+      wrong += Int(not (found is some(heard) and (hz_of(heard) / hz_of(pitch) - 1.0).abs() < 0.03))
+    }
+  }
+
+  expect wrong * 100 < tried * 3
 }
 
 test "the deepest hum isn't taken for rumble" {
