@@ -18,7 +18,8 @@
 ## Other rules
 - Decoded sound lines up with the input, sample for sample, and is filled out to a whole packet.
 - A voice outside 60 to 472 Hz is played at the nearest pitch in that range, at a fraction of its own, or as noise. A creak as slow as 20 Hz can be played at its first formant.
-- Talk that's so loud as to be heavily clipped comes out about 3 dB quieter.
+- Talk that's so loud as to be heavily clipped comes out about 3 dB quieter, and a child's then loses its pitch about one time in seven.
+- In noise that's nearly as loud as it is, a voice is often played an octave or more too low, and a high voice most often.
 - Sound with a root mean square below about 7 is sent as silence. Silence takes the same bits as speech.
 - A constant offset and anything above 3.8 kHz are dropped, though an offset that's cut off by `finish` is heard as a click.
 - A voice keeps its pitch under a rumble of up to 30 Hz that's twice as loud. The rumble itself is played as noise, about 35 dB down at 20 Hz, 20 dB at 30 Hz and 6 dB at 50 Hz. Other background noise is coded as if it were speech.

@@ -88,7 +88,7 @@ The proofs of order, in proved.stet, are for a `send` or `play` that collects wh
 - Neither end has a floating-point instruction, and their state and stack stay within limits a little above the figures given here. test/footprint.py checks that on x86-64 Linux alone, and the stack is the compiler's estimate.
 - The check is the standard CRC. Damage that's heavier than the proof covers gets past it about once in 65,536 packets, and then 80 ms of wrong sound is played.
 - In ten seconds of talk by each of four made-up voices, the spectrum stays within 3.8 to 5 dB on average, the loudness within 1.5 dB, and the pitch within 3% at least 97% of the time. Other talk can be a little worse. Seven vowels stay distinct, and full-scale signals come out loud.
-- A held vowel's pitch is found to 1%, whatever pitch came before, and also under rumble.
+- A held vowel's pitch is found to 1%, whatever pitch came before, and also under rumble. In white noise that's half as loud, it's found to 3% at least 97% of the time, across the range.
 - The FFT and the oscillators match plain versions in floats, and five minutes go through in seconds (test/long_dive.stet).
 
 It hasn't been tried on recorded speech, or judged by ear.

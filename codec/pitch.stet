@@ -5,12 +5,15 @@ must not panic
 part proofs/pitch
 
 import cpu/simd512
-import ./correlation { Bounds, Correlation, Lag, Smoothed, lag_slots, longest_lag, shortest_lag }
+import ./correlation {
+  Bounds, Correlation, Lag, Smoothed, lag_slots, longest_lag, perfect, shortest_lag,
+}
 import ./fixed { log2, octave }
 import ./frame { Pitch, Window, highest_pitch, largest_glide }
 import ./plain/pitch as plain { Correlations, pitch_at, score_at }
 import ./proofs/angles
 import ./proofs/vectors
+import ./rumble { lowest_within_reach }
 
 // A window that correlates less than this has no pitch. Speech gets the benefit of the doubt where
 // it carries on a pitch that was just heard.
@@ -84,7 +87,7 @@ pub simd fn estimate(window: Window, previous: Pitch?) -> Pitch? {
     if peak.height < if continues { least_to_continue } else { least_to_start } { continue }
 
     falls = previous is some(pitch) and peak.pitch < pitch - largest_glide
-    score = peak.height + octave_bonus(peak.pitch) - if falls { cost_of_fall } else { 0 }
+    score = fair_height(peak) + octave_bonus(peak.pitch) - if falls { cost_of_fall } else { 0 }
     if score > best_score or (score == best_score and lag < best_lag) {
       (best, best_score, best_lag) = (peak.pitch, score, lag)
     }
@@ -93,6 +96,12 @@ pub simd fn estimate(window: Window, previous: Pitch?) -> Pitch? {
   proof no_hope_is_left(hopes, lag_slots)
   proof best_is_plain(all, previous, hopes, best_score, best_lag)
   best
+}
+
+// Gives a high pitch back the part of its mismatch that came from taking the rumble out.
+inline fn fair_height(peak: Peak) -> Int {
+  if peak.pitch < lowest_within_reach { return peak.height }
+  peak.height + (perfect - peak.height.clamp(0, perfect)) / 4
 }
 
 inline fn octave_bonus(pitch: Pitch) -> Int { cost_of_lower_octave * pitch / octave }
@@ -146,7 +155,9 @@ inline fn hopes_of(
     must_fall = ranges.highest[slot] < last - largest_glide
     can_continue = (not must_fall) & (ranges.lowest[slot] <= last + largest_glide)
     least: i16 = if can_continue { least_to_continue } else { least_to_start }
-    score = height + ranges.bonuses[slot] - if must_fall { i16(cost_of_fall) } else { 0 }
+    can_be_high = ranges.highest[slot] >= lowest_within_reach
+    fair = height + if can_be_high { max(perfect - height, 0) / 4 } else { 0 }
+    score = fair + ranges.bonuses[slot] - if must_fall { i16(cost_of_fall) } else { 0 }
     scores[slot] = if can_peak & (height >= least) { u16(max(score, 0)) } else { 0 }
   }
 

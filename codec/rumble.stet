@@ -9,6 +9,10 @@ import ./frame { Window, window_samples }
 const widest_reach = 24
 type Reach = Int where 0 <= it <= widest_reach
 
+// From this pitch up, which is 320 Hz, a period is within the mean's reach. Taking the mean out
+// makes noise oppose itself at those lags, so it spoils a match more than at lower pitches.
+pub const lowest_within_reach = 618
+
 // Near the window's ends the reach is shorter, so that it's still the same on both sides.
 pub spec fn mean_around(window: Window, at: Int) -> Int {
   opaque

@@ -5,7 +5,7 @@ must not panic
 import ../fixed { log2, octave }
 import ../frame { Pitch, Window, highest_pitch, largest_glide, window_samples }
 import ../proofs/vectors { dot, floor_root }
-import ../rumble
+import ../rumble { lowest_within_reach }
 
 // These are the periods of 480 Hz and 60 Hz, with one more at each end to show a peak there.
 const shortest_lag = 16
@@ -52,7 +52,7 @@ pub fn estimate(window: Window, previous: Pitch?) -> Pitch? {
     if peak.height < if continues { least_to_continue } else { least_to_start } { continue }
 
     falls = previous is some(pitch) and peak.pitch < pitch - largest_glide
-    score = peak.height
+    score = fair_height(peak)
       + cost_of_lower_octave * peak.pitch / octave
       - if falls { cost_of_fall } else { 0 }
     if score > best_score { (best, best_score) = (peak.pitch, score) }
@@ -144,6 +144,12 @@ fn running_energy(smoothed: Smoothed) -> [Energy; smoothed_samples + 1] {
 
 pub data Peak { pitch: Pitch, height: Int }
 
+// Gives a high pitch back the part of its mismatch that came from taking the rumble out.
+inline fn fair_height(peak: Peak) -> Int {
+  if peak.pitch < lowest_within_reach { return peak.height }
+  peak.height + (perfect - peak.height.clamp(0, perfect)) / 4
+}
+
 // Fits a parabola to three neighboring correlations, if the middle one is the highest.
 pub fn peak_at(lag: Lag, before: Correlation, here: Correlation, after: Correlation) -> Peak? {
   if here <= before or here < after { return none }
@@ -199,7 +205,9 @@ pub spec fn score_at(all: Correlations, lag: Int, previous: Pitch?) -> Int {
   continues = previous is some(pitch) and (peak.pitch - pitch).abs() <= largest_glide
   if peak.height < if continues { least_to_continue } else { least_to_start } { return 0 }
   falls = previous is some(pitch) and peak.pitch < pitch - largest_glide
-  peak.height + cost_of_lower_octave * peak.pitch / octave - if falls { cost_of_fall } else { 0 }
+  fair_height(peak)
+    + cost_of_lower_octave * peak.pitch / octave
+    - if falls { cost_of_fall } else { 0 }
 }
 
 // The first lag below `end` that has the best score, or 0 if none scores.

@@ -132,7 +132,7 @@ spec fn score_of(peak: Peak, previous: Pitch?) -> Int {
   continues = previous is some(pitch) and (peak.pitch - pitch).abs() <= largest_glide
   if peak.height < if continues { least_to_continue } else { least_to_start } { return 0 }
   falls = previous is some(pitch) and peak.pitch < pitch - largest_glide
-  peak.height + octave_bonus(peak.pitch) - if falls { cost_of_fall } else { 0 }
+  fair_height(peak) + octave_bonus(peak.pitch) - if falls { cost_of_fall } else { 0 }
 }
 
 // The build tries every period that a peak can have.
