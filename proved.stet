@@ -75,9 +75,7 @@ pub fn waiting_after_refusals(pieces: [List<u8>], refused: [Block]) -> Size {
   claim result == pieces.sum(piece => piece.size) % 12
 
   var receiver = Decoder.new()
-  for at, piece in pieces {
-    invariant receiver.waiting == pieces[..at].sum(each => each.size) % 12
-
+  for piece in pieces {
     receiver.push(piece, block => if refused.has(block) { fail Refused {} }) catch _ {}
   }
 

@@ -72,7 +72,6 @@ inline fn has_harmonics(
   // The band is the bins above `low`, up to `high`.
   (low, high) =
     (((above.limit_hz * hertz) >> bin_shift) - 1, ((up_to.limit_hz * hertz) >> bin_shift) - 1)
-  proof first_gap_starts_the_band(spacing, low, high)
   var in_gaps = i128(0)
   for n in (low << bin_shift) / spacing..(high << bin_shift) / spacing + 1 {
     invariant every each: plain_spectrum.Spectrum {

@@ -51,10 +51,6 @@ pub inline fn smooth(window: Window) -> Smoothed {
     start = min(2 * row_size * block, smoothed_samples - 2 * row_size)
     even = filtered(window, start, [1, 2, 3, 4, 3, 2, 1, 0])
     odd = filtered(window, start, [0, 1, 2, 3, 4, 3, 2, 1])
-    prove every k in 0..row_size {
-      even[k] - offsets[start + 2 * k + 3] == plain.smoothed_at(window, start + 2 * k)
-        and odd[k] - offsets[start + 2 * k + 4] == plain.smoothed_at(window, start + 2 * k + 1)
-    }
 
     for k in 0..2 * row_size {
       mean = if k % 2 == 0 { even[k / 2] } else { odd[k / 2] }
@@ -122,8 +118,6 @@ pub simd fn exact(smoothed: Smoothed, lag: Lag) -> Correlation {
   for k in 0..row_size / 2 { late_energy += late_energies[k] }
 
   prove product == dot(smoothed, smoothed, early, late, compared_samples)
-  prove early_energy == dot(smoothed, smoothed, early, early, compared_samples)
-  prove late_energy == dot(smoothed, smoothed, late, late, compared_samples)
 
   // The roots are rounded up, so that a faint signal can't seem to match better than it does.
   perfect * product / ((root(early_energy) + 1) * (root(late_energy) + 1))
@@ -323,15 +317,11 @@ simd fn products_of(coarse: Coarse) -> Products {
 
   simd512.enable()
   var sums = [[i32(0); row_size]; 2 * blocks]
-  proof nothing_is_added_yet(coarse)
   for entering in 0..blocks {
     invariant have_taken(sums, edge_steps * entering, 0)
       and are_partial(sums, coarse, edge_steps * entering, 0)
 
     for edge in 0..edge_steps {
-      invariant have_taken(sums, edge_steps * entering + edge, 0)
-        and are_partial(sums, coarse, edge_steps * entering + edge, 0)
-
       step = edge_steps * entering + edge
       late = late_at(coarse, step)
       for block in 0..entering { add_step(edit sums, block, coarse, step, late) }
@@ -343,7 +333,6 @@ simd fn products_of(coarse: Coarse) -> Products {
   for step in edge_steps * blocks..steps {
     // This is why no sum overflows: there are only 152 steps in all.
     invariant have_taken(sums, step, 0)
-    invariant are_partial(sums, coarse, step, 0)
 
     late = late_at(coarse, step)
     for block in 0..blocks { add_step(edit sums, block, coarse, step, late) }
@@ -464,9 +453,6 @@ inline fn inverse_lengths(coarse: Coarse) -> [Inverse; row_size * (start_rows + 
   for row in 0..start_rows {
     invariant before.all(energy => -(row << 26) <= energy <= (15 + row) << 26)
     invariant every k in 0..row_size { before[k] == energy_at(coarse, row_size * row - 1) }
-    invariant every n in 0..row_size * row {
-      is_inverse(inverses[row_size + n], energy_at(coarse, n))
-    }
 
     var changes: [Change<1>; row_size] = [0; row_size]
     for k in 0..row_size {
@@ -520,7 +506,6 @@ inline fn inverse_root(energy: i32) -> Inverse {
   bits = u32(max(energy, 1))
   halvings = u32(bits.leading_zeros()) >> 1
   scaled = bits <<% Int((2 * halvings) & 31)
-  prove halvings < 16 and scaled >= 1 << 30 and scaled == Int(bits) << (2 * Int(halvings)) by bits
   proof scaled_line_is_inverse(scaled, bits, halvings)
   on_root_line(scaled) << Int(halvings & 15)
 }

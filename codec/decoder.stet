@@ -159,7 +159,6 @@ fn Player.block_for(edit self, payload: Payload?) -> Block {
 
   frames = if payload is some(intact) { frames_in(intact, @last) } else { fading(@last) }
   var block = Block { samples: [0; packet_samples], is_concealed: payload is none }
-  prove frames == frames_for(state.last, payload)
   for i, next in frames {
     invariant @state() == state_at(state, frames, i)
     invariant every at in 0..i * frame_samples { block.samples[at] == sample_in(state, frames, at) }

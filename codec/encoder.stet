@@ -89,8 +89,6 @@ pub fn Encoder.push<E>(edit self, samples: [i16], send: fn(Packet) fails E) fail
   while done < samples.size {
     // Every sample so far is either in a packet or waiting for one.
     invariant old @waiting + done == packet_samples * packet.pack.calls.size + @waiting
-    invariant @said == old @said + samples[..done]
-    invariant if (old self).is_in_step() { @is_in_step() }
     decreases samples.size - done
 
     piece = samples[done..].first_items(@room())
@@ -122,6 +120,7 @@ pub fn Encoder.finish<E>(edit self, send: fn(Packet) fails E) fails E {
     send(@flush())
   }
 
+  // The packets are now the whole recording's, which the new encoder is about to forget.
   prove if (old self).is_in_step() { @made == packets_for(old @said) }
   self = Encoder {}
 }
@@ -139,8 +138,6 @@ pub fn encode_whole(samples: [i16]) -> List<u8> {
 
   var encoder = Encoder.new(), bytes = List<u8>(), done: Size = 0
   while done < samples.size {
-    invariant packet_samples * bytes.size == packet_bytes * (done - encoder.waiting)
-    invariant bytes.size % packet_bytes == 0
     invariant encoder.is_in_step()
       and encoder.said == samples[..done]
       and bytes == bytes_of(encoder.made)
@@ -152,11 +149,7 @@ pub fn encode_whole(samples: [i16]) -> List<u8> {
   }
 
   while encoder.waiting > 0 {
-    invariant bytes.size / packet_bytes + encoder.waiting.ceil_div(packet_samples)
-      == samples.size.ceil_div(packet_samples)
-    invariant bytes.size % packet_bytes == 0
     invariant encoder.is_on_course() and encoder.said == samples and bytes == bytes_of(encoder.made)
-    invariant bytes.size == packet_bytes * encoder.made.size
 
     bytes.extend(encoder.flush())
   }
@@ -231,10 +224,6 @@ fn Encoder.encode_segment(edit self) {
   claim @waiting == old @waiting and @said == old @said and @made == old @made
   claim every n in 2 * @made.size..2 * @made.size + 2 {
     if (old self).is_ready_for(n) { @has_encoded(n + 1) }
-  }
-
-  prove every n in 2 * @made.size..2 * @made.size + 2 {
-    if @is_ready_for(n) { @buffer == buffer_for(@said, n) }
   }
 
   @last = next_segment(@last, @buffer)

@@ -58,7 +58,6 @@ pub simd fn fit(spectrum: Spectrum, spacing: Fundamental) -> Shape {
       curve[done] == plain.between(below[done], above[done], positions[done])
     }
 
-    proof part_is_exact(below[point], above[point], positions[point])
     rise = above[point] - below[point]
     part = i16((u32(rise.abs()) * u32(positions[point] <<% 8)) >> 16)
     curve[point] = if rise < 0 { below[point] - part } else { below[point] + part }
@@ -302,8 +301,6 @@ inline fn basis(frequencies: Frequencies, lead: Phase) -> Basis {
     prove every k in 0..row_size {
       even[k] == angles[k] *% u32(2 * pair + 1) +% lead
         and odd[k] == angles[k] *% u32(2 * pair + 2) +% lead
-    } by {
-      cases pair
     }
 
     var sines = [i16(0); 2 * row_size]
@@ -324,7 +321,6 @@ inline fn basis(frequencies: Frequencies, lead: Phase) -> Basis {
     (all.high[pair], all.low[pair]) = (high, low)
   }
 
-  prove angles == angles_of(frequencies)
   all
 }
 

@@ -507,10 +507,6 @@ inline fn in_order<sides>(items: Items<bin_limit, bin_rows, sides>, signal: Sign
 
   var bins = [zero<bin_limit>(); bin_rows]
   for row in 0..bin_rows {
-    invariant every done in 0..row {
-      every k in 0..row_size { point_in(bins[done], k) == placed(items, done, k) }
-    }
-
     (rest, first) = (items[row][0], items[first_lane_rows[row]][0])
     var real: Row<bin_limit> = [0; row_size], imaginary: Row<bin_limit> = [0; row_size]
     for k in 0..row_size {

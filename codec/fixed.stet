@@ -64,11 +64,7 @@ pub inline fn lane_attenuation(drop: u32) -> LaneGain {
   gain_fractions[drop % octave] >> min(drop / octave, 31)
 }
 
-pub proof fn lanes_attenuate_alike(drop: u32) {
-  claim lane_attenuation(drop) == attenuation(drop)
-
-  prove every i in 1..octave { gain_fractions[i] < 1 << gain_bits }
-}
+pub proof fn lanes_attenuate_alike(drop: u32) { claim lane_attenuation(drop) == attenuation(drop) }
 
 // Returns the square root, rounded down. The language's own `isqrt` would use floats.
 pub fn root(n: Radicand) -> Int {
@@ -86,7 +82,6 @@ pub fn root(n: Radicand) -> Int {
     found -= 1
   }
 
-  proof roots_are_unique(n, found, n.isqrt())
   found
 }
 
@@ -98,14 +93,11 @@ inline fn nearer_root(n: Radicand, guess: Int) -> Int {
   claim 0 <= result <= 1 << 60 and n < (result + 1) * (result + 1)
 
   next = (guess + n / guess) / 2
+
+  // A square is never negative, so the step can't land below the root.
   prove (next + 1 - guess) * (next + 1 - guess) >= 0
   prove n < guess * (2 * next + 2 - guess)
   next
-}
-
-proof fn roots_are_unique(n: Int, a: Int, b: Int) {
-  require 0 <= a, a * a <= n < (a + 1) * (a + 1), 0 <= b, b * b <= n < (b + 1) * (b + 1)
-  claim a == b
 }
 
 // Adds two numbers whose sum the caller has proved to fit. A plain `+` would keep its guard where
@@ -124,8 +116,6 @@ pub inline fn cosine(phase: Phase) -> Unit { sines[((phase >> 22) + 256) % 1024]
 pub proof fn quarter_turns(phase: Phase) {
   claim sine(phase +% (1 << 30)) == cosine(phase)
   claim sine(phase +% (1 << 31)) == -sine(phase)
-
-  prove every at in 0..512 { sines[at + 512] == -sines[at] }
 }
 
 const log_fractions = make_log_fractions()

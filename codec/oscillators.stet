@@ -173,12 +173,8 @@ inline fn fade(sums: Sums) -> [Total; frame_samples] {
 
   var totals: [Total; frame_samples] = [0; frame_samples]
   for row in 0..rows {
-    invariant are_faded(totals, sums, row_size * row)
-
     pieces = sums[row]
     for odd in 0..2 {
-      invariant are_faded(totals, sums, row_size * row + row_size / 2 * odd)
-
       for k in 0..row_size / 2 {
         invariant are_faded(totals, sums, row_size * row + row_size / 2 * odd + k)
 
@@ -187,7 +183,6 @@ inline fn fade(sums: Sums) -> [Total; frame_samples] {
         high = Int(pieces[from_high][lane]) * left + Int(pieces[to_high][lane]) * done
         low = Int(pieces[from_low][lane]) * left + Int(pieces[to_low][lane]) * done
         prove times[at] == row_size * row + lane
-        prove (high << low_bits) + low == faded_at(sums, times[at])
         totals[at] = (high << low_bits) + low
       }
     }
@@ -478,7 +473,6 @@ inline fn Partials.add_crests(self, first: Pair, end: Size, crests: Crests, edit
     spec var next = 64 * word
     for done in 0..64 {
       invariant 64 * word + done <= next <= 64 * word + 64 and are_left(found, crests, word, next)
-      invariant @has_crests(sums, first, end, next)
 
       proof if found == 0 {
         empty_masks_are_skipped(self, sums, crests, first, end, next, 64 * word + 64)
@@ -486,10 +480,6 @@ inline fn Partials.add_crests(self, first: Pair, end: Size, crests: Crests, edit
 
       if found == 0 { break }
       at = 64 * word + masks.first_set_bit(found)
-      prove next <= at
-      prove every skipped in next..at { crests[skipped] == 0 } by {
-        prove not has_bit(found, skipped - 64 * word)
-      }
 
       found = masks.clear_first_set_bit(found)
 

@@ -90,7 +90,6 @@ pub proof fn a_short_burst_fails_the_check(sent: Packet, arrived: Packet, start:
   claim unpack(arrived) is none
 
   passing_leaves_no_remainder(sent)
-  passing_leaves_no_remainder(arrived)
   remainders_differ_by_change(sent, arrived, packet_bytes)
   change_shows_burst(sent, arrived, start)
 }

@@ -63,7 +63,6 @@ pub simd fn estimate(window: Window, previous: Pitch?) -> Pitch? {
     var top = u32(0)
     for _at, hope in hopes {
       invariant every slot in 0.._at { hopes[slot] <= top }
-      invariant top == 0 or hopes[top % lag_slots] == top
 
       top = max(top, hope)
     }

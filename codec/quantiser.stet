@@ -149,8 +149,6 @@ inline fn distance(a: Shape, b: Shape) -> Int {
 
   var total = 0
   for term in 0..shape_terms {
-    invariant total == plain.squared_gap(a, b, term)
-
     difference = i32(a[term]) - b[term]
     total += Int(difference) * difference
   }

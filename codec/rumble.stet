@@ -36,21 +36,13 @@ pub inline fn measure(window: Window) -> Window {
 
   totals = running_totals(window)
   var means = [i16(0); window_samples]
-  for at in 0..widest_reach {
-    invariant every done in 0..at { means[done] == mean_around(window, done) }
-
-    means[at] = mean_of(totals[2 * at + 1], at)
-  }
+  for at in 0..widest_reach { means[at] = mean_of(totals[2 * at + 1], at) }
 
   for at in widest_reach..window_samples - widest_reach {
-    invariant every done in 0..at { means[done] == mean_around(window, done) }
-
     means[at] = mean_of(totals[at + widest_reach + 1] - totals[at - widest_reach], widest_reach)
   }
 
   for at in window_samples - widest_reach..window_samples {
-    invariant every done in 0..at { means[done] == mean_around(window, done) }
-
     reach = window_samples - 1 - at
     means[at] = mean_of(totals[window_samples] - totals[at - reach], reach)
   }
@@ -71,11 +63,8 @@ inline fn running_totals(window: Window) -> Totals {
 
   var totals: Totals = [0; window_samples + 1], total = i32(0)
   for at, sample in window {
+    // This is why 32 bits are enough: each sample moves the total by at most 2^15.
     invariant total == totals[at] and -(at << 15) <= total <= at << 15
-    invariant every end in 0..at + 1 { totals[end] == sum_before(window, end) }
-    invariant every end in 0..at + 1 {
-      every start in 0..end { can_be_total(totals[end] - totals[start], end - start) }
-    }
 
     total += sample
     totals[at + 1] = total
@@ -87,7 +76,7 @@ inline fn running_totals(window: Window) -> Totals {
 // Divides by multiplying, since a vector would do a `/` in floats. The claim shows that it fits.
 inline fn mean_of(total: i32, reach: Reach) -> i16 {
   proved require can_be_total(total, 2 * reach + 1)
-  claim result == (total + reach).floor_div(2 * reach + 1) by { cases reach }
+  claim result == (total + reach).floor_div(2 * reach + 1)
 
   i16.wrap((Int(total) * shares[reach] + (1 << (share_bits - 1))) >> share_bits)
 }

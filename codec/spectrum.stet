@@ -47,8 +47,6 @@ pub spec fn Spectrum.has_bins(self, each: plain.Spectrum) -> Bool {
 pub proof fn a_band_has_a_power_that_fits(window: Window, low: Bin, high: Bin) {
   require low <= high
   claim 0 <= measure(window).total_to(high) - measure(window).total_to(low) <= 1 << 62
-
-  plain.sums_grow(plain.measure(window), low + 1, high + 1)
 }
 
 pub simd fn measure(window: Window) -> Spectrum {
@@ -64,9 +62,6 @@ pub simd fn measure(window: Window) -> Spectrum {
     invariant before.all(total => 0 <= total <= row * row_size * largest_power)
     invariant every k in 0..half_row { before[k] == sum_below(each, row_size * row) }
     invariant every at in 0..row_size * row { totals[at] == sum_below(each, bin_in(at) + 1) }
-    invariant are_peaks(peaks, each, row_size * row)
-
-    spec peaks_before = peaks
 
     (even, odd) = (powers(values[row], 0, row == 0), powers(values[row], 1, false))
     prove every k in 0..half_row {
@@ -78,7 +73,6 @@ pub simd fn measure(window: Window) -> Spectrum {
 
     for k in 0..half_row { peaks[k] = max(peaks[k], max(even[k], odd[k])) }
 
-    proof peaks_rise(peaks_before, peaks, each, row)
     sums = running_sums(even, odd)
     proof sums_are_plain(each, even, odd, sums, row)
     for k in 0..half_row { totals[row_size * row + k] = before[k] + (sums[k] - odd[k]) }
@@ -89,7 +83,6 @@ pub simd fn measure(window: Window) -> Spectrum {
   var peak: Power = 0
   for power in peaks { peak = max(peak, power) }
   proof peak_is_plain(peaks, each, peak)
-  proof totals_are_plain(totals, each)
   Spectrum { totals, peak }
 }
 

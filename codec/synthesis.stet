@@ -108,19 +108,12 @@ inline fn add_harmonics(
   glide = u32.wrap((frame.fundamental(to.frame.pitch) - first_step) / frame_samples)
   count = max(from.harmonic_count, to.harmonic_count)
   spec earlier = partials.all
-  proof playing.none_added(earlier, harmonics_of(voice))
   prove step == playing.step_of(voice) and glide == playing.glide_of(voice)
   for row in 0..count.ceil_div(row_size) {
-    invariant adds(partials.all, earlier, harmonics_of(voice), min(row_size * row, count))
-
     var group = silent_group
     if ends != :last { group.from = from.harmonics[row] }
     if ends != :first { group.to = to.harmonics[row] }
     for k in 0..row_size {
-      invariant every done in 0..k {
-        is_joined(group, voice, from.phases[row], to.phases[row], row, done)
-      }
-
       // A harmonic that's only at one end keeps that end's phase. Any other turns the short way.
       (before, after) = (from.phases[row][k], to.phases[row][k])
       start = if group.from[k] > 0 { before } else { after }
@@ -143,7 +136,6 @@ inline fn add_harmonics(
     partials.add(group, min(count - row_size * row, row_size))
   }
 
-  proof the_last_harmonics_are_silent(voice, from, to, ends, count)
   proof playing.the_rest_are_silent(partials.all, earlier, harmonics_of(voice), count)
   end_phase(cycle, step, glide)
 }
@@ -166,7 +158,6 @@ inline fn Synthesizer.add_noise(
   count = max(@last.band_count, next.band_count)
   spec earlier = partials.all
   spec noise = playing.backward(playing.noise_of(state, next.frame))
-  proof playing.none_added(earlier, noise)
   for row in 0..noise_rows {
     invariant adds(partials.all, earlier, noise, min(row_size * row, count))
     invariant every each in 0..noise_rows {
@@ -185,10 +176,6 @@ inline fn Synthesizer.add_noise(
     }
 
     for k in 0..row_size {
-      invariant every done in 0..k {
-        is_noise_step(group.step[done], state, row_size * row + done)
-      }
-
       random = @random *% bands[row].factors[k] +% bands[row].terms[k]
       group.step[k] = bands[row].lowest_steps[k] +% u32((u64(random) * (3 * band_width)) >> 32)
       proof step_is_right(state, row, k, random, group.step[k])
@@ -285,7 +272,6 @@ simd fn Sound.of(described: Frame) -> Sound {
   simd512.enable()
   simd.enable_gathers()
   var sound = Sound { frame: described }
-  proof unused_rows_are_silent(described)
   if described.level == 0 { return sound }
 
   spacing = frame.fundamental(described.pitch)
@@ -335,7 +321,6 @@ simd fn Sound.of(described: Frame) -> Sound {
     [[0; row_size]; harmonic_rows + noise_rows]
   var power = 0
   for row in 0..used_rows {
-    invariant 0 <= power <= row << 52
     invariant power == power_before(described, row, voiced_rows)
     invariant every done in 0..row {
       are_gains(gains[done], described, kind_in(done, voiced_rows), row_in(done, voiced_rows))
@@ -356,20 +341,11 @@ simd fn Sound.of(described: Frame) -> Sound {
   scale = scale_for(described.level, power)
   proof power_gives_scale(described, voiced_rows, used_rows, power)
   for row in 0..voiced_rows {
-    invariant every each in 0..harmonic_rows {
-      row <= each < voiced_rows or are_amplitudes(sound.harmonics[each], described, :harmonic, each)
-    }
-
     proof gains_scale(described, :harmonic, row, gains[row], scale)
     sound.harmonics[row] = scaled(gains[row], scale)
   }
 
   for row in 0..used_rows - voiced_rows {
-    invariant every each in 0..noise_rows {
-      row <= each < used_rows - voiced_rows
-        or are_amplitudes(sound.noise[each], described, :noise, each)
-    }
-
     proof gains_scale(described, :noise, row, gains[voiced_rows + row], scale)
     sound.noise[row] = scaled(gains[voiced_rows + row], scale)
   }
@@ -398,10 +374,6 @@ inline fn highest(heights: [Heights]) -> Height {
   for _at, row in heights {
     invariant every done in 0.._at {
       every k in 0..row_size { heights[done][k] <= tops[k] }
-    }
-
-    invariant every k in 0..row_size {
-      tops[k] == absent or any done in 0.._at { heights[done][k] == tops[k] }
     }
 
     for k in 0..row_size { tops[k] = max(tops[k], row[k]) }

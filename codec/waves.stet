@@ -58,12 +58,6 @@ pub proof fn parts_make_a_sine(phase: Phase) {
   spec position = u16(phase >> 22)
 
   claim fixed.sine(phase) == short_sine(position) + if position == crest { 1 } else { 0 }
-
-  prove every at in u32(0)..1024 {
-    fixed.sine(at << 22) == short_sines[at] + if at == crest { 1 } else { 0 }
-  }
-
-  prove fixed.sine(phase) == fixed.sine((phase >> 22) << 22)
 }
 
 // Each parabola was found by trying the bends near the true one, and the slopes that go with them,

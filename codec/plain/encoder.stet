@@ -17,8 +17,6 @@ pub fn encode(samples: [i16]) -> List<Packet> {
     }
 
     invariant last_pitch == fast.coded_after(samples, n).pitch
-    invariant last_key == quantiser.key_frame(fast.coded_after(samples, n).segment)
-      or (n == 0 and last_key == silence)
 
     middle_at = (2 * n + 1) * frame_samples
     (middle, key) =

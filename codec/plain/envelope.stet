@@ -37,8 +37,6 @@ pub fn fit(spectrum: Spectrum, spacing: Fundamental) -> Shape {
   prove curve == curve_of(spectrum, spacing)
   var shape: Shape = [0; shape_terms]
   for term in 0..shape_terms {
-    invariant every done in 0..term { shape[done] == term_of(curve, done) }
-
     var total = 0
     for point in 0..points {
       invariant total == correlated(curve, term, point)
@@ -67,8 +65,6 @@ fn measure_harmonics(spectrum: Spectrum, spacing: Fundamental) -> Harmonics {
   masked = (spectrum.max() else 0) >> masked_power_bits
   var harmonics: Harmonics = [0; max_harmonics + 1]
   for n in 1..count + 1 {
-    invariant every done in 1..n { harmonics[done] == harmonic_at(spectrum, spacing, done) }
-
     power = power_between(spectrum, n * spacing - spacing / 2, n * spacing + spacing / 2)
     harmonics[n] = log2(power + masked) / 2
   }
@@ -88,7 +84,6 @@ pub fn height_at(shape: Shape, frequency: Frequency) -> Height {
   for term, size in shape {
     invariant total == series(shape, angle, 1 << 30, term) and total.abs() <= term << 29
 
-    proof fixed.quarter_turns(angle *% u32(term + 1))
     total += Int(size) * cosine(angle *% u32(term + 1))
   }
 
@@ -108,7 +103,6 @@ pub fn phase_at(shape: Shape, frequency: Frequency) -> Phase {
     invariant total == series(shape, angle, 1 << 31, term) and total.abs() <= term << 29
 
     proof fixed.quarter_turns(angle *% u32(term + 1))
-    proof multiply_both_sides(term_sine(angle, 1 << 31, term), -sine(angle *% u32(term + 1)), size)
     total -= Int(size) * sine(angle *% u32(term + 1))
   }
 

@@ -33,24 +33,14 @@ pub fn render(partials: [Partial], edit output: [i16]) {
       first[n] * (frame_samples - n) + last[n] * n == total_of(partials[.._at], n)
     }
 
-    invariant every n in 0..frame_samples {
-      first[n].abs() <= _at << 39 and last[n].abs() <= _at << 39
-    }
-
     var wave: [Unit; frame_samples] = [0; frame_samples]
     var phase = partial.phase, step = partial.step
-    proof sinusoids.one_more_sample(partial.phase, partial.step, partial.glide, 0)
     for n in 0..frame_samples {
       invariant phase == wrapped(angle_at(partial.phase, partial.step, partial.glide, n))
         and step == wrapped(partial.step + n * partial.glide)
       invariant every done in 0..n { wave[done] == sine_at(partial, done) }
 
       proof sinusoids.one_more_sample(partial.phase, partial.step, partial.glide, n)
-      proof sinusoids.wrapping_adds(
-        angle_at(partial.phase, partial.step, partial.glide, n),
-        partial.step + n * partial.glide,
-      )
-      proof sinusoids.wrapping_adds(partial.step + n * partial.glide, partial.glide)
       wave[n] = sine(phase)
       phase = phase +% step
       step = step +% partial.glide

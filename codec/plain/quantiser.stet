@@ -93,9 +93,6 @@ fn distance(a: Frame, b: Frame) -> Int {
 
   var total = 2 * (a.level - b.level) * (a.level - b.level)
   for term in 0..shape_terms {
-    invariant total
-      == 2 * (a.level - b.level) * (a.level - b.level) + squared_gap(a.shape, b.shape, term)
-
     difference = Int(a.shape[term]) - b.shape[term]
     total += difference * difference
   }

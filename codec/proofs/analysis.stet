@@ -21,11 +21,6 @@ spec fn are_past(
       and ((end - 1) << bin_shift) + spacing / 4 < n * spacing + most)
 }
 
-proof fn remainder_is(value: Int, n: Int, spacing: Int) {
-  require value >= 0, spacing > 0, n * spacing <= value < n * spacing + spacing
-  claim value % spacing == value - n * spacing
-}
-
 proof fn runs_add_up(
   each: plain_spectrum.Spectrum,
   spacing: Fundamental,
@@ -44,18 +39,7 @@ proof fn runs_add_up(
 
   decreases end
 
-  if start < end {
-    runs_add_up(each, spacing, n, start, end - 1)
-    if are_past(n, spacing, start, end, 0, spacing) {
-      remainder_is(((end - 1) << bin_shift) + spacing / 4, n, spacing)
-    }
-  }
-}
-
-proof fn first_gap_starts_the_band(spacing: Fundamental, low: Int, high: Int) {
-  require 0 <= low <= high
-  claim last_before((low << bin_shift) / spacing, spacing, low, high) == low
-  claim (low << bin_shift) / spacing <= (high << bin_shift) / spacing
+  if start < end { runs_add_up(each, spacing, n, start, end - 1) }
 }
 
 proof fn one_more_gap(
@@ -91,9 +75,6 @@ proof fn last_gap_ends_the_band(
 
   claim gaps_below(each, spacing, last_before(n, spacing, low, high) + 1)
     == gaps_below(each, spacing, high + 1)
-
-  prove n * spacing > high << bin_shift
-  runs_add_up(each, spacing, n, last_before(n, spacing, low, high) + 1, high + 1)
 }
 
 proof fn parts_are_plain(powers: Spectrum, each: plain_spectrum.Spectrum, pitch: Pitch) {
@@ -106,5 +87,4 @@ proof fn parts_are_plain(powers: Spectrum, each: plain_spectrum.Spectrum, pitch:
   claim envelope.divides_exactly(spacing)
 
   envelope.every_pitch_divides_exactly(pitch)
-  plain_spectrum.sums_grow(each, bin_of(spacing / 2) + 1, bin_of(frame.highest_hz * hertz) + 1)
 }

@@ -9,15 +9,6 @@ pub spec fn is_length(length: Int, energy: Int, slack: Int) -> Bool {
     and (length <= slack or (length - slack) * (length - slack) <= energy)
 }
 
-pub proof fn roots_keep_order(a: Int, b: Int) {
-  require b >= 0
-  claim if a * a <= b * b { a <= b }
-  claim if a * a < b * b { a < b }
-
-  if a >= b { mul_nonnegative(a - b, a + b) }
-  if a > b { mul_nonnegative(a - b - 1, a + b) }
-}
-
 pub proof fn cancel(a: Int, b: Int, factor: Int) {
   require factor > 0
   claim if a * factor <= b * factor { a <= b }
@@ -27,11 +18,6 @@ pub proof fn cancel(a: Int, b: Int, factor: Int) {
 pub proof fn product_is_bounded(a: Int, b: Int, a_limit: Int, b_limit: Int) {
   require -a_limit <= a <= a_limit, -b_limit <= b <= b_limit
   claim -(a_limit * b_limit) <= a * b <= a_limit * b_limit
-
-  mul_nonnegative(a_limit - a, b_limit + b)
-  mul_nonnegative(a_limit + a, b_limit - b)
-  mul_nonnegative(a_limit - a, b_limit - b)
-  mul_nonnegative(a_limit + a, b_limit + b)
 }
 
 proof fn squares_bound_products(a: [Int], b: [Int], i: Int, j: Int, n: Int, s: Int, t: Int) {
@@ -41,9 +27,6 @@ proof fn squares_bound_products(a: [Int], b: [Int], i: Int, j: Int, n: Int, s: I
   if n > 0 {
     (x, y) = (item(a, i + n - 1), item(b, j + n - 1))
     squares_bound_products(a, b, i, j, n - 1, s, t)
-    one_more_term(a, b, i, j, n - 1)
-    one_more_term(a, a, i, i, n - 1)
-    one_more_term(b, b, j, j, n - 1)
     one_more_square(
       dot(a, b, i, j, n - 1),
       dot(a, a, i, i, n - 1),
@@ -59,8 +42,6 @@ proof fn squares_bound_products(a: [Int], b: [Int], i: Int, j: Int, n: Int, s: I
 proof fn one_more_square(ab: Int, aa: Int, bb: Int, x: Int, y: Int, s: Int, t: Int) {
   require 2 * s * t * ab <= t * t * aa + s * s * bb
   claim 2 * s * t * (ab + x * y) <= t * t * (aa + x * x) + s * s * (bb + y * y)
-
-  prove (t * x - s * y) * (t * x - s * y) >= 0
 }
 
 // This is the Cauchy-Schwarz inequality.
@@ -82,8 +63,6 @@ proof fn squares_bound_one(ab: Int, aa: Int, bb: Int, p: Int, q: Int, s: Int, t:
   claim ab <= p * q
 
   mul_monotonic(aa, p * p, t * t)
-  mul_monotonic(bb, q * q, s * s)
-  if p > 0 { cancel(ab, p * q, 2 * p * q) } else { cancel(2 * ab, 1, q * q) }
 }
 
 pub spec fn is_difference(d: [Int], x: [Int], a: [Int]) -> Bool {
@@ -95,17 +74,7 @@ proof fn dot_subtracts(d: [Int], x: [Int], a: [Int], w: [Int], i: Int, j: Int, n
   claim dot(d, w, i, j, n) == dot(x, w, i, j, n) - dot(a, w, i, j, n)
   decreases n
 
-  if n > 0 {
-    dot_subtracts(d, x, a, w, i, j, n - 1)
-    one_more_term(d, w, i, j, n - 1)
-    one_more_term(x, w, i, j, n - 1)
-    one_more_term(a, w, i, j, n - 1)
-    multiply_both_sides(
-      item(d, i + n - 1),
-      item(x, i + n - 1) - item(a, i + n - 1),
-      item(w, j + n - 1),
-    )
-  }
+  if n > 0 { dot_subtracts(d, x, a, w, i, j, n - 1) }
 }
 
 // This is the triangle inequality.
@@ -134,9 +103,6 @@ proof fn lengths_are_close(
   lengths_bound_dot(d, a, i, i, n, moved, true_length)
   lengths_bound_dot(d, x, i, i, n, moved, length)
   prove dot(x, x, i, i, n) <= (true_length + moved) * (true_length + moved)
-  prove dot(a, a, i, i, n) <= (length + moved) * (length + moved)
-  roots_keep_order(length - slack, true_length + moved)
-  roots_keep_order(true_length - slack, length + moved)
 }
 
 // One of the two stretches is rounded, and the other has the length `other`.
@@ -156,22 +122,6 @@ proof fn one_side_moves(
   require -(moved * other) <= after - before <= moved * other
 
   claim -limit <= before * length - after * true_length <= limit
-
-  product_is_bounded(before, length - true_length, true_length * other, moved + slack)
-  product_is_bounded(after - before, true_length, moved * other, true_length)
-}
-
-proof fn both_sides_move(ab: Int, ay: Int, xy: Int, u: Int, v: Int, p: Int, q: Int, step: Int) {
-  spec limit = u * v * step * (p + q)
-
-  require v > 0, p > 0
-  require -(v * u * step) <= ab * q - ay * v <= v * u * step
-  require -(u * q * step) <= ay * p - xy * u <= u * q * step
-
-  claim -limit <= ab * p * q - xy * u * v <= limit
-
-  product_is_bounded(ab * q - ay * v, p, v * u * step, p)
-  product_is_bounded(ay * p - xy * u, v, u * q * step, v)
 }
 
 // The stretches of `a` at i and j have the lengths u and v, and those of `x` have p and q. Each has
@@ -205,7 +155,6 @@ pub proof fn cosines_are_close(
   lengths_bound_dot(d, a, j, i, n, moved, u)
   dot_subtracts(d, x, a, a, j, i, n)
   dot_is_symmetric(a, a, i, j, n)
-  dot_is_symmetric(a, x, i, j, n)
   one_side_moves(ab, ay, v, q, u, moved, slack)
 
   lengths_are_close(a, x, d, i, n, u, p, moved, slack)
@@ -213,5 +162,4 @@ pub proof fn cosines_are_close(
   lengths_bound_dot(d, x, i, j, n, moved, q)
   dot_subtracts(d, x, a, x, i, j, n)
   one_side_moves(ay, xy, u, p, q, moved, slack)
-  both_sides_move(ab, ay, xy, u, v, p, q, 2 * moved + slack)
 }

@@ -93,44 +93,6 @@ spec fn error_for(shift: Int) -> Int {
   if shift > 0 { error_from_rounding } else { error_from_roots }
 }
 
-proof fn scaled_root_is_length(energy: Int, length: Int, factor: Int) {
-  require length >= 1, 1 <= factor <= fine, (length - 1) * (length - 1) <= energy < length * length
-  claim angles.is_length(factor * length, factor * factor * energy, fine)
-
-  mul_monotonic(energy, length * length, factor * factor)
-  mul_monotonic((length - 1) * (length - 1), energy, factor * factor)
-  mul_monotonic(1, length, factor)
-  if factor * length > fine {
-    mul_nonnegative(fine - factor, 2 * factor * length - fine - factor)
-  }
-}
-
-proof fn scales_cancel(
-  product: Int,
-  u: Int,
-  v: Int,
-  coarse_product: Int,
-  p: Int,
-  q: Int,
-  shift: Int,
-  step: Int,
-) {
-  spec unit = 1 << shift
-  spec limit = (fine * u) * (fine * v) * step * (unit * p + unit * q)
-
-  require 0 <= shift <= 5, u > 0, v > 0, p > 0, q > 0, step <= error_for(shift) * fine * unit
-  require -limit
-    <= fine * fine * product * (unit * p) * (unit * q)
-      - (fine * unit) * (fine * unit) * coarse_product * (fine * u) * (fine * v)
-    <= limit
-
-  claim are_close(product, u, v, coarse_product, p, q, error_for(shift)) by { cases shift }
-
-  mul_nonnegative(u, v)
-  mul_nonnegative(u * v, p + q)
-  mul_monotonic(step, error_for(shift) * fine * unit, u * v * (p + q))
-}
-
 spec fn true_length(smoothed: Smoothed, start: Int) -> Int {
   vectors.floor_root(dot(smoothed, smoothed, start, start, compared_samples)) + 1
 }
@@ -161,24 +123,13 @@ proof fn rounded_stretch(smoothed: Smoothed, coarse: Coarse, shift: Int, d: [Int
 
   // Each sample moves by at most half a unit, and the root of 240 is under 31 / 2.
   most = fine * ((1 << shift) / 2)
-  prove every at in start..start + compared_samples { -most <= item(d, at) <= most }
   vectors.energy_is_bounded(d, start, compared_samples, most)
 
   vectors.energy_is_bounded(smoothed, start, compared_samples, 1 << 16)
   vectors.dot_scales(a, smoothed, fine, 0, start, start, compared_samples)
-  scaled_root_is_length(
-    dot(smoothed, smoothed, start, start, compared_samples),
-    true_length(smoothed, start),
-    fine,
-  )
 
   energy_slides(coarse, start)
   vectors.dot_scales(x, coarse, fine * (1 << shift), margin, start, start, compared_samples)
-  scaled_root_is_length(
-    fine * fine * energy_at(coarse, start),
-    fine_length(coarse, start),
-    1 << shift,
-  )
 }
 
 proof fn rounding_keeps_cosine(smoothed: Smoothed, coarse: Coarse, shift: Int, i: Int, j: Int) {
@@ -215,8 +166,6 @@ proof fn rounding_keeps_cosine(smoothed: Smoothed, coarse: Coarse, shift: Int, i
   )
   vectors.dot_scales(a, smoothed, fine, 0, i, j, compared_samples)
   vectors.dot_scales(x, coarse, fine * unit, margin, i, j, compared_samples)
-  prove 2 * moved + fine <= error_for(shift) * fine * unit by { cases shift }
-  scales_cancel(product, u, v, coarse_product, p, q, shift, 2 * moved + fine)
 }
 
 proof fn coarse_cosine_is_bounded(coarse: Coarse, i: Int, j: Int) {
@@ -256,14 +205,7 @@ proof fn inverse_inverts(inverse: Int, energy: Int, length: Int) {
   require (length - 1) * (length - 1) <= fine * fine * energy < length * length
   claim inverts(inverse, length)
 
-  prove least_product * least_product <= inverse * inverse * energy <= most_product * most_product
-
   mul_monotonic((length - 1) * (length - 1), fine * fine * energy, inverse * inverse)
-  mul_monotonic(fine * fine * energy, length * length, inverse * inverse)
-  mul_nonnegative(inverse, length)
-  angles.roots_keep_order(fine * least_product, inverse * length)
-  angles.roots_keep_order(inverse * (length - 1), fine * most_product)
-  angles.roots_keep_order(length - 1, 1 << 29)
 }
 
 // The two inverses put the estimate off by at most 1/574.
@@ -276,17 +218,10 @@ proof fn estimate_is_close(product: Int, early: Int, late: Int, p: Int, q: Int, 
   claim cosine * whole - error <= product * early * late <= (cosine + 1) * whole + error
   claim -(1 << 46) <= product * early <= 1 << 46
 
-  (f, g) = (early * p - fine * whole, late * q - fine * whole)
-  angles.product_is_bounded(f, g, inverse_error, inverse_error)
   off = early * p * late * q - fine * whole * fine * whole
-  prove off == f * g + fine * whole * (f + g)
   angles.product_is_bounded(product * fine * fine, off, p * q, error * fine * fine)
-  mul_monotonic(1, p, q)
   angles.cancel(cosine * whole - error, product * early * late, p * q)
   angles.cancel(product * early * late, (cosine + 1) * whole + error, p * q)
-
-  angles.product_is_bounded(product * fine * fine, early, p * q, early)
-  mul_monotonic(early * p, fine * whole + inverse_error, q)
 }
 
 proof fn rounded_estimate_is_close(product: Int, early: Int, late: Int) {
@@ -299,8 +234,6 @@ proof fn rounded_estimate_is_close(product: Int, early: Int, late: Int) {
 
   along = (product * early) >> 16
   mul_monotonic(along << 16, product * early, late)
-  mul_monotonic(product * early, (along + 1) << 16, late)
-  prove cosine == min(max(((along * late) >> 32) >> 2, -perfect), perfect)
 }
 
 // Returns about `whole` over a length, which an inverse is never far below.
@@ -334,13 +267,8 @@ proof fn quotients_are_close(
   require early * p >= fine * whole, late * q >= fine * whole
   claim low <= high + error * (early + late)
 
-  mul_monotonic(1, p, q)
-  mul_monotonic(fine * whole, early * p, q)
-  mul_monotonic(fine * whole, late * q, p)
   mul_monotonic(fine * whole * (p + q), (early + late) * (p * q), error)
-  mul_monotonic(low * first_below, whole * first, p * q)
   angles.cancel(low * (p * q), whole * second + error * fine * whole * (p + q), first_below)
-  angles.cancel(low, high + error * (early + late), p * q)
 }
 
 proof fn exact_is_truncated(product: Int, below: Int, cosine: Int) {
@@ -349,15 +277,6 @@ proof fn exact_is_truncated(product: Int, below: Int, cosine: Int) {
   require below > 0, -below <= product <= below, is_quotient(cosine, whole * product, below)
 
   claim -perfect <= exact <= perfect and cosine >> 20 <= exact <= max(cosine >> 20, 0)
-
-  angles.cancel(cosine, (exact + 1) << 20, below)
-  angles.cancel(exact, perfect, below)
-  angles.cancel(-perfect - 1, exact, below)
-  if product >= 0 { angles.cancel(exact << 20, cosine + 1, below) }
-  if product < 0 {
-    angles.cancel(exact, 1, below)
-    angles.cancel(-perfect - 1, exact - 1, below)
-  }
 }
 
 // Without any rounding of samples, the exact cosine has the same product over longer lengths.
@@ -375,12 +294,7 @@ proof fn longer_lengths_lower_cosine(
     is_quotient(coarse_cosine, whole * product * fine * fine, p * q)
   claim cosine <= max(coarse_cosine, 0)
 
-  if cosine > 0 {
-    mul_monotonic(1, p, q)
-    angles.product_is_bounded(p, q, fine * u, fine * v)
-    mul_monotonic(p * q, fine * fine * u * v, cosine)
-    angles.cancel(cosine, coarse_cosine + 1, p * q)
-  }
+  if cosine > 0 { mul_monotonic(p * q, fine * fine * u * v, cosine) }
 }
 
 // The errors add up to under `estimate_error`.
@@ -440,8 +354,6 @@ proof fn close_cosines_are_bounded(
       shift,
     )
 
-  mul_monotonic(1, u, v)
-  mul_monotonic(1, p, q)
   scaled = coarse_product * fine * fine
   (cosine, coarse_cosine) = (floored(whole * product, u * v), floored(whole * scaled, p * q))
   (first, second) = (true_inverse(early, p), true_inverse(late, q))
@@ -476,6 +388,8 @@ proof fn close_cosines_are_bounded(
   exact_is_truncated(product, u * v, cosine)
   estimate_is_close(coarse_product, early, late, p, q, coarse_cosine)
   rounded_estimate_is_close(coarse_product, early, late)
+
+  // Each error has a bound by now, and together they fit in the margins.
   margins_are_enough(
     perfect * product / (u * v),
     cosine,
@@ -494,10 +408,6 @@ proof fn silence_is_bounded(exact: Int, early: Int, late: Int, shift: Int) {
   require early >= 0, late >= 0, is_inverse(early, 0) or is_inverse(late, 0)
   require -perfect <= exact <= perfect, shift > 0 or exact == 0
   claim are_bounds(exact, cosine_of(0, early, late), early, late, shift)
-
-  angles.roots_keep_order(least_product, early)
-  angles.roots_keep_order(least_product, late)
-  prove cosine_of(0, early, late) == 0
 }
 
 proof fn unrounded_is_the_same(smoothed: Smoothed, coarse: Coarse, i: Int, j: Int) {
@@ -506,10 +416,8 @@ proof fn unrounded_is_the_same(smoothed: Smoothed, coarse: Coarse, i: Int, j: In
     == dot(coarse, coarse, margin + i, margin + j, compared_samples)
   claim fine_length(coarse, i) <= fine * true_length(smoothed, i)
 
-  vectors.dot_scales(smoothed, coarse, 1, margin, i, j, compared_samples)
   vectors.dot_scales(smoothed, coarse, 1, margin, i, i, compared_samples)
   energy_slides(coarse, i)
-  angles.roots_keep_order(fine_length(coarse, i) - 1, fine * true_length(smoothed, i))
 }
 
 proof fn lag_is_bounded(
@@ -542,8 +450,6 @@ proof fn lag_is_bounded(
     fine_length(coarse, i),
     fine_length(coarse, j),
   )
-  mul_monotonic(1, u, v)
-  prove plain.correlation_at(smoothed, lag) == perfect * product / (u * v)
   vectors.energy_is_bounded(smoothed, i, compared_samples, 1 << 16)
   vectors.energy_is_bounded(smoothed, j, compared_samples, 1 << 16)
   angles.lengths_bound_dot(smoothed, smoothed, i, j, compared_samples, u, v)
@@ -558,7 +464,6 @@ proof fn lag_is_bounded(
     rounding_keeps_cosine(smoothed, coarse, shift, i, j)
     coarse_cosine_is_bounded(coarse, i, j)
     inverse_inverts(early, energy_at(coarse, i), p)
-    inverse_inverts(late, energy_at(coarse, j), q)
     close_cosines_are_bounded(product, u, v, coarse_product, p, q, early, late, shift)
   } else {
     if energy_at(coarse, i) == 0 {
@@ -568,7 +473,6 @@ proof fn lag_is_bounded(
       vectors.dot_is_symmetric(coarse, coarse, margin + i, margin + j, compared_samples)
     }
 
-    exact_is_truncated(product, u * v, floored(whole * product, u * v))
     silence_is_bounded(perfect * product / (u * v), early, late, shift)
   }
 }
@@ -603,7 +507,6 @@ proof fn lane_is_bounded(
     shift,
   )
 
-  prove products[k] == lane_sum(coarse, at, k, block_steps)
   lag_is_bounded(smoothed, coarse, shift, lag, early, late)
 }
 
@@ -613,7 +516,5 @@ proof fn rounds_to_nearest(sample: Int, shift: Int) {
 
   require 0 <= shift <= 5, -(2048 << shift) < sample < 2048 << shift
 
-  claim -2048 <= rounded <= 2048 and -(unit / 2) <= unit * rounded - sample <= unit / 2 by {
-    cases shift
-  }
+  claim -2048 <= rounded <= 2048 and -(unit / 2) <= unit * rounded - sample <= unit / 2
 }

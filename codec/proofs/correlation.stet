@@ -18,15 +18,6 @@ proof fn one_more_row(xs: [Int], i: Int, j: Int, n: Int) {
       + pair(xs, i + n + 10, j + n + 10)
       + pair(xs, i + n + 12, j + n + 12)
       + pair(xs, i + n + 14, j + n + 14)
-
-  vectors.one_more_pair(xs, i, j, n)
-  vectors.one_more_pair(xs, i, j, n + 2)
-  vectors.one_more_pair(xs, i, j, n + 4)
-  vectors.one_more_pair(xs, i, j, n + 6)
-  vectors.one_more_pair(xs, i, j, n + 8)
-  vectors.one_more_pair(xs, i, j, n + 10)
-  vectors.one_more_pair(xs, i, j, n + 12)
-  vectors.one_more_pair(xs, i, j, n + 14)
 }
 
 // A block takes this many steps, from its first lane's coming in to its last one's dropping out.
@@ -80,10 +71,6 @@ spec fn has_added(before: Row, after: Row, late: Late, a: Int, b: Int) -> Bool {
   }
 }
 
-proof fn nothing_is_added_yet(coarse: Coarse) {
-  claim every at in 0..2 * blocks { is_partial([0; row_size], coarse, at, 0) }
-}
-
 proof fn one_more_step(before: Row, after: Row, coarse: Coarse, late: Late, at: Int, taken: Int) {
   spec read = first_read(taken, at / 2) - shortest_lag - 2 * row_size * (at / 2) - at % 2
 
@@ -93,35 +80,6 @@ proof fn one_more_step(before: Row, after: Row, coarse: Coarse, late: Late, at: 
   require has_added(before, after, late, item(coarse, read), item(coarse, read + 1))
 
   claim is_partial(after, coarse, at, taken + 1)
-
-  prove every k in 0..row_size { after[k] == lane_sum(coarse, at, k, taken + 1) } by {
-    lane = row_size * (at / 2) + k
-    prove before[k] == lane_sum(coarse, at, k, taken)
-    prove after[k]
-      == before[k]
-        + Int(late[2 * k]) * item(coarse, read)
-        + Int(late[2 * k + 1]) * item(coarse, read + 1)
-    two_more_terms(
-      coarse,
-      margin + first_early - at % 2 - lane,
-      margin + first_late + lane,
-      2 * taken + k - (row_size - 1),
-      late[2 * k],
-      late[2 * k + 1],
-    )
-  }
-}
-
-proof fn two_more_terms(xs: [Int], i: Int, j: Int, n: Int, first: Int, second: Int) {
-  require first == if 0 <= n < compared_samples { item(xs, j + n) } else { 0 }
-  require second == if 0 <= n + 1 < compared_samples { item(xs, j + n + 1) } else { 0 }
-  claim dot(xs, xs, i, j, min(max(n + 2, 0), compared_samples))
-    == dot(xs, xs, i, j, min(max(n, 0), compared_samples))
-      + first * item(xs, i + n)
-      + second * item(xs, i + n + 1)
-
-  if n >= 0 { vectors.one_more_term(xs, xs, i, j, n) }
-  if n >= -1 { vectors.one_more_term(xs, xs, i, j, n + 1) }
 }
 
 spec fn energy_at(coarse: Coarse, start: Int) -> Int {
@@ -137,8 +95,6 @@ proof fn energy_slides(coarse: Coarse, start: Int) {
 
   at = margin + start - 1
   vectors.dots_join(coarse, coarse, at, at, 1, compared_samples)
-  vectors.one_more_term(coarse, coarse, at, at, 0)
-  vectors.one_more_term(coarse, coarse, at, at, compared_samples)
   vectors.energy_is_bounded(coarse, at + 1, compared_samples, 1 << coarse_bits)
 }
 
@@ -161,8 +117,6 @@ const checked_lines = check_lines()
 
 fn check_lines() -> CheckedLines {
   for top in 1 << 18..1 << 20 {
-    invariant every done in 1 << 18..top { is_line_close(done) }
-
     if not is_line_close(top) { return CheckedLines { are_close: false } }
   }
 
@@ -189,10 +143,6 @@ proof fn scaled_line_is_inverse(scaled: u32, energy: Int, halvings: Int) {
   top = Int(scaled >> 12)
   value = Int(on_root_line(scaled))
   line_is_close(checked_lines, top)
-  prove on_root_line(u32(top << 12)) == value
   mul_monotonic(top << 12, scaled, value * value)
-  mul_monotonic(scaled, (top + 1) << 12, value * value)
-  prove (value << halvings) * (value << halvings) * energy == value * value * scaled by {
-    cases halvings
-  }
+  prove (value << halvings) * (value << halvings) * energy == value * value * scaled
 }

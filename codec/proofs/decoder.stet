@@ -91,14 +91,6 @@ spec fn block_of(state: State, payload: Payload?) -> Block {
 
 spec fn Player.state(self) -> State { @synthesizer.state() }
 
-proof fn same_start_has_same_payloads(a: [u8], b: [u8], count: Int) {
-  require 0 <= count, packet_bytes * count <= min(a.size, b.size)
-  require every i in 0..packet_bytes * count { a[i] == b[i] }
-  claim payloads_in(a)[..count] == payloads_in(b)[..count]
-
-  prove every n in 0..count { packet_at(a, n) == packet_at(b, n) }
-}
-
 proof fn one_more_byte(bytes: [u8], byte: u8, pending: Packet) {
   spec waiting = bytes.size % packet_bytes
 
@@ -107,17 +99,10 @@ proof fn one_more_byte(bytes: [u8], byte: u8, pending: Packet) {
 
   claim payloads_in(bytes + [byte])
     == payloads_in(bytes) + if waiting == packet_bytes - 1 { [unpack(pending)] } else { [] }
-
-  same_start_has_same_payloads(bytes, bytes + [byte], bytes.size / packet_bytes)
-  if waiting == packet_bytes - 1 {
-    prove packet_at(bytes + [byte], bytes.size / packet_bytes) == pending
-  }
 }
 
 proof fn skipping_adds_none(bytes: [u8]) {
   claim payloads_in(with_packet_skipped(bytes)) == payloads_in(bytes) + [none]
 
-  same_start_has_same_payloads(bytes, with_packet_skipped(bytes), bytes.size / packet_bytes)
-  prove packet_at(with_packet_skipped(bytes), bytes.size / packet_bytes) == [0; packet_bytes]
   prove unpack([0; packet_bytes]) is none
 }

@@ -115,7 +115,6 @@ pub proof fn segment_is_plain(
   buffer = buffer_for(said, n)
   prove middle == window_from(buffer, 0) and key == window_from(buffer, frame_samples)
   prove plain_next_segment(last, buffer) returns _
-  prove next == plain_next_segment(last, buffer)
   key_pitch = plain_pitch.estimate(key, last.pitch)
   if n == 0 {
     quantiser.silences_are_alike(

@@ -69,20 +69,6 @@ proof fn harmonic_is_plain(
   (low, high) = ((n * spacing - spacing / 2) >> bin_shift, (n * spacing + spacing / 2) >> bin_shift)
   plain_spectrum.sums_grow(each, low + 1, high + 1)
   plain_spectrum.sums_grow(each, min(high, bins - 1) + 1, high + 1)
-  prove spectrum.total_to(last_bin(u32(n - 1), u32(spacing)))
-    == plain_spectrum.sum_below(each, low + 1)
-  prove spectrum.total_to(last_bin(u32(n), u32(spacing)))
-    == plain_spectrum.sum_below(each, high + 1)
-}
-
-proof fn part_is_exact(below: Amplitude, above: Amplitude, position: u16) {
-  spec rise = Int(above) - below
-  spec part = (max(rise, -rise) * (position <<% 8)) >> 16
-
-  claim plain.between(below, above, position) == if rise < 0 { below - part } else { below + part }
-
-  multiply_both_sides(position <<% 8, 256 * Int(position % 256), max(rise, -rise))
-  mul_nonnegative(max(rise, -rise), position % 256)
 }
 
 proof fn curve_is_plain(
@@ -142,9 +128,6 @@ proof fn one_more_pair(curve: [i16; points], pair: Int, term: Int, high: Int, lo
 
   cosine_is_tabled(term, 2 * pair)
   cosine_is_tabled(term, 2 * pair + 1)
-  multiply_both_sides(a, 256 * (a >> 8) + (a & 0xff), point_cosines[pair][2 * term])
-  multiply_both_sides(b, 256 * (b >> 8) + (b & 0xff), point_cosines[pair][2 * term + 1])
-  unfold plain.correlated(curve, term, 2 * pair + 2) 2
 }
 
 spec fn angles_of(frequencies: Frequencies) -> Phases {
@@ -175,10 +158,6 @@ pub fn has_cosines(values: Basis, frequencies: Frequencies) -> Bool {
   claim if result { is_basis(values, frequencies, 1 << 30) }
 
   for pair in 0..shape_terms / 2 {
-    invariant every done in 0..pair {
-      is_pair(values.high[done], values.low[done], angles_of(frequencies), 1 << 30, done)
-    }
-
     are_right = every k in 0..2 * row_size {
       angle = warped_angles[(frequencies[k / 2] >> 22) % 512]
       256 * Int(values.high[pair][k]) + values.low[pair][k]
@@ -223,8 +202,6 @@ proof fn two_more_terms(shape: Shape, values: Basis, k: Int, pair: Int) {
     == series_in(shape, values, k, 2 * pair)
       + 256 * by_terms(values.high[pair], k, a, b)
       + by_terms(values.low[pair], k, a, b)
-
-  unfold series_in(shape, values, k, 2 * pair + 2) 2
 }
 
 proof fn series_is_plain(
@@ -245,7 +222,6 @@ proof fn series_is_plain(
   if terms > 0 {
     term = terms - 1
     series_is_plain(shape, values, frequencies, lead, k, term)
-    angle_is_plain(frequencies[k])
     prove is_pair(
       values.high[term / 2],
       values.low[term / 2],
@@ -255,10 +231,6 @@ proof fn series_is_plain(
     )
     prove value_in(values, k, term) == plain.term_sine(plain.warped(frequencies[k]), lead, term)
   }
-}
-
-proof fn angle_is_plain(frequency: Frequency) {
-  claim warped_angles[frequency >> 22] == plain.warped(frequency)
 }
 
 pub proof fn height_is_plain(shape: Shape, cosines: Basis, frequencies: Frequencies, k: Int) {

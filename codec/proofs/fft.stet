@@ -283,11 +283,6 @@ proof fn halves_turn(
   claim turned.imaginary
     == ((half + real_low * c + imaginary_low * d) >> unit_bits) + real_high * c + imaginary_high * d
   claim if low & fraction_mask > 0 { turned_by(point, twiddle, lane, 1) == turned }
-
-  multiply_both_sides(point.real, (real_high << unit_bits) + real_low, a)
-  multiply_both_sides(point.real, (real_high << unit_bits) + real_low, c)
-  multiply_both_sides(point.imaginary, (imaginary_high << unit_bits) + imaginary_low, b)
-  multiply_both_sides(point.imaginary, (imaginary_high << unit_bits) + imaginary_low, d)
 }
 
 spec fn is_joined<n>(
@@ -344,8 +339,6 @@ proof fn factors_turn(point: Point, twiddle: Twiddle, lane: Int, angle: Int, sid
   require 0 <= lane < row_size, 0 <= angle < 512, has_angle(twiddle, lane, angle)
   claim turned_by(point, twiddle, lane, side)
     == textbook.turned(point, textbook.cosine_at(angle), textbook.sine_at(angle), side)
-
-  multiply_both_sides(twiddle.to_imaginary[2 * lane], -textbook.sine_at(angle), point.real)
 }
 
 proof fn real_lane_joins<n>(
@@ -406,7 +399,6 @@ proof fn real_columns_join<n>(
       and is_column(middle, signal, first, 2 * count, count, side, sides)
   }
 
-  prove 128 / count == row_size * (8 / count)
   prove every lane in 0..row_size {
     every side in 0..2 {
       point_in(lowest, lane) == item_of(signal, row_size * first + lane, 2 * count, 0, side)
@@ -441,10 +433,7 @@ proof fn columns_join<n>(
   claim is_column(sum, signal, first, 2 * count, k, side, sides)
   claim is_column(mirrored, signal, first, 2 * count, 2 * count - k, sides - 1 - side, sides)
 
-  prove 128 / count == row_size * (8 / count)
-      and k * (128 / count) == row_size * (k * (8 / count)) by {
-    cases count
-  }
+  prove 128 / count == row_size * (8 / count) and k * (128 / count) == row_size * (k * (8 / count))
 
   prove every lane in 0..row_size {
     is_item(point_in(sum, lane), signal, row_size * first + lane, 2 * count, k, side, sides)
@@ -458,7 +447,6 @@ proof fn columns_join<n>(
         sides,
       )
   } by {
-    column_has_angle(k * (8 / count), lane)
     lane_joins(
       even,
       odd,
@@ -476,16 +464,9 @@ proof fn columns_join<n>(
   }
 }
 
-proof fn column_has_angle(n: Int, lane: Int) {
-  require 1 <= n < 8, 0 <= lane < row_size
-  claim has_angle(column_twiddle(n), lane, row_size * n)
-
-  tables_are_right(checked_tables, n, lane)
-}
-
 proof fn lane_is_paired(rows: Int, row: Int, lane: Int) {
   require rows is 1 | 2 | 4 | 8, 0 <= row < rows, 0 <= lane < row_size
-  claim is_paired(rows, row, lane) by { cases rows }
+  claim is_paired(rows, row, lane)
 
   tables_are_right(checked_tables, row, lane)
 }
@@ -521,7 +502,6 @@ proof fn rows_join<n>(
   claim is_row(low, signal, first, 2 * rows, row, side, sides)
   claim is_row(high, signal, first, 2 * rows, 2 * rows - 1 - row, sides - 1 - side, sides)
 
-  prove 128 / (row_size * rows) == 8 / rows by { cases rows }
   prove every lane in 0..row_size {
     is_item(
       point_in(low, lane),
@@ -544,8 +524,6 @@ proof fn rows_join<n>(
   } by {
     lane_is_paired(rows, row, lane)
     if row > 0 or lane > 0 {
-      prove point_in(low, lane) == point_in(sum, lane)
-        and point_in(high, lane) == point_in(mirrored, lane)
       lane_joins(
         even,
         odd,
@@ -592,8 +570,6 @@ proof fn real_rows_join<n>(
     is_row(odd, signal, first + 8 / rows, rows, 0, 0, sides)
   claim starts_rows(lowest, middle, signal, first, rows)
 
-  prove 128 / (row_size * rows) == 8 / rows and lane_items[0][0] == 0 by { cases rows }
-
   real_lane_joins(even, odd, lowest, middle, 0, signal, first, row_size * rows)
 }
 
@@ -630,22 +606,6 @@ proof fn column_becomes_row<sides>(
     are_columns(columns, signal, 0),
     is_transposed(rows, columns, side)
   claim is_row(rows[first][side], signal, first, 1, 0, side, sides)
-
-  prove every lane in 0..row_size {
-    is_item(
-      point_in(rows[first][side], lane),
-      signal,
-      first,
-      row_size,
-      lane_items[0][lane],
-      side,
-      sides,
-    )
-  } by {
-    prove lane_items[0][lane] == lane
-    prove is_column(columns[lane][side], signal, 0, row_size, lane, side, sides)
-    prove point_in(rows[first][side], lane) == point_in(columns[lane][side], first)
-  }
 }
 
 // The row and the lane that have a bin, before they're put in order.

@@ -149,12 +149,8 @@ proof fn one_more_wave(
       after[piece][k] == all.both_sums(piece, first, next_end, next_crest_end, row_size * row + k)
     }
   } by {
-    prove before[piece][k] == all.both_sums(piece, first, end, crest_end, row_size * row + k)
-    prove all.has_products(before[piece], after[piece], wave, pair, piece)
     prove after[piece][k]
       == before[piece][k] + all.products(piece, pair, wave[2 * k], wave[2 * k + 1])
-    prove wave[2 * k] == all.value(2 * pair, row_size * row + k, is_crest)
-    prove wave[2 * k + 1] == all.value(2 * pair + 1, row_size * row + k, is_crest)
     unfold all.piece_sum(piece, first, pair + 1, row_size * row + k, is_crest)
   }
 }
@@ -181,15 +177,6 @@ proof fn first_row_is_right(all: Partials, at: Int, phases: Phases, strides: Pha
   require every k in 0..row_size { strides[k] == step *% row_size +% glide *% u32(16 * k + 120) }
 
   claim all.is_at_row(at, 0, phases, strides)
-
-  prove every k in 0..row_size {
-    phases[k] == wrapped(all.angle(at, k))
-      and strides[k] == wrapped(16 * Int(step) + (16 * k + 120) * glide)
-  } by {
-    prove triangles[k] == sinusoids.triangle(k) by { cases k }
-    prove all.angle(at, k) == all.phases[at] + k * step + Int(triangles[k]) * glide
-    cases k
-  }
 }
 
 proof fn next_row_is_right(
@@ -215,17 +202,7 @@ proof fn next_row_is_right(
       and next_strides[k] == wrapped(16 * Int(all.steps[at]) + (16 * n + 120) * all.glides[at])
   } by {
     earlier = row_size * row + k
-    stride = 16 * Int(all.steps[at]) + (16 * earlier + 120) * all.glides[at]
-    prove phases[k] == wrapped(all.angle(at, earlier)) and strides[k] == wrapped(stride)
     sinusoids.one_more_row(all.phases[at], all.steps[at], all.glides[at], earlier)
-    sinusoids.wrapping_adds(all.angle(at, earlier), stride)
-    sinusoids.wrapping_adds(stride, 256 * Int(all.glides[at]))
-  }
-}
-
-spec fn Partials.has_positions(self, positions: Positions, pair: Int, row: Int) -> Bool {
-  0 <= pair < max_partials / 2 and every k in 0..2 * row_size {
-    positions[k] == wrapped(@angle(2 * pair + k % 2, row_size * row + k / 2)) >> 22
   }
 }
 
@@ -248,8 +225,6 @@ proof fn wave_is_right(
   }
 
   claim all.is_wave(wave, pair, row, false) and all.is_mask(mask, pair, row)
-
-  prove all.has_positions(positions, pair, row)
 }
 
 // Says that the masks are those of the pairs before `end`.
@@ -276,8 +251,6 @@ proof fn empty_mask_adds_nothing(
   require first <= pair, all.has_sums(sums, row, first, end, pair), all.is_mask(0, pair, row)
   claim all.has_sums(sums, row, first, end, pair + 1)
 
-  prove all.is_wave([0; 2 * row_size], pair, row, true)
-
   one_more_wave(all, sums, sums, [0; 2 * row_size], row, first, end, pair, true)
 }
 
@@ -301,16 +274,7 @@ proof fn empty_masks_are_skipped(
     if at < rows * (end - first) {
       empty_mask_adds_nothing(all, sums[at % rows], at % rows, first, end, first + at / rows)
     }
-
-    one_row_moves_on(all, sums, sums, first, end, at)
   }
-}
-
-proof fn one_row_moves_on(all: Partials, before: Sums, after: Sums, first: Int, end: Int, at: Int) {
-  require at >= 0, all.has_crests(before, first, end, at)
-  require every row in 0..rows { row == at % rows or after[row] == before[row] }
-  require all.has_sums(after[at % rows], at % rows, first, end, min(first + at / rows + 1, end))
-  claim all.has_crests(after, first, end, at + 1)
 }
 
 proof fn one_more_mask(
@@ -335,10 +299,7 @@ proof fn one_more_mask(
   claim all.has_crests(after, first, end, at + 1)
 
   (pair, row) = (first + at / rows, at % rows)
-  prove all.is_mask(crests[at], pair, row)
-  prove all.is_wave(ones, pair, row, true)
   one_more_wave(all, before[row], after[row], ones, row, first, end, pair, true)
-  one_row_moves_on(all, before, after, first, end, at)
 }
 
 // Says which of a word's masks are left: those from `next` on that aren't empty.
@@ -386,26 +347,16 @@ proof fn partial_is_shared(all: Partials, partials: [Partial], at: Int, n: Int) 
   claim total_before(partials, at + 1, n) - total_before(partials, at, n)
     == faded(all.highs[0][at], all.lows[0][at], all.highs[1][at], all.lows[1][at], n) * sine
 
-  prove partials.size == all.count
   if at < all.count {
     partial = partials[at]
     prove all.amplitude(0, at) == partial.from and all.amplitude(1, at) == partial.to
-    prove all.angle(at, n) == sinusoids.angle_at(partial.phase, partial.step, partial.glide, n)
     waves.parts_make_a_sine(wrapped(all.angle(at, n)))
     prove sine == sinusoids.sine_at(partial, n)
-    prove partials[..at + 1][..at] == partials[..at]
     prove total_before(partials, at + 1, n) - total_before(partials, at, n)
       == sinusoids.share_of(partial, n)
-    shares_are_equal(partial, all.amplitude(0, at), all.amplitude(1, at), sine, n)
   } else {
     prove all.amplitude(0, at) == 0 and all.amplitude(1, at) == 0
-    prove faded(all.highs[0][at], all.lows[0][at], all.highs[1][at], all.lows[1][at], n) == 0
   }
-}
-
-proof fn shares_are_equal(partial: Partial, from: Int, to: Int, sine: Int, n: Int) {
-  require from == partial.from, to == partial.to, sine == sinusoids.sine_at(partial, n)
-  claim sinusoids.share_of(partial, n) == (from * (frame_samples - n) + to * n) * sine
 }
 
 spec fn Partials.faded_sums(self, first: Int, end: Int, n: Int) -> Int {
@@ -429,31 +380,6 @@ proof fn piece_sum_grows(all: Partials, piece: Int, first: Int, end: Int, n: Int
       + (all.value(at + 1, n, false) + all.value(at + 1, n, true)) * all.piece(piece, at + 1)
 }
 
-proof fn fading_adds(before: [Int], after: [Int], a: [Int], b: [Int], s: Int, t: Int, n: Int) {
-  require before.size == 4, after.size == 4, a.size == 4, b.size == 4
-  require after[0] == before[0] + s * a[0] + t * b[0], after[1] == before[1] + s * a[1] + t * b[1]
-  require after[2] == before[2] + s * a[2] + t * b[2], after[3] == before[3] + s * a[3] + t * b[3]
-  claim faded(after[0], after[1], after[2], after[3], n)
-    == faded(before[0], before[1], before[2], before[3], n)
-      + faded(a[0], a[1], a[2], a[3], n) * s
-      + faded(b[0], b[1], b[2], b[3], n) * t
-}
-
-spec fn Partials.pieces(self, at: Int) -> [Int] {
-  require 0 <= at < capacity
-
-  [Int(@highs[0][at]), Int(@lows[0][at]), Int(@highs[1][at]), Int(@lows[1][at])]
-}
-
-spec fn Partials.four_sums(self, first: Int, end: Int, n: Int) -> [Int] {
-  [
-    @both_sums(0, first, end, end, n),
-    @both_sums(1, first, end, end, n),
-    @both_sums(2, first, end, end, n),
-    @both_sums(3, first, end, end, n),
-  ]
-}
-
 proof fn pairs_are_shared(all: Partials, partials: [Partial], first: Int, end: Int, n: Int) {
   require all.are(partials), 0 <= first <= end, 2 * end <= all.count + 1
   claim all.faded_sums(first, end, n)
@@ -469,15 +395,6 @@ proof fn pairs_are_shared(all: Partials, partials: [Partial], first: Int, end: I
     piece_sum_grows(all, 1, first, end, n)
     piece_sum_grows(all, 2, first, end, n)
     piece_sum_grows(all, 3, first, end, n)
-    fading_adds(
-      all.four_sums(first, end - 1, n),
-      all.four_sums(first, end, n),
-      all.pieces(at),
-      all.pieces(at + 1),
-      all.value(at, n, false) + all.value(at, n, true),
-      all.value(at + 1, n, false) + all.value(at + 1, n, true),
-      n,
-    )
   }
 }
 
@@ -495,9 +412,6 @@ proof fn batch_is_shared(
     == total_before(partials, 2 * end, n) - total_before(partials, 2 * first, n)
 
   prove all.has_sums(sums[n / row_size], n / row_size, first, end, end)
-  prove every piece in 0..4 {
-    sums[n / row_size][piece][n % row_size] == all.both_sums(piece, first, end, end, n)
-  }
 
   pairs_are_shared(all, partials, first, end, n)
 }

@@ -43,6 +43,8 @@ proof fn remainders_differ_by_change(sent: Packet, arrived: Packet, size: Int) {
 
   if size > 0 {
     remainders_differ_by_change(sent, arrived, size - 1)
+
+    // The CRC is linear, so what it notices depends on the damage alone.
     step_is_linear(
       remainder(sent, size - 1),
       remainder(arrived, size - 1),
@@ -92,7 +94,7 @@ proof fn two_bits_never_cancel(byte: u8, size: Int) {
   claim not is_from_one_bit(u16(byte) << 8, size)
 
   prove byte is 1 | 2 | 4 | 8 | 16 | 32 | 64 | 128 by bits
-  prove every k in 8..16 { not is_from_one_bit(u16(1) << k, 11) } by { cases k }
+  prove every k in 8..16 { not is_from_one_bit(u16(1) << k, 11) }
 
   fewer_bytes_allow_less(u16(byte) << 8, size, 11)
 }
@@ -168,14 +170,9 @@ proof fn change_shows_burst(sent: Packet, arrived: Packet, start: Size) {
     every k in 0..8 {
       start <= 8 * at + k < start + 16 or (sent[at] >> (7 - k)) & 1 == (arrived[at] >> (7 - k)) & 1
     }
-  } by {
-    prove start <= 8 * at + k < start + 16
-      or bit_at(arrived, 8 * at + k) == bit_at(sent, 8 * at + k)
   }
 
-  prove every at in 0..packet_bytes { first <= at < first + 3 or sent[at] == arrived[at] } by {
-    same_bits(sent[at], arrived[at])
-  }
+  prove every at in 0..packet_bytes { first <= at < first + 3 or sent[at] == arrived[at] }
 
   same_bits(sent[first], arrived[first])
   same_bits(sent[first + 1], arrived[first + 1])
@@ -188,5 +185,4 @@ proof fn change_shows_burst(sent: Packet, arrived: Packet, start: Size) {
     sent[first + 2] ^ arrived[first + 2],
     skipped,
   )
-  unfold change(sent, arrived, first + 3) 3
 }

@@ -99,22 +99,6 @@ proof fn best_is_plain(
   }
 
   claim best_lag == plain.best_lag(all, previous, longest_lag)
-
-  expected = plain.best_lag(all, previous, longest_lag)
-  if expected > 0 {
-    prove hopes[expected - shortest_lag] / lag_slots < best_score
-  }
-}
-
-proof fn peak_is_plain(all: Correlations, lag: Lag) {
-  spec peak = peak_at(lag, all[lag - 1], all[lag], all[lag + 1])
-
-  require shortest_lag < lag < longest_lag
-
-  claim (peak is none) == (plain.peak_in(all, lag) is none)
-  claim if peak is some(found) and plain.peak_in(all, lag) is some(expected) {
-    found.pitch == expected.pitch and found.height == expected.height
-  }
 }
 
 proof fn scores_as_plain(all: Correlations, lag: Lag, previous: Pitch?) {
@@ -124,8 +108,6 @@ proof fn scores_as_plain(all: Correlations, lag: Lag, previous: Pitch?) {
     some(peak) => pitch_at(all, lag) == some(peak.pitch)
       and score_at(all, lag, previous) == score_of(peak, previous)
   }
-
-  peak_is_plain(all, lag)
 }
 
 spec fn score_of(peak: Peak, previous: Pitch?) -> Int {
@@ -145,8 +127,6 @@ const checked_ranges = check_ranges()
 
 fn check_ranges() -> CheckedRanges {
   for n in 0..lag_slots * 257 {
-    invariant every done in 0..n { is_in_range(done / 257, done % 257 - 128) }
-
     if not is_in_range(n / 257, n % 257 - 128) { return CheckedRanges { are_right: false } }
   }
 
@@ -176,8 +156,6 @@ proof fn parabola_is_bounded(rise: Int, depth: Int) {
   require depth > 0, -depth <= rise <= depth
 
   claim -128 <= shift <= 128 and rise * shift / 1024 <= max(rise, -rise) / 8
-
-  angles.product_is_bounded(rise, shift, max(rise, -rise), 128)
 }
 
 proof fn peak_is_bounded(all: Correlations, slot: Int) {
@@ -195,7 +173,6 @@ proof fn peak_is_bounded(all: Correlations, slot: Int) {
       and octave_bonus(peak.pitch) <= ranges.bonuses[slot]
   }
 
-  period_is_in_range(checked_ranges, slot, 0)
   if can_peak_at(slot) and all[lag - 1] < all[lag] and all[lag] >= all[lag + 1] {
     (rise, depth) = (all[lag + 1] - all[lag - 1], 2 * all[lag] - all[lag - 1] - all[lag + 1])
     parabola_is_bounded(rise, depth)

@@ -145,7 +145,6 @@ pub proof fn harmonic_is_alike(voice: Voice, n: Int, before: Phase, after: Phase
   claim are_alike(joined(voice, n, from, to, before, after), harmonics_of(voice)[n])
 
   unfold joined(voice, n, from, to, before, after)
-  unfold joined(voice, n, from, to, phase_of(voice.from, n), phase_of(voice.to, n))
 }
 
 // The generator's number after `count` draws.
@@ -213,10 +212,6 @@ pub spec fn adds(after: [Partial], before: [Partial], more: [Partial], count: In
 
 pub proof fn none_added(before: [Partial], more: [Partial]) { claim adds(before, before, more, 0) }
 
-proof fn silence_has_no_share(partial: Partial, n: Int) {
-  claim if is_silent(partial) { share_of(partial, n) == 0 }
-}
-
 // A partial that's silent may be left out.
 pub proof fn one_added(
   after: [Partial],
@@ -228,16 +223,6 @@ pub proof fn one_added(
   require adds(after, before, more, count), 0 <= count < more.size, are_alike(partial, more[count])
   claim adds(after + [partial], before, more, count + 1)
   claim if is_silent(partial) { adds(after, before, more, count + 1) }
-
-  prove every n in 0..frame_samples {
-    total_of(after + [partial], n) == total_of(before, n) + total_of(more[..count + 1], n)
-      and (not is_silent(partial)
-        or total_of(after, n) == total_of(before, n) + total_of(more[..count + 1], n))
-  } by {
-    silence_has_no_share(partial, n)
-    silence_has_no_share(more[count], n)
-    prove (after + [partial])[..after.size] == after and more[..count + 1][..count] == more[..count]
-  }
 }
 
 pub proof fn some_added(
@@ -251,13 +236,9 @@ pub proof fn some_added(
   require every k in 0..group.size { are_alike(group[k], more[count + k]) }
   claim adds(after + group, before, more, count + group.size)
 
-  if group.size == 0 {
-    prove after + group == after
-  } else {
+  if group.size > 0 {
     last = group.size - 1
     some_added(after, before, more, count, group[..last])
-    one_added(after + group[..last], before, more, count + last, group[last])
-    prove after + group[..last] + [group[last]] == after + group
   }
 }
 
@@ -267,10 +248,7 @@ pub proof fn the_rest_are_silent(after: [Partial], before: [Partial], more: [Par
   claim adds(after, before, more, more.size)
   decreases more.size - count
 
-  if count < more.size {
-    one_added(after, before, more, count, more[count])
-    the_rest_are_silent(after, before, more, count + 1)
-  }
+  if count < more.size { the_rest_are_silent(after, before, more, count + 1) }
 }
 
 pub spec fn backward(partials: [Partial]) -> [Partial] {
@@ -288,12 +266,7 @@ proof fn ends_make_the_whole(partials: [Partial], count: Int, n: Int) {
     == total_of(partials, n)
   decreases count
 
-  if count > 0 {
-    ends_make_the_whole(partials, count - 1, n)
-    prove backward(partials)[..count][..count - 1] == backward(partials)[..count - 1]
-    prove partials[..partials.size - count + 1][..partials.size - count]
-      == partials[..partials.size - count]
-  }
+  if count > 0 { ends_make_the_whole(partials, count - 1, n) }
 }
 
 pub proof fn order_is_free(after: [Partial], before: [Partial], more: [Partial]) {
@@ -328,11 +301,6 @@ pub proof fn all_are_played(
   claim is_played(output, state, next)
 
   prove harmonics_of(old_voice(state))[..max_harmonics] == harmonics_of(old_voice(state))
-  prove harmonics_of(main_voice(state, next))[..max_harmonics]
-    == harmonics_of(main_voice(state, next))
   prove noise_of(state, next)[..noise_bands] == noise_of(state, next)
-  prove every n in 0..frame_samples { output[n] == sample_of(state, next, n) } by {
-    prove total_of(faded, n) == total_of(fading_out(state, next), n)
-    unfold sample_of(state, next, n)
-  }
+  prove every n in 0..frame_samples { output[n] == sample_of(state, next, n) }
 }

@@ -13,10 +13,6 @@ proof fn plain_blend(previous: Frame, next: Frame, blend: BlendCode) {
 
   claim mixed.shape == mixed_shape(previous, next, blend)
   claim mixed.level == mix_levels(previous.level, next.level, blend)
-
-  prove mixed == middle_frame(previous, next, blend)
-  prove mix_shapes(previous.shape, next.shape, 0) == previous.shape
-  prove mix_shapes(previous.shape, next.shape, 3) == next.shape
 }
 
 proof fn plain_errors(previous: Frame, middle: Frame, next: Frame) {
@@ -27,7 +23,6 @@ proof fn plain_errors(previous: Frame, middle: Frame, next: Frame) {
         + plain.squared_gap(mixed_shape(previous, next, blend), middle.shape, shape_terms)
   } by {
     plain_blend(previous, next, blend)
-    cases blend
   }
 }
 

@@ -50,21 +50,13 @@ pub proof fn one_more_sample(phase: Int, step: Int, glide: Int, n: Int) {
   require n >= 0
   claim angle_at(phase, step, glide, 0) == phase
   claim angle_at(phase, step, glide, n + 1) == angle_at(phase, step, glide, n) + step + n * glide
-
-  multiply_both_sides(triangle(n + 1), triangle(n) + n, glide)
 }
 
 pub proof fn one_more_row(phase: Int, step: Int, glide: Int, n: Int) {
   require n >= 0
   claim angle_at(phase, step, glide, n + 16)
     == angle_at(phase, step, glide, n) + 16 * step + (16 * n + 120) * glide
-
-  prove triangle(n + 16) == triangle(n) + 16 * n + 120 by { unfold triangle(n + 16) 16 }
-
-  multiply_both_sides(triangle(n + 16), triangle(n) + 16 * n + 120, glide)
 }
-
-pub proof fn wrapping_adds(a: Int, b: Int) { claim wrapped(a + b) == wrapped(a) +% wrapped(b) }
 
 // The plain version keeps two sums for each sample, at the first amplitudes and at the last.
 pub proof fn one_more_share(

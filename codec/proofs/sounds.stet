@@ -40,20 +40,6 @@ pub proof fn heard_below_the_limit(sound: Frame, n: Int) {
   claim n >= noise_bands
     or (n < count_of(sound, :noise)) == (frequency_of(sound, :noise, n) > limit)
   claim frequency_of(sound, :harmonic, n) > 0
-
-  spacing = frame.fundamental(sound.pitch)
-  mul_monotonic(1, n + 1, spacing)
-  if n < limit / spacing {
-    mul_monotonic(n + 1, limit / spacing, spacing)
-  } else {
-    mul_monotonic(limit / spacing + 1, n + 1, spacing)
-  }
-}
-
-pub proof fn something_is_heard(sound: Frame) {
-  claim count_of(sound, :harmonic) > 0 or count_of(sound, :noise) > 0
-
-  heard_below_the_limit(sound, 0)
 }
 
 pub spec fn is_heard(sound: Frame, kind: Kind, n: Int) -> Bool { 0 <= n < count_of(sound, kind) }
@@ -106,13 +92,6 @@ pub proof fn top_is_least(sound: Frame, limit: Int) {
   require every n in 0..count_of(sound, :harmonic) { height_of(sound, :harmonic, n) <= limit }
   require every n in 0..count_of(sound, :noise) { height_of(sound, :noise, n) <= limit }
   claim lowest_height <= top_of(sound) <= limit
-
-  something_is_heard(sound)
-  prove lowest_height <= limit by {
-    prove height_of(sound, :harmonic, 0) <= limit or height_of(sound, :noise, 0) <= limit
-  }
-
-  unfold top_of(sound)
 }
 
 pub spec fn gain_of(sound: Frame, kind: Kind, n: Int) -> Int {
@@ -142,10 +121,7 @@ pub proof fn the_rest_have_no_power(sound: Frame, kind: Kind, count: Int) {
   claim power_of(sound, kind, count) == power_of(sound, kind, count_of(sound, kind))
   decreases count
 
-  if count > count_of(sound, kind) {
-    the_rest_have_no_power(sound, kind, count - 1)
-    prove gain_of(sound, kind, count - 1) == 0
-  }
+  if count > count_of(sound, kind) { the_rest_have_no_power(sound, kind, count - 1) }
 }
 
 pub spec fn whole_power_of(sound: Frame) -> Int {
@@ -175,8 +151,6 @@ pub proof fn gain_scales(sound: Frame, kind: Kind, n: Int, gain: Int, scale: Int
     scale == scale_of(sound),
     0 <= scale <= 1 << gain_bits
   claim amplitude_of(sound, kind, n) == (gain * scale) >> gain_bits
-
-  if not is_heard(sound, kind, n) { prove gain == 0 }
 }
 
 pub spec fn phase_of(sound: Frame, n: Int) -> fixed.Phase {

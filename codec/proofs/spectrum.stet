@@ -17,7 +17,6 @@ proof fn signal_is_plain(window: Window, samples: Samples) {
 
   claim fft.flat(samples) == plain.signal_of(window)
 
-  prove every at in 0..window_samples { taper[at] == plain.taper[at] }
   prove every at in 0..window_samples { fft.flat(samples)[at] == plain.signal_of(window)[at] } by {
     prove samples[at / row_size][at % row_size] == tapered_at(window, at)
   }
@@ -71,21 +70,6 @@ proof fn sums_are_plain(
     sum_below(each, start) + sums[k] == sum_below(each, start + 2 * k + 2)
       and sum_below(each, start) + sums[k] - odd[k] == sum_below(each, start + 2 * k + 1)
   }
-
-  prove every k in 0..half_row {
-    sum_below(each, start) + sums[k] == sum_below(each, start + 2 * k + 2)
-  } by {
-    unfold sum_below(each, start + 2 * k + 2) 2
-  }
-}
-
-proof fn totals_are_plain(totals: [Total; bins], each: plain.Spectrum) {
-  require every at in 0..bins { totals[at] == sum_below(each, bin_in(at) + 1) }
-  claim every bin in u32(0)..bins {
-    totals[(bin & 0xf0) | ((bin & 1) << 3) | ((bin >> 1) & 7)] == sum_below(each, bin + 1)
-  } by {
-    prove bin_in((bin & 0xf0) | ((bin & 1) << 3) | ((bin >> 1) & 7)) == bin by bits
-  }
 }
 
 // Each bin so far is at most its lane's peak, and no peak is above all the bins.
@@ -94,17 +78,6 @@ spec fn are_peaks(peaks: Powers, each: plain.Spectrum, end: Int) -> Bool {
   end <= bins
     and (every bin in 0..end { each[bin] <= peaks[bin % row_size / 2] })
     and every k in 0..half_row { peaks[k] <= (each.max() else 0) }
-}
-
-proof fn peaks_rise(before: Powers, after: Powers, each: plain.Spectrum, row: Int) {
-  spec start = row_size * row
-
-  require 0 <= row < fft.bin_rows, are_peaks(before, each, start)
-  require every k in 0..half_row {
-    after[k] == max(before[k], max(each[start + 2 * k], each[start + 2 * k + 1]))
-  }
-
-  claim are_peaks(after, each, start + row_size)
 }
 
 proof fn peak_is_plain(peaks: Powers, each: plain.Spectrum, peak: Int) {

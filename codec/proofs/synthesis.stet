@@ -74,19 +74,6 @@ spec fn squares(gains: [LaneGain], count: Int) -> Int {
   }
 }
 
-proof fn unused_rows_are_silent(described: Frame) {
-  claim every row in 0..noise_rows {
-    (described.level > 0 and row_size * row < count_of(described, :harmonic))
-      or (are_amplitudes([0; row_size], described, :harmonic, row)
-        and are_phases([0; row_size], described, row))
-  }
-
-  claim every row in 0..noise_rows {
-    (described.level > 0 and row_size * row < count_of(described, :noise))
-      or are_amplitudes([0; row_size], described, :noise, row)
-  }
-}
-
 proof fn harmonics_are_right(
   described: Frame,
   row: Int,
@@ -116,9 +103,7 @@ proof fn harmonics_are_right(
     heights[k] == row_height(described, :harmonic, n)
       and (not is_heard(described, :harmonic, n) or phases[k] == phase_of(described, n))
   } by {
-    sounds.heard_below_the_limit(described, row_size * row + k)
     if is_heard(described, :harmonic, row_size * row + k) {
-      prove frequencies[k] == sounds.frequency_of(described, :harmonic, row_size * row + k)
       envelope.height_is_plain(described.shape, cosines, frequencies, k)
     }
   }
@@ -155,9 +140,7 @@ fn check_bands() -> CheckedBands {
 
 proof fn bands_count_down(row: Int, k: Int) {
   require 0 <= row < noise_rows, 0 <= k < row_size, row_size * row + k < noise_bands
-  claim bands[row].lowest_steps[k] == band_width * (noise_bands - 1 - row_size * row - k) by {
-    cases row
-  }
+  claim bands[row].lowest_steps[k] == band_width * (noise_bands - 1 - row_size * row - k)
 }
 
 proof fn noise_is_right(checked: CheckedBands, described: Frame, row: Int, heights: Heights) {
@@ -174,8 +157,6 @@ proof fn noise_is_right(checked: CheckedBands, described: Frame, row: Int, heigh
     heights[k] == row_height(described, :noise, row_size * row + k)
   } by {
     if is_heard(described, :noise, row_size * row + k) {
-      bands_count_down(row, k)
-      prove middles_of(row)[k] == sounds.frequency_of(described, :noise, row_size * row + k)
       envelope.height_is_plain(described.shape, band_cosines[row], middles_of(row), k)
     }
   }
@@ -203,21 +184,11 @@ proof fn highest_is_top(described: Frame, heights: [Heights], voiced_rows: Int, 
   prove every n in 0..count_of(described, :harmonic) {
     height_of(described, :harmonic, n) <= top
   } by {
-    prove are_heights(heights[n / row_size], described, :harmonic, n / row_size)
     prove heights[n / row_size][n % row_size] == row_height(described, :harmonic, n)
   }
 
   prove every n in 0..count_of(described, :noise) { height_of(described, :noise, n) <= top } by {
     prove are_heights(heights[voiced_rows + n / row_size], described, :noise, n / row_size)
-    prove heights[voiced_rows + n / row_size][n % row_size] == row_height(described, :noise, n)
-  }
-
-  sounds.top_is_least(described, top)
-  prove every row in 0..heights.size {
-    every k in 0..row_size { heights[row][k] <= sounds.top_of(described) }
-  } by {
-    prove heights[row][k]
-      == row_height(described, kind_in(row, voiced_rows), row_size * row_in(row, voiced_rows) + k)
   }
 }
 
@@ -236,28 +207,8 @@ proof fn gains_are_right(
     == power_of(described, kind, row_size * row) + squares(gains, row_size)
 
   prove every k in 0..row_size { gains[k] == gain_of(described, kind, row_size * row + k) } by {
-    prove heights[k] == row_height(described, kind, row_size * row + k)
-    prove heights[k] <= top
     fixed.lanes_attenuate_alike((top - heights[k]).abs())
   }
-
-  squares_are_powers(described, kind, row_size * row, gains, row_size)
-}
-
-proof fn squares_are_powers(
-  described: Frame,
-  kind: Kind,
-  start: Int,
-  gains: [LaneGain],
-  count: Int,
-) {
-  require start >= 0,
-    0 <= count <= gains.size,
-    every k in 0..count { gains[k] == gain_of(described, kind, start + k) }
-  claim power_of(described, kind, start + count)
-    == power_of(described, kind, start) + squares(gains, count)
-
-  if count > 0 { squares_are_powers(described, kind, start, gains, count - 1) }
 }
 
 proof fn power_gives_scale(described: Frame, voiced_rows: Int, used_rows: Int, power: Int) {
@@ -271,7 +222,6 @@ proof fn power_gives_scale(described: Frame, voiced_rows: Int, used_rows: Int, p
   sounds.the_rest_have_no_power(described, :harmonic, row_size * voiced_rows)
   sounds.the_rest_have_no_power(described, :noise, row_size * (used_rows - voiced_rows))
   prove power == sounds.whole_power_of(described)
-  prove vectors.floor_root(power) == fixed.root(power)
 }
 
 proof fn gains_scale(
@@ -285,12 +235,6 @@ proof fn gains_scale(
     are_gains(gains, described, kind, row),
     scale == sounds.scale_of(described)
   claim are_amplitudes(scaled(gains, scale), described, kind, row)
-
-  prove every k in 0..row_size {
-    scaled(gains, scale)[k] == amplitude_of(described, kind, row_size * row + k)
-  } by {
-    sounds.gain_scales(described, kind, row_size * row + k, gains[k], scale)
-  }
 }
 
 pub spec fn Synthesizer.state(self) -> State {
@@ -363,22 +307,8 @@ proof fn harmonics_are_alike(
       and are_phases(from.phases[row], voice.from, row)
     prove are_amplitudes(to.harmonics[row], voice.to, :harmonic, row)
       and are_phases(to.phases[row], voice.to, row)
-    prove group.from[k] == playing.first_amplitude(voice, row_size * row + k)
-    prove group.to[k] == playing.last_amplitude(voice, row_size * row + k)
     playing.harmonic_is_alike(voice, row_size * row + k, from.phases[row][k], to.phases[row][k])
   }
-}
-
-proof fn the_last_harmonics_are_silent(
-  voice: Voice,
-  from: Sound,
-  to: Sound,
-  ends: Ends,
-  count: Int,
-) {
-  require is_voice(voice, from, to, ends, voice.cycle),
-    count == max(from.harmonic_count, to.harmonic_count)
-  claim every n in count..max_harmonics { playing.is_silent(harmonics_of(voice)[n]) }
 }
 
 // Band n's factor and term do the work of all the draws up to its own.
@@ -391,8 +321,6 @@ proof fn draws_are_skipped(random: u32, n: Int) {
     draws_are_skipped(random, n + 1)
     jumps_grow(n)
     one_more_draw(random, factor_of(n + 1), term_of(n + 1))
-  } else {
-    unfold playing.drawn(random, 1) 2
   }
 }
 
@@ -411,9 +339,7 @@ spec fn term_of(n: Int) -> u32 {
 proof fn jumps_grow(n: Int) {
   require 0 <= n < noise_bands - 1
   claim factor_of(n) == factor_of(n + 1) *% 1_664_525
-      and term_of(n) == term_of(n + 1) *% 1_664_525 +% 1_013_904_223 by {
-    cases n
-  }
+    and term_of(n) == term_of(n + 1) *% 1_664_525 +% 1_013_904_223
 }
 
 proof fn one_more_draw(random: u32, factor: u32, term: u32) {
@@ -434,7 +360,6 @@ proof fn step_is_right(state: State, row: Int, k: Int, random: u32, step: Phase)
   if row_size * row + k < noise_bands {
     draws_are_skipped(state.random, row_size * row + k)
     bands_count_down(row, k)
-    prove random == playing.drawn(state.random, noise_bands - row_size * row - k)
   }
 }
 
@@ -449,14 +374,6 @@ spec fn are_noise_phases(phases: [Phase; row_size], all: [Phase; noise_bands], r
 proof fn rows_are_lowest_first(rows: [[Phase; row_size]; noise_rows], all: [Phase; noise_bands]) {
   require every row in 0..noise_rows { are_noise_phases(rows[row], all, row) }
   claim lowest_first(rows) == all
-
-  prove every band in 0..noise_bands { lowest_first(rows)[band] == all[band] } by {
-    prove are_noise_phases(
-      rows[(noise_bands - 1 - band) / row_size],
-      all,
-      (noise_bands - 1 - band) / row_size,
-    )
-  }
 }
 
 proof fn phases_move_on(state: State, row: Int, group: Group, phases: [Phase; row_size]) {
@@ -485,8 +402,6 @@ proof fn bands_are_alike(
   claim every k in 0..size { group.first(size)[k] == noise[row_size * row + k] } by {
     prove are_amplitudes(group.from, state.last, :noise, row)
       and are_amplitudes(group.to, next.frame, :noise, row)
-    prove group.partial(k)
-      == playing.noise_in(state, next.frame, noise_bands - 1 - row_size * row - k)
   }
 }
 

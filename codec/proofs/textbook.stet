@@ -61,10 +61,6 @@ pub proof fn halves_join(signal: [Int], first: Int, half: Int, k: Int) {
 
   claim bin_of(signal, first, 2 * half, k) == plus(even, odd)
   claim bin_of(signal, first, 2 * half, half + k) == minus(even, odd)
-
-  prove 512 / (2 * half) == stride and 0 <= k * stride < 256
-  unfold bin_of(signal, first, 2 * half, k)
-  unfold bin_of(signal, first, 2 * half, half + k)
 }
 
 pub spec fn power_of(signal: [Int], bin: Int) -> Int {
@@ -108,16 +104,6 @@ proof fn turn_is_mirrored(point: Point, angle: Int) {
     == Point { real: -mirrored.real, imaginary: mirrored.imaginary }
 
   prove is_mirrored(u8(angle))
-  multiply_both_sides(cosine_at(256 - angle), -cosine_at(angle), point.real)
-  multiply_both_sides(cosine_at(256 - angle), -cosine_at(angle), point.imaginary)
-}
-
-proof fn right_angles_are_exact(point: Point) {
-  claim turned(point, cosine_at(0), sine_at(0), 0) == point
-  claim turned(point, cosine_at(128), sine_at(128), 0)
-    == Point { real: point.imaginary, imaginary: -point.real }
-
-  prove cosine_at(0) == 32768 and sine_at(0) == 0 and cosine_at(128) == 0 and sine_at(128) == 32768
 }
 
 pub proof fn two_bins_are_real(signal: [Int], first: Int, half: Int) {
@@ -127,7 +113,6 @@ pub proof fn two_bins_are_real(signal: [Int], first: Int, half: Int) {
   decreases half
 
   halves_join(signal, first, half, 0)
-  right_angles_are_exact(bin_of(signal, first + 256 / half, half, 0))
   if half > 1 {
     two_bins_are_real(signal, first, half / 2)
     two_bins_are_real(signal, first + 256 / half, half / 2)
@@ -138,9 +123,6 @@ pub proof fn two_samples_join(signal: [Int], first: Int, side: Int) {
   spec (a, b) = (item(signal, first), item(signal, first + 256))
 
   claim item_of(signal, first, 1, 0, side) == Point { real: a + b, imaginary: a - b }
-
-  halves_join(signal, first, 1, 0)
-  right_angles_are_exact(bin_of(signal, first + 256, 1, 0))
 }
 
 pub proof fn real_bins_join(signal: [Int], first: Int, count: Int, side: Int) {
@@ -155,13 +137,11 @@ pub proof fn real_bins_join(signal: [Int], first: Int, count: Int, side: Int) {
     == Point { real: even.imaginary, imaginary: -odd.imaginary }
 
   second = first + 128 / count
-  prove 256 / (2 * count) == 128 / count and count * (128 / count) == 128 by { cases count }
+  prove 256 / (2 * count) == 128 / count and count * (128 / count) == 128
   halves_join(signal, first, 2 * count, 0)
   halves_join(signal, first, 2 * count, count)
   two_bins_are_real(signal, first, count)
   two_bins_are_real(signal, second, count)
-  right_angles_are_exact(bin_of(signal, second, 2 * count, 0))
-  right_angles_are_exact(bin_of(signal, second, 2 * count, count))
 }
 
 pub proof fn items_join(signal: [Int], first: Int, count: Int, k: Int, side: Int) {
@@ -180,10 +160,8 @@ pub proof fn items_join(signal: [Int], first: Int, count: Int, k: Int, side: Int
   claim item_of(signal, first, 2 * count, 2 * count - k, 1 - side) == conjugate(minus(even, odd))
 
   prove 256 / (2 * count) == 128 / count
-      and 0 < angle < 128
-      and (2 * count - k) * (128 / count) == 256 - angle by {
-    cases count
-  }
+    and 0 < angle < 128
+    and (2 * count - k) * (128 / count) == 256 - angle
 
   if side == 0 {
     halves_join(signal, first, 2 * count, k)

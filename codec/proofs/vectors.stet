@@ -40,9 +40,6 @@ pub proof fn one_more_term(a: [Int], b: [Int], i: Int, j: Int, n: Int) {
 pub proof fn one_more_pair(xs: [Int], i: Int, j: Int, n: Int) {
   require n >= 0
   claim dot(xs, xs, i, j, n + 2) == dot(xs, xs, i, j, n) + pair(xs, i + n, j + n)
-
-  one_more_term(xs, xs, i, j, n)
-  one_more_term(xs, xs, i, j, n + 1)
 }
 
 pub proof fn dots_join(a: [Int], b: [Int], i: Int, j: Int, m: Int, n: Int) {
@@ -50,11 +47,7 @@ pub proof fn dots_join(a: [Int], b: [Int], i: Int, j: Int, m: Int, n: Int) {
   claim dot(a, b, i, j, m + n) == dot(a, b, i, j, m) + dot(a, b, i + m, j + m, n)
   decreases n
 
-  if n > 0 {
-    dots_join(a, b, i, j, m, n - 1)
-    one_more_term(a, b, i, j, m + n - 1)
-    one_more_term(a, b, i + m, j + m, n - 1)
-  }
+  if n > 0 { dots_join(a, b, i, j, m, n - 1) }
 }
 
 pub proof fn dot_is_symmetric(a: [Int], b: [Int], i: Int, j: Int, n: Int) {
@@ -79,13 +72,7 @@ pub proof fn dot_scales(
   claim dot(scaled, scaled, i, j, n) == factor * factor * dot(xs, xs, skipped + i, skipped + j, n)
   decreases n
 
-  if n > 0 {
-    dot_scales(scaled, xs, factor, skipped, i, j, n - 1)
-    one_more_term(scaled, scaled, i, j, n - 1)
-    one_more_term(xs, xs, skipped + i, skipped + j, n - 1)
-    prove item(scaled, i + n - 1) == factor * item(xs, skipped + i + n - 1)
-    prove item(scaled, j + n - 1) == factor * item(xs, skipped + j + n - 1)
-  }
+  if n > 0 { dot_scales(scaled, xs, factor, skipped, i, j, n - 1) }
 }
 
 pub proof fn energy_is_bounded(xs: [Int], i: Int, n: Int, limit: Int) {
@@ -93,10 +80,5 @@ pub proof fn energy_is_bounded(xs: [Int], i: Int, n: Int, limit: Int) {
   claim 0 <= dot(xs, xs, i, i, n) <= n * (limit * limit)
   decreases n
 
-  if n > 0 {
-    x = item(xs, i + n - 1)
-    energy_is_bounded(xs, i, n - 1, limit)
-    one_more_term(xs, xs, i, i, n - 1)
-    mul_nonnegative(limit - x, limit + x)
-  }
+  if n > 0 { energy_is_bounded(xs, i, n - 1, limit) }
 }

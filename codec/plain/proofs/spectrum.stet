@@ -161,9 +161,6 @@ proof fn samples_are_transforms(samples: [Int], signal: Signal) {
 proof fn bins_are_in_order(samples: [Int], signal: Signal, k: Int) {
   require signal.is_transform(samples, stages), 0 <= k < bins
   claim signal.point(u16(k)) == textbook.bin_of(samples, 0, points, k)
-
-  position_is_reversed(u16(k))
-  prove signal.point(u16(k)) == expected(samples, u16(k), stages)
 }
 
 pub proof fn sums_grow(spectrum: Spectrum, low: Int, high: Int) {
