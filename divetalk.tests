@@ -1,3 +1,4 @@
+import codec
 import crc
 import math { tau }
 import random
@@ -42,6 +43,19 @@ test "any bytes decode to 80 ms for each packet or part of one" (bytes: List<u8>
 
 fn decibels(samples: [i16]) -> F64 {
   10.0 * (F64(samples.sum(sample => Int(sample) * sample) + 1) / F64(samples.size)).log10()
+}
+
+test "a wrong packet that passes its check in stormy water doesn't blast the ear" {
+  set_time_limit(120s)
+  var channel = water.Channel.new(water.stormy, seed: 21511)
+  arrived = channel.carry(encode(speech.talk(:tenor, 160_000, seed: 1).samples))
+  expect codec.hex(arrived[118 * packet_bytes..119 * packet_bytes]) == "9432841a02ccfce35c226d2d"
+
+  // As it arrived, it and the fade after it would be 79 and 85 dB. The talk's loudest block is 71.
+  heard = decode(arrived)
+  expect not heard.concealed.has(118) and heard.concealed.has(119)
+  levels = heard.samples.chunks(packet_samples).map(block => decibels(block).round())
+  expect levels[118..120] == [65.0, 71.0]
 }
 
 test "a sound comes out when it went in" {
