@@ -2,12 +2,15 @@
 
 must not panic
 
-part proofs/decoder
+part proofs/decoder, proofs/loudness
 
 import ./fixed { octave }
 import ./frame { Frame, frame_samples, packet_samples, silence }
-import ./packet { Packet, Payload, packet_bytes, unpack }
+import ./packet { Packet, Payload, Segment, packet_bytes, unpack }
 import ./plain/quantiser as plain_quantiser
+import ./proofs/limit {
+  as_played, confirmed_in, has_damage, level_of, limit_in, passed_levels, sent_at_most,
+}
 import ./proofs/playing { State }
 import ./quantiser { key_frame, middle_frame }
 import ./synthesis { Synthesizer }
@@ -23,7 +26,10 @@ pub spec fn blocks_for(bytes: [u8]) -> [Block] {
     result[n].is_concealed == (unpack(packet_at(bytes, n)) is none)
   }
 
-  blocks_of(payloads_in(bytes))
+  // Nothing is held back in a stream with no concealed packet.
+  claim if not has_damage(payloads_in(bytes)) { result == blocks_of(payloads_in(bytes)) }
+
+  blocks_of(as_played(payloads_in(bytes)))
 }
 
 // The same, and then a concealed one if the stream ends inside a packet.
@@ -49,7 +55,7 @@ pub type Decoder {
   // The state depends on the bytes alone, and not on the calls that brought them.
   claim @waiting == @received.size % packet_bytes
   claim every i in 0..@waiting { @pending[i] == @received[@received.size - @waiting + i] }
-  claim @player.state() == state_after(payloads_in(@received))
+  claim @player.state() == state_after(as_played(payloads_in(@received)))
   claim @player.last == @player.state().last
 
 // What one packet's sound needs of the last one's.
@@ -119,7 +125,7 @@ pub fn Decoder.finish<E>(edit self, play: fn(Block) fails E) fails E {
 
 fn Decoder.add(edit self, byte: u8) -> Block? {
   // A packet is concealed exactly if it fails its check. One that passes ends on the frame that
-  // was sent, whatever came before it.
+  // was sent, whatever came before it, except that after damage its level is held to the limit.
   spec arrived = old @pending[..packet_bytes - 1] + [byte]
 
   claim (result is not none) == (old @waiting == packet_bytes - 1)
@@ -128,7 +134,14 @@ fn Decoder.add(edit self, byte: u8) -> Block? {
   }
 
   claim if result is not none and unpack(@pending) is some(payload) {
-    @player.last == key_frame(payload.second)
+    stream = payloads_in(@received)
+    @player.last == key_frame(
+      if has_damage(stream) {
+        sent_at_most(payload.second, limit_in(stream))
+      } else {
+        payload.second
+      }
+    )
   }
 
   claim @received == old @received + [byte]

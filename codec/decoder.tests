@@ -1,5 +1,5 @@
 import ./helpers { root_mean_square, window_at }
-import ./packet { Segment, pack }
+import ./packet { pack }
 import ./pitch
 
 const vowel = Segment {
@@ -116,4 +116,42 @@ test "finishing leaves a new decoder" {
   decoder.finish(_ => {})
   decoder.push(intact, block => blocks.push(block))
   expect blocks == decoded(intact)
+}
+
+// What a packet's segments carry, or none if it's concealed.
+type Arrival = Payload?
+
+// The blocks for these packets when nothing is held back.
+fn played_as_sent(stream: [Arrival]) -> List<Block> {
+  var player = Player {}, blocks = List<Block>()
+  for payload in stream { blocks.push(player.block_for(payload)) }
+  blocks
+}
+
+fn bytes_for(stream: [Arrival]) -> List<u8> {
+  stream.flat_map(arrival => if arrival is some(payload) { pack(payload).list() } else { damaged })
+}
+
+// A slow model of the limit, which works each packet's out afresh from all those up to it.
+fn held_back(stream: [Arrival]) -> List<Arrival> {
+  List.filled_by(stream.size, n => {
+    payload = try stream[n]
+    if not stream[..n].has(none) { return payload }
+    levels =
+      stream[..n + 1].filter_map(each => each.map(it => max(it.first.level, it.second.level)))
+    confirmed = List.filled_by(levels.size - 1, i => min(levels[i], levels[i + 1])).max() else 0
+    limit = max(confirmed + 2, 16)
+    Payload {
+      first: Segment { ..payload.first, level: min(payload.first.level, limit) },
+      second: Segment { ..payload.second, level: min(payload.second.level, limit) },
+    }
+  })
+}
+
+test "any packets are played within the limit, in any pieces" (
+  stream: [Arrival; 8],
+  sizes: [u8; 6],
+) {
+  expect decoded(bytes_for(stream), sizes.map(size => size % 30))
+    == played_as_sent(held_back(stream))
 }

@@ -1,0 +1,111 @@
+// How loud the frames behind `blocks_for` can be, which is what the limit is for.
+
+part of decoder
+
+// The frame that's playing once this stream has come.
+spec fn frame_after(stream: [Payload?]) -> Frame { state_after(as_played(stream)).last }
+
+// The four frames that are played for the stream's newest packet, blends and fades included.
+spec fn newest_frames(stream: [Payload?]) -> [Frame; 4] {
+  require stream.size > 0
+
+  frames_for(frame_after(stream[..stream.size - 1]), as_played(stream)[stream.size - 1])
+}
+
+// The level of a frame that's sent with this code.
+spec fn level_for(code: Int) -> Int {
+  claim every segment: Segment {
+    if segment.level == code and code > 0 { plain_quantiser.key_frame(segment).level == result }
+  }
+
+  frame.highest_level - 102 * (31 - code)
+}
+
+// After damage, no frame rises above the limit. One can only be above it on the way down from a
+// louder sound that was already playing, and no later than a good packet's first frame.
+pub proof fn nothing_rises_above_the_limit(stream: [Payload?]) {
+  require has_damage(stream)
+
+  spec limit = level_for(limit_in(stream))
+  spec playing = frame_after(stream[..stream.size - 1]).level
+
+  claim every next in newest_frames(stream) { next.level <= max(limit, playing) }
+  claim if stream[stream.size - 1] is not none {
+    every i in 1..4 { newest_frames(stream)[i].level <= limit }
+  }
+}
+
+// The harm to rule out. If one wrong packet comes after damage, then whatever it holds, nothing is
+// played more than two steps above the loudest of the others, or above level 16 if that's higher.
+pub proof fn one_wrong_packet_cannot_blast(stream: [Payload?], wrong: Size, loudest: Size) {
+  require wrong < stream.size,
+    has_damage(stream[..wrong]),
+    others_are_within(stream, wrong, loudest)
+
+  claim every next in newest_frames(stream) { next.level <= level_for(max(loudest + 2, 16)) }
+
+  stays_quiet(stream, wrong, loudest)
+}
+
+spec fn others_are_within(stream: [Payload?], wrong: Int, loudest: Int) -> Bool {
+  every n in 0..stream.size {
+    if n != wrong and stream[n] is some(payload) { level_of(payload) <= loudest }
+  }
+}
+
+// The same for a stream of any length, even one that stops short of the wrong packet.
+proof fn stays_quiet(stream: [Payload?], wrong: Size, loudest: Size) {
+  spec most = level_for(max(loudest + 2, 16))
+
+  require others_are_within(stream, wrong, loudest)
+  require stream.size <= wrong or has_damage(stream[..wrong])
+
+  claim frame_after(stream).level <= most
+  claim if stream.size > 0 {
+    every next in newest_frames(stream) { next.level <= most }
+  }
+
+  if stream.size > 0 {
+    stays_quiet(stream[..stream.size - 1], wrong, loudest)
+    one_packet_confirms_nothing(stream, wrong, loudest)
+  }
+}
+
+proof fn one_packet_confirms_nothing(stream: [Payload?], wrong: Size, loudest: Size) {
+  spec levels = passed_levels(stream)
+
+  require others_are_within(stream, wrong, loudest)
+
+  claim confirmed_in(levels) <= loudest
+  claim if stream.size <= wrong {
+    every level in levels { level <= loudest }
+  }
+
+  if stream.size > 0 {
+    one_packet_confirms_nothing(stream[..stream.size - 1], wrong, loudest)
+  }
+}
+
+// The opposite harm is a shout that's never heard. A packet is played as it was sent if the last
+// one that passed was nearly as loud, however many were lost in between.
+pub proof fn a_shout_comes_through(stream: [Payload?], earlier: Size) {
+  require earlier < stream.size - 1
+  require every n in earlier + 1..stream.size - 1 { stream[n] is none }
+  require stream[earlier] is some(start)
+    and stream[stream.size - 1] is some(newest)
+    and level_of(newest) <= level_of(start) + 2
+
+  claim as_played(stream)[stream.size - 1] == stream[stream.size - 1]
+
+  losses_keep_the_last_level(stream[..stream.size - 1], earlier)
+}
+
+proof fn losses_keep_the_last_level(stream: [Payload?], earlier: Size) {
+  require earlier < stream.size, every n in earlier + 1..stream.size { stream[n] is none }
+
+  claim if stream[earlier] is some(start) { passed_levels(stream).last() == level_of(start) }
+
+  if earlier < stream.size - 1 {
+    losses_keep_the_last_level(stream[..stream.size - 1], earlier)
+  }
+}
