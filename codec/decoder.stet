@@ -6,10 +6,12 @@ part proofs/decoder, proofs/loudness
 
 import ./fixed { octave }
 import ./frame { Frame, frame_samples, packet_samples, silence }
+import ./limiter { Limiter }
 import ./packet { Packet, Payload, Segment, packet_bytes, unpack }
 import ./plain/quantiser as plain_quantiser
 import ./proofs/limit {
-  as_played, confirmed_in, has_damage, level_of, limit_in, passed_levels, sent_at_most,
+  as_played, confirmed_in, has_damage, level_of, limit_in, newest_as_played, passed_levels,
+  sent_at_most,
 }
 import ./proofs/playing { State }
 import ./quantiser { key_frame, middle_frame }
@@ -47,6 +49,7 @@ pub type Decoder {
   pending: Packet = [0; packet_bytes],
   // How many bytes of the next packet have come.
   pub readonly waiting: Size = 0,
+  limiter: Limiter = Limiter.new(),
   player: Player = Player {},
   // Every byte so far, apart from packets that a failed `play` left out. A packet that was skipped
   // counts as 12 zeros, which fail their check.
@@ -55,6 +58,7 @@ pub type Decoder {
   // The state depends on the bytes alone, and not on the calls that brought them.
   claim @waiting == @received.size % packet_bytes
   claim every i in 0..@waiting { @pending[i] == @received[@received.size - @waiting + i] }
+  claim @limiter.stream == payloads_in(@received)
   claim @player.state() == state_after(as_played(payloads_in(@received)))
   claim @player.last == @player.state().last
 
@@ -109,8 +113,9 @@ pub fn Decoder.skip_packet(edit self) -> Block {
   claim blocks_for(@received) == blocks_for(old @received) + [result] and result.is_concealed
 
   proof skipping_adds_none(@received)
+  proof one_more_packet(payloads_in(@received), none)
   (@waiting, @received) = (0, proof_only(with_packet_skipped(@received)))
-  @player.block_for(none)
+  @player.block_for(@limiter.admit(none))
 }
 
 // Ends the stream, and conceals its last packet if that was cut short. The decoder is then as good
@@ -150,10 +155,11 @@ fn Decoder.add(edit self, byte: u8) -> Block? {
 
   @pending[@waiting] = byte
   proof one_more_byte(@received, byte, @pending)
+  proof one_more_packet(payloads_in(@received), unpack(@pending))
   @received = proof_only(@received + [byte])
   @waiting = (@waiting + 1) % packet_bytes
   if @waiting > 0 { return none }
-  @player.block_for(unpack(@pending))
+  @player.block_for(@limiter.admit(unpack(@pending)))
 }
 
 fn Player.block_for(edit self, payload: Payload?) -> Block {

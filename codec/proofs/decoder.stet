@@ -28,6 +28,8 @@ spec fn state_after(payloads: [Payload?]) -> State {
 }
 
 spec fn blocks_of(payloads: [Payload?]) -> [Block] {
+  opaque
+
   claim result.size == payloads.size
   claim every n in 0..result.size { result[n].is_concealed == (payloads[n] is none) }
 
@@ -105,4 +107,16 @@ proof fn skipping_adds_none(bytes: [u8]) {
   claim payloads_in(with_packet_skipped(bytes)) == payloads_in(bytes) + [none]
 
   prove unpack([0; packet_bytes]) is none
+}
+
+proof fn one_more_packet(stream: [Payload?], arrived: Payload?) {
+  spec played = as_played(stream)
+  spec newest = newest_as_played(stream + [arrived])
+  spec state = state_after(played)
+
+  claim blocks_of(as_played(stream + [arrived])) == blocks_of(played) + [block_of(state, newest)]
+  claim state_after(as_played(stream + [arrived]))
+    == state_at(state, frames_for(state.last, newest), 4)
+
+  prove as_played(stream + [arrived]) == played + [newest]
 }

@@ -37,6 +37,8 @@ pub spec fn sent_at_most(segment: Segment, limit: Int) -> Segment {
 
 // What the stream's newest packet is played as.
 pub spec fn newest_as_played(stream: [Payload?]) -> Payload? {
+  opaque
+
   require stream.size > 0
 
   payload = try stream[stream.size - 1]
@@ -49,6 +51,8 @@ pub spec fn newest_as_played(stream: [Payload?]) -> Payload? {
 
 // What each packet is played as, which depends on no later one.
 pub spec fn as_played(stream: [Payload?]) -> [Payload?] {
+  opaque
+
   claim result.size == stream.size
   claim every n in 0..stream.size { (result[n] is none) == (stream[n] is none) }
   claim if not has_damage(stream) { result == stream }
