@@ -1,3 +1,6 @@
+import ../speech
+import ../water
+import ./encoder
 import ./helpers { root_mean_square, window_at }
 import ./packet { pack }
 import ./pitch
@@ -154,4 +157,102 @@ test "any packets are played within the limit, in any pieces" (
 ) {
   expect decoded(bytes_for(stream), sizes.map(size => size % 30))
     == played_as_sent(held_back(stream))
+}
+
+// Reads a stream such as "20 10,31 X". A number is a packet with both segments at that level, a
+// pair gives each its own, and X fails its check. The other codes are those of `codes`.
+fn stream_of(
+  words: Str,
+  codes: Payload = Payload { first: vowel, second: vowel },
+) -> List<Arrival> {
+  words.words().map(word => {
+    if word == "X" { return none }
+    (first, second) = word.cut(',')
+    Payload {
+      first: at_level(codes.first, first),
+      second: at_level(codes.second, second else first),
+    }
+  })
+}
+
+fn at_level(segment: Segment, word: Str) -> Segment {
+  Segment { ..segment, level: u8(word.to_int() else panic("a level is a number")) }
+}
+
+// Each is a stream as it arrives, and as it's played.
+const limit_cases: List<(Text, Text)> = [
+  // Nothing is held back until a packet has been concealed.
+  ("5 31 0 31", "5 31 0 31"),
+  ("5 31 X 0 31", "5 31 X 0 16"),
+  // The limit is two above the confirmed level, and each segment is held to it by itself.
+  ("20 20 X 10,31 X 20", "20 20 X 10,22 X 20"),
+  ("20 20 X 22", "20 20 X 22"),
+  ("20 20 X 23", "20 20 X 22"),
+  ("20,3 3,20 X 0 0 31", "20,3 3,20 X 0 0 22"),
+  // A real shout comes through, but one wrong packet doesn't open the way for another.
+  ("20 20 X 31 X 31 31", "20 20 X 22 X 31 31"),
+  ("20 20 X 31 20 31", "20 20 X 22 20 22"),
+  // The limit is never below 16.
+  ("X 31", "X 16"),
+  ("X 0 0 16", "X 0 0 16"),
+]
+
+test "a segment above the limit is played as if it had been sent at the limit" {
+  (arrived, played) = each(limit_cases)
+  expect decoded(bytes_for(stream_of(arrived))) == played_as_sent(stream_of(played))
+}
+
+test "a segment that's held back keeps its other codes" (codes: Payload, choice: u8) {
+  (arrived, played) = limit_cases[choice % limit_cases.size]
+  expect decoded(bytes_for(stream_of(arrived, codes))) == played_as_sent(stream_of(played, codes))
+}
+
+test "a skipped packet starts the limit as a damaged one does" {
+  (arrived, played) = each(limit_cases)
+  var decoder = Decoder.new(), blocks = List<Block>()
+  for arrival in stream_of(arrived) {
+    if arrival is some(payload) {
+      decoder.push(pack(payload), block => blocks.push(block))
+    } else {
+      blocks.push(decoder.skip_packet())
+    }
+  }
+
+  expect blocks == played_as_sent(stream_of(played))
+}
+
+test "finishing forgets the damage, the confirmed level and the last packet's level" {
+  (earlier, arrived, played) = each(("25 25 X", "31", "31"), ("25 25", "X 31", "X 16"))
+  var decoder = Decoder.new(), blocks = List<Block>()
+  decoder.push(bytes_for(stream_of(earlier)), _ => {})
+  decoder.finish(_ => {})
+  decoder.push(bytes_for(stream_of(arrived)), block => blocks.push(block))
+  expect blocks == played_as_sent(stream_of(played))
+}
+
+test "the packet whose play failed counts toward the limit, and those left out don't" {
+  (refused, later, played) =
+    each(("20 X", "31", "20 31"), ("20 31 31", "X 31", "20 X 22"), ("X 31 31", "31", "X 16"))
+
+  var decoder = Decoder.new(), blocks = List<Block>()
+  expect decoder.push(bytes_for(stream_of(refused)), _ => fail SpeakerBusy {}) fails SpeakerBusy {}
+  decoder.push(bytes_for(stream_of(later)), block => blocks.push(block))
+  expect blocks == played_as_sent(stream_of(played))[1..]
+}
+
+test "the wrong packet of a stormy dive is played with the levels 12 and 25" {
+  set_time_limit(120s)
+  var channel = water.Channel.new(water.stormy, seed: 21511)
+  sent = encoder.encode_whole(speech.talk(:tenor, 160_000, seed: 1).samples)
+  bytes = channel.carry(sent[..120 * packet_bytes])
+  stream = List.filled_by(120, n => {
+    var arrived: Packet = [0; packet_bytes]
+    arrived[..].copy_from(bytes[n * packet_bytes..(n + 1) * packet_bytes])
+    unpack(arrived)
+  })
+
+  played = held_back(stream)
+  expect stream[118] is some(wrong) and (wrong.first.level, wrong.second.level) == (12, 31)
+  expect played[118] is some(held) and (held.first.level, held.second.level) == (12, 25)
+  expect decoded(bytes) == played_as_sent(played)
 }
