@@ -42,6 +42,18 @@ To hear it, run `stet run demo/main.stet -- tmp/dive`. That saves a conversation
     choppy  14 of 250 packets concealed, spectrum off by 4.1 dB, pitch right 97% of the time
     stormy  89 of 250 packets concealed, spectrum off by 8.4 dB, pitch right 83% of the time
 
+## The limit after damage
+Now and then a damaged packet passes its check, and nothing can tell it from a real shout. So that it doesn't blast the diver's ear, `Decoder` and `decode` limit the levels that they play. Levels here are a segment's codes, from 0 to 31, which are 2.4 dB apart.
+
+- A packet's level is the higher of its two segments' levels, as it arrived.
+- When a packet passes, take the lower of its level and that of the last packet that passed, however many were concealed between them. The *confirmed level* is the highest of those so far, this packet's included. It starts at 0, and the first packet to pass confirms nothing.
+- The *limit* is the confirmed level plus 2, or 16 if that's higher.
+- Once any packet has been concealed, by failing its check or by `skip_packet`, each later segment above the limit is played as if it had been sent at the limit. Its other codes are kept, its block doesn't count as concealed, and blends and fades go on from what was played.
+- Until then nothing is held back, though the confirmed level is kept.
+- Packets that a failed `play` left out count for nothing, and `finish` forgets all of this.
+
+This adds no delay, but it has limits of its own. A real shout in rough water can have its start softened. A wrong packet can still be loud if it comes before any concealed one, or after a real shout, since the confirmed level never falls. So can one that follows another loud wrong packet, with no good one between them.
+
 ## How it works
 A packet has two segments of 40 bits and a 16-bit CRC (codec/packet.stet). A segment describes two frames of 20 ms. It sends the second in full, so no packet needs an earlier one for that, and the first as a blend of its neighbors.
 
@@ -77,16 +89,20 @@ On a processor without AVX-512, a program that adds this package only gets the t
 - A packet fails its check if two of its bits are wrong, or any odd number, or any that lie within a burst of 16.
 - No samples and no bytes can make either end overflow, index out of range or loop forever, and neither end allocates. Phases and the noise generator wrap on purpose, as do the steps that cut a number into bits or make a sine. Output beyond 16 bits is clipped.
 - The 32-bit sums of sinusoids and of correlations never wrap, and the parabolas give the same 16-bit sines as the table.
-- A packet is concealed exactly when `unpack` refuses it. The frames that replace it hold the last one and are each 3 dB quieter, down to silence. A packet that passes ends on the frame that was sent, whatever came before. That the sound has those frames' loudness is only tested.
+- A packet is concealed exactly when `unpack` refuses it. The frames that replace it hold the last one and are each 3 dB quieter, down to silence. A packet that passes ends on the frame that was sent, whatever came before, except that after damage its level is held to the limit.
+- Each packet is played just as the limit's rule says, so a stream with no concealed packet is played as it was sent. After a concealed packet, no segment is played above the limit, and no blend or fade rises above it. Only a louder sound that was already playing can be above it, as it dies away.
+- If a stream has one wrong packet, after a concealed one, then from there on no frame is more than two steps above the loudest of the other packets, or above level 16 if that's higher. A packet is played in full if it's at most two steps above the last one that passed.
 - An earlier pitch can't drag a clear voice down: a pitch that's more than three semitones lower only wins if it matches the sound better.
 - Quantising keeps the voicing, keeps a pitch in the range to 0.9%, and keeps a level that isn't nearly silent to 1.2 dB. That's for every second frame, since the others are blends. Measuring them is only tested.
 
-The proofs of order, in proved.stet, are for a `send` or `play` that collects what it gets and never fails. What the two get after a failure is only tested. The models and lemmas are in codec/proofs and codec/plain/proofs. A few facts about tables are checked by the build, for every entry, and the proofs rest on those.
+What's proved about fades and the limit is about the frames' levels. That the sound has those frames' loudness is only tested.
+
+The proofs of order, in proved.stet, are for a `send` or `play` that collects what it gets and never fails. What the two get after a failure is only tested, and so is which packets then count toward the limit. The models and lemmas are in codec/proofs and codec/plain/proofs. A few facts about tables are checked by the build, for every entry, and the proofs rest on those.
 
 ## What's only tested
 - That the plain code describes speech well, and that the helpers which it shares with the fast code, such as the logarithm and the tables of sines, are accurate.
 - Neither end has a floating-point instruction, and their state and stack stay within limits a little above the figures given here. test/footprint.py checks that on x86-64 Linux alone, and the stack is the compiler's estimate.
-- The check is the standard CRC. Damage that's heavier than the proof covers gets past it about once in 65,536 packets, and then 80 ms of wrong sound is played.
+- The check is the standard CRC. Damage that's heavier than the proof covers gets past it about once in 65,536 packets, and then 80 ms of wrong sound is played, within the limit if an earlier packet was concealed.
 - In ten seconds of talk by each of four made-up voices, the spectrum stays within 3.8 to 5 dB on average, the loudness within 1.5 dB, and the pitch within 3% at least 97% of the time. Other talk can be a little worse. Seven vowels stay distinct, and full-scale signals come out loud.
 - A held vowel's pitch is found to 1%, whatever pitch came before, and also under rumble. In white noise that's half as loud, it's found to 3% at least 97% of the time, across the range.
 - The FFT and the oscillators match plain versions in floats, and five minutes go through in seconds (test/long_dive.stet).

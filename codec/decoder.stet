@@ -1,4 +1,5 @@
-// The receiving end, which turns a stream of bytes into sound.
+// The receiving end, which turns a stream of bytes into sound. Once a packet has been concealed, it
+// holds back a sudden loud one, as limiter.stet explains.
 
 must not panic
 
