@@ -117,6 +117,4 @@ proof fn one_more_packet(stream: [Payload?], arrived: Payload?) {
   claim blocks_of(as_played(stream + [arrived])) == blocks_of(played) + [block_of(state, newest)]
   claim state_after(as_played(stream + [arrived]))
     == state_at(state, frames_for(state.last, newest), 4)
-
-  prove as_played(stream + [arrived]) == played + [newest]
 }
