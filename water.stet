@@ -1,8 +1,9 @@
 // Simulates an acoustic link, whose errors come in bursts.
 //
 // The water is either quiet or in a burst, such as a breath's bubbles or a snapping shrimp, and can
-// change at any bit (the Gilbert-Elliott model). Bits are flipped, but never lost or added. This
-// module is no part of either end of the link, so it's free to use floats.
+// change at any bit (the Gilbert-Elliott model). A Channel flips bits, but never loses or adds one.
+// A SlippingChannel does that, alone or after a Channel. This module is no part of either end of
+// the link, so it's free to use floats.
 
 pub module
 
@@ -65,4 +66,48 @@ fn Channel.flips_next_bit(edit self) -> Bool {
   change = if @is_in_burst { @conditions.burst_ends } else { @conditions.burst_starts }
   if @rng.chance(change) { @is_in_burst = not @is_in_burst }
   @rng.chance(if @is_in_burst { @conditions.error_in_burst } else { @conditions.error_in_quiet })
+}
+
+// Each of these is a chance for one bit. Only a bit that isn't lost can arrive twice.
+pub data Slips { lost: Probability, doubled: Probability }
+
+pub type SlippingChannel {
+  slips: Slips,
+  rng: random.Rng,
+  // The bits that have arrived and don't yet fill a byte, from the highest down, and their count.
+  partial: u8 = 0,
+  waiting: Size = 0,
+} where waiting < 8
+
+// The same seed gives the same slips.
+pub fn SlippingChannel.new(slips: Slips, seed: Int) -> SlippingChannel {
+  // A Channel draws from stream 0. Sharing that would hide slips in the bursts of the same seed.
+  SlippingChannel { slips, rng: random.stream(seed, 1) }
+}
+
+// Returns the bytes as they arrive. Bits that don't fill a byte wait for the next call.
+pub fn SlippingChannel.carry(edit self, bytes: [u8]) -> List<u8> {
+  var arrived = List<u8>()
+  for byte in bytes {
+    for bit in reverse 0..8 {
+      for _ in 0..@copies_of_next_bit() {
+        @partial |= ((byte >> bit) & 1) << (7 - @waiting)
+        @waiting = (@waiting + 1) % 8
+        if @waiting == 0 { arrived.push(replace(edit @partial, 0)) }
+      }
+    }
+  }
+
+  arrived
+}
+
+// Returns the last byte, filled out with zeros, if any bits are waiting.
+pub fn SlippingChannel.finish(edit self) -> List<u8> {
+  if @waiting == 0 { return [] }
+  @waiting = 0
+  [replace(edit @partial, 0)]
+}
+
+fn SlippingChannel.copies_of_next_bit(edit self) -> Size {
+  if @rng.chance(@slips.lost) { 0 } else if @rng.chance(@slips.doubled) { 2 } else { 1 }
 }
