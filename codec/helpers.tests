@@ -56,3 +56,17 @@ pub fn any_window(sound: Sound, edit rng: random.Rng) -> Window {
 
   window_at(samples, window_samples / 2)
 }
+
+// Each byte's bits, from the highest.
+pub fn bits_of(bytes: [u8]) -> List<u8> {
+  bytes.flat_map(byte => List.filled_by(8, at => (byte >> (7 - at)) & 1))
+}
+
+// The last byte is filled out with zeros.
+pub fn bytes_of(bits: [u8]) -> List<u8> {
+  bits.chunks(8).map(chunk => {
+    var byte = u8(0)
+    for at, bit in chunk { byte |= bit << (7 - at) }
+    byte
+  })
+}
