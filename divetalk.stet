@@ -1,8 +1,9 @@
 // A speech codec for divers' acoustic links, at 1,200 bits per second.
 //
 // It sends the pitch, voicing and harmonic amplitudes of 16-bit samples at 8 kHz, and makes up the
-// phases on arrival. For a live link, use an Encoder and a Decoder, which never allocate. For a
-// whole recording, `encode` and `decode` are shorter.
+// phases on arrival. For a live link, use an Encoder and a Decoder, or a Listener if the packets
+// may start at any bit. None of them allocates. For a whole recording, `encode`, `decode` and
+// `listen` are shorter.
 
 pub module
 
@@ -12,7 +13,11 @@ must not panic
 import ./codec/decoder
 import ./codec/encoder
 import ./codec/frame
+import ./codec/listener
 import ./codec/packet
+import ./codec/tracker
+
+pub type Place = tracker.Place
 
 pub const sample_rate = frame.sample_rate
 
@@ -26,6 +31,7 @@ pub const lookahead_samples = encoder.lookahead_samples
 pub type Packet = packet.Packet
 pub type Encoder = encoder.Encoder
 pub type Decoder = decoder.Decoder
+pub type Listener = listener.Listener
 pub type Block = decoder.Block
 
 // Returns the packets for a whole recording. The last one is filled out with silence.
@@ -37,7 +43,8 @@ pub fn encode(samples: [i16]) -> List<u8> {
   encoder.encode_whole(samples)
 }
 
-// `concealed` lists the packets, counting from 0, that were damaged or cut short.
+// `concealed` lists the blocks, counting from 0, whose packets were damaged, cut short or not
+// found.
 pub data Decoded { samples: List<i16>, concealed: List<Size> }
 
 // Returns the sound for a whole stream, which lines up in time with the samples that were encoded.
@@ -58,6 +65,14 @@ pub fn decode(bytes: [u8]) -> Decoded {
   prove blocks == decoder.blocks_for(receiver.received)
   receiver.finish(block => decoded.add(block))
   decoded
+}
+
+// Returns the sound for a whole stream whose packets may start at any bit, as a Listener plays it.
+pub fn listen(bytes: [u8]) -> Decoded {
+  var receiver = Listener.new(), heard = Decoded { samples: [], concealed: [] }
+  receiver.push(bytes, block => heard.add(block))
+  receiver.finish(block => heard.add(block))
+  heard
 }
 
 spec fn Decoded.is_made_of(self, blocks: [Block]) -> Bool {

@@ -175,3 +175,20 @@ test "noisy talk through choppy water gives the bytes and the sound that are pin
   heard = decode(channel.carry(sent)).samples.flat_map(sample => u16.wrap(sample).le_bytes().list())
   expect (crc.crc32(0, sent), crc.crc32(0, heard)) == pinned_answers(voice)
 }
+
+test "a listener plays a stormy dive with no slips just as the decoder does" {
+  set_time_limit(120s)
+  var channel = water.Channel.new(water.stormy, seed: 21511)
+  arrived = channel.carry(encode(speech.talk(:tenor, 160_000, seed: 1).samples))
+  expect listen(arrived) == decode(arrived)
+}
+
+test "listen says which blocks it concealed" {
+  sent = encode(speech.held_vowel(:had, 120.0, 5 * packet_samples))
+  expect listen(sent[5..]) == decode(List.filled(24, u8(0)) + sent[24..])
+  expect listen(sent[5..sent.size - 1]).concealed == [0, 1, 4]
+}
+
+test "a listener gives 80 ms for each 12 bytes or part of them" (bytes: List<u8>) {
+  expect listen(bytes).samples.size == packet_samples * bytes.size.ceil_div(12)
+}

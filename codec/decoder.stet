@@ -119,6 +119,16 @@ pub fn Decoder.skip_packet(edit self) -> Block {
   @player.block_for(@limiter.admit(none))
 }
 
+// Returns the block for a whole packet, as `push` would play it.
+internal fn Decoder.add_packet(edit self, arrived: Packet) -> Block {
+  proved require @waiting == 0
+  claim @waiting == 0 and @received == old @received + arrived[..]
+  claim blocks_for(@received) == blocks_for(old @received) + [result]
+
+  @received = proof_only(@received + arrived[..])
+  @player.block_for(@limiter.admit(unpack(arrived)))
+}
+
 // Ends the stream, and conceals its last packet if that was cut short. The decoder is then as good
 // as new.
 pub fn Decoder.finish<E>(edit self, play: fn(Block) fails E) fails E {
