@@ -17,8 +17,6 @@ import ./codec/listener
 import ./codec/packet
 import ./codec/tracker
 
-pub type Place = tracker.Place
-
 pub const sample_rate = frame.sample_rate
 
 // Each packet of 12 bytes stands for 640 samples, which is 80 ms.
@@ -33,6 +31,7 @@ pub type Encoder = encoder.Encoder
 pub type Decoder = decoder.Decoder
 pub type Listener = listener.Listener
 pub type Block = decoder.Block
+pub type Place = tracker.Place
 
 // Returns the packets for a whole recording. The last one is filled out with silence.
 pub fn encode(samples: [i16]) -> List<u8> {

@@ -195,6 +195,8 @@ const limit_cases: List<(Text, Text)> = [
   // The limit is never below 16.
   ("X 31", "X 16"),
   ("X 0 0 16", "X 0 0 16"),
+  // This is what a listener finds if it joins in the middle of a shout.
+  ("X X 31 31 31", "X X 16 31 31"),
 ]
 
 test "a segment above the limit is played as if it had been sent at the limit" {

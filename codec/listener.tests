@@ -117,3 +117,110 @@ test "the blocks don't depend on how the bytes are divided" (
   blocks += pushed(edit listener, rest)
   expect blocks + finished(edit listener) == heard(bytes).0
 }
+
+// The same packets with both segments at these levels, and their checks made right.
+fn at_levels(packets: [u8], levels: [u8]) -> List<u8> {
+  var changed = List<u8>()
+  for n, level in levels {
+    var packet: Packet = [0; 12]
+    packet[..].copy_from(packets.chunk(n, 12))
+    Payload { first, second } = unpack(packet) else panic("the packet is intact")
+    changed.extend(pack(Payload {
+      first: Segment { ..first, level },
+      second: Segment { ..second, level },
+    }))
+  }
+
+  changed
+}
+
+test "a candidate that isn't played counts for nothing toward the limit" {
+  loud = at_levels(the_ten(), [31; 5])
+  (blocks, _) = heard(loud[5..])
+  expect blocks == decoded("X X 3 4 5", loud)
+
+  // That's the levels 16, 31 and 31, as one of decoder.tests' cases shows.
+  expect blocks[..3] == decoded("X X 3", at_levels(loud, [16; 3]))
+}
+
+test "neither a move nor a lost link resets the limit" {
+  (gap, concealed) = each((7, 2), (312, 27))
+  packets = at_levels(the_ten(), [20, 20, 5, 31])
+  (blocks, _) = heard(concat([packets[..24], zeros(gap), packets[24..]]))
+  expect blocks.count(block => not block.is_concealed) == 3
+  expect blocks
+    == decoded("1 2 " + "X ".repeat(concealed) + "4", at_levels(packets, [20, 20, 5, 22]))
+}
+
+data SpeakerBusy {}
+
+test "the search goes on after a play has failed" {
+  ten = the_ten()
+  var listener = Listener.new()
+  expect listener.push(ten[5..53], _ => fail SpeakerBusy {}) fails SpeakerBusy {}
+  expect listener.place() == 40
+  expect pushed(edit listener, ten[53..]) + finished(edit listener)
+    == decoded("X 5 6 7 8 9 10", ten)[1..]
+}
+
+test "concealed turns that are left out count toward a lost link, but not toward the limit" {
+  packets = at_levels(the_ten(), [5, 31])
+  var listener = Listener.new()
+  expect listener.push(packets[..12] + zeros(288), _ => fail SpeakerBusy {}) fails SpeakerBusy {}
+
+  var other = copy listener
+  expect pushed(edit listener, packets[12..]) == decoded("1 2", packets)[1..]
+  expect other.place() == 0
+  _ = pushed(edit other, zeros(12))
+  expect other.place() is none
+}
+
+// `accepted` is how many blocks the call plays before it fails.
+data Piece { size: u8, accepted: u8 }
+
+test "whichever plays fail, the rest are the decoder's for the turns that weren't left out" (
+  payloads: [Payload; 12],
+  pieces: [Piece; 5],
+) {
+  packets = payloads.flat_map(payload => pack(payload).list())
+  bytes = concat([packets[5..50], packets[58..]])
+
+  var listener = Listener.new(), search = Search.new(), decoder = Decoder.new(), rest = bytes[..]
+  for piece in pieces {
+    part = rest.first_items(piece.size % 50)
+    rest = rest[part.size..]
+    accepted = Int(piece.accepted % 4)
+
+    var found = List<Packet>(), expected = List<Block>(), offered = List<Block>()
+    for byte in part { found.push(search.add(byte) else continue) }
+    for packet in found.first_items(accepted + 1) {
+      decoder.push(packet, block => expected.push(block))
+    }
+
+    var has_failed = false
+    listener.push(part, block => {
+      offered.push(block)
+      if offered.size > accepted { fail SpeakerBusy {} }
+    }) catch _ {
+      has_failed = true
+    }
+
+    expect offered == expected and has_failed == (found.size > accepted)
+    expect listener.place() == search.place()
+  }
+}
+
+test "finishing leaves a new listener, even if its play fails" {
+  loud = at_levels(the_ten(), [31; 5])
+  var listener = Listener.new()
+  _ = pushed(edit listener, loud[5..])
+  if each(false, true) {
+    expect listener.finish(_ => fail SpeakerBusy {}) fails SpeakerBusy {}
+  } else {
+    expect finished(edit listener).size == 1
+  }
+
+  expect listener.place() == 0 and finished(edit listener).is_empty()
+  words = each("1", "X 1")
+  expect pushed(edit listener, stream_of(words, loud)) == decoded(words, loud)
+}
