@@ -2,6 +2,7 @@ import codec
 import crc
 import math { tau }
 import random
+import ./codec/helpers { bits_of, bytes_of }
 import ./quality
 import ./speech { Voice, Vowel }
 import ./water
@@ -191,4 +192,27 @@ test "listen says which blocks it concealed" {
 
 test "a listener gives 80 ms for each 12 bytes or part of them" (bytes: List<u8>) {
   expect listen(bytes).samples.size == packet_samples * bytes.size.ceil_div(12)
+}
+
+test "a sender that opens with 80 ms of silence is heard in full, at any bit" {
+  sent = encode(List.filled(packet_samples, i16(0)) + speech.held_vowel(:had, 120.0, 1920))
+  late = each(1..96)
+  heard = listen(bytes_of(List.filled(late, u8(0)) + bits_of(sent)))
+  expect heard == decode(List.filled(24, u8(0)) + sent[12..])
+}
+
+test "a long silence, whose packets are all the same, isn't found at the wrong place" {
+  place = each(1..96)
+  var receiver = Listener.new()
+  receiver.push(bytes_of(bits_of(encode([0; 6 * packet_samples]))[place..]), _ => {})
+  expect receiver.place() == place
+}
+
+test "with slips after the water's errors, a listener hears most of what the decoder loses" {
+  set_time_limit(120s)
+  var channel = water.Channel.new(water.choppy, seed: 1)
+  var slipping = water.SlippingChannel.new(water.Slips { lost: 0.0002, doubled: 0.0002 }, seed: 1)
+  sent = encode(speech.talk(:tenor, 160_000, seed: 1).samples)
+  arrived = slipping.carry(channel.carry(sent)) + slipping.finish()
+  expect decode(arrived).concealed.size > 150 and listen(arrived).concealed.size < 50
 }

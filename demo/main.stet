@@ -1,11 +1,12 @@
-// Two made-up divers take turns to talk, through water that gets worse and worse. This prints how
-// well each link did, and saves what was said and heard as WAV files in the folder that you name.
+// Two made-up divers take turns to talk, through water that gets worse and worse, and then through
+// a link that slips. This prints how well each link did, and saves what was said and heard as WAV
+// files in the folder that you name.
 
 import divetalk { Decoder, Encoder }
 import io
 import ../quality
 import ../speech { Voice }
-import ../water { Conditions }
+import ../water { Conditions, Slips }
 
 const turn_samples = 5 * divetalk.sample_rate
 
@@ -37,7 +38,27 @@ fn main() -> u8 {
     Console.print("{name.pad_end(7)} {summary(said, call)}")
   }
 
+  Console.print("\ncalm water with slips, heard by each receiving end:")
+  arrived = slipped(divetalk.encode(said))
+  for (name, decoded) in [
+    ("decoder", divetalk.decode(arrived)),
+    ("listener", divetalk.listen(arrived)),
+  ] {
+    io.save("{folder}/slips-{name}.wav", wav(decoded.samples))
+    blocks = decoded.samples.size / divetalk.packet_samples
+    Console.print(
+      "{name.pad_end(8)} {decoded.concealed.size.text().pad_start(3)} of {blocks} blocks concealed"
+    )
+  }
+
   0
+}
+
+// About one bit slips every two seconds.
+fn slipped(sent: [u8]) -> List<u8> {
+  var channel = water.Channel.new(water.calm, seed: 1)
+  var slipping = water.SlippingChannel.new(Slips { lost: 0.0002, doubled: 0.0002 }, seed: 1)
+  slipping.carry(channel.carry(sent)) + slipping.finish()
 }
 
 data Call { heard: List<i16> = [], packets: Int = 0, concealed: Int = 0 }
