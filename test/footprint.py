@@ -11,7 +11,7 @@ import subprocess
 import sys
 import tempfile
 
-STATE_LIMITS = {"Encoder": 1200, "Decoder": 1500}
+STATE_LIMITS = {"Encoder": 1200, "Decoder": 1500, "Listener": 1700}
 STACK_LIMITS = {
     "new_encoder": 1000,
     "push_samples": 30_000,
@@ -20,6 +20,10 @@ STACK_LIMITS = {
     "push_bytes": 17_000,
     "skip_packet": 17_000,
     "finish_bytes": 17_000,
+    "new_listener": 1000,
+    "listen_to_bytes": 17_000,
+    "has_link": 1000,
+    "finish_listening": 17_000,
 }
 
 # Instructions that compute with floats, or convert to or from them. Moves, shuffles and blends are

@@ -1,6 +1,6 @@
 // Every call that either end has, as a C library, whose machine code ../footprint.py measures.
 
-import divetalk { Block, Decoder, Encoder, Packet }
+import divetalk { Block, Decoder, Encoder, Listener, Packet }
 
 export fn new_encoder() -> Encoder { Encoder.new() }
 
@@ -21,5 +21,17 @@ export fn push_bytes(edit receiver: Decoder, bytes: [u8], edit last: Block) {
 export fn skip_packet(edit receiver: Decoder, edit last: Block) { last = receiver.skip_packet() }
 
 export fn finish_bytes(edit receiver: Decoder, edit last: Block) {
+  receiver.finish(block => last = block)
+}
+
+export fn new_listener() -> Listener { Listener.new() }
+
+export fn listen_to_bytes(edit receiver: Listener, bytes: [u8], edit last: Block) {
+  receiver.push(bytes, block => last = block)
+}
+
+export fn has_link(receiver: Listener) -> Bool { receiver.place() is not none }
+
+export fn finish_listening(edit receiver: Listener, edit last: Block) {
   receiver.finish(block => last = block)
 }

@@ -1,0 +1,7 @@
+#!/bin/sh
+# Times a listener in an optimized build, which is some 40 times as fast as a script's own.
+set -e
+folder=$(mktemp -d)
+trap 'rm -rf "$folder"' EXIT
+stet build bench/listen.stet -o "$folder/listen"
+"$folder/listen"
