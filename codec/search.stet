@@ -5,7 +5,13 @@
 
 must not panic
 
+part proofs/search
+
 import ./packet { Packet, packet_bytes, unpack }
+import ./proofs/finding {
+  byte_from, earlier, found_in, newest_found, outcome_of, packet_from, passes_in, start_of,
+  whole_turns,
+}
 import ./tracker { Place, Tracker, packet_bits }
 
 // What a concealed turn gives. Zeros fail a packet's check.
@@ -20,19 +26,41 @@ pub type Search {
   waiting: Size = 0,
   is_first_turn: Bool = true,
   tracker: Tracker = Tracker.new(),
+  // Every byte so far.
+  pub readonly received: ProofOnly<List<u8>> = proof_only([]),
 } where waiting < packet_bytes
+  // The state depends on the bytes alone.
+  claim @waiting == @received.size % packet_bytes
+  claim @is_first_turn == (@received.size < packet_bytes)
+  claim holds(@recent, @received, @received.size - @waiting)
+  claim is_after(@tracker, whole_turns(@received))
 
-pub fn Search.new() -> Search { Search {} }
+pub fn Search.new() -> Search {
+  claim result.received == []
 
-pub fn Search.place(self) -> Place? { @tracker.place }
+  Search {}
+}
+
+pub fn Search.place(self) -> Place? {
+  claim result == outcome_of(whole_turns(@received)).place
+
+  @tracker.place
+}
 
 // If this byte completes a turn, returns the packet to play for it.
 pub fn Search.add(edit self, byte: u8) -> Packet? {
+  claim @received == old @received + [byte]
+  claim found_in(whole_turns(@received))
+    == found_in(whole_turns(old @received)) + if result is some(found) { found[..] } else { [] }
+
   @recent[packet_bytes + @waiting] = byte
+  @received = proof_only(@received + [byte])
   @waiting = (@waiting + 1) % packet_bytes
+  prove whole_turns(old @received)
+    == if @waiting > 0 { whole_turns(@received) } else { earlier(@received) }
   if @waiting > 0 { return none }
 
-  found = take_turn(edit @tracker, @recent, @is_first_turn, packet_bytes)
+  found = take_turn(edit @tracker, @recent, @is_first_turn, packet_bytes, @received)
   for at in 0..packet_bytes { @recent[at] = @recent[packet_bytes + at] }
   @is_first_turn = false
   found
@@ -40,8 +68,12 @@ pub fn Search.add(edit self, byte: u8) -> Packet? {
 
 // If any bytes are left over, returns the packet for one last turn. The search then starts afresh.
 pub fn Search.finish(edit self) -> Packet? {
+  claim @received == []
+  claim found_in(old @received)
+    == found_in(whole_turns(old @received)) + if result is some(found) { found[..] } else { [] }
+
   last = if @waiting > 0 {
-    take_turn(edit @tracker, @recent, @is_first_turn, @waiting)
+    take_turn(edit @tracker, @recent, @is_first_turn, @waiting, @received)
   } else {
     none
   }
@@ -51,8 +83,19 @@ pub fn Search.finish(edit self) -> Packet? {
 }
 
 // `arrived` is how many of the turn's bytes came.
-fn take_turn(edit tracker: Tracker, recent: Recent, is_first_turn: Bool, arrived: Size) -> Packet {
-  require arrived <= packet_bytes
+fn take_turn(
+  edit tracker: Tracker,
+  recent: Recent,
+  is_first_turn: Bool,
+  arrived: Size,
+  stream: ProofOnly<List<u8>>,
+) -> Packet {
+  require 0 < arrived <= packet_bytes
+  proved require arrived == stream.size - earlier(stream).size
+  proved require is_first_turn == (stream.size <= packet_bytes)
+  proved require holds(recent, stream, earlier(stream).size) and is_after(tracker, earlier(stream))
+
+  claim result == newest_found(stream) and is_after(tracker, stream)
 
   // The other candidates would end after the stream does, or start before it.
   lowest = 8 * (packet_bytes - arrived)
@@ -60,13 +103,22 @@ fn take_turn(edit tracker: Tracker, recent: Recent, is_first_turn: Bool, arrived
 
   var passes = [false; packet_bits]
   for place in 0..packet_bits {
+    invariant every p in 0..place { passes[p] == passes_in(stream, p) }
+
+    proof candidate_is_right(recent, stream, place)
     passes[place] = lowest <= place <= highest and unpack(candidate(recent, place)) is not none
   }
 
-  if tracker.choose(passes) is some(place) { candidate(recent, place) } else { failed_packet }
+  chosen = tracker.choose(passes) else return failed_packet
+  proof candidate_is_right(recent, stream, chosen)
+  candidate(recent, chosen)
 }
 
 fn candidate(recent: Recent, place: Place) -> Packet {
+  claim every at in 0..packet_bytes {
+    result[at] == byte_across(recent[11 + at - place / 8], recent[12 + at - place / 8], place % 8)
+  }
+
   var packet = [u8(0); packet_bytes]
   for at in 0..packet_bytes {
     last = packet_bytes + at - place / 8

@@ -22,8 +22,8 @@ pub type Tracker {
   // It's none while the link is lost.
   pub readonly place: Place? = 0,
   // The concealed turns since a candidate was last played, until the link is lost.
-  concealed: Size = 0,
-  passed_before: Passes = [false; packet_bits],
+  pub readonly concealed: Size = 0,
+  pub readonly passed_before: Passes = [false; packet_bits],
 } where concealed < turns_to_lose_link
 
 pub fn Tracker.new() -> Tracker { Tracker {} }
@@ -49,6 +49,9 @@ pub fn Tracker.choose(edit self, passes: Passes) -> Place? {
 }
 
 fn lowest_in_both(before: Passes, now: Passes) -> Place? {
+  claim if result is some(lowest) { before[lowest] and now[lowest] }
+  claim every place in 0..(result else packet_bits) { not (before[place] and now[place]) }
+
   for place in 0..packet_bits {
     if before[place] and now[place] { return place }
   }

@@ -1,0 +1,107 @@
+// How a listener finds packets, as README.md gives it, for a whole stream at once. Each of these is
+// about the stream's newest turn, which may be short of its twelfth byte.
+
+import ../packet { Packet, unpack }
+
+// Bits are numbered in the order that they arrive, and each byte's highest comes first.
+pub spec fn bit_at(bytes: [u8], n: Int) -> Int {
+  require 0 <= n < 8 * bytes.size
+  claim 0 <= result <= 1
+
+  (bytes[n / 8] >> (7 - n % 8)) & 1
+}
+
+pub spec fn byte_from(bytes: [u8], start: Int) -> u8 {
+  opaque
+
+  require 0 <= start <= 8 * bytes.size - 8
+
+  u8(
+    128 * bit_at(bytes, start)
+      + 64 * bit_at(bytes, start + 1)
+      + 32 * bit_at(bytes, start + 2)
+      + 16 * bit_at(bytes, start + 3)
+      + 8 * bit_at(bytes, start + 4)
+      + 4 * bit_at(bytes, start + 5)
+      + 2 * bit_at(bytes, start + 6)
+      + bit_at(bytes, start + 7)
+  )
+}
+
+// The 96 bits that begin at this one.
+pub spec fn packet_from(bytes: [u8], start: Int) -> Packet {
+  opaque
+
+  require 0 <= start <= 8 * bytes.size - 96
+  claim every i in 0..12 { result[i] == byte_from(bytes, start + 8 * i) }
+
+  var found = [u8(0); 12]
+  for i in 0..12 { found[i] = byte_from(bytes, start + 8 * i) }
+  found
+}
+
+// The stream as it was when the turn before the newest was taken.
+pub spec fn earlier(bytes: [u8]) -> [u8] { bytes[..12 * max(bytes.size.ceil_div(12) - 1, 0)] }
+
+// The stream without any bytes that are waiting for a turn.
+pub spec fn whole_turns(bytes: [u8]) -> [u8] { bytes[..bytes.size - bytes.size % 12] }
+
+// The first bit of candidate p.
+pub spec fn start_of(bytes: [u8], p: Int) -> Int { 96 * bytes.size.ceil_div(12) - p - 96 }
+
+pub spec fn passes_in(bytes: [u8], p: Int) -> Bool {
+  opaque
+
+  claim if result {
+    0 <= p < 96 and 0 <= start_of(bytes, p) <= 8 * bytes.size - 96
+  }
+
+  0 <= p < 96
+    and 0 <= start_of(bytes, p) <= 8 * bytes.size - 96
+    and unpack(packet_from(bytes, start_of(bytes, p))) is not none
+}
+
+pub spec fn passes_twice(bytes: [u8], p: Int) -> Bool {
+  passes_in(bytes, p) and passes_in(earlier(bytes), p)
+}
+
+// The lowest candidate under `end` that passed at the turn before too.
+pub spec fn lowest_twice(bytes: [u8], end: Int) -> Int? {
+  claim if result is some(p) { 0 <= p < end and passes_twice(bytes, p) }
+  claim every p in 0..(result else end) { not passes_twice(bytes, p) }
+
+  if end <= 0 { return none }
+  lowest_twice(bytes, end - 1) else if passes_twice(bytes, end - 1) { end - 1 } else { none }
+}
+
+// The candidate that was played, the place, and the count of concealed turns running.
+pub spec data Outcome { played: Int?, place: Int?, concealed: Int }
+
+pub spec fn outcome_of(bytes: [u8]) -> Outcome {
+  claim result.concealed >= 0
+  claim if result.played is some(p) { passes_in(bytes, p) }
+  decreases bytes.size
+
+  if bytes.size == 0 { return Outcome { played: none, place: 0, concealed: 0 } }
+  last = outcome_of(earlier(bytes))
+  played = if last.place is some(p) and passes_in(bytes, p) { p } else { lowest_twice(bytes, 96) }
+  if played is not none { return Outcome { played, place: played, concealed: 0 } }
+  Outcome {
+    played,
+    place: if last.concealed + 1 == 25 { none } else { last.place },
+    concealed: last.concealed + 1,
+  }
+}
+
+// The packet that's played, or for a concealed turn 12 zeros, which fail their check.
+pub spec fn newest_found(bytes: [u8]) -> Packet {
+  if outcome_of(bytes).played is some(p) { packet_from(bytes, start_of(bytes, p)) } else { [0; 12] }
+}
+
+// The stream whose blocks a listener gives, with one packet for each turn.
+pub spec fn found_in(bytes: [u8]) -> [u8] {
+  claim result.size == 12 * bytes.size.ceil_div(12)
+  decreases bytes.size
+
+  if bytes.size == 0 { [] } else { found_in(earlier(bytes)) + newest_found(bytes)[..] }
+}
