@@ -15,6 +15,7 @@ import ./codec/encoder
 import ./codec/frame
 import ./codec/listener
 import ./codec/packet
+import ./codec/proofs/finding
 import ./codec/tracker
 
 pub const sample_rate = frame.sample_rate
@@ -68,8 +69,20 @@ pub fn decode(bytes: [u8]) -> Decoded {
 
 // Returns the sound for a whole stream whose packets may start at any bit, as a Listener plays it.
 pub fn listen(bytes: [u8]) -> Decoded {
+  claim result.is_made_of(decoder.blocks_for(finding.found_in(bytes)))
+  claim result.samples.size == 640 * bytes.size.ceil_div(12)
+
   var receiver = Listener.new(), heard = Decoded { samples: [], concealed: [] }
-  receiver.push(bytes, block => heard.add(block))
+  spec var blocks: [Block] = []
+  prove blocks == decoder.blocks_for(receiver.decoded())
+  receiver.push(bytes, block => {
+    invariant heard.is_made_of(blocks)
+
+    heard.add(block)
+    spec blocks += [block]
+  })
+
+  prove blocks == decoder.blocks_for(receiver.decoded())
   receiver.finish(block => heard.add(block))
   heard
 }

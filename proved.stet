@@ -4,8 +4,9 @@ import ./codec/decoder { blocks_for, blocks_to_the_end }
 import ./codec/encoder { packets_due, packets_for }
 import ./codec/frame { Frame, frame_samples }
 import ./codec/plain/synthesis as plain
+import ./codec/proofs/finding { found_in, outcome_of, whole_turns }
 import ./codec/synthesis { Synthesizer }
-import ./divetalk { Block, Decoder, Encoder, Packet }
+import ./divetalk { Block, Decoder, Encoder, Listener, Packet, Place }
 
 // Makes every call that either end has, so that these claims cover them all.
 pub fn use_both_ends(samples: [i16], bytes: [u8]) {
@@ -21,6 +22,11 @@ pub fn use_both_ends(samples: [i16], bytes: [u8]) {
   receiver.push(bytes, _ => {})
   _ = receiver.skip_packet()
   receiver.finish(_ => {})
+
+  var listener = Listener.new()
+  listener.push(bytes, _ => {})
+  _ = listener.place()
+  listener.finish(_ => {})
 }
 
 // However the samples are divided, `send` gets each of the whole recording's packets once, in
@@ -80,6 +86,42 @@ pub fn waiting_after_refusals(pieces: [List<u8>], refused: [Block]) -> Size {
   }
 
   receiver.waiting
+}
+
+// However the bytes are divided, a listener's `play` gets the decoder's blocks for the packets that
+// the rules find. That's one for each 12 bytes, or part of them.
+pub fn listen_in_pieces(pieces: [List<u8>]) -> List<Block> {
+  spec bytes = pieces.flat_map(piece => piece)
+
+  claim result == blocks_for(found_in(bytes))
+  claim result.size == bytes.size.ceil_div(12)
+
+  var listener = Listener.new(), played = List<Block>()
+  for at, piece in pieces {
+    // No block is held back: each is played by the call that completes its turn.
+    invariant played.size == listener.received().size / 12
+    invariant listener.received() == pieces[..at].flat_map(each => each)
+    invariant listener.is_in_step() and played == blocks_for(listener.decoded())
+
+    listener.push(piece, block => played.push(block))
+  }
+
+  listener.finish(block => played.push(block))
+  played
+}
+
+// Whichever blocks `play` refuses, a listener's place is as if nothing had failed.
+pub fn place_after_refusals(pieces: [List<u8>], refused: [Block]) -> Place? {
+  claim result == outcome_of(whole_turns(pieces.flat_map(piece => piece))).place
+
+  var listener = Listener.new()
+  for at, piece in pieces {
+    invariant listener.received() == pieces[..at].flat_map(each => each)
+
+    listener.push(piece, block => if refused.has(block) { fail Refused {} }) catch _ {}
+  }
+
+  listener.place()
 }
 
 // The fast synthesizer gives exactly the plain one's samples, for any series of frames.

@@ -125,6 +125,8 @@ internal fn Decoder.add_packet(edit self, arrived: Packet) -> Block {
   claim @waiting == 0 and @received == old @received + arrived[..]
   claim blocks_for(@received) == blocks_for(old @received) + [result]
 
+  proof one_more_whole_packet(@received, arrived)
+  proof one_more_packet(payloads_in(@received), unpack(arrived))
   @received = proof_only(@received + arrived[..])
   @player.block_for(@limiter.admit(unpack(arrived)))
 }

@@ -3,7 +3,8 @@
 
 must not panic
 
-import ./decoder { Block, Decoder }
+import ./decoder { Block, Decoder, blocks_for }
+import ./proofs/finding { found_in, outcome_of, whole_turns }
 import ./search { Search }
 import ./tracker { Place }
 
@@ -11,26 +12,62 @@ pub type Listener { search: Search = Search.new(), decoder: Decoder = Decoder.ne
   // The decoder only ever gets whole packets.
   claim @decoder.waiting == 0
 
-pub fn Listener.new() -> Listener { Listener {} }
+// Every byte so far.
+pub spec fn Listener.received(self) -> [u8] { @search.received }
+
+// The packet of each block so far, apart from those that a failed `play` left out.
+pub spec fn Listener.decoded(self) -> [u8] { @decoder.received }
+
+// Says that no block has been left out.
+pub spec fn Listener.is_in_step(self) -> Bool { @decoded() == found_in(whole_turns(@received())) }
+
+pub fn Listener.new() -> Listener {
+  claim result.received() == [] and result.decoded() == []
+
+  Listener {}
+}
 
 // How many bits before a turn's end the packets end, or none while the link is lost.
-pub fn Listener.place(self) -> Place? { @search.place() }
+pub fn Listener.place(self) -> Place? {
+  claim result == outcome_of(whole_turns(@received())).place
+
+  @search.place()
+}
 
 // Takes any number of bytes, and calls `play` for each turn of 12 that they complete. If `play`
 // fails, this call's later blocks are left out, and you can carry on with later bytes.
 pub fn Listener.push<E>(edit self, bytes: [u8], play: fn(Block) fails E) fails E {
+  // The search covers all the bytes even if it fails.
+  claim @received() == (old self).received() + bytes
+  claim if succeeds and (old self).is_in_step() { @is_in_step() }
+
   for at, byte in bytes {
+    invariant @received() == (old self).received() + bytes[..at]
+    invariant if (old self).is_in_step() { @is_in_step() }
+
     found = @search.add(byte) else continue
     play(@decoder.add_packet(found)) catch failure {
-      for later in bytes[at + 1..] { _ = @search.add(later) }
+      @leave_out_blocks(bytes[at + 1..])
       fail failure
     }
+  }
+}
+
+fn Listener.leave_out_blocks(edit self, bytes: [u8]) {
+  claim @received() == (old self).received() + bytes and @decoded() == (old self).decoded()
+
+  for _at, byte in bytes {
+    invariant @received() == (old self).received() + bytes[.._at]
+
+    _ = @search.add(byte)
   }
 }
 
 // Ends the stream, with one last turn if any bytes are left over. The listener is then as good as
 // new.
 pub fn Listener.finish<E>(edit self, play: fn(Block) fails E) fails E {
+  claim @received() == [] and @decoded() == []
+
   last = if @search.finish() is some(found) { @decoder.add_packet(found) } else { none }
   self = Listener {}
   if last is some(block) { play(block) }

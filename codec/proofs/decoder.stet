@@ -103,6 +103,11 @@ proof fn one_more_byte(bytes: [u8], byte: u8, pending: Packet) {
     == payloads_in(bytes) + if waiting == packet_bytes - 1 { [unpack(pending)] } else { [] }
 }
 
+proof fn one_more_whole_packet(bytes: [u8], arrived: Packet) {
+  require bytes.size % packet_bytes == 0
+  claim payloads_in(bytes + arrived[..]) == payloads_in(bytes) + [unpack(arrived)]
+}
+
 proof fn skipping_adds_none(bytes: [u8]) {
   claim payloads_in(with_packet_skipped(bytes)) == payloads_in(bytes) + [none]
 
