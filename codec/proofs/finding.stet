@@ -1,6 +1,8 @@
 // How a listener finds packets, as README.md gives it, for a whole stream at once. Each of these is
 // about the stream's newest turn, which may be short of its twelfth byte.
 
+part hearing
+
 import ../packet { Packet, unpack }
 
 // Bits are numbered in the order that they arrive, and each byte's highest comes first.

@@ -1,0 +1,114 @@
+// What finding.stet's rules are for: a listener mustn't play noise, and mustn't stay deaf.
+
+part of finding
+
+spec fn is_heard(bytes: [u8]) -> Bool { unpack(newest_found(bytes)) is not none }
+
+// Whatever is heard is 96 bits that really arrived, one after another, and ended in that turn.
+pub proof fn only_what_arrived_is_heard(bytes: [u8]) {
+  claim is_heard(bytes) == (outcome_of(bytes).played is not none)
+  claim if outcome_of(bytes).played is some(p) {
+    start = start_of(bytes, p)
+    start >= 0
+      and 8 * earlier(bytes).size < start + 96 <= 8 * bytes.size
+      and newest_found(bytes) == packet_from(bytes, start)
+  }
+
+  prove unpack([0; 12]) is none
+}
+
+// Nothing is played at a new place, and no new place is taken, on one pass alone.
+pub proof fn a_new_place_takes_two_passes(bytes: [u8], p: Int) {
+  require outcome_of(earlier(bytes)).place != p
+  require outcome_of(bytes).place == p or outcome_of(bytes).played == p
+  claim passes_in(bytes, p) and passes_in(earlier(bytes), p)
+}
+
+// Says that the stream has this many turns, and nothing was heard at the last so many.
+spec fn ends_concealed(bytes: [u8], turns: Int) -> Bool {
+  decreases turns
+
+  turns <= 0
+    or (bytes.size > 0 and not is_heard(bytes) and ends_concealed(earlier(bytes), turns - 1))
+}
+
+// After two seconds of concealed blocks, one pass isn't enough at the old place either.
+pub proof fn a_dead_link_plays_no_lone_pass(bytes: [u8]) {
+  require ends_concealed(earlier(bytes), 25), every p in 0..96 { not passes_twice(bytes, p) }
+  claim not is_heard(bytes)
+
+  concealed_turns_are_counted(earlier(bytes), 25)
+  a_lost_link_stays_lost(earlier(bytes))
+  only_what_arrived_is_heard(bytes)
+}
+
+proof fn concealed_turns_are_counted(bytes: [u8], turns: Size) {
+  require ends_concealed(bytes, turns)
+  claim outcome_of(bytes).concealed >= turns
+  decreases turns
+
+  if turns > 0 {
+    only_what_arrived_is_heard(bytes)
+    concealed_turns_are_counted(earlier(bytes), turns - 1)
+  }
+}
+
+proof fn a_lost_link_stays_lost(bytes: [u8]) {
+  claim (outcome_of(bytes).place is none) == (outcome_of(bytes).concealed >= 25)
+  decreases bytes.size
+
+  if bytes.size > 0 { a_lost_link_stays_lost(earlier(bytes)) }
+}
+
+// The opposite harm. Whatever came before, if two packets running arrive intact, the second is
+// heard at once, unless other bits pass by chance in its turn.
+pub proof fn two_packets_are_enough(bytes: [u8], second: Int) {
+  require second >= 96, 8 * earlier(bytes).size < second + 96 <= 8 * bytes.size
+  require unpack(packet_from(bytes, second - 96)) is not none
+  require unpack(packet_from(bytes, second)) is not none
+
+  claim is_heard(bytes)
+  claim if every p in 0..96 { start_of(bytes, p) == second or not passes_in(bytes, p) } {
+    newest_found(bytes) == packet_from(bytes, second)
+  }
+
+  place = start_of(bytes, 0) - second
+  later_bytes_change_nothing(bytes, earlier(bytes).size, second - 96)
+  prove passes_twice(bytes, place)
+  only_what_arrived_is_heard(bytes)
+}
+
+proof fn later_bytes_change_nothing(bytes: [u8], size: Int, start: Int) {
+  require size <= bytes.size, 0 <= start <= 8 * size - 96
+  claim packet_from(bytes[..size], start) == packet_from(bytes, start)
+
+  prove every i in 0..12 {
+    byte_from(bytes[..size], start + 8 * i) == byte_from(bytes, start + 8 * i)
+  }
+}
+
+// An undamaged stream that starts on a packet is found whole, and so sounds as a Decoder plays it.
+pub proof fn a_clean_stream_is_heard_whole(bytes: [u8]) {
+  require bytes.size % 12 == 0
+  require every n in 0..bytes.size / 12 { unpack(packet_from(bytes, 96 * n)) is not none }
+
+  claim found_in(bytes) == bytes and outcome_of(bytes).place == 0
+  decreases bytes.size
+
+  if bytes.size == 0 { return }
+  size = bytes.size - 12
+  prove every n in 0..size / 12 { unpack(packet_from(earlier(bytes), 96 * n)) is not none } by {
+    later_bytes_change_nothing(bytes, size, 96 * n)
+  }
+
+  a_clean_stream_is_heard_whole(earlier(bytes))
+  prove passes_in(bytes, 0)
+  prove every i in 0..12 { byte_from(bytes, 8 * (size + i)) == bytes[size + i] } by {
+    whole_bytes_are_themselves(bytes, size + i)
+  }
+}
+
+proof fn whole_bytes_are_themselves(bytes: [u8], at: Int) {
+  require 0 <= at < bytes.size
+  claim byte_from(bytes, 8 * at) == bytes[at]
+}
