@@ -74,7 +74,6 @@ pub fn listen(bytes: [u8]) -> Decoded {
 
   var receiver = Listener.new(), heard = Decoded { samples: [], concealed: [] }
   spec var blocks: [Block] = []
-  prove blocks == decoder.blocks_for(receiver.decoded())
   receiver.push(bytes, block => {
     invariant heard.is_made_of(blocks)
 

@@ -56,11 +56,7 @@ pub fn Listener.push<E>(edit self, bytes: [u8], play: fn(Block) fails E) fails E
 fn Listener.leave_out_blocks(edit self, bytes: [u8]) {
   claim @received() == (old self).received() + bytes and @decoded() == (old self).decoded()
 
-  for _at, byte in bytes {
-    invariant @received() == (old self).received() + bytes[.._at]
-
-    _ = @search.add(byte)
-  }
+  for byte in bytes { _ = @search.add(byte) }
 }
 
 // Ends the stream, with one last turn if any bytes are left over. The listener is then as good as

@@ -56,8 +56,6 @@ pub fn Search.add(edit self, byte: u8) -> Packet? {
   @recent[packet_bytes + @waiting] = byte
   @received = proof_only(@received + [byte])
   @waiting = (@waiting + 1) % packet_bytes
-  prove whole_turns(old @received)
-    == if @waiting > 0 { whole_turns(@received) } else { earlier(@received) }
   if @waiting > 0 { return none }
 
   found = take_turn(edit @tracker, @recent, @is_first_turn, packet_bytes, @received)

@@ -39,7 +39,6 @@ pub proof fn a_dead_link_plays_no_lone_pass(bytes: [u8]) {
 
   concealed_turns_are_counted(earlier(bytes), 25)
   a_lost_link_stays_lost(earlier(bytes))
-  only_what_arrived_is_heard(bytes)
 }
 
 proof fn concealed_turns_are_counted(bytes: [u8], turns: Size) {
@@ -47,10 +46,7 @@ proof fn concealed_turns_are_counted(bytes: [u8], turns: Size) {
   claim outcome_of(bytes).concealed >= turns
   decreases turns
 
-  if turns > 0 {
-    only_what_arrived_is_heard(bytes)
-    concealed_turns_are_counted(earlier(bytes), turns - 1)
-  }
+  if turns > 0 { concealed_turns_are_counted(earlier(bytes), turns - 1) }
 }
 
 proof fn a_lost_link_stays_lost(bytes: [u8]) {
@@ -75,16 +71,11 @@ pub proof fn two_packets_are_enough(bytes: [u8], second: Int) {
   place = start_of(bytes, 0) - second
   later_bytes_change_nothing(bytes, earlier(bytes).size, second - 96)
   prove passes_twice(bytes, place)
-  only_what_arrived_is_heard(bytes)
 }
 
 proof fn later_bytes_change_nothing(bytes: [u8], size: Int, start: Int) {
   require size <= bytes.size, 0 <= start <= 8 * size - 96
   claim packet_from(bytes[..size], start) == packet_from(bytes, start)
-
-  prove every i in 0..12 {
-    byte_from(bytes[..size], start + 8 * i) == byte_from(bytes, start + 8 * i)
-  }
 }
 
 // An undamaged stream that starts on a packet is found whole, and so sounds as a Decoder plays it.
@@ -103,12 +94,5 @@ pub proof fn a_clean_stream_is_heard_whole(bytes: [u8]) {
 
   a_clean_stream_is_heard_whole(earlier(bytes))
   prove passes_in(bytes, 0)
-  prove every i in 0..12 { byte_from(bytes, 8 * (size + i)) == bytes[size + i] } by {
-    whole_bytes_are_themselves(bytes, size + i)
-  }
-}
-
-proof fn whole_bytes_are_themselves(bytes: [u8], at: Int) {
-  require 0 <= at < bytes.size
-  claim byte_from(bytes, 8 * at) == bytes[at]
+  prove every i in 0..12 { byte_from(bytes, 8 * (size + i)) == bytes[size + i] }
 }

@@ -21,9 +21,7 @@ spec fn is_after(tracker: Tracker, bytes: [u8]) -> Bool {
 
 proof fn byte_across_is_eight_bits(bytes: [u8], last: Int, count: Size, first: u8) {
   require 0 <= last < bytes.size, count < 8, count == 0 or (last > 0 and first == bytes[last - 1])
-  claim byte_across(first, bytes[last], count) == byte_from(bytes, 8 * last - count) by {
-    cases count
-  }
+  claim byte_across(first, bytes[last], count) == byte_from(bytes, 8 * last - count)
 }
 
 proof fn candidate_is_right(recent: Recent, bytes: [u8], place: Place) {
