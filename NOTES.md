@@ -23,7 +23,7 @@ None.
 - The sampling rate is 8,000 a second.
 - Taps and clicks needn't come through at full loudness, and get no bits of their own. The level is sent every 40 ms, so a sound of 10 ms or less that falls between two of those comes out 13 to 18 dB too quiet.
 - A Decoder is given a stream that starts on a packet, and doesn't search for packets. If a link drops single bytes without saying so, or a diver joins in the middle of a packet, every later packet fails its check. A Listener is for such links.
-- A Decoder's sound lines up with the input, sample for sample, and is filled out to a whole packet. A Listener's keeps time with the bytes that arrive, so a slip can leave it a block earlier or later.
+- A Decoder's sound lines up with the input, sample for sample, and is filled out to a whole packet. A Listener's keeps time with the bytes that arrive, so slips can move it earlier or later by whole blocks.
 - A voice outside 60 to 472 Hz is played at the nearest pitch in that range, at a fraction of its own, or as noise. A creak as slow as 20 Hz can be played at its first formant.
 - Talk that's so loud as to be heavily clipped comes out about 3 dB quieter, and a child's then loses its pitch about one time in seven.
 - In noise that's nearly as loud as it is, a voice is often played an octave or more too low, and a high voice most often.

@@ -30,9 +30,12 @@ fn main() {
 | `Encoder.push`, `finish` | Send a 12-byte packet for each 80 ms, once 24 ms more have come. `finish` sends what's left. |
 | `Decoder.push`, `finish` | Play a block of 640 samples for each packet. `block.is_concealed` says that it failed its check. The first byte has to start a packet, and none may be lost unannounced. |
 | `Decoder.skip_packet` | Returns the block for a packet that the modem knows it lost. The next byte starts a packet. |
-| `encode`, `decode` | Do the same for a whole recording, in lists. |
+| `Listener.push`, `finish` | Play a block for each 12 bytes, finding the packets at whatever bit they start. `finish` plays one more if any bytes are left over. |
+| `Listener.place` | Says where the packets lie, from 0 to 95, or none while the link is lost. |
+| `encode`, `decode`, `listen` | Do the same for a whole recording, in lists. The last two say which blocks were concealed. |
 | `speech.talk`, `held_vowel`, `held_hiss` | Make up speech-like signals. |
 | `water.Channel` | Flips bits in bursts, in `calm`, `choppy` or `stormy` water, or in conditions of your own. |
+| `water.SlippingChannel` | Loses and doubles bits, alone or after a `Channel`. Bits that don't fill a byte wait for the next `carry`, and `finish` fills that byte with zeros. |
 | `quality.compare` | Measures how far the spectrum, the loudness and the pitch have moved. |
 
 To hear it, run `stet run demo/main.stet -- tmp/dive`. That saves a conversation as WAV files, as it was said and as it arrived, and prints:
@@ -42,8 +45,51 @@ To hear it, run `stet run demo/main.stet -- tmp/dive`. That saves a conversation
     choppy  14 of 250 packets concealed, spectrum off by 4.1 dB, pitch right 97% of the time
     stormy  89 of 250 packets concealed, spectrum off by 8.4 dB, pitch right 83% of the time
 
+    calm water with slips, heard by each receiving end:
+    decoder  224 of 250 blocks concealed
+    listener  16 of 250 blocks concealed
+
+## Finding the packets
+A Decoder never recovers if a diver switches on in mid-sentence, or a modem slips a bit. A Listener does, and the stream needs no extra bits for it.
+
+```stet
+import sea/divetalk { Listener }
+import sea/divetalk/speech
+import sea/divetalk/water { SlippingChannel, Slips }
+
+fn main() {
+  sent = divetalk.encode(speech.talk(:tenor, 80_000, seed: 1).samples)
+  var modem = SlippingChannel.new(Slips { lost: 0.0002, doubled: 0.0002 }, seed: 1)
+  arrived = modem.carry(sent) + modem.finish()
+
+  // This diver switches on five bytes late.
+  var listener = Listener.new(), heard = List<i16>()
+  for piece in arrived[5..].chunks(30) {
+    listener.push(piece, block => heard.extend(block.samples))
+    if listener.place() is none { Console.print("the link is lost") }
+  }
+
+  listener.finish(block => heard.extend(block.samples))
+  Console.print("{heard.size} samples")  // 80000
+}
+```
+
+- Each time 12 more bytes have come, a listener takes a *turn*, and gives one block at once. Bytes are read from their highest bit.
+- A turn has 96 *candidates*. Candidate p, from 0 to 95, is the 96 bits that end p bits before the turn's end. It *passes* if all its bits really arrived, and it passes a packet's check.
+- The listener's *place* starts at 0. If the candidate there passes, that's played.
+- Otherwise, if a candidate passes and the one with the same number passed at the turn before, the listener moves there and plays this turn's. Of several, it takes the lowest.
+- Otherwise the block is concealed. At the 25th concealed turn running, which is two seconds, the link is lost and the place becomes none. Only a move brings it back.
+- The blocks are the decoder's for the packets played, with a failed packet for each concealed turn. So the limit after damage applies. Candidates that aren't played count for nothing toward it, and neither a move nor a lost link resets it.
+- If any bytes are left over, `finish` takes one last turn, which ends where its twelfth byte would have.
+
+A listener has limits.
+
+- The first packet at a new place is never heard, and nor is the first after a lost link. So a sender should open with 80 ms of silence. The blocks before a place is found are concealed, so the limit can still soften a loud first sound. A slip usually costs two packets: the one that it falls in, and the next.
+- Wrong bits can still pass by chance, and are then played. At the place, that's about one damaged turn in 65,536. Random noise makes a listener move about once in 1,000 hours.
+- A very steady sound can repeat one packet, so that a chance pass repeats too. About one such packet in 700 also passes at a wrong place, and a listener that's searching may move there and play wrong sound while it lasts. The packet for silence isn't one of them.
+
 ## The limit after damage
-Now and then a damaged packet passes its check, and nothing can tell it from a real shout. So that it doesn't blast the diver's ear, `Decoder` and `decode` limit the levels that they play. Levels here are a segment's codes, from 0 to 31, which are 2.4 dB apart.
+Now and then a damaged packet passes its check, and nothing can tell it from a real shout. So that it doesn't blast the diver's ear, a Decoder and a Listener limit the levels that they play. Levels here are a segment's codes, from 0 to 31, which are 2.4 dB apart.
 
 - A packet's level is the higher of its two segments' levels, as it arrived.
 - When a packet passes, take the lower of its level and that of the last packet that passed, however many were concealed between them. The *confirmed level* is the highest of those so far, this packet's included. It starts at 0, and the first packet to pass confirms nothing.
@@ -65,10 +111,10 @@ A packet has two segments of 40 bits and a 16-bit CRC (codec/packet.stet). A seg
 | 2 | blend | How far the first frame has moved toward the second |
 | 24 | shape | The harmonics' amplitudes, as 12 cosines on a mel-like scale |
 
-An Encoder keeps 1,136 bytes of state and a Decoder 1,408. On x86-64 they need about 26 KB and 15 KB of stack, besides what your `send` or `play` needs. Both ends run on integers alone. Floats only fill their tables at build time, and serve `speech`, `water` and `quality`.
+An Encoder keeps 1,136 bytes of state, a Decoder 1,408 and a Listener 1,600. On x86-64 they need about 26 KB, 15 KB and 16 KB of stack, besides what your `send` or `play` needs. All three run on integers alone. Floats only fill their tables at build time, and serve `speech`, `water` and `quality`.
 
 ## Speed
-On one core of a recent x86-64 machine, an hour of talk takes about 0.2 s to encode and 0.3 s to decode with AVX-512, or 0.45 s and 0.8 s with AVX2 alone. To time it, run `stet build bench/hour.stet && tmp/hour 10`. bench/unusual.stet times other kinds of input.
+On one core of a recent x86-64 machine, an hour of talk takes about 0.2 s to encode and 0.3 s to decode with AVX-512, or 0.45 s and 0.8 s with AVX2 alone. To time it, run `stet build bench/hour.stet && tmp/hour 10`. bench/unusual.stet times other kinds of input. A listener's search adds about 0.1 s to an hour, and test/long_listen.sh times it.
 
 The inner loops multiply 16-bit numbers in vectors, and still give exactly the answers of the plain code in codec/plain, which is the place to start reading.
 
@@ -87,11 +133,14 @@ On a processor without AVX-512, a program that adds this package only gets the t
 - However the bytes are divided, `play` gets each of the whole stream's blocks once, in order. Even if `play` fails, the decoder keeps its place in the stream.
 - The packets are exactly those of the plain encoder, and the samples are exactly those of the plain quantiser and synthesizer. That includes the bounds on correlations, which the search for a pitch relies on, and that both FFTs are the same textbook transform in integers.
 - A packet fails its check if two of its bits are wrong, or any odd number, or any that lie within a burst of 16.
-- No samples and no bytes can make either end overflow, index out of range or loop forever, and neither end allocates. Phases and the noise generator wrap on purpose, as do the steps that cut a number into bits or make a sine. Output beyond 16 bits is clipped.
+- No samples and no bytes can make an Encoder, a Decoder or a Listener overflow, index out of range or loop forever, and none of them allocates. Phases and the noise generator wrap on purpose, as do the steps that cut a number into bits or make a sine. Output beyond 16 bits is clipped.
 - The 32-bit sums of sinusoids and of correlations never wrap, and the parabolas give the same 16-bit sines as the table.
-- A packet is concealed exactly when `unpack` refuses it. The frames that replace it hold the last one and are each 3 dB quieter, down to silence. A packet that passes ends on the frame that was sent, whatever came before, except that after damage its level is held to the limit.
+- A Decoder conceals a packet exactly when `unpack` refuses it. The frames that replace it hold the last one and are each 3 dB quieter, down to silence. A packet that passes ends on the frame that was sent, whatever came before, except that after damage its level is held to the limit.
 - Each packet is played just as the limit's rule says, so a stream with no concealed packet is played as it was sent. After a concealed packet, no segment is played above the limit, and no blend or fade rises above it. Only a louder sound that was already playing can be above it, as it dies away.
 - If a stream has one wrong packet, after a concealed one, then from there on no frame is more than two steps above the loudest of the other packets, or above level 16 if that's higher. A packet is played in full if it's at most two steps above the last one that passed.
+- However the bytes are divided, a listener's `play` gets one block for each 12 bytes or part of them, as soon as it's due. They're exactly the decoder's blocks for the packets that the rules above find, as `listen` returns. Even if `play` fails, the place is the one that those rules give.
+- A listener only plays 96 bits that really arrived and pass the check. It never takes a new place on one pass alone, and after 25 concealed turns running it plays no lone pass at the old place either.
+- Whatever came before, a listener plays the second of two intact packets running, unless other bits pass by chance in the same turn. It plays every packet of an undamaged stream that starts on one.
 - An earlier pitch can't drag a clear voice down: a pitch that's more than three semitones lower only wins if it matches the sound better.
 - Quantising keeps the voicing, keeps a pitch in the range to 0.9%, and keeps a level that isn't nearly silent to 1.2 dB. That's for every second frame, since the others are blends. Measuring them is only tested.
 
@@ -101,10 +150,12 @@ The proofs of order, in proved.stet, are for a `send` or `play` that collects wh
 
 ## What's only tested
 - That the plain code describes speech well, and that the helpers which it shares with the fast code, such as the logarithm and the tables of sines, are accurate.
-- Neither end has a floating-point instruction, and their state and stack stay within limits a little above the figures given here. test/footprint.py checks that on x86-64 Linux alone, and the stack is the compiler's estimate.
+- An Encoder, a Decoder and a Listener have no floating-point instruction, and their state and stack stay within limits a little above the figures given here. test/footprint.py checks that on x86-64 Linux alone, and the stack is the compiler's estimate.
 - The check is the standard CRC. Damage that's heavier than the proof covers gets past it about once in 65,536 packets, and then 80 ms of wrong sound is played, within the limit if an earlier packet was concealed.
 - In ten seconds of talk by each of four made-up voices, the spectrum stays within 3.8 to 5 dB on average, the loudness within 1.5 dB, and the pitch within 3% at least 97% of the time. Other talk can be a little worse. Seven vowels stay distinct, and full-scale signals come out loud.
 - A held vowel's pitch is found to 1%, whatever pitch came before, and also under rumble. In white noise that's half as loud, it's found to 3% at least 97% of the time, across the range.
+- A listener gets through an hour of talk with slips, or of noise, in seconds, and plays none of that noise. A sender that opens with 80 ms of silence loses no packet of speech, whatever bit it starts at. The chances of a wrong pass above are estimates, for random bits.
+- Slips come at the rates that are given, and a seed gives the same bytes however the input is divided.
 - The FFT and the oscillators match plain versions in floats, and five minutes go through in seconds (test/long_dive.stet).
 
 It hasn't been tried on recorded speech, or judged by ear.
