@@ -1,7 +1,8 @@
 # Notes
 
 ## Open questions
-None.
+1. Should `begin_talker` also forget that a packet was concealed? The ticket has the sound start "as a new decoder would play" it, and a new decoder holds nothing back. But it's still one stream, in the same water, and rule 8 has to hold. So the limit stays on, and starts again from 16: at level 31, `X / 1 2` plays packet 1 at 16, where a new decoder would play it at 31. That's the only way in which a new talker can differ from a new decoder, and none of the ticket's cases has it.
+2. Should a listener play a packet of the last diver's that has all arrived, but whose turn isn't over when it's told? The ticket gives a waiting turn to the new talker, so it does, and that packet is then heard in spite of rule 15. README.md says when to tell a listener so that this doesn't happen.
 
 ## Rules that must always hold
 1. The stream takes 1,200 bits for each second of speech, checks included.
@@ -11,13 +12,16 @@ None.
 5. A packet that fails its check is replaced by a fading continuation, and later packets still decode.
 6. What I hear has the pitch, the loudness and the spectral shape of what was said. The only exception is the limit on levels after damage, which README.md gives.
 7. Both ends use only integers and a small, fixed amount of memory, and get through minutes of speech in seconds.
-8. No segment that arrives after a concealed packet is played above the limit, or takes a blend or a fade above it.
+8. No segment that arrives after a concealed packet is played above the limit, or takes a blend or a fade above it, even if a new talker has begun since.
 9. Nothing is held back in a stream with no concealed packet.
 10. A listener only plays candidates that pass, and never takes a new place on one pass alone.
 11. A listener gives one block for each 12 bytes or part of them, so sound never drifts, and the same blocks however I divide the bytes.
-12. A listener's blocks are exactly the decoder's for the packets that it plays, with a failed packet for each concealed turn.
+12. A listener's blocks are exactly the decoder's for the packets that it plays, with a failed packet for each concealed turn, and new talkers at the same blocks.
 13. No bytes crash a listener. It uses only integers and a small, fixed memory, and gets through an hour of talk or noise in seconds.
 14. The same seed gives the same slips, however I divide the input.
+15. Nothing of the last diver's voice is heard once I've told a decoder or a listener that a new talker begins. The packet or turn that's waiting is the new talker's.
+16. Telling it never adds, drops or delays a block, or changes which blocks are concealed.
+17. If I tell it after the same bytes, I get the same blocks however I divide them.
 
 ## Other rules
 - The sampling rate is 8,000 a second.
@@ -31,7 +35,7 @@ None.
 - A constant offset and anything above 3.8 kHz are dropped, though an offset that's cut off by `finish` is heard as a click.
 - A voice keeps its pitch under a rumble of up to 30 Hz that's twice as loud. The rumble itself is played as noise, about 35 dB down at 20 Hz, 20 dB at 30 Hz and 6 dB at 50 Hz. Other background noise is coded as if it were speech.
 - A Decoder's stream that ends inside a packet gets one concealed block for it.
-- Damage before any speech is concealed by silence, and even the loudest sound fades to silence within nine packets.
+- Damage before a talker's first speech is concealed by silence, and even the loudest sound fades to silence within nine packets.
 - After damage, the first 40 ms of a good packet lead back from the faded sound, and the phases may differ from an undamaged run's.
 - A sound that was already above the limit when the first packet was concealed isn't cut down to it. It fades as usual, and the next good packet's first blend starts from there, so that frame can still be above the limit.
 - After `finish`, an Encoder or a Decoder is as good as new. If `send` fails in it, the stream hasn't ended until `finish` is called again.
