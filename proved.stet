@@ -21,6 +21,7 @@ pub fn use_both_ends(samples: [i16], bytes: [u8]) {
   var receiver = Decoder.new()
   receiver.push(bytes, _ => {})
   _ = receiver.skip_packet()
+  receiver.begin_talker()
   receiver.finish(_ => {})
 
   var listener = Listener.new()

@@ -119,6 +119,13 @@ pub fn Decoder.skip_packet(edit self) -> Block {
   @player.block_for(@limiter.admit(none))
 }
 
+// Says that another diver talks from here on, so the next block starts afresh. Bytes that are
+// waiting are kept for it. If a packet has been concealed, the limit stays on.
+pub fn Decoder.begin_talker(edit self) {
+  @limiter.begin_talker()
+  @player = Player {}
+}
+
 // Returns the block for a whole packet, as `push` would play it.
 internal fn Decoder.add_packet(edit self, arrived: Packet) -> Block {
   proved require @waiting == 0

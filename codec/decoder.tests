@@ -1,7 +1,7 @@
 import ../speech
 import ../water
 import ./encoder
-import ./helpers { root_mean_square, window_at }
+import ./helpers { at_levels, root_mean_square, the_ten, window_at }
 import ./packet { pack }
 import ./pitch
 
@@ -257,4 +257,108 @@ test "the wrong packet of a stormy dive is played with the levels 12 and 25" {
   expect stream[118] is some(wrong) and (wrong.first.level, wrong.second.level) == (12, 31)
   expect played[118] is some(held) and (held.first.level, held.second.level) == (12, 25)
   expect decoded(bytes) == played_as_sent(played)
+}
+
+// One decoder's blocks for a stream such as "1 X / S 4". A number is that one of `packets`, X fails
+// its check, S is skipped, and a new talker begins at each /.
+fn told(words: Str, packets: [u8]) -> List<Block> {
+  var decoder = Decoder.new(), blocks = List<Block>()
+  for word in words.words() {
+    match word {
+      "/" => decoder.begin_talker()
+      "S" => blocks.push(decoder.skip_packet())
+      else => {
+        packet = if word.to_int() is some(n) { packets.chunk(n - 1, 12) } else { [u8(0); 12] }
+        decoder.push(packet, block => blocks.push(block))
+      }
+    }
+  }
+
+  blocks
+}
+
+// The same stream's blocks if each talker has a new decoder.
+fn apart(words: Str, packets: [u8]) -> List<Block> {
+  words.split('/').list().flat_map(talker => told(talker, packets))
+}
+
+test "a new talker is played as a new decoder would play them" {
+  ten = the_ten()
+  expect told("1 2 3 / 4 5", ten) == apart("1 2 3 / 4 5", ten)
+  expect told("1 2 3 / / 4 5", ten) == apart("1 2 3 / 4 5", ten)
+  expect told("/ 1 2 3", ten) == told("1 2 3", ten)
+  expect told("1 2 3 4 5", ten) != apart("1 2 3 / 4 5", ten)
+}
+
+test "a new talker's lost packets aren't filled in with the last one's voice" {
+  ten = the_ten()
+  blocks = told(each("1 2 3 / X X 4", "1 2 3 / S S 4"), ten)
+  expect blocks == apart("1 2 3 / X X 4", ten)
+  expect blocks[3..5].all(block => block == Block { samples: [0; 640], is_concealed: true })
+}
+
+test "bytes that are waiting start the new talker's first packet" {
+  ten = the_ten()
+  (rest, expected) = each((79, "1 2 3 / 4 5 6 7 8 9 10"), (0, "1 2 3 / X"))
+  var decoder = Decoder.new(), blocks = List<Block>()
+  decoder.push(ten[..41], block => blocks.push(block))
+  decoder.begin_talker()
+  decoder.push(ten[41..41 + rest], block => blocks.push(block))
+  decoder.finish(block => blocks.push(block))
+  expect blocks == apart(expected, ten)
+}
+
+test "one diver's shout doesn't raise the next one's limit" {
+  loud = at_levels(the_ten(), [31; 3])
+  blocks = told("1 2 / X 3", loud)
+  expect blocks == apart("1 2 / X 3", loud)
+  expect blocks[2..] == told("X 3", at_levels(loud, [16; 3]))
+}
+
+test "a new talker doesn't turn the limit on or off" {
+  (earlier, arrived, played) = each(
+    ("5 5", "31 0 31", "31 0 31"),
+    ("X", "31 31", "16 31"),
+    ("31 31 X 31", "31 0 31", "16 0 16"),
+    ("20 X 20", "16 20 31", "16 18 22"),
+  )
+
+  var decoder = Decoder.new(), blocks = List<Block>()
+  decoder.push(bytes_for(stream_of(earlier)), _ => {})
+  for _ in 0..each(1, 2) { decoder.begin_talker() }
+  decoder.push(bytes_for(stream_of(arrived)), block => blocks.push(block))
+  expect blocks == played_as_sent(stream_of(played))
+}
+
+test "telling a decoder that has just finished changes nothing" {
+  var decoder = Decoder.new(), blocks = List<Block>()
+  decoder.push(damaged + intact[..3], _ => {})
+  decoder.finish(_ => {})
+  decoder.begin_talker()
+  decoder.push(intact, block => blocks.push(block))
+  expect blocks == decoded(intact)
+}
+
+test "any talkers are played afresh and within the limit, in any pieces" (
+  stream: [Arrival; 8],
+  sizes: [u8; 3],
+  piece_size: u8,
+) {
+  bytes = bytes_for(stream)
+  var decoder = Decoder.new(), start = 0
+  for size in sizes {
+    end = start + size % 33
+    var blocks = List<Block>()
+    for piece in bytes[start..end].chunks(piece_size % 30 + 1) {
+      decoder.push(piece, block => blocks.push(block))
+    }
+
+    // All that's left of the earlier talkers is whether any packet was concealed.
+    damage: List<Arrival> = if stream[..start / 12].has(none) { [none] } else { [] }
+    played = held_back(damage + stream[start / 12..end / 12])
+    expect blocks == played_as_sent(played[damage.size..])
+
+    decoder.begin_talker()
+    start = end
+  }
 }

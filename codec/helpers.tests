@@ -1,7 +1,9 @@
 import math { tau }
 import random
 import ../speech { Voice }
+import ./encoder
 import ./frame { Pitch, Window, window_samples }
+import ./packet { Packet, Payload, Segment, pack, unpack }
 
 pub fn window_at(samples: [i16], middle: Int) -> Window {
   var window = [i16(0); window_samples]
@@ -69,4 +71,25 @@ pub fn bytes_of(bits: [u8]) -> List<u8> {
     for at, bit in chunk { byte |= bit << (7 - at) }
     byte
   })
+}
+
+// The first ten packets of 20 seconds of the tenor's talk.
+pub fn the_ten() -> List<u8> {
+  copy encoder.encode_whole(speech.talk(:tenor, 160_000, seed: 1).samples)[..120]
+}
+
+// The same packets with both segments at these levels, and their checks made right.
+pub fn at_levels(packets: [u8], levels: [u8]) -> List<u8> {
+  var changed = List<u8>()
+  for n, level in levels {
+    var packet: Packet = [0; 12]
+    packet[..].copy_from(packets.chunk(n, 12))
+    Payload { first, second } = unpack(packet) else panic("the packet is intact")
+    changed.extend(pack(Payload {
+      first: Segment { ..first, level },
+      second: Segment { ..second, level },
+    }))
+  }
+
+  changed
 }

@@ -52,6 +52,10 @@ pub fn Limiter.admit(edit self, arrived: Payload?) -> Payload? {
   Payload { first: held_to(payload.first, highest), second: held_to(payload.second, highest) }
 }
 
+// One diver's shout confirms nothing for the next. The water is the same, so its damage still
+// counts.
+pub fn Limiter.begin_talker(edit self) { self = Limiter { has_concealed: @has_concealed } }
+
 fn held_to(segment: Segment, highest: u8) -> Segment {
   Segment { ..segment, level: min(segment.level, highest) }
 }

@@ -1,12 +1,5 @@
-import ../speech
-import ./encoder
-import ./helpers { bits_of, bytes_of }
-import ./packet { Packet, Payload, Segment, pack, unpack }
-
-// The first ten packets of 20 seconds of the tenor's talk.
-fn the_ten() -> List<u8> {
-  copy encoder.encode_whole(speech.talk(:tenor, 160_000, seed: 1).samples)[..120]
-}
+import ./helpers { at_levels, bits_of, bytes_of, the_ten }
+import ./packet { Packet, Payload, pack }
 
 fn zeros(count: Size) -> List<u8> { List.filled(count, u8(0)) }
 
@@ -116,22 +109,6 @@ test "the blocks don't depend on how the bytes are divided" (
 
   blocks += pushed(edit listener, rest)
   expect blocks + finished(edit listener) == heard(bytes).0
-}
-
-// The same packets with both segments at these levels, and their checks made right.
-fn at_levels(packets: [u8], levels: [u8]) -> List<u8> {
-  var changed = List<u8>()
-  for n, level in levels {
-    var packet: Packet = [0; 12]
-    packet[..].copy_from(packets.chunk(n, 12))
-    Payload { first, second } = unpack(packet) else panic("the packet is intact")
-    changed.extend(pack(Payload {
-      first: Segment { ..first, level },
-      second: Segment { ..second, level },
-    }))
-  }
-
-  changed
 }
 
 test "a candidate that isn't played counts for nothing toward the limit" {

@@ -19,6 +19,7 @@ STACK_LIMITS = {
     "new_decoder": 1000,
     "push_bytes": 17_000,
     "skip_packet": 17_000,
+    "tell_decoder": 1000,
     "finish_bytes": 17_000,
     "new_listener": 1000,
     "listen_to_bytes": 17_000,

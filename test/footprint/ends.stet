@@ -20,6 +20,8 @@ export fn push_bytes(edit receiver: Decoder, bytes: [u8], edit last: Block) {
 
 export fn skip_packet(edit receiver: Decoder, edit last: Block) { last = receiver.skip_packet() }
 
+export fn tell_decoder(edit receiver: Decoder) { receiver.begin_talker() }
+
 export fn finish_bytes(edit receiver: Decoder, edit last: Block) {
   receiver.finish(block => last = block)
 }
