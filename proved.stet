@@ -27,6 +27,7 @@ pub fn use_both_ends(samples: [i16], bytes: [u8]) {
   var listener = Listener.new()
   listener.push(bytes, _ => {})
   _ = listener.place()
+  listener.begin_talker()
   listener.finish(_ => {})
 }
 

@@ -59,6 +59,10 @@ fn Listener.leave_out_blocks(edit self, bytes: [u8]) {
   for byte in bytes { _ = @search.add(byte) }
 }
 
+// Says that another diver talks from here on, as for a Decoder. The search goes on undisturbed, and
+// a turn that has begun is the new talker's.
+pub fn Listener.begin_talker(edit self) { @decoder.begin_talker() }
+
 // Ends the stream, with one last turn if any bytes are left over. The listener is then as good as
 // new.
 pub fn Listener.finish<E>(edit self, play: fn(Block) fails E) fails E {

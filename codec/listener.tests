@@ -153,7 +153,7 @@ test "concealed turns that are left out count toward a lost link, but not toward
 }
 
 // `accepted` is how many blocks the call plays before it fails.
-data Piece { size: u8, accepted: u8 }
+data Piece { size: u8, accepted: u8, begins_talker: Bool }
 
 test "whichever plays fail, the rest are the decoder's for the turns that weren't left out" (
   payloads: [Payload; 12],
@@ -167,6 +167,10 @@ test "whichever plays fail, the rest are the decoder's for the turns that weren'
     part = rest.first_items(piece.size % 50)
     rest = rest[part.size..]
     accepted = Int(piece.accepted % 4)
+    if piece.begins_talker {
+      listener.begin_talker()
+      decoder.begin_talker()
+    }
 
     var found = List<Packet>(), expected = List<Block>(), offered = List<Block>()
     for byte in part { found.push(search.add(byte) else continue) }
@@ -200,4 +204,62 @@ test "finishing leaves a new listener, even if its play fails" {
   expect listener.place() == 0 and finished(edit listener).is_empty()
   words = each("1", "X 1")
   expect pushed(edit listener, stream_of(words, loud)) == decoded(words, loud)
+}
+
+test "a new talker starts afresh, and the search keeps its place and what has passed" {
+  (told_after, place, first, second) =
+    each((65, 40, "X X 3 4 5", "6 7 8 9 10"), (24, 0, "X X", "3 4 5 6 7 8 9 10"))
+  packets = at_levels(the_ten(), [12; 10])
+  var listener = Listener.new()
+  expect pushed(edit listener, packets[5..5 + told_after]) == decoded(first, packets)
+  expect listener.place() == place
+  for _ in 0..each(1, 2) { listener.begin_talker() }
+  expect listener.place() == place
+  expect pushed(edit listener, packets[5 + told_after..]) + finished(edit listener)
+    == decoded(second, packets)
+}
+
+test "a new talker neither puts off a lost link nor brings it back" {
+  packets = at_levels(the_ten(), [12; 3])
+  var listener = Listener.new()
+  _ = pushed(edit listener, packets[..12] + zeros(288))
+  listener.begin_talker()
+  expect listener.place() == 0
+  _ = pushed(edit listener, zeros(12))
+  expect listener.place() is none
+  listener.begin_talker()
+  expect listener.place() is none
+  expect pushed(edit listener, packets[12..]) == decoded("X 3", packets)
+  expect listener.place() == 0
+}
+
+test "telling a listener that's new or has just finished changes nothing" {
+  loud = at_levels(the_ten(), [31; 5])
+  var listener = Listener.new()
+  if each(false, true) {
+    _ = pushed(edit listener, loud[5..]) + finished(edit listener)
+  }
+
+  listener.begin_talker()
+  expect pushed(edit listener, loud) == decoded("1 2 3 4 5", loud)
+}
+
+test "after concealed turns, a new talker's limit starts again from 16" {
+  loud = at_levels(the_ten(), [31; 6])
+  var listener = Listener.new()
+  _ = pushed(edit listener, loud[5..53])
+  listener.begin_talker()
+  expect pushed(edit listener, loud[53..]) + finished(edit listener)
+    == decoded("5 6", at_levels(loud, [31, 31, 31, 31, 16, 31]))
+}
+
+test "the last diver's last packet is the new talker's unless its turn is over" {
+  // Packet 4 ends with the 43rd byte, and its turn with the 48th.
+  packets = at_levels(the_ten(), [12; 4])
+  bytes = packets[5..] + zeros(17)
+  (told_after, expected) = each((43, "4 X"), (48, "X"))
+  var listener = Listener.new()
+  _ = pushed(edit listener, bytes[..told_after])
+  listener.begin_talker()
+  expect pushed(edit listener, bytes[told_after..]) == decoded(expected, packets)
 }

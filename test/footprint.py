@@ -24,6 +24,7 @@ STACK_LIMITS = {
     "new_listener": 1000,
     "listen_to_bytes": 17_000,
     "has_link": 1000,
+    "tell_listener": 1000,
     "finish_listening": 17_000,
 }
 

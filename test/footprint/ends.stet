@@ -34,6 +34,8 @@ export fn listen_to_bytes(edit receiver: Listener, bytes: [u8], edit last: Block
 
 export fn has_link(receiver: Listener) -> Bool { receiver.place() is not none }
 
+export fn tell_listener(edit receiver: Listener) { receiver.begin_talker() }
+
 export fn finish_listening(edit receiver: Listener, edit last: Block) {
   receiver.finish(block => last = block)
 }
