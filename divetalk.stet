@@ -49,12 +49,12 @@ pub data Decoded { samples: List<i16>, concealed: List<Size> }
 
 // Returns the sound for a whole stream, which lines up in time with the samples that were encoded.
 pub fn decode(bytes: [u8]) -> Decoded {
-  claim result.is_made_of(decoder.blocks_to_the_end(bytes))
+  claim result.is_made_of(decoder.blocks_to_the_end(bytes, 0))
   claim result.samples.size == 640 * bytes.size.ceil_div(12)
 
   var receiver = Decoder.new(), decoded = Decoded { samples: [], concealed: [] }
   spec var blocks: [Block] = []
-  prove blocks == decoder.blocks_for(receiver.received)
+  prove blocks == decoder.blocks_for(receiver.received, 0)
   receiver.push(bytes, block => {
     invariant decoded.is_made_of(blocks)
 
@@ -62,14 +62,14 @@ pub fn decode(bytes: [u8]) -> Decoded {
     spec blocks += [block]
   })
 
-  prove blocks == decoder.blocks_for(receiver.received)
+  prove blocks == decoder.blocks_for(receiver.received, 0)
   receiver.finish(block => decoded.add(block))
   decoded
 }
 
 // Returns the sound for a whole stream whose packets may start at any bit, as a Listener plays it.
 pub fn listen(bytes: [u8]) -> Decoded {
-  claim result.is_made_of(decoder.blocks_for(finding.found_in(bytes)))
+  claim result.is_made_of(decoder.blocks_for(finding.found_in(bytes), 0))
   claim result.samples.size == 640 * bytes.size.ceil_div(12)
 
   var receiver = Listener.new(), heard = Decoded { samples: [], concealed: [] }
@@ -81,7 +81,7 @@ pub fn listen(bytes: [u8]) -> Decoded {
     spec blocks += [block]
   })
 
-  prove blocks == decoder.blocks_for(receiver.decoded())
+  prove blocks == decoder.blocks_for(receiver.decoded(), 0)
   receiver.finish(block => heard.add(block))
   heard
 }

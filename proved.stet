@@ -62,12 +62,12 @@ fn finish_into(edit sender: Encoder, edit sent: List<Packet>) {
 
 // However the bytes are divided, `play` gets each of the whole stream's blocks once, in order.
 pub fn decode_in_pieces(pieces: [List<u8>]) -> List<Block> {
-  claim result == blocks_to_the_end(pieces.flat_map(piece => piece))
+  claim result == blocks_to_the_end(pieces.flat_map(piece => piece), 0)
 
   var receiver = Decoder.new(), played = List<Block>()
   for at, piece in pieces {
     invariant receiver.received == pieces[..at].flat_map(each => each)
-    invariant played == blocks_for(receiver.received)
+    invariant receiver.talker_start() == 0 and played == blocks_for(receiver.received, 0)
 
     receiver.push(piece, block => played.push(block))
   }
@@ -95,7 +95,7 @@ pub fn waiting_after_refusals(pieces: [List<u8>], refused: [Block]) -> Size {
 pub fn listen_in_pieces(pieces: [List<u8>]) -> List<Block> {
   spec bytes = pieces.flat_map(piece => piece)
 
-  claim result == blocks_for(found_in(bytes))
+  claim result == blocks_for(found_in(bytes), 0)
   claim result.size == bytes.size.ceil_div(12)
 
   var listener = Listener.new(), played = List<Block>()
@@ -103,7 +103,8 @@ pub fn listen_in_pieces(pieces: [List<u8>]) -> List<Block> {
     // No block is held back: each is played by the call that completes its turn.
     invariant played.size == listener.received().size / 12
     invariant listener.received() == pieces[..at].flat_map(each => each)
-    invariant listener.is_in_step() and played == blocks_for(listener.decoded())
+    invariant listener.talker_start() == 0
+    invariant listener.is_in_step() and played == blocks_for(listener.decoded(), 0)
 
     listener.push(piece, block => played.push(block))
   }

@@ -21,25 +21,29 @@ import ./synthesis { Synthesizer }
 // The 80 ms of sound for one packet. It's concealed if it was made up for a damaged or lost one.
 pub data Block { samples: [i16; packet_samples], is_concealed: Bool }
 
-// The blocks for a stream's whole packets: one for each, in order.
-pub spec fn blocks_for(bytes: [u8]) -> [Block] {
+// The blocks of a talker who begins at packet `start`: one for each whole packet, in order.
+pub spec fn blocks_for(bytes: [u8], start: Int) -> [Block] {
+  require 0 <= start <= bytes.size / packet_bytes
+
   // Damage to one packet never gets another concealed.
-  claim result.size == bytes.size / packet_bytes
+  claim result.size == bytes.size / packet_bytes - start
   claim every n in 0..result.size {
-    result[n].is_concealed == (unpack(packet_at(bytes, n)) is none)
+    result[n].is_concealed == (unpack(packet_at(bytes, start + n)) is none)
   }
 
   // Nothing is held back in a stream with no concealed packet.
-  claim if not has_damage(payloads_in(bytes)) { result == blocks_of(payloads_in(bytes)) }
+  claim if not has_damage(payloads_in(bytes)) { result == blocks_of(payloads_in(bytes)[start..]) }
 
-  blocks_of(as_played(payloads_in(bytes)))
+  stream = payloads_in(bytes)
+  blocks_of(as_played(stream[start..], has_damage(stream[..start])))
 }
 
 // The same, and then a concealed one if the stream ends inside a packet.
-pub spec fn blocks_to_the_end(bytes: [u8]) -> [Block] {
-  claim result.size == bytes.size.ceil_div(packet_bytes)
+pub spec fn blocks_to_the_end(bytes: [u8], start: Int) -> [Block] {
+  require 0 <= start <= bytes.size / packet_bytes
+  claim result.size == bytes.size.ceil_div(packet_bytes) - start
 
-  blocks_for(if bytes.size % packet_bytes == 0 { bytes } else { with_packet_skipped(bytes) })
+  blocks_for(if bytes.size % packet_bytes == 0 { bytes } else { with_packet_skipped(bytes) }, start)
 }
 
 pub spec fn with_packet_skipped(bytes: [u8]) -> [u8] {
@@ -56,18 +60,29 @@ pub type Decoder {
   // counts as 12 zeros, which fail their check.
   pub readonly received: ProofOnly<List<u8>> = proof_only([]),
 } where waiting < packet_bytes
-  // The state depends on the bytes alone, and not on the calls that brought them.
+  // The state depends on the bytes and where the talker began, and not on the calls that brought
+  // them.
   claim @waiting == @received.size % packet_bytes
   claim every i in 0..@waiting { @pending[i] == @received[@received.size - @waiting + i] }
-  claim @limiter.stream == payloads_in(@received)
-  claim @player.state() == state_after(as_played(payloads_in(@received)))
+  claim @limiter.earlier + @limiter.stream == payloads_in(@received)
+  claim @player.state() == state_after(as_played(@limiter.stream, has_damage(@limiter.earlier)))
   claim @player.last == @player.state().last
+
+// How many packets came before this talker's.
+pub spec fn Decoder.talker_start(self) -> Int {
+  claim 0 <= result <= @received.size / packet_bytes
+
+  @limiter.earlier.size
+}
+
+// This talker's blocks so far.
+pub spec fn Decoder.blocks(self) -> [Block] { blocks_for(@received, @talker_start()) }
 
 // What one packet's sound needs of the last one's.
 type Player { last: Frame = silence, synthesizer: Synthesizer = Synthesizer.new() }
 
 pub fn Decoder.new() -> Decoder {
-  claim result.waiting == 0 and result.received == []
+  claim result.waiting == 0 and result.received == [] and result.talker_start() == 0
 
   Decoder {}
 }
@@ -76,6 +91,7 @@ pub fn Decoder.new() -> Decoder {
 // the other packets that these bytes complete are left out, and you can carry on with later bytes.
 pub fn Decoder.push<E>(edit self, bytes: [u8], play: fn(Block) fails E) fails E {
   claim if succeeds { @received == old @received + bytes }
+  claim @talker_start() == (old self).talker_start()
 
   // Even if it fails, the decoder has just what's come of the next packet.
   spec stream = old @received + bytes
@@ -85,6 +101,7 @@ pub fn Decoder.push<E>(edit self, bytes: [u8], play: fn(Block) fails E) fails E 
 
   for at, byte in bytes {
     invariant @received == old @received + bytes[..at]
+    invariant @talker_start() == (old self).talker_start()
 
     block = @add(byte) else continue
     play(block) catch failure {
@@ -99,10 +116,12 @@ fn Decoder.leave_out_packets(edit self, bytes: [u8]) {
   proved require @waiting == 0
   claim @waiting == bytes.size % packet_bytes
   claim @received == old @received + bytes[bytes.size - @waiting..]
+  claim @talker_start() == (old self).talker_start()
 
   kept = bytes.last_items(bytes.size % packet_bytes)
   for _at, byte in kept {
     invariant @waiting == _at and @received == old @received + kept[.._at]
+    invariant @talker_start() == (old self).talker_start()
 
     _ = @add(byte)
   }
@@ -111,10 +130,11 @@ fn Decoder.leave_out_packets(edit self, bytes: [u8]) {
 // Stands in for a packet that never came, or that came only in part. The next byte starts a packet.
 pub fn Decoder.skip_packet(edit self) -> Block {
   claim @received == with_packet_skipped(old @received)
-  claim blocks_for(@received) == blocks_for(old @received) + [result] and result.is_concealed
+  claim @talker_start() == (old self).talker_start()
+  claim @blocks() == (old self).blocks() + [result] and result.is_concealed
 
   proof skipping_adds_none(@received)
-  proof one_more_packet(payloads_in(@received), none)
+  proof one_more_packet(@limiter.stream, has_damage(@limiter.earlier), none)
   (@waiting, @received) = (0, proof_only(with_packet_skipped(@received)))
   @player.block_for(@limiter.admit(none))
 }
@@ -122,6 +142,8 @@ pub fn Decoder.skip_packet(edit self) -> Block {
 // Says that another diver talks from here on, so the next block starts afresh. Bytes that are
 // waiting are kept for it. If a packet has been concealed, the limit stays on.
 pub fn Decoder.begin_talker(edit self) {
+  claim @received == old @received and @talker_start() == @received.size / packet_bytes
+
   @limiter.begin_talker()
   @player = Player {}
 }
@@ -130,10 +152,11 @@ pub fn Decoder.begin_talker(edit self) {
 internal fn Decoder.add_packet(edit self, arrived: Packet) -> Block {
   proved require @waiting == 0
   claim @waiting == 0 and @received == old @received + arrived[..]
-  claim blocks_for(@received) == blocks_for(old @received) + [result]
+  claim @talker_start() == (old self).talker_start()
+  claim @blocks() == (old self).blocks() + [result]
 
   proof one_more_whole_packet(@received, arrived)
-  proof one_more_packet(payloads_in(@received), unpack(arrived))
+  proof one_more_packet(@limiter.stream, has_damage(@limiter.earlier), unpack(arrived))
   @received = proof_only(@received + arrived[..])
   @player.block_for(@limiter.admit(unpack(arrived)))
 }
@@ -141,7 +164,7 @@ internal fn Decoder.add_packet(edit self, arrived: Packet) -> Block {
 // Ends the stream, and conceals its last packet if that was cut short. The decoder is then as good
 // as new.
 pub fn Decoder.finish<E>(edit self, play: fn(Block) fails E) fails E {
-  claim @received == []
+  claim @received == [] and @talker_start() == 0
 
   last = if @waiting > 0 { @skip_packet() } else { none }
   self = Decoder {}
@@ -162,20 +185,19 @@ fn Decoder.add(edit self, byte: u8) -> Block? {
     stream = payloads_in(@received)
     @player.last == key_frame(
       if has_damage(stream) {
-        sent_at_most(payload.second, limit_in(stream))
+        sent_at_most(payload.second, limit_in(stream[@talker_start()..]))
       } else {
         payload.second
       }
     )
   }
 
-  claim @received == old @received + [byte]
-  claim blocks_for(@received)
-    == blocks_for(old @received) + if result is some(block) { [block] } else { [] }
+  claim @received == old @received + [byte] and @talker_start() == (old self).talker_start()
+  claim @blocks() == (old self).blocks() + if result is some(block) { [block] } else { [] }
 
   @pending[@waiting] = byte
   proof one_more_byte(@received, byte, @pending)
-  proof one_more_packet(payloads_in(@received), unpack(@pending))
+  proof one_more_packet(@limiter.stream, has_damage(@limiter.earlier), unpack(@pending))
   @received = proof_only(@received + [byte])
   @waiting = (@waiting + 1) % packet_bytes
   if @waiting > 0 { return none }

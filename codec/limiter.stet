@@ -20,22 +20,25 @@ pub type Limiter {
   // The highest level that a packet and the last one to pass before it have both reached.
   confirmed: LevelCode = 0,
   has_concealed: Bool = false,
-  // Every packet so far, as it arrived.
+  // Every packet of this talker's so far, as it arrived.
   pub readonly stream: ProofOnly<List<Payload?>> = proof_only([]),
+  // The same for all the talkers before.
+  pub readonly earlier: ProofOnly<List<Payload?>> = proof_only([]),
 }
   claim @last == (passed_levels(@stream).last() else 0)
   claim @confirmed == confirmed_in(passed_levels(@stream))
-  claim @has_concealed == has_damage(@stream)
+  claim @has_concealed == (has_damage(@earlier) or has_damage(@stream))
 
 pub fn Limiter.new() -> Limiter {
-  claim result.stream == []
+  claim result.stream == [] and result.earlier == []
 
   Limiter {}
 }
 
 // Takes each packet in turn, or none for one that's concealed, and returns what to play for it.
 pub fn Limiter.admit(edit self, arrived: Payload?) -> Payload? {
-  claim @stream == old @stream + [arrived] and result == newest_as_played(@stream)
+  claim @stream == old @stream + [arrived] and @earlier == old @earlier
+  claim result == newest_as_played(@stream, has_damage(@earlier))
 
   @stream = proof_only(@stream + [arrived])
   payload = arrived else {
@@ -54,7 +57,11 @@ pub fn Limiter.admit(edit self, arrived: Payload?) -> Payload? {
 
 // One diver's shout confirms nothing for the next. The water is the same, so its damage still
 // counts.
-pub fn Limiter.begin_talker(edit self) { self = Limiter { has_concealed: @has_concealed } }
+pub fn Limiter.begin_talker(edit self) {
+  claim @stream == [] and @earlier == old @earlier + old @stream
+
+  self = Limiter { has_concealed: @has_concealed, earlier: proof_only(@earlier + @stream) }
+}
 
 fn held_to(segment: Segment, highest: u8) -> Segment {
   Segment { ..segment, level: min(segment.level, highest) }

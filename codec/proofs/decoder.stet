@@ -114,12 +114,12 @@ proof fn skipping_adds_none(bytes: [u8]) {
   prove unpack([0; packet_bytes]) is none
 }
 
-proof fn one_more_packet(stream: [Payload?], arrived: Payload?) {
-  spec played = as_played(stream)
-  spec newest = newest_as_played(stream + [arrived])
+proof fn one_more_packet(stream: [Payload?], after_damage: Bool, arrived: Payload?) {
+  spec played = as_played(stream, after_damage)
+  spec longer = as_played(stream + [arrived], after_damage)
+  spec newest = newest_as_played(stream + [arrived], after_damage)
   spec state = state_after(played)
 
-  claim blocks_of(as_played(stream + [arrived])) == blocks_of(played) + [block_of(state, newest)]
-  claim state_after(as_played(stream + [arrived]))
-    == state_at(state, frames_for(state.last, newest), 4)
+  claim blocks_of(longer) == blocks_of(played) + [block_of(state, newest)]
+  claim state_after(longer) == state_at(state, frames_for(state.last, newest), 4)
 }

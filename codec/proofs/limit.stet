@@ -1,5 +1,6 @@
 // The limit on levels after damage, as README.md gives it, for a whole stream at once. A stream is
-// its packets' payloads, with none for each packet that was concealed.
+// one talker's payloads, with none for each packet that was concealed. `after_damage` says that an
+// earlier talker had a packet concealed.
 
 import ../packet { Payload, Segment }
 
@@ -36,13 +37,13 @@ pub spec fn sent_at_most(segment: Segment, limit: Int) -> Segment {
 }
 
 // What the stream's newest packet is played as.
-pub spec fn newest_as_played(stream: [Payload?]) -> Payload? {
+pub spec fn newest_as_played(stream: [Payload?], after_damage: Bool) -> Payload? {
   opaque
 
   require stream.size > 0
 
   payload = try stream[stream.size - 1]
-  if not has_damage(stream) { return payload }
+  if not after_damage and not has_damage(stream) { return payload }
   Payload {
     first: sent_at_most(payload.first, limit_in(stream)),
     second: sent_at_most(payload.second, limit_in(stream)),
@@ -50,13 +51,13 @@ pub spec fn newest_as_played(stream: [Payload?]) -> Payload? {
 }
 
 // What each packet is played as, which depends on no later one.
-pub spec fn as_played(stream: [Payload?]) -> [Payload?] {
+pub spec fn as_played(stream: [Payload?], after_damage: Bool) -> [Payload?] {
   opaque
 
   claim result.size == stream.size
   claim every n in 0..stream.size { (result[n] is none) == (stream[n] is none) }
-  claim if not has_damage(stream) { result == stream }
+  claim if not after_damage and not has_damage(stream) { result == stream }
 
   if stream.size == 0 { return [] }
-  as_played(stream[..stream.size - 1]) + [newest_as_played(stream)]
+  as_played(stream[..stream.size - 1], after_damage) + [newest_as_played(stream, after_damage)]
 }
