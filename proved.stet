@@ -76,6 +76,29 @@ pub fn decode_in_pieces(pieces: [List<u8>]) -> List<Block> {
   played
 }
 
+// Whatever a decoder has been through, and however the next bytes are divided, a new talker's
+// blocks start with the packet that's waiting. `is_last` says that the stream ends with them.
+pub fn decode_a_talker(edit receiver: Decoder, pieces: [List<u8>], is_last: Bool) -> List<Block> {
+  spec earlier = old receiver.received
+  spec bytes = earlier + pieces.flat_map(piece => piece)
+  spec start = earlier.size / 12
+
+  claim result == if is_last { blocks_to_the_end(bytes, start) } else { blocks_for(bytes, start) }
+  claim is_last or receiver.received == bytes
+
+  receiver.begin_talker()
+  var played = List<Block>()
+  for at, piece in pieces {
+    invariant receiver.received == earlier + pieces[..at].flat_map(each => each)
+    invariant receiver.talker_start() == start and played == receiver.blocks()
+
+    receiver.push(piece, block => played.push(block))
+  }
+
+  if is_last { receiver.finish(block => played.push(block)) }
+  played
+}
+
 data Refused {}
 
 // However the bytes are divided, and whichever blocks `play` refuses, the decoder keeps its place.
@@ -110,6 +133,35 @@ pub fn listen_in_pieces(pieces: [List<u8>]) -> List<Block> {
   }
 
   listener.finish(block => played.push(block))
+  played
+}
+
+// The same for a new talker, from the turn that's waiting. The packets are those that the rules
+// find in the whole stream, as if the listener had never been told.
+pub fn listen_to_a_talker(
+  edit listener: Listener,
+  pieces: [List<u8>],
+  is_last: Bool,
+) -> List<Block> {
+  spec earlier = (old listener).received()
+  spec bytes = earlier + pieces.flat_map(piece => piece)
+  spec start = earlier.size / 12
+
+  proved require listener.is_in_step()
+  claim result == blocks_for(found_in(if is_last { bytes } else { whole_turns(bytes) }), start)
+  claim is_last or (listener.received() == bytes and listener.is_in_step())
+
+  listener.begin_talker()
+  var played = List<Block>()
+  for at, piece in pieces {
+    invariant listener.received() == earlier + pieces[..at].flat_map(each => each)
+    invariant listener.talker_start() == start
+    invariant listener.is_in_step() and played == blocks_for(listener.decoded(), start)
+
+    listener.push(piece, block => played.push(block))
+  }
+
+  if is_last { listener.finish(block => played.push(block)) }
   played
 }
 

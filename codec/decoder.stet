@@ -3,7 +3,7 @@
 
 must not panic
 
-part proofs/decoder, proofs/loudness
+part proofs/decoder, proofs/loudness, proofs/talkers
 
 import ./fixed { octave }
 import ./frame { Frame, frame_samples, packet_samples, silence }
