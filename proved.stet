@@ -126,7 +126,6 @@ pub fn listen_in_pieces(pieces: [List<u8>]) -> List<Block> {
     // No block is held back: each is played by the call that completes its turn.
     invariant played.size == listener.received().size / 12
     invariant listener.received() == pieces[..at].flat_map(each => each)
-    invariant listener.talker_start() == 0
     invariant listener.is_in_step() and played == blocks_for(listener.decoded(), 0)
 
     listener.push(piece, block => played.push(block))

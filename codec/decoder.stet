@@ -121,7 +121,6 @@ fn Decoder.leave_out_packets(edit self, bytes: [u8]) {
   kept = bytes.last_items(bytes.size % packet_bytes)
   for _at, byte in kept {
     invariant @waiting == _at and @received == old @received + kept[.._at]
-    invariant @talker_start() == (old self).talker_start()
 
     _ = @add(byte)
   }

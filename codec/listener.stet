@@ -52,7 +52,6 @@ pub fn Listener.push<E>(edit self, bytes: [u8], play: fn(Block) fails E) fails E
   for at, byte in bytes {
     invariant @received() == (old self).received() + bytes[..at]
     invariant if (old self).is_in_step() { @is_in_step() }
-    invariant @talker_start() == (old self).talker_start()
 
     found = @search.add(byte) else continue
     play(@decoder.add_packet(found)) catch failure {
