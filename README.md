@@ -32,6 +32,7 @@ fn main() {
 | `Decoder.skip_packet` | Returns the block for a packet that the modem knows it lost. The next byte starts a packet. |
 | `Listener.push`, `finish` | Play a block for each 12 bytes, finding the packets at whatever bit they start. `finish` plays one more if any bytes are left over. |
 | `Listener.place` | Says where the packets lie, from 0 to 95, or none while the link is lost. |
+| `Decoder.begin_talker`, `Listener.begin_talker` | Say that another diver talks from here on, so that the sound starts afresh. |
 | `encode`, `decode`, `listen` | Do the same for a whole recording, in lists. The last two say which blocks were concealed. |
 | `speech.talk`, `held_vowel`, `held_hiss` | Make up speech-like signals. |
 | `water.Channel` | Flips bits in bursts, in `calm`, `choppy` or `stormy` water, or in conditions of your own. |
@@ -88,6 +89,34 @@ A listener has limits.
 - Wrong bits can still pass by chance, and are then played. At the place, that's about one damaged turn in 65,536. Random noise makes a listener move about once in 1,000 hours.
 - A very steady sound can repeat one packet, so that a chance pass repeats too. About one such packet in 700 also passes at a wrong place, and a listener that's searching may move there and play wrong sound while it lasts. The packet for silence isn't one of them.
 
+## When another diver talks
+If divers take turns on one link, call `begin_talker` on the Decoder or the Listener each time your modem says that the link has changed hands. Otherwise they're all one voice: the new diver's first sound is blended with the last one's, a lost packet is filled in with the wrong voice, and one diver's shout raises the limit for the rest. Keep `finish` for the end of the stream, since it throws away a half-arrived packet and a listener's place.
+
+```stet
+import sea/divetalk { Decoder }
+import sea/divetalk/speech { Voice }
+
+fn main() {
+  var receiver = Decoder.new(), heard = List<i16>()
+  for voice in [Voice.tenor, :alto] {
+    sent = divetalk.encode(speech.talk(voice, 16_000, seed: 1).samples)
+    receiver.begin_talker()
+    receiver.push(sent, block => heard.extend(block.samples))
+  }
+
+  receiver.finish(block => heard.extend(block.samples))
+  Console.print("{heard.size} samples")  // 32000
+}
+```
+
+- It gives no block, and can't fail. Calling it twice running is the same as once, and it changes nothing in a new or just finished receiving end.
+- From the next block on, the sound is what a new decoder would play. The last diver's sound stops with no fade, and a packet that's concealed before the new diver's first is silent.
+- The one exception is that the water's damage isn't forgotten. If any packet of the stream has been concealed, the limit below stays on, and starts again from 16. So a new diver's loud first packet can be softened.
+- Bytes that are waiting are kept, and their packet or turn is the new talker's.
+- A listener keeps its place, its count of concealed turns, and what passed at the last turn. A lost link stays lost.
+
+A listener plays a packet at the end of its turn, which can be up to 11 bytes after the packet's own end. If you tell it in between, the last diver's last packet is played as the new talker's, and a fade can go on from it. So if the link changes hands inside a turn, push the rest of that turn's 12 bytes first, and then tell it. The new diver's first packet can't end that soon.
+
 ## The limit after damage
 Now and then a damaged packet passes its check, and nothing can tell it from a real shout. So that it doesn't blast the diver's ear, a Decoder and a Listener limit the levels that they play. Levels here are a segment's codes, from 0 to 31, which are 2.4 dB apart.
 
@@ -97,8 +126,9 @@ Now and then a damaged packet passes its check, and nothing can tell it from a r
 - Once any packet has been concealed, by failing its check or by `skip_packet`, each later segment above the limit is played as if it had been sent at the limit. Its other codes are kept, its block doesn't count as concealed, and blends and fades go on from what was played.
 - Until then nothing is held back, though the confirmed level is kept.
 - Packets that a failed `play` left out count for nothing, and `finish` forgets all of this.
+- `begin_talker` forgets the confirmed level and the last packet that passed, but not that a packet was concealed.
 
-This adds no delay, but it has limits of its own. A real shout in rough water can have its start softened. A wrong packet can still be loud if it comes before any concealed one, or after a real shout, since the confirmed level never falls. So can one that follows another loud wrong packet, with no good one between them.
+This adds no delay, but it has limits of its own. A real shout in rough water can have its start softened. A wrong packet can still be loud if it comes before any concealed one, or after a real shout, since the confirmed level never falls until a new talker begins. So can one that follows another loud wrong packet, with no good one between them.
 
 ## How it works
 A packet has two segments of 40 bits and a 16-bit CRC (codec/packet.stet). A segment describes two frames of 20 ms. It sends the second in full, so no packet needs an earlier one for that, and the first as a blend of its neighbors.
@@ -139,6 +169,8 @@ On a processor without AVX-512, a program that adds this package only gets the t
 - Each packet is played just as the limit's rule says, so a stream with no concealed packet is played as it was sent. After a concealed packet, no segment is played above the limit, and no blend or fade rises above it. Only a louder sound that was already playing can be above it, as it dies away.
 - If a stream has one wrong packet, after a concealed one, then from there on no frame is more than two steps above the loudest of the other packets, or above level 16 if that's higher. A packet is played in full if it's at most two steps above the last one that passed.
 - However the bytes are divided, a listener's `play` gets one block for each 12 bytes or part of them, as soon as it's due. They're exactly the decoder's blocks for the packets that the rules above find, as `listen` returns. Even if `play` fails, the place is the one that those rules give.
+- After `begin_talker`, a Decoder's or a Listener's blocks start with the packet or turn that was waiting, and are the same however the bytes are divided. No block is added, dropped or delayed, the same ones are concealed, and a listener finds the same packets.
+- A new talker's blocks depend on nothing in the earlier packets except whether one was concealed. If none was, they're exactly a new decoder's. If one was, what's proved above about the limit after a concealed packet holds from the new talker's first, going by that talker's levels alone.
 - A listener only plays 96 bits that really arrived and pass the check. It never takes a new place on one pass alone, and after 25 concealed turns running it plays no lone pass at the old place either.
 - Whatever came before, a listener plays the second of two intact packets running, unless other bits pass by chance in the same turn. It plays every packet of an undamaged stream that starts on one.
 - An earlier pitch can't drag a clear voice down: a pitch that's more than three semitones lower only wins if it matches the sound better.
@@ -155,6 +187,7 @@ The proofs of order, in proved.stet, are for a `send` or `play` that collects wh
 - In ten seconds of talk by each of four made-up voices, the spectrum stays within 3.8 to 5 dB on average, the loudness within 1.5 dB, and the pitch within 3% at least 97% of the time. Other talk can be a little worse. Seven vowels stay distinct, and full-scale signals come out loud.
 - A held vowel's pitch is found to 1%, whatever pitch came before, and also under rumble. In white noise that's half as loud, it's found to 3% at least 97% of the time, across the range.
 - A listener gets through an hour of talk with slips, or of noise, in seconds, and plays none of that noise. A sender that opens with 80 ms of silence loses no packet of speech, whatever bit it starts at. The chances of a wrong pass above are estimates, for random bits.
+- Packets that are concealed before a talker's first are silent, and a listener that's told at the end of a turn plays no packet that had arrived by then.
 - Slips come at the rates that are given, and a seed gives the same bytes however the input is divided.
 - The FFT and the oscillators match plain versions in floats, and five minutes go through in seconds (test/long_dive.stet).
 
