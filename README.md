@@ -167,7 +167,7 @@ On a processor without AVX-512, a program that adds this package only gets the t
 - The 32-bit sums of sinusoids and of correlations never wrap, and the parabolas give the same 16-bit sines as the table.
 - A Decoder conceals a packet exactly when `unpack` refuses it. The frames that replace it hold the last one and are each 3 dB quieter, down to silence. A packet that passes ends on the frame that was sent, whatever came before, except that after damage its level is held to the limit.
 - Each packet is played just as the limit's rule says, so a stream with no concealed packet is played as it was sent. After a concealed packet, no segment is played above the limit, and no blend or fade rises above it. Only a louder sound that was already playing can be above it, as it dies away.
-- If a stream has one wrong packet, after a concealed one, then from there on no frame is more than two steps above the loudest of the other packets, or above level 16 if that's higher. A packet is played in full if it's at most two steps above the last one that passed.
+- If a stream has one wrong packet, after a concealed one, then from there on no frame is more than two steps above the loudest of the other packets, or above level 16 if that's higher. A packet is played in full if it's at most two steps above the same talker's last one that passed.
 - However the bytes are divided, a listener's `play` gets one block for each 12 bytes or part of them, as soon as it's due. They're exactly the decoder's blocks for the packets that the rules above find, as `listen` returns. Even if `play` fails, the place is the one that those rules give.
 - After `begin_talker`, a Decoder's or a Listener's blocks start with the packet or turn that was waiting, and are the same however the bytes are divided. No block is added, dropped or delayed, the same ones are concealed, and a listener finds the same packets.
 - A new talker's blocks depend on nothing in the earlier packets except whether one was concealed. If none was, they're exactly a new decoder's. If one was, what's proved above about the limit after a concealed packet holds from the new talker's first, going by that talker's levels alone.
@@ -187,7 +187,7 @@ The proofs of order, in proved.stet, are for a `send` or `play` that collects wh
 - In ten seconds of talk by each of four made-up voices, the spectrum stays within 3.8 to 5 dB on average, the loudness within 1.5 dB, and the pitch within 3% at least 97% of the time. Other talk can be a little worse. Seven vowels stay distinct, and full-scale signals come out loud.
 - A held vowel's pitch is found to 1%, whatever pitch came before, and also under rumble. In white noise that's half as loud, it's found to 3% at least 97% of the time, across the range.
 - A listener gets through an hour of talk with slips, or of noise, in seconds, and plays none of that noise. A sender that opens with 80 ms of silence loses no packet of speech, whatever bit it starts at. The chances of a wrong pass above are estimates, for random bits.
-- Packets that are concealed before a talker's first are silent, and a listener that's told at the end of a turn plays no packet that had arrived by then.
+- Packets that are concealed before a talker's first are silent.
 - Slips come at the rates that are given, and a seed gives the same bytes however the input is divided.
 - The FFT and the oscillators match plain versions in floats, and five minutes go through in seconds (test/long_dive.stet).
 
