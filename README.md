@@ -158,27 +158,47 @@ The inner loops multiply 16-bit numbers in vectors, and still give exactly the a
 On a processor without AVX-512, a program that adds this package only gets the table of sines in a verified build, such as a release. Its plain `stet build` decodes more slowly.
 
 ## What's proved
+Sending and receiving:
+
 - Every quantised value unpacks exactly as it was packed.
-- However the samples are divided between calls, `send` gets each of the whole recording's packets once, in order, and as soon as it's due. That's 12 bytes for each 80 ms or part of it, as `encode` returns.
-- However the bytes are divided, `play` gets each of the whole stream's blocks once, in order. Even if `play` fails, the decoder keeps its place in the stream.
-- The packets are exactly those of the plain encoder, and the samples are exactly those of the plain quantiser and synthesizer. That includes the bounds on correlations, which the search for a pitch relies on, and that both FFTs are the same textbook transform in integers.
+- However the samples are divided between calls, `send` gets the packets that `encode` returns, in order and as soon as each is due. That's 12 bytes for each 80 ms or part of it.
+- However the bytes are divided, `play` gets the blocks that `decode` or `listen` returns, in order. That's one for each 12 bytes or part of them.
+- Even if `play` fails, a Decoder or a Listener keeps its place in the stream.
+- No samples and no bytes can make an Encoder, a Decoder or a Listener overflow, index out of range or loop forever, and none of them allocates. Output beyond 16 bits is clipped. Phases and the noise generator wrap on purpose, as do the steps that cut a number into bits or make a sine.
+- The fast code gives exactly the packets and the samples of the plain code in codec/plain.
+- Quantising keeps a frame's voicing, its pitch to 0.9% if that's in the range, and its level to 1.2 dB unless it's nearly silent. That's for every second frame, since the others are blends. Measuring these, and keeping the spectrum's shape, are only tested.
+- Whatever pitch came before, a clear pitch only loses to one more than three semitones lower if that matches the sound better. That the winner is the voice's own pitch is only tested, and under a hum it may not be.
+
+Damage:
+
 - A packet fails its check if two of its bits are wrong, or any odd number, or any that lie within a burst of 16.
-- No samples and no bytes can make an Encoder, a Decoder or a Listener overflow, index out of range or loop forever, and none of them allocates. Phases and the noise generator wrap on purpose, as do the steps that cut a number into bits or make a sine. Output beyond 16 bits is clipped.
-- The 32-bit sums of sinusoids and of correlations never wrap, and the parabolas give the same 16-bit sines as the table.
-- A Decoder conceals a packet exactly when `unpack` refuses it. The frames that replace it hold the last one and are each 3 dB quieter, down to silence. A packet that passes ends on the frame that was sent, whatever came before, except that after damage its level is held to the limit.
-- Each packet is played just as the limit's rule says, so a stream with no concealed packet is played as it was sent. After a concealed packet, no segment is played above the limit, and no blend or fade rises above it. Only a louder sound that was already playing can be above it, as it dies away.
-- If a stream has one wrong packet, after a concealed one, then from there on no frame is more than two steps above the loudest of the other packets, or above level 16 if that's higher. A packet is played in full if it's at most two steps above the same talker's last one that passed.
-- However the bytes are divided, a listener's `play` gets one block for each 12 bytes or part of them, as soon as it's due. They're exactly the decoder's blocks for the packets that the rules above find, as `listen` returns. Even if `play` fails, the place is the one that those rules give.
-- After `begin_talker`, a Decoder's or a Listener's blocks start with the packet or turn that was waiting, and are the same however the bytes are divided. No block is added, dropped or delayed, the same ones are concealed, and a listener finds the same packets.
-- A new talker's blocks depend on nothing in the earlier packets except whether one was concealed. If none was, they're exactly a new decoder's. If one was, what's proved above about the limit after a concealed packet holds from the new talker's first, going by that talker's levels alone.
-- A listener only plays 96 bits that really arrived and pass the check. It never takes a new place on one pass alone, and after 25 concealed turns running it plays no lone pass at the old place either.
-- Whatever came before, a listener plays the second of two intact packets running, unless other bits pass by chance in the same turn. It plays every packet of an undamaged stream that starts on one.
-- An earlier pitch can't drag a clear voice down: a pitch that's more than three semitones lower only wins if it matches the sound better.
-- Quantising keeps the voicing, keeps a pitch in the range to 0.9%, and keeps a level that isn't nearly silent to 1.2 dB. That's for every second frame, since the others are blends. Measuring them is only tested.
+- A Decoder conceals a whole packet exactly when it fails its check. The last frame is then held, and gets 3 dB quieter each frame, down to silence.
+- A packet that passes ends on the frame that was sent, whatever came before, except that its level may be held to the limit.
+- Levels follow the rule in "The limit after damage". So nothing is held back until a packet is concealed, and after that no segment, blend or fade rises above the limit. Only a louder sound that was already playing can be above it, as it dies away.
+- If just one wrong packet passes, and it comes after a concealed one, then from there on no frame is more than two steps above the loudest of the other packets, or above level 16 if that's higher.
+- A packet is played in full if it's at most two steps above the same talker's last one that passed.
 
-What's proved about fades and the limit is about the frames' levels. That the sound has those frames' loudness is only tested.
+A listener:
 
-The proofs of order, in proved.stet, are for a `send` or `play` that collects what it gets and never fails. What the two get after a failure is only tested, and so is which packets then count toward the limit. The models and lemmas are in codec/proofs and codec/plain/proofs. A few facts about tables are checked by the build, for every entry, and the proofs rest on those.
+- It follows the rules in "Finding the packets", and gives each block as soon as its turn ends. The blocks are exactly a Decoder's for the packets that it finds.
+- It only plays 96 bits that really arrived and pass the check.
+- It never takes a new place on one pass alone. After 25 concealed turns running, one pass isn't enough at the old place either.
+- It plays every packet of an undamaged stream that starts on one.
+- Whatever came before, it plays the second of two intact packets running, unless bits at another place also pass in that turn.
+
+A new talker:
+
+- After `begin_talker`, the blocks are the same however the bytes are divided. None is added, dropped or delayed, the same ones are concealed, and a listener finds the same packets.
+- The new talker's blocks start with the packet or turn that was waiting. For a listener, that turn can still hold the last diver's last packet, as "When another diver talks" explains.
+- The packets played before that leave no trace in the sound, except for whether one was concealed. If none was, the blocks are exactly a new decoder's. If one was, the limit is on from the start, and goes by the new talker's levels alone.
+
+The proofs leave these gaps:
+
+- Bits that pass the check needn't be a packet that was sent. In about one very steady sound in 500, one wrong bit can move a listener to a wrong place, where it stays while the sound lasts. What it plays there can be 30 dB too loud, and the limit doesn't stop it, since one wrong packet confirms the next.
+- Fades and the limit are proved of the frames' levels. That the sound has those frames' loudness is only tested.
+- The packets and blocks are proved for a `send` or `play` that collects what it gets and never fails. What comes after a failure is only tested, and so is which packets then count toward the limit.
+
+The proofs start in proved.stet, and their models and lemmas are in codec/proofs and codec/plain/proofs. They rest on a few facts about tables, which the build checks for every entry.
 
 ## What's only tested
 - That the plain code describes speech well, and that the helpers which it shares with the fast code, such as the logarithm and the tables of sines, are accurate.
