@@ -1,5 +1,36 @@
 # Reviews
 
+## 2027-01-07, of 45d5ff6
+I found two bugs. Loudness is in dB, where full scale is 90. Bytes and blocks count from 0.
+
+### Bugs
+1. **A program that adds the package and decodes with it can't be released.**
+   - Input: make a project with `stet new DIR tool`, delete its sample rules, tests and limits, and run `stet add` on this folder as `sea/divetalk`. Put README.md's first example in src/main.stet, and run `stet release`. A `main` that only calls `divetalk.decode` does the same.
+   - Right answer: a release. SPEC.md asks for "a package that other programs import", README.md's "Speed" counts on such a program's release, and that's the only build that Stet says to ship.
+   - What it did: "release: FAILED: 2 claims aren't proved", at the package's codec/synthesis.stet:100 and codec/waves.stet:41, and nothing was built. `stet prove` fails there too. It's the same with `--thorough`, `--fresh` or `--no-tests`, and after `stet prove deps`, which passes. Copying proofs/found into the program doesn't get it released either.
+   - The gate doesn't see this. Inside this project, `stet prove --thorough`, `stet release` and the demo's release all pass. Outside it, `stet run` and `stet build` work, and a program that only encodes can be released. That's with stet 20270105-b000e3838.
+2. **A Listener can play silence as a sound of 63 dB, for as long as the silence lasts.**
+   - Input: encode 24,000 samples of `round(2 sin(2π · 3150 · i / 8000))`, a whine of 3 dB. Every segment is sent at level 0, and `decode` gives only zeros. Give `listen` those bytes without the first 5, as for a diver who switches on late.
+   - Right answer: zeros. NOTES.md says that sound with a root mean square below about 7 is sent as silence, and this has 1.5. README.md says that the packet for silence isn't one of those that pass at a wrong place.
+   - What it did: it concealed blocks 0 and 1, and then played blocks 3 to 35 at 63 dB, unflagged. No bit was damaged. A listener that's there from the start does the same from block 12 on, if the lowest bit of byte 131 is flipped.
+   - A hum of 225 Hz and amplitude 3, without its first 9 bytes, plays at 37 dB. It's rare: 8 of 4,872 faint tones have such a wrong place, and samples that are all 0 don't. Unlike the last review's first point, it's a case that README.md rules out.
+
+### For the owner to decide
+1. **A sound needn't repeat a packet to lead a Listener astray,** though that's the only such case that README.md gives. An ordinary vowel at 115 Hz and 73 dB, with some hiss, passes at place 81 for several turns running. Add 3 times `speech.held_vowel(:heard, 115.0, 24_000)` to 5 times `speech.held_hiss(24_000)`, encode it, and flip the lowest bit of byte 287. No packet is the same as the one before. `decode` conceals block 23 and plays on at 74 dB. `listen` plays a wrong block 23, conceals block 24, and plays the intact blocks 25 to 27 at 21 to 25 dB, unflagged. That follows the rules for finding packets, and four hours of made-up talk, half of it in noise, had no such place.
+2. **`quality.compare` counts an offset that nobody can hear as speech.** Add 100 to each sample of `speech.talk(:tenor, 80_000, seed: 1)`, and the codec's loudness error is reported as 6.9 dB instead of 0.9, though what it plays is as good as before. A constant alone gets a report, and not none. That could mislead whoever first tries recorded speech.
+3. **A whisper can be played as a voice.** With noise through formants as narrow as a spoken vowel's (70 to 160 Hz), 29 to 71 segments in 100 are sent as voiced. With wider ones (150 to 200 Hz), it's 0 to 15. NOTES.md doesn't mention whispers.
+4. **Light damage passes the check more often than README.md's "once in 65,536".** By a count of the CRC's patterns, four wrong bits at random places in a packet pass once in 12,800 times.
+
+### What I tried
+All of it was through separate programs that add the package. I left the streaming rules to the last review's model.
+
+- Building, proving and releasing those programs.
+- Plain, development, `--min` and `--no-avx512` builds, Wasm, JavaScript, and a run under valgrind. All gave the same packets and samples for talk, extreme signals, 3,000 random packets and a damaged stream with slips. A build for ARM compiles, but I couldn't run it.
+- Vowels from another model of the throat, at nine pitches: plain, in helium, rough, breathy, with vibrato and with fast glides. For each kind, at least 98% of segments had the pitch within 5%, and the loudness was within 1 dB.
+- Two divers at once, white and low-pitched noise, and talk that was coded ten times over, whose loudness didn't drift.
+- Wrong places in faint tones and mains hums, and in dead links that repeat one byte. Every run of bits dropped, inserted, inverted or stuck in the packet for all-zero samples fails the check.
+- An hour through `speech.talk` and `quality.compare`, which took about a second each.
+
 ## 2027-01-07, of b69f2a5
 I found no bug. The first point below can hurt a diver's ear, though it follows the owner's rules.
 
