@@ -22,6 +22,7 @@
 15. Nothing of the last diver's voice is heard once I've told a decoder or a listener that a new talker begins. The packet or turn that's waiting is the new talker's.
 16. Telling it never adds, drops or delays a block, or changes which blocks are concealed.
 17. If I tell it after the same bytes, I get the same blocks however I divide them.
+18. A program that adds this package can be released, whichever parts of it are used.
 
 ## Other rules
 - The sampling rate is 8,000 a second.

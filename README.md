@@ -2,7 +2,7 @@
 An integer speech codec for divers' acoustic links, at 1,200 bits per second. It sends pitch, voicing and harmonic amplitudes, and the decoder adds up sinusoids with phases that it makes up. So the waveform differs, while the pitch and the spectrum stay close. The package also makes up speech, simulates the water, and measures the result.
 
 ## Using it
-Add this folder to your project with `stet add DIR sea/divetalk`. Samples are 16-bit mono, at 8,000 a second.
+Add this folder to your project with `stet add DIR sea/divetalk`. Samples are 16-bit mono, at 8,000 a second. Your first `stet release` takes a few minutes, since it proves the codec's claims again.
 
 ```stet
 import sea/divetalk { Decoder, Encoder }
@@ -210,5 +210,6 @@ The proofs start in proved.stet, and their models and lemmas are in codec/proofs
 - Packets that are concealed before a talker's first are silent.
 - Slips come at the rates that are given, and a seed gives the same bytes however the input is divided.
 - The FFT and the oscillators match plain versions in floats, and five minutes go through in seconds (test/long_dive.stet).
+- A new program that adds the package can be released. slow/releases.py tries the examples above, each part alone and all of them together. It's too slow for `stet test`, so run it after a change to the proofs or to Stet.
 
 It hasn't been tried on recorded speech, or judged by ear.

@@ -110,10 +110,18 @@ inline fn add_harmonics(
   spec earlier = partials.all
   prove step == playing.step_of(voice) and glide == playing.glide_of(voice)
   for row in 0..count.ceil_div(row_size) {
+    // A user's release doesn't have proofs/found, and needs these two invariants to find the proof.
+    invariant adds(partials.all, earlier, harmonics_of(voice), min(row_size * row, count))
+
     var group = silent_group
     if ends != :last { group.from = from.harmonics[row] }
     if ends != :first { group.to = to.harmonics[row] }
     for k in 0..row_size {
+      // The harmonics so far are the model's.
+      invariant every done in 0..k {
+        is_joined(group, voice, from.phases[row], to.phases[row], row, done)
+      }
+
       // A harmonic that's only at one end keeps that end's phase. Any other turns the short way.
       (before, after) = (from.phases[row][k], to.phases[row][k])
       start = if group.from[k] > 0 { before } else { after }

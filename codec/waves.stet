@@ -46,6 +46,13 @@ pub inline fn short_sine(position: Position) -> i16 {
   // both questions whatever the processor, and so gets the parabolas.
   if has_vectors() and not has_avx512() { return short_sines[position] }
 
+  // Trying every position is quick. A search for a reason gives up, and then a user's release
+  // fails.
+  prove every each in u16(0)..1024 { parabola_at(each) == short_sines[each] }
+  parabola_at(position)
+}
+
+inline fn parabola_at(position: Position) -> i16 {
   // These sums are modulo 2^16, since a parabola may leave 16 bits outside its own run.
   run = (position >> 4) & 31
   x = i16.wrap(position <<% 8)
