@@ -1,3 +1,4 @@
+import codec
 import math { tau }
 import random
 import ../speech { Voice }
@@ -92,4 +93,9 @@ pub fn at_levels(packets: [u8], levels: [u8]) -> List<u8> {
   }
 
   changed
+}
+
+// One packet of a held vowel, over and over. These bits pass the check at a second place too.
+pub fn vowel_packets(count: Size) -> List<u8> {
+  (codec.from_hex("4db8d8e4864db8d8e4867481") else panic("it's hex")).repeat(count)
 }

@@ -1,4 +1,6 @@
-import ./helpers { at_levels, bits_of, bytes_of, the_ten }
+import ../speech
+import ./encoder
+import ./helpers { at_levels, bits_of, bytes_of, the_ten, vowel_packets }
 import ./packet { Packet, Payload, pack }
 
 fn zeros(count: Size) -> List<u8> { List.filled(count, u8(0)) }
@@ -262,4 +264,39 @@ test "the last diver's last packet is the new talker's unless its turn is over" 
   _ = pushed(edit listener, bytes[..told_after])
   listener.begin_talker()
   expect pushed(edit listener, bytes[told_after..]) == decoded(expected, packets)
+}
+
+// Flips the lowest bit of each of these bytes.
+fn flipped(bytes: [u8], spoiled: [Int]) -> List<u8> {
+  var changed = copy bytes
+  for at in spoiled { changed[at] ^= 1 }
+  changed
+}
+
+// Expects a listener to keep place 0, and to give the decoder's blocks with just these concealed.
+fn expect_no_move(bytes: [u8], concealed: [Int]) {
+  var listener = Listener.new(), decoder = Decoder.new(), flagged = List<Int>()
+  for n, packet in bytes.chunks(12) {
+    blocks = pushed(edit listener, packet)
+    expect listener.place() == 0
+    decoder.push(packet, block => { expect blocks == [block] })
+    if blocks[0].is_concealed { flagged.push(n) }
+  }
+
+  expect finished(edit listener).is_empty() and flagged == concealed
+}
+
+test "one wrong bit in a steady vowel doesn't move it" {
+  said = speech.held_vowel(:hoot, 111.0, 24_000).map(sample => sample / 4)
+  expect_no_move(flipped(encoder.encode_whole(said), [131]), [10])
+}
+
+test "nor do two damaged packets running, if no other place passes at both" {
+  expect_no_move(flipped(vowel_packets(10), [47, 59]), [3, 4])
+}
+
+test "nor does one wrong bit in a steady sound whose packets differ" {
+  (vowel, hiss) = (speech.held_vowel(:heard, 115.0, 24_000), speech.held_hiss(24_000))
+  said = List.filled_by(24_000, i => 3 * vowel[i] + 5 * hiss[i])
+  expect_no_move(flipped(encoder.encode_whole(said), [287]), [23])
 }
