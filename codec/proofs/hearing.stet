@@ -24,6 +24,17 @@ pub proof fn a_new_place_takes_two_passes(bytes: [u8], p: Int) {
   claim passes_in(bytes, p) and passes_in(earlier(bytes), p)
 }
 
+// A steady sound can pass at a wrong place in every turn. But if a packet was heard and the one
+// after next is intact, then whatever came between them, nothing is played at another place, the
+// place never changes, and the intact packet is heard.
+pub proof fn one_damaged_packet_moves_nothing(bytes: [u8], p: Int) {
+  spec between = outcome_of(earlier(bytes))
+
+  require outcome_of(earlier(earlier(bytes))).played == p, passes_in(bytes, p)
+  claim between.place == p and (between.played == p or between.played is none)
+  claim outcome_of(bytes).place == p and outcome_of(bytes).played == p
+}
+
 // Says that the stream has this many turns, and nothing was heard at the last so many.
 spec fn ends_concealed(bytes: [u8], turns: Int) -> Bool {
   decreases turns
