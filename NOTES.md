@@ -23,6 +23,7 @@
 16. Telling it never adds, drops or delays a block, or changes which blocks are concealed.
 17. If I tell it after the same bytes, I get the same blocks however I divide them.
 18. A program that adds this package can be released, whichever parts of it are used.
+19. One damaged packet between intact ones never moves a listener off the right place, however steady the sound.
 
 ## Other rules
 - The sampling rate is 8,000 a second.

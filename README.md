@@ -78,7 +78,7 @@ fn main() {
 - Each time 12 more bytes have come, a listener takes a *turn*, and gives one block at once. Bytes are read from their highest bit.
 - A turn has 96 *candidates*. Candidate p, from 0 to 95, is the 96 bits that end p bits before the turn's end. It *passes* if all its bits really arrived, and it passes a packet's check.
 - The listener's *place* starts at 0. If the candidate there passes, that's played.
-- Otherwise, if a candidate passes and the one with the same number passed at the turn before, the listener moves there and plays this turn's. Of several, it takes the lowest.
+- Otherwise, if the turn before was concealed, and a candidate passes whose number passed at that turn too, the listener moves there and plays this turn's. Of several, it takes the lowest.
 - Otherwise the block is concealed. At the 25th concealed turn running, which is two seconds, the link is lost and the place becomes none. Only a move brings it back.
 - The blocks are the decoder's for the packets played, with a failed packet for each concealed turn. So the limit after damage applies. Candidates that aren't played count for nothing toward it, and neither a move nor a lost link resets it.
 - If any bytes are left over, `finish` takes one last turn, which ends where its twelfth byte would have.
@@ -184,7 +184,8 @@ A listener:
 - It only plays 96 bits that really arrived and pass the check.
 - It never takes a new place on one pass alone. After 25 concealed turns running, one pass isn't enough at the old place either.
 - It plays every packet of an undamaged stream that starts on one.
-- Whatever came before, it plays the second of two intact packets running, unless bits at another place also pass in that turn.
+- If it plays a packet and the one after next is intact, then damage to the one between never moves it, however steady the sound.
+- Whatever came before, it plays the second of two intact packets running, unless bits at another place also pass in that turn, or were played at the turn before.
 
 A new talker:
 
@@ -194,7 +195,7 @@ A new talker:
 
 The proofs leave these gaps:
 
-- Bits that pass the check needn't be a packet that was sent. In about one very steady sound in 500, one wrong bit can move a listener to a wrong place, where it stays while the sound lasts. What it plays there can be 30 dB too loud, and the limit doesn't stop it, since one wrong packet confirms the next.
+- Bits that pass the check needn't be a packet that was sent. A listener can still go astray, as "Finding the packets" says. What it plays then can be 30 dB too loud, and the limit doesn't stop it, since one wrong packet confirms the next.
 - Fades and the limit are proved of the frames' levels. That the sound has those frames' loudness is only tested.
 - The packets and blocks are proved for a `send` or `play` that collects what it gets and never fails. What comes after a failure is only tested, and so is which packets then count toward the limit.
 

@@ -1,5 +1,5 @@
 import random
-import ./helpers { bits_of, bytes_of }
+import ./helpers { bits_of, bytes_of, vowel_packets }
 import ./packet { Payload, pack }
 
 // The packet for each turn, and the place after each whole one.
@@ -22,8 +22,8 @@ fn modeled(bytes: [u8]) -> Found {
   var found = Found {}, place: Int? = 0, concealed = 0
   for turn in 1..=bytes.size.ceil_div(12) {
     passes = List.filled_by(96, p => p).filter(p => passing(bits, 96 * turn - p) is not none)
-    chosen = passes.first_where(p => p == place)
-      else passes.first_where(p => passing(bits, 96 * (turn - 1) - p) is not none)
+    moves = passes.filter(p => concealed > 0 and passing(bits, 96 * (turn - 1) - p) is not none)
+    chosen = passes.first_where(p => p == place) else moves.first()
     if chosen is some(p) {
       (place, concealed) = (p, 0)
       found.packets.push(passing(bits, 96 * turn - p) else panic("it passed"))
@@ -63,7 +63,7 @@ fn checked(packet: Packet) -> Packet {
   mended
 }
 
-type Event = talk | lost_bits | extra_bits | wrong_bit | dead_link
+type Event = talk | steady_sound | lost_bits | extra_bits | wrong_bit | dead_link
 
 test "the search agrees with a slow model, whatever happens to the stream" (
   events: [(Event, u8); 6],
@@ -74,6 +74,11 @@ test "the search agrees with a slow model, whatever happens to the stream" (
     for _ in 0..size % 4 { bits.extend(bits_of(any_packet(edit rng))) }
     match event {
       :talk => {}
+      :steady_sound => {
+        start = bits.size
+        bits.extend(bits_of(vowel_packets(5)))
+        for _ in 0..rng.below(3) { bits[rng.between(start, bits.size - 1)] ^= 1 }
+      }
       :lost_bits => bits.truncate(max(bits.size - rng.below(96), 0))
       :extra_bits => for _ in 0..rng.below(96) { bits.push(u8(rng.below(2))) }
       :wrong_bit => if not bits.is_empty() { bits[rng.below(bits.size)] ^= 1 }

@@ -2,6 +2,8 @@
 //
 // One of a turn's 96 candidates passes by chance about once in 700 turns. So the place only moves
 // to a number that passes twice running, and is given up once the link has been dead for a while.
+// In a steady sound a wrong number can pass at every turn, so a move also waits until the place has
+// failed twice running.
 
 must not panic
 
@@ -32,8 +34,10 @@ pub fn Tracker.new() -> Tracker { Tracker {} }
 pub fn Tracker.choose(edit self, passes: Passes) -> Place? {
   chosen = if @place is some(place) and passes[place] {
     place
-  } else {
+  } else if @concealed > 0 {
     lowest_in_both(@passed_before, passes)
+  } else {
+    none
   }
 
   @passed_before = passes

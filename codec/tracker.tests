@@ -25,8 +25,9 @@ test "the place is kept for as long as it passes" {
   expect tracked("40 40 7,40 7,40") == ("X 40 40 40", 40)
 }
 
-test "a pass counts toward a move even if another candidate was played" {
-  expect tracked("0,7 7") == ("0 7", 7)
+test "it only moves after a concealed turn" {
+  expect tracked("0,7 7 0,7") == ("0 X 0", 0)
+  expect tracked("0,7 7 7") == ("0 X 7", 7)
 }
 
 test "of several that passed twice, the lowest is taken" {

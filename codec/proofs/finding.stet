@@ -81,12 +81,14 @@ pub spec data Outcome { played: Int?, place: Int?, concealed: Int }
 
 pub spec fn outcome_of(bytes: [u8]) -> Outcome {
   claim result.concealed >= 0
+  claim (result.concealed > 0) == (bytes.size > 0 and result.played is none)
   claim if result.played is some(p) { passes_in(bytes, p) }
   decreases bytes.size
 
   if bytes.size == 0 { return Outcome { played: none, place: 0, concealed: 0 } }
   last = outcome_of(earlier(bytes))
-  played = if last.place is some(p) and passes_in(bytes, p) { p } else { lowest_twice(bytes, 96) }
+  moved_to = if last.played is none { lowest_twice(bytes, 96) } else { none }
+  played = if last.place is some(p) and passes_in(bytes, p) { p } else { moved_to }
   if played is not none { return Outcome { played, place: played, concealed: 0 } }
   Outcome {
     played,

@@ -31,6 +31,7 @@ pub proof fn one_damaged_packet_moves_nothing(bytes: [u8], p: Int) {
   spec between = outcome_of(earlier(bytes))
 
   require outcome_of(earlier(earlier(bytes))).played == p, passes_in(bytes, p)
+
   claim between.place == p and (between.played == p or between.played is none)
   claim outcome_of(bytes).place == p and outcome_of(bytes).played == p
 }
@@ -68,18 +69,21 @@ proof fn a_lost_link_stays_lost(bytes: [u8]) {
 }
 
 // The opposite harm. Whatever came before, if two packets running arrive intact, the second is
-// heard at once, unless other bits pass by chance in its turn.
+// heard at once, unless other bits pass by chance in its turn, or were played in place of the
+// first.
 pub proof fn two_packets_are_enough(bytes: [u8], second: Int) {
   require second >= 96, 8 * earlier(bytes).size < second + 96 <= 8 * bytes.size
   require unpack(packet_from(bytes, second - 96)) is not none
   require unpack(packet_from(bytes, second)) is not none
 
-  claim is_heard(bytes)
-  claim if every p in 0..96 { start_of(bytes, p) == second or not passes_in(bytes, p) } {
+  spec place = start_of(bytes, 0) - second
+  spec was_astray = outcome_of(earlier(bytes)).played is some(p) and p != place
+
+  claim is_heard(bytes) or was_astray
+  claim if not was_astray and every p in 0..96 { p == place or not passes_in(bytes, p) } {
     newest_found(bytes) == packet_from(bytes, second)
   }
 
-  place = start_of(bytes, 0) - second
   later_bytes_change_nothing(bytes, earlier(bytes).size, second - 96)
   prove passes_twice(bytes, place)
 }
