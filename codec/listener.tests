@@ -1,3 +1,4 @@
+import math { tau }
 import ../speech
 import ./encoder
 import ./helpers { at_levels, bits_of, bytes_of, the_ten, vowel_packets }
@@ -299,4 +300,22 @@ test "nor does one wrong bit in a steady sound whose packets differ" {
   (vowel, hiss) = (speech.held_vowel(:heard, 115.0, 24_000), speech.held_hiss(24_000))
   said = List.filled_by(24_000, i => 3 * vowel[i] + 5 * hiss[i])
   expect_no_move(flipped(encoder.encode_whole(said), [287]), [23])
+}
+
+test "joining late in a faint tone that's sent as silence, it plays silence" {
+  (amplitude, hz, late, place) = each((2.0, 3150.0, 5, 40), (3.0, 225.0, 9, 72))
+  tone = List.filled_by(24_000, i => {
+    i16((amplitude * (tau * hz * F64(i) / 8000.0).sin()).round().to_int_clamped(-3, 3))
+  })
+
+  (blocks, found) = heard(encoder.encode_whole(tone)[late..])
+  expect found == place and blocks.size == 38
+  for n, block in blocks {
+    expect block == Block { samples: [0; 640], is_concealed: n < 2 }
+  }
+}
+
+test "joining late in a steady vowel, it takes the quieter of two places" {
+  packets = vowel_packets(10)
+  expect heard(packets[7..]) == (decoded("X X 3 4 5 6 7 8 9 10", packets), 56)
 }
