@@ -4,6 +4,7 @@
 part hearing
 
 import ../packet { Packet, unpack }
+import ./limit { level_of }
 
 // Bits are numbered in the order that they arrive, and each byte's highest comes first.
 pub spec fn bit_at(bytes: [u8], n: Int) -> Int {

@@ -88,6 +88,24 @@ pub proof fn two_packets_are_enough(bytes: [u8], second: Int) {
   prove passes_twice(bytes, place)
 }
 
+// The bytes can't say which of several places is right, but a wrong choice mustn't hurt the ear. If
+// two packets running arrive intact, a move in the second's turn plays nothing louder than it.
+pub proof fn a_move_is_no_louder_than_what_was_sent(bytes: [u8], second: Int) {
+  require second >= 96, 8 * earlier(bytes).size < second + 96 <= 8 * bytes.size
+  require unpack(packet_from(bytes, second - 96)) is not none
+  require outcome_of(bytes).place != outcome_of(earlier(bytes)).place
+
+  claim if unpack(packet_from(bytes, second)) is some(sent)
+      and unpack(newest_found(bytes)) is some(heard) {
+    level_of(heard) <= level_of(sent)
+  }
+
+  later_bytes_change_nothing(bytes, earlier(bytes).size, second - 96)
+  prove unpack([0; 12]) is none
+  if unpack(packet_from(bytes, second)) is none { return }
+  prove passes_twice(bytes, start_of(bytes, 0) - second)
+}
+
 proof fn later_bytes_change_nothing(bytes: [u8], size: Int, start: Int) {
   require size <= bytes.size, 0 <= start <= 8 * size - 96
   claim packet_from(bytes[..size], start) == packet_from(bytes, start)
