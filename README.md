@@ -78,7 +78,7 @@ fn main() {
 - Each time 12 more bytes have come, a listener takes a *turn*, and gives one block at once. Bytes are read from their highest bit.
 - A turn has 96 *candidates*. Candidate p, from 0 to 95, is the 96 bits that end p bits before the turn's end. It *passes* if all its bits really arrived, and it passes a packet's check.
 - The listener's *place* starts at 0. If the candidate there passes, that's played.
-- Otherwise, if the turn before was concealed, and a candidate passes whose number passed at that turn too, the listener moves there and plays this turn's. Of several, it takes the lowest.
+- Otherwise, if the turn before was concealed, and a candidate passes whose number passed at that turn too, the listener moves there and plays this turn's. Of several, it takes the one whose packet in this turn has the lowest level, which is the higher of its two segments' levels, as they arrived. On a tie it takes the lowest number.
 - Otherwise the block is concealed. At the 25th concealed turn running, which is two seconds, the link is lost and the place becomes none. Only a move brings it back.
 - The blocks are the decoder's for the packets played, with a failed packet for each concealed turn. So the limit after damage applies. Candidates that aren't played count for nothing toward it, and neither a move nor a lost link resets it.
 - If any bytes are left over, `finish` takes one last turn, which ends where its twelfth byte would have.
@@ -87,7 +87,10 @@ A listener has limits.
 
 - The first packet at a new place is never heard, and nor is the first after a lost link. So a sender should open with 80 ms of silence. The blocks before a place is found are concealed, so the limit can still soften a loud first sound. A slip usually costs two packets: the one that it falls in, and the next.
 - Wrong bits can still pass by chance, and are then played. At the place, that's about one damaged turn in 65,536. Random noise makes a listener move about once in 1,000 hours.
-- A very steady sound can repeat one packet, so that a chance pass repeats too. About one such packet in 700 also passes at a wrong place, and a listener that's searching may move there and play wrong sound while it lasts. The packet for silence isn't one of them.
+- In a steady sound, a chance pass can repeat, so that a wrong place passes turn after turn. That's so for about one held vowel in 500. The packets needn't be the same for this: a vowel with some hiss, whose packets all differ, can do it for several turns running. So can a faint hum or whine that's sent as silence, since its packets still have a pitch and a shape. Samples that are all 0 can't.
+- In such a sound, a listener can still go astray while it's searching, which is after it joins late, a slip, two damaged packets running or a lost link. It then plays wrong sound, unflagged, until that place fails.
+  - If both places have passed twice, it takes the quieter, which may be the wrong one. A vowel of 74 dB can then be played at 25. Only that turn's levels are compared, so later ones could be louder.
+  - After a slip or damage, the wrong place may be the first to pass twice, and is then taken however loud it is. A whine that was sent as silence can then be played at 63 dB, where full scale is 90.
 
 ## When another diver talks
 If divers take turns on one link, call `begin_talker` on the Decoder or the Listener each time your modem says that the link has changed hands. Otherwise they're all one voice: the new diver's first sound is blended with the last one's, a lost packet is filled in with the wrong voice, and one diver's shout raises the limit for the rest. Keep `finish` for the end of the stream, since it throws away a half-arrived packet and a listener's place.
@@ -185,6 +188,7 @@ A listener:
 - It never takes a new place on one pass alone. After 25 concealed turns running, one pass isn't enough at the old place either.
 - It plays every packet of an undamaged stream that starts on one.
 - If it plays a packet and the one after next is intact, then damage to the one between never moves it, however steady the sound.
+- If it moves when two packets running have arrived intact, what it plays in that turn has no higher a level than the second of them.
 - Whatever came before, it plays the second of two intact packets running, unless bits at another place also pass in that turn, or were played at the turn before.
 
 A new talker:

@@ -46,7 +46,7 @@ pub fn Limiter.admit(edit self, arrived: Payload?) -> Payload? {
     return none
   }
 
-  level = max(payload.first.level, payload.second.level)
+  level = payload.level()
   @confirmed = max(@confirmed, min(level, @last))
   @last = level
   if not @has_concealed { return payload }

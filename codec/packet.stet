@@ -42,6 +42,8 @@ pub data Segment {
 
 pub data Payload { first: Segment, second: Segment }
 
+pub fn Payload.level(self) -> LevelCode { max(@first.level, @second.level) }
+
 type SegmentBits = u64 where it < 1 << 40
 type ShapeBits = u64 where it < 1 << 24
 

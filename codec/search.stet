@@ -9,10 +9,10 @@ part proofs/search
 
 import ./packet { Packet, packet_bytes, unpack }
 import ./proofs/finding {
-  byte_from, earlier, found_in, newest_found, outcome_of, packet_from, passes_in, start_of,
-  whole_turns,
+  byte_from, earlier, found_in, level_in, newest_found, outcome_of, packet_from, passes_in,
+  passes_twice, quietest_twice, start_of, whole_turns,
 }
-import ./tracker { Place, Tracker, packet_bits }
+import ./tracker { Levels, Passes, Place, Tracker, is_quietest, packet_bits }
 
 // What a concealed turn gives. Zeros fail a packet's check.
 const failed_packet: Packet = [0; packet_bytes]
@@ -99,15 +99,20 @@ fn take_turn(
   lowest = 8 * (packet_bytes - arrived)
   highest = if is_first_turn { 0 } else { packet_bits - 1 }
 
-  var passes = [false; packet_bits]
+  var levels: Levels = [none; packet_bits]
   for place in 0..packet_bits {
-    invariant every p in 0..place { passes[p] == passes_in(stream, p) }
+    invariant every p in place..packet_bits { levels[p] is none }
+    invariant every p in 0..place { levels[p] == level_in(stream, p) }
 
     proof candidate_is_right(recent, stream, place)
-    passes[place] = lowest <= place <= highest and unpack(candidate(recent, place)) is not none
+    if lowest <= place <= highest and unpack(candidate(recent, place)) is some(payload) {
+      levels[place] = payload.level()
+    }
   }
 
-  chosen = tracker.choose(passes) else return failed_packet
+  // A user's release has to find this proof afresh, and is much quicker with the lemma.
+  proof only_one_is_quietest(tracker.passed_before, levels, stream)
+  chosen = tracker.choose(levels) else return failed_packet
   proof candidate_is_right(recent, stream, chosen)
   candidate(recent, chosen)
 }

@@ -23,7 +23,8 @@ fn modeled(bytes: [u8]) -> Found {
   for turn in 1..=bytes.size.ceil_div(12) {
     passes = List.filled_by(96, p => p).filter(p => passing(bits, 96 * turn - p) is not none)
     moves = passes.filter(p => concealed > 0 and passing(bits, 96 * (turn - 1) - p) is not none)
-    chosen = passes.first_where(p => p == place) else moves.first()
+    chosen =
+      passes.first_where(p => p == place) else moves.min_by(p => (level_at(bits, 96 * turn - p), p))
     if chosen is some(p) {
       (place, concealed) = (p, 0)
       found.packets.push(passing(bits, 96 * turn - p) else panic("it passed"))
@@ -44,6 +45,12 @@ fn passing(bits: [u8], end: Int) -> Packet? {
   var packet = [u8(0); 12]
   packet[..].copy_from(bytes_of(try bits.slice(end - 96, end)))
   if unpack(packet) is none { none } else { packet }
+}
+
+fn level_at(bits: [u8], end: Int) -> u8 {
+  packet = passing(bits, end) else panic("it passed")
+  Payload { first, second } = unpack(packet) else panic("it passed")
+  max(first.level, second.level)
 }
 
 fn any_packet(edit rng: random.Rng) -> Packet {
@@ -76,7 +83,7 @@ test "the search agrees with a slow model, whatever happens to the stream" (
       :talk => {}
       :steady_sound => {
         start = bits.size
-        bits.extend(bits_of(vowel_packets(5)))
+        bits.extend(bits_of(vowel_packets(5))[rng.below(96)..])
         for _ in 0..rng.below(3) { bits[rng.between(start, bits.size - 1)] ^= 1 }
       }
       :lost_bits => bits.truncate(max(bits.size - rng.below(96), 0))

@@ -7,7 +7,7 @@
 
 must not panic
 
-import ./packet { packet_bytes }
+import ./packet { LevelCode, packet_bytes }
 
 pub const packet_bits = 8 * packet_bytes
 
@@ -16,6 +16,9 @@ pub type Place = Int where 0 <= it < packet_bits
 
 // Whether each of a turn's candidates passes.
 pub type Passes = [Bool; packet_bits]
+
+// The level of each of a turn's candidates, or none for one that doesn't pass.
+pub type Levels = [LevelCode?; packet_bits]
 
 // The link is lost at this many concealed turns running, which is two seconds.
 const turns_to_lose_link = 25
@@ -31,16 +34,24 @@ pub type Tracker {
 pub fn Tracker.new() -> Tracker { Tracker {} }
 
 // Takes a turn, and returns the candidate to play, or none if the block is concealed.
-pub fn Tracker.choose(edit self, passes: Passes) -> Place? {
-  chosen = if @place is some(place) and passes[place] {
+pub fn Tracker.choose(edit self, levels: Levels) -> Place? {
+  claim if old @place is some(place) and levels[place] is not none {
+    result == place
+  } else if old @concealed > 0 {
+    is_quietest(result, old @passed_before, levels, packet_bits)
+  } else {
+    result is none
+  }
+
+  chosen = if @place is some(place) and levels[place] is not none {
     place
   } else if @concealed > 0 {
-    lowest_in_both(@passed_before, passes)
+    quietest_in_both(@passed_before, levels)
   } else {
     none
   }
 
-  @passed_before = passes
+  for place in 0..packet_bits { @passed_before[place] = levels[place] is not none }
   if chosen is not none {
     (@place, @concealed) = (chosen, 0)
   } else if @concealed + 1 < turns_to_lose_link {
@@ -52,13 +63,35 @@ pub fn Tracker.choose(edit self, passes: Passes) -> Place? {
   chosen
 }
 
-fn lowest_in_both(before: Passes, now: Passes) -> Place? {
-  claim if result is some(lowest) { before[lowest] and now[lowest] }
-  claim every place in 0..(result else packet_bits) { not (before[place] and now[place]) }
+// The bytes can't say which of several places is right, so this spares the ear. Of those that are
+// equally quiet, it takes the lowest.
+fn quietest_in_both(before: Passes, now: Levels) -> Place? {
+  claim is_quietest(result, before, now, packet_bits)
 
+  var quietest: Place? = none, lowest_level: LevelCode = 0
   for place in 0..packet_bits {
-    if before[place] and now[place] { return place }
+    invariant is_quietest(quietest, before, now, place)
+    invariant if quietest is some(best) { now[best] == lowest_level }
+
+    if before[place] and now[place] is some(level) and (quietest is none or level < lowest_level) {
+      (quietest, lowest_level) = (place, level)
+    }
   }
 
-  none
+  quietest
+}
+
+// Says that it's the right choice among the candidates under `end`.
+pub spec fn is_quietest(chosen: Place?, before: Passes, now: Levels, end: Int) -> Bool {
+  opaque
+
+  require 0 <= end <= packet_bits
+
+  best = chosen else return every place in 0..end { not before[place] or now[place] is none }
+  lowest_level = now[best] else return false
+  best < end and before[best] and every place in 0..end {
+    if before[place] and now[place] is some(level) {
+      lowest_level < level or (lowest_level == level and best <= place)
+    }
+  }
 }

@@ -1,11 +1,16 @@
-// Reads turns such as "- 7 7,40", where each word lists the candidates that pass. Returns what was
-// played at each, with X for a concealed turn, and the place at the end.
+// Reads turns such as "- 7 7,40:12", where each word lists the candidates that pass, at level 0 or
+// the one after a colon. Returns what was played at each, with X for a concealed turn, and the
+// place at the end.
 fn tracked(turns: Str) -> (Text, Place?) {
   var tracker = Tracker.new(), played = List<Text>()
   for word in turns.words() {
-    var passes = [false; packet_bits]
-    for number in word.split(',').filter_map(each => each.to_int()) { passes[number] = true }
-    played.push(if tracker.choose(passes) is some(place) { "{place}" } else { "X" })
+    var levels: Levels = [none; packet_bits]
+    for candidate in word.split(',') {
+      (number, level) = candidate.cut(':')
+      levels[number.to_int() else continue] = u8((level else "0").to_int() else panic("a level"))
+    }
+
+    played.push(if tracker.choose(levels) is some(place) { "{place}" } else { "X" })
   }
 
   (played.join(" "), tracker.place)
@@ -23,6 +28,7 @@ test "a move takes two passes running, of the same number" {
 
 test "the place is kept for as long as it passes" {
   expect tracked("40 40 7,40 7,40") == ("X 40 40 40", 40)
+  expect tracked("40 40 7,40:31 7,40:31") == ("X 40 40 40", 40)
 }
 
 test "it only moves after a concealed turn" {
@@ -30,8 +36,10 @@ test "it only moves after a concealed turn" {
   expect tracked("0,7 7 7") == ("0 X 7", 7)
 }
 
-test "of several that passed twice, the lowest is taken" {
+test "of several that passed twice, the quietest in this turn is taken, and then the lowest" {
   expect tracked("3,7,40 5,7,40") == ("X 7", 7)
+  expect tracked("7:1,40:31 5,7:31,40:30") == ("X 40", 40)
+  expect tracked("7,40,95 7:9,40:8,95:8") == ("X 40", 40)
 }
 
 test "the link is lost at the 25th concealed turn running" {

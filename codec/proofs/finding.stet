@@ -68,13 +68,34 @@ pub spec fn passes_twice(bytes: [u8], p: Int) -> Bool {
   passes_in(bytes, p) and passes_in(earlier(bytes), p)
 }
 
-// The lowest candidate under `end` that passed at the turn before too.
-pub spec fn lowest_twice(bytes: [u8], end: Int) -> Int? {
+// Candidate p's level as it arrived, if it passes.
+pub spec fn level_in(bytes: [u8], p: Int) -> Int? {
+  opaque
+
+  claim (result is not none) == passes_in(bytes, p)
+
+  if not passes_in(bytes, p) { return none }
+  level_of(try unpack(packet_from(bytes, start_of(bytes, p))))
+}
+
+// Says that both pass, and p has the lower level, or else the same level and no higher a number.
+pub spec fn is_preferred(bytes: [u8], p: Int, other: Int) -> Bool {
+  level_in(bytes, p) is some(level)
+    and level_in(bytes, other) is some(other_level)
+    and (level < other_level or (level == other_level and p <= other))
+}
+
+// Of the candidates under `end` that passed at the turn before too, the one to move to.
+pub spec fn quietest_twice(bytes: [u8], end: Int) -> Int? {
   claim if result is some(p) { 0 <= p < end and passes_twice(bytes, p) }
-  claim every p in 0..(result else end) { not passes_twice(bytes, p) }
+  claim every other in 0..end {
+    if passes_twice(bytes, other) { result is some(p) and is_preferred(bytes, p, other) }
+  }
 
   if end <= 0 { return none }
-  lowest_twice(bytes, end - 1) else if passes_twice(bytes, end - 1) { end - 1 } else { none }
+  best = quietest_twice(bytes, end - 1)
+  if not passes_twice(bytes, end - 1) { return best }
+  if best is some(p) and is_preferred(bytes, p, end - 1) { p } else { end - 1 }
 }
 
 // The candidate that was played, the place, and the count of concealed turns running.
@@ -88,7 +109,7 @@ pub spec fn outcome_of(bytes: [u8]) -> Outcome {
 
   if bytes.size == 0 { return Outcome { played: none, place: 0, concealed: 0 } }
   last = outcome_of(earlier(bytes))
-  moved_to = if last.played is none { lowest_twice(bytes, 96) } else { none }
+  moved_to = if last.played is none { quietest_twice(bytes, 96) } else { none }
   played = if last.place is some(p) and passes_in(bytes, p) { p } else { moved_to }
   if played is not none { return Outcome { played, place: played, concealed: 0 } }
   Outcome {

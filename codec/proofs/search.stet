@@ -19,6 +19,17 @@ spec fn is_after(tracker: Tracker, bytes: [u8]) -> Bool {
     and every p in 0..96 { tracker.passed_before[p] == passes_in(bytes, p) }
 }
 
+proof fn only_one_is_quietest(before: Passes, now: Levels, bytes: [u8]) {
+  require every p in 0..96 { before[p] == passes_in(earlier(bytes), p) }
+  require every p in 0..96 { now[p] == level_in(bytes, p) }
+
+  claim every chosen: Place? {
+    if is_quietest(chosen, before, now, 96) { chosen == quietest_twice(bytes, 96) }
+  } by {
+    if chosen is some(p) { prove passes_twice(bytes, p) }
+  }
+}
+
 proof fn byte_across_is_eight_bits(bytes: [u8], last: Int, count: Size, first: u8) {
   require 0 <= last < bytes.size, count < 8, count == 0 or (last > 0 and first == bytes[last - 1])
   claim byte_across(first, bytes[last], count) == byte_from(bytes, 8 * last - count)
