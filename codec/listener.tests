@@ -256,15 +256,49 @@ test "after concealed turns, a new talker's limit starts again from 16" {
     == decoded("5 6", at_levels(loud, [31, 31, 31, 31, 16, 31]))
 }
 
-test "the last diver's last packet is the new talker's unless its turn is over" {
+// The blocks for a stream such as "3 4 / X", where a new decoder takes over at each slash.
+fn decoded_apart(talkers: Str, packets: [u8]) -> List<Block> {
+  talkers.split('/').list().flat_map(words => decoded(words, packets))
+}
+
+// A new listener's blocks if it's told of a new talker after each of these counts of bytes, and its
+// place just before finishing.
+fn heard_when_told(bytes: [u8], tellings: [Int]) -> (List<Block>, Place?) {
+  var listener = Listener.new(), blocks = List<Block>(), done = 0
+  for told in tellings {
+    blocks += pushed(edit listener, bytes[done..told])
+    listener.begin_talker()
+    done = told
+  }
+
+  blocks += pushed(edit listener, bytes[done..])
+  place = listener.place()
+  (blocks + finished(edit listener), place)
+}
+
+test "a packet that had all arrived is still the last diver's, and the fresh start follows it" {
   // Packet 4 ends with the 43rd byte, and its turn with the 48th.
+  packets = at_levels(the_ten(), [12; 10])
+  bytes = packets[5..48] + zeros(17)
+  expect heard_when_told(bytes, [each(43..=48)]).0 == decoded_apart("X X 3 4 / X", packets)
+  expect heard_when_told(bytes, [42]).0 == decoded_apart("X X 3 / 4 X", packets)
+  expect heard_when_told(bytes, [42, 43]).0 == decoded_apart("X X 3 / 4 / X", packets)
+  expect heard_when_told(bytes[..43], [43]).0 == decoded("X X 3 4", packets)
+}
+
+test "that holds even if the packet's turn is the one that moves the listener" {
+  packets = at_levels(the_ten(), [12; 10])
+  expect heard_when_told(packets[5..], [31])
+    == (decoded_apart("X X 3 / 4 5 6 7 8 9 10", packets), 40)
+}
+
+test "the fresh start follows the last diver's block even if playing it fails" {
   packets = at_levels(the_ten(), [12; 4])
-  bytes = packets[5..] + zeros(17)
-  (told_after, expected) = each((43, "4 X"), (48, "X"))
   var listener = Listener.new()
-  _ = pushed(edit listener, bytes[..told_after])
+  _ = pushed(edit listener, packets[5..])
   listener.begin_talker()
-  expect pushed(edit listener, bytes[told_after..]) == decoded(expected, packets)
+  expect listener.push(zeros(each(5, 17)), _ => fail SpeakerBusy {}) fails SpeakerBusy {}
+  expect pushed(edit listener, zeros(12)) == decoded("X", packets)
 }
 
 // Flips the lowest bit of each of these bytes.
