@@ -99,3 +99,20 @@ pub fn at_levels(packets: [u8], levels: [u8]) -> List<u8> {
 pub fn vowel_packets(count: Size) -> List<u8> {
   (codec.from_hex("4db8d8e4864db8d8e4867481") else panic("it's hex")).repeat(count)
 }
+
+pub fn any_packet(edit rng: random.Rng) -> Packet {
+  var packet = [u8(0); 12]
+  for edit byte in packet { byte = u8(rng.below(256)) }
+  checked(packet)
+}
+
+// Makes the packet's check right.
+pub fn checked(packet: Packet) -> Packet {
+  var sum = u16(0xffff), mended = packet
+  for bit in bits_of(packet[..10]) {
+    sum = (sum <<% 1) ^ if sum >> 15 != u16(bit) { 0x1021 } else { 0 }
+  }
+
+  mended.store_be16(10, sum)
+  mended
+}

@@ -1,7 +1,8 @@
 import math { tau }
+import random
 import ../speech
 import ./encoder
-import ./helpers { at_levels, bits_of, bytes_of, the_ten, vowel_packets }
+import ./helpers { any_packet, at_levels, bits_of, bytes_of, the_ten, vowel_packets }
 import ./packet { Packet, Payload, pack }
 
 fn zeros(count: Size) -> List<u8> { List.filled(count, u8(0)) }
@@ -299,6 +300,43 @@ test "the fresh start follows the last diver's block even if playing it fails" {
   listener.begin_talker()
   expect listener.push(zeros(each(5, 17)), _ => fail SpeakerBusy {}) fails SpeakerBusy {}
   expect pushed(edit listener, zeros(12)) == decoded("X", packets)
+}
+
+test "wherever the link changes hands, each block is the talker's in whose time its packet ended" (
+  damaged: [Bool; 6],
+  gaps: [u8; 5],
+  seed: Int,
+) {
+  // The packets start `late` bits into the stream, so turn n has the end of packet n - 1.
+  var rng = random.new(seed)
+  late = rng.between(1, 95)
+  packets = List.filled_by(6, _ => any_packet(edit rng)).flat_map(packet => packet.list())
+  spoiled = [2, 3, 4, 5].filter(n => damaged[n]).map(n => 12 * n)
+  bytes = bytes_of(zeros(late) + bits_of(flipped(packets, spoiled)))
+
+  var tellings = List<Int>()
+  for gap in gaps {
+    tellings.push(min((tellings.last() else 24) + gap % 16, bytes.size))
+  }
+
+  (blocks, _) = heard_when_told(bytes, tellings)
+
+  // The decoder is told before each block of every telling that came before its packet's last bit.
+  // A concealed block has no packet, so it goes by its turn's end.
+  var decoder = Decoder.new(), untold = tellings[..]
+  for n, block in blocks {
+    end = if block.is_concealed { 96 * (n + 1) } else { late + 96 * n }
+    while untold.first() is some(told) and 8 * told < end {
+      decoder.begin_talker()
+      untold = untold[1..]
+    }
+
+    packet = if block.is_concealed { zeros(12) } else { copy packets.chunk(n - 1, 12) }
+    decoder.push(packet, expected => { expect block == expected })
+  }
+
+  expect blocks.map(block => block.is_concealed)
+    == List.filled_by(7, n => n < 2 or spoiled.has(12 * (n - 1)))
 }
 
 // Flips the lowest bit of each of these bytes.

@@ -1,5 +1,5 @@
 import random
-import ./helpers { bits_of, bytes_of, vowel_packets }
+import ./helpers { any_packet, bits_of, bytes_of, checked, vowel_packets }
 import ./packet { Payload, pack }
 
 // The packet for each turn, and the place after each whole one.
@@ -51,23 +51,6 @@ fn level_at(bits: [u8], end: Int) -> u8 {
   packet = passing(bits, end) else panic("it passed")
   Payload { first, second } = unpack(packet) else panic("it passed")
   max(first.level, second.level)
-}
-
-fn any_packet(edit rng: random.Rng) -> Packet {
-  var packet = [u8(0); 12]
-  for edit byte in packet { byte = u8(rng.below(256)) }
-  checked(packet)
-}
-
-// Makes the packet's check right.
-fn checked(packet: Packet) -> Packet {
-  var sum = u16(0xffff), mended = packet
-  for bit in bits_of(packet[..10]) {
-    sum = (sum <<% 1) ^ if sum >> 15 != u16(bit) { 0x1021 } else { 0 }
-  }
-
-  mended.store_be16(10, sum)
-  mended
 }
 
 type Event = talk | steady_sound | lost_bits | extra_bits | wrong_bit | dead_link
