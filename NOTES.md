@@ -1,8 +1,7 @@
 # Notes
 
 ## Open questions
-1. Should `begin_talker` also forget that a packet was concealed? The ticket has the sound start "as a new decoder would play" it, and a new decoder holds nothing back. But it's still one stream, in the same water, and rule 8 has to hold. So the limit stays on, and starts again from 16: at level 31, `X / 1 2` plays packet 1 at 16, where a new decoder would play it at 31. That's the only way in which a new talker can differ from a new decoder, and none of the ticket's cases has it.
-2. Should a listener play a packet of the last diver's that has all arrived, but whose turn isn't over when it's told? The ticket gives a waiting turn to the new talker, so it does, and that packet is then heard in spite of rule 15. README.md says when to tell a listener so that this doesn't happen.
+None.
 
 ## Rules that must always hold
 1. The stream takes 1,200 bits for each second of speech, checks included.
@@ -19,11 +18,12 @@
 12. A listener's blocks are exactly the decoder's for the packets that it plays, with a failed packet for each concealed turn, and new talkers at the same blocks.
 13. No bytes crash a listener. It uses only integers and a small, fixed memory, and gets through an hour of talk or noise in seconds.
 14. The same seed gives the same slips, however I divide the input.
-15. Nothing of the last diver's voice is heard once I've told a decoder or a listener that a new talker begins. The packet or turn that's waiting is the new talker's.
+15. Nothing of the last diver's voice is heard once I've told a decoder or a listener that a new talker begins. The packet or turn that's waiting is the new talker's. The one exception is the block in rule 20.
 16. Telling it never adds, drops or delays a block, or changes which blocks are concealed.
 17. If I tell it after the same bytes, I get the same blocks however I divide them.
 18. A program that adds this package can be released, whichever parts of it are used.
 19. One damaged packet between intact ones never moves a listener off the right place, however steady the sound.
+20. Once I've told a listener of a new talker, the last diver is heard in one more block at most, and only for a packet that had all arrived.
 
 ## Other rules
 - The sampling rate is 8,000 a second.

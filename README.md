@@ -113,12 +113,12 @@ fn main() {
 ```
 
 - It gives no block, and can't fail. Calling it twice running is the same as once, and it changes nothing in a new or just finished receiving end.
-- From the next block on, the sound is what a new decoder would play. The last diver's sound stops with no fade, and a packet that's concealed before the new diver's first is silent.
+- From the new talker's first block on, the sound is what a new decoder would play. The last diver's sound stops with no fade, and a packet that's concealed before the new diver's first is silent.
 - The one exception is that the water's damage isn't forgotten. If any packet of the stream has been concealed, the limit below stays on, and starts again from 16. So a new diver's loud first packet can be softened.
-- Bytes that are waiting are kept, and their packet or turn is the new talker's.
+- Bytes that are waiting are kept, and their packet or turn is the new talker's, with one exception for a listener, below.
 - A listener keeps its place, its count of concealed turns, and what passed at the last turn. A lost link stays lost.
 
-A listener plays a packet at the end of its turn, which can be up to 11 bytes after the packet's own end. If you tell it in between, the last diver's last packet is played as the new talker's, and a fade can go on from it. So if the link changes hands inside a turn, push the rest of that turn's 12 bytes first, and then tell it. The new diver's first packet can't end that soon.
+A listener plays a packet at the end of its turn, which can be up to 11 bytes after the packet's own end. You needn't wait for that to tell it. If the waiting turn plays a packet whose bits had all arrived when you told it, that block is still the last diver's, and the fresh start follows it, even if `play` fails for it. Any other waiting turn is the new talker's. Each telling counts, so one block can have a fresh start both before and after it.
 
 ## The limit after damage
 Now and then a damaged packet passes its check, and nothing can tell it from a real shout. So that it doesn't blast the diver's ear, a Decoder and a Listener limit the levels that they play. Levels here are a segment's codes, from 0 to 31, which are 2.4 dB apart.
@@ -194,7 +194,7 @@ A listener:
 A new talker:
 
 - After `begin_talker`, the blocks are the same however the bytes are divided. None is added, dropped or delayed, the same ones are concealed, and a listener finds the same packets.
-- The new talker's blocks start with the packet or turn that was waiting. For a listener, that turn can still hold the last diver's last packet, as "When another diver talks" explains.
+- The new talker's blocks start with the packet or turn that was waiting. But if a listener's turn plays a packet that had all arrived, they start with the next, so the last diver gets that one block at most. That holds however often it's told.
 - The packets played before that leave no trace in the sound, except for whether one was concealed. If none was, the blocks are exactly a new decoder's. If one was, the limit is on from the start, and goes by the new talker's levels alone.
 
 The proofs leave these gaps:

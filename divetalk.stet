@@ -16,6 +16,7 @@ import ./codec/frame
 import ./codec/listener
 import ./codec/packet
 import ./codec/proofs/finding
+import ./codec/proofs/handover
 import ./codec/tracker
 
 pub const sample_rate = frame.sample_rate
@@ -81,7 +82,8 @@ pub fn listen(bytes: [u8]) -> Decoded {
     spec blocks += [block]
   })
 
-  prove blocks == decoder.blocks_for(receiver.decoded(), 0)
+  prove blocks == receiver.blocks()
+  proof handover.one_talker_is_decoded_whole(bytes)
   receiver.finish(block => heard.add(block))
   heard
 }

@@ -5,6 +5,7 @@ import ./codec/encoder { packets_due, packets_for }
 import ./codec/frame { Frame, frame_samples }
 import ./codec/plain/synthesis as plain
 import ./codec/proofs/finding { found_in, outcome_of, whole_turns }
+import ./codec/proofs/handover { blocks_heard }
 import ./codec/synthesis { Synthesizer }
 import ./divetalk { Block, Decoder, Encoder, Listener, Packet, Place }
 
@@ -126,17 +127,18 @@ pub fn listen_in_pieces(pieces: [List<u8>]) -> List<Block> {
     // No block is held back: each is played by the call that completes its turn.
     invariant played.size == listener.received().size / 12
     invariant listener.received() == pieces[..at].flat_map(each => each)
-    invariant listener.is_in_step() and played == blocks_for(listener.decoded(), 0)
+    invariant listener.is_in_step() and listener.tellings() == [] and played == listener.blocks()
 
     listener.push(piece, block => played.push(block))
   }
 
+  proof handover.one_talker_is_decoded_whole(bytes)
   listener.finish(block => played.push(block))
   played
 }
 
-// The same for a new talker, from the turn that's waiting. The packets are those that the rules
-// find in the whole stream, as if the listener had never been told.
+// The same for a new talker, however often the listener was told before. The packets are those that
+// the rules find in the whole stream, as if it had never been told.
 pub fn listen_to_a_talker(
   edit listener: Listener,
   pieces: [List<u8>],
@@ -144,18 +146,21 @@ pub fn listen_to_a_talker(
 ) -> List<Block> {
   spec earlier = (old listener).received()
   spec bytes = earlier + pieces.flat_map(piece => piece)
-  spec start = earlier.size / 12
+  spec turns = if is_last { bytes } else { whole_turns(bytes) }
+  spec tellings = (old listener).tellings() + [earlier.size]
 
   proved require listener.is_in_step()
-  claim result == blocks_for(found_in(if is_last { bytes } else { whole_turns(bytes) }), start)
-  claim is_last or (listener.received() == bytes and listener.is_in_step())
+  claim (old listener).blocks() + result == blocks_heard(turns, tellings)
+  claim is_last
+    or (listener.received() == bytes and listener.tellings() == tellings and listener.is_in_step())
 
+  spec before = listener.blocks()
   listener.begin_talker()
   var played = List<Block>()
   for at, piece in pieces {
     invariant listener.received() == earlier + pieces[..at].flat_map(each => each)
-    invariant listener.talker_start() == start
-    invariant listener.is_in_step() and played == blocks_for(listener.decoded(), start)
+    invariant listener.tellings() == tellings
+    invariant listener.is_in_step() and before + played == listener.blocks()
 
     listener.push(piece, block => played.push(block))
   }

@@ -3,12 +3,22 @@
 
 must not panic
 
+part proofs/listener
+
 import ./decoder { Block, Decoder, blocks_for }
-import ./proofs/finding { found_in, outcome_of, whole_turns }
-import ./search { Search }
+import ./packet { packet_bytes }
+import ./proofs/finding { arrival_of, earlier, found_in, outcome_of, whole_turns }
+import ./proofs/handover { Tellings, blocks_heard, talker_start_in, was_told }
+import ./search { Search, Turn }
 import ./tracker { Place }
 
-pub type Listener { search: Search = Search.new(), decoder: Decoder = Decoder.new() }
+pub type Listener {
+  search: Search = Search.new(),
+  decoder: Decoder = Decoder.new(),
+  // Whether a new talker began when just that many of the waiting turn's bytes had come.
+  was_told_at: [Bool; packet_bytes] = [false; packet_bytes],
+  told: ProofOnly<Tellings> = proof_only(Tellings { all: [] }),
+}
   // The decoder only ever gets whole packets.
   claim @decoder.waiting == 0
 
@@ -18,18 +28,26 @@ pub spec fn Listener.received(self) -> [u8] { @search.received }
 // The packet of each block so far, apart from those that a failed `play` left out.
 pub spec fn Listener.decoded(self) -> [u8] { @decoder.received }
 
-// How many of those came before this talker's.
-pub spec fn Listener.talker_start(self) -> Int {
-  claim 0 <= result <= @decoded().size / 12
+// How many bytes had come each time that a new talker began.
+pub spec fn Listener.tellings(self) -> [Int] { @told.all }
 
-  @decoder.talker_start()
-}
+// The block of each turn so far.
+pub spec fn Listener.blocks(self) -> [Block] { blocks_heard(whole_turns(@received()), @tellings()) }
 
 // Says that no block has been left out.
-pub spec fn Listener.is_in_step(self) -> Bool { @decoded() == found_in(whole_turns(@received())) }
+pub spec fn Listener.is_in_step(self) -> Bool {
+  opaque
+
+  claim if result {
+    every told in @tellings() { told <= @received().size }
+  }
+
+  @has_played(whole_turns(@received())) and every told in @tellings() { told <= @received().size }
+}
 
 pub fn Listener.new() -> Listener {
-  claim result.received() == [] and result.decoded() == [] and result.talker_start() == 0
+  claim result.received() == [] and result.decoded() == [] and result.tellings() == []
+  claim result.is_in_step()
 
   Listener {}
 }
@@ -47,14 +65,15 @@ pub fn Listener.push<E>(edit self, bytes: [u8], play: fn(Block) fails E) fails E
   // The search covers all the bytes even if it fails.
   claim @received() == (old self).received() + bytes
   claim if succeeds and (old self).is_in_step() { @is_in_step() }
-  claim @talker_start() == (old self).talker_start()
+  claim @tellings() == (old self).tellings()
 
   for at, byte in bytes {
     invariant @received() == (old self).received() + bytes[..at]
+      and @tellings() == (old self).tellings()
     invariant if (old self).is_in_step() { @is_in_step() }
 
-    found = @search.add(byte) else continue
-    play(@decoder.add_packet(found)) catch failure {
+    block = @add(byte) else continue
+    play(block) catch failure {
       @leave_out_blocks(bytes[at + 1..])
       fail failure
     }
@@ -63,25 +82,87 @@ pub fn Listener.push<E>(edit self, bytes: [u8], play: fn(Block) fails E) fails E
 
 fn Listener.leave_out_blocks(edit self, bytes: [u8]) {
   claim @received() == (old self).received() + bytes and @decoded() == (old self).decoded()
+  claim @tellings() == (old self).tellings()
 
   for byte in bytes { _ = @search.add(byte) }
 }
 
-// Says that another diver talks from here on, as for a Decoder. The search goes on undisturbed, and
-// a turn that has begun is the new talker's.
+// Says that another diver talks from here on, as for a Decoder. The search goes on undisturbed. If
+// the waiting turn plays a packet that has all arrived by now, that block is still the last
+// diver's. Any other waiting turn is the new talker's.
 pub fn Listener.begin_talker(edit self) {
   claim identical(@search, old @search) and @decoded() == (old self).decoded()
-  claim @talker_start() == @decoded().size / 12
+  claim @tellings() == (old self).tellings() + [@received().size]
+    and @blocks() == (old self).blocks()
+  claim if (old self).is_in_step() { @is_in_step() }
 
-  @decoder.begin_talker()
+  proof handover.a_telling_changes_no_earlier_block(
+    whole_turns(@received()),
+    @tellings(),
+    @received().size,
+  )
+  @was_told_at[@search.waiting] = true
+  @told = proof_only(Tellings { all: @tellings() + [@received().size] })
 }
 
 // Ends the stream, with one last turn if any bytes are left over. The listener is then as good as
 // new.
 pub fn Listener.finish<E>(edit self, play: fn(Block) fails E) fails E {
-  claim @received() == [] and @decoded() == [] and @talker_start() == 0
+  claim @received() == [] and @decoded() == [] and @tellings() == [] and @is_in_step()
 
-  last = if @search.finish() is some(found) { @decoder.add_packet(found) } else { none }
-  self = Listener {}
+  last = @last_block()
+  self = Listener.new()
   if last is some(block) { play(block) }
+}
+
+fn Listener.add(edit self, byte: u8) -> Block? {
+  claim @received() == (old self).received() + [byte] and @tellings() == (old self).tellings()
+  claim if (old self).is_in_step() {
+    @is_in_step()
+      and @blocks() == (old self).blocks() + if result is some(block) { [block] } else { [] }
+  }
+
+  turn = try @search.add(byte)
+  @block_for(turn, @search.received)
+}
+
+fn Listener.last_block(edit self) -> Block? {
+  claim if (old self).is_in_step() {
+    blocks_heard((old self).received(), (old self).tellings())
+      == (old self).blocks() + if result is some(block) { [block] } else { [] }
+  }
+
+  stream = @search.received
+  turn = try @search.finish()
+  @block_for(turn, stream)
+}
+
+// A telling comes before the block if some of its packet had yet to arrive, and otherwise after it.
+fn Listener.block_for(edit self, turn: Turn, stream: ProofOnly<List<u8>>) -> Block {
+  proved require stream.size > 0 and turn.is_newest_in(stream)
+
+  spec was_in_step = (old self).has_played(earlier(stream))
+
+  claim identical(@search, old @search) and @tellings() == (old self).tellings()
+  claim if was_in_step {
+    blocks_heard(stream, @tellings()) == blocks_heard(earlier(stream), @tellings()) + [result]
+  }
+
+  claim if was_in_step and stream.size % packet_bytes == 0 { @has_played(stream) }
+
+  // A user's release has to find this proof afresh, and is much quicker with these two lemmas.
+  proof {
+    marks_are_tellings(@was_told_at, @tellings(), earlier(stream).size, 0, turn.arrival)
+    marks_are_tellings(@was_told_at, @tellings(), earlier(stream).size, turn.arrival, packet_bytes)
+  }
+
+  if @was_told_at[..turn.arrival].has(true) { @decoder.begin_talker() }
+  prove if was_in_step {
+    @decoder.talker_start() == talker_start_in(stream, @tellings())
+  }
+
+  block = @decoder.add_packet(turn.packet)
+  if @was_told_at[turn.arrival..].has(true) { @decoder.begin_talker() }
+  @was_told_at = [false; packet_bytes]
+  block
 }

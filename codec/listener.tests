@@ -3,7 +3,9 @@ import random
 import ../speech
 import ./encoder
 import ./helpers { any_packet, at_levels, bits_of, bytes_of, the_ten, vowel_packets }
-import ./packet { Packet, Payload, pack }
+import ./packet { Payload, pack }
+import ./decoder
+import ./search
 
 fn zeros(count: Size) -> List<u8> { List.filled(count, u8(0)) }
 
@@ -166,20 +168,33 @@ test "whichever plays fail, the rest are the decoder's for the turns that weren'
   packets = payloads.flat_map(payload => pack(payload).list())
   bytes = concat([packets[5..50], packets[58..]])
 
-  var listener = Listener.new(), search = Search.new(), decoder = Decoder.new(), rest = bytes[..]
+  var listener = Listener.new()
+  var search = search.Search.new()
+  var decoder = Decoder.new()
+  var rest = bytes[..]
+  var tellings = List<Int>()
   for piece in pieces {
     part = rest.first_items(piece.size % 50)
     rest = rest[part.size..]
     accepted = Int(piece.accepted % 4)
     if piece.begins_talker {
       listener.begin_talker()
-      decoder.begin_talker()
+      tellings.push(search.waiting)
     }
 
-    var found = List<Packet>(), expected = List<Block>(), offered = List<Block>()
+    var found = List<search.Turn>(), expected = List<Block>(), offered = List<Block>()
     for byte in part { found.push(search.add(byte) else continue) }
-    for packet in found.first_items(accepted + 1) {
-      decoder.push(packet, block => expected.push(block))
+    for turn in found.first_items(accepted + 1) {
+      for told in tellings {
+        if told < turn.arrival { decoder.begin_talker() }
+      }
+
+      decoder.push(turn.packet, block => expected.push(block))
+      for told in tellings {
+        if told >= turn.arrival { decoder.begin_talker() }
+      }
+
+      tellings.clear()
     }
 
     var has_failed = false

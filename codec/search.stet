@@ -9,8 +9,8 @@ part proofs/search
 
 import ./packet { Packet, packet_bytes, unpack }
 import ./proofs/finding {
-  byte_from, earlier, found_in, level_in, newest_found, outcome_of, packet_from, passes_in,
-  passes_twice, quietest_twice, start_of, whole_turns,
+  arrival_of, byte_from, earlier, found_in, level_in, newest_found, outcome_of, packet_from,
+  passes_in, passes_twice, quietest_twice, start_of, whole_turns,
 }
 import ./tracker { Levels, Passes, Place, Tracker, is_quietest, packet_bits }
 
@@ -20,10 +20,18 @@ const failed_packet: Packet = [0; packet_bytes]
 // The bytes of the last turn and then of this one, which hold all of this one's candidates.
 type Recent = [u8; 2 * packet_bytes]
 
+// What to play for a turn, and how many of the turn's bytes it took for all of that packet to
+// arrive. A concealed turn takes all 12.
+pub data Turn { packet: Packet, arrival: Size } where 0 < arrival <= packet_bytes
+
+pub spec fn Turn.is_newest_in(self, bytes: [u8]) -> Bool {
+  @packet == newest_found(bytes) and earlier(bytes).size + @arrival == arrival_of(bytes)
+}
+
 pub type Search {
   recent: Recent = [0; 2 * packet_bytes],
   // How many of this turn's bytes have come.
-  waiting: Size = 0,
+  pub readonly waiting: Size = 0,
   is_first_turn: Bool = true,
   tracker: Tracker = Tracker.new(),
   // Every byte so far.
@@ -47,28 +55,32 @@ pub fn Search.place(self) -> Place? {
   @tracker.place
 }
 
-// If this byte completes a turn, returns the packet to play for it.
-pub fn Search.add(edit self, byte: u8) -> Packet? {
-  claim @received == old @received + [byte]
+// If this byte completes a turn, returns it.
+pub fn Search.add(edit self, byte: u8) -> Turn? {
+  claim @received == old @received + [byte] and (result is not none) == (@waiting == 0)
+  claim if result is some(turn) { turn.is_newest_in(@received) }
   claim found_in(whole_turns(@received))
-    == found_in(whole_turns(old @received)) + if result is some(found) { found[..] } else { [] }
+    == found_in(whole_turns(old @received))
+      + if result is some(turn) { turn.packet[..] } else { [] }
 
   @recent[packet_bytes + @waiting] = byte
   @received = proof_only(@received + [byte])
   @waiting = (@waiting + 1) % packet_bytes
   if @waiting > 0 { return none }
 
-  found = take_turn(edit @tracker, @recent, @is_first_turn, packet_bytes, @received)
+  turn = take_turn(edit @tracker, @recent, @is_first_turn, packet_bytes, @received)
   for at in 0..packet_bytes { @recent[at] = @recent[packet_bytes + at] }
   @is_first_turn = false
-  found
+  turn
 }
 
-// If any bytes are left over, returns the packet for one last turn. The search then starts afresh.
-pub fn Search.finish(edit self) -> Packet? {
-  claim @received == []
+// If any bytes are left over, returns one last turn. The search then starts afresh.
+pub fn Search.finish(edit self) -> Turn? {
+  claim @received == [] and (result is not none) == (old @waiting > 0)
+  claim if result is some(turn) { turn.is_newest_in(old @received) }
   claim found_in(old @received)
-    == found_in(whole_turns(old @received)) + if result is some(found) { found[..] } else { [] }
+    == found_in(whole_turns(old @received))
+      + if result is some(turn) { turn.packet[..] } else { [] }
 
   last = if @waiting > 0 {
     take_turn(edit @tracker, @recent, @is_first_turn, @waiting, @received)
@@ -87,13 +99,13 @@ fn take_turn(
   is_first_turn: Bool,
   arrived: Size,
   stream: ProofOnly<List<u8>>,
-) -> Packet {
+) -> Turn {
   require 0 < arrived <= packet_bytes
   proved require arrived == stream.size - earlier(stream).size
   proved require is_first_turn == (stream.size <= packet_bytes)
   proved require holds(recent, stream, earlier(stream).size) and is_after(tracker, earlier(stream))
 
-  claim result == newest_found(stream) and is_after(tracker, stream)
+  claim result.is_newest_in(stream) and is_after(tracker, stream)
 
   // The other candidates would end after the stream does, or start before it.
   lowest = 8 * (packet_bytes - arrived)
@@ -112,9 +124,9 @@ fn take_turn(
 
   // A user's release has to find this proof afresh, and is much quicker with the lemma.
   proof only_one_is_quietest(tracker.passed_before, levels, stream)
-  chosen = tracker.choose(levels) else return failed_packet
+  chosen = tracker.choose(levels) else return Turn { packet: failed_packet, arrival: packet_bytes }
   proof candidate_is_right(recent, stream, chosen)
-  candidate(recent, chosen)
+  Turn { packet: candidate(recent, chosen), arrival: packet_bytes - chosen / 8 }
 }
 
 fn candidate(recent: Recent, place: Place) -> Packet {

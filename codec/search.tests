@@ -8,11 +8,11 @@ data Found { packets: List<Packet> = [], places: List<Int?> = [] }
 fn searched(bytes: [u8]) -> Found {
   var search = Search.new(), found = Found {}
   for byte in bytes {
-    found.packets.push(search.add(byte) else continue)
+    found.packets.push(search.add(byte)?.packet else continue)
     found.places.push(search.place())
   }
 
-  if search.finish() is some(last) { found.packets.push(last) }
+  if search.finish() is some(last) { found.packets.push(last.packet) }
   found
 }
 

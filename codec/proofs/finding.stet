@@ -124,6 +124,20 @@ pub spec fn newest_found(bytes: [u8]) -> Packet {
   if outcome_of(bytes).played is some(p) { packet_from(bytes, start_of(bytes, p)) } else { [0; 12] }
 }
 
+// How many bytes had come when the last bit of the packet that's played did. A concealed turn has
+// no packet, and goes by its own end.
+pub spec fn arrival_of(bytes: [u8]) -> Int {
+  opaque
+
+  claim if bytes.size == 0 { result == 0 } else { 0 < result - earlier(bytes).size <= 12 }
+
+  if outcome_of(bytes).played is some(p) {
+    (start_of(bytes, p) + 96).ceil_div(8)
+  } else {
+    12 * bytes.size.ceil_div(12)
+  }
+}
+
 // The stream whose blocks a listener gives, with one packet for each turn.
 pub spec fn found_in(bytes: [u8]) -> [u8] {
   claim result.size == 12 * bytes.size.ceil_div(12)
