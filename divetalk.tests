@@ -120,6 +120,14 @@ test "talk keeps its spectrum, loudness and pitch, whether it's quiet or loud" {
   expect report.pitch_agreement is some(agreement) and agreement > 0.97
 }
 
+test "talk from a microphone with an offset is judged by what can be heard of it" {
+  offset = each(i16(100), -1000)
+  said = speech.talk(:tenor, 80_000, seed: 1).samples.map(sample => sample + offset)
+  report = quality.compare(said, relayed(said)) else panic("talk has speech in it")
+  expect (report.level_error_db - 0.9).abs() <= 0.15
+  expect (report.spectral_distance_db - 3.5).abs() <= 0.15
+}
+
 test "a voice that leaps up an octave is heard at its new pitch" {
   said = speech.held_vowel(:had, 200.0, 2400) + speech.held_vowel(:had, 400.0, 8000)
   expect quality.compare(said[3200..], relayed(said)[3200..])?.pitch_agreement == 1.0

@@ -35,3 +35,16 @@ test "there's nothing to measure in silence, or in too few samples" {
   expect compare([0; 4000], [9; 4000]) is none
   expect compare(speech.held_hiss(4000), [9; 399]) is none
 }
+
+fn offset_by(samples: [i16], offset: i16) -> List<i16> { samples.map(sample => sample + offset) }
+
+test "talk is as close as can be to itself with an offset" {
+  talk = speech.talk(:tenor, 80_000, seed: 1).samples
+  (original, heard) = each((talk, offset_by(talk, 100)), (offset_by(talk, 100), talk))
+  report = compare(original, heard) else panic("talk has speech in it")
+  expect report.level_error_db <= 0.01 and report.spectral_distance_db <= 0.01
+}
+
+test "there's nothing to measure in a constant" {
+  expect compare([100; 8000], speech.held_hiss(8000)) is none
+}
