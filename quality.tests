@@ -1,4 +1,4 @@
-import ./speech
+import ./speech { Voice }
 
 test "a signal is perfectly close to itself, and to its negative" {
   samples = speech.talk(:alto, 8000, 1).samples
@@ -47,4 +47,18 @@ test "talk is as close as can be to itself with an offset" {
 
 test "there's nothing to measure in a constant" {
   expect compare([100; 8000], speech.held_hiss(8000)) is none
+}
+
+test "a constant that's added to either recording changes no figure" (
+  voices: (Voice, Voice),
+  seed: Int,
+  halvings: u8,
+  offsets: (i16, i16),
+) {
+  // These are anything from loud to silent, and leave room for half of any offset.
+  divisor = i16(2) << (halvings % 14)
+  original = speech.talk(voices.0, 1500, seed).samples.map(sample => sample / divisor)
+  heard = speech.talk(voices.1, 1500, seed).samples.map(sample => sample / divisor)
+  expect compare(offset_by(original, offsets.0 / 2), offset_by(heard, offsets.1 / 2))
+    == compare(original, heard)
 }
