@@ -37,7 +37,7 @@ fn main() {
 | `speech.talk`, `held_vowel`, `held_hiss` | Make up speech-like signals. |
 | `water.Channel` | Flips bits in bursts, in `calm`, `choppy` or `stormy` water, or in conditions of your own. |
 | `water.SlippingChannel` | Loses and doubles bits, alone or after a `Channel`. Bits that don't fill a byte wait for the next `carry`, and `finish` fills that byte with zeros. |
-| `quality.compare` | Measures how far the spectrum, the loudness and the pitch have moved. |
+| `quality.compare` | Measures how far the spectrum, the loudness and the pitch have moved. It ignores a constant offset in either recording, and gives no report if the original is only silence or a constant. |
 
 To hear it, run `stet run demo/main.stet -- tmp/dive`. That saves a conversation as WAV files, as it was said and as it arrived, and prints:
 
@@ -213,6 +213,7 @@ The proofs start in proved.stet, and their models and lemmas are in codec/proofs
 - A held vowel's pitch is found to 1%, whatever pitch came before, and also under rumble. In white noise that's half as loud, it's found to 3% at least 97% of the time, across the range.
 - A listener gets through an hour of talk with slips, or of noise, in seconds, and plays none of that noise. A sender that opens with 80 ms of silence loses no packet of speech, whatever bit it starts at. The chances of a wrong pass above are estimates, for random bits.
 - Packets that are concealed before a talker's first are silent.
+- Adding a constant to either recording, short of clipping, changes none of `quality.compare`'s figures.
 - Slips come at the rates that are given, and a seed gives the same bytes however the input is divided.
 - The FFT and the oscillators match plain versions in floats, and five minutes go through in seconds (test/long_dive.stet).
 - A new program that adds the package can be released. slow/releases.py tries the examples above, each part alone and all of them together. It's too slow for `stet test`, so run it after a change to the proofs or to Stet.

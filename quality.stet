@@ -32,20 +32,22 @@ pub data Report {
   pitch_agreement: F64?,
 }
 
-// Compares the samples that both have. Returns none if the original has no speech there.
+// Compares the samples that both have. Returns none if the original has no speech there. A
+// constant offset in either recording counts for nothing.
 pub fn compare(original: [i16], heard: [i16]) -> Report? {
   var starts = List<Int>()
   for start in 0..=min(original.size, heard.size) - pitch_span by hop_samples { starts.push(start) }
 
-  loudest = try starts.map(start => level_db(original[start..])).max()
-  starts.retain(start => level_db(original[start..]) > max(loudest - pause_db, 0.0))
+  levels = starts.map(start => level_db(original[start..]))
+  loudest = try levels.max()
+  starts.retain(start => levels[start / hop_samples] > max(loudest - pause_db, 0.0))
   if starts.is_empty() { return none }
 
   var distance = 0.0, level_error = 0.0, pitched = 0, agreed = 0
   for start in starts {
     (said, got) = (original[start..], heard[start..])
     distance += spectral_distance_db(said, got)
-    level_error += (level_db(said) - level_db(got)).abs()
+    level_error += (levels[start / hop_samples] - level_db(got)).abs()
     if period(said, clear_mismatch) is some(meant) {
       pitched += 1
       agreed += Int(
@@ -68,9 +70,19 @@ fn level_db(samples: [i16]) -> F64 {
 
 fn decibels(power: F64) -> F64 { 10.0 * power.log10() }
 
+// Nobody can hear an offset, so this leaves out the moment's mean. Measuring from the first sample
+// keeps an offset out of the rounding too, where it could tip a moment from pause to speech.
 fn tapered(samples: [i16]) -> List<F64> {
-  List.filled_by(window_samples, i => F64(samples[i]) * (0.5 - 0.5 * turns[i].real))
+  var values = List.filled_by(window_samples, i => F64(Int(samples[i]) - samples[0])), total = 0.0
+  for i, value in values { total += value * taper(i) }
+
+  // The taper's weights add up to half of its length.
+  mean = total / F64(window_samples / 2)
+  for i, edit value in values { value = (value - mean) * taper(i) }
+  values
 }
+
+fn taper(i: Size) -> F64 { 0.5 - 0.5 * turns[i].real }
 
 fn spectral_distance_db(said: [i16], got: [i16]) -> F64 {
   (meant, found) = (bands_db(said), bands_db(got))
