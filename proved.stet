@@ -159,7 +159,6 @@ pub fn listen_to_a_talker(
   var played = List<Block>()
   for at, piece in pieces {
     invariant listener.received() == earlier + pieces[..at].flat_map(each => each)
-    invariant listener.tellings() == tellings
     invariant listener.is_in_step() and before + played == listener.blocks()
 
     listener.push(piece, block => played.push(block))

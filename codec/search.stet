@@ -113,8 +113,10 @@ fn take_turn(
 
   var levels: Levels = [none; packet_bits]
   for place in 0..packet_bits {
-    invariant every p in place..packet_bits { levels[p] is none }
-    invariant every p in 0..place { levels[p] == level_in(stream, p) }
+    // The candidates so far have their levels, and the rest have none yet.
+    invariant every p in 0..packet_bits {
+      levels[p] == if p < place { level_in(stream, p) } else { none }
+    }
 
     proof candidate_is_right(recent, stream, place)
     if lowest <= place <= highest and unpack(candidate(recent, place)) is some(payload) {

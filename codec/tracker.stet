@@ -70,6 +70,7 @@ fn quietest_in_both(before: Passes, now: Levels) -> Place? {
 
   var quietest: Place? = none, lowest_level: LevelCode = 0
   for place in 0..packet_bits {
+    // It's the best so far.
     invariant is_quietest(quietest, before, now, place)
     invariant if quietest is some(best) { now[best] == lowest_level }
 

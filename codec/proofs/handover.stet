@@ -96,9 +96,9 @@ pub proof fn the_last_diver_gets_one_block_at_most(bytes: [u8], tellings: [Int],
   decreases bytes.size
 
   if first < earlier(bytes).size / 12 {
-    prove first_block_after(earlier(bytes), told) == first
     the_last_diver_gets_one_block_at_most(earlier(bytes), tellings, told)
   } else {
+    // The newest block is that first one, so the telling came between its packet and the last.
     prove arrival_of(earlier(bytes)) <= told < arrival_of(bytes)
   }
 }

@@ -101,7 +101,6 @@ pub proof fn a_move_is_no_louder_than_what_was_sent(bytes: [u8], second: Int) {
   }
 
   later_bytes_change_nothing(bytes, earlier(bytes).size, second - 96)
-  prove unpack([0; 12]) is none
   if unpack(packet_from(bytes, second)) is none { return }
   prove passes_twice(bytes, start_of(bytes, 0) - second)
 }

@@ -25,8 +25,6 @@ proof fn only_one_is_quietest(before: Passes, now: Levels, bytes: [u8]) {
 
   claim every chosen: Place? {
     if is_quietest(chosen, before, now, 96) { chosen == quietest_twice(bytes, 96) }
-  } by {
-    if chosen is some(p) { prove passes_twice(bytes, p) }
   }
 }
 

@@ -46,9 +46,7 @@ pub proof fn a_packet_adds_one_block(bytes: [u8], arrived: Packet, start: Int) {
 
   claim longer[..longer.size - 1] == blocks_for(bytes, start)
 
-  stream = payloads_in(bytes)
   one_more_whole_packet(bytes, arrived)
-  one_more_packet(stream[start..], has_damage(stream[..start]), unpack(arrived))
 }
 
 proof fn payloads_join(earlier: [u8], bytes: [u8]) {
