@@ -199,7 +199,7 @@ A new talker:
 
 The proofs leave these gaps:
 
-- Bits that pass the check needn't be a packet that was sent. A listener can still go astray, as "Finding the packets" says. What it plays then can be 30 dB too loud, and the limit doesn't stop it, since one wrong packet confirms the next.
+- Bits that pass the check needn't be a packet that was sent. A listener can still go astray, as "Finding the packets" says. What it plays then can be far too loud, and the limit doesn't stop it, since one wrong packet confirms the next.
 - Fades and the limit are proved of the frames' levels. That the sound has those frames' loudness is only tested.
 - The packets and blocks are proved for a `send` or `play` that collects what it gets and never fails. What comes after a failure is only tested, and so is which packets then count toward the limit.
 
@@ -211,11 +211,11 @@ The proofs start in proved.stet, and their models and lemmas are in codec/proofs
 - The check is the standard CRC. Damage that's heavier than the proof covers gets past it about once in 65,536 packets, and then 80 ms of wrong sound is played, within the limit if an earlier packet was concealed.
 - In ten seconds of talk by each of four made-up voices, the spectrum stays within 3.8 to 5 dB on average, the loudness within 1.5 dB, and the pitch within 3% at least 97% of the time. Other talk can be a little worse. Seven vowels stay distinct, and full-scale signals come out loud.
 - A held vowel's pitch is found to 1%, whatever pitch came before, and also under rumble. In white noise that's half as loud, it's found to 3% at least 97% of the time, across the range.
-- A listener gets through an hour of talk with slips, or of noise, in seconds, and plays none of that noise. A sender that opens with 80 ms of silence loses no packet of speech, whatever bit it starts at. The chances of a wrong pass above are estimates, for random bits.
+- A listener gets through an hour of talk with slips, or of noise, in seconds, and plays none of that noise. A sender that opens with 80 ms of silence loses no packet of speech, whatever bit it starts at. The chances of a wrong pass above are estimates, for random bits or made-up vowels.
 - Packets that are concealed before a talker's first are silent.
 - Adding a constant to either recording, short of clipping, changes none of `quality.compare`'s figures.
 - Slips come at the rates that are given, and a seed gives the same bytes however the input is divided.
 - The FFT and the oscillators match plain versions in floats, and five minutes go through in seconds (test/long_dive.stet).
-- A new program that adds the package can be released. slow/releases.py tries the examples above, each part alone and all of them together. It's too slow for `stet test`, so run it after a change to the proofs or to Stet.
+- A new program that adds the package can be released. slow/releases.py tries the examples above, each part alone and all of them together. It's too slow for `stet test`, so run it after a change to the proofs or to Stet. That includes `stet prove --prune`, which can take out a step that a user's release needs.
 
 It hasn't been tried on recorded speech, or judged by ear.
