@@ -6,44 +6,42 @@ None.
 ## Rules that must always hold
 1. The stream takes 1,200 bits for each second of speech, checks included.
 2. Every quantised value unpacks exactly as it was packed.
-3. The output is the same however I divide the input between calls.
-4. No signal, however loud, and no bytes, however damaged, make the arithmetic wrap or the codec crash.
+3. The output is the same however I divide the input between calls. That goes for the packets, for the blocks if I tell of new talkers after the same bytes, and for the slips that a seed gives.
+4. No signal, however loud, and no bytes, however damaged, make the arithmetic wrap or the codec crash. Both ends use only integers and a small, fixed amount of memory. They get through minutes of speech in seconds, and a listener through an hour of talk or noise.
 5. A packet that fails its check is replaced by a fading continuation, and later packets still decode.
 6. What I hear has the pitch, the loudness and the spectral shape of what was said. The only exception is the limit on levels after damage, which README.md gives.
-7. Both ends use only integers and a small, fixed amount of memory, and get through minutes of speech in seconds.
-8. No segment that arrives after a concealed packet is played above the limit, or takes a blend or a fade above it, even if a new talker has begun since.
-9. Nothing is held back in a stream with no concealed packet.
-10. A listener only plays candidates that pass, and never takes a new place on one pass alone.
-11. A listener gives one block for each 12 bytes or part of them, so sound never drifts, and the same blocks however I divide the bytes.
-12. A listener's blocks are exactly the decoder's for the packets that it plays, with a failed packet for each concealed turn, and new talkers at the same blocks.
-13. No bytes crash a listener. It uses only integers and a small, fixed memory, and gets through an hour of talk or noise in seconds.
-14. The same seed gives the same slips, however I divide the input.
-15. Nothing of the last diver's voice is heard once I've told a decoder or a listener that a new talker begins. The packet or turn that's waiting is the new talker's. The one exception is the block in rule 20.
-16. Telling it never adds, drops or delays a block, or changes which blocks are concealed.
-17. If I tell it after the same bytes, I get the same blocks however I divide them.
-18. A program that adds this package can be released, whichever parts of it are used.
-19. One damaged packet between intact ones never moves a listener off the right place, however steady the sound.
-20. Once I've told a listener of a new talker, the last diver is heard in one more block at most, and only for a packet that had all arrived.
+7. Nothing is held back until a packet is concealed. No segment that arrives after that is played above the limit, or takes a blend or a fade above it, even if a new talker has begun since.
+8. A listener only plays candidates that pass, and never takes a new place on one pass alone. One damaged packet between intact ones never moves it off the right place, however steady the sound.
+9. A listener gives one block for each 12 bytes or part of them, so sound never drifts. They're exactly the decoder's for the packets that it plays, with a failed packet for each concealed turn, and new talkers at the same blocks.
+10. Once I've told a decoder or a listener that a new talker begins, nothing of the last diver's voice is heard, and the packet or turn that's waiting is the new talker's. The one exception is that a listener may play one more block of the last diver, for a packet that had all arrived.
+11. Telling of a new talker never adds, drops or delays a block, or changes which blocks are concealed.
+12. A program that adds this package can be released, whichever parts of it are used.
 
 ## Other rules
-- The sampling rate is 8,000 a second.
-- Taps and clicks needn't come through at full loudness, and get no bits of their own. The level is sent every 40 ms, so a sound of 10 ms or less that falls between two of those comes out 13 to 18 dB too quiet.
-- A Decoder is given a stream that starts on a packet, and doesn't search for packets. If a link drops single bytes without saying so, or a diver joins in the middle of a packet, every later packet fails its check. A Listener is for such links.
-- A Decoder's sound lines up with the input, sample for sample, and is filled out to a whole packet. A Listener's keeps time with the bytes that arrive, so slips can move it earlier or later by whole blocks.
+
+### What the codec makes of a sound
+- Taps and clicks needn't come through at full loudness, and get no bits of their own. The level is sent every 40 ms, so a sound of 10 ms or less that falls between two of those comes out 13 to 18 dB too quiet. A tap at the very start of a stream can be lost altogether.
 - A voice outside 60 to 472 Hz is played at the nearest pitch in that range, at a fraction of its own, or as noise. A creak as slow as 20 Hz can be played at its first formant.
 - Talk that's so loud as to be heavily clipped comes out about 3 dB quieter, and a child's then loses its pitch about one time in seven.
-- In noise that's nearly as loud as it is, a voice is often played an octave or more too low, and a high voice most often.
+- In noise that's nearly as loud as it is, a voice is often played an octave or more too low, and a high voice most often. A hum well below a high voice can drop it by an octave too, even if the hum is 15 or 20 dB quieter.
+- A whisper can be played as a voice.
 - Sound with a root mean square below about 7 is sent as silence. Silence takes the same bits as speech.
 - A constant offset and anything above 3.8 kHz are dropped, though an offset that's cut off by `finish` is heard as a click.
 - A voice keeps its pitch under a rumble of up to 30 Hz that's twice as loud. The rumble itself is played as noise, about 35 dB down at 20 Hz, 20 dB at 30 Hz and 6 dB at 50 Hz. Other background noise is coded as if it were speech.
+
+### Timing and damage
+- A Decoder's sound lines up with the input, sample for sample, and is filled out to a whole packet. A Listener's keeps time with the bytes that arrive, so slips can move it earlier or later by whole blocks.
 - A Decoder's stream that ends inside a packet gets one concealed block for it.
-- Damage before a talker's first speech is concealed by silence, and even the loudest sound fades to silence within nine packets.
+- Even the loudest sound fades to silence within nine concealed packets.
 - After damage, the first 40 ms of a good packet lead back from the faded sound, and the phases may differ from an undamaged run's.
 - A sound that was already above the limit when the first packet was concealed isn't cut down to it. It fades as usual, and the next good packet's first blend starts from there, so that frame can still be above the limit.
-- After `finish`, an Encoder or a Decoder is as good as new. If `send` fails in it, the stream hasn't ended until `finish` is called again.
-- If a caller's `send` fails, that packet and the rest of that call's samples are left out, and the failure is passed on.
-- If a caller's `play` fails, the other packets that the call completes are left out, and the failure is passed on. Those left out count for nothing toward the limit, but the packet whose `play` failed does count. The decoder keeps its place, so carry on with the bytes after that call's.
+
+### Finishing, and a `send` or `play` that fails
+- After `finish`, a Decoder or a Listener is as good as new, even if `play` fails in it. So is an Encoder, but if `send` fails in it, the stream hasn't ended until `finish` is called again.
+- If `send` fails, that packet and the rest of that call's samples are left out, and the failure is passed on.
+- If a Decoder's `play` fails, the other packets that the call completes are left out, and the failure is passed on. Those left out count for nothing toward the limit, but the packet whose `play` failed does count. The decoder keeps its place, so carry on with the bytes after that call's.
 - If a Listener's `play` fails, the call's later blocks are left out in the same way, concealed ones included. The search still covers all of the call's bytes, so the place and the count of concealed turns end up as if nothing had failed.
-- After `finish`, a Listener is as good as new, even if `play` fails in it.
+
+### The simulated water
 - Slips have nothing to do with the water's errors, even if both are given the same seed.
 - Finishing a slipping channel gives no byte if no bits are waiting. The channel can then be used again, and goes on to new slips.
