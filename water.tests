@@ -1,3 +1,4 @@
+import ./codec/helpers { pieces_of }
 import ./divetalk
 import ./speech
 
@@ -37,16 +38,10 @@ test "the decoder conceals just the packets that the water damaged" {
   expect divetalk.decode(arrived).concealed == damaged
 }
 
-// Carries the bytes in pieces of these sizes, then whatever is left, and finishes.
-fn slipped(bytes: [u8], slips: Slips, seed: Int = 1, sizes: [u8] = []) -> List<u8> {
-  var channel = SlippingChannel.new(slips, seed), arrived = List<u8>(), rest = bytes
-  for size in sizes {
-    piece = rest.first_items(size)
-    arrived.append(channel.carry(piece))
-    rest = rest[piece.size..]
-  }
-
-  arrived.append(channel.carry(rest))
+// Carries the bytes in pieces of these sizes, and finishes.
+fn slipped(bytes: [u8], slips: Slips, seed: Int = 1, sizes: [Int] = []) -> List<u8> {
+  var channel = SlippingChannel.new(slips, seed), arrived = List<u8>()
+  for piece in pieces_of(bytes, sizes) { arrived.append(channel.carry(piece)) }
   arrived + channel.finish()
 }
 
@@ -70,7 +65,8 @@ test "the slips don't depend on how the bytes are divided" (
   sizes: List<u8>,
 ) {
   slips = Slips { lost: 0.2, doubled: 0.3 }
-  expect slipped(bytes, slips, seed, sizes.map(size => size % 4)) == slipped(bytes, slips, seed)
+  expect slipped(bytes, slips, seed, sizes.map(size => Int(size) % 4))
+    == slipped(bytes, slips, seed)
 }
 
 test "slips come at the rates that are given, and another seed gives others" {

@@ -1,7 +1,9 @@
 import ../speech
 import ../water
 import ./encoder
-import ./helpers { at_levels, root_mean_square, the_ten, window_at }
+import ./helpers {
+  Busy, Call, at_levels, decoded, decoded_apart, pieces_of, root_mean_square, the_ten, window_at,
+}
 import ./packet { pack }
 import ./pitch
 
@@ -16,27 +18,21 @@ const vowel = Segment {
 const intact = pack(Payload { first: vowel, second: vowel }).list()
 const damaged = [intact[0] ^ 0x10] + intact[1..]
 
-// Pushes the bytes in pieces of these sizes, and then whatever is left.
-fn decoded(bytes: [u8], sizes: [u8] = []) -> List<Block> {
-  var decoder = Decoder.new(), blocks = List<Block>(), rest = bytes
-  for size in sizes {
-    piece = rest.first_items(size)
-    decoder.push(piece, block => blocks.push(block))
-    rest = rest[piece.size..]
-  }
-
-  decoder.push(rest, block => blocks.push(block))
+// A new decoder's blocks for a whole stream, which it gets in pieces of these sizes.
+fn decoded_bytes(bytes: [u8], sizes: [Int] = []) -> List<Block> {
+  var decoder = Decoder.new(), blocks = List<Block>()
+  for piece in pieces_of(bytes, sizes) { decoder.push(piece, block => blocks.push(block)) }
   decoder.finish(block => blocks.push(block))
   blocks
 }
 
 test "the sound doesn't depend on how the bytes are divided" (payload: Payload, sizes: List<u8>) {
   bytes = concat([intact, damaged, pack(payload), intact[..5]])
-  expect decoded(bytes, sizes.map(size => size % 15)) == decoded(bytes)
+  expect decoded_bytes(bytes, sizes.map(size => Int(size) % 15)) == decoded_bytes(bytes)
 }
 
 test "damaged packets carry on at the same pitch, and fade by 12 dB each" {
-  blocks = decoded(concat([intact, damaged, damaged]))
+  blocks = decoded_bytes(concat([intact, damaged, damaged]))
   expect blocks.map(block => block.is_concealed) == [false, true, true]
   expect pitch.estimate(window_at(blocks[1].samples, 320), none) is some(found)
     and (found - 6 * 60).abs() <= 2
@@ -47,14 +43,15 @@ test "damaged packets carry on at the same pitch, and fade by 12 dB each" {
 
 test "even the loudest sound fades to silence" {
   loudest = Segment { ..vowel, level: 31, voicing: each(u8(0), 3) }
-  blocks = decoded(pack(Payload { first: loudest, second: loudest }).list() + damaged.repeat(9))
+  blocks =
+    decoded_bytes(pack(Payload { first: loudest, second: loudest }).list() + damaged.repeat(9))
   expect blocks[9].samples == [0; 640]
 }
 
 test "a packet after damage is decoded as if there had been none" {
   lost = each(1, 2, 12)
-  blocks = decoded(concat([intact, damaged.repeat(lost), intact]))
-  clean = decoded(intact.repeat(2))
+  blocks = decoded_bytes(concat([intact, damaged.repeat(lost), intact]))
+  clean = decoded_bytes(intact.repeat(2))
   expect not blocks[lost + 1].is_concealed
 
   // The first half of it is the way back from the fade, and its phases may differ.
@@ -64,8 +61,8 @@ test "a packet after damage is decoded as if there had been none" {
 }
 
 test "a packet that's lost or cut short sounds like a damaged one" {
-  expected = decoded(concat([intact, damaged, intact]))
-  expect decoded(intact + intact[..each(1, 11)]) == expected[..2]
+  expected = decoded_bytes(concat([intact, damaged, intact]))
+  expect decoded_bytes(intact + intact[..each(1, 11)]) == expected[..2]
 
   var decoder = Decoder.new(), blocks = List<Block>()
   decoder.push(intact + intact[..each(0, 7)], block => blocks.push(block))
@@ -74,19 +71,15 @@ test "a packet that's lost or cut short sounds like a damaged one" {
   expect blocks == expected
 }
 
-data SpeakerBusy {}
-
 test "packets still decode after a play has failed" {
   bytes = intact.repeat(4)
   var decoder = Decoder.new(), blocks = List<Block>()
-  expect decoder.push(bytes[..16], _ => fail SpeakerBusy {}) fails SpeakerBusy {}
+  expect decoder.push(bytes[..16], _ => fail Busy {}) fails Busy {}
   decoder.push(bytes[16..], block => blocks.push(block))
   expect blocks.map(block => block.is_concealed) == [false, false, false]
 }
 
-data Piece { size: u8, is_busy: Bool }
-
-test "whichever calls fail, the others play the packets that they complete" (pieces: [Piece; 6]) {
+test "whichever calls fail, the others play the packets that they complete" (calls: [Call; 6]) {
   // Every packet is different, and every third one is damaged.
   var stream = List<u8>()
   for n in 0..20 {
@@ -95,22 +88,24 @@ test "whichever calls fail, the others play the packets that they complete" (pie
   }
 
   var decoder = Decoder.new(), start = 0
-  for piece in pieces {
-    end = start + piece.size % 40
+  for call in calls {
+    (end, accepted) = (start + call.size % 40, call.accepted % 5)
+    if call.begins_talker { decoder.begin_talker() }
+
     var concealed = List<Bool>()
     decoder.push(stream[start..end], block => {
-      if piece.is_busy { fail SpeakerBusy {} }
+      if concealed.size == accepted { fail Busy {} }
       concealed.push(block.is_concealed)
     }) catch _ {}
 
     due = List.filled_by(end / 12 - start / 12, n => (start / 12 + n) % 3 == 2)
-    expect piece.is_busy or concealed == due
+    expect concealed == due.first_items(accepted)
     start = end
   }
 }
 
 test "damage before any speech is silent" {
-  expect decoded(damaged) == [Block { samples: [0; 640], is_concealed: true }]
+  expect decoded_bytes(damaged) == [Block { samples: [0; 640], is_concealed: true }]
 }
 
 test "finishing leaves a new decoder" {
@@ -118,7 +113,7 @@ test "finishing leaves a new decoder" {
   decoder.push(intact + intact[..3], _ => {})
   decoder.finish(_ => {})
   decoder.push(intact, block => blocks.push(block))
-  expect blocks == decoded(intact)
+  expect blocks == decoded_bytes(intact)
 }
 
 // What a packet's segments carry, or none if it's concealed.
@@ -155,13 +150,13 @@ test "any packets are played within the limit, in any pieces" (
   stream: [Arrival; 8],
   sizes: [u8; 6],
 ) {
-  expect decoded(bytes_for(stream), sizes.map(size => size % 30))
+  expect decoded_bytes(bytes_for(stream), sizes.map(size => Int(size) % 30))
     == played_as_sent(held_back(stream))
 }
 
-// Reads a stream such as "20 10,31 X". A number is a packet with both segments at that level, a
+// Reads levels such as "20 10,31 X". A number is a packet with both segments at that level, a
 // pair gives each its own, and X fails its check. The other codes are those of `codes`.
-fn stream_of(
+fn with_levels(
   words: Str,
   codes: Payload = Payload { first: vowel, second: vowel },
 ) -> List<Arrival> {
@@ -201,18 +196,19 @@ const limit_cases: List<(Text, Text)> = [
 
 test "a segment above the limit is played as if it had been sent at the limit" {
   (arrived, played) = each(limit_cases)
-  expect decoded(bytes_for(stream_of(arrived))) == played_as_sent(stream_of(played))
+  expect decoded_bytes(bytes_for(with_levels(arrived))) == played_as_sent(with_levels(played))
 }
 
 test "a segment that's held back keeps its other codes" (codes: Payload, choice: u8) {
   (arrived, played) = limit_cases[choice % limit_cases.size]
-  expect decoded(bytes_for(stream_of(arrived, codes))) == played_as_sent(stream_of(played, codes))
+  expect decoded_bytes(bytes_for(with_levels(arrived, codes)))
+    == played_as_sent(with_levels(played, codes))
 }
 
 test "a skipped packet starts the limit as a damaged one does" {
   (arrived, played) = each(limit_cases)
   var decoder = Decoder.new(), blocks = List<Block>()
-  for arrival in stream_of(arrived) {
+  for arrival in with_levels(arrived) {
     if arrival is some(payload) {
       decoder.push(pack(payload), block => blocks.push(block))
     } else {
@@ -220,16 +216,16 @@ test "a skipped packet starts the limit as a damaged one does" {
     }
   }
 
-  expect blocks == played_as_sent(stream_of(played))
+  expect blocks == played_as_sent(with_levels(played))
 }
 
 test "finishing forgets the damage, the confirmed level and the last packet's level" {
   (earlier, arrived, played) = each(("25 25 X", "31", "31"), ("25 25", "X 31", "X 16"))
   var decoder = Decoder.new(), blocks = List<Block>()
-  decoder.push(bytes_for(stream_of(earlier)), _ => {})
+  decoder.push(bytes_for(with_levels(earlier)), _ => {})
   decoder.finish(_ => {})
-  decoder.push(bytes_for(stream_of(arrived)), block => blocks.push(block))
-  expect blocks == played_as_sent(stream_of(played))
+  decoder.push(bytes_for(with_levels(arrived)), block => blocks.push(block))
+  expect blocks == played_as_sent(with_levels(played))
 }
 
 test "the packet whose play failed counts toward the limit, and those left out don't" {
@@ -237,9 +233,9 @@ test "the packet whose play failed counts toward the limit, and those left out d
     each(("20 X", "31", "20 31"), ("20 31 31", "X 31", "20 X 22"), ("X 31 31", "31", "X 16"))
 
   var decoder = Decoder.new(), blocks = List<Block>()
-  expect decoder.push(bytes_for(stream_of(refused)), _ => fail SpeakerBusy {}) fails SpeakerBusy {}
-  decoder.push(bytes_for(stream_of(later)), block => blocks.push(block))
-  expect blocks == played_as_sent(stream_of(played))[1..]
+  expect decoder.push(bytes_for(with_levels(refused)), _ => fail Busy {}) fails Busy {}
+  decoder.push(bytes_for(with_levels(later)), block => blocks.push(block))
+  expect blocks == played_as_sent(with_levels(played))[1..]
 }
 
 test "the wrong packet of a stormy dive is played with the levels 12 and 25" {
@@ -256,44 +252,21 @@ test "the wrong packet of a stormy dive is played with the levels 12 and 25" {
   played = held_back(stream)
   expect stream[118] is some(wrong) and (wrong.first.level, wrong.second.level) == (12, 31)
   expect played[118] is some(held) and (held.first.level, held.second.level) == (12, 25)
-  expect decoded(bytes) == played_as_sent(played)
-}
-
-// One decoder's blocks for a stream such as "1 X / S 4". A number is that one of `packets`, X fails
-// its check, S is skipped, and a new talker begins at each /.
-fn told(words: Str, packets: [u8]) -> List<Block> {
-  var decoder = Decoder.new(), blocks = List<Block>()
-  for word in words.words() {
-    match word {
-      "/" => decoder.begin_talker()
-      "S" => blocks.push(decoder.skip_packet())
-      else => {
-        packet = if word.to_int() is some(n) { packets.chunk(n - 1, 12) } else { [u8(0); 12] }
-        decoder.push(packet, block => blocks.push(block))
-      }
-    }
-  }
-
-  blocks
-}
-
-// The same stream's blocks if each talker has a new decoder.
-fn apart(words: Str, packets: [u8]) -> List<Block> {
-  words.split('/').list().flat_map(talker => told(talker, packets))
+  expect decoded_bytes(bytes) == played_as_sent(played)
 }
 
 test "a new talker is played as a new decoder would play them" {
   ten = the_ten()
-  expect told("1 2 3 / 4 5", ten) == apart("1 2 3 / 4 5", ten)
-  expect told("1 2 3 / / 4 5", ten) == apart("1 2 3 / 4 5", ten)
-  expect told("/ 1 2 3", ten) == told("1 2 3", ten)
-  expect told("1 2 3 4 5", ten) != apart("1 2 3 / 4 5", ten)
+  expect decoded("1 2 3 / 4 5", ten) == decoded_apart("1 2 3 / 4 5", ten)
+  expect decoded("1 2 3 / / 4 5", ten) == decoded_apart("1 2 3 / 4 5", ten)
+  expect decoded("/ 1 2 3", ten) == decoded("1 2 3", ten)
+  expect decoded("1 2 3 4 5", ten) != decoded_apart("1 2 3 / 4 5", ten)
 }
 
 test "a new talker's lost packets aren't filled in with the last one's voice" {
   ten = the_ten()
-  blocks = told(each("1 2 3 / X X 4", "1 2 3 / S S 4"), ten)
-  expect blocks == apart("1 2 3 / X X 4", ten)
+  blocks = decoded(each("1 2 3 / X X 4", "1 2 3 / S S 4"), ten)
+  expect blocks == decoded_apart("1 2 3 / X X 4", ten)
   expect blocks[3..5].all(block => block == Block { samples: [0; 640], is_concealed: true })
 }
 
@@ -305,14 +278,14 @@ test "bytes that are waiting start the new talker's first packet" {
   decoder.begin_talker()
   decoder.push(ten[41..41 + rest], block => blocks.push(block))
   decoder.finish(block => blocks.push(block))
-  expect blocks == apart(expected, ten)
+  expect blocks == decoded_apart(expected, ten)
 }
 
 test "one diver's shout doesn't raise the next one's limit" {
   loud = at_levels(the_ten(), [31; 3])
-  blocks = told("1 2 / X 3", loud)
-  expect blocks == apart("1 2 / X 3", loud)
-  expect blocks[2..] == told("X 3", at_levels(loud, [16; 3]))
+  blocks = decoded("1 2 / X 3", loud)
+  expect blocks == decoded_apart("1 2 / X 3", loud)
+  expect blocks[2..] == decoded("X 3", at_levels(loud, [16; 3]))
 }
 
 test "a new talker doesn't turn the limit on or off" {
@@ -324,10 +297,10 @@ test "a new talker doesn't turn the limit on or off" {
   )
 
   var decoder = Decoder.new(), blocks = List<Block>()
-  decoder.push(bytes_for(stream_of(earlier)), _ => {})
+  decoder.push(bytes_for(with_levels(earlier)), _ => {})
   for _ in 0..each(1, 2) { decoder.begin_talker() }
-  decoder.push(bytes_for(stream_of(arrived)), block => blocks.push(block))
-  expect blocks == played_as_sent(stream_of(played))
+  decoder.push(bytes_for(with_levels(arrived)), block => blocks.push(block))
+  expect blocks == played_as_sent(with_levels(played))
 }
 
 test "telling a decoder that has just finished changes nothing" {
@@ -336,7 +309,7 @@ test "telling a decoder that has just finished changes nothing" {
   decoder.finish(_ => {})
   decoder.begin_talker()
   decoder.push(intact, block => blocks.push(block))
-  expect blocks == decoded(intact)
+  expect blocks == decoded_bytes(intact)
 }
 
 test "any talkers are played afresh and within the limit, in any pieces" (

@@ -1,17 +1,11 @@
 import ../speech
-import ./helpers { hz_of, with_noise }
+import ./helpers { Busy, hz_of, pieces_of, with_noise }
 import ./plain/encoder as plain
 
-// Pushes the samples in pieces of these sizes, and then whatever is left.
-fn encoded(edit encoder: Encoder, samples: [i16], sizes: [u16] = []) -> List<Packet> {
-  var packets = List<Packet>(), rest = samples
-  for size in sizes {
-    piece = rest.first_items(size)
-    encoder.push(piece, packet => packets.push(packet))
-    rest = rest[piece.size..]
-  }
-
-  encoder.push(rest, packet => packets.push(packet))
+// Pushes the samples in pieces of these sizes, and finishes.
+fn encoded(edit encoder: Encoder, samples: [i16], sizes: [Int] = []) -> List<Packet> {
+  var packets = List<Packet>()
+  for piece in pieces_of(samples, sizes) { encoder.push(piece, packet => packets.push(packet)) }
   encoder.finish(packet => packets.push(packet))
   packets
 }
@@ -24,7 +18,8 @@ fn encoded_whole(samples: [i16]) -> List<Packet> {
 test "the packets don't depend on how the samples are divided" (sizes: List<u16>) {
   samples = speech.talk(:tenor, 3000, 1).samples
   var encoder = Encoder.new()
-  expect encoded(edit encoder, samples, sizes.map(size => size % 900)) == encoded_whole(samples)
+  expect encoded(edit encoder, samples, sizes.map(size => Int(size) % 900))
+    == encoded_whole(samples)
 }
 
 test "the packets are exactly the plain version's" (size: u16) {
@@ -68,11 +63,9 @@ test "so do a high voice's, over the hiss of a regulator" {
   }
 }
 
-data ModemBusy {}
-
 test "the encoder carries on after a send has failed" {
   var encoder = Encoder.new()
-  expect encoder.push([0; 2000], _ => fail ModemBusy {}) fails ModemBusy {}
+  expect encoder.push([0; 2000], _ => fail Busy {}) fails Busy {}
   expect encoded(edit encoder, [0; 448]) == encoded_whole([0; 640])
 }
 
@@ -80,7 +73,7 @@ test "it also carries on after the first of two last packets has failed" {
   samples = speech.talk(:alto, 3000, 1).samples[1000..]
   var encoder = Encoder.new()
   encoder.push(samples[..700], _ => {})
-  expect encoder.finish(_ => fail ModemBusy {}) fails ModemBusy {}
+  expect encoder.finish(_ => fail Busy {}) fails Busy {}
   expect encoder.waiting == 60 and encoded(edit encoder, samples[700..1280]).size == 1
 }
 
@@ -88,7 +81,7 @@ test "a finish that failed can be called again, and then leaves a new encoder" {
   samples = speech.held_vowel(:had, 120.0, each(640, 700))
   var encoder = Encoder.new(), rest = List<Packet>()
   encoder.push(samples, _ => {})
-  expect encoder.finish(_ => fail ModemBusy {}) fails ModemBusy {}
+  expect encoder.finish(_ => fail Busy {}) fails Busy {}
   encoder.finish(packet => rest.push(packet))
   expect rest == encoded_whole(samples)[1..]
   expect encoded(edit encoder, samples) == encoded_whole(samples)

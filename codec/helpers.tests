@@ -2,6 +2,7 @@ import codec
 import math { tau }
 import random
 import ../speech { Voice }
+import ./decoder { Block, Decoder }
 import ./encoder
 import ./frame { Pitch, Window, window_samples }
 import ./packet { Packet, Payload, Segment, pack, unpack }
@@ -115,4 +116,52 @@ pub fn checked(packet: Packet) -> Packet {
 
   mended.store_be16(10, sum)
   mended
+}
+
+pub fn zeros(count: Size) -> List<u8> { List.filled(count, u8(0)) }
+
+// Divides the items into pieces of these sizes, and then one of whatever is left.
+pub fn pieces_of<T: Plain>(items: [T], sizes: [Int]) -> List<List<T>> {
+  var pieces = List<List<T>>(), rest = items
+  for size in sizes {
+    piece = rest.first_items(size)
+    pieces.push(copy piece)
+    rest = rest[piece.size..]
+  }
+
+  pieces + [copy rest]
+}
+
+// What a `send` or a `play` fails with.
+pub data Busy {}
+
+// One call of `push`, whose `play` fails once it has accepted so many blocks.
+pub data Call { size: u8, accepted: u8, begins_talker: Bool }
+
+// The bytes for a script such as "1 X 3". A number picks that one of `packets`, counting from 1,
+// and X fails its check.
+pub fn picked(script: Str, packets: [u8]) -> List<u8> {
+  script.words().list().flat_map(word => {
+    if word.to_int() is some(n) { copy packets.chunk(n - 1, 12) } else { zeros(12) }
+  })
+}
+
+// One decoder's blocks for such a script. It may also have an S, which skips a packet, and a /,
+// which begins a new talker.
+pub fn decoded(script: Str, packets: [u8]) -> List<Block> {
+  var decoder = Decoder.new(), blocks = List<Block>()
+  for word in script.words() {
+    match word {
+      "/" => decoder.begin_talker()
+      "S" => blocks.push(decoder.skip_packet())
+      else => decoder.push(picked(word, packets), block => blocks.push(block))
+    }
+  }
+
+  blocks
+}
+
+// The same script's blocks if a new decoder takes over at each /.
+pub fn decoded_apart(script: Str, packets: [u8]) -> List<Block> {
+  script.split('/').list().flat_map(talker => decoded(talker, packets))
 }

@@ -2,26 +2,13 @@ import math { tau }
 import random
 import ../speech
 import ./encoder
-import ./helpers { any_packet, at_levels, bits_of, bytes_of, the_ten, vowel_packets }
+import ./helpers {
+  Busy, Call, any_packet, at_levels, bits_of, bytes_of, decoded, decoded_apart, picked, pieces_of,
+  the_ten, vowel_packets, zeros,
+}
 import ./packet { Payload, pack }
 import ./decoder
 import ./search
-
-fn zeros(count: Size) -> List<u8> { List.filled(count, u8(0)) }
-
-// Reads a stream such as "1 X 3". A number is that one of `packets`, and X fails its check.
-fn stream_of(words: Str, packets: [u8]) -> List<u8> {
-  words.words().list().flat_map(word => {
-    if word.to_int() is some(n) { copy packets.chunk(n - 1, 12) } else { zeros(12) }
-  })
-}
-
-// The decoder's blocks for such a stream.
-fn decoded(words: Str, packets: [u8]) -> List<Block> {
-  var decoder = Decoder.new(), blocks = List<Block>()
-  decoder.push(stream_of(words, packets), block => blocks.push(block))
-  blocks
-}
 
 fn pushed(edit listener: Listener, bytes: [u8]) -> List<Block> {
   var blocks = List<Block>()
@@ -33,14 +20,6 @@ fn finished(edit listener: Listener) -> List<Block> {
   var blocks = List<Block>()
   listener.finish(block => blocks.push(block))
   blocks
-}
-
-// A new listener's blocks, and its place just before finishing.
-fn heard(bytes: [u8]) -> (List<Block>, Place?) {
-  var listener = Listener.new()
-  blocks = pushed(edit listener, bytes)
-  place = listener.place()
-  (blocks + finished(edit listener), place)
 }
 
 test "a stream that starts on a packet is played from its first" {
@@ -106,14 +85,11 @@ test "the blocks don't depend on how the bytes are divided" (
   sizes: List<u8>,
 ) {
   bytes = bytes_of(bits_of(payloads.flat_map(payload => pack(payload).list()))[skipped..])
-  var listener = Listener.new(), blocks = List<Block>(), rest = bytes[..]
-  for size in sizes {
-    piece = rest.first_items(size % 30)
+  var listener = Listener.new(), blocks = List<Block>()
+  for piece in pieces_of(bytes, sizes.map(size => Int(size) % 30)) {
     blocks += pushed(edit listener, piece)
-    rest = rest[piece.size..]
   }
 
-  blocks += pushed(edit listener, rest)
   expect blocks + finished(edit listener) == heard(bytes).0
 }
 
@@ -135,12 +111,10 @@ test "neither a move nor a lost link resets the limit" {
     == decoded("1 2 " + "X ".repeat(concealed) + "4", at_levels(packets, [20, 20, 5, 22]))
 }
 
-data SpeakerBusy {}
-
 test "the search goes on after a play has failed" {
   ten = the_ten()
   var listener = Listener.new()
-  expect listener.push(ten[5..53], _ => fail SpeakerBusy {}) fails SpeakerBusy {}
+  expect listener.push(ten[5..53], _ => fail Busy {}) fails Busy {}
   expect listener.place() == 40
   expect pushed(edit listener, ten[53..]) + finished(edit listener)
     == decoded("X 5 6 7 8 9 10", ten)[1..]
@@ -149,7 +123,7 @@ test "the search goes on after a play has failed" {
 test "concealed turns that are left out count toward a lost link, but not toward the limit" {
   packets = at_levels(the_ten(), [5, 31])
   var listener = Listener.new()
-  expect listener.push(packets[..12] + zeros(288), _ => fail SpeakerBusy {}) fails SpeakerBusy {}
+  expect listener.push(packets[..12] + zeros(288), _ => fail Busy {}) fails Busy {}
 
   var other = copy listener
   expect pushed(edit listener, packets[12..]) == decoded("1 2", packets)[1..]
@@ -158,12 +132,9 @@ test "concealed turns that are left out count toward a lost link, but not toward
   expect other.place() is none
 }
 
-// `accepted` is how many blocks the call plays before it fails.
-data Piece { size: u8, accepted: u8, begins_talker: Bool }
-
 test "whichever plays fail, the rest are the decoder's for the turns that weren't left out" (
   payloads: [Payload; 12],
-  pieces: [Piece; 5],
+  calls: [Call; 5],
 ) {
   packets = payloads.flat_map(payload => pack(payload).list())
   bytes = concat([packets[5..50], packets[58..]])
@@ -171,19 +142,17 @@ test "whichever plays fail, the rest are the decoder's for the turns that weren'
   var listener = Listener.new()
   var search = search.Search.new()
   var decoder = Decoder.new()
-  var rest = bytes[..]
   var tellings = List<Int>()
-  for piece in pieces {
-    part = rest.first_items(piece.size % 50)
-    rest = rest[part.size..]
-    accepted = Int(piece.accepted % 4)
-    if piece.begins_talker {
+  pieces = pieces_of(bytes, calls.map(call => Int(call.size) % 50))
+  for n, call in calls {
+    (piece, accepted) = (pieces[n], Int(call.accepted % 4))
+    if call.begins_talker {
       listener.begin_talker()
       tellings.push(search.waiting)
     }
 
     var found = List<search.Turn>(), expected = List<Block>(), offered = List<Block>()
-    for byte in part { found.push(search.add(byte) else continue) }
+    for byte in piece { found.push(search.add(byte) else continue) }
     for turn in found.first_items(accepted + 1) {
       for told in tellings {
         if told < turn.arrival { decoder.begin_talker() }
@@ -198,9 +167,9 @@ test "whichever plays fail, the rest are the decoder's for the turns that weren'
     }
 
     var has_failed = false
-    listener.push(part, block => {
+    listener.push(piece, block => {
       offered.push(block)
-      if offered.size > accepted { fail SpeakerBusy {} }
+      if offered.size > accepted { fail Busy {} }
     }) catch _ {
       has_failed = true
     }
@@ -215,14 +184,14 @@ test "finishing leaves a new listener, even if its play fails" {
   var listener = Listener.new()
   _ = pushed(edit listener, loud[5..])
   if each(false, true) {
-    expect listener.finish(_ => fail SpeakerBusy {}) fails SpeakerBusy {}
+    expect listener.finish(_ => fail Busy {}) fails Busy {}
   } else {
     expect finished(edit listener).size == 1
   }
 
   expect listener.place() == 0 and finished(edit listener).is_empty()
-  words = each("1", "X 1")
-  expect pushed(edit listener, stream_of(words, loud)) == decoded(words, loud)
+  script = each("1", "X 1")
+  expect pushed(edit listener, picked(script, loud)) == decoded(script, loud)
 }
 
 test "a new talker starts afresh, and the search keeps its place and what has passed" {
@@ -272,14 +241,9 @@ test "after concealed turns, a new talker's limit starts again from 16" {
     == decoded("5 6", at_levels(loud, [31, 31, 31, 31, 16, 31]))
 }
 
-// The blocks for a stream such as "3 4 / X", where a new decoder takes over at each slash.
-fn decoded_apart(talkers: Str, packets: [u8]) -> List<Block> {
-  talkers.split('/').list().flat_map(words => decoded(words, packets))
-}
-
 // A new listener's blocks if it's told of a new talker after each of these counts of bytes, and its
 // place just before finishing.
-fn heard_when_told(bytes: [u8], tellings: [Int]) -> (List<Block>, Place?) {
+fn heard(bytes: [u8], tellings: [Int] = []) -> (List<Block>, Place?) {
   var listener = Listener.new(), blocks = List<Block>(), done = 0
   for told in tellings {
     blocks += pushed(edit listener, bytes[done..told])
@@ -296,16 +260,15 @@ test "a packet that had all arrived is still the last diver's, and the fresh sta
   // Packet 4 ends with the 43rd byte, and its turn with the 48th.
   packets = at_levels(the_ten(), [12; 10])
   bytes = packets[5..48] + zeros(17)
-  expect heard_when_told(bytes, [each(43..=48)]).0 == decoded_apart("X X 3 4 / X", packets)
-  expect heard_when_told(bytes, [42]).0 == decoded_apart("X X 3 / 4 X", packets)
-  expect heard_when_told(bytes, [42, 43]).0 == decoded_apart("X X 3 / 4 / X", packets)
-  expect heard_when_told(bytes[..43], [43]).0 == decoded("X X 3 4", packets)
+  expect heard(bytes, [each(43..=48)]).0 == decoded_apart("X X 3 4 / X", packets)
+  expect heard(bytes, [42]).0 == decoded_apart("X X 3 / 4 X", packets)
+  expect heard(bytes, [42, 43]).0 == decoded_apart("X X 3 / 4 / X", packets)
+  expect heard(bytes[..43], [43]).0 == decoded("X X 3 4", packets)
 }
 
 test "that holds even if the packet's turn is the one that moves the listener" {
   packets = at_levels(the_ten(), [12; 10])
-  expect heard_when_told(packets[5..], [31])
-    == (decoded_apart("X X 3 / 4 5 6 7 8 9 10", packets), 40)
+  expect heard(packets[5..], [31]) == (decoded_apart("X X 3 / 4 5 6 7 8 9 10", packets), 40)
 }
 
 test "the fresh start follows the last diver's block even if playing it fails" {
@@ -313,7 +276,7 @@ test "the fresh start follows the last diver's block even if playing it fails" {
   var listener = Listener.new()
   _ = pushed(edit listener, packets[5..])
   listener.begin_talker()
-  expect listener.push(zeros(each(5, 17)), _ => fail SpeakerBusy {}) fails SpeakerBusy {}
+  expect listener.push(zeros(each(5, 17)), _ => fail Busy {}) fails Busy {}
   expect pushed(edit listener, zeros(12)) == decoded("X", packets)
 }
 
@@ -334,7 +297,7 @@ test "wherever the link changes hands, each block is the talker's in whose time 
     tellings.push(min((tellings.last() else 24) + gap % 16, bytes.size))
   }
 
-  (blocks, _) = heard_when_told(bytes, tellings)
+  (blocks, _) = heard(bytes, tellings)
 
   // The decoder is told before each block of every telling that came before its packet's last bit.
   // A concealed block has no packet, so it goes by its turn's end.
