@@ -1,5 +1,9 @@
 import ./speech { Voice }
 
+fn offset_by(samples: [i16], offset: i16) -> List<i16> { samples.map(sample => sample + offset) }
+
+// Distances
+
 test "a signal is perfectly close to itself, and to its negative" {
   samples = speech.talk(:alto, 8000, 1).samples
   perfect = Report { spectral_distance_db: 0.0, level_error_db: 0.0, pitch_agreement: 1.0 }
@@ -31,22 +35,13 @@ test "a tone is in its own band" {
   expect bands_db(tone).find_max_by(level => level) == 8
 }
 
-test "there's nothing to measure in silence, or in too few samples" {
-  expect compare([0; 4000], [9; 4000]) is none
-  expect compare(speech.held_hiss(4000), [9; 399]) is none
-}
-
-fn offset_by(samples: [i16], offset: i16) -> List<i16> { samples.map(sample => sample + offset) }
+// Offsets
 
 test "talk is as close as can be to itself with an offset" {
   talk = speech.talk(:tenor, 80_000, seed: 1).samples
   (original, heard) = each((talk, offset_by(talk, 100)), (offset_by(talk, 100), talk))
   report = compare(original, heard) else panic("talk has speech in it")
   expect report.level_error_db <= 0.01 and report.spectral_distance_db <= 0.01
-}
-
-test "there's nothing to measure in a constant" {
-  expect compare([100; 8000], speech.held_hiss(8000)) is none
 }
 
 test "a constant that's added to either recording changes no figure" (
@@ -61,4 +56,15 @@ test "a constant that's added to either recording changes no figure" (
   heard = speech.talk(voices.1, 1500, seed).samples.map(sample => sample / divisor)
   expect compare(offset_by(original, offsets.0 / 2), offset_by(heard, offsets.1 / 2))
     == compare(original, heard)
+}
+
+// Nothing to measure
+
+test "there's nothing to measure in silence, or in too few samples" {
+  expect compare([0; 4000], [9; 4000]) is none
+  expect compare(speech.held_hiss(4000), [9; 399]) is none
+}
+
+test "there's nothing to measure in a constant" {
+  expect compare([100; 8000], speech.held_hiss(8000)) is none
 }

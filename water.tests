@@ -7,6 +7,17 @@ fn errors(conditions: Conditions, size: Size) -> List<u8> {
   channel.carry(List.filled(size, u8(0)))
 }
 
+// Carries the bytes in pieces of these sizes, and finishes.
+fn slipped(bytes: [u8], slips: Slips, seed: Int = 1, sizes: [Int] = []) -> List<u8> {
+  var channel = SlippingChannel.new(slips, seed), arrived = List<u8>()
+  for piece in pieces_of(bytes, sizes) { arrived.append(channel.carry(piece)) }
+  arrived + channel.finish()
+}
+
+fn ones_in(bytes: [u8]) -> Int { bytes.sum(byte => byte.count_ones()) }
+
+// Errors
+
 test "errors come at the rate that the conditions give, and in bursts" {
   flipped = errors(stormy, 100_000)
 
@@ -38,14 +49,7 @@ test "the decoder conceals just the packets that the water damaged" {
   expect divetalk.decode(arrived).concealed == damaged
 }
 
-// Carries the bytes in pieces of these sizes, and finishes.
-fn slipped(bytes: [u8], slips: Slips, seed: Int = 1, sizes: [Int] = []) -> List<u8> {
-  var channel = SlippingChannel.new(slips, seed), arrived = List<u8>()
-  for piece in pieces_of(bytes, sizes) { arrived.append(channel.carry(piece)) }
-  arrived + channel.finish()
-}
-
-fn ones_in(bytes: [u8]) -> Int { bytes.sum(byte => byte.count_ones()) }
+// Slips
 
 test "with no chance of a slip, bytes arrive unchanged" (bytes: List<u8>, seed: Int) {
   expect slipped(bytes, Slips { lost: 0.0, doubled: 0.0 }, seed) == bytes
@@ -59,6 +63,14 @@ test "a bit that's lost isn't doubled" (bytes: List<u8>, doubled: Probability) {
   expect slipped(bytes, Slips { lost: 1.0, doubled }).is_empty()
 }
 
+test "slips come at the rates that are given, and another seed gives others" {
+  (lost, doubled, expected) = each((0.1, 0.0, 0.9), (0.0, 0.1, 1.1), (0.5, 0.2, 0.6))
+  sent = List.filled(20_000, u8(0x5a))
+  arrived = slipped(sent, Slips { lost, doubled })
+  expect (F64(arrived.size) / F64(sent.size) - expected).abs() < 0.005
+  expect arrived != slipped(sent, Slips { lost, doubled }, seed: 2)
+}
+
 test "the slips don't depend on how the bytes are divided" (
   bytes: List<u8>,
   seed: Int,
@@ -67,14 +79,6 @@ test "the slips don't depend on how the bytes are divided" (
   slips = Slips { lost: 0.2, doubled: 0.3 }
   expect slipped(bytes, slips, seed, sizes.map(size => Int(size) % 4))
     == slipped(bytes, slips, seed)
-}
-
-test "slips come at the rates that are given, and another seed gives others" {
-  (lost, doubled, expected) = each((0.1, 0.0, 0.9), (0.0, 0.1, 1.1), (0.5, 0.2, 0.6))
-  sent = List.filled(20_000, u8(0x5a))
-  arrived = slipped(sent, Slips { lost, doubled })
-  expect (F64(arrived.size) / F64(sent.size) - expected).abs() < 0.005
-  expect arrived != slipped(sent, Slips { lost, doubled }, seed: 2)
 }
 
 test "bits wait until they fill a byte, and finishing fills it with zeros" {

@@ -26,96 +26,6 @@ fn decoded_bytes(bytes: [u8], sizes: [Int] = []) -> List<Block> {
   blocks
 }
 
-test "the sound doesn't depend on how the bytes are divided" (payload: Payload, sizes: List<u8>) {
-  bytes = concat([intact, damaged, pack(payload), intact[..5]])
-  expect decoded_bytes(bytes, sizes.map(size => Int(size) % 15)) == decoded_bytes(bytes)
-}
-
-test "damaged packets carry on at the same pitch, and fade by 12 dB each" {
-  blocks = decoded_bytes(concat([intact, damaged, damaged]))
-  expect blocks.map(block => block.is_concealed) == [false, true, true]
-  expect pitch.estimate(window_at(blocks[1].samples, 320), none) is some(found)
-    and (found - 6 * 60).abs() <= 2
-
-  levels = blocks.map(block => root_mean_square(block.samples[320..]))
-  expect 0.3 < levels[1] / levels[0] < 0.4 and 0.23 < levels[2] / levels[1] < 0.27
-}
-
-test "even the loudest sound fades to silence" {
-  loudest = Segment { ..vowel, level: 31, voicing: each(u8(0), 3) }
-  blocks =
-    decoded_bytes(pack(Payload { first: loudest, second: loudest }).list() + damaged.repeat(9))
-  expect blocks[9].samples == [0; 640]
-}
-
-test "a packet after damage is decoded as if there had been none" {
-  lost = each(1, 2, 12)
-  blocks = decoded_bytes(concat([intact, damaged.repeat(lost), intact]))
-  clean = decoded_bytes(intact.repeat(2))
-  expect not blocks[lost + 1].is_concealed
-
-  // The first half of it is the way back from the fade, and its phases may differ.
-  (heard, meant) = (blocks[lost + 1].samples, clean[1].samples)
-  expect (root_mean_square(heard[320..]) / root_mean_square(meant[320..]) - 1.0).abs() < 0.1
-  expect pitch.estimate(window_at(heard, 448), none) is some(found) and (found - 6 * 60).abs() <= 2
-}
-
-test "a packet that's lost or cut short sounds like a damaged one" {
-  expected = decoded_bytes(concat([intact, damaged, intact]))
-  expect decoded_bytes(intact + intact[..each(1, 11)]) == expected[..2]
-
-  var decoder = Decoder.new(), blocks = List<Block>()
-  decoder.push(intact + intact[..each(0, 7)], block => blocks.push(block))
-  blocks.push(decoder.skip_packet())
-  decoder.push(intact, block => blocks.push(block))
-  expect blocks == expected
-}
-
-test "packets still decode after a play has failed" {
-  bytes = intact.repeat(4)
-  var decoder = Decoder.new(), blocks = List<Block>()
-  expect decoder.push(bytes[..16], _ => fail Busy {}) fails Busy {}
-  decoder.push(bytes[16..], block => blocks.push(block))
-  expect blocks.map(block => block.is_concealed) == [false, false, false]
-}
-
-test "whichever calls fail, the others play the packets that they complete" (calls: [Call; 6]) {
-  // Every packet is different, and every third one is damaged.
-  var stream = List<u8>()
-  for n in 0..20 {
-    sent = pack(Payload { first: vowel, second: Segment { ..vowel, pitch: u8(n) } })
-    stream.extend(if n % 3 == 2 { damaged } else { sent.list() })
-  }
-
-  var decoder = Decoder.new(), start = 0
-  for call in calls {
-    (end, accepted) = (start + call.size % 40, call.accepted % 5)
-    if call.begins_talker { decoder.begin_talker() }
-
-    var concealed = List<Bool>()
-    decoder.push(stream[start..end], block => {
-      if concealed.size == accepted { fail Busy {} }
-      concealed.push(block.is_concealed)
-    }) catch _ {}
-
-    due = List.filled_by(end / 12 - start / 12, n => (start / 12 + n) % 3 == 2)
-    expect concealed == due.first_items(accepted)
-    start = end
-  }
-}
-
-test "damage before any speech is silent" {
-  expect decoded_bytes(damaged) == [Block { samples: [0; 640], is_concealed: true }]
-}
-
-test "finishing leaves a new decoder" {
-  var decoder = Decoder.new(), blocks = List<Block>()
-  decoder.push(intact + intact[..3], _ => {})
-  decoder.finish(_ => {})
-  decoder.push(intact, block => blocks.push(block))
-  expect blocks == decoded_bytes(intact)
-}
-
 // What a packet's segments carry, or none if it's concealed.
 type Arrival = Payload?
 
@@ -144,14 +54,6 @@ fn held_back(stream: [Arrival]) -> List<Arrival> {
       second: Segment { ..payload.second, level: min(payload.second.level, limit) },
     }
   })
-}
-
-test "any packets are played within the limit, in any pieces" (
-  stream: [Arrival; 8],
-  sizes: [u8; 6],
-) {
-  expect decoded_bytes(bytes_for(stream), sizes.map(size => Int(size) % 30))
-    == played_as_sent(held_back(stream))
 }
 
 // Reads levels such as "20 10,31 X". A number is a packet with both segments at that level, a
@@ -194,6 +96,61 @@ const limit_cases: List<(Text, Text)> = [
   ("X X 31 31 31", "X X 16 31 31"),
 ]
 
+// Dividing the bytes
+
+test "the sound doesn't depend on how the bytes are divided" (payload: Payload, sizes: List<u8>) {
+  bytes = concat([intact, damaged, pack(payload), intact[..5]])
+  expect decoded_bytes(bytes, sizes.map(size => Int(size) % 15)) == decoded_bytes(bytes)
+}
+
+// Concealing a packet
+
+test "damaged packets carry on at the same pitch, and fade by 12 dB each" {
+  blocks = decoded_bytes(concat([intact, damaged, damaged]))
+  expect blocks.map(block => block.is_concealed) == [false, true, true]
+  expect pitch.estimate(window_at(blocks[1].samples, 320), none) is some(found)
+    and (found - 6 * 60).abs() <= 2
+
+  levels = blocks.map(block => root_mean_square(block.samples[320..]))
+  expect 0.3 < levels[1] / levels[0] < 0.4 and 0.23 < levels[2] / levels[1] < 0.27
+}
+
+test "even the loudest sound fades to silence" {
+  loudest = Segment { ..vowel, level: 31, voicing: each(u8(0), 3) }
+  blocks =
+    decoded_bytes(pack(Payload { first: loudest, second: loudest }).list() + damaged.repeat(9))
+  expect blocks[9].samples == [0; 640]
+}
+
+test "damage before any speech is silent" {
+  expect decoded_bytes(damaged) == [Block { samples: [0; 640], is_concealed: true }]
+}
+
+test "a packet after damage is decoded as if there had been none" {
+  lost = each(1, 2, 12)
+  blocks = decoded_bytes(concat([intact, damaged.repeat(lost), intact]))
+  clean = decoded_bytes(intact.repeat(2))
+  expect not blocks[lost + 1].is_concealed
+
+  // The first half of it is the way back from the fade, and its phases may differ.
+  (heard, meant) = (blocks[lost + 1].samples, clean[1].samples)
+  expect (root_mean_square(heard[320..]) / root_mean_square(meant[320..]) - 1.0).abs() < 0.1
+  expect pitch.estimate(window_at(heard, 448), none) is some(found) and (found - 6 * 60).abs() <= 2
+}
+
+test "a packet that's lost or cut short sounds like a damaged one" {
+  expected = decoded_bytes(concat([intact, damaged, intact]))
+  expect decoded_bytes(intact + intact[..each(1, 11)]) == expected[..2]
+
+  var decoder = Decoder.new(), blocks = List<Block>()
+  decoder.push(intact + intact[..each(0, 7)], block => blocks.push(block))
+  blocks.push(decoder.skip_packet())
+  decoder.push(intact, block => blocks.push(block))
+  expect blocks == expected
+}
+
+// The limit after damage
+
 test "a segment above the limit is played as if it had been sent at the limit" {
   (arrived, played) = each(limit_cases)
   expect decoded_bytes(bytes_for(with_levels(arrived))) == played_as_sent(with_levels(played))
@@ -219,25 +176,6 @@ test "a skipped packet starts the limit as a damaged one does" {
   expect blocks == played_as_sent(with_levels(played))
 }
 
-test "finishing forgets the damage, the confirmed level and the last packet's level" {
-  (earlier, arrived, played) = each(("25 25 X", "31", "31"), ("25 25", "X 31", "X 16"))
-  var decoder = Decoder.new(), blocks = List<Block>()
-  decoder.push(bytes_for(with_levels(earlier)), _ => {})
-  decoder.finish(_ => {})
-  decoder.push(bytes_for(with_levels(arrived)), block => blocks.push(block))
-  expect blocks == played_as_sent(with_levels(played))
-}
-
-test "the packet whose play failed counts toward the limit, and those left out don't" {
-  (refused, later, played) =
-    each(("20 X", "31", "20 31"), ("20 31 31", "X 31", "20 X 22"), ("X 31 31", "31", "X 16"))
-
-  var decoder = Decoder.new(), blocks = List<Block>()
-  expect decoder.push(bytes_for(with_levels(refused)), _ => fail Busy {}) fails Busy {}
-  decoder.push(bytes_for(with_levels(later)), block => blocks.push(block))
-  expect blocks == played_as_sent(with_levels(played))[1..]
-}
-
 test "the wrong packet of a stormy dive is played with the levels 12 and 25" {
   set_time_limit(120s)
   var channel = water.Channel.new(water.stormy, seed: 21511)
@@ -254,6 +192,16 @@ test "the wrong packet of a stormy dive is played with the levels 12 and 25" {
   expect played[118] is some(held) and (held.first.level, held.second.level) == (12, 25)
   expect decoded_bytes(bytes) == played_as_sent(played)
 }
+
+test "any packets are played within the limit, in any pieces" (
+  stream: [Arrival; 8],
+  sizes: [u8; 6],
+) {
+  expect decoded_bytes(bytes_for(stream), sizes.map(size => Int(size) % 30))
+    == played_as_sent(held_back(stream))
+}
+
+// A new talker
 
 test "a new talker is played as a new decoder would play them" {
   ten = the_ten()
@@ -334,4 +282,68 @@ test "any talkers are played afresh and within the limit, in any pieces" (
     decoder.begin_talker()
     start = end
   }
+}
+
+// A `play` that fails
+
+test "packets still decode after a play has failed" {
+  bytes = intact.repeat(4)
+  var decoder = Decoder.new(), blocks = List<Block>()
+  expect decoder.push(bytes[..16], _ => fail Busy {}) fails Busy {}
+  decoder.push(bytes[16..], block => blocks.push(block))
+  expect blocks.map(block => block.is_concealed) == [false, false, false]
+}
+
+test "whichever calls fail, the others play the packets that they complete" (calls: [Call; 6]) {
+  // Every packet is different, and every third one is damaged.
+  var stream = List<u8>()
+  for n in 0..20 {
+    sent = pack(Payload { first: vowel, second: Segment { ..vowel, pitch: u8(n) } })
+    stream.extend(if n % 3 == 2 { damaged } else { sent.list() })
+  }
+
+  var decoder = Decoder.new(), start = 0
+  for call in calls {
+    (end, accepted) = (start + call.size % 40, call.accepted % 5)
+    if call.begins_talker { decoder.begin_talker() }
+
+    var concealed = List<Bool>()
+    decoder.push(stream[start..end], block => {
+      if concealed.size == accepted { fail Busy {} }
+      concealed.push(block.is_concealed)
+    }) catch _ {}
+
+    due = List.filled_by(end / 12 - start / 12, n => (start / 12 + n) % 3 == 2)
+    expect concealed == due.first_items(accepted)
+    start = end
+  }
+}
+
+test "the packet whose play failed counts toward the limit, and those left out don't" {
+  (refused, later, played) =
+    each(("20 X", "31", "20 31"), ("20 31 31", "X 31", "20 X 22"), ("X 31 31", "31", "X 16"))
+
+  var decoder = Decoder.new(), blocks = List<Block>()
+  expect decoder.push(bytes_for(with_levels(refused)), _ => fail Busy {}) fails Busy {}
+  decoder.push(bytes_for(with_levels(later)), block => blocks.push(block))
+  expect blocks == played_as_sent(with_levels(played))[1..]
+}
+
+// Finishing
+
+test "finishing leaves a new decoder" {
+  var decoder = Decoder.new(), blocks = List<Block>()
+  decoder.push(intact + intact[..3], _ => {})
+  decoder.finish(_ => {})
+  decoder.push(intact, block => blocks.push(block))
+  expect blocks == decoded_bytes(intact)
+}
+
+test "finishing forgets the damage, the confirmed level and the last packet's level" {
+  (earlier, arrived, played) = each(("25 25 X", "31", "31"), ("25 25", "X 31", "X 16"))
+  var decoder = Decoder.new(), blocks = List<Block>()
+  decoder.push(bytes_for(with_levels(earlier)), _ => {})
+  decoder.finish(_ => {})
+  decoder.push(bytes_for(with_levels(arrived)), block => blocks.push(block))
+  expect blocks == played_as_sent(with_levels(played))
 }

@@ -1,3 +1,5 @@
+// What the tests of several modules share.
+
 import codec
 import math { tau }
 import random
@@ -6,6 +8,8 @@ import ./decoder { Block, Decoder }
 import ./encoder
 import ./frame { Pitch, Window, window_samples }
 import ./packet { Packet, Payload, Segment, pack, unpack }
+
+// Sounds
 
 pub fn window_at(samples: [i16], middle: Int) -> Window {
   var window = [i16(0); window_samples]
@@ -60,6 +64,10 @@ pub fn any_window(sound: Sound, edit rng: random.Rng) -> Window {
 
   window_at(samples, window_samples / 2)
 }
+
+// Bits and packets
+
+pub fn zeros(count: Size) -> List<u8> { List.filled(count, u8(0)) }
 
 // Each byte's bits, from the highest.
 pub fn bits_of(bytes: [u8]) -> List<u8> {
@@ -118,7 +126,7 @@ pub fn checked(packet: Packet) -> Packet {
   mended
 }
 
-pub fn zeros(count: Size) -> List<u8> { List.filled(count, u8(0)) }
+// Calls
 
 // Divides the items into pieces of these sizes, and then one of whatever is left.
 pub fn pieces_of<T: Plain>(items: [T], sizes: [Int]) -> List<List<T>> {
@@ -137,6 +145,8 @@ pub data Busy {}
 
 // One call of `push`, whose `play` fails once it has accepted so many blocks.
 pub data Call { size: u8, accepted: u8, begins_talker: Bool }
+
+// A decoder's blocks for a script of packets
 
 // The bytes for a script such as "1 X 3". A number picks that one of `packets`, counting from 1,
 // and X fails its check.
