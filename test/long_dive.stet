@@ -1,8 +1,8 @@
 // Sends five minutes each of talk and of the loudest noise through both ends, and times them.
 
 import divetalk
-import error
 import random
+import ./check { check }
 import ../quality
 import ../speech
 
@@ -30,8 +30,4 @@ fn main() {
     check(report is some(last) and last.spectral_distance_db < allowed_db, "the ending is spoiled")
     check(end - start < 20s, "it took more than seconds")
   }
-}
-
-fn check(holds: Bool, problem: LogLine) {
-  if not holds { fail error.other(problem) }
 }

@@ -3,5 +3,5 @@
 set -e
 folder=$(mktemp -d)
 trap 'rm -rf "$folder"' EXIT
-stet build bench/listen.stet -o "$folder/listen"
+stet build test/long_listen/main.stet -o "$folder/listen"
 "$folder/listen"

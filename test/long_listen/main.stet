@@ -1,11 +1,11 @@
-// Gives a listener an hour each of talk with slips and of noise, and times it. test/long_listen.sh
+// Gives a listener an hour each of talk with slips and of noise, and times it. ../long_listen.sh
 // builds and runs it.
 
 import divetalk { Listener, packet_bytes }
-import error
 import random
-import ../speech
-import ../water { SlippingChannel, Slips }
+import ../check { check }
+import ../../speech
+import ../../water { SlippingChannel, Slips }
 
 const hour_turns = 45_000
 
@@ -44,8 +44,4 @@ fn concealed_in(name: Str, talkers: [List<u8>]) -> Int {
   check(concealed.size == talkers.sum(bytes => bytes.size).ceil_div(12), "the sound drifted")
   check(time < 20s, "it took more than seconds")
   count
-}
-
-fn check(holds: Bool, problem: LogLine) {
-  if not holds { fail error.other(problem) }
 }
