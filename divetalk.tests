@@ -2,7 +2,7 @@ import codec
 import crc
 import math { tau }
 import random
-import ./codec/helpers { bits_of, bytes_of }
+import ./codec/helpers { bits_of, bytes_of, tone, vowel_packets }
 import ./quality
 import ./speech { Voice, Vowel }
 import ./water
@@ -79,6 +79,10 @@ test "a whole recording gives what a live link does" (size: u16, piece: u8) {
 test "nothing gives nothing, and silence gives silence" {
   expect encode([]).is_empty() and decode([]) == Decoded { samples: [], concealed: [] }
   expect decode(encode([0; 1280])).samples == [0; 1280]
+}
+
+test "a tone that's too faint to have a level comes out as silence" {
+  expect relayed(tone(9.0, 500.0, 6400)) == [0; 6400]
 }
 
 test "any bytes decode to 80 ms for each packet or part of one" (bytes: List<u8>) {
@@ -163,6 +167,14 @@ test "the loudest signals come out loud" {
   expect decibels(heard[640..2560]) > 84.0
 }
 
+test "a tap is lost at the very start of a stream, and heard where a level is sent" {
+  tap = tone(20_000.0, 1000.0, 80)
+  expect relayed(tap + List.filled(1200, i16(0))) == [0; 1280]
+
+  said = List.filled(280, i16(0)) + tap + List.filled(920, i16(0))
+  expect (decibels(relayed(said)) - decibels(said)).abs() <= 1.5
+}
+
 // Damage
 
 test "decode says which packets it concealed" {
@@ -170,6 +182,14 @@ test "decode says which packets it concealed" {
   bytes[packet_bytes + 3] ^= 1
   decoded = decode(bytes[..bytes.size - 1])
   expect decoded.concealed == [1, 4] and decoded.samples.size == 5 * packet_samples
+}
+
+test "four scattered wrong bits can pass the check" {
+  (last, concealed) = each((16, List<Size>()), (17, [0]))
+  var bits = bits_of(vowel_packets(1))
+  for at in [0, 4, 11, last] { bits[at] ^= 1 }
+  expect last != 16 or codec.hex(bytes_of(bits)) == "c5a858e4864db8d8e4867481"
+  expect decode(bytes_of(bits)).concealed == concealed
 }
 
 test "a wrong packet that passes its check in stormy water doesn't blast the ear" {

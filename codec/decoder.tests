@@ -2,7 +2,8 @@ import ../speech
 import ../water
 import ./encoder
 import ./helpers {
-  Busy, Call, at_levels, decoded, decoded_apart, pieces_of, root_mean_square, the_ten, window_at,
+  Busy, Call, a_second_of, at_levels, decoded, decoded_apart, pieces_of, root_mean_square, the_ten,
+  vowel_packets, window_at,
 }
 import ./packet { pack }
 import ./pitch
@@ -229,6 +230,20 @@ test "bytes that are waiting start the new talker's first packet" {
   expect blocks == decoded_apart(expected, ten)
 }
 
+test "if a diver stops inside a packet, the next is only heard if that packet is skipped" {
+  skips = each(false, true)
+  var decoder = Decoder.new(), blocks = List<Block>()
+  decoder.push(a_second_of(:tenor)[..41], block => blocks.push(block))
+  if skips { blocks.push(decoder.skip_packet()) }
+  decoder.begin_talker()
+  decoder.push(a_second_of(:alto), block => blocks.push(block))
+  decoder.finish(block => blocks.push(block))
+
+  concealed = blocks.map(block => block.is_concealed)
+  expect concealed == List.filled_by(17, n => if skips { n == 3 } else { n >= 3 })
+  expect skips or blocks[3..].all(block => block.samples == [0; 640])
+}
+
 test "one diver's shout doesn't raise the next one's limit" {
   loud = at_levels(the_ten(), [31; 3])
   blocks = decoded("1 2 / X 3", loud)
@@ -346,4 +361,17 @@ test "finishing forgets the damage, the confirmed level and the last packet's le
   decoder.finish(_ => {})
   decoder.push(bytes_for(with_levels(arrived)), block => blocks.push(block))
   expect blocks == played_as_sent(with_levels(played))
+}
+
+test "finishing leaves a new decoder even if its play fails" {
+  var decoder = Decoder.new(), offered = List<Bool>(), blocks = List<Block>()
+  decoder.push(vowel_packets(2)[..17], _ => {})
+  expect decoder.finish(block => {
+    offered.push(block.is_concealed)
+    fail Busy {}
+  }) fails Busy {}
+
+  loud = at_levels(vowel_packets(1), [31])
+  decoder.push(loud, block => blocks.push(block))
+  expect offered == [true] and blocks == decoded("1", loud)
 }

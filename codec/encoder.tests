@@ -1,5 +1,5 @@
 import ../speech
-import ./helpers { Busy, hz_of, pieces_of, with_noise }
+import ./helpers { Busy, hz_of, pieces_of, tone, with_noise }
 import ./plain/encoder as plain
 
 // Pushes the samples in pieces of these sizes, and finishes.
@@ -61,6 +61,16 @@ test "so do a high voice's, over the hiss of a regulator" {
     expect packet.unpack(sent) is some(payload)
       and (hz_of(quantiser.key_frame(payload.second).pitch) - 440.0).abs() < 13.0
   }
+}
+
+test "a tone is sent as silence if its root mean square is below about 7" {
+  (amplitude, level) = each((9.0, 0), (11.0, 1))
+  levels = encoded_whole(tone(amplitude, 500.0, 6400)).flat_map(sent => {
+    Payload { first, second } = packet.unpack(sent) else panic("the packet is intact")
+    [Int(first.level), Int(second.level)].list()
+  })
+
+  expect levels == List.filled(19, level) + [0]
 }
 
 test "the encoder carries on after a send has failed" {

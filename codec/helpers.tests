@@ -17,6 +17,13 @@ pub fn window_at(samples: [i16], middle: Int) -> Window {
   window
 }
 
+// A sine wave that starts at 0.
+pub fn tone(amplitude: F64, hz: F64, size: Size) -> List<i16> {
+  List.filled_by(size, i => {
+    i16((amplitude * (tau * hz * F64(i) / 8000.0).sin()).round().to_int_clamped(-32768, 32767))
+  })
+}
+
 pub fn hz_of(pitch: Pitch) -> F64 { 60.0 * (F64(pitch) / 256.0).exp2() }
 
 pub fn root_mean_square(samples: [i16]) -> F64 {
@@ -88,7 +95,12 @@ pub fn the_ten() -> List<u8> {
   copy encoder.encode_whole(speech.talk(:tenor, 160_000, seed: 1).samples)[..120]
 }
 
-// The same packets with both segments at these levels, and their checks made right.
+// The 13 packets of one second of talk.
+pub fn a_second_of(voice: Voice) -> List<u8> {
+  encoder.encode_whole(speech.talk(voice, 8000, seed: 1).samples)
+}
+
+// The first few of these packets with both segments at these levels, and their checks made right.
 pub fn at_levels(packets: [u8], levels: [u8]) -> List<u8> {
   var changed = List<u8>()
   for n, level in levels {

@@ -1,10 +1,9 @@
-import math { tau }
 import random
 import ../speech
 import ./encoder
 import ./helpers {
-  Busy, Call, any_packet, at_levels, bits_of, bytes_of, decoded, decoded_apart, picked, pieces_of,
-  the_ten, vowel_packets, zeros,
+  Busy, Call, a_second_of, any_packet, at_levels, bits_of, bytes_of, decoded, decoded_apart, picked,
+  pieces_of, the_ten, tone, vowel_packets, zeros,
 }
 import ./packet { Payload, pack }
 import ./decoder
@@ -102,11 +101,7 @@ test "it recovers from a bit that's lost, or doubled" {
 
 test "joining late in a faint tone that's sent as silence, it plays silence" {
   (amplitude, hz, late, place) = each((2.0, 3150.0, 5, 40), (3.0, 225.0, 9, 72))
-  tone = List.filled_by(24_000, i => {
-    i16((amplitude * (tau * hz * F64(i) / 8000.0).sin()).round().to_int_clamped(-3, 3))
-  })
-
-  (blocks, found) = heard(encoder.encode_whole(tone)[late..])
+  (blocks, found) = heard(encoder.encode_whole(tone(amplitude, hz, 24_000))[late..])
   expect found == place and blocks.size == 38
   for n, block in blocks {
     expect block == Block { samples: [0; 640], is_concealed: n < 2 }
@@ -202,6 +197,12 @@ test "a new talker starts afresh, and the search keeps its place and what has pa
   expect listener.place() == place
   expect pushed(edit listener, packets[5 + told_after..]) + finished(edit listener)
     == decoded(second, packets)
+}
+
+test "if a diver stops inside a packet, it finds the next one's packets" {
+  (tenor, alto) = (a_second_of(:tenor), a_second_of(:alto))
+  expect heard(concat([tenor[..41], alto]), [41])
+    == (decoded("1 2 3", tenor) + decoded("X X 2 3 4 5 6 7 8 9 10 11 12 13", alto), 56)
 }
 
 test "a new talker neither puts off a lost link nor brings it back" {
