@@ -8,7 +8,7 @@ part proofs/decoder, proofs/loudness, proofs/talkers
 import ./fixed { octave }
 import ./frame { Frame, frame_samples, packet_samples, silence }
 import ./limiter { Limiter }
-import ./packet { Packet, Payload, Segment, packet_bytes, unpack }
+import ./packet { Packet, Payload, Segment, failed_packet, packet_bytes, unpack }
 import ./plain/quantiser as plain_quantiser
 import ./proofs/limit {
   as_played, confirmed_in, has_damage, level_of, limit_in, newest_as_played, passed_levels,
@@ -47,8 +47,11 @@ pub spec fn blocks_to_the_end(bytes: [u8], start: Int) -> [Block] {
 }
 
 pub spec fn with_packet_skipped(bytes: [u8]) -> [u8] {
-  bytes[..bytes.size - bytes.size % packet_bytes] + [u8(0); packet_bytes]
+  whole_packets(bytes) + [u8(0); packet_bytes]
 }
+
+// The stream without any bytes that are waiting for the rest of their packet.
+pub spec fn whole_packets(bytes: [u8]) -> [u8] { bytes[..bytes.size - bytes.size % packet_bytes] }
 
 pub type Decoder {
   pending: Packet = [0; packet_bytes],
@@ -132,10 +135,7 @@ pub fn Decoder.skip_packet(edit self) -> Block {
   claim @talker_start() == (old self).talker_start()
   claim @blocks() == (old self).blocks() + [result] and result.is_concealed
 
-  proof skipping_adds_none(@received)
-  proof one_more_packet(@limiter.stream, has_damage(@limiter.earlier), none)
-  (@waiting, @received) = (0, proof_only(with_packet_skipped(@received)))
-  @player.block_for(@limiter.admit(none))
+  @add_packet(failed_packet)
 }
 
 // Says that another diver talks from here on, so the next block starts afresh. Bytes that are
@@ -145,19 +145,6 @@ pub fn Decoder.begin_talker(edit self) {
 
   @limiter.begin_talker()
   @player = Player {}
-}
-
-// Returns the block for a whole packet, as `push` would play it.
-internal fn Decoder.add_packet(edit self, arrived: Packet) -> Block {
-  proved require @waiting == 0
-  claim @waiting == 0 and @received == old @received + arrived[..]
-  claim @talker_start() == (old self).talker_start()
-  claim @blocks() == (old self).blocks() + [result]
-
-  proof one_more_whole_packet(@received, arrived)
-  proof one_more_packet(@limiter.stream, has_damage(@limiter.earlier), unpack(arrived))
-  @received = proof_only(@received + arrived[..])
-  @player.block_for(@limiter.admit(unpack(arrived)))
 }
 
 // Ends the stream, and conceals its last packet if that was cut short. The decoder is then as good
@@ -170,9 +157,8 @@ pub fn Decoder.finish<E>(edit self, play: fn(Block) fails E) fails E {
   if last is some(block) { play(block) }
 }
 
+// If this byte completes a packet, returns its block.
 fn Decoder.add(edit self, byte: u8) -> Block? {
-  // A packet is concealed exactly if it fails its check. One that passes ends on the frame that
-  // was sent, whatever came before it, except that after damage its level is held to the limit.
   spec arrived = old @pending[..packet_bytes - 1] + [byte]
 
   claim (result is not none) == (old @waiting == packet_bytes - 1)
@@ -180,7 +166,29 @@ fn Decoder.add(edit self, byte: u8) -> Block? {
     @pending[..] == arrived and block.is_concealed == (unpack(@pending) is none)
   }
 
-  claim if result is not none and unpack(@pending) is some(payload) {
+  claim @received == old @received + [byte] and @talker_start() == (old self).talker_start()
+  claim @blocks() == (old self).blocks() + if result is some(block) { [block] } else { [] }
+
+  @pending[@waiting] = byte
+  if @waiting == packet_bytes - 1 { return @add_packet(@pending) }
+
+  proof part_of_a_packet_adds_nothing(@received, byte)
+  (@waiting, @received) = (@waiting + 1, proof_only(@received + [byte]))
+  none
+}
+
+// Every block comes from here, whether its packet was pushed, skipped or found by a listener. The
+// packet takes the place of any bytes that were waiting.
+internal fn Decoder.add_packet(edit self, arrived: Packet) -> Block {
+  claim @waiting == 0 and @pending == old @pending
+  claim @received == whole_packets(old @received) + arrived[..]
+  claim @talker_start() == (old self).talker_start()
+  claim @blocks() == (old self).blocks() + [result]
+
+  // A packet is concealed exactly if it fails its check. One that passes ends on the frame that
+  // was sent, whatever came before it, except that after damage its level is held to the limit.
+  claim result.is_concealed == (unpack(arrived) is none)
+  claim if unpack(arrived) is some(payload) {
     stream = payloads_in(@received)
     @player.last == key_frame(
       if has_damage(stream) {
@@ -191,16 +199,10 @@ fn Decoder.add(edit self, byte: u8) -> Block? {
     )
   }
 
-  claim @received == old @received + [byte] and @talker_start() == (old self).talker_start()
-  claim @blocks() == (old self).blocks() + if result is some(block) { [block] } else { [] }
-
-  @pending[@waiting] = byte
-  proof one_more_byte(@received, byte, @pending)
-  proof one_more_packet(@limiter.stream, has_damage(@limiter.earlier), unpack(@pending))
-  @received = proof_only(@received + [byte])
-  @waiting = (@waiting + 1) % packet_bytes
-  if @waiting > 0 { return none }
-  @player.block_for(@limiter.admit(unpack(@pending)))
+  proof one_more_payload(@received, arrived)
+  proof one_more_block(@limiter.stream, has_damage(@limiter.earlier), unpack(arrived))
+  (@waiting, @received) = (0, proof_only(whole_packets(@received) + arrived[..]))
+  @player.block_for(@limiter.admit(unpack(arrived)))
 }
 
 fn Player.block_for(edit self, payload: Payload?) -> Block {

@@ -23,6 +23,9 @@ type TermBits = Int where 1 <= it <= 4
 
 pub type Packet = [u8; packet_bytes]
 
+// Stands in for a packet that was lost or wasn't found. Zeros fail the check.
+pub const failed_packet: Packet = [0; packet_bytes]
+
 pub type PitchCode = u8 where it < 128
 pub type VoicingCode = u8 where it < 4
 pub type LevelCode = u8 where it < 32

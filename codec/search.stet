@@ -7,15 +7,12 @@ must not panic
 
 part proofs/search
 
-import ./packet { Packet, packet_bytes, unpack }
+import ./packet { Packet, failed_packet, packet_bytes, unpack }
 import ./proofs/finding {
   arrival_of, byte_from, earlier, found_in, level_in, newest_found, outcome_of, packet_from,
   passes_in, passes_twice, quietest_twice, start_of, whole_turns,
 }
 import ./tracker { Levels, Passes, Place, Tracker, is_quietest, packet_bits }
-
-// What a concealed turn gives. Zeros fail a packet's check.
-const failed_packet: Packet = [0; packet_bytes]
 
 // The bytes of the last turn and then of this one, which hold all of this one's candidates.
 type Recent = [u8; 2 * packet_bytes]

@@ -93,28 +93,16 @@ spec fn block_of(state: State, payload: Payload?) -> Block {
 
 spec fn Player.state(self) -> State { @synthesizer.state() }
 
-proof fn one_more_byte(bytes: [u8], byte: u8, pending: Packet) {
-  spec waiting = bytes.size % packet_bytes
-
-  require pending[waiting] == byte,
-    every i in 0..waiting { pending[i] == bytes[bytes.size - waiting + i] }
-
-  claim payloads_in(bytes + [byte])
-    == payloads_in(bytes) + if waiting == packet_bytes - 1 { [unpack(pending)] } else { [] }
+proof fn part_of_a_packet_adds_nothing(bytes: [u8], byte: u8) {
+  require bytes.size % packet_bytes < packet_bytes - 1
+  claim payloads_in(bytes + [byte]) == payloads_in(bytes)
 }
 
-proof fn one_more_whole_packet(bytes: [u8], arrived: Packet) {
-  require bytes.size % packet_bytes == 0
-  claim payloads_in(bytes + arrived[..]) == payloads_in(bytes) + [unpack(arrived)]
+proof fn one_more_payload(bytes: [u8], arrived: Packet) {
+  claim payloads_in(whole_packets(bytes) + arrived[..]) == payloads_in(bytes) + [unpack(arrived)]
 }
 
-proof fn skipping_adds_none(bytes: [u8]) {
-  claim payloads_in(with_packet_skipped(bytes)) == payloads_in(bytes) + [none]
-
-  prove unpack([0; packet_bytes]) is none
-}
-
-proof fn one_more_packet(stream: [Payload?], after_damage: Bool, arrived: Payload?) {
+proof fn one_more_block(stream: [Payload?], after_damage: Bool, arrived: Payload?) {
   spec played = as_played(stream, after_damage)
   spec longer = as_played(stream + [arrived], after_damage)
   spec newest = newest_as_played(stream + [arrived], after_damage)

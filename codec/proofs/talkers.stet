@@ -46,7 +46,7 @@ pub proof fn a_packet_adds_one_block(bytes: [u8], arrived: Packet, start: Int) {
 
   claim longer[..longer.size - 1] == blocks_for(bytes, start)
 
-  one_more_whole_packet(bytes, arrived)
+  one_more_payload(bytes, arrived)
 }
 
 proof fn payloads_join(earlier: [u8], bytes: [u8]) {
