@@ -62,20 +62,22 @@ pub type Decoder {
   // Every byte so far, apart from packets that a failed `play` left out. A packet that was skipped
   // counts as 12 zeros, which fail their check.
   pub readonly received: ProofOnly<List<u8>> = proof_only([]),
+  // How many of those packets came before this talker's.
+  past_packets: ProofOnly<Count> = proof_only(Count { value: 0 }),
 } where waiting < packet_bytes
   // The state depends on the bytes and where the talker began, and not on the calls that brought
   // them.
   claim @waiting == @received.size % packet_bytes
   claim every i in 0..@waiting { @pending[i] == @received[@received.size - @waiting + i] }
-  claim @limiter.earlier + @limiter.stream == payloads_in(@received)
-  claim @player.state() == state_after(as_played(@limiter.stream, has_damage(@limiter.earlier)))
+  claim has_talker(@limiter, payloads_in(@received), @past_packets.value)
+  claim @player.state() == state_after(as_played(@limiter.stream, @limiter.after_damage))
   claim @player.last == @player.state().last
 
 // How many packets came before this talker's.
 pub spec fn Decoder.talker_start(self) -> Int {
   claim 0 <= result <= @received.size / packet_bytes
 
-  @limiter.earlier.size
+  @past_packets.value
 }
 
 // This talker's blocks so far.
@@ -143,6 +145,7 @@ pub fn Decoder.skip_packet(edit self) -> Block {
 pub fn Decoder.begin_talker(edit self) {
   claim @received == old @received and @talker_start() == @received.size / packet_bytes
 
+  @past_packets = proof_only(Count { value: @received.size / packet_bytes })
   @limiter.begin_talker()
   @player = Player {}
 }
@@ -200,7 +203,7 @@ internal fn Decoder.add_packet(edit self, arrived: Packet) -> Block {
   }
 
   proof one_more_payload(@received, arrived)
-  proof one_more_block(@limiter.stream, has_damage(@limiter.earlier), unpack(arrived))
+  proof one_more_block(@limiter.stream, @limiter.after_damage, unpack(arrived))
   (@waiting, @received) = (0, proof_only(whole_packets(@received) + arrived[..]))
   @player.block_for(@limiter.admit(unpack(arrived)))
 }

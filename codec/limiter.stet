@@ -22,23 +22,23 @@ pub type Limiter {
   has_concealed: Bool = false,
   // Every packet of this talker's so far, as it arrived.
   pub readonly stream: ProofOnly<List<Payload?>> = proof_only([]),
-  // The same for all the talkers before.
-  pub readonly earlier: ProofOnly<List<Payload?>> = proof_only([]),
+  // Whether a packet was concealed before this talker began.
+  pub readonly after_damage: ProofOnly<Bool> = proof_only(false),
 }
   claim @last == (passed_levels(@stream).last() else 0)
   claim @confirmed == confirmed_in(passed_levels(@stream))
-  claim @has_concealed == (has_damage(@earlier) or has_damage(@stream))
+  claim @has_concealed == (@after_damage or has_damage(@stream))
 
 pub fn Limiter.new() -> Limiter {
-  claim result.stream == [] and result.earlier == []
+  claim result.stream == [] and not result.after_damage
 
   Limiter {}
 }
 
 // Takes each packet in turn, or none for one that's concealed, and returns what to play for it.
 pub fn Limiter.admit(edit self, arrived: Payload?) -> Payload? {
-  claim @stream == old @stream + [arrived] and @earlier == old @earlier
-  claim result == newest_as_played(@stream, has_damage(@earlier))
+  claim @stream == old @stream + [arrived] and @after_damage == old @after_damage
+  claim result == newest_as_played(@stream, @after_damage)
 
   @stream = proof_only(@stream + [arrived])
   payload = arrived else {
@@ -58,9 +58,9 @@ pub fn Limiter.admit(edit self, arrived: Payload?) -> Payload? {
 // One diver's shout confirms nothing for the next. The water is the same, so its damage still
 // counts.
 pub fn Limiter.begin_talker(edit self) {
-  claim @stream == [] and @earlier == old @earlier + old @stream
+  claim @stream == [] and @after_damage == (old @after_damage or has_damage(old @stream))
 
-  self = Limiter { has_concealed: @has_concealed, earlier: proof_only(@earlier + @stream) }
+  self = Limiter { has_concealed: @has_concealed, after_damage: proof_only(@has_concealed) }
 }
 
 fn held_to(segment: Segment, highest: u8) -> Segment {

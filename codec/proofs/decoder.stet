@@ -91,6 +91,17 @@ spec fn block_of(state: State, payload: Payload?) -> Block {
   Block { samples, is_concealed: payload is none }
 }
 
+// A field's Int has 64 bits, which wouldn't do for a stream of any length. A spec type's has no
+// limit.
+spec data Count { value: Int }
+
+// Says that the limiter has had the payloads from `start` on, and knows of any damage before them.
+spec fn has_talker(limiter: Limiter, payloads: [Payload?], start: Int) -> Bool {
+  0 <= start <= payloads.size
+    and limiter.stream == payloads[start..]
+    and limiter.after_damage == has_damage(payloads[..start])
+}
+
 spec fn Player.state(self) -> State { @synthesizer.state() }
 
 proof fn part_of_a_packet_adds_nothing(bytes: [u8], byte: u8) {
