@@ -1,22 +1,29 @@
 // A receiving end that finds the packets for itself. It's a decoder that's given what a search
 // finds.
+//
+// Being told of a new talker is a *telling*. The decoder can't be told at once, since the last
+// diver's packet may be waiting for the end of its turn. So the listener marks when each telling
+// came, and passes it on once it knows which packet the turn plays.
 
 must not panic
 
 part proofs/listener
 
-import ./decoder { Block, Decoder, blocks_for }
+import ./decoder { Block, Decoder }
 import ./packet { packet_bytes }
-import ./proofs/finding { arrival_of, earlier, found_in, outcome_of, whole_turns }
-import ./proofs/handover { Tellings, blocks_heard, talker_start_in, was_told }
+import ./proofs/finding { arrival_in_stream, earlier, found_in, outcome_of, whole_turns }
+import ./proofs/handover { blocks_heard, talker_start_in, was_told }
 import ./search { Search, Turn }
 import ./tracker { Place }
+
+type Marks = [Bool; packet_bytes]
+const no_marks: Marks = [false; packet_bytes]
 
 pub type Listener {
   search: Search = Search.new(),
   decoder: Decoder = Decoder.new(),
   // Whether a new talker began when just that many of the waiting turn's bytes had come.
-  was_told_at: [Bool; packet_bytes] = [false; packet_bytes],
+  was_told_at: Marks = no_marks,
   told: ProofOnly<Tellings> = proof_only(Tellings { all: [] }),
 }
   // The decoder only ever gets whole packets.
@@ -34,15 +41,15 @@ pub spec fn Listener.tellings(self) -> [Int] { @told.all }
 // The block of each turn so far.
 pub spec fn Listener.blocks(self) -> [Block] { blocks_heard(whole_turns(@received()), @tellings()) }
 
-// Says that no block has been left out.
+// Says that no block has been left out, and that every telling has either reached the decoder or is
+// marked for the waiting turn.
 pub spec fn Listener.is_in_step(self) -> Bool {
   opaque
 
-  claim if result {
-    every told in @tellings() { told <= @received().size }
-  }
-
-  @has_played(whole_turns(@received())) and every told in @tellings() { told <= @received().size }
+  turns = whole_turns(@received())
+  @has_decoded(turns)
+    and @has_marked_tellings_from(turns.size)
+    and every told in @tellings() { told <= @received().size }
 }
 
 pub fn Listener.new() -> Listener {
@@ -80,7 +87,10 @@ pub fn Listener.push<E>(edit self, bytes: [u8], play: fn(Block) fails E) fails E
   }
 }
 
+// No telling can be lost with these turns. The block that failed has just passed on and cleared the
+// marks, and nobody can tell a listener anything in the middle of a `push`.
 fn Listener.leave_out_blocks(edit self, bytes: [u8]) {
+  proved require @was_told_at == no_marks
   claim @received() == (old self).received() + bytes and @decoded() == (old self).decoded()
   claim @tellings() == (old self).tellings()
 
@@ -117,6 +127,7 @@ pub fn Listener.finish<E>(edit self, play: fn(Block) fails E) fails E {
 
 fn Listener.add(edit self, byte: u8) -> Block? {
   claim @received() == (old self).received() + [byte] and @tellings() == (old self).tellings()
+  claim if result is not none { @was_told_at == no_marks }
   claim if (old self).is_in_step() {
     @is_in_step()
       and @blocks() == (old self).blocks() + if result is some(block) { [block] } else { [] }
@@ -137,32 +148,29 @@ fn Listener.last_block(edit self) -> Block? {
   @block_for(turn, stream)
 }
 
-// A telling comes before the block if some of its packet had yet to arrive, and otherwise after it.
+// Decodes the stream's newest turn, and passes its tellings on. One comes before the block if some
+// of the packet had yet to arrive, and otherwise after it.
 fn Listener.block_for(edit self, turn: Turn, stream: ProofOnly<List<u8>>) -> Block {
+  spec before = earlier(stream)
+  spec was_in_step =
+    (old self).has_decoded(before) and (old self).has_marked_tellings_from(before.size)
+
   proved require stream.size > 0 and turn.is_newest_in(stream)
 
-  spec was_in_step = (old self).has_played(earlier(stream))
-
   claim identical(@search, old @search) and @tellings() == (old self).tellings()
+  claim @was_told_at == no_marks
   claim if was_in_step {
-    blocks_heard(stream, @tellings()) == blocks_heard(earlier(stream), @tellings()) + [result]
+    blocks_heard(stream, @tellings()) == blocks_heard(before, @tellings()) + [result]
   }
 
-  claim if was_in_step and stream.size % packet_bytes == 0 { @has_played(stream) }
+  claim if was_in_step and stream.size % packet_bytes == 0 { @has_decoded(stream) }
 
-  // A user's release has to find this proof afresh, and is much quicker with these two lemmas.
-  proof {
-    marks_are_tellings(@was_told_at, @tellings(), earlier(stream).size, 0, turn.arrival)
-    marks_are_tellings(@was_told_at, @tellings(), earlier(stream).size, turn.arrival, packet_bytes)
-  }
+  // A user's release has to find this proof afresh, and is much quicker with the lemma.
+  proof if was_in_step { marks_place_the_talkers(self, turn, stream) }
 
-  if @was_told_at[..turn.arrival].has(true) { @decoder.begin_talker() }
-  prove if was_in_step {
-    @decoder.talker_start() == talker_start_in(stream, @tellings())
-  }
-
+  if @was_told_at[..turn.arrival_in_turn].has(true) { @decoder.begin_talker() }
   block = @decoder.add_packet(turn.packet)
-  if @was_told_at[turn.arrival..].has(true) { @decoder.begin_talker() }
-  @was_told_at = [false; packet_bytes]
+  if @was_told_at[turn.arrival_in_turn..].has(true) { @decoder.begin_talker() }
+  @was_told_at = no_marks
   block
 }

@@ -348,12 +348,12 @@ test "whichever plays fail, the rest are the decoder's for the turns that weren'
     for byte in piece { found.push(search.add(byte) else continue) }
     for turn in found.first_items(accepted + 1) {
       for told in tellings {
-        if told < turn.arrival { decoder.begin_talker() }
+        if told < turn.arrival_in_turn { decoder.begin_talker() }
       }
 
       decoder.push(turn.packet, block => expected.push(block))
       for told in tellings {
-        if told >= turn.arrival { decoder.begin_talker() }
+        if told >= turn.arrival_in_turn { decoder.begin_talker() }
       }
 
       tellings.clear()

@@ -9,7 +9,7 @@ part proofs/search
 
 import ./packet { Packet, failed_packet, packet_bytes, unpack }
 import ./proofs/finding {
-  arrival_of, byte_from, earlier, found_in, level_in, newest_found, outcome_of, packet_from,
+  arrival_in_stream, byte_from, earlier, found_in, level_in, newest_found, outcome_of, packet_from,
   passes_in, passes_twice, quietest_twice, start_of, whole_turns,
 }
 import ./tracker { Levels, Passes, Place, Tracker, is_quietest, packet_bits }
@@ -19,10 +19,11 @@ type Recent = [u8; 2 * packet_bytes]
 
 // What to play for a turn, and how many of the turn's bytes it took for all of that packet to
 // arrive. A concealed turn takes all 12.
-pub data Turn { packet: Packet, arrival: Size } where 0 < arrival <= packet_bytes
+pub data Turn { packet: Packet, arrival_in_turn: Size } where 0 < arrival_in_turn <= packet_bytes
 
 pub spec fn Turn.is_newest_in(self, bytes: [u8]) -> Bool {
-  @packet == newest_found(bytes) and earlier(bytes).size + @arrival == arrival_of(bytes)
+  @packet == newest_found(bytes)
+    and earlier(bytes).size + @arrival_in_turn == arrival_in_stream(bytes)
 }
 
 pub type Search {
@@ -123,9 +124,10 @@ fn take_turn(
 
   // A user's release has to find this proof afresh, and is much quicker with the lemma.
   proof only_one_is_quietest(tracker.passed_before, levels, stream)
-  chosen = tracker.choose(levels) else return Turn { packet: failed_packet, arrival: packet_bytes }
+  chosen = tracker.choose(levels)
+    else return Turn { packet: failed_packet, arrival_in_turn: packet_bytes }
   proof candidate_is_right(recent, stream, chosen)
-  Turn { packet: candidate(recent, chosen), arrival: packet_bytes - chosen / 8 }
+  Turn { packet: candidate(recent, chosen), arrival_in_turn: packet_bytes - chosen / 8 }
 }
 
 fn candidate(recent: Recent, place: Place) -> Packet {

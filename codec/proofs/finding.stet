@@ -124,9 +124,9 @@ pub spec fn newest_found(bytes: [u8]) -> Packet {
   if outcome_of(bytes).played is some(p) { packet_from(bytes, start_of(bytes, p)) } else { [0; 12] }
 }
 
-// How many bytes had come when the last bit of the packet that's played did. A concealed turn has
-// no packet, and goes by its own end.
-pub spec fn arrival_of(bytes: [u8]) -> Int {
+// How many of the stream's bytes had come when the last bit of the packet that's played did. A
+// concealed turn has no packet, and goes by its own end.
+pub spec fn arrival_in_stream(bytes: [u8]) -> Int {
   opaque
 
   claim if bytes.size == 0 { result == 0 } else { 0 < result - earlier(bytes).size <= 12 }

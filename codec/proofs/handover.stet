@@ -2,10 +2,7 @@
 // `tellings` has how many bytes had come each time that the listener was told of a new talker.
 
 import ../decoder { Block, blocks_for }
-import ./finding { arrival_of, earlier, found_in, newest_found, outcome_of, start_of }
-
-// It's a type of its own because a stream has no limit on its size.
-pub spec data Tellings { all: List<Int> }
+import ./finding { arrival_in_stream, earlier, found_in, newest_found, outcome_of, start_of }
 
 pub spec fn was_told(tellings: [Int], from: Int, end: Int) -> Bool {
   any told in tellings { from <= told < end }
@@ -19,7 +16,7 @@ pub spec fn talker_start_in(bytes: [u8], tellings: [Int]) -> Int {
   decreases bytes.size
 
   if bytes.size == 0 { return 0 }
-  if was_told(tellings, arrival_of(earlier(bytes)), arrival_of(bytes)) {
+  if was_told(tellings, arrival_in_stream(earlier(bytes)), arrival_in_stream(bytes)) {
     earlier(bytes).size / 12
   } else {
     talker_start_in(earlier(bytes), tellings)
@@ -99,7 +96,7 @@ pub proof fn the_last_diver_gets_one_block_at_most(bytes: [u8], tellings: [Int],
     the_last_diver_gets_one_block_at_most(earlier(bytes), tellings, told)
   } else {
     // The newest block is that first one, so the telling came between its packet and the last.
-    prove arrival_of(earlier(bytes)) <= told < arrival_of(bytes)
+    prove arrival_in_stream(earlier(bytes)) <= told < arrival_in_stream(bytes)
   }
 }
 
