@@ -15,8 +15,8 @@ import ./codec/encoder
 import ./codec/frame
 import ./codec/listener
 import ./codec/packet
-import ./codec/proofs/finding
-import ./codec/proofs/handover
+import ./codec/proofs/models/handover
+import ./codec/proofs/models/packet_search
 import ./codec/tracker
 
 pub const sample_rate = frame.sample_rate
@@ -70,7 +70,7 @@ pub fn decode(bytes: [u8]) -> Decoded {
 
 // Returns the sound for a whole stream whose packets may start at any bit, as a Listener plays it.
 pub fn listen(bytes: [u8]) -> Decoded {
-  claim result.is_made_of(decoder.blocks_for(finding.found_in(bytes), 0))
+  claim result.is_made_of(decoder.blocks_for(packet_search.found_in(bytes), 0))
   claim result.samples.size == 640 * bytes.size.ceil_div(12)
 
   var receiver = Listener.new(), heard = Decoded { samples: [], concealed: [] }

@@ -4,8 +4,9 @@ import ./codec/decoder { blocks_for, blocks_to_the_end }
 import ./codec/encoder { packets_due, packets_for }
 import ./codec/frame { Frame, frame_samples }
 import ./codec/plain/synthesis as plain
-import ./codec/proofs/finding { found_in, outcome_of, whole_turns }
-import ./codec/proofs/handover { blocks_heard }
+import ./codec/proofs/models/handover { blocks_heard }
+import ./codec/proofs/models/packet_search { found_in, outcome_of, whole_turns }
+import ./codec/proofs/theorems/packet_search as search_theorems
 import ./codec/synthesis { Synthesizer }
 import ./divetalk { Block, Decoder, Encoder, Listener, Packet, Place }
 

@@ -2,7 +2,7 @@
 
 must not panic
 
-part proofs/analysis
+part proofs/lemmas/analysis
 
 import ./envelope
 import ./fixed { log2 }

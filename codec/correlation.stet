@@ -5,14 +5,14 @@
 
 must not panic
 
-part proofs/bounds, proofs/correlation
+part proofs/lemmas/bounds, proofs/lemmas/correlation
 
 import cpu/simd512
 import ./fixed { add_in_range, nearest, root }
 import ./frame { Window, window_samples }
 import ./plain/pitch as plain
-import ./proofs/angles
-import ./proofs/vectors { dot, item, pair }
+import ./proofs/lemmas/angles
+import ./proofs/lemmas/vectors { dot, item, pair }
 import ./rumble
 import ./waves { row_size }
 

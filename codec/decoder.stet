@@ -3,18 +3,18 @@
 
 must not panic
 
-part proofs/decoder, proofs/loudness, proofs/talkers
+part proofs/models/decoder, proofs/theorems/level_limit, proofs/theorems/new_talker
 
 import ./fixed { octave }
 import ./frame { Frame, frame_samples, packet_samples, silence }
 import ./limiter { Limiter }
 import ./packet { Packet, Payload, Segment, failed_packet, packet_bytes, unpack }
 import ./plain/quantiser as plain_quantiser
-import ./proofs/limit {
+import ./proofs/models/level_limit {
   as_played, confirmed_in, has_damage, level_of, limit_in, newest_as_played, passed_levels,
   sent_at_most,
 }
-import ./proofs/playing { State }
+import ./proofs/models/playing { State }
 import ./quantiser { key_frame, middle_frame }
 import ./synthesis { Synthesizer }
 

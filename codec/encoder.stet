@@ -2,7 +2,7 @@
 
 must not panic
 
-part proofs/encoder
+part proofs/models/encoder
 
 import cpu/simd512
 import ./analysis

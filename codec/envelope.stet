@@ -10,7 +10,7 @@
 
 must not panic
 
-part proofs/envelope
+part proofs/lemmas/envelope
 
 import math { pi, tau }
 import cpu/simd

@@ -7,11 +7,11 @@
 
 must not panic
 
-part proofs/fft
+part proofs/lemmas/fft
 
 import cpu/simd512
 import ./fixed { unit_bits }
-import ./proofs/textbook { Point, conjugate, item_of, minus, plus }
+import ./proofs/models/textbook { Point, conjugate, item_of, minus, plus }
 import ./waves { row_size }
 
 pub const points = 512

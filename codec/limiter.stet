@@ -6,7 +6,7 @@
 must not panic
 
 import ./packet { LevelCode, Payload, Segment }
-import ./proofs/limit { confirmed_in, has_damage, newest_as_played, passed_levels }
+import ./proofs/models/level_limit { confirmed_in, has_damage, newest_as_played, passed_levels }
 
 // How many steps a segment may be above the confirmed level.
 const headroom = 2

@@ -7,12 +7,14 @@
 
 must not panic
 
-part proofs/listener
+part proofs/lemmas/listener
 
 import ./decoder { Block, Decoder }
 import ./packet { packet_bytes }
-import ./proofs/finding { arrival_in_stream, earlier, found_in, outcome_of, whole_turns }
-import ./proofs/handover { blocks_heard, talker_start_in, was_told }
+import ./proofs/models/handover { blocks_heard, talker_start_in, was_told }
+import ./proofs/models/packet_search {
+  arrival_in_stream, earlier, found_in, outcome_of, whole_turns,
+}
 import ./search { Search, Turn }
 import ./tracker { Place }
 

@@ -5,14 +5,14 @@
 
 must not panic
 
-part proofs/oscillators
+part proofs/lemmas/oscillators
 
 import masks
 import cpu/simd512
 import ./fixed { Phase, unit_bits }
 import ./frame { frame_samples }
 import ./plain/oscillators as plain { Partial }
-import ./proofs/sinusoids { wrapped }
+import ./proofs/models/sinusoids { wrapped }
 import ./waves { Phases, Positions, Wave, crest, positions_of, row_size, short_sine }
 
 // An amplitude is in 256ths of a sample's unit, and goes up to twice full scale.

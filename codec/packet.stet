@@ -9,7 +9,7 @@
 
 must not panic
 
-part proofs/packet
+part proofs/lemmas/packet
 
 pub const packet_bytes = 12
 const segment_bytes = 5

@@ -2,7 +2,7 @@
 
 must not panic
 
-part proofs/pitch
+part proofs/lemmas/pitch
 
 import cpu/simd512
 import ./correlation {
@@ -11,8 +11,8 @@ import ./correlation {
 import ./fixed { log2, octave }
 import ./frame { Pitch, Window, highest_pitch, largest_glide }
 import ./plain/pitch as plain { Correlations, pitch_at, score_at }
-import ./proofs/angles
-import ./proofs/vectors
+import ./proofs/lemmas/angles
+import ./proofs/lemmas/vectors
 import ./rumble { lowest_within_reach }
 
 // A window that correlates less than this has no pitch. Speech gets the benefit of the doubt where

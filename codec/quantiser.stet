@@ -6,7 +6,7 @@
 
 must not panic
 
-part proofs/quantiser
+part proofs/lemmas/quantiser
 
 import ./frame { Frame, Level, Outline, Pitch, Shape, Voicing, highest_level, silence }
 import ./packet { BlendCode, LevelCode, PitchCode, Segment, ShapeCodes, shape_bits, shape_terms }

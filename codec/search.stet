@@ -5,10 +5,10 @@
 
 must not panic
 
-part proofs/search
+part proofs/lemmas/search
 
 import ./packet { Packet, failed_packet, packet_bytes, unpack }
-import ./proofs/finding {
+import ./proofs/models/packet_search {
   arrival_in_stream, byte_from, earlier, found_in, level_in, newest_found, outcome_of, packet_from,
   passes_in, passes_twice, quietest_twice, start_of, whole_turns,
 }

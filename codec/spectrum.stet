@@ -2,7 +2,7 @@
 
 must not panic
 
-part proofs/spectrum
+part proofs/lemmas/spectrum
 
 import math { tau }
 import cpu/simd512
@@ -10,7 +10,7 @@ import ./fft { Complex, Samples }
 import ./fixed { nearest, unit_bits }
 import ./frame { Window, window_samples }
 import ./plain/spectrum as plain { sum_below }
-import ./proofs/textbook
+import ./proofs/models/textbook
 import ./waves { row_size }
 
 // Bin k is at k / 512 of the sampling rate, so a frequency's bin is its top nine bits.

@@ -5,7 +5,7 @@
 
 must not panic
 
-part proofs/synthesis
+part proofs/lemmas/synthesis
 
 import cpu/simd
 import cpu/simd512
@@ -14,11 +14,11 @@ import ./fixed { Gain, LaneGain, Phase, attenuation, gain_bits, lane_attenuation
 import ./frame { Frame, Level, frame_samples, hertz, max_harmonics, silence }
 import ./oscillators { Amplitude, Group, Partials, end_phase }
 import ./plain/oscillators as plain_oscillators { Partial }
-import ./proofs/playing { State, Voice, adds, harmonics_of }
-import ./proofs/sounds {
+import ./proofs/lemmas/vectors
+import ./proofs/models/playing { State, Voice, adds, harmonics_of }
+import ./proofs/models/sounds {
   Kind, amplitude_of, count_of, gain_of, height_of, is_heard, phase_of, power_of,
 }
-import ./proofs/vectors
 import ./waves { row_size }
 
 // Each noise band is 50 Hz wide. In each frame, its sinusoid is anywhere in that band or the two

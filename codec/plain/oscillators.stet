@@ -4,7 +4,7 @@ must not panic
 
 import ../fixed { Phase, Unit, sine, unit_bits }
 import ../frame { frame_samples }
-import ../proofs/sinusoids { angle_at, sine_at, total_of, wrapped }
+import ../proofs/models/sinusoids { angle_at, sine_at, total_of, wrapped }
 
 // An amplitude is in 256ths of a sample's unit, and goes up to twice full scale.
 const amplitude_bits = 8

@@ -4,7 +4,7 @@ must not panic
 
 import ../fixed { log2, octave }
 import ../frame { Pitch, Window, highest_pitch, largest_glide, window_samples }
-import ../proofs/vectors { dot, floor_root }
+import ../proofs/lemmas/vectors { dot, floor_root }
 import ../rumble { lowest_within_reach }
 
 // These are the periods of 480 Hz and 60 Hz, with one more at each end to show a peak there.

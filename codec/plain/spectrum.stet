@@ -7,8 +7,8 @@ part proofs/spectrum
 import math { tau }
 import ../fixed { Unit, nearest, unit_bits }
 import ../frame { Window, window_samples }
-import ../proofs/textbook { Point }
-import ../proofs/vectors
+import ../proofs/models/textbook { Point }
+import ../proofs/lemmas/vectors
 
 const points = 512
 const half = points / 2

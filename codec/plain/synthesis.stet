@@ -14,11 +14,11 @@ import ../frame {
   silence,
 }
 import ./oscillators { Amplitude, Partial, end_phase }
-import ../proofs/playing { State, Voice, adds, harmonics_of }
-import ../proofs/sounds {
+import ../proofs/models/playing { State, Voice, adds, harmonics_of }
+import ../proofs/models/sounds {
   Kind, amplitude_of, count_of, gain_of, height_of, is_heard, phase_of, power_of,
 }
-import ../proofs/vectors
+import ../proofs/lemmas/vectors
 
 // Noise band n is the 50 Hz from 50 (n + 1) Hz up. In each frame, its sinusoid is anywhere in that
 // band or the two beside it, which leaves it at a random phase. If it kept to its own band, the

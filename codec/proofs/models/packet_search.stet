@@ -1,10 +1,8 @@
 // How a listener finds packets, as README.md gives it, for a whole stream at once. Each of these is
 // about the stream's newest turn, which may be short of its twelfth byte.
 
-part hearing
-
-import ../packet { Packet, unpack }
-import ./limit { level_of }
+import ../../packet { Packet, unpack }
+import ./level_limit { level_of }
 
 // Bits are numbered in the order that they arrive, and each byte's highest comes first.
 pub spec fn bit_at(bytes: [u8], n: Int) -> Int {

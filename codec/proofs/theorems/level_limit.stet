@@ -1,5 +1,5 @@
-// How loud the frames behind `blocks_for` can be, which is what the limit is for. As in
-// limit.stet, a stream is one talker's, and `after_damage` is about the talkers before.
+// How loud the frames behind `blocks_for` can be, which is what the limit is for. As in the limit's
+// model, a stream is one talker's, and `after_damage` is about the talkers before.
 
 part of decoder
 

@@ -1,4 +1,5 @@
-// Why the bytes and the tracker that a Search keeps are enough to follow finding.stet's rules.
+// Why the bytes and the tracker that a Search keeps are enough to follow the rules for finding
+// packets.
 
 part of search
 

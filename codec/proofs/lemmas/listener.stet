@@ -1,4 +1,4 @@
-// What a Listener keeps of the tellings, which is enough to follow handover.stet's rules.
+// What a Listener keeps of the tellings, which is enough to follow the rules for a hand-over.
 
 part of listener
 

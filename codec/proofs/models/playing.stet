@@ -1,8 +1,8 @@
 // What playing a frame does, which both synthesizers are proved to do.
 
-import ../fixed { Phase }
-import ../frame { Frame, frame_samples, max_harmonics, silence }
-import ../plain/oscillators { Partial, end_phase }
+import ../../fixed { Phase }
+import ../../frame { Frame, frame_samples, max_harmonics, silence }
+import ../../plain/oscillators { Partial, end_phase }
 import ./sinusoids { sample_for, share_of, total_of }
 import ./sounds { amplitude_of, band_width, noise_bands, phase_of }
 

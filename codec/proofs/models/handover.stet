@@ -1,8 +1,8 @@
 // Whose each of a listener's blocks is, as README.md gives it, for a whole stream at once.
 // `tellings` has how many bytes had come each time that the listener was told of a new talker.
 
-import ../decoder { Block, blocks_for }
-import ./finding { arrival_in_stream, earlier, found_in, newest_found, outcome_of, start_of }
+import ../../decoder { Block, blocks_for }
+import ./packet_search { arrival_in_stream, earlier, found_in, newest_found, outcome_of, start_of }
 
 pub spec fn was_told(tellings: [Int], from: Int, end: Int) -> Bool {
   any told in tellings { from <= told < end }

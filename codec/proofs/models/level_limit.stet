@@ -2,7 +2,7 @@
 // one talker's payloads, with none for each packet that was concealed. `after_damage` says that an
 // earlier talker had a packet concealed.
 
-import ../packet { Payload, Segment }
+import ../../packet { Payload, Segment }
 
 pub spec fn level_of(payload: Payload) -> Int { max(payload.first.level, payload.second.level) }
 

@@ -1,8 +1,8 @@
 // The sum of some partials, which both versions of the oscillators are proved to work out.
 
-import ../fixed { Phase }
-import ../frame { frame_samples }
-import ../plain/oscillators { Partial }
+import ../../fixed { Phase }
+import ../../frame { frame_samples }
+import ../../plain/oscillators { Partial }
 
 pub spec fn wrapped(angle: Int) -> Phase {
   if angle % (1 << 32) < 0 { u32(angle % (1 << 32) + (1 << 32)) } else { u32(angle % (1 << 32)) }

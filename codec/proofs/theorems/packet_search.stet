@@ -1,6 +1,11 @@
-// What finding.stet's rules are for: a listener mustn't play noise, and mustn't stay deaf.
+// What the rules for finding packets are for: a listener mustn't play noise, and mustn't stay deaf.
 
-part of finding
+import ../../packet { unpack }
+import ../models/level_limit { level_of }
+import ../models/packet_search {
+  byte_from, earlier, found_in, newest_found, outcome_of, packet_from, passes_in, passes_twice,
+  start_of,
+}
 
 spec fn is_heard(bytes: [u8]) -> Bool { unpack(newest_found(bytes)) is not none }
 

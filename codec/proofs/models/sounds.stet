@@ -3,10 +3,10 @@
 // A frame has harmonics, which count up from the fundamental, and bands of noise, which count down
 // from the highest.
 
-import ../fixed { attenuation, gain_bits, log2, octave }
-import ../frame { Frame, hertz }
-import ../plain/envelope
-import ./vectors
+import ../../fixed { attenuation, gain_bits, log2, octave }
+import ../../frame { Frame, hertz }
+import ../../plain/envelope
+import ../lemmas/vectors
 
 pub const band_width = 50 * hertz
 pub const noise_bands = 75

@@ -1,7 +1,7 @@
 // The textbook transform by decimation in time, which both FFTs are proved to work out.
 
-import ../fixed { Unit }
-import ./vectors { item }
+import ../../fixed { Unit }
+import ../lemmas/vectors { item }
 
 pub spec data Point { real: Int, imaginary: Int }
 
