@@ -11,7 +11,8 @@ part proofs/lemmas/fft
 
 import cpu/simd512
 import ./fixed { unit_bits }
-import ./proofs/models/textbook { Point, conjugate, item_of, minus, plus }
+import ./proofs/lemmas/joining { item_of }
+import ./proofs/models/textbook { Point, conjugate, minus, plus }
 import ./waves { row_size }
 
 pub const points = 512

@@ -12,6 +12,7 @@ import cpu/simd512
 import ./fixed { Phase, unit_bits }
 import ./frame { frame_samples }
 import ./plain/oscillators as plain { Partial }
+import ./proofs/lemmas/stepping
 import ./proofs/models/sinusoids { wrapped }
 import ./waves { Phases, Positions, Wave, crest, positions_of, row_size, short_sine }
 

@@ -10,6 +10,7 @@ import ./fft { Complex, Samples }
 import ./fixed { nearest, unit_bits }
 import ./frame { Window, window_samples }
 import ./plain/spectrum as plain { sum_below }
+import ./proofs/lemmas/joining
 import ./proofs/models/textbook
 import ./waves { row_size }
 

@@ -14,8 +14,10 @@ import ./fixed { Gain, LaneGain, Phase, attenuation, gain_bits, lane_attenuation
 import ./frame { Frame, Level, frame_samples, hertz, max_harmonics, silence }
 import ./oscillators { Amplitude, Group, Partials, end_phase }
 import ./plain/oscillators as plain_oscillators { Partial }
+import ./proofs/lemmas/adding { adds }
+import ./proofs/lemmas/scaling
 import ./proofs/lemmas/vectors
-import ./proofs/models/playing { State, Voice, adds, harmonics_of }
+import ./proofs/models/playing { State, Voice, harmonics_of }
 import ./proofs/models/sounds {
   Kind, amplitude_of, count_of, gain_of, height_of, is_heard, phase_of, power_of,
 }
@@ -79,7 +81,7 @@ pub simd fn Synthesizer.play(edit self, next: Frame, edit output: [i16]) {
   spec voiced = partials.all
   @add_noise(edit partials, sound, proof_only(state))
   partials.render(edit output)
-  proof playing.all_are_played(output, state, next, faded, voiced, partials.all)
+  proof adding.all_are_played(output, state, next, faded, voiced, partials.all)
   @last = sound
 }
 
@@ -134,7 +136,7 @@ inline fn add_harmonics(
 
     spec size = min(count - row_size * row, row_size)
     proof harmonics_are_alike(voice, from, to, ends, row, group, size)
-    proof playing.some_added(
+    proof adding.some_added(
       partials.all,
       earlier,
       harmonics_of(voice),
@@ -144,7 +146,7 @@ inline fn add_harmonics(
     partials.add(group, min(count - row_size * row, row_size))
   }
 
-  proof playing.the_rest_are_silent(partials.all, earlier, harmonics_of(voice), count)
+  proof adding.the_rest_are_silent(partials.all, earlier, harmonics_of(voice), count)
   end_phase(cycle, step, glide)
 }
 
@@ -165,7 +167,7 @@ inline fn Synthesizer.add_noise(
 
   count = max(@last.band_count, next.band_count)
   spec earlier = partials.all
-  spec noise = playing.backward(playing.noise_of(state, next.frame))
+  spec noise = adding.backward(playing.noise_of(state, next.frame))
   for row in 0..noise_rows {
     invariant adds(partials.all, earlier, noise, min(row_size * row, count))
     invariant every each in 0..noise_rows {
@@ -197,14 +199,14 @@ inline fn Synthesizer.add_noise(
     if count > row_size * row {
       spec size = min(count - row_size * row, row_size)
       proof bands_are_alike(state, @last, next, row, group, size)
-      proof playing.some_added(partials.all, earlier, noise, row_size * row, group.first(size))
+      proof adding.some_added(partials.all, earlier, noise, row_size * row, group.first(size))
       partials.add(group, min(count - row_size * row, row_size))
     }
   }
 
   proof the_last_bands_are_silent(state, @last, next, count)
-  proof playing.the_rest_are_silent(partials.all, earlier, noise, count)
-  proof playing.order_is_free(partials.all, earlier, playing.noise_of(state, next.frame))
+  proof adding.the_rest_are_silent(partials.all, earlier, noise, count)
+  proof adding.order_is_free(partials.all, earlier, playing.noise_of(state, next.frame))
   proof rows_are_lowest_first(@noise_phases, playing.noise_phases_after(state))
   proof draws_are_skipped(@random, 0)
   @random = @random *% bands[0].factors[0] +% bands[0].terms[0]

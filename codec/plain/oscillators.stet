@@ -4,6 +4,7 @@ must not panic
 
 import ../fixed { Phase, Unit, sine, unit_bits }
 import ../frame { frame_samples }
+import ../proofs/lemmas/stepping
 import ../proofs/models/sinusoids { angle_at, sine_at, total_of, wrapped }
 
 // An amplitude is in 256ths of a sample's unit, and goes up to twice full scale.
@@ -40,7 +41,7 @@ pub fn render(partials: [Partial], edit output: [i16]) {
         and step == wrapped(partial.step + n * partial.glide)
       invariant every done in 0..n { wave[done] == sine_at(partial, done) }
 
-      proof sinusoids.one_more_sample(partial.phase, partial.step, partial.glide, n)
+      proof stepping.one_more_sample(partial.phase, partial.step, partial.glide, n)
       wave[n] = sine(phase)
       phase = phase +% step
       step = step +% partial.glide
@@ -55,7 +56,7 @@ pub fn render(partials: [Partial], edit output: [i16]) {
     prove every n in 0..frame_samples {
       first[n] * (frame_samples - n) + last[n] * n == total_of(partials[.._at + 1], n)
     } by {
-      sinusoids.one_more_share(
+      stepping.one_more_share(
         partials[.._at + 1],
         first_before[n],
         last_before[n],

@@ -7,8 +7,9 @@ part proofs/spectrum
 import math { tau }
 import ../fixed { Unit, nearest, unit_bits }
 import ../frame { Window, window_samples }
-import ../proofs/models/textbook { Point }
+import ../proofs/lemmas/joining
 import ../proofs/lemmas/vectors
+import ../proofs/models/textbook { Point }
 
 const points = 512
 const half = points / 2

@@ -7,18 +7,20 @@ must not panic
 
 part proofs/synthesis
 
-import ./envelope { height_at, phase_at }
 import ../fixed { Gain, Phase, attenuation, gain_bits, log2, octave }
 import ../frame {
   Frame, Frequency, Fundamental, Level, frame_samples, harmonic_count, hertz, max_harmonics,
   silence,
 }
-import ./oscillators { Amplitude, Partial, end_phase }
-import ../proofs/models/playing { State, Voice, adds, harmonics_of }
+import ../proofs/lemmas/adding { adds }
+import ../proofs/lemmas/scaling
+import ../proofs/lemmas/vectors
+import ../proofs/models/playing { State, Voice, harmonics_of }
 import ../proofs/models/sounds {
   Kind, amplitude_of, count_of, gain_of, height_of, is_heard, phase_of, power_of,
 }
-import ../proofs/lemmas/vectors
+import ./envelope { height_at, phase_at }
+import ./oscillators { Amplitude, Partial, end_phase }
 
 // Noise band n is the 50 Hz from 50 (n + 1) Hz up. In each frame, its sinusoid is anywhere in that
 // band or the two beside it, which leaves it at a random phase. If it kept to its own band, the
@@ -66,7 +68,7 @@ pub fn Synthesizer.play(edit self, next: Frame, edit output: [i16]) {
   )
   spec voiced = partials.all()
 
-  proof playing.none_added(voiced, playing.noise_of(state, next))
+  proof adding.none_added(voiced, playing.noise_of(state, next))
   for band in 0..noise_bands {
     invariant @random == playing.drawn(state.random, band)
     invariant adds(partials.all(), voiced, playing.noise_of(state, next), band)
@@ -84,13 +86,13 @@ pub fn Synthesizer.play(edit self, next: Frame, edit output: [i16]) {
     (from, to) = (@last.noise[band], sound.noise[band])
     partial = Partial { from, to, phase: @noise_phases[band], step, glide: 0 }
     prove step == playing.noise_step(state, band)
-    proof playing.one_added(partials.all(), voiced, playing.noise_of(state, next), band, partial)
+    proof adding.one_added(partials.all(), voiced, playing.noise_of(state, next), band, partial)
     partials.add(partial)
     @noise_phases[band] = end_phase(@noise_phases[band], step, 0)
   }
 
   oscillators.render(partials.items[..partials.count], edit output)
-  proof playing.all_are_played(output, state, next, faded, voiced, partials.all())
+  proof adding.all_are_played(output, state, next, faded, voiced, partials.all())
   @last = sound
 }
 
@@ -128,7 +130,7 @@ fn Sound.of(described: Frame) -> Sound {
 
     invariant every i in 0..n { sound.phases[i] == phase_of(described, i) }
 
-    proof sounds.heard_below_the_limit(described, n)
+    proof scaling.heard_below_the_limit(described, n)
     frequency = (n + 1) * spacing
     if frequency > limit { break }
     heights[n] = height_at(described.shape, frequency) + log2(spacing) / 2
@@ -140,7 +142,7 @@ fn Sound.of(described: Frame) -> Sound {
       heights[i] == if i < max_harmonics + band { listed_height(described, i) } else { absent }
     }
 
-    proof sounds.heard_below_the_limit(described, noise_bands - 1 - band)
+    proof scaling.heard_below_the_limit(described, noise_bands - 1 - band)
     frequency = band_width * (band + 1) + band_width / 2
     if frequency <= limit { continue }
     heights[max_harmonics + band] = height_at(described.shape, frequency) + log2(band_width) / 2
@@ -201,7 +203,7 @@ fn amplitudes_at(
       amplitudes[done] == amplitude_of(described, kind_at(done), number_at(done))
     }
 
-    proof sounds.gain_scales(described, kind_at(i), number_at(i), gain, scale)
+    proof scaling.gain_scales(described, kind_at(i), number_at(i), gain, scale)
     amplitudes[i] = i32((gain * scale) >> gain_bits)
   }
 
@@ -221,7 +223,7 @@ fn Partials.add(edit self, partial: Partial) {
   require @count < most_partials
   claim @count <= old @count + 1
   claim @all()
-    == if playing.is_silent(partial) { (old self).all() } else { (old self).all() + [partial] }
+    == if adding.is_silent(partial) { (old self).all() } else { (old self).all() + [partial] }
 
   if partial.from == 0 and partial.to == 0 { return }
   @items[@count] = partial
@@ -249,7 +251,7 @@ fn Partials.add_harmonics(
   step = u32(first_step)
   glide = u32.wrap((frame.fundamental(to.frame.pitch) - first_step) / frame_samples)
   spec before = @all()
-  proof playing.none_added(before, harmonics_of(voice))
+  proof adding.none_added(before, harmonics_of(voice))
   prove step == playing.step_of(voice) and glide == playing.glide_of(voice)
   for n in 0..max_harmonics {
     invariant adds(@all(), before, harmonics_of(voice), n)
@@ -268,8 +270,8 @@ fn Partials.add_harmonics(
 
     prove partial
       == playing.joined(voice, n, from.harmonics[n], to.harmonics[n], from.phases[n], to.phases[n])
-    proof playing.harmonic_is_alike(voice, n, from.phases[n], to.phases[n])
-    proof playing.one_added(@all(), before, harmonics_of(voice), n, partial)
+    proof adding.harmonic_is_alike(voice, n, from.phases[n], to.phases[n])
+    proof adding.one_added(@all(), before, harmonics_of(voice), n, partial)
     @add(partial)
   }
 

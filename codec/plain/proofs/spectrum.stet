@@ -109,7 +109,7 @@ proof fn one_butterfly(
   prove from.point(u16(2 * i)) == expected(samples, u16(2 * i), stage)
   prove from.point(u16(2 * i + 1)) == expected(samples, u16(2 * i + 1), stage)
 
-  textbook.halves_join(samples, first_at(u16(2 * i), stage), 1 << stage, bin_at(u16(2 * i), stage))
+  joining.halves_join(samples, first_at(u16(2 * i), stage), 1 << stage, bin_at(u16(2 * i), stage))
 }
 
 proof fn one_stage(samples: [Int], from: Signal, to: Signal, stage: Int) {

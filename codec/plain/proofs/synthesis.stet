@@ -73,7 +73,7 @@ proof fn highest_is_top(heights: Heights, described: Frame, highest: Int) {
     prove heights[max_harmonics + noise_bands - 1 - n] <= heights[highest]
   }
 
-  sounds.top_is_least(described, heights[highest])
+  scaling.top_is_least(described, heights[highest])
 }
 
 proof fn one_more_gain(described: Frame, i: Int) {
@@ -92,8 +92,8 @@ proof fn power_gives_scale(described: Frame, power: Int) {
   claim (attenuation(16 * octave - (described.level + octave / 2)) << gain_bits) / power.isqrt()
     == sounds.scale_of(described)
 
-  sounds.the_rest_have_no_power(described, :harmonic, max_harmonics)
-  sounds.the_rest_have_no_power(described, :noise, noise_bands)
+  scaling.the_rest_have_no_power(described, :harmonic, max_harmonics)
+  scaling.the_rest_have_no_power(described, :noise, noise_bands)
   prove power == sounds.whole_power_of(described)
   prove vectors.floor_root(power) == power.isqrt() and power.isqrt() >= 1 << gain_bits
 }

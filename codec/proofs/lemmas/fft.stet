@@ -313,7 +313,7 @@ proof fn lane_joins<n>(
   count: Int,
   k: Int,
 ) {
-  require 0 <= lane < row_size, textbook.is_half(count), 0 < k < count < 256
+  require 0 <= lane < row_size, joining.is_half(count), 0 < k < count < 256
   require is_joined(even, odd, twiddle, side, sides, sum, mirrored),
     has_angle(twiddle, lane, k * (128 / count))
   require is_item(point_in(even, lane), signal, first, count, k, side, sides)
@@ -331,8 +331,8 @@ proof fn lane_joins<n>(
 
   factors_turn(point_in(odd, lane), twiddle, lane, k * (128 / count), side)
   factors_turn(point_in(odd, lane), twiddle, lane, k * (128 / count), 1)
-  textbook.items_join(signal, first, count, k, side)
-  textbook.items_join(signal, first, count, k, 1)
+  joining.items_join(signal, first, count, k, side)
+  joining.items_join(signal, first, count, k, 1)
 }
 
 proof fn factors_turn(point: Point, twiddle: Twiddle, lane: Int, angle: Int, side: Int) {
@@ -352,7 +352,7 @@ proof fn real_lane_joins<n>(
   count: Int,
 ) {
   require 0 <= lane < row_size,
-    textbook.is_half(count),
+    joining.is_half(count),
     count < 256,
     are_real_bins(even, odd, lowest, middle)
   require point_in(even, lane) == item_of(signal, first, count, 0, 0)
@@ -362,8 +362,8 @@ proof fn real_lane_joins<n>(
       and point_in(middle, lane) == item_of(signal, first, 2 * count, count, side)
   }
 
-  textbook.real_bins_join(signal, first, count, 0)
-  textbook.real_bins_join(signal, first, count, 1)
+  joining.real_bins_join(signal, first, count, 0)
+  joining.real_bins_join(signal, first, count, 1)
 }
 
 proof fn four_samples_join(samples: Samples, first: Int, lane: Int, side: Int) {
@@ -376,9 +376,9 @@ proof fn four_samples_join(samples: Samples, first: Int, lane: Int, side: Int) {
   claim item_of(flat(samples), at, 2, 0, side) == Point { real: a + c + b, imaginary: a + c - b }
   claim item_of(flat(samples), at, 2, 1, side) == Point { real: a - c, imaginary: -b }
 
-  textbook.two_samples_join(flat(samples), at, 0)
-  textbook.two_samples_join(flat(samples), at + 128, 0)
-  textbook.real_bins_join(flat(samples), at, 1, side)
+  joining.two_samples_join(flat(samples), at, 0)
+  joining.two_samples_join(flat(samples), at + 128, 0)
+  joining.real_bins_join(flat(samples), at, 1, side)
 }
 
 proof fn real_columns_join<n>(

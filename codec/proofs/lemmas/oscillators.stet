@@ -202,7 +202,7 @@ proof fn next_row_is_right(
       and next_strides[k] == wrapped(16 * Int(all.steps[at]) + (16 * n + 120) * all.glides[at])
   } by {
     earlier = row_size * row + k
-    sinusoids.one_more_row(all.phases[at], all.steps[at], all.glides[at], earlier)
+    stepping.one_more_row(all.phases[at], all.steps[at], all.glides[at], earlier)
   }
 }
 

@@ -37,9 +37,9 @@ proof fn power_is_plain(values: fft.Bins, signal: [Int], row: Int, lane: Int) {
     == textbook.power_of(signal, row_size * row + lane)
 
   prove fft.point_in(values[row], lane)
-    == textbook.item_of(signal, 0, bins, row_size * row + lane, 0)
+    == joining.item_of(signal, 0, bins, row_size * row + lane, 0)
 
-  textbook.two_bins_are_real(signal, 0, bins)
+  joining.two_bins_are_real(signal, 0, bins)
 }
 
 // The bin whose total is kept at a position.

@@ -219,8 +219,8 @@ proof fn power_gives_scale(described: Frame, voiced_rows: Int, used_rows: Int, p
     row_size * (used_rows - voiced_rows) >= count_of(described, :noise)
   claim scale_for(described.level, power) == sounds.scale_of(described)
 
-  sounds.the_rest_have_no_power(described, :harmonic, row_size * voiced_rows)
-  sounds.the_rest_have_no_power(described, :noise, row_size * (used_rows - voiced_rows))
+  scaling.the_rest_have_no_power(described, :harmonic, row_size * voiced_rows)
+  scaling.the_rest_have_no_power(described, :noise, row_size * (used_rows - voiced_rows))
   prove power == sounds.whole_power_of(described)
 }
 
@@ -301,13 +301,13 @@ proof fn harmonics_are_alike(
   }
 
   claim every k in 0..size {
-    playing.are_alike(group.first(size)[k], harmonics_of(voice)[row_size * row + k])
+    adding.are_alike(group.first(size)[k], harmonics_of(voice)[row_size * row + k])
   } by {
     prove are_amplitudes(from.harmonics[row], voice.from, :harmonic, row)
       and are_phases(from.phases[row], voice.from, row)
     prove are_amplitudes(to.harmonics[row], voice.to, :harmonic, row)
       and are_phases(to.phases[row], voice.to, row)
-    playing.harmonic_is_alike(voice, row_size * row + k, from.phases[row][k], to.phases[row][k])
+    adding.harmonic_is_alike(voice, row_size * row + k, from.phases[row][k], to.phases[row][k])
   }
 }
 
@@ -391,7 +391,7 @@ proof fn bands_are_alike(
   group: Group,
   size: Int,
 ) {
-  spec noise = playing.backward(playing.noise_of(state, next.frame))
+  spec noise = adding.backward(playing.noise_of(state, next.frame))
 
   require last.is_for(state.last), next.is_for(next.frame)
   require 0 <= row < noise_rows, 0 <= size <= row_size, row_size * row + size <= noise_bands
@@ -410,6 +410,6 @@ proof fn the_last_bands_are_silent(state: State, last: Sound, next: Sound, count
     next.is_for(next.frame),
     count == max(last.band_count, next.band_count)
   claim every n in count..noise_bands {
-    playing.is_silent(playing.backward(playing.noise_of(state, next.frame))[n])
+    adding.is_silent(adding.backward(playing.noise_of(state, next.frame))[n])
   }
 }

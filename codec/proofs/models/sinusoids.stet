@@ -45,34 +45,3 @@ pub spec fn is_sound_of(output: [i16], partials: [Partial]) -> Bool {
   output.size == frame_samples
     and every n in 0..frame_samples { output[n] == sample_for(total_of(partials, n)) }
 }
-
-pub proof fn one_more_sample(phase: Int, step: Int, glide: Int, n: Int) {
-  require n >= 0
-  claim angle_at(phase, step, glide, 0) == phase
-  claim angle_at(phase, step, glide, n + 1) == angle_at(phase, step, glide, n) + step + n * glide
-}
-
-pub proof fn one_more_row(phase: Int, step: Int, glide: Int, n: Int) {
-  require n >= 0
-  claim angle_at(phase, step, glide, n + 16)
-    == angle_at(phase, step, glide, n) + 16 * step + (16 * n + 120) * glide
-}
-
-// The plain version keeps two sums for each sample, at the first amplitudes and at the last.
-pub proof fn one_more_share(
-  partials: [Partial],
-  first: Int,
-  last: Int,
-  next_first: Int,
-  next_last: Int,
-  n: Int,
-) {
-  spec partial = partials[partials.size - 1]
-
-  require partials.size > 0,
-    first * (frame_samples - n) + last * n == total_of(partials[..partials.size - 1], n)
-  require next_first == first + partial.from * sine_at(partial, n),
-    next_last == last + partial.to * sine_at(partial, n)
-
-  claim next_first * (frame_samples - n) + next_last * n == total_of(partials, n)
-}

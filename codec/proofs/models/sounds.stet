@@ -31,17 +31,6 @@ pub spec fn frequency_of(sound: Frame, kind: Kind, n: Int) -> Int {
   }
 }
 
-pub proof fn heard_below_the_limit(sound: Frame, n: Int) {
-  spec limit = sound.voicing.limit_hz * hertz
-
-  require n >= 0
-
-  claim (n < count_of(sound, :harmonic)) == (frequency_of(sound, :harmonic, n) <= limit)
-  claim n >= noise_bands
-    or (n < count_of(sound, :noise)) == (frequency_of(sound, :noise, n) > limit)
-  claim frequency_of(sound, :harmonic, n) > 0
-}
-
 pub spec fn is_heard(sound: Frame, kind: Kind, n: Int) -> Bool { 0 <= n < count_of(sound, kind) }
 
 pub const lowest_height = -envelope.tallest
@@ -88,12 +77,6 @@ pub spec fn top_of(sound: Frame) -> Int {
   )
 }
 
-pub proof fn top_is_least(sound: Frame, limit: Int) {
-  require every n in 0..count_of(sound, :harmonic) { height_of(sound, :harmonic, n) <= limit }
-  require every n in 0..count_of(sound, :noise) { height_of(sound, :noise, n) <= limit }
-  claim lowest_height <= top_of(sound) <= limit
-}
-
 pub spec fn gain_of(sound: Frame, kind: Kind, n: Int) -> Int {
   opaque
 
@@ -116,14 +99,6 @@ pub spec fn power_of(sound: Frame, kind: Kind, count: Int) -> Int {
     + gain_of(sound, kind, count - 1) * gain_of(sound, kind, count - 1)
 }
 
-pub proof fn the_rest_have_no_power(sound: Frame, kind: Kind, count: Int) {
-  require count >= count_of(sound, kind)
-  claim power_of(sound, kind, count) == power_of(sound, kind, count_of(sound, kind))
-  decreases count
-
-  if count > count_of(sound, kind) { the_rest_have_no_power(sound, kind, count - 1) }
-}
-
 pub spec fn whole_power_of(sound: Frame) -> Int {
   power_of(sound, :harmonic, count_of(sound, :harmonic))
     + power_of(sound, :noise, count_of(sound, :noise))
@@ -143,14 +118,6 @@ pub spec fn amplitude_of(sound: Frame, kind: Kind, n: Int) -> Int {
 
   if sound.level == 0 or not is_heard(sound, kind, n) { return 0 }
   min(max((gain_of(sound, kind, n) * scale_of(sound)) >> gain_bits, 0), 1 << 24)
-}
-
-pub proof fn gain_scales(sound: Frame, kind: Kind, n: Int, gain: Int, scale: Int) {
-  require sound.level > 0,
-    gain == gain_of(sound, kind, n),
-    scale == scale_of(sound),
-    0 <= scale <= 1 << gain_bits
-  claim amplitude_of(sound, kind, n) == (gain * scale) >> gain_bits
 }
 
 pub spec fn phase_of(sound: Frame, n: Int) -> fixed.Phase {
