@@ -15,8 +15,8 @@ import ./codec/encoder
 import ./codec/frame
 import ./codec/listener
 import ./codec/packet
-import ./codec/proofs/models/handover
 import ./codec/proofs/models/packet_search
+import ./codec/proofs/theorems/handover
 import ./codec/tracker
 
 pub const sample_rate = frame.sample_rate

@@ -1,4 +1,5 @@
-// This file is only here for its proofs, and the package's users can't import it.
+// This file is only here for its proofs, and the package's users can't import it. It claims what
+// holds over a series of real calls, and imports the theorems so that they're proved along with it.
 
 import ./codec/decoder { blocks_for, blocks_to_the_end }
 import ./codec/encoder { packets_due, packets_for }
@@ -6,6 +7,7 @@ import ./codec/frame { Frame, frame_samples }
 import ./codec/plain/synthesis as plain
 import ./codec/proofs/models/handover { blocks_heard }
 import ./codec/proofs/models/packet_search { found_in, outcome_of, whole_turns }
+import ./codec/proofs/theorems/handover as handover_theorems { one_talker_is_decoded_whole }
 import ./codec/proofs/theorems/packet_search as search_theorems
 import ./codec/synthesis { Synthesizer }
 import ./divetalk { Block, Decoder, Encoder, Listener, Packet, Place }
@@ -133,7 +135,7 @@ pub fn listen_in_pieces(pieces: [List<u8>]) -> List<Block> {
     listener.push(piece, block => played.push(block))
   }
 
-  proof handover.one_talker_is_decoded_whole(bytes)
+  proof one_talker_is_decoded_whole(bytes)
   listener.finish(block => played.push(block))
   played
 }

@@ -3,7 +3,9 @@
 
 must not panic
 
-part proofs/models/decoder, proofs/theorems/level_limit, proofs/theorems/new_talker
+part proofs/models/decoder
+part proofs/theorems/level_limit, proofs/theorems/new_talker
+part proofs/lemmas/decoder, proofs/lemmas/level_limit
 
 import ./fixed { octave }
 import ./frame { Frame, frame_samples, packet_samples, silence }

@@ -2,7 +2,7 @@
 
 must not panic
 
-part proofs/models/encoder
+part proofs/models/encoder, proofs/lemmas/encoder
 
 import cpu/simd512
 import ./analysis

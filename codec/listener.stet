@@ -108,11 +108,7 @@ pub fn Listener.begin_talker(edit self) {
     and @blocks() == (old self).blocks()
   claim if (old self).is_in_step() { @is_in_step() }
 
-  proof handover.a_telling_changes_no_earlier_block(
-    whole_turns(@received()),
-    @tellings(),
-    @received().size,
-  )
+  proof a_telling_changes_no_earlier_block(whole_turns(@received()), @tellings(), @received().size)
   @was_told_at[@search.waiting] = true
   @told = proof_only(Tellings { all: @tellings() + [@received().size] })
 }

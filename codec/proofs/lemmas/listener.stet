@@ -64,3 +64,14 @@ proof fn marks_are_tellings(marks: [Bool], tellings: [Int], start: Int, from: In
     if start + from <= told < start + end { marks[from..end][told - start - from] }
   }
 }
+
+proof fn a_telling_changes_no_earlier_block(bytes: [u8], tellings: [Int], told: Int) {
+  require bytes.size % 12 == 0, told >= bytes.size
+  claim talker_start_in(bytes, tellings + [told]) == talker_start_in(bytes, tellings)
+  claim blocks_heard(bytes, tellings + [told]) == blocks_heard(bytes, tellings)
+  decreases bytes.size
+
+  if bytes.size > 0 {
+    a_telling_changes_no_earlier_block(earlier(bytes), tellings, told)
+  }
+}

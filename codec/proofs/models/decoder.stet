@@ -90,35 +90,3 @@ spec fn block_of(state: State, payload: Payload?) -> Block {
 
   Block { samples, is_concealed: payload is none }
 }
-
-// A field's Int has 64 bits, which wouldn't do for a stream of any length. A spec type's has no
-// limit.
-spec data Count { value: Int }
-
-// Says that the limiter has had the payloads from `start` on, and knows of any damage before them.
-spec fn has_talker(limiter: Limiter, payloads: [Payload?], start: Int) -> Bool {
-  0 <= start <= payloads.size
-    and limiter.stream == payloads[start..]
-    and limiter.after_damage == has_damage(payloads[..start])
-}
-
-spec fn Player.state(self) -> State { @synthesizer.state() }
-
-proof fn part_of_a_packet_adds_nothing(bytes: [u8], byte: u8) {
-  require bytes.size % packet_bytes < packet_bytes - 1
-  claim payloads_in(bytes + [byte]) == payloads_in(bytes)
-}
-
-proof fn one_more_payload(bytes: [u8], arrived: Packet) {
-  claim payloads_in(whole_packets(bytes) + arrived[..]) == payloads_in(bytes) + [unpack(arrived)]
-}
-
-proof fn one_more_block(stream: [Payload?], after_damage: Bool, arrived: Payload?) {
-  spec played = as_played(stream, after_damage)
-  spec longer = as_played(stream + [arrived], after_damage)
-  spec newest = newest_as_played(stream + [arrived], after_damage)
-  spec state = state_after(played)
-
-  claim blocks_of(longer) == blocks_of(played) + [block_of(state, newest)]
-  claim state_after(longer) == state_at(state, frames_for(state.last, newest), 4)
-}

@@ -143,3 +143,13 @@ pub spec fn found_in(bytes: [u8]) -> [u8] {
 
   if bytes.size == 0 { [] } else { found_in(earlier(bytes)) + newest_found(bytes)[..] }
 }
+
+pub spec fn is_heard(bytes: [u8]) -> Bool { unpack(newest_found(bytes)) is not none }
+
+// Says that the stream has this many turns, and nothing was heard at the last so many.
+pub spec fn ends_concealed(bytes: [u8], turns: Int) -> Bool {
+  decreases turns
+
+  turns <= 0
+    or (bytes.size > 0 and not is_heard(bytes) and ends_concealed(earlier(bytes), turns - 1))
+}

@@ -66,39 +66,6 @@ spec fn others_are_within(stream: [Payload?], wrong: Int, loudest: Int) -> Bool 
   }
 }
 
-// The same for a stream of any length, even one that stops short of the wrong packet.
-proof fn stays_quiet(stream: [Payload?], after_damage: Bool, wrong: Size, loudest: Size) {
-  spec most = level_for(max(loudest + 2, 16))
-
-  require others_are_within(stream, wrong, loudest)
-  require stream.size <= wrong or after_damage or has_damage(stream[..wrong])
-
-  claim frame_after(stream, after_damage).level <= most
-  claim if stream.size > 0 {
-    every next in newest_frames(stream, after_damage) { next.level <= most }
-  }
-
-  if stream.size > 0 {
-    stays_quiet(stream[..stream.size - 1], after_damage, wrong, loudest)
-    one_packet_confirms_nothing(stream, wrong, loudest)
-  }
-}
-
-proof fn one_packet_confirms_nothing(stream: [Payload?], wrong: Size, loudest: Size) {
-  spec levels = passed_levels(stream)
-
-  require others_are_within(stream, wrong, loudest)
-
-  claim confirmed_in(levels) <= loudest
-  claim if stream.size <= wrong {
-    every level in levels { level <= loudest }
-  }
-
-  if stream.size > 0 {
-    one_packet_confirms_nothing(stream[..stream.size - 1], wrong, loudest)
-  }
-}
-
 // The opposite harm is a shout that's never heard. A packet is played as it was sent if the last
 // one that passed was nearly as loud, however many were lost in between.
 pub proof fn a_shout_comes_through(stream: [Payload?], after_damage: Bool, earlier: Size) {
@@ -111,14 +78,4 @@ pub proof fn a_shout_comes_through(stream: [Payload?], after_damage: Bool, earli
   claim as_played(stream, after_damage)[stream.size - 1] == stream[stream.size - 1]
 
   losses_keep_the_last_level(stream[..stream.size - 1], earlier)
-}
-
-proof fn losses_keep_the_last_level(stream: [Payload?], earlier: Size) {
-  require earlier < stream.size, every n in earlier + 1..stream.size { stream[n] is none }
-
-  claim if stream[earlier] is some(start) { passed_levels(stream).last() == level_of(start) }
-
-  if earlier < stream.size - 1 {
-    losses_keep_the_last_level(stream[..stream.size - 1], earlier)
-  }
 }

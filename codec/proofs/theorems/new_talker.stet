@@ -37,20 +37,3 @@ pub proof fn a_new_talker_loses_no_block(bytes: [u8], start: Size) {
   claim told.size == untold.size
   claim every n in 0..told.size { told[n].is_concealed == untold[n].is_concealed }
 }
-
-// A later packet changes none of a talker's blocks.
-pub proof fn a_packet_adds_one_block(bytes: [u8], arrived: Packet, start: Int) {
-  require bytes.size % packet_bytes == 0, 0 <= start <= bytes.size / packet_bytes
-
-  spec longer = blocks_for(bytes + arrived[..], start)
-
-  claim longer[..longer.size - 1] == blocks_for(bytes, start)
-
-  one_more_payload(bytes, arrived)
-}
-
-proof fn payloads_join(earlier: [u8], bytes: [u8]) {
-  require earlier.size % packet_bytes == 0
-  claim payloads_in(earlier + bytes) == payloads_in(earlier) + payloads_in(bytes)
-  claim has_damage(payloads_in(earlier)) == has_failed_packet(earlier)
-}

@@ -1,13 +1,14 @@
 // What the rules for finding packets are for: a listener mustn't play noise, and mustn't stay deaf.
 
 import ../../packet { unpack }
+import ../lemmas/packet_search as lemmas {
+  a_lost_link_stays_lost, concealed_turns_are_counted, later_bytes_change_nothing,
+}
 import ../models/level_limit { level_of }
 import ../models/packet_search {
-  byte_from, earlier, found_in, newest_found, outcome_of, packet_from, passes_in, passes_twice,
-  start_of,
+  byte_from, earlier, ends_concealed, found_in, is_heard, newest_found, outcome_of, packet_from,
+  passes_in, passes_twice, start_of,
 }
-
-spec fn is_heard(bytes: [u8]) -> Bool { unpack(newest_found(bytes)) is not none }
 
 // Whatever is heard is 96 bits that really arrived, one after another, and ended in that turn.
 pub proof fn only_what_arrived_is_heard(bytes: [u8]) {
@@ -41,14 +42,6 @@ pub proof fn one_damaged_packet_moves_nothing(bytes: [u8], p: Int) {
   claim outcome_of(bytes).place == p and outcome_of(bytes).played == p
 }
 
-// Says that the stream has this many turns, and nothing was heard at the last so many.
-spec fn ends_concealed(bytes: [u8], turns: Int) -> Bool {
-  decreases turns
-
-  turns <= 0
-    or (bytes.size > 0 and not is_heard(bytes) and ends_concealed(earlier(bytes), turns - 1))
-}
-
 // After two seconds of concealed blocks, one pass isn't enough at the old place either.
 pub proof fn a_dead_link_plays_no_lone_pass(bytes: [u8]) {
   require ends_concealed(earlier(bytes), 25), every p in 0..96 { not passes_twice(bytes, p) }
@@ -56,21 +49,6 @@ pub proof fn a_dead_link_plays_no_lone_pass(bytes: [u8]) {
 
   concealed_turns_are_counted(earlier(bytes), 25)
   a_lost_link_stays_lost(earlier(bytes))
-}
-
-proof fn concealed_turns_are_counted(bytes: [u8], turns: Size) {
-  require ends_concealed(bytes, turns)
-  claim outcome_of(bytes).concealed >= turns
-  decreases turns
-
-  if turns > 0 { concealed_turns_are_counted(earlier(bytes), turns - 1) }
-}
-
-proof fn a_lost_link_stays_lost(bytes: [u8]) {
-  claim (outcome_of(bytes).place is none) == (outcome_of(bytes).concealed >= 25)
-  decreases bytes.size
-
-  if bytes.size > 0 { a_lost_link_stays_lost(earlier(bytes)) }
 }
 
 // The opposite harm. Whatever came before, if two packets running arrive intact, the second is
@@ -108,11 +86,6 @@ pub proof fn a_move_is_no_louder_than_what_was_sent(bytes: [u8], second: Int) {
   later_bytes_change_nothing(bytes, earlier(bytes).size, second - 96)
   if unpack(packet_from(bytes, second)) is none { return }
   prove passes_twice(bytes, start_of(bytes, 0) - second)
-}
-
-proof fn later_bytes_change_nothing(bytes: [u8], size: Int, start: Int) {
-  require size <= bytes.size, 0 <= start <= 8 * size - 96
-  claim packet_from(bytes[..size], start) == packet_from(bytes, start)
 }
 
 // An undamaged stream that starts on a packet is found whole, and so sounds as a Decoder plays it.
