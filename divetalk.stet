@@ -101,8 +101,8 @@ spec fn concealed_in(blocks: [Block]) -> [Int] {
 }
 
 fn Decoded.add(edit self, block: Block) {
-  claim every earlier: List<Block> {
-    if (old self).is_made_of(earlier) { @is_made_of(earlier + [block]) }
+  claim every blocks: List<Block> {
+    if (old self).is_made_of(blocks) { @is_made_of(blocks + [block]) }
   }
 
   if block.is_concealed { @concealed.push(@samples.size / packet_samples) }

@@ -83,9 +83,9 @@ pub fn decode_in_pieces(pieces: [List<u8>]) -> List<Block> {
 // Whatever a decoder has been through, and however the next bytes are divided, a new talker's
 // blocks start with the packet that's waiting. `is_last` says that the stream ends with them.
 pub fn decode_a_talker(edit receiver: Decoder, pieces: [List<u8>], is_last: Bool) -> List<Block> {
-  spec earlier = old receiver.received
-  spec bytes = earlier + pieces.flat_map(piece => piece)
-  spec start = earlier.size / 12
+  spec past_bytes = old receiver.received
+  spec bytes = past_bytes + pieces.flat_map(piece => piece)
+  spec start = past_bytes.size / 12
 
   claim result == if is_last { blocks_to_the_end(bytes, start) } else { blocks_for(bytes, start) }
   claim is_last or receiver.received == bytes
@@ -93,7 +93,7 @@ pub fn decode_a_talker(edit receiver: Decoder, pieces: [List<u8>], is_last: Bool
   receiver.begin_talker()
   var played = List<Block>()
   for at, piece in pieces {
-    invariant receiver.received == earlier + pieces[..at].flat_map(each => each)
+    invariant receiver.received == past_bytes + pieces[..at].flat_map(each => each)
     invariant receiver.talker_start() == start and played == receiver.blocks()
 
     receiver.push(piece, block => played.push(block))
@@ -147,10 +147,10 @@ pub fn listen_to_a_talker(
   pieces: [List<u8>],
   is_last: Bool,
 ) -> List<Block> {
-  spec earlier = (old listener).received()
-  spec bytes = earlier + pieces.flat_map(piece => piece)
+  spec past_bytes = (old listener).received()
+  spec bytes = past_bytes + pieces.flat_map(piece => piece)
   spec turns = if is_last { bytes } else { whole_turns(bytes) }
-  spec tellings = (old listener).tellings() + [earlier.size]
+  spec tellings = (old listener).tellings() + [past_bytes.size]
 
   proved require listener.is_in_step()
   claim (old listener).blocks() + result == blocks_heard(turns, tellings)
@@ -161,7 +161,7 @@ pub fn listen_to_a_talker(
   listener.begin_talker()
   var played = List<Block>()
   for at, piece in pieces {
-    invariant listener.received() == earlier + pieces[..at].flat_map(each => each)
+    invariant listener.received() == past_bytes + pieces[..at].flat_map(each => each)
     invariant listener.is_in_step() and before + played == listener.blocks()
 
     listener.push(piece, block => played.push(block))

@@ -13,7 +13,7 @@ import ./decoder { Block, Decoder }
 import ./packet { packet_bytes }
 import ./proofs/models/handover { blocks_heard, talker_start_in, was_told }
 import ./proofs/models/packet_search {
-  arrival_in_stream, earlier, found_in, outcome_of, whole_turns,
+  arrival_in_stream, found_in, outcome_of, past_turns, whole_turns,
 }
 import ./search { Search, Turn }
 import ./tracker { Place }
@@ -149,7 +149,7 @@ fn Listener.last_block(edit self) -> Block? {
 // Decodes the stream's newest turn, and passes its tellings on. One comes before the block if some
 // of the packet had yet to arrive, and otherwise after it.
 fn Listener.block_for(edit self, turn: Turn, stream: ProofOnly<List<u8>>) -> Block {
-  spec before = earlier(stream)
+  spec before = past_turns(stream)
   spec was_in_step =
     (old self).has_decoded(before) and (old self).has_marked_tellings_from(before.size)
 

@@ -9,8 +9,8 @@ part proofs/lemmas/search
 
 import ./packet { Packet, failed_packet, packet_bytes, unpack }
 import ./proofs/models/packet_search {
-  arrival_in_stream, byte_from, earlier, found_in, level_in, newest_found, outcome_of, packet_from,
-  passes_in, passes_twice, quietest_twice, start_of, whole_turns,
+  arrival_in_stream, byte_from, found_in, level_in, newest_found, outcome_of, packet_from,
+  passes_in, passes_twice, past_turns, quietest_twice, start_of, whole_turns,
 }
 import ./tracker { Levels, Passes, Place, Tracker, is_quietest, packet_bits }
 
@@ -23,7 +23,7 @@ pub data Turn { packet: Packet, arrival_in_turn: Size } where 0 < arrival_in_tur
 
 pub spec fn Turn.is_newest_in(self, bytes: [u8]) -> Bool {
   @packet == newest_found(bytes)
-    and earlier(bytes).size + @arrival_in_turn == arrival_in_stream(bytes)
+    and past_turns(bytes).size + @arrival_in_turn == arrival_in_stream(bytes)
 }
 
 pub type Search {
@@ -99,9 +99,10 @@ fn take_turn(
   stream: ProofOnly<List<u8>>,
 ) -> Turn {
   require 0 < arrived <= packet_bytes
-  proved require arrived == stream.size - earlier(stream).size
+  proved require arrived == stream.size - past_turns(stream).size
   proved require is_first_turn == (stream.size <= packet_bytes)
-  proved require holds(recent, stream, earlier(stream).size) and is_after(tracker, earlier(stream))
+  proved require holds(recent, stream, past_turns(stream).size)
+    and is_after(tracker, past_turns(stream))
 
   claim result.is_newest_in(stream) and is_after(tracker, stream)
 

@@ -45,8 +45,8 @@ pub proof fn a_packet_adds_one_block(bytes: [u8], arrived: Packet, start: Int) {
   one_more_payload(bytes, arrived)
 }
 
-proof fn payloads_join(earlier: [u8], bytes: [u8]) {
-  require earlier.size % packet_bytes == 0
-  claim payloads_in(earlier + bytes) == payloads_in(earlier) + payloads_in(bytes)
-  claim has_damage(payloads_in(earlier)) == has_failed_packet(earlier)
+proof fn payloads_join(past_bytes: [u8], bytes: [u8]) {
+  require past_bytes.size % packet_bytes == 0
+  claim payloads_in(past_bytes + bytes) == payloads_in(past_bytes) + payloads_in(bytes)
+  claim has_damage(payloads_in(past_bytes)) == has_failed_packet(past_bytes)
 }

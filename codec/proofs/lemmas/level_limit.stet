@@ -36,12 +36,12 @@ proof fn one_packet_confirms_nothing(stream: [Payload?], wrong: Size, loudest: S
   }
 }
 
-proof fn losses_keep_the_last_level(stream: [Payload?], earlier: Size) {
-  require earlier < stream.size, every n in earlier + 1..stream.size { stream[n] is none }
+proof fn losses_keep_the_last_level(stream: [Payload?], last_passed: Size) {
+  require last_passed < stream.size, every n in last_passed + 1..stream.size { stream[n] is none }
 
-  claim if stream[earlier] is some(start) { passed_levels(stream).last() == level_of(start) }
+  claim if stream[last_passed] is some(start) { passed_levels(stream).last() == level_of(start) }
 
-  if earlier < stream.size - 1 {
-    losses_keep_the_last_level(stream[..stream.size - 1], earlier)
+  if last_passed < stream.size - 1 {
+    losses_keep_the_last_level(stream[..stream.size - 1], last_passed)
   }
 }

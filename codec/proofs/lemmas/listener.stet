@@ -31,7 +31,7 @@ spec fn Listener.has_marked_tellings_from(self, start: Int) -> Bool {
 // The marks before a packet's arrival say whose its block is, and the rest say who talks next.
 proof fn marks_place_the_talkers(listener: Listener, turn: Turn, stream: [u8]) {
   spec (marks, tellings) = (listener.was_told_at, listener.tellings())
-  spec (before, arrival) = (earlier(stream), turn.arrival_in_turn)
+  spec (before, arrival) = (past_turns(stream), turn.arrival_in_turn)
 
   require stream.size > 0, turn.is_newest_in(stream), listener.has_marked_tellings_from(before.size)
 
@@ -72,6 +72,6 @@ proof fn a_telling_changes_no_earlier_block(bytes: [u8], tellings: [Int], told: 
   decreases bytes.size
 
   if bytes.size > 0 {
-    a_telling_changes_no_earlier_block(earlier(bytes), tellings, told)
+    a_telling_changes_no_earlier_block(past_turns(bytes), tellings, told)
   }
 }

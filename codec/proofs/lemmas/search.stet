@@ -21,7 +21,7 @@ spec fn is_after(tracker: Tracker, bytes: [u8]) -> Bool {
 }
 
 proof fn only_one_is_quietest(before: Passes, now: Levels, bytes: [u8]) {
-  require every p in 0..96 { before[p] == passes_in(earlier(bytes), p) }
+  require every p in 0..96 { before[p] == passes_in(past_turns(bytes), p) }
   require every p in 0..96 { now[p] == level_in(bytes, p) }
 
   claim every chosen: Place? {
@@ -37,7 +37,7 @@ proof fn byte_across_is_eight_bits(bytes: [u8], last: Int, count: Size, first: u
 proof fn candidate_is_right(recent: Recent, bytes: [u8], place: Place) {
   spec start = start_of(bytes, place)
 
-  require holds(recent, bytes, earlier(bytes).size)
+  require holds(recent, bytes, past_turns(bytes).size)
 
   claim if 0 <= start <= 8 * bytes.size - 96 {
     candidate(recent, place) == packet_from(bytes, start)
@@ -49,7 +49,7 @@ proof fn candidate_is_right(recent: Recent, bytes: [u8], place: Place) {
   } by {
     byte_across_is_eight_bits(
       bytes,
-      earlier(bytes).size + at - place / 8,
+      past_turns(bytes).size + at - place / 8,
       place % 8,
       recent[11 + at - place / 8],
     )

@@ -34,8 +34,8 @@ spec fn blocks_of(payloads: [Payload?]) -> [Block] {
   claim every n in 0..result.size { result[n].is_concealed == (payloads[n] is none) }
 
   if payloads.size == 0 { return [] }
-  earlier = payloads[..payloads.size - 1]
-  blocks_of(earlier) + [block_of(state_after(earlier), payloads[payloads.size - 1])]
+  past_payloads = payloads[..payloads.size - 1]
+  blocks_of(past_payloads) + [block_of(state_after(past_payloads), payloads[payloads.size - 1])]
 }
 
 spec fn frames_for(last: Frame, payload: Payload?) -> [Frame; 4] {

@@ -11,8 +11,8 @@ pub spec fn passed_levels(stream: [Payload?]) -> [Int] {
   claim every level in result { 0 <= level <= 31 }
 
   newest = stream.last() else return []
-  earlier = passed_levels(stream[..stream.size - 1])
-  if newest is some(payload) { earlier + [level_of(payload)] } else { earlier }
+  levels = passed_levels(stream[..stream.size - 1])
+  if newest is some(payload) { levels + [level_of(payload)] } else { levels }
 }
 
 // The highest level that two neighbors both reach.

@@ -42,7 +42,7 @@ pub spec fn packet_from(bytes: [u8], start: Int) -> Packet {
 }
 
 // The stream as it was when the turn before the newest was taken.
-pub spec fn earlier(bytes: [u8]) -> [u8] { bytes[..12 * max(bytes.size.ceil_div(12) - 1, 0)] }
+pub spec fn past_turns(bytes: [u8]) -> [u8] { bytes[..12 * max(bytes.size.ceil_div(12) - 1, 0)] }
 
 // The stream without any bytes that are waiting for a turn.
 pub spec fn whole_turns(bytes: [u8]) -> [u8] { bytes[..bytes.size - bytes.size % 12] }
@@ -63,7 +63,7 @@ pub spec fn passes_in(bytes: [u8], p: Int) -> Bool {
 }
 
 pub spec fn passes_twice(bytes: [u8], p: Int) -> Bool {
-  passes_in(bytes, p) and passes_in(earlier(bytes), p)
+  passes_in(bytes, p) and passes_in(past_turns(bytes), p)
 }
 
 // Candidate p's level as it arrived, if it passes.
@@ -106,7 +106,7 @@ pub spec fn outcome_of(bytes: [u8]) -> Outcome {
   decreases bytes.size
 
   if bytes.size == 0 { return Outcome { played: none, place: 0, concealed: 0 } }
-  last = outcome_of(earlier(bytes))
+  last = outcome_of(past_turns(bytes))
   moved_to = if last.played is none { quietest_twice(bytes, 96) } else { none }
   played = if last.place is some(p) and passes_in(bytes, p) { p } else { moved_to }
   if played is not none { return Outcome { played, place: played, concealed: 0 } }
@@ -127,7 +127,7 @@ pub spec fn newest_found(bytes: [u8]) -> Packet {
 pub spec fn arrival_in_stream(bytes: [u8]) -> Int {
   opaque
 
-  claim if bytes.size == 0 { result == 0 } else { 0 < result - earlier(bytes).size <= 12 }
+  claim if bytes.size == 0 { result == 0 } else { 0 < result - past_turns(bytes).size <= 12 }
 
   if outcome_of(bytes).played is some(p) {
     (start_of(bytes, p) + 96).ceil_div(8)
@@ -141,7 +141,7 @@ pub spec fn found_in(bytes: [u8]) -> [u8] {
   claim result.size == 12 * bytes.size.ceil_div(12)
   decreases bytes.size
 
-  if bytes.size == 0 { [] } else { found_in(earlier(bytes)) + newest_found(bytes)[..] }
+  if bytes.size == 0 { [] } else { found_in(past_turns(bytes)) + newest_found(bytes)[..] }
 }
 
 pub spec fn is_heard(bytes: [u8]) -> Bool { unpack(newest_found(bytes)) is not none }
@@ -151,5 +151,5 @@ pub spec fn ends_concealed(bytes: [u8], turns: Int) -> Bool {
   decreases turns
 
   turns <= 0
-    or (bytes.size > 0 and not is_heard(bytes) and ends_concealed(earlier(bytes), turns - 1))
+    or (bytes.size > 0 and not is_heard(bytes) and ends_concealed(past_turns(bytes), turns - 1))
 }

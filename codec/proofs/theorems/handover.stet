@@ -4,7 +4,7 @@
 import ../../decoder { blocks_for }
 import ../models/handover { blocks_heard, talker_start_in }
 import ../models/packet_search {
-  arrival_in_stream, earlier, found_in, newest_found, outcome_of, start_of,
+  arrival_in_stream, found_in, newest_found, outcome_of, past_turns, start_of,
 }
 
 // The newest talker's blocks are all a decoder's that began a talker at the first of them.
@@ -16,8 +16,8 @@ pub proof fn a_talker_is_decoded_alone(bytes: [u8], tellings: [Int]) {
   decreases bytes.size
 
   if bytes.size == 0 { return }
-  a_talker_is_decoded_alone(earlier(bytes), tellings)
-  decoder.a_packet_adds_one_block(found_in(earlier(bytes)), newest_found(bytes), start)
+  a_talker_is_decoded_alone(past_turns(bytes), tellings)
+  decoder.a_packet_adds_one_block(found_in(past_turns(bytes)), newest_found(bytes), start)
 }
 
 pub proof fn one_talker_is_decoded_whole(bytes: [u8]) {
@@ -53,11 +53,11 @@ pub proof fn the_last_diver_gets_one_block_at_most(bytes: [u8], tellings: [Int],
 
   decreases bytes.size
 
-  if first < earlier(bytes).size / 12 {
-    the_last_diver_gets_one_block_at_most(earlier(bytes), tellings, told)
+  if first < past_turns(bytes).size / 12 {
+    the_last_diver_gets_one_block_at_most(past_turns(bytes), tellings, told)
   } else {
     // The newest block is that first one, so the telling came between its packet and the last.
-    prove arrival_in_stream(earlier(bytes)) <= told < arrival_in_stream(bytes)
+    prove arrival_in_stream(past_turns(bytes)) <= told < arrival_in_stream(bytes)
   }
 }
 
@@ -71,5 +71,5 @@ pub proof fn tellings_lose_no_block(bytes: [u8], tellings: [Int]) {
 
   decreases bytes.size
 
-  if bytes.size > 0 { tellings_lose_no_block(earlier(bytes), tellings) }
+  if bytes.size > 0 { tellings_lose_no_block(past_turns(bytes), tellings) }
 }

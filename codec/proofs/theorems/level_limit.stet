@@ -68,14 +68,14 @@ spec fn others_are_within(stream: [Payload?], wrong: Int, loudest: Int) -> Bool 
 
 // The opposite harm is a shout that's never heard. A packet is played as it was sent if the last
 // one that passed was nearly as loud, however many were lost in between.
-pub proof fn a_shout_comes_through(stream: [Payload?], after_damage: Bool, earlier: Size) {
-  require earlier < stream.size - 1
-  require every n in earlier + 1..stream.size - 1 { stream[n] is none }
-  require stream[earlier] is some(start)
+pub proof fn a_shout_comes_through(stream: [Payload?], after_damage: Bool, last_passed: Size) {
+  require last_passed < stream.size - 1
+  require every n in last_passed + 1..stream.size - 1 { stream[n] is none }
+  require stream[last_passed] is some(start)
     and stream[stream.size - 1] is some(newest)
     and level_of(newest) <= level_of(start) + 2
 
   claim as_played(stream, after_damage)[stream.size - 1] == stream[stream.size - 1]
 
-  losses_keep_the_last_level(stream[..stream.size - 1], earlier)
+  losses_keep_the_last_level(stream[..stream.size - 1], last_passed)
 }

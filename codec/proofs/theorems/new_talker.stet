@@ -7,11 +7,11 @@ spec fn has_failed_packet(bytes: [u8]) -> Bool {
 }
 
 // If no packet was concealed before, a new talker's blocks are exactly a new decoder's.
-pub proof fn a_new_talker_starts_afresh(earlier: [u8], bytes: [u8]) {
-  require earlier.size % packet_bytes == 0, not has_failed_packet(earlier)
-  claim blocks_for(earlier + bytes, earlier.size / packet_bytes) == blocks_for(bytes, 0)
+pub proof fn a_new_talker_starts_afresh(past_bytes: [u8], bytes: [u8]) {
+  require past_bytes.size % packet_bytes == 0, not has_failed_packet(past_bytes)
+  claim blocks_for(past_bytes + bytes, past_bytes.size / packet_bytes) == blocks_for(bytes, 0)
 
-  payloads_join(earlier, bytes)
+  payloads_join(past_bytes, bytes)
 }
 
 // The harm to rule out is hearing the last diver. Whatever was said before, for however long and
