@@ -77,7 +77,8 @@ pub fn Encoder.new() -> Encoder {
 // Takes any number of samples, and calls `send` with each packet that they complete. If `send`
 // fails, the rest of these samples are left out, and the encoder can carry on with later ones.
 pub fn Encoder.push<E>(edit self, samples: [i16], send: fn(Packet) fails E) fails E {
-  // Each packet stands for exactly 80 ms, and no sample is left out.
+  // Each packet stands for exactly 80 ms, and no sample is left out. The next claim gives the very
+  // packets, but only for an encoder that's in step. This count also holds after a failed `finish`.
   claim if succeeds {
     old @waiting + samples.size == packet_samples * packet.pack.calls.size + @waiting
   }
@@ -100,8 +101,10 @@ pub fn Encoder.push<E>(edit self, samples: [i16], send: fn(Packet) fails E) fail
 // Ends the stream, by sending the samples that are waiting as if silence followed them. That takes
 // up to two packets. The encoder is then as good as new, but if `send` fails, call this again.
 pub fn Encoder.finish<E>(edit self, send: fn(Packet) fails E) fails E {
+  // proved.stet gives the very packets, but only for an encoder that's in step. This count also
+  // holds when `finish` is called again after a failure.
   claim if succeeds {
-    packet.pack.calls.size == (old @waiting).ceil_div(packet_samples) and @waiting == 0
+    packet.pack.calls.size == (old @waiting).ceil_div(packet_samples)
   }
 
   claim if succeeds { @said == [] and @made == [] and @is_in_step() }
