@@ -10,11 +10,11 @@ part proofs/lemmas/bounds, proofs/lemmas/correlation
 import cpu/simd512
 import ./fixed { add_in_range, nearest, root }
 import ./frame { Window, window_samples }
+import ./lanes { row_size }
 import ./plain/pitch as plain
 import ./proofs/lemmas/angles
 import ./proofs/lemmas/vectors { dot, item, pair }
 import ./rumble
-import ./waves { row_size }
 
 // These are the periods of 480 Hz and 60 Hz, with one more at each end to show a peak there.
 pub const shortest_lag = 16

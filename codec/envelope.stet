@@ -19,11 +19,12 @@ import ./fixed {
   Phase, RoughLogarithm, cosine, log_fraction, nearest, octave, rough_log2, unit_bits,
 }
 import ./frame { Frequency, Fundamental, Shape, harmonic_count, max_harmonics }
+import ./lanes { Phases, row_size }
 import ./packet { shape_terms }
 import ./plain/envelope as plain
 import ./plain/spectrum as plain_spectrum
 import ./spectrum { Bin, Spectrum, Total, bin_shift, bins }
-import ./waves { Phases, row_size }
+import ./waves
 
 // The curve is sampled at this many points, which are evenly spaced in w.
 const points = 64

@@ -11,9 +11,9 @@ part proofs/lemmas/fft
 
 import cpu/simd512
 import ./fixed { unit_bits }
+import ./lanes { row_size }
 import ./proofs/lemmas/joining { item_of }
 import ./proofs/models/textbook { Point, conjugate, minus, plus }
-import ./waves { row_size }
 
 pub const points = 512
 pub const bin_rows = points / 2 / row_size

@@ -11,10 +11,11 @@ import masks
 import cpu/simd512
 import ./fixed { Phase, unit_bits }
 import ./frame { frame_samples }
+import ./lanes { Phases, row_size }
 import ./plain/oscillators as plain { Partial }
 import ./proofs/lemmas/stepping
 import ./proofs/models/sinusoids { wrapped }
-import ./waves { Phases, Positions, Wave, crest, positions_of, row_size, short_sine }
+import ./waves { Positions, Wave, crest, positions_of, short_sine }
 
 // An amplitude is in 256ths of a sample's unit, and goes up to twice full scale.
 const amplitude_bits = 8

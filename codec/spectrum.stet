@@ -9,10 +9,10 @@ import cpu/simd512
 import ./fft { Complex, Samples }
 import ./fixed { nearest, unit_bits }
 import ./frame { Window, window_samples }
+import ./lanes { row_size }
 import ./plain/spectrum as plain { sum_below }
 import ./proofs/lemmas/joining
 import ./proofs/models/textbook
-import ./waves { row_size }
 
 // Bin k is at k / 512 of the sampling rate, so a frequency's bin is its top nine bits.
 pub const bins = fft.points / 2

@@ -12,6 +12,7 @@ import cpu/simd512
 import ./envelope { Basis, Frequencies }
 import ./fixed { Gain, LaneGain, Phase, attenuation, gain_bits, lane_attenuation, log2, octave }
 import ./frame { Frame, Level, frame_samples, hertz, max_harmonics, silence }
+import ./lanes { row_size }
 import ./oscillators { Amplitude, Group, Partials, end_phase }
 import ./plain/oscillators as plain_oscillators { Partial }
 import ./proofs/lemmas/adding { adds }
@@ -21,7 +22,6 @@ import ./proofs/models/playing { State, Voice, harmonics_of }
 import ./proofs/models/sounds {
   Kind, amplitude_of, count_of, gain_of, height_of, is_heard, phase_of, power_of,
 }
-import ./waves { row_size }
 
 // Each noise band is 50 Hz wide. In each frame, its sinusoid is anywhere in that band or the two
 // beside it, which leaves it at a random phase. If it kept to its own band, the noise would hum at

@@ -6,10 +6,7 @@
 must not panic
 
 import ./fixed { Phase }
-
-// The phases of one sinusoid.
-pub const row_size = 16
-pub type Phases = [Phase; row_size]
+import ./lanes { Phases, row_size }
 
 // A position in the table of sines, which is a phase's top ten bits.
 pub type Position = u16 where it < 1024
