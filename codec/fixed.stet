@@ -14,7 +14,7 @@ pub const gain_bits = 24
 pub type Gain = Int where 0 <= it <= 1 << gain_bits
 pub type LaneGain = u32 where it <= 1 << gain_bits
 
-// An angle, in which 2^32 is a whole turn. It's the one quantity that's meant to wrap around.
+// An angle, in which 2^32 is a whole turn. It's meant to wrap around, as the noise generator is.
 pub type Phase = u32
 
 // A sine or a cosine, in which 2^15 would be 1.

@@ -15,7 +15,7 @@ import ./lanes { Phases, row_size }
 import ./plain/oscillators as plain { Partial }
 import ./proofs/lemmas/stepping
 import ./proofs/models/sinusoids { wrapped }
-import ./waves { Positions, Wave, crest, positions_of, short_sine }
+import ./waves { Wave, crest, positions_of, short_sine }
 
 // An amplitude is in 256ths of a sample's unit, and goes up to twice full scale.
 const amplitude_bits = 8

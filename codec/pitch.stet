@@ -11,7 +11,6 @@ import ./correlation {
 import ./fixed { log2, octave }
 import ./frame { Pitch, Window, highest_pitch, largest_glide }
 import ./plain/pitch as plain { Correlations, pitch_at, score_at }
-import ./proofs/lemmas/angles
 import ./proofs/lemmas/vectors
 import ./rumble { lowest_within_reach }
 

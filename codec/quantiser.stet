@@ -8,7 +8,7 @@ must not panic
 
 part proofs/lemmas/quantiser
 
-import ./frame { Frame, Level, Outline, Pitch, Shape, Voicing, highest_level, silence }
+import ./frame { Frame, Level, Outline, Pitch, Shape, Voicing, highest_level }
 import ./packet { BlendCode, LevelCode, PitchCode, Segment, ShapeCodes, shape_bits, shape_terms }
 import ./plain/quantiser as plain
 

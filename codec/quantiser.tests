@@ -1,3 +1,4 @@
+import ./frame { silence }
 import ./plain/quantiser as plain
 
 const vowel = Frame { pitch: 300, voicing: :full, level: 3000, shape: [200; shape_terms] }

@@ -10,7 +10,7 @@ part proofs/lemmas/search
 import ./packet { Packet, failed_packet, packet_bytes, unpack }
 import ./proofs/models/packet_search {
   arrival_in_stream, byte_from, found_in, level_in, newest_found, outcome_of, packet_from,
-  passes_in, passes_twice, past_turns, quietest_twice, start_of, whole_turns,
+  passes_in, past_turns, quietest_twice, start_of, whole_turns,
 }
 import ./tracker { Levels, Passes, Place, Tracker, is_quietest, packet_bits }
 

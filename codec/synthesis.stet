@@ -10,14 +10,13 @@ part proofs/lemmas/synthesis
 import cpu/simd
 import cpu/simd512
 import ./envelope { Basis, Frequencies }
-import ./fixed { Gain, LaneGain, Phase, attenuation, gain_bits, lane_attenuation, log2, octave }
+import ./fixed { LaneGain, Phase, attenuation, gain_bits, lane_attenuation, log2, octave }
 import ./frame { Frame, Level, frame_samples, hertz, max_harmonics, silence }
 import ./lanes { row_size }
 import ./oscillators { Amplitude, Group, Partials, end_phase }
 import ./plain/oscillators as plain_oscillators { Partial }
 import ./proofs/lemmas/adding { adds }
 import ./proofs/lemmas/scaling
-import ./proofs/lemmas/vectors
 import ./proofs/models/playing { State, Voice, harmonics_of }
 import ./proofs/models/sounds {
   Kind, amplitude_of, count_of, gain_of, height_of, is_heard, phase_of, power_of,

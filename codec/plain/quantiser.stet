@@ -2,7 +2,7 @@
 
 must not panic
 
-import ../frame { Frame, Level, Pitch, Shape, Voicing, highest_level, silence }
+import ../frame { Frame, Level, Pitch, Shape, Voicing, highest_level }
 import ../packet { BlendCode, LevelCode, PitchCode, Segment, ShapeCodes, shape_bits, shape_terms }
 
 const pitch_step = 6    // 1.6%

@@ -1,17 +1,15 @@
 // The plain version of ../synthesis.stet, which is proved to give the same answers.
 //
-// Below a frame's voicing limit they're the harmonics of its pitch, and their phases carry on
-// smoothly from the last frame. Above it they're 50 Hz apart, and their phases are scattered.
+// It plays a series of frames as a sum of sinusoids. Below a frame's voicing limit they're the
+// harmonics of its pitch, and their phases carry on smoothly from the last frame. Above it they're
+// 50 Hz apart, and their phases are scattered.
 
 must not panic
 
 part proofs/synthesis
 
 import ../fixed { Gain, Phase, attenuation, gain_bits, log2, octave }
-import ../frame {
-  Frame, Frequency, Fundamental, Level, frame_samples, harmonic_count, hertz, max_harmonics,
-  silence,
-}
+import ../frame { Frame, Level, frame_samples, harmonic_count, hertz, max_harmonics, silence }
 import ../proofs/lemmas/adding { adds }
 import ../proofs/lemmas/scaling
 import ../proofs/lemmas/vectors

@@ -1,6 +1,6 @@
 // How far the cosine of the angle between two stretches can move when their samples are rounded.
 
-import ./vectors { dot, dot_is_symmetric, item, one_more_term }
+import ./vectors { dot, dot_is_symmetric, item }
 
 // Says that `length` is the root of `energy`, rounded up by at most `slack`.
 pub spec fn is_length(length: Int, energy: Int, slack: Int) -> Bool {
