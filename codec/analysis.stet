@@ -20,25 +20,28 @@ const pitch_for_noise = 271
 pub fn describe(window: Window, pitch: Pitch?) -> Frame {
   claim same as plain.describe
 
-  powers = spectrum.measure(window)
-  spacing = fundamental(pitch else pitch_for_noise)
-  proof parts_are_plain(powers, plain_spectrum.measure(window), pitch else pitch_for_noise)
-  Frame {
-    pitch: pitch else pitch_for_noise,
-    voicing: if pitch is none { :unvoiced } else { voicing_of(powers, spacing) },
-    level: level_of(powers, spacing),
-    shape: envelope.fit(powers, spacing),
-  }
+  measured(window, pitch else pitch_for_noise, is_voiced: pitch is not none)
 }
 
+// The same level and shape, without the cost of measuring the voicing.
 pub fn outline(window: Window, pitch: Pitch?) -> Outline {
   claim result.level == plain.describe(window, pitch).level
   claim result.shape == plain.describe(window, pitch).shape
 
+  sound = measured(window, pitch else pitch_for_noise, is_voiced: false)
+  Outline { level: sound.level, shape: sound.shape }
+}
+
+inline fn measured(window: Window, pitch: Pitch, is_voiced: Bool) -> Frame {
   powers = spectrum.measure(window)
-  spacing = fundamental(pitch else pitch_for_noise)
-  proof parts_are_plain(powers, plain_spectrum.measure(window), pitch else pitch_for_noise)
-  Outline { level: level_of(powers, spacing), shape: envelope.fit(powers, spacing) }
+  spacing = fundamental(pitch)
+  proof parts_are_plain(powers, plain_spectrum.measure(window), pitch)
+  Frame {
+    pitch,
+    voicing: if is_voiced { voicing_of(powers, spacing) } else { :unvoiced },
+    level: level_of(powers, spacing),
+    shape: envelope.fit(powers, spacing),
+  }
 }
 
 // What's below the first harmonic is left out, or an inaudible rumble would be played as sound.
@@ -52,7 +55,7 @@ fn level_of(powers: Spectrum, spacing: Fundamental) -> Level {
 inline fn bin_of(frequency: Frequency) -> Bin { u32(frequency >> bin_shift) }
 
 // A periodic window is voiced as far up as its highest band that has clear harmonics.
-fn voicing_of(powers: Spectrum, spacing: Fundamental) -> Voicing {
+inline fn voicing_of(powers: Spectrum, spacing: Fundamental) -> Voicing {
   if has_harmonics(powers, spacing, above: :middle, up_to: :full) { return :full }
   if has_harmonics(powers, spacing, above: :low, up_to: :middle) { :middle } else { :low }
 }
