@@ -151,11 +151,48 @@ pub inline fn bounds(smoothed: Smoothed) -> Bounds {
       <= result.high[lag - shortest_lag]
   }
 
+  shift = shift_for(smoothed)
+  coarse = coarsened(smoothed, shift)
+  products = products_of(coarse)
+  inverses = inverse_lengths(coarse)
+
+  var all = Bounds { low: [0; lag_slots], high: [0; lag_slots] }
+  for block in 0..blocks {
+    invariant every slot in 0..2 * row_size * block {
+      holds_for(smoothed, slot, all.low[slot], all.high[slot])
+    }
+
+    even = row_bounds(products[0][block], inverses, shift, block, 0)
+    odd = row_bounds(products[1][block], inverses, shift, block, 1)
+    proof row_is_bounded(smoothed, coarse, shift, products[0][block], inverses, block, 0, even)
+    proof row_is_bounded(smoothed, coarse, shift, products[1][block], inverses, block, 1, odd)
+
+    (lows, highs) = (interleaved(even.low, odd.low), interleaved(even.high, odd.high))
+    prove every k in 0..2 * row_size {
+      holds_for(smoothed, 2 * row_size * block + k, lows[k], highs[k])
+    }
+
+    for k in 0..2 * row_size { all.low[2 * row_size * block + k] = lows[k] }
+    for k in 0..2 * row_size { all.high[2 * row_size * block + k] = highs[k] }
+  }
+
+  all
+}
+
+// How many low bits the samples have to lose, for the loudest to fit in a coarse one.
+type Shift = Int where 0 <= it <= 5
+
+inline fn shift_for(smoothed: Smoothed) -> Shift {
+  claim fits(smoothed, result)
+
   var loudest = u32(0)
   for sample in smoothed { loudest = max(loudest, sample.abs()) }
-  shift = max(loudest.bit_width() - coarse_bits, 0)
-  prove shift <= 5
-    and every i in 0..window_samples { -(2048 << shift) < smoothed[i] < 2048 << shift }
+  max(loudest.bit_width() - coarse_bits, 0)
+}
+
+inline fn coarsened(smoothed: Smoothed, shift: Shift) -> Coarse {
+  proved require fits(smoothed, shift)
+  claim is_rounded(result, smoothed, shift)
 
   var coarse: Coarse = [0; window_samples + 2 * margin]
   for i in 0..window_samples {
@@ -172,94 +209,57 @@ pub inline fn bounds(smoothed: Smoothed) -> Bounds {
     coarse[margin + i] = i16(rounded.clamp(-(1 << coarse_bits), 1 << coarse_bits))
   }
 
-  prove is_rounded(coarse, smoothed, shift)
-  products = products_of(coarse)
-  inverses = inverse_lengths(coarse)
+  coarse
+}
+
+data RowBounds { low: Cosines, high: Cosines }
+
+// Estimates the cosines of a block's even lags, or of its odd ones, and allows for their errors.
+inline fn row_bounds(
+  products: Row,
+  inverses: Inverses,
+  shift: Shift,
+  block: Size,
+  odd: Size,
+) -> RowBounds {
+  require block < blocks, odd < 2
+  claim is_estimated(result, products, inverses, shift, block, odd)
+
+  var early: [Inverse; row_size] = [0; row_size], late: [Inverse; row_size] = [0; row_size]
+  for k in 0..row_size {
+    early[k] = inverses[row_size + first_early - odd - row_size * block - k]
+  }
+
+  for k in 0..row_size {
+    late[k] = inverses[row_size + first_late + row_size * block + k]
+  }
+
+  cosines = normalised(products, early, late)
   (above, below) = if shift > 0 {
     (error_from_rounding, error_from_rounding)
   } else {
     (0, error_from_roots)
   }
 
-  var all = Bounds { low: [0; lag_slots], high: [0; lag_slots] }
-  for block in 0..blocks {
-    invariant every slot in 0..2 * row_size * block {
-      holds_for(smoothed, slot, all.low[slot], all.high[slot])
-    }
-
-    var low = [[i32(0); row_size]; 2], high = [[i32(0); row_size]; 2]
-    for odd in 0..2 {
-      invariant every done in 0..odd {
-        row_holds(smoothed, block, done, low[done], high[done], row_size)
-      }
-
-      var early: [Inverse; row_size] = [0; row_size], late: [Inverse; row_size] = [0; row_size]
-      for k in 0..row_size {
-        early[k] = inverses[row_size + first_early - odd - row_size * block - k]
-      }
-
-      for k in 0..row_size {
-        late[k] = inverses[row_size + first_late + row_size * block + k]
-      }
-
-      cosines = normalised(products[odd][block], early, late)
-      prove every k in 0..row_size {
-        lag = shortest_lag + 2 * (row_size * block + k) + odd
-        if lag <= longest_lag {
-          are_bounds(plain.correlation_at(smoothed, lag), cosines[k], early[k], late[k], shift)
-        }
-      } by {
-        lane_is_bounded(
-          smoothed,
-          coarse,
-          shift,
-          products[odd][block],
-          2 * block + odd,
-          k,
-          early[k],
-          late[k],
-        )
-      }
-
-      for k in 0..row_size {
-        invariant odd == 0 or row_holds(smoothed, block, 0, low[0], high[0], row_size)
-        invariant row_holds(smoothed, block, odd, low[odd], high[odd], k)
-
-        per_unit = (early[k] >> 8) + (late[k] >> 8)
-        low[odd][k] = max(cosines[k] - estimate_error - ((per_unit * i32(below)) >> 12), -perfect)
-        high[odd][k] =
-          min(max(cosines[k], 0) + estimate_error + ((per_unit * i32(above)) >> 12), perfect)
-      }
-    }
-
-    var lows: [Bound; 2 * row_size] = [0; 2 * row_size]
-    var highs: [Bound; 2 * row_size] = [0; 2 * row_size]
-    for k in 0..row_size {
-      (lows[2 * k], lows[2 * k + 1]) = (i16(low[0][k]), i16(low[1][k]))
-    }
-
-    for k in 0..row_size {
-      (highs[2 * k], highs[2 * k + 1]) = (i16(high[0][k]), i16(high[1][k]))
-    }
-
-    prove every k in 0..row_size {
-      lows[2 * k] == low[0][k]
-        and lows[2 * k + 1] == low[1][k]
-        and highs[2 * k] == high[0][k]
-        and highs[2 * k + 1] == high[1][k]
-    }
-
-    prove every k in 0..2 * row_size {
-      holds_for(smoothed, 2 * row_size * block + k, lows[k], highs[k])
-    } by {
-      prove lows[k] == low[k % 2][k / 2] and highs[k] == high[k % 2][k / 2]
-    }
-
-    for k in 0..2 * row_size { all.low[2 * row_size * block + k] = lows[k] }
-    for k in 0..2 * row_size { all.high[2 * row_size * block + k] = highs[k] }
+  var low: Cosines = [0; row_size], high: Cosines = [0; row_size]
+  for k in 0..row_size {
+    per_unit = (early[k] >> 8) + (late[k] >> 8)
+    low[k] = max(cosines[k] - estimate_error - ((per_unit * i32(below)) >> 12), -perfect)
+    high[k] = min(max(cosines[k], 0) + estimate_error + ((per_unit * i32(above)) >> 12), perfect)
   }
 
-  all
+  RowBounds { low, high }
+}
+
+// Puts a block's lags in order.
+inline fn interleaved(even: Cosines, odd: Cosines) -> [Bound; 2 * row_size] {
+  claim every k in 0..2 * row_size {
+    result[k] == if k % 2 == 0 { even[k / 2] } else { odd[k / 2] }
+  }
+
+  var both: [Bound; 2 * row_size] = [0; 2 * row_size]
+  for k in 0..row_size { (both[2 * k], both[2 * k + 1]) = (i16(even[k]), i16(odd[k])) }
+  both
 }
 
 // Returns 1024 times each product over the two lengths, which is a cosine.
@@ -267,10 +267,10 @@ inline fn normalised(
   products: Row,
   early: [Inverse; row_size],
   late: [Inverse; row_size],
-) -> [Cosine; row_size] {
+) -> Cosines {
   claim every k in 0..row_size { result[k] == cosine_of(products[k], early[k], late[k]) }
 
-  var cosines: [Cosine; row_size] = [0; row_size]
+  var cosines: Cosines = [0; row_size]
   for k in 0..row_size {
     // This is at most the late stretch's length, in units of 2^-14, so the limit changes nothing.
     along = i32(((Int(products[k]) * early[k]) >> 16).clamp(-(1 << 30), 1 << 30))
@@ -281,6 +281,7 @@ inline fn normalised(
 }
 
 type Cosine = i32 where -perfect <= it <= perfect
+type Cosines = [Cosine; row_size]
 
 // A block is 32 lags, as a row of even ones and a row of odd ones. From lane to lane, the early
 // stretch starts one sample sooner, and the late one starts one later.
@@ -435,7 +436,9 @@ type Inverse = i32 where 0 <= it <= 1 << 30
 const start_rows = 9
 
 // Item 16 + n is for the stretch that starts at n.
-inline fn inverse_lengths(coarse: Coarse) -> [Inverse; row_size * (start_rows + 1)] {
+type Inverses = [Inverse; row_size * (start_rows + 1)]
+
+inline fn inverse_lengths(coarse: Coarse) -> Inverses {
   claim every n in 0..row_size * start_rows {
     is_inverse(result[row_size + n], energy_at(coarse, n))
   }
@@ -448,7 +451,7 @@ inline fn inverse_lengths(coarse: Coarse) -> [Inverse; row_size * (start_rows + 
     first += i32(coarse[margin - 1 + i]) * coarse[margin - 1 + i]
   }
 
-  var inverses: [Inverse; row_size * (start_rows + 1)] = [0; row_size * (start_rows + 1)]
+  var inverses: Inverses = [0; row_size * (start_rows + 1)]
   var before = [first; row_size]
   for row in 0..start_rows {
     invariant before.all(energy => -(row << 26) <= energy <= (15 + row) << 26)

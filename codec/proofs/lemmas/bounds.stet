@@ -11,6 +11,10 @@ const whole = 1 << 30
 // An inverse times its length is within this of `fine * whole`.
 const inverse_error = fine * whole / 1150
 
+spec fn fits(smoothed: Smoothed, shift: Shift) -> Bool {
+  every i in 0..window_samples { -(2048 << shift) < smoothed[i] < 2048 << shift }
+}
+
 spec fn is_rounded(coarse: Coarse, smoothed: Smoothed, shift: Int) -> Bool {
   opaque
   0 <= shift <= 5 and every i in 0..window_samples {
@@ -24,33 +28,50 @@ spec fn cosine_of(product: Int, early: Int, late: Int) -> Int {
   min(max(((along * late) >> 32) >> 2, -perfect), perfect)
 }
 
-// What `bounds` works out for one lag, and that it holds.
-spec fn are_bounds(exact: Int, cosine: Int, early: Int, late: Int, shift: Int) -> Bool {
+// What `row_bounds` works out for one lag.
+spec fn bounds_around(cosine: Int, early: Int, late: Int, shift: Int) -> (Int, Int) {
   per_unit = (early >> 8) + (late >> 8)
   above = if shift > 0 { (per_unit * error_from_rounding) >> 12 } else { 0 }
   below = if shift > 0 { above } else { (per_unit * error_from_roots) >> 12 }
-  max(cosine - estimate_error - below, -perfect)
-    <= exact
-    <= min(max(cosine, 0) + estimate_error + above, perfect)
+  (
+    max(cosine - estimate_error - below, -perfect),
+    min(max(cosine, 0) + estimate_error + above, perfect),
+  )
+}
+
+spec fn are_bounds(exact: Int, cosine: Int, early: Int, late: Int, shift: Int) -> Bool {
+  (low, high) = bounds_around(cosine, early, late, shift)
+  low <= exact <= high
+}
+
+// The inverse lengths of the early and the late stretch that one of a row's lanes compares.
+spec fn inverses_for(inverses: Inverses, block: Int, odd: Int, k: Int) -> (Inverse, Inverse) {
+  require 0 <= block < blocks, 0 <= odd < 2, 0 <= k < row_size
+
+  lane = row_size * block + k
+  (inverses[row_size + first_early - odd - lane], inverses[row_size + first_late + lane])
+}
+
+spec fn is_estimated(
+  row: RowBounds,
+  products: Row,
+  inverses: Inverses,
+  shift: Int,
+  block: Int,
+  odd: Int,
+) -> Bool {
+  opaque
+  0 <= block < blocks and 0 <= odd < 2 and every k in 0..row_size {
+    (early, late) = inverses_for(inverses, block, odd, k)
+    (low, high) = bounds_around(cosine_of(products[k], early, late), early, late, shift)
+    row.low[k] == low and row.high[k] == high
+  }
 }
 
 spec fn holds_for(smoothed: Smoothed, slot: Int, low: Int, high: Int) -> Bool {
   opaque
   shortest_lag + slot > longest_lag
     or low <= plain.correlation_at(smoothed, shortest_lag + slot) <= high
-}
-
-spec fn row_holds(
-  smoothed: Smoothed,
-  block: Int,
-  odd: Int,
-  low: Row,
-  high: Row,
-  lanes: Int,
-) -> Bool {
-  lanes <= row_size and every k in 0..lanes {
-    holds_for(smoothed, 2 * (row_size * block + k) + odd, low[k], high[k])
-  }
 }
 
 spec fn is_quotient(quotient: Int, above: Int, below: Int) -> Bool {
@@ -508,6 +529,34 @@ proof fn lane_is_bounded(
   )
 
   lag_is_bounded(smoothed, coarse, shift, lag, early, late)
+}
+
+proof fn row_is_bounded(
+  smoothed: Smoothed,
+  coarse: Coarse,
+  shift: Shift,
+  products: Row,
+  inverses: Inverses,
+  block: Int,
+  odd: Int,
+  row: RowBounds,
+) {
+  require 0 <= block < blocks, 0 <= odd < 2, is_rounded(coarse, smoothed, shift)
+  require is_partial(products, coarse, 2 * block + odd, block_steps)
+  require every n in 0..row_size * start_rows {
+    is_inverse(inverses[row_size + n], energy_at(coarse, n))
+  }
+
+  require is_estimated(row, products, inverses, shift, block, odd)
+
+  claim every k in 0..row_size {
+    holds_for(smoothed, 2 * (row_size * block + k) + odd, row.low[k], row.high[k])
+  } by {
+    (early, late) = inverses_for(inverses, block, odd, k)
+    if shortest_lag + 2 * (row_size * block + k) + odd <= longest_lag {
+      lane_is_bounded(smoothed, coarse, shift, products, 2 * block + odd, k, early, late)
+    }
+  }
 }
 
 proof fn rounds_to_nearest(sample: Int, shift: Int) {
