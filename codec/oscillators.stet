@@ -15,7 +15,7 @@ import ./lanes { Phases, row_size }
 import ./plain/oscillators as plain { Partial }
 import ./proofs/lemmas/stepping
 import ./proofs/models/sinusoids { wrapped }
-import ./waves { Wave, crest, positions_of, short_sine }
+import ./waves { Positions, Wave, crest, positions_of, short_sine }
 
 // An amplitude is in 256ths of a sample's unit, and goes up to twice full scale.
 const amplitude_bits = 8
@@ -295,6 +295,7 @@ inline fn Partials.has_glide(self, pair: Pair) -> Bool {
   @glides[2 * pair] | @glides[2 * pair + 1] != 0
 }
 
+// Adds n pairs of partials to the sums, a row at a time, and marks their crests.
 inline fn Partials.add_pairs<n>(
   self,
   first: Pair,
@@ -320,33 +321,16 @@ inline fn Partials.add_pairs<n>(
 
   claim @has_masks(crests, first, first + n)
 
-  var phases = [[u32(0); row_size]; 2 * n]
-  var strides = [[u32(0); row_size]; 2 * n]
-  var glides = [u32(0); 2 * n]
+  var oscillators = [Oscillator {}; 2 * n]
   for i in 0..2 * n {
-    invariant every done in 0..i {
-      @is_at_row(2 * first + done, 0, phases[done], strides[done])
-        and glides[done] == @glides[2 * first + done] *% 256
-    }
+    invariant every done in 0..i { @is_at_row(2 * first + done, 0, oscillators[done]) }
 
-    (phase, step) = (@phases[2 * first + i], @steps[2 * first + i])
-    glide = if may_glide { @glides[2 * first + i] } else { 0 }
-    for k in 0..row_size {
-      phases[i][k] = phase +% step *% u32(k) +% glide *% triangles[k]
-    }
-
-    // This is what each phase gains by the next row.
-    for k in 0..row_size {
-      strides[i][k] = step *% row_size +% glide *% u32(16 * k + 120)
-    }
-
-    glides[i] = glide *% (row_size * row_size)
-    proof first_row_is_right(self, 2 * first + i, phases[i], strides[i])
+    oscillators[i] = @oscillator(2 * first + i, may_glide)
   }
 
   for row in 0..sums.size {
     invariant every left in row..sums.size { are_within(sums[left], before) }
-    invariant every i in 0..2 * n { @is_at_row(2 * first + i, row, phases[i], strides[i]) }
+    invariant every i in 0..2 * n { @is_at_row(2 * first + i, row, oscillators[i]) }
     invariant every each in 0..rows {
       @has_sums(
         sums[each],
@@ -357,92 +341,107 @@ inline fn Partials.add_pairs<n>(
       )
     }
 
-    invariant crests.size == n * rows and every at in 0..n * rows {
-      at % rows >= row or @is_mask(crests[at], first + at / rows, at % rows)
+    invariant @has_row_masks(crests, first, n, row, 0)
+
+    waves = @waves_of<n>(oscillators, row, edit crests, proof_only(first))
+    @advance<n>(edit oscillators, proof_only(row), proof_only(first))
+    sums[row] =
+      @with_waves<n>(sums[row], waves, first, proof_only(before), proof_only(row), batch_start)
+  }
+}
+
+// A partial's phases in one row of samples. Each phase gains its stride by the next row, and each
+// stride gains `glide`.
+data Oscillator {
+  phases: Phases = [0; row_size],
+  strides: Phases = [0; row_size],
+  glide: Phase = 0,
+}
+
+// Starts a partial at the first row.
+inline fn Partials.oscillator(self, at: Size, may_glide: Bool) -> Oscillator {
+  require at < max_partials
+  proved require may_glide or @glides[at] == 0
+  claim @is_at_row(at, 0, result)
+
+  (phase, step) = (@phases[at], @steps[at])
+  glide = if may_glide { @glides[at] } else { 0 }
+  var phases = [u32(0); row_size], strides = [u32(0); row_size]
+  for k in 0..row_size { phases[k] = phase +% step *% u32(k) +% glide *% triangles[k] }
+
+  // A stride is the 16 steps from sample k on, which have gained k, k + 1, … and k + 15 glides.
+  // That's 16k of them, and 0 + 1 + … + 15 = 120 more.
+  for k in 0..row_size { strides[k] = step *% row_size +% glide *% u32(16 * k + 120) }
+
+  proof first_row_is_right(self, at, phases, strides)
+  Oscillator { phases, strides, glide: glide *% (row_size * row_size) }
+}
+
+// Item k is how many glides a phase has gained by sample k.
+const triangles: [u32; row_size] = [0, 0, 1, 3, 6, 10, 15, 21, 28, 36, 45, 55, 66, 78, 91, 105]
+
+// Returns each pair's short sines for this row, and marks their crests.
+inline fn Partials.waves_of<n>(
+  self,
+  oscillators: [Oscillator; 2 * n],
+  row: Size,
+  edit crests: [u32],
+  first: ProofOnly<Pair>,
+) -> [Wave; n] {
+  proved require row < rows and first + n <= max_partials / 2
+  proved require every i in 0..2 * n { @is_at_row(2 * first + i, row, oscillators[i]) }
+  proved require @has_row_masks(crests, first, n, row, 0)
+
+  claim every i in 0..n { @is_wave(result[i], first + i, row, false) }
+  claim @has_row_masks(crests, first, n, row + 1, 0)
+
+  var waves = [[i16(0); 2 * row_size]; n]
+  for i in 0..n {
+    invariant every done in 0..i { @is_wave(waves[done], first + done, row, false) }
+    invariant @has_row_masks(crests, first, n, row, i)
+
+    (one, other) = (oscillators[2 * i], oscillators[2 * i + 1])
+    positions = positions_of(one.phases, other.phases)
+    (waves[i], crests[rows * i + row]) = sines_at(positions)
+    proof wave_is_right(self, first + i, row, one, other, waves[i], crests[rows * i + row])
+  }
+
+  waves
+}
+
+inline fn sines_at(positions: Positions) -> (Wave, u32) {
+  claim every k in 0..2 * row_size { result.0[k] == short_sine(positions[k]) }
+  claim every k in 0..2 * row_size { has_bit32(result.1, k) == (positions[k] == crest) }
+
+  var wave = [i16(0); 2 * row_size]
+  for k in 0..2 * row_size { wave[k] = short_sine(positions[k]) }
+  (wave, masks.bitmask_x32(k => positions[k] == crest))
+}
+
+inline fn Partials.advance<n>(
+  self,
+  edit oscillators: [Oscillator; 2 * n],
+  row: ProofOnly<Size>,
+  first: ProofOnly<Pair>,
+) {
+  proved require every i in 0..2 * n { @is_at_row(2 * first + i, row, oscillators[i]) }
+  claim every i in 0..2 * n { @is_at_row(2 * first + i, row + 1, oscillators[i]) }
+
+  for i in 0..2 * n {
+    invariant every each in 0..2 * n {
+      @is_at_row(2 * first + each, if each < i { row + 1 } else { row }, oscillators[each])
     }
 
-    var waves = [[i16(0); 2 * row_size]; n]
-    for i in 0..n {
-      invariant every done in 0..i { @is_wave(waves[done], first + done, row, false) }
-      invariant crests.size == n * rows and every at in 0..n * rows {
-        at % rows > row
-          or (at % rows == row and at / rows >= i)
-          or @is_mask(crests[at], first + at / rows, at % rows)
-      }
+    proof next_row_is_right(self, 2 * first + i, row, oscillators[i])
+    oscillators[i] = oscillators[i].at_next_row()
+  }
+}
 
-      positions = positions_of(phases[2 * i], phases[2 * i + 1])
-      for k in 0..2 * row_size { waves[i][k] = short_sine(positions[k]) }
-      crests[rows * i + row] = masks.bitmask_x32(k => positions[k] == crest)
-      proof wave_is_right(
-        self,
-        first + i,
-        row,
-        [phases[2 * i], phases[2 * i + 1]],
-        [strides[2 * i], strides[2 * i + 1]],
-        waves[i],
-        crests[rows * i + row],
-      )
-    }
-
-    for i in 0..2 * n {
-      invariant every each in 0..2 * n {
-        @is_at_row(
-          2 * first + each,
-          if each < i { row + 1 } else { row },
-          phases[each],
-          strides[each],
-        )
-      }
-
-      spec (phases_before, strides_before) = (phases[i], strides[i])
-      phases[i] = advanced(phases[i], strides[i])
-      strides[i] = advanced(strides[i], [glides[i]; row_size])
-      prove glides[i] == @glides[2 * first + i] *% 256
-      proof next_row_is_right(
-        self,
-        2 * first + i,
-        row,
-        phases_before,
-        strides_before,
-        phases[i],
-        strides[i],
-      )
-    }
-
-    var more = @with_wave(sums[row], waves[0], first, proof_only(before))
-    proof one_more_wave(
-      self,
-      sums[row],
-      more,
-      waves[0],
-      row,
-      batch_start,
-      first,
-      batch_start,
-      false,
-    )
-    if n == 2 {
-      spec one_added = more
-      more = @with_wave(
-        more,
-        waves[n - 1],
-        first + 1,
-        proof_only(before + largest_sine * @weight(first)),
-      )
-      proof one_more_wave(
-        self,
-        one_added,
-        more,
-        waves[n - 1],
-        row,
-        batch_start,
-        first + 1,
-        batch_start,
-        false,
-      )
-    }
-
-    sums[row] = more
+inline fn Oscillator.at_next_row(self) -> Oscillator {
+  Oscillator {
+    phases: advanced(@phases, @strides),
+    strides: advanced(@strides, [@glide; row_size]),
+    glide: @glide,
   }
 }
 
@@ -454,7 +453,35 @@ inline fn advanced(phases: Phases, gains: Phases) -> Phases {
   next
 }
 
-const triangles: [u32; row_size] = [0, 0, 1, 3, 6, 10, 15, 21, 28, 36, 45, 55, 66, 78, 91, 105]
+// Adds the waves of one pair or two to a row's sums.
+inline fn Partials.with_waves<n>(
+  self,
+  sums: RowSums,
+  waves: [Wave; n],
+  first: Pair,
+  limit: ProofOnly<Int>,
+  row: ProofOnly<Int>,
+  batch_start: ProofOnly<Int>,
+) -> RowSums {
+  spec next_limit =
+    limit + largest_sine * (@weight(first) + if n == 2 { @weight(first + 1) } else { 0 })
+
+  proved require batch_start <= first and first + n <= max_partials / 2
+  proved require are_within(sums, limit) and next_limit <= largest_batch_sum
+  proved require @has_sums(sums, row, batch_start, first, batch_start)
+  proved require every i in 0..n { @is_wave(waves[i], first + i, row, false) }
+
+  claim are_within(result, next_limit)
+  claim @has_sums(result, row, batch_start, first + n, batch_start)
+
+  one = @with_wave(sums, waves[0], first, limit)
+  proof one_more_wave(self, sums, one, waves[0], row, batch_start, first, batch_start, false)
+  if n == 1 { return one }
+
+  two = @with_wave(one, waves[n - 1], first + 1, proof_only(limit + largest_sine * @weight(first)))
+  proof one_more_wave(self, one, two, waves[n - 1], row, batch_start, first + 1, batch_start, false)
+  two
+}
 
 // Adds what the short sines left out, in the few rows that have a crest.
 inline fn Partials.add_crests(self, first: Pair, end: Size, crests: Crests, edit sums: Sums) {

@@ -155,13 +155,13 @@ proof fn one_more_wave(
   }
 }
 
-// Says that these are a partial's phases in a row, and what they gain by the next.
-spec fn Partials.is_at_row(self, at: Int, row: Int, phases: Phases, strides: Phases) -> Bool {
+// Says that the oscillator is that partial's, at this row.
+spec fn Partials.is_at_row(self, at: Int, row: Int, oscillator: Oscillator) -> Bool {
   opaque
-  0 <= at < capacity and every k in 0..row_size {
+  0 <= at < capacity and oscillator.glide == @glides[at] *% 256 and every k in 0..row_size {
     n = row_size * row + k
-    phases[k] == wrapped(@angle(at, n))
-      and strides[k] == wrapped(16 * Int(@steps[at]) + (16 * n + 120) * @glides[at])
+    oscillator.phases[k] == wrapped(@angle(at, n))
+      and oscillator.strides[k] == wrapped(16 * Int(@steps[at]) + (16 * n + 120) * @glides[at])
   }
 }
 
@@ -176,33 +176,22 @@ proof fn first_row_is_right(all: Partials, at: Int, phases: Phases, strides: Pha
 
   require every k in 0..row_size { strides[k] == step *% row_size +% glide *% u32(16 * k + 120) }
 
-  claim all.is_at_row(at, 0, phases, strides)
+  claim all.is_at_row(at, 0, Oscillator { phases, strides, glide: glide *% 256 })
 }
 
-proof fn next_row_is_right(
-  all: Partials,
-  at: Int,
-  row: Int,
-  phases: Phases,
-  strides: Phases,
-  next_phases: Phases,
-  next_strides: Phases,
-) {
-  require row >= 0, 0 <= at < capacity, all.is_at_row(at, row, phases, strides)
-  require every k in 0..row_size {
-    next_phases[k] == phases[k] +% strides[k]
-      and next_strides[k] == strides[k] +% all.glides[at] *% 256
-  }
+proof fn next_row_is_right(all: Partials, at: Int, row: Int, oscillator: Oscillator) {
+  spec next = oscillator.at_next_row()
 
-  claim all.is_at_row(at, row + 1, next_phases, next_strides)
+  require row >= 0, 0 <= at < capacity, all.is_at_row(at, row, oscillator)
+
+  claim all.is_at_row(at, row + 1, next)
 
   prove every k in 0..row_size {
     n = row_size * (row + 1) + k
-    next_phases[k] == wrapped(all.angle(at, n))
-      and next_strides[k] == wrapped(16 * Int(all.steps[at]) + (16 * n + 120) * all.glides[at])
+    next.phases[k] == wrapped(all.angle(at, n))
+      and next.strides[k] == wrapped(16 * Int(all.steps[at]) + (16 * n + 120) * all.glides[at])
   } by {
-    earlier = row_size * row + k
-    stepping.one_more_row(all.phases[at], all.steps[at], all.glides[at], earlier)
+    stepping.one_more_row(all.phases[at], all.steps[at], all.glides[at], row_size * row + k)
   }
 }
 
@@ -210,16 +199,15 @@ proof fn wave_is_right(
   all: Partials,
   pair: Int,
   row: Int,
-  phases: [Phases; 2],
-  strides: [Phases; 2],
+  first: Oscillator,
+  second: Oscillator,
   wave: Wave,
   mask: u32,
 ) {
-  spec positions = positions_of(phases[0], phases[1])
+  spec positions = positions_of(first.phases, second.phases)
 
   require 0 <= pair < max_partials / 2
-  require all.is_at_row(2 * pair, row, phases[0], strides[0]),
-    all.is_at_row(2 * pair + 1, row, phases[1], strides[1])
+  require all.is_at_row(2 * pair, row, first), all.is_at_row(2 * pair + 1, row, second)
   require every k in 0..2 * row_size {
     wave[k] == short_sine(positions[k]) and has_bit32(mask, k) == (positions[k] == crest)
   }
@@ -231,6 +219,22 @@ proof fn wave_is_right(
 spec fn Partials.has_masks(self, crests: [u32], first: Int, end: Int) -> Bool {
   rows * (end - first) <= crests.size
     and every at in 0..rows * (end - first) { @is_mask(crests[at], first + at / rows, at % rows) }
+}
+
+// Says that the masks of `count` pairs are right in the rows before `row`, and those of the first
+// `done` pairs in that row too.
+spec fn Partials.has_row_masks(
+  self,
+  crests: [u32],
+  first: Int,
+  count: Int,
+  row: Int,
+  done: Int,
+) -> Bool {
+  crests.size == count * rows and every at in 0..count * rows {
+    is_due = at % rows < row or (at % rows == row and at / rows < done)
+    if is_due { @is_mask(crests[at], first + at / rows, at % rows) }
+  }
 }
 
 // Says that the sums have the crests of the masks before `at`.
