@@ -362,6 +362,9 @@ inline fn butterfly<n>(
   var high: [High<n>; 2 * row_size] = [0; 2 * row_size], ends = [i16(0); 2 * row_size]
   for k in 0..row_size {
     high[2 * k] = i16(odd.real[k] >> unit_bits)
+
+    // This is the same shift. Doubling puts the answer in the upper half of its 32-bit lane, where
+    // it belongs, so one blend joins the two parts.
     high[2 * k + 1] = i16((2 * odd.imaginary[k]) >> 16)
   }
 

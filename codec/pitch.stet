@@ -123,6 +123,10 @@ inline fn Known.at(edit self, smoothed: Smoothed, lag: Lag) -> Correlation {
   @values[slot]
 }
 
+// Stands in for a missing last pitch, so that the loop below needs no branch for it. It's more than
+// a glide below the lowest pitch, so no lag can carry it on or fall from it.
+const no_pitch = -2 * largest_glide
+
 // Returns the highest score that each lag could have, or 0 if it can't be the answer. The lag's
 // slot is in the low bits.
 inline fn hopes_of(
@@ -136,7 +140,7 @@ inline fn hopes_of(
     result[slot] / lag_slots >= score_at(all, shortest_lag + slot, previous)
   }
 
-  last = i16(previous else (-2 * largest_glide))
+  last = i16(previous else no_pitch)
   var scores = [u16(0); lag_slots]
   for slot in 0..lag_slots {
     invariant every done in 0..slot { is_hope(scores[done], all, done, previous) }
