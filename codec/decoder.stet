@@ -139,7 +139,7 @@ pub fn Decoder.skip_packet(edit self) -> Block {
   claim @talker_start() == (old self).talker_start()
   claim @blocks() == (old self).blocks() + [result] and result.is_concealed
 
-  @add_packet(failed_packet)
+  @add_packet(none)
 }
 
 // Says that another diver talks from here on, so the next block starts afresh. Bytes that are
@@ -182,9 +182,12 @@ fn Decoder.add(edit self, byte: u8) -> Block? {
   none
 }
 
-// Every block comes from here, whether its packet was pushed, skipped or found by a listener. The
-// packet takes the place of any bytes that were waiting.
-internal fn Decoder.add_packet(edit self, arrived: Packet) -> Block {
+// Every block comes from here, whether its packet was pushed, found by a listener, or is none
+// because it was skipped. The packet takes the place of any bytes that were waiting. Inlining this
+// saves a copy of the block.
+internal inline fn Decoder.add_packet(edit self, given: Packet?) -> Block {
+  spec arrived = given else failed_packet
+
   claim @waiting == 0 and @pending == old @pending
   claim @received == whole_packets(old @received) + arrived[..]
   claim @talker_start() == (old self).talker_start()
@@ -193,21 +196,23 @@ internal fn Decoder.add_packet(edit self, arrived: Packet) -> Block {
   // A packet is concealed exactly if it fails its check. One that passes ends on the frame that
   // was sent, whatever came before it, except that after damage its level is held to the limit.
   claim result.is_concealed == (unpack(arrived) is none)
-  claim if unpack(arrived) is some(payload) {
+  claim if unpack(arrived) is some(sent) {
     stream = payloads_in(@received)
     @player.last == key_frame(
       if has_damage(stream) {
-        sent_at_most(payload.second, limit_in(stream[@talker_start()..]))
+        sent_at_most(sent.second, limit_in(stream[@talker_start()..]))
       } else {
-        payload.second
+        sent.second
       }
     )
   }
 
+  payload = if given is some(bytes) { unpack(bytes) } else { none }
+  prove unpack(failed_packet) is none
   proof one_more_payload(@received, arrived)
-  proof one_more_block(@limiter.stream, @limiter.after_damage, unpack(arrived))
+  proof one_more_block(@limiter.stream, @limiter.after_damage, payload)
   (@waiting, @received) = (0, proof_only(whole_packets(@received) + arrived[..]))
-  @player.block_for(@limiter.admit(unpack(arrived)))
+  @player.block_for(@limiter.admit(payload))
 }
 
 fn Player.block_for(edit self, payload: Payload?) -> Block {
