@@ -35,6 +35,14 @@ None.
 - Even the loudest sound fades to silence within nine concealed packets.
 - After damage, the first 40 ms of a good packet lead back from the faded sound, and the phases may differ from an undamaged run's.
 - A sound that was already above the limit when the first packet was concealed isn't cut down to it. It fades as usual, and the next good packet's first blend starts from there, so that frame can still be above the limit.
+- The limit can soften the start of a real shout in rough water. It can do the same to a new diver's first sound, and to the first that a listener finds, since the blocks before that are concealed.
+- A wrong packet can still be loud if it comes before any concealed one, or after the same talker's real shout. So can one that follows another loud wrong packet, with no good one between them.
+
+### When a listener goes astray
+- Random noise makes a listener move about once in 1,000 hours.
+- In a steady sound, a wrong place can pass turn after turn. That's so for about one held vowel in 500. It can also happen in a vowel with some hiss, whose packets all differ, and in a faint hum or whine that's sent as silence. It can't if the samples are all 0.
+- In such a sound, a listener can take the wrong place after it joins late, a slip, two damaged packets running or a lost link. It then plays wrong sound, unflagged, until that place fails.
+- If both places have passed twice, it takes the one that's quieter in that turn, so a vowel of 74 dB can be played at 25. If the wrong one is the first to pass twice, it's taken however loud it is, so a whine that was sent as silence can be played at 63 dB. Full scale is 90.
 
 ### Finishing, and a `send` or `play` that fails
 - After `finish`, a Decoder or a Listener is as good as new, even if `play` fails in it. So is an Encoder, but if `send` fails in it, the stream hasn't ended until `finish` is called again.
