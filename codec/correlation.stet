@@ -168,10 +168,6 @@ pub inline fn bounds(smoothed: Smoothed) -> Bounds {
     proof row_is_bounded(smoothed, coarse, shift, products[1][block], inverses, block, 1, odd)
 
     (lows, highs) = (interleaved(even.low, odd.low), interleaved(even.high, odd.high))
-    prove every k in 0..2 * row_size {
-      holds_for(smoothed, 2 * row_size * block + k, lows[k], highs[k])
-    }
-
     for k in 0..2 * row_size { all.low[2 * row_size * block + k] = lows[k] }
     for k in 0..2 * row_size { all.high[2 * row_size * block + k] = highs[k] }
   }

@@ -176,8 +176,6 @@ fn Decoder.add(edit self, byte: u8) -> Block? {
 
   @pending[@waiting] = byte
   if @waiting == packet_bytes - 1 { return @add_packet(@pending) }
-
-  proof part_of_a_packet_adds_nothing(@received, byte)
   (@waiting, @received) = (@waiting + 1, proof_only(@received + [byte]))
   none
 }

@@ -329,6 +329,7 @@ inline fn Partials.add_pairs<n>(
   }
 
   for row in 0..sums.size {
+    // The rows so far have these pairs and their masks, and the oscillators have reached this one.
     invariant every left in row..sums.size { are_within(sums[left], before) }
     invariant every i in 0..2 * n { @is_at_row(2 * first + i, row, oscillators[i]) }
     invariant every each in 0..rows {
@@ -397,7 +398,6 @@ inline fn Partials.waves_of<n>(
 
   var waves = [[i16(0); 2 * row_size]; n]
   for i in 0..n {
-    invariant every done in 0..i { @is_wave(waves[done], first + done, row, false) }
     invariant @has_row_masks(crests, first, n, row, i)
 
     (one, other) = (oscillators[2 * i], oscillators[2 * i + 1])
@@ -428,10 +428,6 @@ inline fn Partials.advance<n>(
   claim every i in 0..2 * n { @is_at_row(2 * first + i, row + 1, oscillators[i]) }
 
   for i in 0..2 * n {
-    invariant every each in 0..2 * n {
-      @is_at_row(2 * first + each, if each < i { row + 1 } else { row }, oscillators[each])
-    }
-
     proof next_row_is_right(self, 2 * first + i, row, oscillators[i])
     oscillators[i] = oscillators[i].at_next_row()
   }

@@ -15,11 +15,6 @@ spec fn has_talker(limiter: Limiter, payloads: [Payload?], start: Int) -> Bool {
 
 spec fn Player.state(self) -> State { @synthesizer.state() }
 
-proof fn part_of_a_packet_adds_nothing(bytes: [u8], byte: u8) {
-  require bytes.size % packet_bytes < packet_bytes - 1
-  claim payloads_in(bytes + [byte]) == payloads_in(bytes)
-}
-
 proof fn one_more_payload(bytes: [u8], arrived: Packet) {
   claim payloads_in(whole_packets(bytes) + arrived[..]) == payloads_in(bytes) + [unpack(arrived)]
 }
